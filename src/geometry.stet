@@ -1,0 +1,58 @@
+// Positions and headings. One step is half a block.
+
+// As on the screen, x grows to the east and y to the south.
+pub data Spot { x: Int, y: Int }
+
+pub type Side = left | right
+
+pub table Heading | dx: Int | dy: Int {
+  north           | 0       | -1
+  east            | 1       | 0
+  south           | 0       | 1
+  west            | -1      | 0
+}
+
+pub fn Heading.turned(self, side: Side) -> Heading {
+  // On the map, right is a quarter turn clockwise and left a quarter turn the other way.
+  claim if side is :right { result.dx == -@dy and result.dy == @dx }
+  claim if side is :left { result.dx == @dy and result.dy == -@dx }
+
+  match (self, side) {
+    (:west, :right) | (:east, :left) => :north
+    (:north, :right) | (:south, :left) => :east
+    (:east, :right) | (:west, :left) => :south
+    (:south, :right) | (:north, :left) => :west
+  }
+}
+
+pub fn Spot.moved(self, heading: Heading, steps: Int = 1) -> Spot {
+  Spot { x: @x + heading.dx * steps, y: @y + heading.dy * steps }
+}
+
+// Where someone stands, and which way they face.
+pub data Pose { spot: Spot, heading: Heading }
+
+pub fn Pose.ahead(self, steps: Int) -> Pose {
+  Pose { spot: @spot.moved(@heading, steps), heading: @heading }
+}
+
+pub fn Pose.turned(self, side: Side) -> Pose {
+  Pose { spot: @spot, heading: @heading.turned(side) }
+}
+
+pub fn Pose.turned_around(self) -> Pose {
+  claim result.spot == @spot
+  claim result.heading.dx == -@heading.dx and result.heading.dy == -@heading.dy
+
+  @turned(:right).turned(:right)
+}
+
+pub fn Pose.beside(self, side: Side) -> Spot { @spot.moved(@heading.turned(side)) }
+
+test "someone who walks down the map has the west on their right" {
+  pose = Pose { spot: Spot { x: 2, y: 1 }, heading: :south }
+  expect pose.beside(:right) == Spot { x: 1, y: 1 }
+  expect pose.beside(:left) == Spot { x: 3, y: 1 }
+  expect pose.ahead(3).spot == Spot { x: 2, y: 4 }
+  expect pose.turned_around().beside(:right) == Spot { x: 3, y: 1 }
+}

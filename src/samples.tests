@@ -1,0 +1,37 @@
+// A town for tests, which is small enough to check a route by eye.
+import ./geometry { Heading, Pose, Spot }
+import ./town { Tile, Town }
+
+// The letters are the places' Spanish initials, and * is a traffic light.
+const sample_map = [
+  // 012345678
+  ".........",  // 0
+  ".B.C#H.P.",  // 1
+  "..*...*..",  // 2
+  ".I#M.C.F.",  // 3
+  ".....#...",  // 4
+  ".E.#.#.#.",  // 5
+  ".........",  // 6
+]
+
+table tile_for(letter: u8) -> Tile {
+  '.'  => :street
+  '*'  => :light
+  'B'  => :building(:bank)
+  'C'  => :building(:cafe)
+  'E'  => :building(:school)
+  'F'  => :building(:pharmacy)
+  'H'  => :building(:hotel)
+  'I'  => :building(:church)
+  'M'  => :building(:museum)
+  'P'  => :building(:bakery)
+  else => :houses
+}
+
+pub fn sample_town() -> Town {
+  var sample = Town.new()
+  for spot in town.all_spots() { sample.put(spot, tile_for(sample_map[spot.y][spot.x])) }
+  sample
+}
+
+pub fn at(x: Int, y: Int, heading: Heading) -> Pose { Pose { spot: Spot { x, y }, heading } }
