@@ -1,0 +1,110 @@
+// How the visitor follows one instruction. She works out all of it before she takes a step.
+import ./geometry { Pose, Side, Spot }
+import ./sight { Stop }
+import ./target { Doubt, Target, could_mean, locate }
+import ./town { Town }
+
+pub type Relation = at | before | after
+
+pub type Instruction =
+  | set_off  // "go straight", when the next clause says how far
+  | go_to(Target)
+  | go_past(Target)
+  | turn(Side, Relation, Target)
+  | turn_around
+
+// Returns how many steps away the side street is that she should turn into.
+fn find_turning(view: [Stop], side: Side, relation: Relation, landmark: Target) -> Size
+    fails Doubt {
+  require view.size >= 1
+
+  claim if succeeds { result < view.size and view[result].has(:side_street(side)) }
+  claim if succeeds and relation is :at and landmark.feature is not :building(_) {
+    could_mean(view, landmark, result)
+  }
+
+  index = locate(view, landmark)
+  before = view[..index].find_last_where(stop => stop.has(:side_street(side)))
+  after = view[index + 1..]
+    .find_where(stop => stop.has(:side_street(side)))
+    .map(steps => index + 1 + steps)
+  turning: Size? = match (relation, landmark.feature) {
+    (:before, _) => before
+    (:after, _) => after
+    // A building fills its block, so "at the bank" may be the corner at either end of it.
+    (:at, :building(place)) => match (before == some(index - 1), after == some(index + 1)) {
+      (true, true) => fail Doubt.before_or_after(place)
+      (true, false) => before
+      (false, true) => after
+      (false, false) => none
+    }
+    (:at, _) => if view[index].has(:side_street(side)) { index } else { none }
+  }
+
+  turning else fail Doubt.no_street(side)
+}
+
+fn straight_on(from: Pose, steps: Size) -> List<Pose> {
+  claim result.size == steps
+  claim every i in 0..steps { result[i] == from.ahead(i + 1) }
+
+  List.filled_by(steps, i => from.ahead(i + 1))
+}
+
+spec fn is_within_a_step(a: Spot, b: Spot) -> Bool { (a.x - b.x).abs() + (a.y - b.y).abs() <= 1 }
+
+// Returns her pose after each step.
+pub fn follow(streets: Town, from: Pose, instruction: Instruction) -> List<Pose> fails Doubt {
+  require streets.at(from.spot).is_street()
+
+  // She keeps to the streets, and never jumps.
+  claim if succeeds {
+    every pose in result { streets.at(pose.spot).is_street() }
+  }
+
+  claim if succeeds {
+    every i in 0..result.size {
+      is_within_a_step(if i == 0 { from.spot } else { result[i - 1].spot }, result[i].spot)
+    }
+  }
+
+  // She walks straight to what was named, as she sees it from where she stands.
+  claim if succeeds and instruction is :go_to(goal) {
+    result == straight_on(from, result.size)
+      and could_mean(sight.look(streets, from), goal, result.size)
+      and sight.is_at(streets, from.ahead(result.size), goal.feature)
+  }
+
+  // She turns to her own left or right, at the corner that was named, and steps into that street.
+  claim if succeeds and instruction is :turn(side, _, _) {
+    result.size >= 2 and result.last() == from.ahead(result.size - 2).turned(side).ahead(1)
+  }
+
+  claim if succeeds
+      and instruction is :turn(_, :at, corner)
+      and corner.feature is not :building(_) {
+    could_mean(sight.look(streets, from), corner, result.size - 2)
+  }
+
+  view = sight.look(streets, from)
+  match instruction {
+    :set_off => {
+      if view[0].is_end { fail Doubt.street_ends }
+
+      // She leaves a corner, so that the next clause doesn't count it.
+      straight_on(from, if view[0].has(:corner) { 1 } else { 0 })
+    }
+    :go_to(goal) => straight_on(from, locate(view, goal))
+    :go_past(landmark) => {
+      steps = locate(view, landmark)
+      if view[steps].is_end { fail Doubt.street_ends }
+      straight_on(from, steps + 1)
+    }
+    :turn(side, relation, landmark) => {
+      steps = find_turning(view, side, relation, landmark)
+      turned = from.ahead(steps).turned(side)
+      straight_on(from, steps) + [turned, turned.ahead(1)]
+    }
+    :turn_around => [from.turned_around()]
+  }
+}
