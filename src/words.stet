@@ -1,0 +1,200 @@
+// The Spanish words that the visitor knows, and splitting a line into them.
+import text_search
+import unicode
+import ./geometry { Side }
+import ./sight { Count }
+import ./town { Gender, Place }
+
+pub type Verb = go | turn | turn_around | cross | pass | be
+pub type Preposition = to | until | at | along | before | after
+pub type Noun = street | corner | end | light | building(Place)
+pub type Rank = nth(Count) | next | last
+pub type Unit = blocks | streets
+
+pub type Meaning =
+  | verb(Verb)
+  | misconjugated(Verb, command: Text)
+  | preposition(Preposition)
+  | noun(Noun)
+  | unit(Unit)
+  | number(Count)
+  | ordinal(Rank, stem: Text)
+  | side(Side)
+  | answer(Bool)
+  | here
+  | link  // This ends a clause, as "y" and a period do.
+  | comma
+  | courtesy
+  | particle  // This means something only as part of a phrase.
+  | unknown
+
+// `typed` is in lower case, and `spelling` is the word that it was taken for.
+pub data Word { typed: Text, spelling: Text, meaning: Meaning }
+
+pub fn Noun.gender(self) -> Gender {
+  match self {
+    :street | :corner => :feminine
+    :end | :light => :masculine
+    :building(place) => place.gender
+  }
+}
+
+// Each verb's commands, with the one for tú first, and then forms that learners use by mistake.
+const verbs: List<(Verb, Text, Text)> = [
+  (:go, "sigue siga", "seguir sigues sigo sigas segue"),
+  (:go, "camina camine", "caminar caminas camino camines"),
+  (:go, "continúa continúe", "continuar continúas continúo"),
+  (:go, "avanza avance", "avanzar avanzas avanzo"),
+  (:go, "anda ande", "andar andas"),
+  (:go, "ve vaya", "ir va vas voy vayas"),
+  (:turn, "gira gire", "girar giras giro gires"),
+  (:turn, "dobla doble", "doblar doblas doblo dobles"),
+  (:turn, "tuerce tuerza", "torcer tuerces torce"),
+  (:turn, "voltea voltee", "voltear volteas"),
+  (:turn, "toma tome", "tomar tomas tomo tomes"),
+  (:turn, "coge coja", "coger coges"),
+  (:turn_around, "da date dese", "dar das"),
+  (:cross, "cruza cruce", "cruzar cruzas cruzo cruces"),
+  (:pass, "pasa pase", "pasar pasas paso pases"),
+  (:be, "está queda", "es estar estás ser"),
+]
+
+const numbers = [
+  "una un uno", "dos", "tres", "cuatro", "cinco", "seis", "siete", "ocho", "nueve", "diez",
+]
+
+const ordinal_stems: List<(Rank, Text)> = [
+  (:nth(1), "primer"),
+  (:nth(2), "segund"),
+  (:nth(3), "tercer"),
+  (:nth(4), "cuart"),
+  (:nth(5), "quint"),
+  (:nth(6), "sext"),
+  (:next, "próxim"),
+  (:last, "últim"),
+]
+
+const other_words: List<(Meaning, Text)> = [
+  (:preposition(:to), "a al"),
+  (:preposition(:until), "hasta"),
+  (:preposition(:at), "en"),
+  (:preposition(:along), "por"),
+  (:preposition(:before), "antes"),
+  (:preposition(:after), "después"),
+  (:noun(:street), "calle"),
+  (:noun(:corner), "esquina"),
+  (:noun(:end), "final fondo"),
+  (:noun(:light), "semáforo"),
+  (:unit(:blocks), "cuadra cuadras manzana manzanas bloque bloques"),
+  (:unit(:streets), "calles"),
+  (:ordinal(:next, "siguiente"), "siguiente"),
+  (:side(:left), "izquierda izquierdo"),
+  (:side(:right), "derecha"),
+  (:answer(true), "sí"),
+  (:answer(false), "no"),
+  (:here, "aquí ahí allí acá allá"),
+  (:link, "y luego entonces ahora finalmente . ; : ! ¡ ? ¿ …"),
+  (:comma, ","),
+  (:courtesy, "hola gracias perdón señora usted bueno pues vale"),
+  (:particle, "el la los las de del tu su mano hacia más favor llegar"),
+  (:particle, "todo recto recta derecho adelante frente media medio vuelta"),
+]
+
+data Entry { spelling: Text, meaning: Meaning }
+
+// The keys have no accents.
+const lexicon: Map<Text, Entry> = build_lexicon()
+
+fn build_lexicon() -> Map<Text, Entry> {
+  var entries = Map<Text, Entry>()
+  for (verb, commands, mistakes) in verbs {
+    define(edit entries, commands, :verb(verb))
+    define(edit entries, mistakes, :misconjugated(verb, commands.cut(' ').0))
+  }
+
+  for (rank, stem) in ordinal_stems {
+    define(edit entries, "{stem}a {stem}o {ordinal_before(:masculine, stem)}", :ordinal(rank, stem))
+  }
+
+  for index, spellings in numbers { define(edit entries, spellings, :number(index + 1)) }
+  for place in Place.all { define(edit entries, place.spanish, :noun(:building(place))) }
+  for (meaning, spellings) in other_words { define(edit entries, spellings, meaning) }
+  entries
+}
+
+fn define(edit entries: Map<Text, Entry>, spellings: Str, meaning: Meaning) {
+  for spelling in spellings.words() {
+    entries[text_search.fold(spelling)] = Entry { spelling, meaning }
+  }
+}
+
+// Returns the form that an ordinal takes in front of a noun.
+pub fn ordinal_before(gender: Gender, stem: Str) -> Text {
+  match (stem, gender) {
+    ("siguiente", _) | ("primer" | "tercer", :masculine) => stem
+    (_, :masculine) => "{stem}o"
+    (_, :feminine) => "{stem}a"
+  }
+}
+
+pub fn split(line: Str) -> List<Word> {
+  chars = unicode.nfc(unicode.lower(line)).char_list()
+  var spaced = ""
+  for index, char in chars {
+    // "1.5" stays one word, so that she doesn't walk one block and then five.
+    is_in_number =
+      0 < index < chars.size - 1 and chars[index - 1].is_digit() and chars[index + 1].is_digit()
+    match char {
+      '.' | ',' | ';' | ':' | '!' | '¡' | '?' | '¿' | '…' if not is_in_number =>
+        spaced.add(" {char} ")
+      '"' | '«' | '»' | '“' | '”' => spaced.add(" ")
+      else => spaced.push_char(char)
+    }
+  }
+
+  unicode.words(spaced).map(typed => recognize(typed))
+}
+
+fn recognize(typed: Str) -> Word {
+  if typed.to_int() is some(number) and number >= 1 {
+    return Word { typed, spelling: typed, meaning: :number(number) }
+  }
+
+  key = text_search.fold(typed)
+  if lexicon.get(key) is some(entry) {
+    return Word { typed, spelling: entry.spelling, meaning: entry.meaning }
+  }
+
+  guess = mistyped_entry(key) else Entry { spelling: typed, meaning: :unknown }
+  Word { typed, spelling: guess.spelling, meaning: guess.meaning }
+}
+
+// A shorter word is too often one letter from a real one that she doesn't know, as "pasa" is from
+// "casa".
+const min_mistyped_size = 5
+
+// A typo is forgiven only if every word that it could be has the same meaning.
+fn mistyped_entry(key: Str) -> Entry? {
+  var found: Entry? = none
+  for known, entry in lexicon {
+    if known.size < min_mistyped_size or not is_one_typo_apart(key, known) { continue }
+    match found {
+      none => found = entry
+      some(earlier) => if earlier.meaning != entry.meaning { return none }
+    }
+  }
+
+  found
+}
+
+// A typo adds, drops or changes a letter, or swaps two.
+fn is_one_typo_apart(a: [u8], b: [u8]) -> Bool {
+  if a.size > b.size { return is_one_typo_apart(b, a) }
+  var same = 0
+  while same < a.size and a[same] == b[same] { same += 1 }
+  (short, long) = (a[same..], b[same..])
+  if long.is_empty() { return false }
+  if short.size < long.size { return short == long[1..] }
+  short[1..] == long[1..]
+    or (short[0] == long[1] and short[1] == long[0] and short[2..] == long[2..])
+}
