@@ -39,6 +39,11 @@ pub fn Noun.gender(self) -> Gender {
   }
 }
 
+pub table side_name(side: Side) -> Str {
+  :left  => "izquierda"
+  :right => "derecha"
+}
+
 // Each verb's commands, with the one for tú first, and then forms that learners use by mistake.
 const verbs: List<(Verb, Text, Text)> = [
   (:go, "sigue siga", "seguir sigues sigo sigas segue"),

@@ -1,0 +1,225 @@
+// Groups words into phrases, such as "a la derecha", and corrects the grammar of each.
+import text_search
+import ./geometry { Side }
+import ./sight { Count }
+import ./slips { Slip }
+import ./town { Gender }
+import ./words { Meaning, Unit, Verb, Word }
+
+pub type Part =
+  | verb(Verb)
+  | side(Side)
+  | straight
+  | straight_or_right  // derecho for derecha or the reverse, where either could be meant
+  | distance(Count, Unit)
+  | after_blocks(Count)
+  | here
+  | answer(Bool)
+  | link
+  | comma
+  | courtesy
+  | stray  // a known word that fits no phrase
+  | unknown(Text)
+
+// `wording` is the phrase with its slips corrected.
+pub data Phrase { part: Part, wording: Text, slips: List<Slip> }
+
+pub fn read(line: Str) -> List<Phrase> {
+  var reader = Reader { input: words.split(line) }, found = List<Phrase>()
+  while reader.position < reader.input.size {
+    part = reader.read_part(found.last()?.part else :link)
+    found.push(Phrase {
+      part,
+      wording: replace(edit reader.wording, []).join(" "),
+      slips: replace(edit reader.slips, []),
+    })
+  }
+
+  found
+}
+
+// A `read_` method that returns none has read nothing.
+type Reader {
+  input: List<Word>,
+  position: Size = 0,
+  wording: List<Text> = [],
+  slips: List<Slip> = [],
+}
+
+// The end of the line reads as the end of a sentence.
+fn Reader.meaning(self, offset: Size) -> Meaning {
+  @input.get(@position + offset)?.meaning else :link
+}
+
+fn Reader.ends_clause(self, offset: Size) -> Bool { @meaning(offset) is :link | :comma }
+
+fn Reader.spelling(self, offset: Size, size: Size = 1) -> Text {
+  @input[min(@position + offset, @input.size)..].first_items(size)
+    .map(word => word.spelling)
+    .join(" ")
+}
+
+// Reads words whose grammar is right, though their spelling may not be.
+fn Reader.accept(edit self, size: Size = 1) {
+  for word in @input[@position..@position + size] {
+    @wording.push(word.spelling)
+    if word.typed == word.spelling { continue }
+    is_accent = text_search.fold(word.typed) == text_search.fold(word.spelling)
+    @slips.push(if is_accent { :accent(word.spelling) } else { :spelling(word.spelling) })
+  }
+
+  @position += size
+}
+
+// Reads words that should be `correct`, and notes the slip if they aren't.
+fn Reader.accept_as(edit self, size: Size, correct: Str, take slip: Slip) {
+  if @spelling(0, size) == correct { return @accept(size) }
+  @wording.push(correct)
+  @slips.push_unique(slip)
+  @position += size
+}
+
+fn Reader.read_part(edit self, previous: Part) -> Part {
+  @read_idiom() else @read_side(previous) else @read_distance() else @read_word()
+}
+
+// Each has the words that are typed, their correction if they need one, and what they mean.
+const idioms: List<(Text, Text?, Part)> = [
+  ("todo recto", none, :straight),
+  ("todo recta", "todo recto", :straight),
+  ("todo derecho", none, :straight),
+  ("todo derecha", "todo derecho", :straight),
+  ("recto", none, :straight),
+  ("recta", "recto", :straight),
+  ("hacia adelante", none, :straight),
+  ("adelante", none, :straight),
+  ("de frente", none, :straight),
+  ("por la calle", none, :straight),
+  ("por favor", none, :courtesy),
+]
+
+fn Reader.read_idiom(edit self) -> Part? {
+  for (typed, correction, part) in idioms {
+    size = typed.words().count()
+    if @spelling(0, size) != typed { continue }
+    correct = correction else typed
+    @accept_as(size, correct, :wording(correct))
+    return part
+  }
+
+  none
+}
+
+const side_openings = [
+  "a la", "hacia la", "a mano", "a tu", "a su", "hacia tu", "hacia su", "de la",
+]
+
+const mistaken_side_openings = ["a el", "en la", "en el", "a", "al", "hacia", "la", "el", ""]
+
+fn Reader.read_side(edit self, previous: Part) -> Part? {
+  size = try [0, 1, 2].first_where(
+    offset => @meaning(offset) is :side(_) or @spelling(offset) == "derecho"
+  )
+  opening = @spelling(0, size)
+  is_correct = side_openings.has(opening)
+  if not is_correct and not mistaken_side_openings.has(opening) { return none }
+
+  // With no "a la", only the last letter tells "straight on" from "right".
+  if size == 0 and bare_side(@spelling(0), previous) is some(part) {
+    @accept()
+    return part
+  }
+
+  side: Side = if @meaning(size) is :side(:left) { :left } else { :right }
+  correct = "{if is_correct { opening } else { "a la" }} {words.side_name(side)}"
+  @accept_as(size + 1, correct, :wording(correct))
+  :side(side)
+}
+
+table bare_side(word: Str, previous: Part) -> Part? {
+  "derecho" | :verb(:turn) or :verb(:be) => :straight_or_right
+  "derecho" | _                          => :straight
+  "derecha" | :verb(:go)                 => :straight_or_right
+  _         | _                          => none
+}
+
+// Reads "dos cuadras", or "después de dos cuadras".
+fn Reader.read_distance(edit self) -> Part? {
+  size = if @spelling(0, 2) == "después de" {
+    2
+  } else if @spelling(0) is "en" | "a" | "por" {
+    1
+  } else {
+    0
+  }
+
+  :number(count) = @meaning(size) else return none
+  if size == 0 and @ends_clause(1) {
+    @accept()
+    return :distance(count, :blocks)
+  }
+
+  :unit(unit) = @meaning(size + 1) else {
+    if @meaning(size + 1) is not :noun(:street) { return none }
+    return @read_counted(size, count, :streets)
+  }
+
+  @read_counted(size, count, unit)
+}
+
+fn Reader.read_counted(edit self, opening_size: Size, count: Count, unit: Unit) -> Part? {
+  is_after = opening_size > 0 and @spelling(0) != "por"
+  if is_after and unit is :streets { return none }
+  @accept(opening_size)
+
+  singular: Text = @spelling(1).trim_suffix("s")
+  gender: Gender = if singular == "bloque" { :masculine } else { :feminine }
+  number: Text = match (@spelling(0), gender) {
+    ("una" | "uno", :masculine) => "un"
+    ("un" | "uno", :feminine) => "una"
+    (typed, _) => typed
+  }
+
+  noun = if count == 1 { singular } else { "{singular}s" }
+  @accept_as(
+    1,
+    number,
+    if number == "un" { :wording("un {noun}") } else { :gender(singular, gender) },
+  )
+  @accept_as(1, noun, :plural("{number} {noun}"))
+  if is_after { :after_blocks(count) } else { :distance(count, unit) }
+}
+
+fn Reader.read_word(edit self) -> Part {
+  (meaning, spelling) = (@meaning(0), @spelling(0))
+  if meaning is :misconjugated(verb, command) {
+    @accept_as(1, command, if verb is :be { :estar } else { :command(command) })
+  } else {
+    @accept()
+  }
+
+  match meaning {
+    :verb(:turn_around) | :misconjugated(:turn_around, _) => @read_vuelta()
+    :verb(verb) | :misconjugated(verb, _) => :verb(verb)
+    :answer(is_yes) => :answer(is_yes)
+    :here => :here
+    :link | :preposition(:after) => :link
+    :comma => :comma
+    :courtesy => :courtesy
+    :unknown => :unknown(spelling)
+    else => :stray
+  }
+}
+
+// Reads what follows "da". With a side after it, "da (la) vuelta" is just a turn, as in Mexico.
+fn Reader.read_vuelta(edit self) -> Part {
+  if @spelling(0, 2) is "media vuelta" | "medio vuelta" {
+    @accept_as(2, "media vuelta", :gender("vuelta", :feminine))
+    return :verb(:turn_around)
+  }
+
+  if @spelling(0, 2) == "la vuelta" { @accept() }
+  if @spelling(0) != "vuelta" { return :stray }
+  @accept()
+  :verb(if [0, 1, 2].any(offset => @meaning(offset) is :side(_)) { :turn } else { :turn_around })
+}
