@@ -1,10 +1,12 @@
 // Groups words into phrases, such as "a la derecha", and corrects the grammar of each.
+part mentions
+
 import text_search
 import ./geometry { Side }
 import ./sight { Count }
 import ./slips { Slip }
 import ./town { Gender }
-import ./words { Meaning, Unit, Verb, Word }
+import ./words { Meaning, Noun, Preposition, Rank, Unit, Verb, Word }
 
 pub type Part =
   | verb(Verb)
@@ -13,6 +15,7 @@ pub type Part =
   | straight_or_right  // derecho for derecha or the reverse, where either could be meant
   | distance(Count, Unit)
   | after_blocks(Count)
+  | mention(Mention)
   | here
   | answer(Bool)
   | link
@@ -80,7 +83,11 @@ fn Reader.accept_as(edit self, size: Size, correct: Str, take slip: Slip) {
 }
 
 fn Reader.read_part(edit self, previous: Part) -> Part {
-  @read_idiom() else @read_side(previous) else @read_distance() else @read_word()
+  @read_idiom()
+    else @read_side(previous)
+    else @read_distance()
+    else @read_mention(previous)
+    else @read_word()
 }
 
 // Each has the words that are typed, their correction if they need one, and what they mean.
@@ -95,6 +102,7 @@ const idioms: List<(Text, Text?, Part)> = [
   ("adelante", none, :straight),
   ("de frente", none, :straight),
   ("por la calle", none, :straight),
+  ("por esta calle", none, :straight),
   ("por favor", none, :courtesy),
 ]
 
@@ -116,13 +124,17 @@ const side_openings = [
 
 const mistaken_side_openings = ["a el", "en la", "en el", "a", "al", "hacia", "la", "el", ""]
 
-fn Reader.read_side(edit self, previous: Part) -> Part? {
+// If a side comes next, returns how many words lead up to "izquierda" or "derecha".
+fn Reader.side_opening_size(self) -> Int? {
   size = try [0, 1, 2].first_where(
     offset => @meaning(offset) is :side(_) or @spelling(offset) == "derecho"
   )
   opening = @spelling(0, size)
-  is_correct = side_openings.has(opening)
-  if not is_correct and not mistaken_side_openings.has(opening) { return none }
+  if side_openings.has(opening) or mistaken_side_openings.has(opening) { size } else { none }
+}
+
+fn Reader.read_side(edit self, previous: Part) -> Part? {
+  size = try @side_opening_size()
 
   // With no "a la", only the last letter tells "straight on" from "right".
   if size == 0 and bare_side(@spelling(0), previous) is some(part) {
@@ -131,7 +143,8 @@ fn Reader.read_side(edit self, previous: Part) -> Part? {
   }
 
   side: Side = if @meaning(size) is :side(:left) { :left } else { :right }
-  correct = "{if is_correct { opening } else { "a la" }} {words.side_name(side)}"
+  opening = @spelling(0, size)
+  correct = "{if side_openings.has(opening) { opening } else { "a la" }} {words.side_name(side)}"
   @accept_as(size + 1, correct, :wording(correct))
   :side(side)
 }
@@ -206,6 +219,7 @@ fn Reader.read_word(edit self) -> Part {
     :link | :preposition(:after) => :link
     :comma => :comma
     :courtesy => :courtesy
+    _ if spelling == "primero" => :courtesy  // as in "first, turn left"
     :unknown => :unknown(spelling)
     else => :stray
   }
@@ -221,5 +235,5 @@ fn Reader.read_vuelta(edit self) -> Part {
   if @spelling(0, 2) == "la vuelta" { @accept() }
   if @spelling(0) != "vuelta" { return :stray }
   @accept()
-  :verb(if [0, 1, 2].any(offset => @meaning(offset) is :side(_)) { :turn } else { :turn_around })
+  :verb(if @side_opening_size() is not none { :turn } else { :turn_around })
 }

@@ -46,3 +46,52 @@ test "derecho and derecha aren't corrected where either could be meant" {
   line = each("sigue derecha", "gira derecho")
   expect parts(line)[1] == :straight_or_right and tips(line) == ""
 }
+
+fn mention_of(preposition: Preposition?, rank: Rank?, noun: Noun?) -> Part {
+  :mention(Mention { preposition, rank, noun })
+}
+
+test "a mention has a preposition, a rank and a noun, and may leave some out" {
+  expect parts("hasta el segundo semáforo") == [mention_of(:until, :nth(2), :light)]
+  expect parts("al final de la calle") == [mention_of(:to, none, :end)]
+  expect parts("al llegar al banco") == [mention_of(:at, none, :building(:bank))]
+  expect parts("la última a la derecha") == [mention_of(none, :last, none), :side(:right)]
+  expect parts("en esta esquina") == [mention_of(:at, :this, :corner)]
+}
+
+test "después and primero can also just join clauses" {
+  expect parts("después del banco") == [mention_of(:after, none, :building(:bank))]
+  expect parts("después") == [mention_of(:after, none, none)]
+  expect parts(
+    each("después gira", "después, gira", "después la segunda", "después el banco está aquí")
+  )[0] == :link
+  expect parts("primero gira") == [:courtesy, :verb(:turn)]
+}
+
+test "a mention that agrees is left alone" {
+  line = each(
+    "antes de la estación",
+    "el tercer café",
+    "el primero",
+    "la siguiente calle",
+    "cruce esta calle y dé media vuelta",
+  )
+  expect corrected(line) == line and tips(line) == ""
+}
+
+test "articles and ordinals are made to agree" {
+  check_slip("hasta el iglesia", "hasta la iglesia", "«iglesia» is feminine: la iglesia.")
+  check_slip("antes de la hotel", "antes del hotel", "«hotel» is masculine: el hotel.")
+  check_slip("el segundo calle", "la segunda calle", "«calle» is feminine: la calle.")
+  check_slip("toma el tercero", "toma la tercera", "«calle» is feminine: la calle.")
+  check_slip("el primero café", "el primer café", "Before a noun, «primero» shortens to «primer».")
+  check_slip("a el final", "al final", "«a el» joins up as «al».")
+  check_slip("después de el museo", "después del museo", "«de el» joins up as «del».")
+  check_slip("después el museo", "después del museo", "The usual phrase is «después del museo».")
+  check_slip("hasta banco", "hasta el banco", "The usual phrase is «hasta el banco».")
+  check_slip(
+    "el cafe esta aquí",
+    "el café está aquí",
+    "Mind the accents: «café». Mind the accents: «está».",
+  )
+}

@@ -8,7 +8,7 @@ import ./town { Gender, Place }
 pub type Verb = go | turn | turn_around | cross | pass | be
 pub type Preposition = to | until | at | along | before | after
 pub type Noun = street | corner | end | light | building(Place)
-pub type Rank = nth(Count) | next | last
+pub type Rank = nth(Count) | this | next | last
 pub type Unit = blocks | streets
 
 pub type Meaning =
@@ -157,7 +157,28 @@ pub fn split(line: Str) -> List<Word> {
     }
   }
 
-  unicode.words(spaced).map(typed => recognize(typed))
+  var found = unicode.words(spaced).map(typed => recognize(typed))
+  for index in 0..found.size {
+    if homograph(found[index..].first_items(3)) is some(entry) {
+      found[index].spelling = entry.spelling
+      found[index].meaning = entry.meaning
+    }
+  }
+
+  found
+}
+
+// Only an accent tells "esta" from "está", or "dé" from "de". Learners often leave it out, so this
+// goes by the words that follow.
+fn homograph(upcoming: [Word]) -> Entry? {
+  match upcoming.map(word => word.spelling) {
+    ["está", "calle" | "esquina", ..] => Entry { spelling: "esta", meaning: :particle }
+    ["de", "media" | "vuelta", ..] | ["de", "la", "vuelta"] => Entry {
+      spelling: "dé",
+      meaning: :verb(:turn_around),
+    }
+    else => none
+  }
 }
 
 fn recognize(typed: Str) -> Word {

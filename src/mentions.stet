@@ -1,0 +1,120 @@
+// Phrases that name somewhere, such as "hasta el segundo semáforo", and their agreement.
+part of phrases
+
+// The noun may be left out, as in "la segunda a la derecha", or in the answer "después".
+pub data Mention { preposition: Preposition? = none, rank: Rank? = none, noun: Noun? = none }
+
+// How a mention starts. The `joiner` comes between its head and the article, and contracts with
+// "el".
+data Opening { head: Text, joiner: Text = "", preposition: Preposition? }
+
+const openings: List<Opening> = [
+  Opening { head: "al llegar", joiner: "a", preposition: :at },
+  Opening { head: "hasta llegar", joiner: "a", preposition: :until },
+  Opening { head: "antes", joiner: "de", preposition: :before },
+  Opening { head: "después", joiner: "de", preposition: :after },
+  Opening { head: "hasta", preposition: :until },
+  Opening { head: "hacia", preposition: :to },
+  Opening { head: "en", preposition: :at },
+  Opening { head: "por", preposition: :along },
+]
+
+fn Reader.opening(self) -> Opening {
+  openings.first_where(opening => @spelling(0, opening.head.words().count()) == opening.head) else {
+    if @spelling(0) is "a" | "al" {
+      Opening { head: "", joiner: "a", preposition: :to }
+    } else {
+      Opening { head: "", preposition: none }
+    }
+  }
+}
+
+// Returns how many words the joiner and the article were typed as, rightly or not.
+fn Reader.article_size(self, offset: Size) -> Size {
+  joiner_size = if @spelling(offset) is "a" | "de" { 1 } else { 0 }
+  joiner_size
+    + if @spelling(offset + joiner_size) is "el" | "la" | "al" | "del" | "esta" { 1 } else { 0 }
+}
+
+fn Reader.read_mention(edit self, previous: Part) -> Part? {
+  if @spelling(0) is "de" | "del" { return none }
+  opening = @opening()
+  head_size = opening.head.words().count()
+  article_size = @article_size(head_size)
+  var size = head_size + article_size, mention = Mention { preposition: opening.preposition }
+  if @spelling(0, size).ends_with("esta") { mention.rank = :this }
+  if @meaning(size) is :ordinal(rank, _) {
+    mention.rank = rank
+    size += 1
+  }
+
+  if @meaning(size) is :noun(noun) {
+    mention.noun = noun
+    size += 1
+  }
+
+  if not @is_mention(mention, size) { return none }
+
+  // A short answer such as "el segundo" has no noun here to agree with.
+  if mention.noun is none and (mention.rank is none or previous is :link and @ends_clause(size)) {
+    @accept(size)
+    return :mention(mention)
+  }
+
+  name: Text = if mention.noun is none { "calle" } else { @spelling(size - 1) }
+  gender = (mention.noun else :street).gender()
+  @accept(head_size)
+  @accept_article(article_size, opening, name, gender)
+  @accept_ordinal(name, gender)
+  if mention.noun is not none { @accept() }
+  if mention.noun == :end and @spelling(0, 3) is "de la calle" | "de esta calle" { @accept(3) }
+  :mention(mention)
+}
+
+// "Después" can also mean "then", and "primero" "first of all".
+fn Reader.is_mention(self, mention: Mention, size: Size) -> Bool {
+  ends_sentence = @meaning(size) is :link
+  if mention.noun is none and mention.rank is none {
+    return mention.preposition is some(:before | :after) and size == 1 and ends_sentence
+  }
+
+  if mention.preposition == :after and @spelling(1) is not "de" | "del" {
+    is_subject = @meaning(size) is :verb(:be) | :misconjugated(:be, _)
+    return mention.noun is some(:light | :building(_)) and not is_subject
+  }
+
+  @spelling(0, size) != "primero" or ends_sentence
+}
+
+fn Reader.accept_article(edit self, size: Size, opening: Opening, noun: Str, gender: Gender) {
+  typed = @spelling(0, size)
+  correct =
+    join_article(opening.joiner, if typed.ends_with("esta") { "esta" } else { gender.article })
+  has_wrong_gender = typed.ends_with(if gender is :masculine { "la" } else { "l" })
+  slip: Slip = if has_wrong_gender {
+    :gender(noun, gender)
+  } else if typed == "{opening.joiner} el" {
+    :contraction(opening.joiner)
+  } else {
+    :wording("{opening.head} {correct} {noun}".trim())
+  }
+
+  @accept_as(size, correct, slip)
+}
+
+fn join_article(joiner: Str, article: Str) -> Text {
+  if joiner.is_empty() {
+    article
+  } else if article == "el" {
+    "{joiner}l"
+  } else {
+    "{joiner} {article}"
+  }
+}
+
+fn Reader.accept_ordinal(edit self, noun: Str, gender: Gender) {
+  :ordinal(_, stem) = @meaning(0) else return
+  is_long_form = gender is :masculine and @spelling(0).ends_with("o")
+  slip: Slip = if is_long_form { :short_ordinal(stem) } else { :gender(noun, gender) }
+  @accept_as(1, words.ordinal_before(gender, stem), slip)
+}
