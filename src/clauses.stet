@@ -1,0 +1,116 @@
+// Splits directions into clauses, each with at most one verb.
+import ./geometry { Side }
+import ./phrases { Mention, Part, Phrase }
+import ./slips { Slip }
+import ./words { Verb }
+
+// Spanish lets a clause's phrases come in almost any order, so each just fills a field.
+pub data Clause {
+  wording: Text = "",
+  slips: List<Slip> = [],
+  verb: Verb? = none,
+  side: Side? = none,
+  is_straight: Bool = false,
+  is_straight_or_right: Bool = false,
+  // How far or where, or else a yes or a no.
+  complement: Part? = none,
+  unknown_word: Text? = none,
+  // It has a stray word, or two phrases for one field.
+  is_muddled: Bool = false,
+  // Whether an ordinal counts what she's already at, if the learner has settled that.
+  counts_here: Bool? = none,
+}
+
+pub fn read(line: Str) -> List<Clause> {
+  all = phrases.read(line).filter(phrase => phrase.part is not :courtesy)
+  var found = List<Clause>()
+  for sentence in all.split_where(phrase => phrase.part is :link) {
+    for group in join_fragments(split_at_verbs(sentence)) { found.push(clause_of(group)) }
+  }
+
+  found
+}
+
+fn verb_in(group: [Phrase]) -> Verb? {
+  for phrase in group {
+    if phrase.part is :verb(verb) { return verb }
+  }
+
+  none
+}
+
+// Cuts a sentence at each comma, and before a second verb.
+fn split_at_verbs(sentence: [Phrase]) -> List<List<Phrase>> {
+  var groups = List<List<Phrase>>(), group = List<Phrase>()
+  for phrase in sentence {
+    if phrase.part is :comma {
+      groups.push(replace(edit group, []))
+      continue
+    }
+
+    if phrase.part is :verb(verb) and verb_in(group) is some(earlier) {
+      // In "gira a la derecha la panadería está aquí", the place goes with the second verb.
+      has_subject = verb is :be
+        and earlier is not :pass
+        and group.last()?.part
+          is some(:mention(Mention { preposition: none, noun: some(:building(_)), .. }))
+      subject = group.split_off(if has_subject { group.size - 1 } else { group.size })
+      groups.push(replace(edit group, subject))
+    }
+
+    group.push(phrase)
+  }
+
+  groups.push(group)
+  groups.filter(each => not each.is_empty())
+}
+
+// Joins each group that has no verb to its neighbor, as in "en el semáforo, gira a la derecha".
+fn join_fragments(take groups: List<List<Phrase>>) -> List<List<Phrase>> {
+  var joined = List<List<Phrase>>()
+  for index, group in groups {
+    starts_clause = match joined.last() {
+      none => true
+      some(previous) if previous[0].part is :answer(_) and previous.size == 1 => true
+      some(previous) if verb_in(previous) is none => false
+      some(_) => verb_in(group) is not none or introduces_turn(groups[index..])
+    }
+
+    if starts_clause { joined.push([]) }
+    joined[joined.size - 1].extend(group)
+  }
+
+  joined
+}
+
+fn introduces_turn(groups: [List<Phrase>]) -> Bool {
+  [fragment, next, ..] = groups else return false
+  says_where = fragment[0].part is :after_blocks(_)
+    | :mention(Mention { preposition: some(:at | :to | :before | :after), .. })
+  says_where and verb_in(next) == :turn
+}
+
+fn clause_of(group: [Phrase]) -> Clause {
+  var clause = Clause { wording: group.map(phrase => phrase.wording).join(" ") }
+  for phrase in group {
+    for slip in phrase.slips { clause.slips.push_unique(slip) }
+    clause.add(phrase.part)
+  }
+
+  clause
+}
+
+fn Clause.add(edit self, part: Part) {
+  match part {
+    :verb(verb) => @verb = verb
+    :side(side) => if @side is none { @side = side } else { @is_muddled = true }
+    :straight => @is_straight = true
+    :straight_or_right => @is_straight_or_right = true
+    :distance(_, _) | :after_blocks(_) | :mention(_) | :here | :answer(_) => {
+      if @complement is none { @complement = part } else { @is_muddled = true }
+    }
+    :unknown(word) => if @unknown_word is none { @unknown_word = word }
+    :stray => @is_muddled = true
+    :link | :comma | :courtesy => panic("these were removed when the clauses were split")
+  }
+}

@@ -1,0 +1,32 @@
+fn split(line: Str) -> Text { read(line).map(clause => clause.wording).join(" / ") }
+
+test "clauses end at punctuation, at linking words and at the next verb" {
+  joint = each(". ", ", ", " y ", ", y luego ", "; después ", " ")
+  expect split("Sigue dos cuadras{joint}gira a la derecha.")
+    == "sigue dos cuadras / gira a la derecha"
+}
+
+test "a phrase between commas goes with the verb that it's about" {
+  expect split("En el semáforo, gira a la derecha") == "en el semáforo gira a la derecha"
+  expect split("Sigue recto, después del banco, gira a la derecha")
+    == "sigue recto / después del banco gira a la derecha"
+  expect split("Toma la segunda, a la derecha, sigue una cuadra")
+    == "toma la segunda a la derecha / sigue una cuadra"
+  expect split("Sigue recto, hasta el banco, gira a la derecha")
+    == "sigue recto hasta el banco / gira a la derecha"
+}
+
+test "a place before está is its subject" {
+  expect split("gira a la derecha el hotel está aquí") == "gira a la derecha / el hotel está aquí"
+  expect split("pasa el hotel está a la derecha") == "pasa el hotel / está a la derecha"
+}
+
+test "politeness isn't a clause, but a yes or a no is" {
+  expect split("¡Hola! Gire usted, por favor, a la derecha") == "gire a la derecha"
+  expect split("No, gira a la derecha") == "no / gira a la derecha"
+  expect read(each("", "gracias", "...,")).is_empty()
+}
+
+test "a clause with two sides is muddled" {
+  expect read("gira a la derecha a la izquierda")[0].is_muddled
+}
