@@ -12,6 +12,7 @@ pub data Clause {
   side: Side? = none,
   is_straight: Bool = false,
   is_straight_or_right: Bool = false,
+  is_here: Bool = false,
   // How far or where, or else a yes or a no.
   complement: Part? = none,
   unknown_word: Text? = none,
@@ -19,6 +20,9 @@ pub data Clause {
   is_muddled: Bool = false,
   // Whether an ordinal counts what she's already at, if the learner has settled that.
   counts_here: Bool? = none,
+  // In "sigue recto y gira", the first clause leads on, and the second is somewhere ahead.
+  leads_on: Bool = false,
+  is_somewhere_ahead: Bool = false,
 }
 
 pub fn read(line: Str) -> List<Clause> {
@@ -28,7 +32,30 @@ pub fn read(line: Str) -> List<Clause> {
     for group in join_fragments(split_at_verbs(sentence)) { found.push(clause_of(group)) }
   }
 
+  for index in 1..found.size { connect(edit found[index - 1], edit found[index]) }
   found
+}
+
+// Lets two neighbors settle what each of them would leave open by itself.
+fn connect(edit first: Clause, edit second: Clause) {
+  if first.is_open_ended() and not second.is_open_ended() and second.verb != :turn_around {
+    first.leads_on = true
+    second.is_somewhere_ahead = true
+  }
+
+  // Passing a building takes her to the next corner, which is then the first one after it.
+  if first.verb == :pass and first.mention()?.noun is some(:building(_)) {
+    second.counts_here = true
+  }
+}
+
+// It says to go on, but not how far.
+fn Clause.is_open_ended(self) -> Bool {
+  (@verb == :go or @verb is none and @is_straight) and @side is none and @complement is none
+}
+
+pub fn Clause.mention(self) -> Mention? {
+  if @complement is some(:mention(mention)) { mention } else { none }
 }
 
 fn verb_in(group: [Phrase]) -> Verb? {
@@ -105,8 +132,9 @@ fn Clause.add(edit self, part: Part) {
     :verb(verb) => @verb = verb
     :side(side) => if @side is none { @side = side } else { @is_muddled = true }
     :straight => @is_straight = true
+    :here => @is_here = true
     :straight_or_right => @is_straight_or_right = true
-    :distance(_, _) | :after_blocks(_) | :mention(_) | :here | :answer(_) => {
+    :distance(_, _) | :after_blocks(_) | :mention(_) | :answer(_) => {
       if @complement is none { @complement = part } else { @is_muddled = true }
     }
     :unknown(word) => if @unknown_word is none { @unknown_word = word }
