@@ -1,0 +1,27 @@
+import ./samples { at, sample_town }
+
+test "her questions agree in gender and number" {
+  expect doubting(:which_one(:building(:cafe))).spanish
+    == "Veo más de un café. ¿El primero, el segundo…?"
+  expect doubting(:count_this_one(:side_street(:left))).spanish
+    == "¿Cuento esta calle también, sí o no?"
+  expect doubting(:before_or_after(:bank)).spanish == "¿Antes o después del banco?"
+  expect doubting(:too_few(:side_street(:right), 2)) == say(
+    "Solo veo 2 calles a mi derecha. ¿Qué hago?",
+    "I only see 2 streets on my right. What should I do?",
+  )
+  expect doubting(:too_few(:building_on(:bakery, :left), 0)).spanish
+    == "Por delante no veo ninguna panadería a mi izquierda. ¿Qué hago?"
+}
+
+test "she says where she has ended up" {
+  (pose, said) = each(
+    (at(1, 2, :east), "entre el banco y la iglesia"),
+    (at(1, 6, :east), "delante de la escuela, y aquí no venden pan"),
+    (at(2, 2, :east), "en un semáforo"),
+    (at(4, 4, :east), "al final de la calle"),
+    (at(2, 4, :east), "en una esquina"),
+    (at(3, 6, :east), "delante de unas casas"),
+  )
+  expect lost(sight.stop_at(sample_town(), pose)).spanish == "Estoy {said}. ¿Y ahora?"
+}
