@@ -99,7 +99,9 @@ fn join_fragments(take groups: List<List<Phrase>>) -> List<List<Phrase>> {
     starts_clause = match joined.last() {
       none => true
       some(previous) if previous[0].part is :answer(_) and previous.size == 1 => true
-      some(previous) if verb_in(previous) is none => false
+      some(previous) if has_side(group) and not could_take_side(previous) => true
+      some(previous) if verb_in(previous) is none =>
+        has_side(previous) and verb_in(group) is not none | some(:be | :turn)
       some(_) => verb_in(group) is not none or introduces_turn(groups[index..])
     }
 
@@ -108,6 +110,12 @@ fn join_fragments(take groups: List<List<Phrase>>) -> List<List<Phrase>> {
   }
 
   joined
+}
+
+fn has_side(group: [Phrase]) -> Bool { group.any(phrase => phrase.part is :side(_)) }
+
+fn could_take_side(group: [Phrase]) -> Bool {
+  not group.any(phrase => phrase.part is :side(_) | :distance(_, _) | :verb(:turn_around))
 }
 
 fn introduces_turn(groups: [List<Phrase>]) -> Bool {

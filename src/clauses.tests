@@ -30,3 +30,10 @@ test "politeness isn't a clause, but a yes or a no is" {
 test "a clause with two sides is muddled" {
   expect read("gira a la derecha a la izquierda")[0].is_muddled
 }
+
+test "a turn with no verb is a clause of its own, if its neighbors can't use it" {
+  expect split("da media vuelta, a la izquierda, al final a la derecha")
+    == "da media vuelta / a la izquierda / al final a la derecha"
+  expect split("dos cuadras, a la derecha, sigue una cuadra")
+    == "dos cuadras / a la derecha / sigue una cuadra"
+}
