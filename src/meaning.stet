@@ -153,3 +153,12 @@ table pick_of(rank: Rank?, counts_here: Bool?) -> Pick {
   some(:next)   | _           => :ahead(1)
   some(:last)   | _           => :last
 }
+
+// It may make sense and still leave something out.
+pub fn makes_sense(clause: Clause) -> Bool {
+  _ = instruction(clause) catch question {
+    return question is not :unknown_word(_) | :not_understood
+  }
+
+  true
+}

@@ -1,0 +1,110 @@
+// One visitor's search for the bakery: what she's been told, where she's got to, and what's been
+// said.
+import ./clauses { Clause }
+import ./geometry { Pose, Spot }
+import ./meaning { Question }
+import ./slips { Slip }
+import ./speech { Speech }
+import ./town { Town }
+import ./sight
+import ./walker
+
+pub type Status = listening | walking | asking(Clause, Question) | arrived
+
+pub type Line =
+  | directions(Text)
+  | correction(Text, List<Slip>)
+  | remark(Speech)
+  | question(clause: Text, Speech)
+
+pub type Visit {
+  pub readonly streets: Town,
+  pub readonly pose: Pose,
+  pub readonly status: Status = :listening,
+  pub readonly footprints: Set<Spot> = Set(),
+  pub readonly conversation: List<Line>,
+  // The clause that she's following, the steps that are left of it, and the clauses after it.
+  pub readonly following: Text = "",
+  steps: List<Pose> = [],
+  waiting: Deque<Clause> = Deque(),
+}
+  // She's always in a street.
+  claim @streets.at(@pose.spot).is_street()
+  claim every step in @steps { @streets.at(step.spot).is_street() }
+
+  // She never gives thanks for the wrong place.
+  claim if @status is :arrived { @streets.is_beside(@pose.spot, :bakery) }
+
+pub fn Visit.new(streets: Town, start: Pose) -> Visit {
+  require streets.at(start.spot).is_street()
+
+  Visit { streets, pose: start, conversation: [:remark(speech.greeting())] }
+}
+
+pub fn Visit.is_listening(self) -> Bool { @status is :listening | :asking(_, _) }
+
+// She starts on the directions at the next call of `advance`.
+pub fn Visit.tell(edit self, directions: Str) {
+  require @is_listening()
+
+  claim @pose == old @pose
+
+  @conversation.push(:directions(directions))
+  told = clauses.read(directions)
+  if told.is_empty() { return }
+
+  @waiting = Deque()
+  for clause in told {
+    @correct(clause)
+    @waiting.push_back(clause)
+  }
+
+  @status = :walking
+}
+
+// A clause that makes no sense isn't corrected, since that would pass it off as good Spanish.
+fn Visit.correct(edit self, clause: Clause) {
+  if clause.slips.is_empty() or not meaning.makes_sense(clause) { return }
+  @conversation.push(:correction(clause.wording, clause.slips))
+}
+
+// Takes a step, or else starts on the next clause, or else looks around.
+pub fn Visit.advance(edit self) {
+  require @status is :walking
+
+  // When the directions run out, she has arrived if she's beside the bakery, however she got there.
+  claim (@status is :arrived)
+    == ((old @steps).size == 0
+      and (old @waiting).size == 0
+      and @streets.is_beside(@pose.spot, :bakery))
+
+  // She does none of a clause that she asks about.
+  claim if @status is :asking(_, _) { @pose == old @pose and @steps.is_empty() }
+
+  if not @steps.is_empty() {
+    @footprints.add(@pose.spot)
+    @pose = @steps.remove(0)
+  } else if @waiting.pop_front() is some(clause) {
+    @following = clause.wording
+    @steps = steps_for(@streets, @pose, clause) catch question {
+      @conversation.push(:question(clause.wording, speech.asking(question)))
+      @status = :asking(clause, question)
+      return
+    }
+  } else if @streets.is_beside(@pose.spot, :bakery) {
+    @conversation.push(:remark(speech.thanks()))
+    @status = :arrived
+  } else {
+    @conversation.push(:remark(speech.lost(sight.stop_at(@streets, @pose))))
+    @status = :listening
+  }
+}
+
+pub fn Visit.finish_walking(edit self) {
+  while @status is :walking { @advance() }
+}
+
+fn steps_for(streets: Town, from: Pose, clause: Clause) -> List<Pose> fails Question {
+  instruction = meaning.instruction(clause)
+  walker.follow(streets, from, instruction) catch doubt { fail Question.doubt(doubt) }
+}
