@@ -54,6 +54,8 @@ fn Clause.is_open_ended(self) -> Bool {
   (@verb == :go or @verb is none and @is_straight) and @side is none and @complement is none
 }
 
+pub fn Clause.is_yes_or_no(self) -> Bool { @wording is "sí" | "no" }
+
 pub fn Clause.mention(self) -> Mention? {
   if @complement is some(:mention(mention)) { mention } else { none }
 }

@@ -1,5 +1,6 @@
 // One visitor's search for the bakery: what she's been told, where she's got to, and what's been
 // said.
+import ./answers
 import ./clauses { Clause }
 import ./geometry { Pose, Spot }
 import ./meaning { Question }
@@ -26,7 +27,7 @@ pub type Visit {
   // The clause that she's following, the steps that are left of it, and the clauses after it.
   pub readonly following: Text = "",
   steps: List<Pose> = [],
-  waiting: Deque<Clause> = Deque(),
+  waiting: List<Clause> = [],
 }
   // She's always in a street.
   claim @streets.at(@pose.spot).is_street()
@@ -43,22 +44,29 @@ pub fn Visit.new(streets: Town, start: Pose) -> Visit {
 
 pub fn Visit.is_listening(self) -> Bool { @status is :listening | :asking(_, _) }
 
-// She starts on the directions at the next call of `advance`.
+// She starts on the directions at the next call of `advance`. After a short answer to her question,
+// she carries on with what she was told before. Anything else replaces that.
 pub fn Visit.tell(edit self, directions: Str) {
   require @is_listening()
 
   claim @pose == old @pose
 
   @conversation.push(:directions(directions))
-  told = clauses.read(directions)
+  var told = clauses.read(directions)
   if told.is_empty() { return }
 
-  @waiting = Deque()
-  for clause in told {
-    @correct(clause)
-    @waiting.push_back(clause)
+  var resumes = false
+  if @status is :asking(asked, question)
+      and answers.complete(asked, question, told[0]) is some(completed) {
+    told[0] = completed
+    resumes = told.size == 1
+  } else if told.size > 1 and told[0].is_yes_or_no() {
+    // As in "no, gira a la izquierda".
+    _ = told.remove(0)
   }
 
+  for clause in told { @correct(clause) }
+  @waiting = if resumes { told + @waiting } else { told }
   @status = :walking
 }
 
@@ -84,7 +92,8 @@ pub fn Visit.advance(edit self) {
   if not @steps.is_empty() {
     @footprints.add(@pose.spot)
     @pose = @steps.remove(0)
-  } else if @waiting.pop_front() is some(clause) {
+  } else if not @waiting.is_empty() {
+    clause = @waiting.remove(0)
     @following = clause.wording
     @steps = steps_for(@streets, @pose, clause) catch question {
       @conversation.push(:question(clause.wording, speech.asking(question)))

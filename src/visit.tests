@@ -70,3 +70,63 @@ test "new directions replace those that she stopped in" {
   visit = after(["gira y camina una cuadra", "camina dos cuadras"])
   expect visit.pose == at(4, 2, :east) and visit.status == :listening
 }
+
+fn check_answer(directions: Str, question: Question, answer: Str, end: Pose) {
+  expect after([directions]).status is :asking(_, asked) and asked == question
+  answered = after([directions, answer])
+  expect answered.pose == end and answered.status is :listening | :arrived
+}
+
+test "a short answer fills the gap, and she carries on with the rest" {
+  check_answer("gira y camina una cuadra", :which_side, "a la izquierda", at(2, 0, :north))
+  check_answer("toma la primera", :which_side, "derecha", at(4, 3, :south))
+  check_answer("sigue recto", :how_far, each("dos", "dos cuadras"), at(4, 2, :east))
+  check_answer("sigue recto", :how_far, each("el hotel", "hasta el hotel"), at(5, 2, :east))
+  check_answer("sigue derecha dos cuadras", :straight_or_right, "todo derecho", at(4, 2, :east))
+  check_answer(
+    "cruza la calle y gira derecho",
+    :straight_or_right,
+    "a la derecha",
+    at(4, 3, :south),
+  )
+}
+
+test "a short answer chooses among the things that she sees" {
+  check_answer(
+    "sigue hasta el café",
+    :doubt(:which_one(:building(:cafe))),
+    "el segundo",
+    at(5, 2, :east),
+  )
+  check_answer(
+    "sigue recto y gira a la derecha",
+    :doubt(:which_one(:side_street(:right))),
+    "en la última calle",
+    at(8, 3, :south),
+  )
+
+  (relation, x) = each(("antes", 4), ("después del hotel", 6))
+  check_answer(
+    "gira a la derecha en el hotel",
+    :doubt(:before_or_after(:hotel)),
+    relation,
+    at(x, 3, :south),
+  )
+}
+
+test "a yes or a no says whether the street that she's at counts" {
+  (answer, x) = each(("sí", 4), ("no", 6))
+  check_answer(
+    "camina dos cuadras y toma la primera a la derecha",
+    :doubt(:count_this_one(:side_street(:right))),
+    answer,
+    at(x, 3, :south),
+  )
+}
+
+test "a reply about something else isn't taken as the answer" {
+  expect after(["sigue hasta el café", "hasta el segundo semáforo"]).pose == at(6, 2, :east)
+  expect after(["sigue recto y gira a la derecha", "la primera a la izquierda"]).pose
+    == at(2, 1, :north)
+  expect after(["gira", "no, camina una cuadra"]).pose == at(2, 2, :east)
+}
