@@ -1,0 +1,30 @@
+import ./visit { Visit }
+
+fn arrives(streets: Town, start: Pose) -> Bool {
+  route = routes.to_bakery(streets, start) else return false
+  var visit = Visit.new(streets, start)
+  visit.tell(route.join(" "))
+  visit.finish_walking()
+  visit.status == :arrived and not visit.conversation.any(line => line is :correction(_, _))
+}
+
+test "a number picks a town" {
+  expect generate(7) == generate(7) and generate(7) != generate(8)
+}
+
+test "every town can be solved, and needs more than one clause" {
+  set_time_limit(120s)
+  for number in 1..=town_count {
+    Puzzle { streets, start } = generate(number)
+    expect routes.to_bakery(streets, start) is some(route) and route.size >= 2
+    expect arrives(streets, start)
+  }
+}
+
+test "wherever she gets lost, there's a way on to the bakery" (number: TownNumber) {
+  streets = generate(number).streets
+  for spot in town.all_spots().filter(each => streets.at(each).is_street()) {
+    expect exits(streets, spot).size >= 2
+    for heading in Heading.all { expect arrives(streets, Pose { spot, heading }) }
+  }
+}
