@@ -2,7 +2,7 @@
 import random { Rng }
 import ./geometry { Heading, Pose, Spot }
 import ./routes
-import ./town { Place, Town }
+import ./town { Place, Town, is_block, is_stretch }
 
 pub const town_count = 9999
 pub type TownNumber = Int where 1 <= it <= town_count
@@ -25,11 +25,6 @@ pub fn generate(number: TownNumber) -> Puzzle {
   for spot in rng.sample(crossings, traffic_lights) { streets.put(spot, :light) }
   Puzzle { start: choose_start(streets, edit rng), streets }
 }
-
-fn is_block(spot: Spot) -> Bool { spot.x % 2 == 1 and spot.y % 2 == 1 }
-
-// A stretch runs from one corner to the next.
-fn is_stretch(spot: Spot) -> Bool { spot.x % 2 != spot.y % 2 }
 
 fn exits(streets: Town, spot: Spot) -> List<Heading> {
   Heading.all.filter(heading => streets.at(spot.moved(heading)).is_street())

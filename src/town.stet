@@ -37,6 +37,11 @@ pub fn Town.new() -> Town { Town { rows: [[Tile.houses; width]; height] } }
 
 pub fn is_in_town(spot: Spot) -> Bool { 0 <= spot.x < width and 0 <= spot.y < height }
 
+pub fn is_block(spot: Spot) -> Bool { spot.x % 2 == 1 and spot.y % 2 == 1 }
+
+// A stretch runs from one corner to the next.
+pub fn is_stretch(spot: Spot) -> Bool { spot.x % 2 != spot.y % 2 }
+
 pub fn all_spots() -> List<Spot> {
   List.filled_by(width * height, index => Spot { x: index % width, y: index / width })
 }
