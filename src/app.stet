@@ -1,8 +1,15 @@
 // The state of the exercise, and what the learner can do to it.
+import ./phrase_book
 import ./puzzle { TownNumber }
 import ./visit { Visit }
 
-pub data App { town_number: TownNumber, visit: Visit, draft: Text = "", history: List<Text> = [] }
+pub data App {
+  town_number: TownNumber,
+  visit: Visit,
+  draft: Text = "",
+  history: List<Text> = [],
+  page: Size = 0,
+}
 
 fn visit_to(town_number: TownNumber) -> Visit {
   laid_out = puzzle.generate(town_number)
@@ -16,6 +23,10 @@ pub fn App.restart(edit self) { @visit = visit_to(@town_number) }
 pub fn App.next_town(edit self) {
   @town_number = @town_number % puzzle.town_count + 1
   @restart()
+}
+
+pub fn App.turn_page(edit self, pages: Int) {
+  @page = (@page + pages).floor_mod(phrase_book.pages.size)
 }
 
 // While she walks, the draft is kept until the learner has seen where she ends up.

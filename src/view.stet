@@ -3,6 +3,7 @@ import extra/term_ui as ui
 import extra/tui { Run, Style }
 import ./app { App }
 import ./map { Scale }
+import ./phrase_book { Entry }
 import ./speech { Speech }
 import ./visit { Line, Status }
 
@@ -10,8 +11,10 @@ const step_time = 250ms
 
 const min_columns = 80
 const min_rows = 24
+const border_columns = 2
 
 const muted = Style { dim: true }
+const phrase = Style { color: :cyan }
 const bold = Style { bold: true }
 
 pub fn show(edit app: App) {
@@ -26,8 +29,15 @@ pub fn show(edit app: App) {
     }
 
     scale = scale_for(columns, rows)
-    town_panel(app, scale)
-    conversation_panel(edit app)
+    ui.row(height: :fill, () => {
+      ui.column(width: :fixed(scale.map_columns() + border_columns), () => {
+        town_panel(app, scale)
+        conversation_panel(edit app)
+      })
+
+      phrase_book_panel(app.page)
+    })
+
     key_line(app.visit.status)
   })
 }
@@ -38,6 +48,8 @@ fn handle_keys(edit app: App) {
     match event {
       :key(:char('r'), :ctrl) => app.restart()
       :key(:char('n'), :ctrl) => app.next_town()
+      :key(:tab, :plain) => app.turn_page(1)
+      :key(:tab, :shift) => app.turn_page(-1)
       :key(:escape, _) => ui.quit()
       else => return false
     }
@@ -47,7 +59,13 @@ fn handle_keys(edit app: App) {
 }
 
 fn key_line(status: Status) {
-  keys = [("Enter", enter_help(status)), ("^R", "restart"), ("^N", "new town"), ("Esc", "quit")]
+  keys = [
+    ("Enter", enter_help(status)),
+    ("Tab", "phrases"),
+    ("^R", "restart"),
+    ("^N", "new town"),
+    ("Esc", "quit"),
+  ]
   runs = keys.flat_map(((key, help)) => [
     Run { text: " {key}", style: bold },
     Run { text: " {help} ", style: muted },
@@ -89,6 +107,28 @@ fn town_panel(app: App, scale: Scale) {
       (edit frame) => map.draw(edit frame, app.visit, scale),
     )
   })
+}
+
+fn phrase_book_panel(index: Size) {
+  page = phrase_book.pages[index]
+  ui.panel("Phrases {index + 1}/{phrase_book.pages.size} {page.title}", width: :fill, () => {
+    ui.with_size((columns, _) => {
+      for entry in page.sentences + page.words { show_entry(entry, columns) }
+    })
+  })
+}
+
+fn show_entry(entry: Entry, columns: Size) {
+  translation = "  {entry.english}"
+  if entry.spanish.char_count() + translation.char_count() <= columns {
+    return ui.styled_text([
+      Run { text: entry.spanish, style: phrase },
+      Run { text: translation, style: muted },
+    ])
+  }
+
+  ui.text(entry.spanish, style: phrase)
+  ui.text(translation, style: muted)
 }
 
 fn conversation_panel(edit app: App) {

@@ -62,3 +62,13 @@ test "a window that's too small says so" {
   var screen = Screen.new(60, 20)
   expect screen.press("").contains("at least 80 by 24")
 }
+
+test "Tab goes round the phrase book, and each page fits the smallest window" {
+  var screen = Screen.new()
+  for last_line in ["1st, 2nd, 3rd, 4th", "and, then", "The bakery is on the", "la calle  street"] {
+    expect screen.press("").contains(last_line)
+    _ = screen.press("\t")
+  }
+
+  expect screen.press("").contains("1/4") and screen.press("\x1b[Z").contains("4/4")
+}

@@ -1,0 +1,61 @@
+// The phrases that the learner is shown. The first page is enough for any town.
+import ./town { Place }
+
+pub data Entry { spanish: Text, english: Text }
+
+// `words` can be swapped into the sentences.
+pub data Page { title: Text, sentences: List<Entry>, words: List<Entry> = [] }
+
+fn entry(take spanish: Text, take english: Text) -> Entry { Entry { spanish, english } }
+
+pub const pages: List<Page> = [
+  Page {
+    title: "Basics",
+    sentences: [
+      entry("Gira a la izquierda", "Turn left"),
+      entry("Gira a la derecha", "Turn right"),
+      entry("Camina dos cuadras", "Walk two blocks"),
+      entry("Sigue hasta el banco", "Go as far as the bank"),
+      entry("Toma la segunda calle a la derecha", "Take the second right"),
+      entry("Da media vuelta", "Turn around"),
+      entry("Está a la izquierda", "It's on the left"),
+    ],
+    words: [
+      entry("una, dos, tres, cuatro", "one, two, three, four"),
+      entry("primera, segunda, tercera, cuarta", "1st, 2nd, 3rd, 4th"),
+    ],
+  },
+  Page {
+    title: "Streets",
+    sentences: [
+      entry("Sigue recto una cuadra", "Go straight one block"),
+      entry("Sigue hasta la esquina", "Go to the corner"),
+      entry("Sigue hasta el final", "Go to the street's end"),
+      entry("Cruza la calle", "Cross the street"),
+      entry("Cruza dos calles", "Cross two streets"),
+      entry("Toma la última calle a la izquierda", "Take the last left"),
+    ],
+    words: [entry("la próxima", "the next"), entry("y, luego", "and, then")],
+  },
+  Page {
+    title: "Landmarks",
+    sentences: [
+      entry("Pasa el museo", "Go past the museum"),
+      entry("En el semáforo, gira a la derecha", "At the light, go right"),
+      entry("Antes del banco, gira a la izquierda", "Left before the bank"),
+      entry("Después de la iglesia, gira a la derecha", "Right after the church"),
+      entry("Ve hasta el segundo café", "Go to the second café"),
+      entry("La panadería está a la derecha", "The bakery is on the right"),
+    ],
+  },
+  Page {
+    title: "Places",
+    sentences: [],
+    words: Place.all.map(place => entry("{place.gender.article} {place.spanish}", place.english))
+      + [
+        entry("el semáforo", "traffic light"),
+        entry("la esquina", "corner"),
+        entry("la calle", "street"),
+      ],
+  },
+]
