@@ -46,6 +46,7 @@ pub fn show(edit app: App) {
 fn handle_keys(edit app: App) {
   ui.intercept_keys(event => {
     match event {
+      :key(:char('g'), :ctrl) => app.visit.add_hint()
       :key(:char('r'), :ctrl) => app.restart()
       :key(:char('n'), :ctrl) => app.next_town()
       :key(:tab, :plain) => app.turn_page(1)
@@ -62,6 +63,7 @@ fn key_line(status: Status) {
   keys = [
     ("Enter", enter_help(status)),
     ("Tab", "phrases"),
+    ("^G", "hint"),
     ("^R", "restart"),
     ("^N", "new town"),
     ("Esc", "quit"),
@@ -163,6 +165,7 @@ fn show_line(line: Line) {
       ui.text(wording, style: Style { color: :yellow })
       ui.text(slips.map(slip => slip.tip()).join(" "), style: muted)
     })
+    :hint(sentence) => spoken_by("Hint", :green, () => ui.text(sentence))
     :remark(said) => spoken_by("Ella", :magenta, () => show_speech(said))
     :question(clause, said) => spoken_by("Ella", :magenta, () => {
       show_speech(Speech { ..said, spanish: "«{clause}»… {said.spanish}" })

@@ -72,3 +72,9 @@ test "Tab goes round the phrase book, and each page fits the smallest window" {
 
   expect screen.press("").contains("1/4") and screen.press("\x1b[Z").contains("4/4")
 }
+
+test "Ctrl-G suggests a sentence for where she is now" {
+  var screen = Screen.new()
+  expect screen.press("\x07").contains("Hint Está a la izquierda.")
+  expect screen.press("da la vuelta\r\r\x07").contains("Hint Da media vuelta.")
+}

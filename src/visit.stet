@@ -7,6 +7,7 @@ import ./meaning { Question }
 import ./slips { Slip }
 import ./speech { Speech }
 import ./town { Town }
+import ./routes
 import ./sight
 import ./walker
 
@@ -15,6 +16,7 @@ pub type Status = listening | walking | asking(Clause, Question) | arrived
 pub type Line =
   | directions(Text)
   | correction(Text, List<Slip>)
+  | hint(Text)
   | remark(Speech)
   | question(clause: Text, Speech)
 
@@ -74,6 +76,13 @@ pub fn Visit.tell(edit self, directions: Str) {
 fn Visit.correct(edit self, clause: Clause) {
   if clause.slips.is_empty() or not meaning.makes_sense(clause) { return }
   @conversation.push(:correction(clause.wording, clause.slips))
+}
+
+// Suggests the next sentence, from wherever she has got to.
+pub fn Visit.add_hint(edit self) {
+  if not @is_listening() { return }
+  route = routes.to_bakery(@streets, @pose) else panic("every street leads to the bakery")
+  @conversation.push(:hint(route[0]))
 }
 
 // Takes a step, or else starts on the next clause, or else looks around.
