@@ -41,9 +41,9 @@ pub const pages: List<Page> = [
     title: "Landmarks",
     sentences: [
       entry("Pasa el museo", "Go past the museum"),
-      entry("En el semáforo, gira a la derecha", "At the light, go right"),
-      entry("Antes del banco, gira a la izquierda", "Left before the bank"),
-      entry("Después de la iglesia, gira a la derecha", "Right after the church"),
+      entry("En el semáforo, gira a la derecha", "Turn right at the light"),
+      entry("Antes del banco, gira a la izquierda", "Before the bank, turn left"),
+      entry("Después de la iglesia, gira a la derecha", "After the church, turn right"),
       entry("Ve hasta el segundo café", "Go to the second café"),
       entry("La panadería está a la derecha", "The bakery is on the right"),
     ],

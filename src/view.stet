@@ -63,8 +63,9 @@ fn key_line(status: Status) {
   keys = [
     ("Enter", enter_help(status)),
     ("Tab", "phrases"),
+    ("PgUp", "back"),
     ("^G", "hint"),
-    ("^R", "restart"),
+    ("^R", "retry"),
     ("^N", "new town"),
     ("Esc", "quit"),
   ]
@@ -76,9 +77,9 @@ fn key_line(status: Status) {
 }
 
 table enter_help(status: Status) -> Str {
-  :listening or :asking(_, _) => "say it"
+  :listening or :asking(_, _) => "say"
   :walking                    => "hurry"
-  :arrived                    => "next town"
+  :arrived                    => "next"
 }
 
 table placeholder(status: Status) -> Str {
@@ -130,7 +131,10 @@ fn show_entry(entry: Entry, columns: Size) {
   }
 
   ui.text(entry.spanish, style: phrase)
-  ui.text(translation, style: muted)
+  ui.row(() => {
+    ui.label("", width: :fixed(2))
+    ui.text(entry.english, style: muted, width: :fill)
+  })
 }
 
 fn conversation_panel(edit app: App) {

@@ -78,3 +78,13 @@ test "Ctrl-G suggests a sentence for where she is now" {
   expect screen.press("\x07").contains("Hint Está a la izquierda.")
   expect screen.press("da la vuelta\r\r\x07").contains("Hint Da media vuelta.")
 }
+
+test "the corrections to several clauses fit on the screen with her reply" {
+  var screen = Screen.new()
+  shown = screen.press("girar izquierda, girar derecha y camina una cuadras\r\r")
+  expect shown.contains("Casi gira a la izquierda … gira a la derecha")
+    and shown.contains("What now?")
+  expect shown.contains("Esc quit")
+  expect not shown.contains("Perdón") and screen.press("\x1b[5~").contains("Perdón")
+  expect screen.press("\x07").contains("Hint")
+}

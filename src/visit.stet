@@ -67,15 +67,17 @@ pub fn Visit.tell(edit self, directions: Str) {
     _ = told.remove(0)
   }
 
-  for clause in told { @correct(clause) }
+  @correct(told)
   @waiting = if resumes { told + @waiting } else { told }
   @status = :walking
 }
 
 // A clause that makes no sense isn't corrected, since that would pass it off as good Spanish.
-fn Visit.correct(edit self, clause: Clause) {
-  if clause.slips.is_empty() or not meaning.makes_sense(clause) { return }
-  @conversation.push(:correction(clause.wording, clause.slips))
+fn Visit.correct(edit self, told: [Clause]) {
+  slipped = told.filter(clause => not clause.slips.is_empty() and meaning.makes_sense(clause))
+  if slipped.is_empty() { return }
+  slips = Set.of(slipped.flat_map(clause => clause.slips)).keys()
+  @conversation.push(:correction(slipped.map(clause => clause.wording).join(" … "), slips))
 }
 
 // Suggests the next sentence, from wherever she has got to.
