@@ -21,6 +21,10 @@ pub fn thanks() -> Speech {
   )
 }
 
+pub fn almost_there() -> Speech {
+  say("Huele a pan… ¡Estoy muy cerca! ¿Y ahora?", "I smell bread… I'm very close! What now?")
+}
+
 // She says this when the directions have ended somewhere else.
 pub fn lost(here: Stop) -> Speech {
   at = whereabouts(here)

@@ -56,6 +56,12 @@ pub fn Town.put(edit self, spot: Spot, tile: Tile) {
   @rows[spot.y][spot.x] = tile
 }
 
+pub fn Town.is_at_corner_of(self, spot: Spot, place: Place) -> Bool {
+  Heading.all.any(
+    heading => @at(spot.moved(heading).moved(heading.turned(:right))) == :building(place)
+  )
+}
+
 pub fn Town.is_beside(self, spot: Spot, place: Place) -> Bool {
   Heading.all.any(heading => @at(spot.moved(heading)) == :building(place))
 }

@@ -115,7 +115,9 @@ pub fn Visit.advance(edit self) {
     @conversation.push(:remark(speech.thanks()))
     @status = :arrived
   } else {
-    @conversation.push(:remark(speech.lost(sight.stop_at(@streets, @pose))))
+    is_close = @streets.is_at_corner_of(@pose.spot, :bakery)
+    here = sight.stop_at(@streets, @pose)
+    @conversation.push(:remark(if is_close { speech.almost_there() } else { speech.lost(here) }))
     @status = :listening
   }
 }

@@ -28,7 +28,8 @@ test "any directions that end at the bakery succeed" {
 }
 
 test "walking past the bakery, or only to its corner, isn't arriving" {
-  expect after([each("sigue hasta el final", "camina tres cuadras")]).status == :listening
+  visit = after([each("sigue hasta el final", "camina tres cuadras")])
+  expect visit.status == :listening and visit.conversation.last() == :remark(speech.almost_there())
 }
 
 test "a mistake of meaning takes her somewhere else, and she goes on from there" {
