@@ -7,8 +7,14 @@ fn meanings(line: Str) -> List<Instruction> {
 fn the(feature: Feature, pick: Pick = :only) -> Target { Target { feature, pick } }
 
 test "going" {
-  expect meanings(each("camina dos cuadras", "sigue recto 2 calles", "dos manzanas"))
-    == [:go_to(the(:corner, :ahead(2)))]
+  expect meanings(
+    each(
+      "camina dos cuadras",
+      "sigue recto 2 calles",
+      "dos manzanas",
+      "ve por esta calle dos cuadras",
+    )
+  ) == [:go_to(the(:corner, :ahead(2)))]
   expect meanings(each("sigue hasta el banco", "ve al banco")) == [:go_to(the(:building(:bank)))]
   expect meanings("sigue hasta la esquina") == [:go_to(the(:corner, :ahead(1)))]
   expect meanings("sigue hasta el final de la calle") == [:go_to(the(:end))]
@@ -30,7 +36,8 @@ test "turning" {
 }
 
 test "passing and pointing" {
-  expect meanings("cruza la calle") == [:go_past(the(:corner, :from_here(1)))]
+  expect meanings(each("cruza la calle", "cruza por calle", "cruza por la calle"))
+    == [:go_past(the(:corner, :from_here(1)))]
   expect meanings("cruza dos calles") == [:go_past(the(:corner, :nth(2)))]
   expect meanings("pasa el último café") == [:go_past(the(:building(:cafe), :last))]
   expect meanings(each("está a la derecha", "a la derecha, está la panadería"))
@@ -48,7 +55,9 @@ test "a clause can settle what its neighbor leaves open" {
 test "she asks for what's missing" {
   expect meanings(each("gira", "toma la segunda calle", "la panadería está")) fails :which_side
   expect meanings(each("sigue recto", "camina y da media vuelta")) fails :how_far
-  expect meanings(each("gira derecho", "sigue derecha")) fails :straight_or_right
+  expect meanings(
+    each("gira derecho", "sigue derecha", "esta , derecho", "siga usted derecha")
+  ) fails :straight_or_right
 }
 
 test "she doesn't skip the words that she can't use" {

@@ -56,7 +56,8 @@ fn Reader.read_mention(edit self, previous: Part) -> Part? {
   if not @is_mention(mention, size) { return none }
 
   // A short answer such as "el segundo" has no noun here to agree with.
-  if mention.noun is none and (mention.rank is none or previous is :link and @ends_clause(size)) {
+  if mention.noun is none
+      and (mention.rank is none or previous is :link and @meaning(size) is :link) {
     @accept(size)
     return :mention(mention)
   }
@@ -68,7 +69,11 @@ fn Reader.read_mention(edit self, previous: Part) -> Part? {
   @accept_ordinal(name, gender)
   if mention.noun is not none { @accept() }
   if mention.noun == :end and @spelling(0, 3) is "de la calle" | "de esta calle" { @accept(3) }
-  :mention(mention)
+
+  // "Sigue por esta calle" names no goal.
+  is_this_street = mention
+    is Mention { preposition: some(:along), rank: none | some(:this), noun: some(:street) }
+  if is_this_street and @verb == :go { :straight } else { :mention(mention) }
 }
 
 // "Después" can also mean "then", and "primero" "first of all".

@@ -31,6 +31,8 @@ pub fn read(line: Str) -> List<Phrase> {
   var reader = Reader { input: words.split(line) }, found = List<Phrase>()
   while reader.position < reader.input.size {
     part = reader.read_part(found.last()?.part else :link)
+    if part is :verb(verb) { reader.verb = verb }
+    if part is :link { reader.verb = none }
     found.push(Phrase {
       part,
       wording: replace(edit reader.wording, []).join(" "),
@@ -44,6 +46,7 @@ pub fn read(line: Str) -> List<Phrase> {
 // A `read_` method that returns none has read nothing.
 type Reader {
   input: List<Word>,
+  verb: Verb? = none,  // the latest in this sentence
   position: Size = 0,
   wording: List<Text> = [],
   slips: List<Slip> = [],
@@ -84,7 +87,7 @@ fn Reader.accept_as(edit self, size: Size, correct: Str, take slip: Slip) {
 
 fn Reader.read_part(edit self, previous: Part) -> Part {
   @read_idiom()
-    else @read_side(previous)
+    else @read_side()
     else @read_distance()
     else @read_mention(previous)
     else @read_word()
@@ -101,8 +104,6 @@ const idioms: List<(Text, Text?, Part)> = [
   ("hacia adelante", none, :straight),
   ("adelante", none, :straight),
   ("de frente", none, :straight),
-  ("por la calle", none, :straight),
-  ("por esta calle", none, :straight),
   ("por favor", none, :courtesy),
 ]
 
@@ -133,11 +134,11 @@ fn Reader.side_opening_size(self) -> Int? {
   if side_openings.has(opening) or mistaken_side_openings.has(opening) { size } else { none }
 }
 
-fn Reader.read_side(edit self, previous: Part) -> Part? {
+fn Reader.read_side(edit self) -> Part? {
   size = try @side_opening_size()
 
   // With no "a la", only the last letter tells "straight on" from "right".
-  if size == 0 and bare_side(@spelling(0), previous) is some(part) {
+  if size == 0 and bare_side(@spelling(0), @verb) is some(part) {
     @accept()
     return part
   }
@@ -149,11 +150,11 @@ fn Reader.read_side(edit self, previous: Part) -> Part? {
   :side(side)
 }
 
-table bare_side(word: Str, previous: Part) -> Part? {
-  "derecho" | :verb(:turn) or :verb(:be) => :straight_or_right
-  "derecho" | _                          => :straight
-  "derecha" | :verb(:go)                 => :straight_or_right
-  _         | _                          => none
+table bare_side(word: Str, verb: Verb?) -> Part? {
+  "derecho" | some(:turn) or some(:be) => :straight_or_right
+  "derecho" | _                        => :straight
+  "derecha" | some(:go)                => :straight_or_right
+  _         | _                        => none
 }
 
 // Reads "dos cuadras", or "después de dos cuadras".

@@ -95,3 +95,7 @@ test "articles and ordinals are made to agree" {
     "Mind the accents: «café». Mind the accents: «está».",
   )
 }
+
+test "an ordinal before a comma isn't a short answer, so it agrees with calle" {
+  expect corrected("el último, a la derecha") == "la última , a la derecha"
+}

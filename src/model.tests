@@ -1,0 +1,189 @@
+// Compares the whole path from Spanish to footsteps with a plain walker that knows no Spanish, and
+// that uses nothing of the program's but the town's tiles.
+import random
+import ./clauses
+import ./geometry { Spot }
+import ./meaning
+import ./puzzle { TownNumber }
+import ./town { Place, Tile, Town }
+import ./visit { Visit }
+
+type Few = Int where 1 <= it <= 3
+
+type Order =
+  | walk(Few)
+  | turn(is_right: Bool)
+  | take_street(Few, is_right: Bool)
+  | go_to(Place)
+  | turn_after(Place, is_right: Bool)
+  | turn_before(Place, is_right: Bool)
+  | point_out(is_right: Bool)
+  | turn_around
+
+// Returns the order in good Spanish, and in a beginner's.
+fn spanish(order: Order) -> (Text, Text) {
+  match order {
+    :walk(n) =>
+      ("camina {["una cuadra", "dos cuadras", "tres cuadras"][n - 1]}", "caminar {n} cuadra")
+    :turn(is_right) => ("gira a la {side(is_right)}", "giras {side(is_right)}")
+    :take_street(n, is_right) => {
+      stem = ["primer", "segund", "tercer"][n - 1]
+      (
+        "toma la {stem}a calle a la {side(is_right)}",
+        "tomar el {stem}o calle en la {side(is_right)}",
+      )
+    }
+    :go_to(place) => ("sigue hasta {place.gender.article} {place.spanish}", "ir a {place.spanish}")
+    :turn_after(place, is_right) => turn_near("después", place, is_right)
+    :turn_before(place, is_right) => turn_near("antes", place, is_right)
+    :point_out(is_right) => ("está a la {side(is_right)}", "el panaderia es al {side(is_right)}")
+    :turn_around => ("da media vuelta", "dar medio vuelta")
+  }
+}
+
+fn side(is_right: Bool) -> Str {
+  if is_right { "derecha" } else { "izquierda" }
+}
+
+fn turn_near(when: Str, place: Place, is_right: Bool) -> (Text, Text) {
+  of_the = if place.gender is :masculine { "del" } else { "de la" }
+  (
+    "{when} {of_the} {place.spanish}, gira a la {side(is_right)}",
+    "girar {side(is_right)} {when} el {place.spanish}",
+  )
+}
+
+data Walker { streets: Town, x: Int, y: Int, dx: Int, dy: Int }
+
+fn Walker.turned(self, is_right: Bool) -> Walker {
+  if is_right { Walker { ..self, dx: -@dy, dy: @dx } } else { Walker { ..self, dx: @dy, dy: -@dx } }
+}
+
+fn Walker.stepped(self) -> Walker { Walker { ..self, x: @x + @dx, y: @y + @dy } }
+fn Walker.tile(self) -> Tile { @streets.at(Spot { x: @x, y: @y }) }
+fn Walker.toward(self, is_right: Bool) -> Walker { @turned(is_right).stepped() }
+fn Walker.opens(self, is_right: Bool) -> Bool { @toward(is_right).tile() is :street | :light }
+fn Walker.is_at_corner(self) -> Bool { @opens(true) or @opens(false) }
+
+fn Walker.is_by(self, place: Place) -> Bool {
+  [true, false].any(is_right => @toward(is_right).tile() == :building(place))
+}
+
+// Returns none if she should ask.
+fn Walker.obey(self, order: Order) -> Walker? {
+  var street = List<Walker>(), next = copy self
+  while next.tile() is :street | :light {
+    street.push(next)
+    next = next.stepped()
+  }
+
+  match order {
+    :walk(n) => street[1..].filter(each => each.is_at_corner()).get(n - 1)
+    :turn(is_right) => {
+      corner = try street.first_where(each => each.is_at_corner())
+      if corner.opens(is_right) { corner.toward(is_right) } else { none }
+    }
+    :take_street(n, is_right) => {
+      openings = street.filter(each => each.opens(is_right))
+      if @opens(is_right) and openings.size > n { return none }
+      (try openings.get(n - 1)).toward(is_right)
+    }
+    :go_to(place) => street[try find_only(street, place)]
+    :turn_after(place, is_right) => {
+      rest = street[try find_only(street, place)..]
+      (try rest.first_where(each => each.opens(is_right))).toward(is_right)
+    }
+    :turn_before(place, is_right) => {
+      approach = street[..try find_only(street, place)]
+      (try approach.last_where(each => each.opens(is_right))).toward(is_right)
+    }
+    :point_out(is_right) =>
+      street.first_where(each => each.toward(is_right).tile() == :building(:bakery))
+    :turn_around => Walker { ..self, dx: -@dx, dy: -@dy }
+  }
+}
+
+fn find_only(street: [Walker], place: Place) -> Size? {
+  if street.count(each => each.is_by(place)) > 1 { return none }
+  street.find_where(each => each.is_by(place))
+}
+
+test "she ends where the plain walker does, with slips or without" (
+  number: TownNumber,
+  orders: List<(Order, Bool)>,
+) {
+  puzzle.Puzzle { streets, start } = puzzle.generate(number)
+  var walker = Walker {
+    streets,
+    x: start.spot.x,
+    y: start.spot.y,
+    dx: start.heading.dx,
+    dy: start.heading.dy,
+  }
+
+  // An order that she asks about is then left out, so that the directions can grow long.
+  var so_far = "", has_slipped = false
+  for (order, slips) in orders.first_items(40) {
+    (good, bad) = spanish(order)
+    directions = "{so_far}{if slips { bad } else { good }}. "
+    var visit = Visit.new(streets, start)
+    visit.tell(directions)
+    visit.finish_walking()
+    expect visit.conversation.any(line => line is :correction(_, _)) == (has_slipped or slips)
+
+    if walker.obey(order) is some(moved) {
+      (walker, so_far, has_slipped) = (moved, directions, has_slipped or slips)
+      expect visit.status == if walker.is_by(:bakery) { :arrived } else { :listening }
+    } else {
+      expect visit.status is :asking(_, _)
+    }
+
+    pose = visit.pose
+    expect (pose.spot.x, pose.spot.y, pose.heading.dx, pose.heading.dy)
+      == (walker.x, walker.y, walker.dx, walker.dy)
+  }
+}
+
+const scraps = """
+  gira|girar|sigue|toma|pasa|cruza|da|de|del|está|esta|es|media|vuelta|a|al|en|por|hasta|hacia|el|la
+  antes|después|derecha|derecho|izquierda|a la derecha|a la izquierda|recto|todo|un|dos|cuadra|calle
+  calles|esquina|final|semáforo|el café|banco|la panadería|primero|segunda|último|próxima|sí|no|aquí
+  y|,|.|llegar|por favor|mano
+  """
+
+fn jumble(edit rng: random.Rng) -> Text {
+  choices = scraps.lines().flat_map(line => line.split('|').list())
+  List.filled_by(rng.between(1, 6), _ => choices[rng.below(choices.size)]).join(" ")
+}
+
+test "a correction needs no correcting, and means what was typed" {
+  var rng = random.new(1), corrections = 0
+  for _ in 0..100_000 {
+    line = jumble(edit rng)
+    [typed] = clauses.read(line) else continue
+    if typed.slips.is_empty() { continue }
+    instruction = meaning.instruction(typed) catch _ { continue }
+    [corrected] = clauses.read(typed.wording) else panic("{line} became several clauses")
+    meant = meaning.instruction(corrected) catch question { panic("{line} became {question}") }
+    if not corrected.slips.is_empty() or meant != instruction {
+      panic("{line} became {typed.wording}")
+    }
+
+    corrections += 1
+  }
+
+  expect corrections > 1000
+}
+
+test "she has a reply to any jumble of words" (number: TownNumber, seed: Int) {
+  puzzle.Puzzle { streets, start } = puzzle.generate(number)
+  var visit = Visit.new(streets, start), rng = random.new(seed)
+  for _ in 0..200 {
+    line = jumble(edit rng)
+    visit.tell(line)
+    visit.finish_walking()
+    expect clauses.read(line).is_empty()
+      or visit.conversation.last() is some(:remark(_) | :question(_, _))
+    if visit.status is :arrived { return }
+  }
+}
