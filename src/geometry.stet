@@ -33,10 +33,17 @@ pub fn Spot.moved(self, heading: Heading, steps: Int = 1) -> Spot {
 pub data Pose { spot: Spot, heading: Heading }
 
 pub fn Pose.ahead(self, steps: Int) -> Pose {
+  claim result.heading == @heading
+  claim result.spot.x - @spot.x == steps * @heading.dx
+    and result.spot.y - @spot.y == steps * @heading.dy
+
   Pose { spot: @spot.moved(@heading, steps), heading: @heading }
 }
 
 pub fn Pose.turned(self, side: Side) -> Pose {
+  // She faces what was on that side.
+  claim result.spot == @spot and result.ahead(1).spot == @beside(side)
+
   Pose { spot: @spot, heading: @heading.turned(side) }
 }
 
@@ -47,7 +54,17 @@ pub fn Pose.turned_around(self) -> Pose {
   @turned(:right).turned(:right)
 }
 
-pub fn Pose.beside(self, side: Side) -> Spot { @spot.moved(@heading.turned(side)) }
+pub fn Pose.beside(self, side: Side) -> Spot {
+  claim if side is :right {
+    result.x == @spot.x - @heading.dy and result.y == @spot.y + @heading.dx
+  }
+
+  claim if side is :left {
+    result.x == @spot.x + @heading.dy and result.y == @spot.y - @heading.dx
+  }
+
+  @spot.moved(@heading.turned(side))
+}
 
 test "someone who walks down the map has the west on their right" {
   pose = Pose { spot: Spot { x: 2, y: 1 }, heading: :south }
