@@ -12,3 +12,16 @@
 5. Any supported directions that end at the bakery succeed, however roundabout, and no others do.
 6. A grammar slip gets a correction, and she goes where the corrected sentence would send her.
 7. In every town, the phrase book is enough to get her to the bakery.
+
+## Other rules
+- A block ends at each corner that has a side street, on either side.
+- A plain "gira" is at the corner where she stands, or else the next one. If that has no street on that side, she asks. After a turn she walks half a block into the new street.
+- "Sigue recto" needs a distance, a goal or a next clause that gives one. "Sigue recto y gira" is ambiguous if several streets ahead would do.
+- A building fills its block, and she sees it from any street along it. A turn "en el banco" is ambiguous if both of its corners would do.
+- If she's already at something that she's told to count, she asks whether it counts, unless only one count is possible. Right after "pasa el banco", the corner that she has reached counts.
+- "Está a la derecha" sends her down her street to the bakery, if it's on that side. If it isn't, she asks, even when it's on her other side or just behind her.
+- Every town has two cafés and two traffic lights. If she sees both, she asks which.
+- After a short answer she carries on with the remaining clauses. Any other directions replace them, and start from where she is.
+- A clause with a word that she doesn't know is asked about, and isn't corrected. A typo of one letter is forgiven in a word of five letters or more, if it can only mean one thing.
+- "Gira derecho" and "sigue derecha" are asked about and not corrected, since either "straight" or "right" could be meant.
+- "Giras" and "sigues" are followed, with a tip that gives the command form.

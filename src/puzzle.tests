@@ -28,3 +28,27 @@ test "wherever she gets lost, there's a way on to the bakery" (number: TownNumbe
     for heading in Heading.all { expect arrives(streets, Pose { spot, heading }) }
   }
 }
+
+fn in_town_3(lines: [Str]) -> Visit {
+  Puzzle { streets, start } = generate(3)
+  var visit = Visit.new(streets, start)
+  for line in lines {
+    visit.tell(line)
+    visit.finish_walking()
+  }
+
+  visit
+}
+
+test "the README's examples" {
+  route = "Gira a la izquierda y toma la primera calle a la izquierda. Está a la derecha."
+  expect in_town_3([route]).status == :arrived
+
+  slipped = in_town_3(["girar a el izquierda"])
+  expect slipped.conversation[2] is :correction("gira a la izquierda", _)
+  expect slipped.pose.heading == :south
+  expect in_town_3(["Gira.", "a la izquierda"]).pose == slipped.pose
+
+  astray = in_town_3(["Da media vuelta y sigue hasta la farmacia."])
+  expect astray.streets.is_beside(astray.pose.spot, :pharmacy)
+}
