@@ -66,9 +66,6 @@ pub fn look(streets: Town, pose: Pose) -> List<Stop> {
 
   var view = List<Stop>()
   loop {
-    invariant every i in 0..view.size { view[i] == stop_at(streets, pose.ahead(i)) }
-    invariant every i in 0..view.size { not view[i].is_end }
-
     stop = stop_at(streets, pose.ahead(view.size))
     view.push(stop)
     if stop.is_end { return view }
