@@ -20,8 +20,8 @@ pub data Clause {
   is_muddled: Bool = false,
   // Whether an ordinal counts what she's already at, if the learner has settled that.
   counts_here: Bool? = none,
-  // In "sigue recto y gira", the first clause leads on, and the second is somewhere ahead.
-  leads_on: Bool = false,
+  // In "sigue recto y gira", the first clause leads into a turn, which is somewhere ahead.
+  leads_into: Verb? = none,
   is_somewhere_ahead: Bool = false,
 }
 
@@ -39,7 +39,7 @@ pub fn read(line: Str) -> List<Clause> {
 // Lets two neighbors settle what each of them would leave open by itself.
 fn connect(edit first: Clause, edit second: Clause) {
   if first.is_open_ended() and not second.is_open_ended() and second.verb != :turn_around {
-    first.leads_on = true
+    first.leads_into = second.verb else :go
     second.is_somewhere_ahead = true
   }
 

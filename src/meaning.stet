@@ -52,7 +52,12 @@ fn going(clause: Clause) -> Instruction fails Question {
 
   if clause.side is not none { return turning(clause) }
   match clause.complement {
-    none => if clause.leads_on { :set_off } else { fail Question.how_far }
+    none => {
+      next = clause.leads_into else fail Question.how_far
+
+      // Going straight rules out turning at the corner where she stands, but not crossing it.
+      :set_off(next is not :cross | :pass)
+    }
     some(:distance(blocks, _)) => :go_to(Target { feature: :corner, pick: :ahead(blocks) })
     else => fail Question.not_understood
   }

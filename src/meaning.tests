@@ -47,7 +47,7 @@ test "passing and pointing" {
 
 test "a clause can settle what its neighbor leaves open" {
   expect meanings("sigue recto y gira a la derecha")
-    == [:set_off, :turn(:right, :at, the(:side_street(:right)))]
+    == [:set_off(true), :turn(:right, :at, the(:side_street(:right)))]
   expect meanings("pasa el banco y toma la primera a la derecha")[1]
     == :turn(:right, :at, the(:side_street(:right), :from_here(1)))
 }

@@ -131,3 +131,8 @@ test "a reply about something else isn't taken as the answer" {
     == at(2, 1, :north)
   expect after(["gira", "no, camina una cuadra"]).pose == at(2, 2, :east)
 }
+
+test "told to go straight and cross, she crosses the street that she's at" {
+  crossing = each("cruza la calle", "pasa esta esquina")
+  expect after(["camina dos cuadras", "sigue recto y {crossing}"]).pose == at(5, 2, :east)
+}

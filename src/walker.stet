@@ -7,7 +7,7 @@ import ./town { Town }
 pub type Relation = at | before | after
 
 pub type Instruction =
-  | set_off  // "go straight", when the next clause says how far
+  | set_off(leaves_corner: Bool)  // "go straight", when the next clause says how far
   | go_to(Target)
   | go_past(Target)
   | turn(Side, Relation, Target)
@@ -88,11 +88,9 @@ pub fn follow(streets: Town, from: Pose, instruction: Instruction) -> List<Pose>
 
   view = sight.look(streets, from)
   match instruction {
-    :set_off => {
+    :set_off(leaves_corner) => {
       if view[0].is_end { fail Doubt.street_ends }
-
-      // She leaves a corner, so that the next clause doesn't count it.
-      straight_on(from, if view[0].has(:corner) { 1 } else { 0 })
+      straight_on(from, if leaves_corner and view[0].has(:corner) { 1 } else { 0 })
     }
     :go_to(goal) => straight_on(from, locate(view, goal))
     :go_past(landmark) => {

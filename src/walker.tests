@@ -52,9 +52,9 @@ test "she passes a landmark by one step, unless the street ends there" {
 }
 
 test "setting off only takes her out of a corner" {
-  expect end_of(at(1, 4, :east), :set_off) == at(1, 4, :east)
-  expect end_of(at(2, 4, :east), :set_off) == at(3, 4, :east)
-  expect end_of(at(4, 4, :east), :set_off) fails :street_ends
+  expect end_of(at(1, 4, :east), :set_off(true)) == at(1, 4, :east)
+  expect end_of(at(2, 4, :east), :set_off(true)) == at(3, 4, :east)
+  expect end_of(at(4, 4, :east), :set_off(true)) fails :street_ends
 }
 
 expect end_of(at(1, 4, :east), :turn_around) == at(1, 4, :west)
