@@ -201,6 +201,7 @@ fn Reader.read_counted(edit self, opening_size: Size, count: Count, unit: Unit) 
     if number == "un" { :wording("un {noun}") } else { :gender(singular, gender) },
   )
   @accept_as(1, noun, :plural("{number} {noun}"))
+  if @spelling(0) == "más" { @accept() }
   if is_after { :after_blocks(count) } else { :distance(count, unit) }
 }
 

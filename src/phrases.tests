@@ -19,6 +19,7 @@ test "good Spanish is left alone" {
     "doble hacia la izquierda por favor",
     "camina un bloque",
     "cruza dos calles",
+    "sigue dos cuadras más",
     "está a tu derecha",
   )
   expect corrected(line) == line and tips(line) == ""
