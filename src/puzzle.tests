@@ -1,3 +1,4 @@
+import ./samples { in_town_3 }
 import ./visit { Visit }
 
 fn arrives(streets: Town, start: Pose) -> Bool {
@@ -27,17 +28,6 @@ test "wherever she gets lost, there's a way on to the bakery" (number: TownNumbe
     expect exits(streets, spot).size >= 2
     for heading in Heading.all { expect arrives(streets, Pose { spot, heading }) }
   }
-}
-
-fn in_town_3(lines: [Str]) -> Visit {
-  Puzzle { streets, start } = generate(3)
-  var visit = Visit.new(streets, start)
-  for line in lines {
-    visit.tell(line)
-    visit.finish_walking()
-  }
-
-  visit
 }
 
 test "the README's examples" {

@@ -1,6 +1,8 @@
-// A town for tests, which is small enough to check a route by eye.
+// Towns for tests, which are small enough to check a route by eye.
 import ./geometry { Heading, Pose, Spot }
+import ./puzzle
 import ./town { Tile, Town }
+import ./visit { Line, Visit }
 
 // The letters are the places' Spanish initials, and * is a traffic light.
 const sample_map = [
@@ -35,3 +37,19 @@ pub fn sample_town() -> Town {
 }
 
 pub fn at(x: Int, y: Int, heading: Heading) -> Pose { Pose { spot: Spot { x, y }, heading } }
+
+// README.md has this town's map. She starts at (1, 0), facing west.
+pub fn in_town_3(lines: [Str]) -> Visit {
+  puzzle.Puzzle { streets, start } = puzzle.generate(3)
+  var visit = Visit.new(streets, start)
+  for line in lines {
+    visit.tell(line)
+    visit.finish_walking()
+  }
+
+  visit
+}
+
+pub fn corrections_in(visit: Visit) -> List<Line> {
+  visit.conversation.filter(line => line is :correction(_, _))
+}

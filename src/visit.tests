@@ -1,4 +1,4 @@
-import ./samples { at, sample_town }
+import ./samples { at, corrections_in, in_town_3, sample_town }
 
 // She starts between the bank and the church, facing east.
 fn after(lines: [Str]) -> Visit {
@@ -135,4 +135,26 @@ test "a reply about something else isn't taken as the answer" {
 test "told to go straight and cross, she crosses the street that she's at" {
   crossing = each("cruza la calle", "pasa esta esquina")
   expect after(["camina dos cuadras", "sigue recto y {crossing}"]).pose == at(5, 2, :east)
+}
+
+test "por último means finally" {
+  visit = in_town_3([
+    "Da media vuelta. Pasa la escuela. Gira a la derecha. Por último, gira a la derecha.",
+  ])
+  expect visit.pose == at(5, 2, :west) and visit.status == :arrived
+  expect corrections_in(visit) == []
+}
+
+test "por ultimo gets only the tip about its accent" {
+  visit = in_town_3([
+    "Da media vuelta. Pasa la escuela. Gira a la derecha y por ultimo gira a la derecha.",
+  ])
+  expect visit.pose == at(5, 2, :west) and visit.status == :arrived
+  expect corrections_in(visit) == [:correction("por último gira a la derecha", [:accent("último")])]
+}
+
+test "before a noun, último means last" {
+  visit = in_town_3(["Da media vuelta y gira por {each("el ", "")}último calle a la derecha."])
+  expect visit.pose == at(8, 1, :south)
+  expect corrections_in(visit) is [:correction("gira por la última calle a la derecha", _)]
 }
