@@ -5,6 +5,7 @@ import ./clauses
 import ./geometry { Spot }
 import ./meaning
 import ./puzzle { TownNumber }
+import ./samples { corrections_in, in_town_3 }
 import ./town { Place, Tile, Town }
 import ./visit { Visit }
 
@@ -144,6 +145,24 @@ test "she ends where the plain walker does, with slips or without" (
   }
 }
 
+test "words that only put the steps in order change nothing" (orders: List<Order>) {
+  in_order = [
+    "primero", "segundo", "tercero", "cuarto", "luego", "después", "entonces", "ahora",
+    "finalmente", "por último",
+  ]
+
+  // Each step starts with its verb.
+  steps =
+    orders.first_items(4).map(order => spanish(order).0.split(',').list().reversed().join(" "))
+  plain = in_town_3([steps.join(". ")])
+  for word in in_order {
+    for joint in [". {word}, ", ". {word} ", " y {word} ", ", {word}, "] {
+      visit = in_town_3([steps.join(joint)])
+      expect visit.pose == plain.pose and visit.conversation[2..] == plain.conversation[2..]
+    }
+  }
+}
+
 const scraps = """
   gira|girar|sigue|toma|pasa|cruza|da|de|del|está|esta|es|media|vuelta|a|al|en|por|hasta|hacia|el|la
   antes|después|derecha|derecho|izquierda|a la derecha|a la izquierda|recto|todo|un|dos|cuadra|calle
@@ -185,5 +204,31 @@ test "she has a reply to any jumble of words" (number: TownNumber, seed: Int) {
     expect clauses.read(line).is_empty()
       or visit.conversation.last() is some(:remark(_) | :question(_, _))
     if visit.status is :arrived { return }
+  }
+}
+
+fn tips_in(visit: Visit) -> Set<Text> {
+  Set.of(corrections_in(visit).flat_map(line => {
+    if line is :correction(_, slips) { slips.map(slip => slip.tip()) } else { [] }
+  }))
+}
+
+test "por último works wherever finalmente does, except before a noun" (seed: Int) {
+  var rng = random.new(seed)
+  accent_tip: Set<Text> = Set.of(["Mind the accents: «último»."])
+  for _ in 0..30 {
+    (before, after) = (jumble(edit rng), jumble(edit rng))
+    if after.cut(' ').0 is "cuadra" | "calle" | "calles" | "esquina" | "final" | "semáforo"
+        | "banco" {
+      continue
+    }
+
+    usual = in_town_3(["{before} finalmente {after}"])
+    accented = in_town_3(["{before} por último {after}"])
+    expect accented.pose == usual.pose and accented.conversation[2..] == usual.conversation[2..]
+
+    slipped = in_town_3(["{before} por ultimo {after}"])
+    expect slipped.pose == usual.pose
+    expect tips_in(slipped).union(accent_tip) == tips_in(usual).union(accent_tip)
   }
 }
