@@ -25,3 +25,5 @@
 - A clause with a word that she doesn't know is asked about, and isn't corrected. A typo of one letter is forgiven in a word of five letters or more, if it can only mean one thing.
 - "Gira derecho" and "sigue derecha" are asked about and not corrected, since either "straight" or "right" could be meant.
 - "Giras" and "sigues" are followed, with a tip that gives the command form.
+- "Por último" joins clauses as "finalmente" does, except right before a noun, where "último" means "last". It's the only joining word whose slips get a tip, which comes with the next clause, or else the last.
+- "Segundo", "tercero" and so on only number the steps when they open a clause and its verb comes next, as in "Segundo, gira a la derecha".

@@ -25,14 +25,29 @@ pub data Clause {
   is_somewhere_ahead: Bool = false,
 }
 
+// A clause's wording starts with this if it carries the correction to it.
+const finally = "por último "
+
 pub fn read(line: Str) -> List<Clause> {
   all = phrases.read(line).filter(phrase => phrase.part is not :courtesy)
-  var found = List<Clause>()
-  for sentence in all.split_where(phrase => phrase.part is :link) {
-    for group in join_fragments(split_at_verbs(sentence)) { found.push(clause_of(group)) }
+  groups = all
+    .split_where(phrase => phrase.part is :link)
+    .flat_map(sentence => join_fragments(split_at_verbs(sentence)))
+  var found = groups.map(group => clause_of(group))
+  for index in 1..found.size { connect(edit found[index - 1], edit found[index]) }
+
+  // "Por último" is in no clause, so a slip in it is shown with the next one, or else the last.
+  for phrase in all {
+    if phrase.part is not :link or phrase.wording != "último" or phrase.slips.is_empty() {
+      continue
+    }
+
+    next = groups.partition_point(group => group[0].index < phrase.index)
+    edit clause = found.get(min(next, found.size - 1)) else continue
+    if not clause.wording.starts_with(finally) { clause.wording.insert(0, finally) }
+    for slip in phrase.slips { clause.slips.push_unique(slip) }
   }
 
-  for index in 1..found.size { connect(edit found[index - 1], edit found[index]) }
   found
 }
 
@@ -54,7 +69,7 @@ fn Clause.is_open_ended(self) -> Bool {
   (@verb == :go or @verb is none and @is_straight) and @side is none and @complement is none
 }
 
-pub fn Clause.is_yes_or_no(self) -> Bool { @wording is "sí" | "no" }
+pub fn Clause.is_yes_or_no(self) -> Bool { @wording.trim_prefix(finally) is "sí" | "no" }
 
 pub fn Clause.mention(self) -> Mention? {
   if @complement is some(:mention(mention)) { mention } else { none }

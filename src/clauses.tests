@@ -37,3 +37,16 @@ test "a turn with no verb is a clause of its own, if its neighbors can't use it"
   expect split("dos cuadras, a la derecha, sigue una cuadra")
     == "dos cuadras / a la derecha / sigue una cuadra"
 }
+
+test "a slip in por último is corrected with the clause beside it" {
+  expect split("gira. Por {each("ultimo", "ultim", "ultmo")}, sigue") == "gira / por último sigue"
+  expect split("gira, por ultimo") == "por último gira"
+  expect split("por ultimo") == ""
+}
+
+test "an ordinal that names a street still does" {
+  expect split("gira por {each("última", "la última", "el último")} a la derecha")
+    == "gira por la última a la derecha"
+  expect split("{each("segunda", "el segundo")}, gira") == "la segunda gira"
+  expect split("segundo a la derecha") == "la segunda a la derecha"
+}

@@ -91,6 +91,16 @@ fn Reader.is_mention(self, mention: Mention, size: Size) -> Bool {
   @spelling(0, size) != "primero" or ends_sentence
 }
 
+// In "segundo, gira a la derecha", the ordinal counts the steps and not the streets.
+fn Reader.read_step_number(edit self, previous: Part) -> Part? {
+  is_adverb = @meaning(0) is :ordinal(:nth(_), _) and @spelling(0).ends_with("o")
+  if not is_adverb or previous is not :link | :comma { return none }
+  next = @meaning(if @meaning(1) is :comma { 2 } else { 1 })
+  if next is not :verb(_) | :misconjugated(_, _) { return none }
+  @accept()
+  :courtesy
+}
+
 fn Reader.accept_article(edit self, size: Size, opening: Opening, noun: Str, gender: Gender) {
   typed = @spelling(0, size)
   correct =

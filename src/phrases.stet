@@ -24,8 +24,8 @@ pub type Part =
   | stray  // a known word that fits no phrase
   | unknown(Text)
 
-// `wording` is the phrase with its slips corrected.
-pub data Phrase { part: Part, wording: Text, slips: List<Slip> }
+// `index` is its place among the line's phrases, and `wording` has its slips corrected.
+pub data Phrase { index: Size, part: Part, wording: Text, slips: List<Slip> }
 
 pub fn read(line: Str) -> List<Phrase> {
   var reader = Reader { input: words.split(line) }, found = List<Phrase>()
@@ -34,6 +34,7 @@ pub fn read(line: Str) -> List<Phrase> {
     if part is :verb(verb) { reader.verb = verb }
     if part is :link { reader.verb = none }
     found.push(Phrase {
+      index: found.size,
       part,
       wording: replace(edit reader.wording, []).join(" "),
       slips: replace(edit reader.slips, []),
@@ -89,6 +90,7 @@ fn Reader.read_part(edit self, previous: Part) -> Part {
   @read_idiom()
     else @read_side()
     else @read_distance()
+    else @read_step_number(previous)
     else @read_mention(previous)
     else @read_word()
 }

@@ -163,9 +163,25 @@ pub fn split(line: Str) -> List<Word> {
       found[index].spelling = entry.spelling
       found[index].meaning = entry.meaning
     }
+
+    if means_finally(found[index..]) {
+      found[index].meaning = :link
+      found[index + 1].spelling = "último"
+      found[index + 1].meaning = :link
+    }
   }
 
   found
+}
+
+// "Por último" joins clauses, unless a noun follows. A typo that's as close to "último" as to
+// "última" is taken for the one that needs no article.
+fn means_finally(upcoming: [Word]) -> Bool {
+  [first, second, ..] = upcoming else return false
+  first.spelling == "por"
+    and second.meaning is :ordinal(:last, _)
+    and not second.typed.has('a')
+    and upcoming.get(2)?.meaning is not some(:noun(_) | :unit(_))
 }
 
 // Only an accent tells "esta" from "está", or "dé" from "de". Learners often leave it out, so this
