@@ -158,3 +158,46 @@ test "before a noun, último means last" {
   expect visit.pose == at(8, 1, :south)
   expect corrections_in(visit) is [:correction("gira por la última calle a la derecha", _)]
 }
+
+fn last_quote(visit: Visit) -> Text {
+  some(:question(quote, _)) = visit.conversation.last() else panic("she didn't ask")
+  quote
+}
+
+test "she quotes what she doesn't understand as it was typed, and does none of it" {
+  (line, quote) = each(
+    ("Tienes que girar a la izquierda.", "tienes que girar a la izquierda"),
+    ("No gires a la izquierda.", "no gires a la izquierda"),
+    ("Pasa por delante del café.", "pasa por delante del café"),
+    ("En el segundo cruce, gira a la derecha.", "en el segundo cruce"),
+    ("Vas a girar a la izquierda.", "vas a girar a la izquierda"),
+    ("Gira a la izquierda en el primer cruce.", "gira a la izquierda en el primer cruce"),
+    ("Gira a la izquierda después de la tienda.", "gira a la izquierda después de la tienda"),
+    ("Por favor debe girar, señora, a la izqierda", "por favor debe girar, señora, a la izqierda"),
+  )
+  visit = in_town_3([line])
+  expect last_quote(visit) == quote and corrections_in(visit) == []
+  expect visit.pose == at(1, 0, :west) and visit.status is :asking(_, _)
+}
+
+test "what comes before the trouble is followed, and the rest of the line is corrected" {
+  visit = in_town_3(["Girar a la izquierda y debes seguir hasta el mercado."])
+  expect corrections_in(visit) == [:correction("gira a la izquierda", [:command("gira")])]
+  expect visit.pose == at(0, 1, :south) and visit.status is :asking(_, :unknown_word("debes"))
+  expect last_quote(visit) == "debes seguir hasta el mercado"
+
+  // The trouble is past the comma, so it takes in just the clause that it's part of.
+  turned = in_town_3(["Dar media vuelta seguir hasta la escuela, please. Girar a la derecha."])
+  expect corrections_in(turned) is [:correction("da media vuelta … gira a la derecha", _)]
+  expect turned.pose == at(1, 0, :east) and last_quote(turned) == "seguir hasta la escuela, please"
+}
+
+test "an ambiguous or impossible clause is quoted as it was corrected" {
+  expect last_quote(in_town_3(["Girar"])) == "gira"
+  expect last_quote(in_town_3(["Girar derecha"])) == "gira a la derecha"
+}
+
+test "if an answer makes nonsense of its clause, she quotes both as they were typed" {
+  visit = in_town_3(["Seguir derecha una cuadra", "al derecha"])
+  expect last_quote(visit) == "seguir derecha una cuadra… al derecha"
+}
