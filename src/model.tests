@@ -5,7 +5,7 @@ import ./clauses
 import ./geometry { Spot }
 import ./meaning
 import ./puzzle { TownNumber }
-import ./samples { corrections_in, in_town_3 }
+import ./samples { corrections_in, in_town_3, last_quote }
 import ./town { Place, Tile, Town }
 import ./visit { Visit }
 
@@ -230,5 +230,60 @@ test "por último works wherever finalmente does, except before a noun" (seed: I
     slipped = in_town_3(["{before} por ultimo {after}"])
     expect slipped.pose == usual.pose
     expect tips_in(slipped).union(accent_tip) == tips_in(usual).union(accent_tip)
+  }
+}
+
+const joints = [",", ".", "y", "después"]
+
+fn bare_words(text: Str) -> List<Text> { text.replace(",", " ").words().map(word => "{word}") }
+
+// Says whether the quote is a run of the line's words that starts and ends where a stretch does.
+fn is_whole_stretches(quote: Str, line: Str) -> Bool {
+  padded = ". {line} . ."
+  typed = padded.words().list()
+  for start in 1..typed.size {
+    for end in start + 1..typed.size {
+      if bare_words(typed[start..end].join(" ")) == bare_words(quote)
+          and (joints.has(typed[start - 1]) or typed[..start].ends_with(["por", "último"]))
+          and (joints.has(typed[end]) or typed[end..].starts_with(["por", "último"])) {
+        return true
+      }
+    }
+  }
+
+  false
+}
+
+test "whatever she doesn't understand is quoted whole, as it was typed" (seed: Int) {
+  var rng = random.new(seed)
+  for middle in ["", "debes", "izqierda", "cafe", "señora", "cruce", "vas", "2"] {
+    line = "{jumble(edit rng)} {middle} {jumble(edit rng)}"
+    visit = in_town_3([line])
+    if visit.status is :asking(_, :not_understood | :unknown_word(_))
+        and not is_whole_stretches(last_quote(visit), line) {
+      panic("{line} was quoted as {last_quote(visit)}")
+    }
+  }
+}
+
+test "a stretch with trouble in it isn't walked or corrected, and the rest of the line still is" (
+  earlier: List<Order>,
+  first: Order,
+  second: Order,
+  later: Order,
+) {
+  before = earlier.first_items(2).map(order => spanish(order).1).join(". ")
+  after = spanish(later).1
+  (one, two) = (spanish(first).1, spanish(second).1)
+  (followed, corrected) = (in_town_3([before]), in_town_3(["{before}. {after}"]))
+  for trouble in ["debes", "los", "después de los", "cruces"] {
+    for stretch in ["{trouble} {one} {two}", "{one} {trouble} {two}", "{one} {two} {trouble}"] {
+      for joint in [". ", " y ", " luego "] {
+        visit = in_town_3(["{before}{joint}{stretch}{joint}{after}"])
+        expect visit.pose == followed.pose and corrections_in(visit) == corrections_in(corrected)
+        expect last_quote(visit)
+          == if followed.status is :asking(_, _) { last_quote(followed) } else { stretch }
+      }
+    }
   }
 }

@@ -53,3 +53,8 @@ pub fn in_town_3(lines: [Str]) -> Visit {
 pub fn corrections_in(visit: Visit) -> List<Line> {
   visit.conversation.filter(line => line is :correction(_, _))
 }
+
+pub fn last_quote(visit: Visit) -> Text {
+  some(:question(quote, _)) = visit.conversation.last() else panic("she didn't ask")
+  quote
+}

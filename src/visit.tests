@@ -1,4 +1,4 @@
-import ./samples { at, corrections_in, in_town_3, sample_town }
+import ./samples { at, corrections_in, in_town_3, last_quote, sample_town }
 
 // She starts between the bank and the church, facing east.
 fn after(lines: [Str]) -> Visit {
@@ -157,11 +157,6 @@ test "before a noun, último means last" {
   visit = in_town_3(["Da media vuelta y gira por {each("el ", "")}último calle a la derecha."])
   expect visit.pose == at(8, 1, :south)
   expect corrections_in(visit) is [:correction("gira por la última calle a la derecha", _)]
-}
-
-fn last_quote(visit: Visit) -> Text {
-  some(:question(quote, _)) = visit.conversation.last() else panic("she didn't ask")
-  quote
 }
 
 test "she quotes what she doesn't understand as it was typed, and does none of it" {
