@@ -12,6 +12,8 @@
 5. Any supported directions that end at the bakery succeed, however roundabout, and no others do.
 6. A grammar slip gets a correction, and she goes where the corrected sentence would send her.
 7. In every town, the phrase book is enough to get her to the bakery.
+8. When she doesn't understand, the words that she quotes are the words that were typed.
+9. Anything shown as a correction is a clause that she understands, and means what was typed.
 
 ## Other rules
 - A block ends at each corner that has a side street, on either side.
@@ -22,7 +24,10 @@
 - "Está a la derecha" sends her down her street to the bakery, if it's on that side. If it isn't, she asks, even when it's on her other side or just behind her.
 - Every town has two cafés and two traffic lights. If she sees both, she asks which.
 - After a short answer she carries on with the remaining clauses. Any other directions replace them, and start from where she is.
-- A clause with a word that she doesn't know is asked about, and isn't corrected. A typo of one letter is forgiven in a word of five letters or more, if it can only mean one thing.
+- When she doesn't understand, or meets a word that she doesn't know, she quotes the whole stretch between the punctuation marks or joining words on either side, and the rest of any clause that runs on past a comma. Only capitals, spacing and punctuation differ from what was typed. None of it is corrected or walked. Earlier clauses are followed, and the rest of the line is corrected.
+- "Después" is a joining word where it means "then", but not in "después de la tienda".
+- A clause that's only ambiguous or impossible is quoted in its corrected form.
+- A typo of one letter is forgiven in a word of five letters or more, if it can only mean one thing.
 - "Gira derecho" and "sigue derecha" are asked about and not corrected, since either "straight" or "right" could be meant.
 - "Giras" and "sigues" are followed, with a tip that gives the command form.
 - "Por último" joins clauses as "finalmente" does, except right before a noun, where "último" means "last". It's the only joining word whose slips get a tip, which comes with the next clause, or else the last.

@@ -7,7 +7,13 @@ import ./phrases { Mention }
 // answer to that question.
 pub fn complete(asked: Clause, question: Question, reply: Clause) -> Clause? {
   if reply.verb is not none or reply.is_muddled or reply.unknown_word is not none { return none }
-  var clause = Clause { ..asked, wording: "{asked.wording}… {reply.wording}", slips: reply.slips }
+  var clause = Clause {
+    ..asked,
+    typed: "{asked.typed}… {reply.typed}",
+    wording: "{asked.wording}… {reply.wording}",
+    slips: reply.slips,
+  }
+
   match (question, reply.side, reply.complement) {
     (:which_side | :straight_or_right, some(side), none) if not reply.is_straight => {
       clause.side = side

@@ -1,11 +1,14 @@
-// Splits directions into clauses, each with at most one verb.
+// Splits directions into clauses. One that makes sense has at most one verb.
 import ./geometry { Side }
+import ./meaning
 import ./phrases { Mention, Part, Phrase }
 import ./slips { Slip }
 import ./words { Verb }
 
 // Spanish lets a clause's phrases come in almost any order, so each just fills a field.
 pub data Clause {
+  // The learner's own words, and the same with their slips corrected.
+  typed: Text = "",
   wording: Text = "",
   slips: List<Slip> = [],
   verb: Verb? = none,
@@ -29,11 +32,12 @@ pub data Clause {
 const finally = "por último "
 
 pub fn read(line: Str) -> List<Clause> {
-  all = phrases.read(line).filter(phrase => phrase.part is not :courtesy)
-  groups = all
+  all = phrases.read(line)
+  significant = all.filter(phrase => phrase.part is not :courtesy)
+  groups = significant
     .split_where(phrase => phrase.part is :link)
-    .flat_map(sentence => join_fragments(split_at_verbs(sentence)))
-  var found = groups.map(group => clause_of(group))
+    .flat_map(sentence => join_nonsense(join_fragments(split_at_verbs(sentence))))
+  var found = groups.map(group => Clause { ..clause_of(group), typed: as_typed(group, all) })
   for index in 1..found.size { connect(edit found[index - 1], edit found[index]) }
 
   // "Por último" is in no clause, so a slip in it is shown with the next one, or else the last.
@@ -142,6 +146,41 @@ fn introduces_turn(groups: [List<Phrase>]) -> Bool {
   says_where and verb_in(next) == :turn
 }
 
+// Undoes the cuts between verbs in a stretch that she can't make sense of. In "vas a girar a la
+// derecha", what follows "vas a" isn't a command with a slip in it.
+fn join_nonsense(take groups: List<List<Phrase>>) -> List<List<Phrase>> {
+  troubled = Set.of(groups.flat_map(group => trouble_in(group).map(phrase => phrase.stretch)))
+  var joined = List<List<Phrase>>()
+  for group in take groups {
+    stretch = group[0].stretch
+    if troubled.has(stretch)
+        and edit joined.last() is some(previous)
+        and previous.last()?.stretch == stretch {
+      previous.append(group)
+    } else {
+      joined.push(group)
+    }
+  }
+
+  joined
+}
+
+// Returns the words that she can't use, or the whole group if it makes no sense even without them.
+fn trouble_in(group: [Phrase]) -> List<Phrase> {
+  rest_makes_sense = meaning.makes_sense(clause_of(group.filter(phrase => is_usable(phrase))))
+  group.filter(phrase => not (rest_makes_sense and is_usable(phrase)))
+}
+
+fn is_usable(phrase: Phrase) -> Bool { phrase.part is not :unknown(_) | :stray }
+
+// This takes in the commas and polite words that were left out of the group.
+fn as_typed(group: [Phrase], line: [Phrase]) -> Text {
+  var start = group[0].index, end = group[group.size - 1].index + 1
+  while line.get(start - 1)?.part == :courtesy { start -= 1 }
+  while line.get(end)?.part == :courtesy { end += 1 }
+  line[start..end].map(phrase => phrase.typed).join(" ").replace(" ,", ",")
+}
+
 fn clause_of(group: [Phrase]) -> Clause {
   var clause = Clause { wording: group.map(phrase => phrase.wording).join(" ") }
   for phrase in group {
@@ -154,7 +193,7 @@ fn clause_of(group: [Phrase]) -> Clause {
 
 fn Clause.add(edit self, part: Part) {
   match part {
-    :verb(verb) => @verb = verb
+    :verb(verb) => if @verb is none { @verb = verb } else { @is_muddled = true }
     :side(side) => if @side is none { @side = side } else { @is_muddled = true }
     :straight => @is_straight = true
     :here => @is_here = true

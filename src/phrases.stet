@@ -24,21 +24,34 @@ pub type Part =
   | stray  // a known word that fits no phrase
   | unknown(Text)
 
-// `index` is its place among the line's phrases, and `wording` has its slips corrected.
-pub data Phrase { index: Size, part: Part, wording: Text, slips: List<Slip> }
+pub data Phrase {
+  part: Part,
+  // The learner's own words, and the same with their slips corrected.
+  typed: Text,
+  wording: Text,
+  slips: List<Slip>,
+  // How many phrases come before it in the line, and how many of those are links or commas.
+  index: Size,
+  stretch: Size,
+}
 
 pub fn read(line: Str) -> List<Phrase> {
-  var reader = Reader { input: words.split(line) }, found = List<Phrase>()
+  var reader = Reader { input: words.split(line) }, found = List<Phrase>(), stretch = 0
   while reader.position < reader.input.size {
+    start = reader.position
     part = reader.read_part(found.last()?.part else :link)
     if part is :verb(verb) { reader.verb = verb }
     if part is :link { reader.verb = none }
     found.push(Phrase {
-      index: found.size,
       part,
+      typed: reader.input[start..reader.position].map(word => word.typed).join(" "),
       wording: replace(edit reader.wording, []).join(" "),
       slips: replace(edit reader.slips, []),
+      index: found.size,
+      stretch,
     })
+
+    if part is :link | :comma { stretch += 1 }
   }
 
   found
@@ -220,6 +233,8 @@ fn Reader.read_word(edit self) -> Part {
     :verb(verb) | :misconjugated(verb, _) => :verb(verb)
     :answer(is_yes) => :answer(is_yes)
     :here => :here
+    // "Después de" is "after" and not "then", even if she can't tell after what.
+    :preposition(:after) if @is_at_stray_de() => :stray
     :link | :preposition(:after) => :link
     :comma => :comma
     :courtesy => :courtesy
@@ -227,6 +242,11 @@ fn Reader.read_word(edit self) -> Part {
     :unknown => :unknown(spelling)
     else => :stray
   }
+}
+
+// "De" starts a phrase only in "de frente" and "de la derecha".
+fn Reader.is_at_stray_de(self) -> Bool {
+  @spelling(0) is "de" | "del" and @spelling(0, 2) != "de frente" and @side_opening_size() is none
 }
 
 // Reads what follows "da". With a side after it, "da (la) vuelta" is just a turn, as in Mexico.

@@ -105,9 +105,9 @@ pub fn Visit.advance(edit self) {
     @pose = @steps.remove(0)
   } else if not @waiting.is_empty() {
     clause = @waiting.remove(0)
-    @following = clause.wording
+    @following = quote(clause)
     @steps = steps_for(@streets, @pose, clause) catch question {
-      @conversation.push(:question(clause.wording, speech.asking(question)))
+      @conversation.push(:question(quote(clause), speech.asking(question)))
       @status = :asking(clause, question)
       return
     }
@@ -124,6 +124,11 @@ pub fn Visit.advance(edit self) {
 
 pub fn Visit.finish_walking(edit self) {
   while @status is :walking { @advance() }
+}
+
+// Correcting words that she doesn't understand could spoil good Spanish.
+fn quote(clause: Clause) -> Text {
+  if meaning.makes_sense(clause) { clause.wording } else { clause.typed }
 }
 
 fn steps_for(streets: Town, from: Pose, clause: Clause) -> List<Pose> fails Question {

@@ -167,6 +167,7 @@ test "she quotes what she doesn't understand as it was typed, and does none of i
     ("En el segundo cruce, gira a la derecha.", "en el segundo cruce"),
     ("Vas a girar a la izquierda.", "vas a girar a la izquierda"),
     ("Gira a la izquierda en el primer cruce.", "gira a la izquierda en el primer cruce"),
+    ("Gira en el primer cruce, amiga.", "gira en el primer cruce, amiga"),
     ("Gira a la izquierda después de la tienda.", "gira a la izquierda después de la tienda"),
     ("Por favor debe girar, señora, a la izqierda", "por favor debe girar, señora, a la izqierda"),
   )
