@@ -197,3 +197,43 @@ test "if an answer makes nonsense of its clause, she quotes both as they were ty
   visit = in_town_3(["Seguir derecha una cuadra", "al derecha"])
   expect last_quote(visit) == "seguir derecha una cuadra… al derecha"
 }
+
+test "her question stays open after a reply that she doesn't understand" {
+  lines = ["Gira a la izquierda. Sigue hasta el café.", "second", "el segundo"]
+  expect in_town_3(lines[..2]).conversation.last()
+    == :question("second", speech.asking(:unknown_word("second")))
+  visit = in_town_3(lines)
+  expect visit.pose == at(0, 3, :south) and visit.status == :listening
+}
+
+test "the clauses behind her question wait through any number of fumbled replies" {
+  lines = [
+    "Gira. Gira a la izquierda. Está a la derecha.",
+    "a la isquerda",
+    "left",
+    "a la izquierda",
+  ]
+  expect in_town_3(lines[..each(1..=3)]).pose == at(1, 0, :west)
+  visit = in_town_3(lines)
+  expect visit.pose == at(5, 2, :east) and visit.status == :arrived
+}
+
+test "after a fumbled reply, directions that she understands still replace it all" {
+  visit = in_town_3(["Gira. Gira a la izquierda. Está a la derecha.", "left", "Da media vuelta."])
+  expect visit.pose == at(1, 0, :east) and visit.status == :listening and visit.waiting == []
+}
+
+test "the rest of a dropped reply is corrected, but never followed" {
+  visit = in_town_3([
+    "Gira y camina una cuadra.",
+    "{each("", "no, ")}left y dar media vuelta",
+    "a la izquierda",
+  ])
+  expect corrections_in(visit) == [:correction("da media vuelta", [:command("da")])]
+  expect visit.pose == at(0, 2, :south) and visit.status == :listening
+}
+
+test "an answer that makes nonsense of its clause leaves her question open" {
+  visit = in_town_3(["Sigue derecha una cuadra", "a la derecha", "todo derecho"])
+  expect visit.pose == at(0, 0, :west) and visit.status == :listening
+}
