@@ -287,3 +287,38 @@ test "a stretch with trouble in it isn't walked or corrected, and the rest of th
     }
   }
 }
+
+test "replies that she can't make sense of don't change where an answer takes her" (seed: Int) {
+  // There's one for each kind of question.
+  dialogs = [
+    ("gira. gira a la izquierda. está a la derecha", "a la izquierda"),
+    ("sigue recto. da media vuelta", "una cuadra"),
+    ("sigue derecha una cuadra. gira a la izquierda", "todo derecho"),
+    ("gira a la izquierda. sigue hasta el café. gira a la izquierda", "el segundo"),
+    ("da media vuelta. camina una cuadra. toma la primera a la derecha. camina una cuadra", "no"),
+    ("camina una cuadra. da media vuelta. gira a la derecha en el café. da media vuelta", "antes"),
+    ("gira a la derecha. camina una cuadra", "da media vuelta"),
+  ]
+
+  var rng = random.new(seed)
+  for (directions, answer) in dialogs {
+    var fumbled = in_town_3([directions])
+    expect fumbled.status is :asking(_, _)
+    for _ in 0..5 {
+      var tried = copy fumbled
+      tried.tell("{["", "left "][rng.below(2)]}{jumble(edit rng)}")
+      if tried.status is :walking { tried.advance() }
+      if tried.conversation.last() is some(:question(_, said))
+          and (said.spanish.starts_with("No entiendo")
+            or said.spanish.starts_with("¿Qué significa")) {
+        fumbled = tried
+      }
+    }
+
+    fumbled.tell(answer)
+    fumbled.finish_walking()
+    direct = in_town_3([directions, answer])
+    expect fumbled.pose == direct.pose and fumbled.status == direct.status
+    expect direct.status is :listening | :arrived
+  }
+}

@@ -53,6 +53,15 @@ pub fn Visit.tell(edit self, directions: Str) {
 
   claim @pose == old @pose
 
+  // She gives up her question, and what was waiting behind it, only for a clause that makes sense.
+  claim if (old @status) is :asking(_, _) {
+    if @status is :walking {
+      @waiting.size > 0 and meaning.makes_sense(@waiting[0])
+    } else {
+      @status == old @status and @waiting == old @waiting and @steps == old @steps
+    }
+  }
+
   @conversation.push(:directions(directions))
   var told = clauses.read(directions)
   if told.is_empty() { return }
