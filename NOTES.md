@@ -14,6 +14,7 @@
 7. In every town, the phrase book is enough to get her to the bakery.
 8. When she doesn't understand, the words that she quotes are the words that were typed.
 9. Anything shown as a correction is a clause that she understands, and means what was typed.
+10. A reply that she can't make sense of changes nothing about where the next answer takes her.
 
 ## Other rules
 - A block ends at each corner that has a side street, on either side.
@@ -23,7 +24,9 @@
 - If she's already at something that she's told to count, she asks whether it counts, unless only one count is possible. Right after "pasa el banco", the corner that she has reached counts.
 - "Está a la derecha" sends her down her street to the bakery, if it's on that side. If it isn't, she asks, even when it's on her other side or just behind her.
 - Every town has two cafés and two traffic lights. If she sees both, she asks which.
-- After a short answer she carries on with the remaining clauses. Any other directions replace them, and start from where she is.
+- After a short answer she carries on with the remaining clauses. Any other directions that she understands replace them, and start from where she is.
+- If she doesn't understand the first clause of a reply, or doesn't know a word in it, she says so and drops the reply, though the rest of it is still corrected. Her question stays open, with the clauses behind it, however often that happens.
+- So it does if an answer makes nonsense of its clause, as "a la derecha" does of "sigue derecha una cuadra". She then quotes both as they were typed.
 - When she doesn't understand, or meets a word that she doesn't know, she quotes the whole stretch between the punctuation marks or joining words on either side, and the rest of any clause that runs on past a comma. Only capitals, spacing and punctuation differ from what was typed. None of it is corrected or walked. Earlier clauses are followed, and the rest of the line is corrected.
 - "Después" is a joining word where it means "then", but not in "después de la tienda".
 - A clause that's only ambiguous or impossible is quoted in its corrected form.

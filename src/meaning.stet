@@ -160,10 +160,13 @@ table pick_of(rank: Rank?, counts_here: Bool?) -> Pick {
 }
 
 // It may make sense and still leave something out.
-pub fn makes_sense(clause: Clause) -> Bool {
+pub fn makes_sense(clause: Clause) -> Bool { confusion(clause) is none }
+
+// Returns what she asks if the clause makes no sense to her.
+pub fn confusion(clause: Clause) -> Question? {
   _ = instruction(clause) catch question {
-    return question is not :unknown_word(_) | :not_understood
+    if question is :unknown_word(_) | :not_understood { return question }
   }
 
-  true
+  none
 }

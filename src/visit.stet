@@ -47,7 +47,8 @@ pub fn Visit.new(streets: Town, start: Pose) -> Visit {
 pub fn Visit.is_listening(self) -> Bool { @status is :listening | :asking(_, _) }
 
 // She starts on the directions at the next call of `advance`. After a short answer to her question,
-// she carries on with what she was told before. Anything else replaces that.
+// she carries on with what she was told before. A reply that starts with nonsense is dropped, and
+// anything else replaces what she was told.
 pub fn Visit.tell(edit self, directions: Str) {
   require @is_listening()
 
@@ -77,8 +78,16 @@ pub fn Visit.tell(edit self, directions: Str) {
   }
 
   @correct(told)
+  if @status is :asking(_, _) and meaning.confusion(told[0]) is some(confusion) {
+    return @ask(told[0], confusion)
+  }
+
   @waiting = if resumes { told + @waiting } else { told }
   @status = :walking
+}
+
+fn Visit.ask(edit self, clause: Clause, question: Question) {
+  @conversation.push(:question(quote(clause), speech.asking(question)))
 }
 
 // A clause that makes no sense isn't corrected, since that would pass it off as good Spanish.
@@ -116,7 +125,7 @@ pub fn Visit.advance(edit self) {
     clause = @waiting.remove(0)
     @following = quote(clause)
     @steps = steps_for(@streets, @pose, clause) catch question {
-      @conversation.push(:question(quote(clause), speech.asking(question)))
+      @ask(clause, question)
       @status = :asking(clause, question)
       return
     }
