@@ -237,3 +237,22 @@ test "an answer that makes nonsense of its clause leaves her question open" {
   visit = in_town_3(["Sigue derecha una cuadra", "a la derecha", "todo derecho"])
   expect visit.pose == at(0, 0, :west) and visit.status == :listening
 }
+
+test "good Spanish that's beyond her isn't corrected into something else" {
+  line = each("no gires", "no gires derecho", "toma el primer camino a la izquierda")
+  visit = in_town_3([line])
+  expect corrections_in(visit) == [] and last_quote(visit) == line
+  expect visit.pose == at(1, 0, :west) and visit.status is :asking(_, :not_understood)
+}
+
+test "an ordinal in an answer agrees with what she asked about" {
+  directions = "Gira a la izquierda. Sigue hasta el café."
+  expect corrections_in(in_town_3([directions, "El segundo, por favor."])) == []
+  expect corrections_in(in_town_3([directions, "La primera, por favor."]))
+    == [:correction("sigue hasta el café… el primero", [:gender("café", :masculine)])]
+}
+
+test "a correction keeps the comma that she needs after a bare number" {
+  expect corrections_in(in_town_3(["Caminar una, todo recto"]))
+    is [:correction("camina una, todo recto", _)]
+}
