@@ -175,20 +175,45 @@ fn jumble(edit rng: random.Rng) -> Text {
   List.filled_by(rng.between(1, 6), _ => choices[rng.below(choices.size)]).join(" ")
 }
 
-test "a correction needs no correcting, and means what was typed" {
-  var rng = random.new(1), corrections = 0
-  for _ in 0..100_000 {
-    line = jumble(edit rng)
-    [typed] = clauses.read(line) else continue
+// Returns how many of the line's clauses were corrected.
+fn check_corrections(line: Str) -> Int {
+  var corrections = 0
+  for typed in clauses.read(line) {
     if typed.slips.is_empty() { continue }
     instruction = meaning.instruction(typed) catch _ { continue }
-    [corrected] = clauses.read(typed.wording) else panic("{line} became several clauses")
+    [alone] = clauses.read(typed.wording) else panic("{line} became several clauses")
+
+    // These come from its neighbors.
+    corrected = clauses.Clause {
+      ..alone,
+      counts_here: typed.counts_here,
+      leads_into: typed.leads_into,
+      is_somewhere_ahead: typed.is_somewhere_ahead,
+    }
+
     meant = meaning.instruction(corrected) catch question { panic("{line} became {question}") }
     if not corrected.slips.is_empty() or meant != instruction {
       panic("{line} became {typed.wording}")
     }
 
     corrections += 1
+  }
+
+  corrections
+}
+
+test "a correction needs no correcting, and means what was typed" {
+  var rng = random.new(1), corrections = 0
+  for _ in 0..100_000 { corrections += check_corrections(jumble(edit rng)) }
+  expect corrections > 1000
+}
+
+test "so does one that drops commas, or takes in por último" {
+  var rng = random.new(1), corrections = 0
+  for _ in 0..10_000 {
+    pieces = jumble(edit rng).words().list().first_items(2).join(", ")
+    corrections += check_corrections("caminar {pieces}, recto")
+    corrections += check_corrections("por ultimo, {pieces}")
   }
 
   expect corrections > 1000
@@ -321,4 +346,37 @@ test "replies that she can't make sense of don't change where an answer takes he
     expect fumbled.pose == direct.pose and fumbled.status == direct.status
     expect direct.status is :listening | :arrived
   }
+}
+
+test "good Spanish is never corrected, whether or not she understands it" {
+  var lines = List<Text>()
+  for verb in ["gires", "dobles", "sigas", "camines", "vayas", "cruces", "pases"] {
+    for rest in ["", "aquí", "derecho", "a la derecha", "en la esquina", "antes del banco"] {
+      lines.push("no {verb} {rest}")
+    }
+  }
+
+  for opening in ["toma el", "gira en el", "sigue hasta el", "ve al", "gira antes del"] {
+    for ordinal in ["", "primer", "segundo", "próximo", "siguiente", "último"] {
+      for noun in ["camino", "giro", "paso", "cruce", "semáforo", "puente"] {
+        lines.push("{opening} {ordinal} {noun}")
+        lines.push("{opening} {ordinal} {noun} a la izquierda")
+      }
+    }
+  }
+
+  for line in lines { expect corrections_in(in_town_3([line])) == [] }
+}
+
+test "a good answer is never corrected, whatever is said around it" {
+  (directions, answer) = each(
+    (
+      "gira a la izquierda. ve al final. da media vuelta. sigue hasta el café a la derecha",
+      "el {each("primero", "segundo", "último", "siguiente")}",
+    ),
+    ("da media vuelta. sigue recto y gira a la derecha", "la segunda"),
+  )
+  reply = "{each("", "pues ", "perdón, ")}{answer}{each("", ", por favor", " a la derecha")}"
+  visit = in_town_3([directions, reply])
+  expect corrections_in(visit) == [] and visit.status is :listening
 }
