@@ -3,9 +3,10 @@ import ./clauses { Clause }
 import ./meaning { Question }
 import ./phrases { Mention }
 
-// Returns the clause that she asked about with its gap filled, or none if the reply isn't a short
-// answer to that question.
-pub fn complete(asked: Clause, question: Question, reply: Clause) -> Clause? {
+// Returns the clause that she asked about with its gap filled, or none if the line doesn't start
+// with a short answer to that question.
+pub fn complete(asked: Clause, question: Question, line: Str) -> Clause? {
+  reply = try clauses.read(line, implied: asked.mention()?.noun else :street).first()
   if reply.verb is not none or reply.is_muddled or reply.unknown_word is not none { return none }
   var clause = Clause {
     ..asked,

@@ -3,7 +3,7 @@ import ./geometry { Side }
 import ./meaning
 import ./phrases { Mention, Part, Phrase }
 import ./slips { Slip }
-import ./words { Verb }
+import ./words { Noun, Verb }
 
 // Spanish lets a clause's phrases come in almost any order, so each just fills a field.
 pub data Clause {
@@ -31,8 +31,9 @@ pub data Clause {
 // A clause's wording starts with this if it carries the correction to it.
 const finally = "por último "
 
-pub fn read(line: Str) -> List<Clause> {
-  all = phrases.read(line)
+// An ordinal with no noun agrees with `implied`.
+pub fn read(line: Str, implied: Noun = :street) -> List<Clause> {
+  all = phrases.read(line, implied)
   significant = all.filter(phrase => phrase.part is not :courtesy)
   groups = significant
     .split_where(phrase => phrase.part is :link)
@@ -181,8 +182,18 @@ fn as_typed(group: [Phrase], line: [Phrase]) -> Text {
   line[start..end].map(phrase => phrase.typed).join(" ").replace(" ,", ",")
 }
 
+// This leaves out the commas, except where only a comma makes a bare number a distance.
+fn as_corrected(group: [Phrase]) -> Text {
+  pieces = group.map(phrase => {
+    is_bare_number = phrase.part is :distance(_, _) and not phrase.wording.has(' ')
+    "{phrase.wording}{if is_bare_number { "," } else { "" }}"
+  })
+
+  pieces.join(" ").trim_suffix(",")
+}
+
 fn clause_of(group: [Phrase]) -> Clause {
-  var clause = Clause { wording: group.map(phrase => phrase.wording).join(" ") }
+  var clause = Clause { wording: as_corrected(group) }
   for phrase in group {
     for slip in phrase.slips { clause.slips.push_unique(slip) }
     clause.add(phrase.part)

@@ -27,6 +27,9 @@ pub fn instruction(clause: Clause) -> Instruction fails Question {
 
   if clause.unknown_word is some(word) { fail Question.unknown_word(word) }
   if clause.is_muddled { fail Question.not_understood }
+
+  // "No gires" isn't a turn that only lacks a side.
+  if clause.complement is some(:answer(_)) { fail Question.not_understood }
   if clause.is_straight_or_right { fail Question.straight_or_right }
 
   // The verb may be left out, as in "aquí", "dos cuadras" or "a la derecha".

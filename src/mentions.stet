@@ -62,8 +62,8 @@ fn Reader.read_mention(edit self, previous: Part) -> Part? {
     return :mention(mention)
   }
 
-  name: Text = if mention.noun is none { "calle" } else { @spelling(size - 1) }
-  gender = (mention.noun else :street).gender()
+  name: Text = if mention.noun is none { @implied.spanish() } else { @spelling(size - 1) }
+  gender = (mention.noun else @implied).gender()
   @accept(head_size)
   @accept_article(article_size, opening, name, gender)
   @accept_ordinal(name, gender)
@@ -81,6 +81,13 @@ fn Reader.is_mention(self, mention: Mention, size: Size) -> Bool {
   ends_sentence = @meaning(size) is :link
   if mention.noun is none and mention.rank is none {
     return mention.preposition is some(:before | :after) and size == 1 and ends_sentence
+  }
+
+  // She knows these only as verbs, but in "el primer camino" they're nouns.
+  if mention.noun is none
+      and @spelling(size) is "camino" | "giro" | "paso" | "cruce"
+      and @spelling(0, size).words().any(word => word is "el" | "al" | "del") {
+    return false
   }
 
   if mention.preposition == :after and @spelling(1) is not "de" | "del" {
@@ -129,6 +136,10 @@ fn join_article(joiner: Str, article: Str) -> Text {
 
 fn Reader.accept_ordinal(edit self, noun: Str, gender: Gender) {
   :ordinal(_, stem) = @meaning(0) else return
+  if @meaning(1) is not :noun(_) {
+    return @accept_as(1, words.ordinal_alone(gender, stem), :gender(noun, gender))
+  }
+
   is_long_form = gender is :masculine and @spelling(0).ends_with("o")
   slip: Slip = if is_long_form { :short_ordinal(stem) } else { :gender(noun, gender) }
   @accept_as(1, words.ordinal_before(gender, stem), slip)

@@ -35,8 +35,9 @@ pub data Phrase {
   stretch: Size,
 }
 
-pub fn read(line: Str) -> List<Phrase> {
-  var reader = Reader { input: words.split(line) }, found = List<Phrase>(), stretch = 0
+// An ordinal with no noun agrees with `implied`.
+pub fn read(line: Str, implied: Noun = :street) -> List<Phrase> {
+  var reader = Reader { input: words.split(line), implied }, found = List<Phrase>(), stretch = 0
   while reader.position < reader.input.size {
     start = reader.position
     part = reader.read_part(found.last()?.part else :link)
@@ -60,6 +61,7 @@ pub fn read(line: Str) -> List<Phrase> {
 // A `read_` method that returns none has read nothing.
 type Reader {
   input: List<Word>,
+  implied: Noun,
   verb: Verb? = none,  // the latest in this sentence
   position: Size = 0,
   wording: List<Text> = [],

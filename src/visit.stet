@@ -69,7 +69,7 @@ pub fn Visit.tell(edit self, directions: Str) {
 
   var resumes = false
   if @status is :asking(asked, question)
-      and answers.complete(asked, question, told[0]) is some(completed) {
+      and answers.complete(asked, question, directions) is some(completed) {
     told[0] = completed
     resumes = told.size == 1
   } else if told.size > 1 and told[0].is_yes_or_no() {

@@ -39,6 +39,16 @@ pub fn Noun.gender(self) -> Gender {
   }
 }
 
+pub fn Noun.spanish(self) -> Text {
+  match self {
+    :street => "calle"
+    :corner => "esquina"
+    :end => "final"
+    :light => "semáforo"
+    :building(place) => place.spanish
+  }
+}
+
 pub table side_name(side: Side) -> Str {
   :left  => "izquierda"
   :right => "derecha"
@@ -135,8 +145,16 @@ fn define(edit entries: Map<Text, Entry>, spellings: Str, meaning: Meaning) {
 
 // Returns the form that an ordinal takes in front of a noun.
 pub fn ordinal_before(gender: Gender, stem: Str) -> Text {
+  if gender is :masculine and stem is "primer" | "tercer" {
+    stem
+  } else {
+    ordinal_alone(gender, stem)
+  }
+}
+
+pub fn ordinal_alone(gender: Gender, stem: Str) -> Text {
   match (stem, gender) {
-    ("siguiente", _) | ("primer" | "tercer", :masculine) => stem
+    ("siguiente", _) => stem
     (_, :masculine) => "{stem}o"
     (_, :feminine) => "{stem}a"
   }
