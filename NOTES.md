@@ -1,8 +1,7 @@
 # Notes
 
 ## Open questions
-- The spec doesn't say what reaching the bakery means. Here she has to be beside it, on any street that runs along it, when the directions end. Walking past it doesn't count, and nor does its corner.
-- The spec doesn't name the learner's language or a kind of Spanish. Help is in English, and both tú and usted are accepted, with the usual words of Spain and Latin America.
+None.
 
 ## What must always hold
 1. Left and right are the visitor's own, from the way that she faces now.
@@ -17,11 +16,13 @@
 10. A reply that she can't make sense of changes nothing about where the next answer takes her.
 
 ## Other rules
+- She has reached the bakery when the directions end beside it, on any street that runs along it. Walking past it doesn't count, and nor does its corner.
+- Help is in English. Both tú and usted are accepted, with the usual words of Spain and Latin America.
 - A block ends at each corner that has a side street, on either side.
 - A plain "gira" is at the corner where she stands, or else the next one. If that has no street on that side, she asks. After a turn she walks half a block into the new street.
 - "Sigue recto" needs a distance, a goal or a next clause that gives one. "Sigue recto y gira" is ambiguous if several streets ahead would do.
 - A building fills its block, and she sees it from any street along it. A turn "en el banco" is ambiguous if both of its corners would do.
-- If she's already at something that she's told to count, she asks whether it counts, unless only one count is possible. Right after "pasa el banco", the corner that she has reached counts.
+- If she's already at something that she's told to count, she asks whether it counts, unless only one count is possible. The corner that she reaches by "pasa el banco" counts without asking, but only for the next clause of the same directions.
 - "Está a la derecha" sends her down her street to the bakery, if it's on that side. If it isn't, she asks, even when it's on her other side or just behind her.
 - Every town has two cafés and two traffic lights. If she sees both, she asks which.
 - After a short answer she carries on with the remaining clauses. Any other directions that she understands replace them, and start from where she is.

@@ -3,7 +3,8 @@
 A Spanish exercise for the terminal. A visitor wants the bakery, you type directions from the phrase
 book, and she walks exactly where they send her. Left, right and "the second street" are always
 hers, from the way that she faces. A grammar slip gets a correction, a mistake of meaning takes her
-somewhere else, and if a clause is ambiguous or impossible she stops to ask.
+somewhere else, and if a clause is ambiguous or impossible she stops to ask. What she doesn't
+understand, she quotes just as you typed it. If that was your answer, her question stays open.
 
     stet build
     tmp/main             # a random town
@@ -48,10 +49,14 @@ These hold in any town, once a clause has been read as an instruction.
 - She's always in a street, and an instruction's path never skips a step.
 - She does none of a clause that she asks about, and never turns to a side that the clause lacks.
 - When her directions run out, she has arrived if and only if she's beside the bakery.
+- A reply either leaves her question and the clauses behind it untouched, or starts her on a clause
+  that makes sense to her. Which replies make sense is only tested.
 
 ## What's only tested
 - Reading the Spanish, correcting it, and short answers. Generated directions, with and without
   slips, are compared with a separate plain walker.
+- That she quotes your own words when she doesn't understand, and neither corrects nor walks the
+  words around the trouble.
 - Which corner a turn takes when it's at a building, or before or after something, how far "pasa"
   and "cruza" go, and which spots count as beside the bakery.
 - That each of the 9,999 towns can be solved from the phrase book. The test tries them all.

@@ -256,3 +256,11 @@ test "a correction keeps the comma that she needs after a bare number" {
   expect corrections_in(in_town_3(["Caminar una, todo recto"]))
     is [:correction("camina una, todo recto", _)]
 }
+
+test "the corner past a building counts only for the next clause of the same directions" {
+  (passing, turning) = ("pasa el banco", "toma la primera a la izquierda")
+  expect after(["{passing}. {turning}"]).pose == at(2, 1, :north)
+  expect after([passing, turning]).status is :asking(_, :doubt(:count_this_one(_)))
+  expect after(["{passing}. da media vuelta. da media vuelta. {turning}"]).status
+    is :asking(_, :doubt(:count_this_one(_)))
+}
