@@ -27,11 +27,11 @@ None.
 - Every town has two cafés and two traffic lights. If she sees both, she asks which.
 - After a short answer she carries on with the remaining clauses. Any other directions that she understands replace them, and start from where she is.
 - If she doesn't understand the first clause of a reply, or doesn't know a word in it, she says so and drops the reply, though the rest of it is still corrected. Her question stays open, with the clauses behind it, however often that happens.
-- So it does if an answer makes nonsense of its clause, as "a la derecha" does of "sigue derecha una cuadra". She then quotes both as they were typed.
+- Her question also stays open if an answer makes nonsense of its clause, as "a la derecha" does of "sigue derecha una cuadra". She then quotes both as they were typed.
 - When she doesn't understand, or meets a word that she doesn't know, she quotes the whole stretch between the punctuation marks or joining words on either side, and the rest of any clause that runs on past a comma. Only capitals, spacing and punctuation differ from what was typed. None of it is corrected or walked. Earlier clauses are followed, and the rest of the line is corrected.
 - "Después" is a joining word where it means "then", but not in "después de la tienda".
 - She doesn't understand a command with "no", even if it also lacks a side, nor "camino", "giro", "paso" or "cruce" as a noun.
-- An answer that's only an ordinal, such as "el segundo", may have either gender. With more words around it, it's corrected to agree with what she asked about.
+- An answer that's only an ordinal, such as "el segundo", may have either gender. With more words in its sentence, it's corrected to agree with what she asked about.
 - A clause that's only ambiguous or impossible is quoted in its corrected form.
 - A typo of one letter is forgiven in a word of five letters or more, if it can only mean one thing.
 - "Gira derecho" and "sigue derecha" are asked about and not corrected, since either "straight" or "right" could be meant.
