@@ -4,6 +4,7 @@ import random
 import ./clauses
 import ./geometry { Spot }
 import ./meaning
+import ./phrases
 import ./puzzle { TownNumber }
 import ./samples { corrections_in, in_town_3, last_quote }
 import ./town { Place, Tile, Town }
@@ -262,17 +263,29 @@ const joints = [",", ".", "y", "después"]
 
 fn bare_words(text: Str) -> List<Text> { text.replace(",", " ").words().map(word => "{word}") }
 
-// Says whether the quote is a run of the line's words that starts and ends where a stretch does.
+fn has_no_odd_word(piece: Str) -> Bool {
+  phrases.read(piece).all(phrase => phrase.part is not :unknown(_) | :stray)
+}
+
+// Says whether the quote is a run of the line's words that holds a whole stretch. Its clause may
+// run on past a comma into part of another, if the trouble isn't there.
 fn is_whole_stretches(quote: Str, line: Str) -> Bool {
   padded = ". {line} . ."
   typed = padded.words().list()
+  pieces = quote.split(',').list()
   for start in 1..typed.size {
     for end in start + 1..typed.size {
-      if bare_words(typed[start..end].join(" ")) == bare_words(quote)
-          and (joints.has(typed[start - 1]) or typed[..start].ends_with(["por", "último"]))
-          and (joints.has(typed[end]) or typed[end..].starts_with(["por", "último"])) {
-        return true
+      if bare_words(typed[start..end].join(" ")) != bare_words(quote) { continue }
+      var partial = List<Str>()
+      if not joints.has(typed[start - 1]) and not typed[..start].ends_with(["por", "último"]) {
+        partial.push(pieces[0])
       }
+
+      if not joints.has(typed[end]) and not typed[end..].starts_with(["por", "último"]) {
+        partial.push(pieces[pieces.size - 1])
+      }
+
+      if partial.size < pieces.size and partial.all(piece => has_no_odd_word(piece)) { return true }
     }
   }
 

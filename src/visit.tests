@@ -186,6 +186,8 @@ test "what comes before the trouble is followed, and the rest of the line is cor
   turned = in_town_3(["Dar media vuelta seguir hasta la escuela, please. Girar a la derecha."])
   expect corrections_in(turned) is [:correction("da media vuelta … gira a la derecha", _)]
   expect turned.pose == at(1, 0, :east) and last_quote(turned) == "seguir hasta la escuela, please"
+  jumbled = in_town_3(["calles llegar da primero , esta cruce último"])
+  expect last_quote(jumbled) == "calles llegar da primero, esta"
 }
 
 test "an ambiguous or impossible clause is quoted as it was corrected" {
