@@ -47,11 +47,18 @@ pub fn all_spots() -> List<Spot> {
 }
 
 pub fn Town.at(self, spot: Spot) -> Tile {
+  // No street leads out of town.
+  claim if result.is_street() { 0 <= spot.x < width and 0 <= spot.y < height }
+
   if is_in_town(spot) { @rows[spot.y][spot.x] } else { :countryside }
 }
 
 pub fn Town.put(edit self, spot: Spot, tile: Tile) {
   require is_in_town(spot)
+
+  claim every other: Spot {
+    @at(other) == if other == spot { tile } else { (old self).at(other) }
+  }
 
   @rows[spot.y][spot.x] = tile
 }
@@ -63,5 +70,12 @@ pub fn Town.is_at_corner_of(self, spot: Spot, place: Place) -> Bool {
 }
 
 pub fn Town.is_beside(self, spot: Spot, place: Place) -> Bool {
+  // The spot shares an edge with that building, so its corners don't count.
+  claim result == any y in 0..height {
+    any x in 0..width {
+      @rows[y][x] == :building(place) and (x - spot.x).abs() + (y - spot.y).abs() == 1
+    }
+  }
+
   Heading.all.any(heading => @at(spot.moved(heading)) == :building(place))
 }
