@@ -66,6 +66,11 @@ pub fn look(streets: Town, pose: Pose) -> List<Stop> {
 
   var view = List<Stop>()
   loop {
+    invariant view.size == 0
+      or streets.at(pose.ahead(1).spot).is_street()
+        and streets.at(pose.ahead(view.size).spot).is_street()
+    decreases town.width + town.height - view.size
+
     stop = stop_at(streets, pose.ahead(view.size))
     view.push(stop)
     if stop.is_end { return view }

@@ -41,6 +41,13 @@ pub spec fn is_nth_from(view: [Stop], feature: Feature, n: Int, start: Int, inde
     and view[start..index].count(stop => stop.has(feature)) == n - 1
 }
 
+// Says whether the target could mean this stop, and no other.
+pub spec fn must_mean(view: [Stop], target: Target, index: Int) -> Bool {
+  could_mean(view, target, index) and every other in 0..view.size {
+    if could_mean(view, target, other) { other == index }
+  }
+}
+
 // Returns how many steps away the target is.
 pub fn locate(view: [Stop], target: Target) -> Size fails Doubt {
   require view.size >= 1

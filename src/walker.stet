@@ -1,7 +1,7 @@
 // How the visitor follows one instruction. She works out all of it before she takes a step.
 import ./geometry { Pose, Side, Spot }
-import ./sight { Stop }
-import ./target { Doubt, Target, could_mean, locate }
+import ./sight { Feature, Stop }
+import ./target { Doubt, Target, could_mean, locate, must_mean }
 import ./town { Town }
 
 pub type Relation = at | before | after
@@ -13,6 +13,51 @@ pub type Instruction =
   | turn(Side, Relation, Target)
   | turn_around
 
+// Says whether a speaker could mean a turn at the stop `corner`, by naming the feature that's at
+// the stop `landmark`.
+spec fn could_turn_at(
+  view: [Stop],
+  side: Side,
+  relation: Relation,
+  feature: Feature,
+  landmark: Int,
+  corner: Int,
+) -> Bool {
+  0 <= landmark < view.size
+    and 0 <= corner < view.size
+    and view[corner].has(:side_street(side))
+    and match relation {
+      :at => if feature is :building(_) {
+        corner == landmark - 1 or corner == landmark + 1
+      } else {
+        corner == landmark
+      }
+      :before => corner < landmark
+        and every i in corner + 1..landmark { not view[i].has(:side_street(side)) }
+      :after => corner > landmark
+        and every i in landmark + 1..corner { not view[i].has(:side_street(side)) }
+    }
+}
+
+// Says whether the instruction has just one meaning in this street, which takes her that many steps
+// along it before any turn.
+pub spec fn sends_her(view: [Stop], instruction: Instruction, steps: Int) -> Bool {
+  0 <= steps < view.size and match instruction {
+    :set_off(leaves_corner) => view.size > 1
+      and steps == if leaves_corner and view[0].has(:corner) { 1 } else { 0 }
+    :go_to(goal) => must_mean(view, goal, steps)
+    :go_past(landmark) => must_mean(view, landmark, steps - 1)
+    :turn(side, relation, landmark) => any index in 0..view.size {
+      must_mean(view, landmark, index)
+        and could_turn_at(view, side, relation, landmark.feature, index, steps)
+        and every other in 0..view.size {
+          if could_turn_at(view, side, relation, landmark.feature, index, other) { other == steps }
+        }
+    }
+    :turn_around => steps == 0
+  }
+}
+
 // Returns how many steps away the side street is that she should turn into.
 fn find_turning(view: [Stop], side: Side, relation: Relation, landmark: Target) -> Size
     fails Doubt {
@@ -21,6 +66,11 @@ fn find_turning(view: [Stop], side: Side, relation: Relation, landmark: Target) 
   claim if succeeds { result < view.size and view[result].has(:side_street(side)) }
   claim if succeeds and relation is :at and landmark.feature is not :building(_) {
     could_mean(view, landmark, result)
+  }
+
+  claim if succeeds { sends_her(view, :turn(side, relation, landmark), result) }
+  claim every steps in 0..view.size {
+    if sends_her(view, :turn(side, relation, landmark), steps) { succeeds and result == steps }
   }
 
   index = locate(view, landmark)
@@ -53,9 +103,21 @@ fn straight_on(from: Pose, steps: Size) -> List<Pose> {
 
 spec fn is_within_a_step(a: Spot, b: Spot) -> Bool { (a.x - b.x).abs() + (a.y - b.y).abs() <= 1 }
 
+// Facing another way takes a step, and entering a side street takes one more.
+spec fn turning_steps(instruction: Instruction) -> Int {
+  match instruction {
+    :set_off(_) | :go_to(_) | :go_past(_) => 0
+    :turn_around => 1
+    :turn(_, _, _) => 2
+  }
+}
+
 // Returns her pose after each step.
 pub fn follow(streets: Town, from: Pose, instruction: Instruction) -> List<Pose> fails Doubt {
   require streets.at(from.spot).is_street()
+
+  claim never panics
+  claim terminates
 
   // She keeps to the streets, and never jumps.
   claim if succeeds {
@@ -68,6 +130,25 @@ pub fn follow(streets: Town, from: Pose, instruction: Instruction) -> List<Pose>
     }
   }
 
+  // She follows an instruction if and only if it has just one meaning from where she stands.
+  spec seen = sight.look(streets, from)
+  claim if succeeds {
+    sends_her(seen, instruction, result.size - turning_steps(instruction))
+  }
+
+  claim every steps in 0..seen.size {
+    if sends_her(seen, instruction, steps) {
+      succeeds and result.size == steps + turning_steps(instruction)
+    }
+  }
+
+  // Until she turns, she keeps straight on.
+  claim if succeeds {
+    every i in 0..result.size - turning_steps(instruction) { result[i] == from.ahead(i + 1) }
+  }
+
+  claim if instruction is :turn_around { succeeds and result == [from.turned_around()] }
+
   // She walks straight to what was named, as she sees it from where she stands.
   claim if succeeds and instruction is :go_to(goal) {
     result == straight_on(from, result.size)
@@ -77,7 +158,9 @@ pub fn follow(streets: Town, from: Pose, instruction: Instruction) -> List<Pose>
 
   // She turns to her own left or right, at the corner that was named, and steps into that street.
   claim if succeeds and instruction is :turn(side, _, _) {
-    result.size >= 2 and result.last() == from.ahead(result.size - 2).turned(side).ahead(1)
+    result.size >= 2
+      and result[result.size - 2] == from.ahead(result.size - 2).turned(side)
+      and result.last() == from.ahead(result.size - 2).turned(side).ahead(1)
   }
 
   claim if succeeds
