@@ -25,6 +25,96 @@ pub fn instruction(clause: Clause) -> Instruction fails Question {
   // She never picks a side for herself.
   claim if succeeds and result is :turn(side, _, _) { clause.side == side }
 
+  // Nor does she ask about a clause that says all that it needs to.
+  claim if is_well_formed(clause) { succeeds }
+
+  // She does what the verb says.
+  claim if succeeds {
+    match result {
+      :set_off(_) => clause.verb is none | some(:go)
+      :go_to(_) => clause.verb is none | some(:go | :be)
+      :go_past(_) => clause.verb is some(:cross | :pass)
+      :turn(_, _, _) =>
+        clause.verb is none | some(:go | :turn) and clause.mention()?.preposition != :until
+      :turn_around => clause.verb == :turn_around
+    }
+  }
+
+  // She sets off with no goal only if the next clause has one, and leaves her corner unless that
+  // may be what she's to cross.
+  claim if succeeds and result is :set_off(leaves_corner) {
+    clause.leads_into is some(next) and leaves_corner == (next is not :cross | :pass)
+  }
+
+  // She never ignores a side, a count or a landmark.
+  claim if succeeds and target_of(result) is none {
+    clause.side is none and clause.complement is none
+  }
+
+  claim if succeeds and clause.side is not none and result is :go_to(goal) | :go_past(goal) {
+    goal.feature is :side_street(_) | :building_on(_, _)
+  }
+
+  // She looks on one side only if she was told that side, as in "está a la derecha".
+  claim if succeeds
+      and target_of(result)?.feature is some(:side_street(side) | :building_on(_, side)) {
+    clause.side == side
+  }
+
+  // She walks as many blocks, or crosses as many streets, as she was told.
+  claim if succeeds and clause.complement is some(:distance(n, _) | :after_blocks(n)) {
+    target_of(result) is some(goal)
+      and goal.feature is :corner
+      and if result is :go_past(_) {
+        counts_as(goal.pick, :nth(n), clause.counts_here)
+      } else {
+        goal.pick == :ahead(n)
+      }
+  }
+
+  // She looks for what was named, by the ordinal that was given. With no ordinal it has to be the
+  // only one, except that a corner is the nearest.
+  claim if succeeds and clause.mention() is some(mention) {
+    target_of(result) is some(goal)
+      and is_called(goal.feature, mention.noun else :street)
+      and match mention.rank {
+        some(rank) => counts_as(goal.pick, rank, clause.counts_here)
+        none if goal.feature is not :corner => goal.pick is :only
+        none if result is :turn(_, _, _) and mention.noun != :corner => goal.pick is :only
+        none =>
+          counts_as(goal.pick, if result is :go_to(_) { :next } else { :this }, clause.counts_here)
+      }
+  }
+
+  // "Está" with no subject is about the bakery.
+  claim if succeeds and clause.complement is none and result is :go_to(goal) {
+    is_called(goal.feature, :building(:bakery)) and goal.pick is :only
+  }
+
+  // A turn is before or after something exactly when the clause says so.
+  claim if succeeds and result is :turn(_, relation, _) {
+    (relation is :before) == (clause.mention()?.preposition == :before)
+      and (relation is :after) == (clause.mention()?.preposition == :after)
+  }
+
+  // "La segunda a la derecha" counts only the streets on that side.
+  claim if succeeds
+      and result is :turn(side, :at, goal)
+      and clause.mention() is some(mention)
+      and mention.noun is none | some(:street) {
+    goal.feature == :side_street(side)
+  }
+
+  // A plain turn is at the nearest corner, or after "sigue recto", into the only street on that
+  // side.
+  claim if succeeds and result is :turn(side, _, goal) and clause.complement is none {
+    if clause.is_somewhere_ahead {
+      goal.feature == :side_street(side) and goal.pick is :only
+    } else {
+      goal.feature is :corner and goal.pick == :from_here(1)
+    }
+  }
+
   if clause.unknown_word is some(word) { fail Question.unknown_word(word) }
   if clause.is_muddled { fail Question.not_understood }
 
@@ -172,4 +262,60 @@ pub fn confusion(clause: Clause) -> Question? {
   }
 
   none
+}
+
+spec fn target_of(told: Instruction) -> Target? {
+  match told {
+    :go_to(goal) | :go_past(goal) | :turn(_, _, goal) => goal
+    :set_off(_) | :turn_around => none
+  }
+}
+
+// Says whether the pick is that ordinal, and counts what she's already at as the learner settled.
+spec fn counts_as(pick: Pick, rank: Rank, counts_here: Bool?) -> Bool {
+  match pick {
+    :only => false
+    :nth(n) => rank == :nth(n) and counts_here is none
+    :from_here(n) => rank == :nth(n) and counts_here == true
+      or n == 1 and (rank is :this or rank is :next and counts_here == true)
+    :ahead(n) =>
+      rank == :nth(n) and counts_here == false or n == 1 and rank is :next and counts_here != true
+    :last => rank is :last
+  }
+}
+
+spec fn is_called(feature: Feature, noun: Noun) -> Bool {
+  match feature {
+    :corner => noun is :street | :corner
+    :side_street(_) => noun is :street
+    :light => noun is :light
+    :building(place) | :building_on(place, _) => noun == :building(place)
+    :end => noun is :end
+  }
+}
+
+// Says whether the clause has the form of a sentence in the phrase book, with any count, ordinal,
+// landmark or side.
+spec fn is_well_formed(clause: Clause) -> Bool {
+  clause.unknown_word is none
+    and not clause.is_muddled
+    and not clause.is_straight_or_right
+    and match (clause.verb, clause.side, clause.complement) {
+      (some(:go), none, none) => clause.leads_into is not none
+      (some(:go), none, some(:distance(_, _))) => true
+      (some(:go), none, some(:mention(goal))) => goal.preposition is some(:to | :until)
+      (some(:turn), some(_), none | some(:after_blocks(_))) => not clause.is_straight
+      (some(:turn), some(_), some(:mention(where_to))) => not clause.is_straight
+        and (where_to.preposition is some(:at | :before | :after)
+          or where_to.preposition is none and where_to.noun is none | some(:street))
+      (some(:cross), none, some(:distance(_, :streets))) => true
+      (some(:cross), none, some(:mention(crossed))) =>
+        crossed.preposition is none and crossed.noun == :street
+      (some(:pass), none, some(:mention(passed))) => passed.preposition is none
+      (some(:be), some(_), none) => true
+      (some(:be), some(_), some(:mention(subject))) =>
+        subject.preposition is none and subject.noun is some(:building(_))
+      (some(:turn_around), none, none) => true
+      else => false
+    }
 }
