@@ -58,15 +58,26 @@ pub fn read(line: Str, implied: Noun = :street) -> List<Clause> {
 
 // Lets two neighbors settle what each of them would leave open by itself.
 fn connect(edit first: Clause, edit second: Clause) {
-  if first.is_open_ended() and not second.is_open_ended() and second.verb != :turn_around {
-    first.leads_into = second.verb else :go
-    second.is_somewhere_ahead = true
-  }
+  lead_into(edit first, edit second)
 
   // Passing a building takes her to the next corner, which is then the first one after it.
   if first.verb == :pass and first.mention()?.noun is some(:building(_)) {
     second.counts_here = true
   }
+}
+
+fn lead_into(edit first: Clause, edit second: Clause) {
+  leads = first.is_open_ended() and not second.is_open_ended() and second.verb != :turn_around
+  first.leads_into = if leads { second.verb else :go } else { none }
+  second.is_somewhere_ahead = leads
+}
+
+// Puts a clause that an answer has completed in front of the rest. The answer may have changed
+// whether it leads into the next one, as "a la derecha" does in "sigue derecha y gira".
+pub fn resume(take completed: Clause, take rest: List<Clause>) -> List<Clause> {
+  if not rest.is_empty() { lead_into(edit completed, edit rest[0]) }
+  rest.insert(0, completed)
+  rest
 }
 
 // It says to go on, but not how far.

@@ -67,11 +67,11 @@ pub fn Visit.tell(edit self, directions: Str) {
   var told = clauses.read(directions)
   if told.is_empty() { return }
 
-  var resumes = false
+  var is_answer = false
   if @status is :asking(asked, question)
       and answers.complete(asked, question, directions) is some(completed) {
     told[0] = completed
-    resumes = told.size == 1
+    is_answer = true
   } else if told.size > 1 and told[0].is_yes_or_no() {
     // As in "no, gira a la izquierda".
     _ = told.remove(0)
@@ -82,7 +82,12 @@ pub fn Visit.tell(edit self, directions: Str) {
     return @ask(told[0], confusion)
   }
 
-  @waiting = if resumes { told + @waiting } else { told }
+  @waiting = if is_answer {
+    clauses.resume(told[0], if told.size == 1 { @waiting } else { told[1..] })
+  } else {
+    told
+  }
+
   @status = :walking
 }
 

@@ -266,3 +266,27 @@ test "the corner past a building counts only for the next clause of the same dir
   expect after(["{passing}. da media vuelta. da media vuelta. {turning}"]).status
     is :asking(_, :doubt(:count_this_one(_)))
 }
+
+test "once derecha is settled as a turn, the next turn is at the nearest corner" {
+  visit = after(["cruza la calle. sigue derecha y gira a la izquierda", "a la derecha"])
+  expect visit.pose == at(4, 3, :south) and visit.status is :asking(_, :doubt(:no_street(:left)))
+}
+
+test "an answer of todo derecho doesn't take her past the distance that she was given" {
+  visit = after(["sigue derecha una cuadra", "todo derecho y gira a la izquierda"])
+  expect visit.pose == at(2, 1, :north) and visit.status == :listening
+}
+
+test "once it's settled that she goes straight, the next clause can say how far" {
+  (directions, answer) = each(
+    ("gira derecho y toma la segunda a la izquierda", "todo derecho"),
+    ("sigue derecha y toma la segunda a la izquierda", "todo derecho"),
+    ("sigue derecha", "todo derecho y toma la segunda a la izquierda"),
+  )
+  expect after([directions, answer]).pose == at(6, 1, :north)
+}
+
+test "a clause that was replaced no longer says how far" {
+  visit = after(["sigue derecha y gira a la izquierda", "todo derecho y da media vuelta"])
+  expect visit.pose == at(1, 2, :east) and visit.status is :asking(_, :how_far)
+}
