@@ -6,7 +6,93 @@ import ./phrases { Mention }
 // Returns the clause that she asked about with its gap filled, or none if the line doesn't start
 // with a short answer to that question.
 pub fn complete(asked: Clause, question: Question, line: Str) -> Clause? {
+  claim if result is some(filled) { changes_only_the_gap(asked, question, filled) }
+
   reply = try clauses.read(line, implied: asked.mention()?.noun else :street).first()
+  fill(asked, question, reply)
+}
+
+// The clause's text and slips may change too, since they take in the answer's.
+spec fn changes_only_the_gap(asked: Clause, question: Question, filled: Clause) -> Bool {
+  kept = Clause { ..asked, typed: filled.typed, wording: filled.wording, slips: filled.slips }
+  was = asked.mention() else Mention {}
+  match question {
+    :which_side => filled == Clause { ..kept, side: filled.side, is_straight_or_right: false }
+    // "Gira derecho" stops being a turn if it meant "straight on".
+    :straight_or_right => filled
+        == Clause { ..kept, side: filled.side, is_straight_or_right: false }
+      or filled == Clause {
+        ..kept,
+        verb: if asked.verb == :turn { :go } else { asked.verb },
+        is_straight: true,
+        is_straight_or_right: false,
+      }
+    :how_far => filled == Clause { ..kept, complement: filled.complement }
+    :doubt(:count_this_one(_)) => filled == Clause { ..kept, counts_here: filled.counts_here }
+    :doubt(:which_one(_)) => filled == Clause { ..kept, complement: filled.complement }
+      and filled.mention() is some(now)
+      and now.noun == was.noun
+      and now.preposition == was.preposition
+    :doubt(:before_or_after(_)) => filled == Clause { ..kept, complement: filled.complement }
+      and filled.mention() is some(now)
+      and now.noun == was.noun
+    :unknown_word(_) | :not_understood | :doubt(:too_few(_, _) | :no_street(_) | :street_ends) =>
+      false
+  }
+}
+
+// Says whether the reply is just what her question asks for. She takes some longer ones too.
+spec fn is_plain_answer(question: Question, reply: Clause) -> Bool {
+  reply.verb is none
+    and not reply.is_muddled
+    and reply.unknown_word is none
+    and match (question, reply.side, reply.complement) {
+      (:which_side | :straight_or_right, some(_), none) => not reply.is_straight
+      (:straight_or_right, none, none) => reply.is_straight
+      (:how_far, none, some(:distance(_, _))) => true
+      (:how_far, none, some(:mention(goal))) => goal.preposition == :until
+      (:doubt(:count_this_one(_)), none, some(:answer(_))) => true
+      (:doubt(:which_one(_)), none, some(:mention(choice))) => choice
+        is Mention { preposition: none, rank: some(_), noun: none }
+      (:doubt(:before_or_after(_)), none, some(:mention(choice))) => choice
+        is Mention { preposition: some(:before | :after), rank: none, noun: none }
+      else => false
+    }
+}
+
+fn fill(asked: Clause, question: Question, reply: Clause) -> Clause? {
+  claim if is_plain_answer(question, reply) { result is not none }
+
+  // New directions, and words that she can't use, are never taken for an answer.
+  claim if reply.verb is not none or reply.is_muddled or reply.unknown_word is not none {
+    result is none
+  }
+
+  // What goes in the gap is what the reply says.
+  claim if result is some(filled) {
+    match question {
+      :which_side => filled.side == reply.side
+      :straight_or_right => if reply.is_straight {
+        filled.is_straight and filled.side == asked.side
+      } else {
+        filled.side == reply.side
+          and filled.is_straight == asked.is_straight
+          and filled.verb == asked.verb
+      }
+      :how_far => if reply.mention() is some(goal) {
+        filled.mention() == Mention { ..goal, preposition: :until }
+      } else {
+        filled.complement == reply.complement
+      }
+      :doubt(:count_this_one(_)) =>
+        reply.complement is some(:answer(is_yes)) and filled.counts_here == is_yes
+      :doubt(:which_one(_)) => filled.mention()?.rank == reply.mention()?.rank
+      :doubt(:before_or_after(_)) => filled.mention()?.preposition == reply.mention()?.preposition
+        and filled.mention()?.rank == (reply.mention()?.rank else asked.mention()?.rank)
+      else => false
+    }
+  }
+
   if reply.verb is not none or reply.is_muddled or reply.unknown_word is not none { return none }
   var clause = Clause {
     ..asked,

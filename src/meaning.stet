@@ -28,6 +28,10 @@ pub fn instruction(clause: Clause) -> Instruction fails Question {
   // Nor does she ask about a clause that says all that it needs to.
   claim if is_well_formed(clause) { succeeds }
 
+  // She asks only for what the clause lacks, so an answer doesn't overwrite what she was told.
+  claim if fails :which_side { clause.side is none }
+  claim if fails :how_far { clause.complement is none }
+
   // She does what the verb says.
   claim if succeeds {
     match result {
