@@ -35,6 +35,12 @@ pub type Visit {
   claim @streets.at(@pose.spot).is_street()
   claim every step in @steps { @streets.at(step.spot).is_street() }
 
+  // The steps that she has yet to take lead on from where she is, and none is left when she stops.
+  claim if @steps.size > 0 {
+    @status is :walking and walker.is_within_a_step(@pose.spot, @steps[0].spot)
+  }
+  claim every i in 1..@steps.size { walker.is_within_a_step(@steps[i - 1].spot, @steps[i].spot) }
+
   // She never gives thanks for the wrong place.
   claim if @status is :arrived { @streets.is_beside(@pose.spot, :bakery) }
 
@@ -123,6 +129,35 @@ pub fn Visit.advance(edit self) {
   // She does none of a clause that she asks about.
   claim if @status is :asking(_, _) { @pose == old @pose and @steps.is_empty() }
 
+  // She never jumps, even between clauses, and the town stays as it is.
+  claim walker.is_within_a_step((old @pose).spot, @pose.spot) and @streets == old @streets
+
+  // She takes all of a clause's steps, in order, before she looks at the next.
+  claim if (old @steps).size > 0 {
+    @pose == (old @steps)[0]
+      and @steps == (old @steps)[1..]
+      and @waiting == old @waiting
+      and @status is :walking
+  } else {
+    @pose == old @pose
+  }
+
+  // She works out the next clause from where she now stands and the way that she now faces. She
+  // asks only if she can't, and the clauses after it still wait.
+  claim if (old @steps).size == 0 and (old @waiting).first() is some(next) {
+    @waiting == (old @waiting)[1..]
+      and (if steps_for(@streets, old @pose, next) returns path {
+        @status is :walking and @steps == path
+      })
+      and (if steps_for(@streets, old @pose, next) fails question {
+        @status == :asking(next, question)
+      })
+  }
+
+  claim if (old @steps).size == 0 and (old @waiting).size == 0 {
+    @status is :listening | :arrived and @waiting.size == 0
+  }
+
   if not @steps.is_empty() {
     @footprints.add(@pose.spot)
     @pose = @steps.remove(0)
@@ -155,6 +190,12 @@ fn quote(clause: Clause) -> Text {
 }
 
 fn steps_for(streets: Town, from: Pose, clause: Clause) -> List<Pose> fails Question {
+  claim if meaning.instruction(clause) fails question { fails question }
+  claim if meaning.instruction(clause) returns meant {
+    (if walker.follow(streets, from, meant) returns path { succeeds and result == path })
+      and (if walker.follow(streets, from, meant) fails doubt { fails Question.doubt(doubt) })
+  }
+
   instruction = meaning.instruction(clause)
   walker.follow(streets, from, instruction) catch doubt { fail Question.doubt(doubt) }
 }

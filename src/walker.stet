@@ -101,7 +101,9 @@ fn straight_on(from: Pose, steps: Size) -> List<Pose> {
   List.filled_by(steps, i => from.ahead(i + 1))
 }
 
-spec fn is_within_a_step(a: Spot, b: Spot) -> Bool { (a.x - b.x).abs() + (a.y - b.y).abs() <= 1 }
+pub spec fn is_within_a_step(a: Spot, b: Spot) -> Bool {
+  (a.x - b.x).abs() + (a.y - b.y).abs() <= 1
+}
 
 // Facing another way takes a step, and entering a side street takes one more.
 spec fn turning_steps(instruction: Instruction) -> Int {
