@@ -115,6 +115,8 @@ fn of_the(place: Place) -> Text {
 data Name { spanish: Text, gender: Gender, english: Text, side: Side? = none }
 
 fn name_of(feature: Feature) -> Name {
+  decreases if feature is :building_on(_, _) { 1 } else { 0 }
+
   match feature {
     :corner => Name { spanish: "esquina", gender: :feminine, english: "corner" }
     :side_street(side) => Name { spanish: "calle", gender: :feminine, english: "street", side }

@@ -181,7 +181,44 @@ pub fn Visit.advance(edit self) {
 }
 
 pub fn Visit.finish_walking(edit self) {
-  while @status is :walking { @advance() }
+  claim terminates
+
+  // Any directions that end beside the bakery succeed, however roundabout, and no others do.
+  spec end = destination(old @streets, (old @steps).last() else old @pose, old @waiting)
+  claim if (old @status) is :walking {
+    match end {
+      some(pose) => @pose == pose
+        and @status == if @streets.is_beside(pose.spot, :bakery) { :arrived } else { :listening }
+      none => @status is :asking(_, _)
+    }
+  }
+
+  while @status is :walking {
+    invariant if (old @status) is :walking {
+      match @status {
+        :walking => end == destination(@streets, @steps.last() else @pose, @waiting)
+        :asking(_, _) => end is none
+        :listening => end == @pose and not @streets.is_beside(@pose.spot, :bakery)
+        :arrived => end == @pose
+      }
+    }
+
+    decreases (@waiting.size, @steps.size, if @status is :walking { 1 } else { 0 })
+
+    @advance()
+  }
+}
+
+// Where the clauses lead if each starts where the last one ended, or none if one can't be followed.
+spec fn destination(streets: Town, from: Pose, told: [Clause]) -> Pose? {
+  first = told.first() else return from
+  destination(streets, try end_of(streets, from, first), told[1..])
+}
+
+// Only `destination` calls this, but a recursive spec function can't call `steps_for` itself.
+fn end_of(streets: Town, from: Pose, clause: Clause) -> Pose? {
+  steps = steps_for(streets, from, clause) catch _ { return none }
+  steps.last() else from
 }
 
 // Correcting words that she doesn't understand could spoil good Spanish.
