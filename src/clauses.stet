@@ -75,9 +75,22 @@ fn lead_into(edit first: Clause, edit second: Clause) {
 // Puts a clause that an answer has completed in front of the rest. The answer may have changed
 // whether it leads into the next one, as "a la derecha" does in "sigue derecha y gira".
 pub fn resume(take completed: Clause, take rest: List<Clause>) -> List<Clause> {
+  claim is_resumed(result, old completed, old rest)
+
   if not rest.is_empty() { lead_into(edit completed, edit rest[0]) }
   rest.insert(0, completed)
   rest
+}
+
+// Says whether `found` is `first` and then `rest`, with nothing changed but the link between them.
+// A turn is "somewhere ahead" only after a clause that has no side, distance or goal of its own.
+pub spec fn is_resumed(found: [Clause], first: Clause, rest: [Clause]) -> Bool {
+  if rest.size == 0 { return found == [first] }
+  found.size == rest.size + 1
+    and found[0] == Clause { ..first, leads_into: found[0].leads_into }
+    and found[1] == Clause { ..rest[0], is_somewhere_ahead: found[0].leads_into is not none }
+    and found[2..] == rest[1..]
+    and (found[0].leads_into is none or first.side is none and first.complement is none)
 }
 
 // It says to go on, but not how far.

@@ -261,6 +261,11 @@ pub fn makes_sense(clause: Clause) -> Bool { confusion(clause) is none }
 
 // Returns what she asks if the clause makes no sense to her.
 pub fn confusion(clause: Clause) -> Question? {
+  claim if instruction(clause) succeeds { result is none }
+  claim if instruction(clause) fails question {
+    result == if question is :unknown_word(_) | :not_understood { some(question) } else { none }
+  }
+
   _ = instruction(clause) catch question {
     if question is :unknown_word(_) | :not_understood { return question }
   }

@@ -58,7 +58,7 @@ pub fn Visit.is_listening(self) -> Bool { @status is :listening | :asking(_, _) 
 pub fn Visit.tell(edit self, directions: Str) {
   require @is_listening()
 
-  claim @pose == old @pose
+  claim @pose == old @pose and @streets == old @streets and @steps.is_empty()
 
   // She gives up her question, and what was waiting behind it, only for a clause that makes sense.
   claim if (old @status) is :asking(_, _) {
@@ -68,6 +68,41 @@ pub fn Visit.tell(edit self, directions: Str) {
       @status == old @status and @waiting == old @waiting and @steps == old @steps
     }
   }
+
+  spec said = clauses.read(directions)
+  spec answered = if (old @status) is :asking(clause, open) {
+    answers.complete(clause, open, directions)
+  } else {
+    none
+  }
+
+  // A good short answer is taken, and loses none of the clauses that were waiting, unless the reply
+  // has others in their place.
+  claim if said.size > 0 and answered is some(filled) {
+    if meaning.makes_sense(filled) {
+      @status is :walking
+        and clauses.is_resumed(
+          @waiting,
+          filled,
+          if said.size == 1 { old @waiting } else { said[1..] },
+        )
+    } else {
+      @status == old @status
+    }
+  }
+
+  // Any other directions are taken whole and in order, unless they open with nonsense while she's
+  // waiting for an answer.
+  spec meant = if said.size > 1 and said[0].is_yes_or_no() { said[1..] } else { said }
+  claim if said.size > 0 and answered is none {
+    if (old @status) is :listening or meaning.makes_sense(meant[0]) {
+      @status is :walking and @waiting == meant
+    } else {
+      @status == old @status
+    }
+  }
+
+  claim if said.size == 0 { @status == old @status }
 
   @conversation.push(:directions(directions))
   var told = clauses.read(directions)
