@@ -1,113 +1,67 @@
-// Compares the whole path from Spanish to footsteps with a plain walker that knows no Spanish, and
-// that uses nothing of the program's but the town's tiles.
+// Tests the whole path from Spanish to footsteps, against the plain walker and on drawn lines.
 import random
 import ./clauses
-import ./geometry { Spot }
+import ./geometry { Heading, Pose }
 import ./meaning
 import ./phrases
+import ./plain { Ask, Order, Walker, spanish }
 import ./puzzle { TownNumber }
-import ./samples { corrections_in, in_town_3, last_quote }
-import ./town { Place, Tile, Town }
+import ./samples { corrections_in, in_town_3, last_quote, sample_town }
+import ./town { Place, Town }
 import ./visit { Visit }
 
-type Few = Int where 1 <= it <= 3
+fn walker_at(streets: Town, pose: Pose) -> Walker {
+  Walker { streets, x: pose.spot.x, y: pose.spot.y, dx: pose.heading.dx, dy: pose.heading.dy }
+}
 
-type Order =
-  | walk(Few)
-  | turn(is_right: Bool)
-  | take_street(Few, is_right: Bool)
-  | go_to(Place)
-  | turn_after(Place, is_right: Bool)
-  | turn_before(Place, is_right: Bool)
-  | point_out(is_right: Bool)
-  | turn_around
-
-// Returns the order in good Spanish, and in a beginner's.
-fn spanish(order: Order) -> (Text, Text) {
-  match order {
-    :walk(n) =>
-      ("camina {["una cuadra", "dos cuadras", "tres cuadras"][n - 1]}", "caminar {n} cuadra")
-    :turn(is_right) => ("gira a la {side(is_right)}", "giras {side(is_right)}")
-    :take_street(n, is_right) => {
-      stem = ["primer", "segund", "tercer"][n - 1]
-      (
-        "toma la {stem}a calle a la {side(is_right)}",
-        "tomar el {stem}o calle en la {side(is_right)}",
-      )
-    }
-    :go_to(place) => ("sigue hasta {place.gender.article} {place.spanish}", "ir a {place.spanish}")
-    :turn_after(place, is_right) => turn_near("después", place, is_right)
-    :turn_before(place, is_right) => turn_near("antes", place, is_right)
-    :point_out(is_right) => ("está a la {side(is_right)}", "el panaderia es al {side(is_right)}")
-    :turn_around => ("da media vuelta", "dar medio vuelta")
+// Checks that she stands where the plain walker does, and asks what it would.
+fn check_visit(visit: Visit, walker: Walker, ask: Ask?) {
+  pose = visit.pose
+  expect (pose.spot.x, pose.spot.y, pose.heading.dx, pose.heading.dy)
+    == (walker.x, walker.y, walker.dx, walker.dy)
+  if ask is none {
+    expect visit.status == if walker.is_by(:place(:bakery)) { :arrived } else { :listening }
+  } else {
+    expect visit.status is :asking(_, question) and as_ask(question) == ask
   }
 }
 
-fn side(is_right: Bool) -> Str {
-  if is_right { "derecha" } else { "izquierda" }
+table as_ask(question: meaning.Question) -> Ask? {
+  :doubt(:which_one(_))       => :which_one
+  :doubt(:count_this_one(_))  => :count_this_one
+  :doubt(:before_or_after(_)) => :before_or_after
+  :doubt(:too_few(_, seen))   => :too_few(seen)
+  :doubt(:no_street(_))       => :no_street
+  :doubt(:street_ends)        => :street_ends
+  _                           => none
 }
 
-fn turn_near(when: Str, place: Place, is_right: Bool) -> (Text, Text) {
-  of_the = if place.gender is :masculine { "del" } else { "de la" }
-  (
-    "{when} {of_the} {place.spanish}, gira a la {side(is_right)}",
-    "girar {side(is_right)} {when} el {place.spanish}",
-  )
-}
-
-data Walker { streets: Town, x: Int, y: Int, dx: Int, dy: Int }
-
-fn Walker.turned(self, is_right: Bool) -> Walker {
-  if is_right { Walker { ..self, dx: -@dy, dy: @dx } } else { Walker { ..self, dx: @dy, dy: -@dx } }
-}
-
-fn Walker.stepped(self) -> Walker { Walker { ..self, x: @x + @dx, y: @y + @dy } }
-fn Walker.tile(self) -> Tile { @streets.at(Spot { x: @x, y: @y }) }
-fn Walker.toward(self, is_right: Bool) -> Walker { @turned(is_right).stepped() }
-fn Walker.opens(self, is_right: Bool) -> Bool { @toward(is_right).tile() is :street | :light }
-fn Walker.is_at_corner(self) -> Bool { @opens(true) or @opens(false) }
-
-fn Walker.is_by(self, place: Place) -> Bool {
-  [true, false].any(is_right => @toward(is_right).tile() == :building(place))
-}
-
-// Returns none if she should ask.
-fn Walker.obey(self, order: Order) -> Walker? {
-  var street = List<Walker>(), next = copy self
-  while next.tile() is :street | :light {
-    street.push(next)
-    next = next.stepped()
-  }
-
-  match order {
-    :walk(n) => street[1..].filter(each => each.is_at_corner()).get(n - 1)
-    :turn(is_right) => {
-      corner = try street.first_where(each => each.is_at_corner())
-      if corner.opens(is_right) { corner.toward(is_right) } else { none }
+test "she obeys every order as the plain walker does, from anywhere that she could stand" {
+  set_time_limit(120s)
+  streets = each(sample_town(), puzzle.generate(3).streets)
+  orders = plain.all_orders([:cafe, :museum, :bakery])
+  for spot in town.all_spots().filter(each => streets.at(each).is_street()) {
+    for heading in Heading.all {
+      // She never stands across a street.
+      if [1, -1].all(steps => not streets.at(spot.moved(heading, steps)).is_street()) { continue }
+      start = Pose { spot, heading }
+      for order in orders {
+        var visit = Visit.new(streets, start), walker = walker_at(streets, start), ask: Ask? = none
+        visit.tell(spanish(order).0)
+        visit.finish_walking()
+        { walker = walker.obey(order) } catch reason { ask = reason }
+        check_visit(visit, walker, ask)
+      }
     }
-    :take_street(n, is_right) => {
-      openings = street.filter(each => each.opens(is_right))
-      if @opens(is_right) and openings.size > n { return none }
-      (try openings.get(n - 1)).toward(is_right)
-    }
-    :go_to(place) => street[try find_only(street, place)]
-    :turn_after(place, is_right) => {
-      rest = street[try find_only(street, place)..]
-      (try rest.first_where(each => each.opens(is_right))).toward(is_right)
-    }
-    :turn_before(place, is_right) => {
-      approach = street[..try find_only(street, place)]
-      (try approach.last_where(each => each.opens(is_right))).toward(is_right)
-    }
-    :point_out(is_right) =>
-      street.first_where(each => each.toward(is_right).tile() == :building(:bakery))
-    :turn_around => Walker { ..self, dx: -@dx, dy: -@dy }
   }
 }
 
-fn find_only(street: [Walker], place: Place) -> Size? {
-  if street.count(each => each.is_by(place)) > 1 { return none }
-  street.find_where(each => each.is_by(place))
+test "a beginner's order means what the good one does, and only it is corrected" {
+  for order in plain.all_orders(Place.all) {
+    (good, bad) = spanish(order)
+    expect check_corrections(good) == 0 and check_corrections(bad) == 1
+    expect meaning.instruction(clauses.read(bad)[0]) == meaning.instruction(clauses.read(good)[0])
+  }
 }
 
 test "she ends where the plain walker does, with slips or without" (
@@ -115,16 +69,10 @@ test "she ends where the plain walker does, with slips or without" (
   orders: List<(Order, Bool)>,
 ) {
   puzzle.Puzzle { streets, start } = puzzle.generate(number)
-  var walker = Walker {
-    streets,
-    x: start.spot.x,
-    y: start.spot.y,
-    dx: start.heading.dx,
-    dy: start.heading.dy,
-  }
+  var walker = walker_at(streets, start)
 
   // An order that she asks about is then left out, so that the directions can grow long.
-  var so_far = "", has_slipped = false
+  var so_far = "", has_slipped = false, counts_here: Bool? = none
   for (order, slips) in orders.first_items(40) {
     (good, bad) = spanish(order)
     directions = "{so_far}{if slips { bad } else { good }}. "
@@ -133,16 +81,14 @@ test "she ends where the plain walker does, with slips or without" (
     visit.finish_walking()
     expect visit.conversation.any(line => line is :correction(_, _)) == (has_slipped or slips)
 
-    if walker.obey(order) is some(moved) {
-      (walker, so_far, has_slipped) = (moved, directions, has_slipped or slips)
-      expect visit.status == if walker.is_by(:bakery) { :arrived } else { :listening }
-    } else {
-      expect visit.status is :asking(_, _)
+    walker = walker.obey(order, counts_here) catch ask {
+      check_visit(visit, walker, ask)
+      continue
     }
 
-    pose = visit.pose
-    expect (pose.spot.x, pose.spot.y, pose.heading.dx, pose.heading.dy)
-      == (walker.x, walker.y, walker.dx, walker.dy)
+    check_visit(visit, walker, none)
+    (so_far, has_slipped, counts_here) =
+      (directions, has_slipped or slips, plain.counts_after(order))
   }
 }
 
@@ -155,11 +101,11 @@ test "words that only put the steps in order change nothing" (orders: List<Order
   // Each step starts with its verb.
   steps =
     orders.first_items(4).map(order => spanish(order).0.split(',').list().reversed().join(" "))
-  plain = in_town_3([steps.join(". ")])
+  bare = in_town_3([steps.join(". ")])
   for word in in_order {
     for joint in [". {word}, ", ". {word} ", " y {word} ", ", {word}, "] {
       visit = in_town_3([steps.join(joint)])
-      expect visit.pose == plain.pose and visit.conversation[2..] == plain.conversation[2..]
+      expect visit.pose == bare.pose and visit.conversation[2..] == bare.conversation[2..]
     }
   }
 }

@@ -1,0 +1,232 @@
+// A plain walker, written from NOTES.md, and the Spanish for its orders. It reads no Spanish, and
+// uses nothing of the program's but the town's tiles and the places' names.
+import ./geometry { Spot }
+import ./town { Place, Tile, Town }
+
+pub type Few = Int where 1 <= it <= 4
+pub type Ordinal = nth(Few) | next | last
+pub type Thing = place(Place) | light | corner | end
+pub data Landmark { thing: Thing, ordinal: Ordinal? }
+pub type When = at | before | after
+
+pub type Order =
+  | walk(Few)
+  | go_to(Landmark)
+  | pass(Landmark)
+  | cross(streets: Few?)
+  | turn(is_right: Bool)
+  | turn_after_blocks(Few, is_right: Bool)
+  | take_street(Ordinal?, is_right: Bool)
+  | turn_near(When, Landmark, is_right: Bool)
+  | point_out(is_right: Bool)
+  | turn_around
+
+pub const ordinals: List<Ordinal> = [:nth(1), :nth(2), :nth(3), :nth(4), :next, :last]
+
+// Returns every order that names no places but these.
+pub fn all_orders(places: [Place]) -> List<Order> {
+  var things: List<Thing> = [:light, :corner], choices: List<Ordinal?> = [none]
+  for place in places { things.push(:place(place)) }
+  for ordinal in ordinals { choices.push(ordinal) }
+  landmarks = things.flat_map(thing => choices.map(ordinal => Landmark { thing, ordinal }))
+    + [Landmark { thing: :end, ordinal: none }]
+
+  var orders: List<Order> = [:turn_around, :cross(none)]
+  for n in 1..=4 { orders.append([:walk(n), :cross(n)]) }
+  for landmark in landmarks { orders.append([:go_to(landmark), :pass(landmark)]) }
+  for is_right in [true, false] {
+    orders.append([:turn(is_right), :point_out(is_right)])
+    for n in 1..=4 { orders.push(:turn_after_blocks(n, is_right)) }
+    for ordinal in choices { orders.push(:take_street(ordinal, is_right)) }
+    for landmark in landmarks {
+      for when in When.all { orders.push(:turn_near(when, landmark, is_right)) }
+    }
+  }
+
+  orders
+}
+
+// Returns the order in good Spanish, and in a beginner's.
+pub fn spanish(order: Order) -> (Text, Text) {
+  match order {
+    :walk(n) => ("camina {counted(n, "cuadra")}", "caminar {n} cuadra")
+    :go_to(landmark) => ("sigue hasta {the(landmark)}", "ir a {without_article(landmark)}")
+    :pass(landmark) => ("pasa {the(landmark)}", "pasas el {without_article(landmark)}")
+    :cross(none) => ("cruza la calle", "cruza el calle")
+    :cross(some(n)) => ("cruza {counted(n, "calle")}", "cruzar {n} calle")
+    :turn(is_right) => ("gira a la {side(is_right)}", "giras {side(is_right)}")
+    :turn_after_blocks(n, is_right) => (
+      "después de {counted(n, "cuadra")}, gira a la {side(is_right)}",
+      "gira al {side(is_right)} en {n} bloque",
+    )
+    :take_street(ordinal, is_right) => (
+      "toma la {adjective(ordinal, "a")}calle a la {side(is_right)}",
+      "tomar el {adjective(ordinal, "o")}calle en la {side(is_right)}",
+    )
+    :turn_near(when, landmark, is_right) => {
+      word = ["en", "antes", "después"][Int(when)]
+      phrase =
+        "{word}{if when is :at { "" } else { " de" }} {the(landmark)}".replace("de el", "del")
+
+      // With no "de", "después" before a corner or the end means "then".
+      de = if when is :after and landmark.thing is :corner | :end { " de" } else { "" }
+      (
+        "{phrase}, gira a la {side(is_right)}",
+        "girar {side(is_right)} {word}{de} el {without_article(landmark)}",
+      )
+    }
+    :point_out(is_right) => ("está a la {side(is_right)}", "el panaderia es al {side(is_right)}")
+    :turn_around => ("da media vuelta", "dar medio vuelta")
+  }
+}
+
+pub fn side(is_right: Bool) -> Str {
+  if is_right { "derecha" } else { "izquierda" }
+}
+
+fn counted(n: Few, noun: Str) -> Text {
+  "{["una", "dos", "tres", "cuatro"][n - 1]} {noun}{if n > 1 { "s" } else { "" }}"
+}
+
+// This ends with a space, unless it's empty.
+pub fn adjective(ordinal: Ordinal?, ending: Str) -> Text {
+  match ordinal {
+    none => ""
+    some(:nth(n)) => "{["primer", "segund", "tercer", "cuart"][n - 1]}{ending} "
+    some(:next) => "próxim{ending} "
+    some(:last) => "últim{ending} "
+  }
+}
+
+fn the(landmark: Landmark) -> Text {
+  (article, noun) = match landmark.thing {
+    :place(place) => (place.gender.article, place.spanish)
+    :light => ("el", "semáforo")
+    :corner => ("la", "esquina")
+    :end => ("el", "final")
+  }
+
+  ending = if article == "la" {
+    "a"
+  } else if landmark.ordinal is some(:nth(1 | 3)) {
+    ""
+  } else {
+    "o"
+  }
+
+  "{article} {adjective(landmark.ordinal, ending)}{noun}"
+}
+
+fn without_article(landmark: Landmark) -> Text {
+  the(landmark).trim_prefix("el ").trim_prefix("la ")
+}
+
+// Why she should stop and ask.
+pub type Ask =
+  | which_one
+  | count_this_one
+  | before_or_after
+  | too_few(seen: Int)
+  | no_street
+  | street_ends
+
+pub data Walker { streets: Town, x: Int, y: Int, dx: Int, dy: Int }
+
+fn Walker.turned(self, is_right: Bool) -> Walker {
+  if is_right { Walker { ..self, dx: -@dy, dy: @dx } } else { Walker { ..self, dx: @dy, dy: -@dx } }
+}
+
+fn Walker.stepped(self) -> Walker { Walker { ..self, x: @x + @dx, y: @y + @dy } }
+fn Walker.tile(self) -> Tile { @streets.at(Spot { x: @x, y: @y }) }
+fn Walker.is_in_street(self) -> Bool { @tile() is :street | :light }
+fn Walker.toward(self, is_right: Bool) -> Walker { @turned(is_right).stepped() }
+fn Walker.opens(self, is_right: Bool) -> Bool { @toward(is_right).is_in_street() }
+
+pub fn Walker.is_by(self, thing: Thing) -> Bool {
+  match thing {
+    :place(place) => [true, false].any(is_right => @toward(is_right).tile() == :building(place))
+    :light => @tile() is :light
+    :corner => @opens(true) or @opens(false)
+    :end => not @stepped().is_in_street()
+  }
+}
+
+pub fn Walker.step_on(self) -> Walker fails Ask {
+  if @is_by(:end) { fail Ask.street_ends }
+  @stepped()
+}
+
+fn turn_in(corner: Walker?, is_right: Bool) -> Walker fails Ask {
+  if corner is some(found) and found.opens(is_right) { return found.toward(is_right) }
+  fail Ask.no_street
+}
+
+// The corner that she reaches by passing a building counts for the next order.
+pub fn counts_after(order: Order) -> Bool? {
+  if order is :pass(Landmark { thing: :place(_), .. }) { true } else { none }
+}
+
+// `counts_here` is whether an ordinal counts what she's already at, if that has been settled.
+pub fn Walker.obey(self, order: Order, counts_here: Bool? = none) -> Walker fails Ask {
+  var street = List<Walker>(), next = copy self
+  while next.is_in_street() {
+    street.push(next)
+    next = next.stepped()
+  }
+
+  corners = street.map(each => each.is_by(:corner))
+  match order {
+    :walk(n) => street[choose(corners, :nth(n), false)]
+    :go_to(Landmark { thing: :corner, ordinal: none }) =>
+      street[choose(corners, :next, counts_here)]
+    :go_to(landmark) => street[find(street, landmark, counts_here)]
+    :pass(landmark) => street[find(street, landmark, counts_here)].step_on()
+    :cross(none) => street[choose(corners, :nth(1), true)].step_on()
+    :cross(some(n)) => street[choose(corners, :nth(n), counts_here)].step_on()
+    :turn(is_right) => turn_in(street[choose(corners, :nth(1), true)], is_right)
+    :turn_after_blocks(n, is_right) => turn_in(@obey(:walk(n)), is_right)
+    :take_street(ordinal, is_right) => street[
+      choose(street.map(each => each.opens(is_right)), ordinal, counts_here)
+    ].toward(is_right)
+    :turn_near(when, landmark, is_right) => {
+      at = find(street, landmark, counts_here)
+      near = match when {
+        :before => street[..at].reversed()
+        :after => copy street[at + 1..]
+        :at if landmark.thing is :place(_) => [at - 1, at + 1].filter_map(i => copy street.get(i))
+        :at => [street[at]]
+      }
+
+      openings = near.filter(each => each.opens(is_right))
+      if when is :at and openings.size > 1 { fail Ask.before_or_after }
+      turn_in(openings.first(), is_right)
+    }
+    :point_out(is_right) => street[
+      choose(street.map(each => each.toward(is_right).tile() == :building(:bakery)), none, none)
+    ]
+    :turn_around => Walker { ..self, dx: -@dx, dy: -@dy }
+  }
+}
+
+fn find(street: [Walker], landmark: Landmark, counts_here: Bool?) -> Int fails Ask {
+  marks = street.map(each => each.is_by(landmark.thing))
+  if landmark is Landmark { thing: :corner, ordinal: none } { return choose(marks, :nth(1), true) }
+  choose(marks, landmark.ordinal, counts_here)
+}
+
+// Returns which of the marked steps is meant. She's standing on the first step.
+fn choose(marks: [Bool], ordinal: Ordinal?, counts_here: Bool?) -> Int fails Ask {
+  seen = List.filled_by(marks.size, i => i).filter(i => marks[i])
+  ahead = seen.filter(i => i > 0)
+  match (ordinal, counts_here) {
+    (none, _) if seen.size > 1 => fail Ask.which_one
+    (none | some(:last), _) => nth(seen.reversed(), 1)
+    (some(:next), some(true)) => nth(seen, 1)
+    (some(:next), _) => nth(ahead, 1)
+    (some(:nth(n)), none) if marks[0] and ahead.size >= n => fail Ask.count_this_one
+    (some(:nth(n)), some(false)) => nth(ahead, n)
+    (some(:nth(n)), _) => nth(seen, n)
+  }
+}
+
+fn nth(steps: [Int], n: Int) -> Int fails Ask { steps.get(n - 1) else fail Ask.too_few(steps.size) }
