@@ -31,6 +31,7 @@ None.
 - When she doesn't understand, or meets a word that she doesn't know, she quotes the whole stretch between the punctuation marks or joining words on either side, and the rest of any clause that runs on past a comma. Only capitals, spacing and punctuation differ from what was typed. None of it is corrected or walked. Earlier clauses are followed, and the rest of the line is corrected.
 - "Después" is a joining word where it means "then", but not in "después de la tienda". Without its "de", it's corrected to "after" only before a building or a light, since "después la segunda calle a la derecha" means "then".
 - She doesn't understand a command with "no", even if it also lacks a side, nor "camino", "giro", "paso" or "cruce" as a noun.
+- "Antes", "después" or "primero" at the start of a reply is an answer even with commas or polite words around it, if the sentence ends there or "y" or "luego" comes next. "Después, gira…" is new directions.
 - An answer that's only an ordinal, such as "el segundo", may have either gender. With more words in its sentence, it's corrected to agree with what she asked about.
 - A clause that's only ambiguous or impossible is quoted in its corrected form.
 - A typo of one letter is forgiven in a word of five letters or more, if it can only mean one thing.

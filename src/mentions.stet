@@ -78,7 +78,7 @@ fn Reader.read_mention(edit self, previous: Part) -> Part? {
 
 // "Después" can also mean "then", and "primero" "first of all".
 fn Reader.is_mention(self, mention: Mention, size: Size) -> Bool {
-  ends_sentence = @meaning(size) is :link
+  ends_sentence = @meaning(size) is :link or size == 1 and @is_one_word_reply()
   if mention.noun is none and mention.rank is none {
     return mention.preposition is some(:before | :after) and size == 1 and ends_sentence
   }
@@ -96,6 +96,18 @@ fn Reader.is_mention(self, mention: Mention, size: Size) -> Bool {
   }
 
   @spelling(0, size) != "primero" or ends_sentence
+}
+
+// Says whether the next word opens the line and stands alone, apart from commas and polite words,
+// as in "después, por favor".
+fn Reader.is_one_word_reply(self) -> Bool {
+  @input[..@position].last_where(is_significant) is none
+    and @input[@position + 1..].first_where(is_significant)?.spelling is none
+      | some("." | ";" | "!" | "y" | "luego")
+}
+
+fn is_significant(word: Word) -> Bool {
+  word.meaning is not :comma | :courtesy and word.spelling is not "por" | "favor"
 }
 
 // In "segundo, gira a la derecha", the ordinal counts the steps and not the streets.

@@ -290,3 +290,27 @@ test "a clause that was replaced no longer says how far" {
   visit = after(["sigue derecha y gira a la izquierda", "todo derecho y da media vuelta"])
   expect visit.pose == at(1, 2, :east) and visit.status is :asking(_, :how_far)
 }
+
+test "a comma or a polite word doesn't hide an answer of one word" {
+  (directions, answer, end) = each(
+    ("gira a la derecha en el hotel", "antes", at(4, 3, :north)),
+    ("gira a la derecha en el hotel", "después", at(6, 3, :north)),
+    ("sigue hasta el café", "primero", at(3, 2, :west)),
+  )
+  rest = each(
+    ", por favor",
+    " por favor.",
+    ", gracias!",
+    ", y da media vuelta",
+    ", luego da media vuelta",
+  )
+  visit = after(["{directions}. da media vuelta", "{each("", "pues, ")}{answer}{rest}"])
+  expect visit.pose == end and visit.status == :listening
+}
+
+test "before a command, those words still only put the steps in order" {
+  opening =
+    "{each("después", "primero")}{each(",", ", por favor,", ", entonces,", ", por último,")}"
+  visit = after(["gira a la derecha en el hotel", "{opening} camina una cuadra"])
+  expect visit.pose == at(2, 2, :east) and visit.status == :listening
+}
