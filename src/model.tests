@@ -10,23 +10,35 @@ import ./samples { corrections_in, in_town_3, last_quote, sample_town }
 import ./town { Place, Town }
 import ./visit { Visit }
 
-fn walker_at(streets: Town, pose: Pose) -> Walker {
+pub fn walker_at(streets: Town, pose: Pose) -> Walker {
   Walker { streets, x: pose.spot.x, y: pose.spot.y, dx: pose.heading.dx, dy: pose.heading.dy }
 }
 
 // Checks that she stands where the plain walker does, and asks what it would.
-fn check_visit(visit: Visit, walker: Walker, ask: Ask?) {
-  pose = visit.pose
-  expect (pose.spot.x, pose.spot.y, pose.heading.dx, pose.heading.dy)
-    == (walker.x, walker.y, walker.dx, walker.dy)
-  if ask is none {
-    expect visit.status == if walker.is_by(:place(:bakery)) { :arrived } else { :listening }
+pub fn check_visit(visit: Visit, walker: Walker, ask: Ask?) {
+  has_right_status = if ask is none {
+    visit.status == if walker.is_by(:place(:bakery)) { :arrived } else { :listening }
   } else {
-    expect visit.status is :asking(_, question) and as_ask(question) == ask
+    visit.status is :asking(_, question) and as_ask(question) == ask
+  }
+
+  if not has_right_status or walker_at(walker.streets, visit.pose) != walker {
+    told = visit.conversation.filter_map(line => if line is :directions(text) {
+      some(text)
+    } else {
+      none
+    })
+
+    panic(
+      "after {told.last_items(4)} she's at {visit.pose}, {visit.status}, but the plain walker is at {(walker.x, walker.y)}, asking {[ask]}"
+    )
   }
 }
 
 table as_ask(question: meaning.Question) -> Ask? {
+  :which_side                 => :which_side
+  :how_far                    => :how_far
+  :straight_or_right          => :straight_or_right
   :doubt(:which_one(_))       => :which_one
   :doubt(:count_this_one(_))  => :count_this_one
   :doubt(:before_or_after(_)) => :before_or_after
@@ -50,7 +62,7 @@ test "she obeys every order as the plain walker does, from anywhere that she cou
         visit.tell(spanish(order).0)
         visit.finish_walking()
         { walker = walker.obey(order) } catch reason { ask = reason }
-        check_visit(visit, walker, ask)
+        expect check_visit(visit, walker, ask) succeeds
       }
     }
   }

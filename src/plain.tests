@@ -123,6 +123,9 @@ fn without_article(landmark: Landmark) -> Text {
 
 // Why she should stop and ask.
 pub type Ask =
+  | which_side
+  | how_far
+  | straight_or_right
   | which_one
   | count_this_one
   | before_or_after

@@ -1,0 +1,223 @@
+// Holds drawn conversations with her and the plain walker. To the plain walker, a short answer
+// just replaces the clause that it stopped at with the one that should have been said.
+import random { Rng }
+import ./model { check_visit, walker_at }
+import ./plain { Ask, Landmark, Order, Walker, side, spanish }
+import ./puzzle { TownNumber }
+import ./visit { Visit }
+
+type Saying = whole(Order) | without_side(Order) | straight_on | sigue_derecha | gira_derecho
+
+data Told { saying: Saying, counts_here: Bool? = none }
+
+fn Told.text(self) -> Text {
+  match @saying {
+    :whole(order) => spanish(order).0
+    :without_side(order) => spanish(with_side(order, true)).0.trim_suffix(" a la derecha")
+    :straight_on => "sigue recto"
+    :sigue_derecha => "sigue derecha"
+    :gira_derecho => "gira derecho"
+  }
+}
+
+fn with_side(order: Order, is_right: Bool) -> Order {
+  match order {
+    :turn(_) => :turn(is_right)
+    :turn_after_blocks(n, _) => :turn_after_blocks(n, is_right)
+    :take_street(ordinal, _) => :take_street(ordinal, is_right)
+    :turn_near(when, landmark, _) => :turn_near(when, landmark, is_right)
+    :point_out(_) => :point_out(is_right)
+    else => order
+  }
+}
+
+// If it's asking, that's about the first clause that's waiting.
+data Listener {
+  walker: Walker,
+  waiting: List<Told> = [],
+  ask: Ask? = none,
+  went_straight: Bool = false,
+}
+
+fn Listener.walk(edit self) fails Ask {
+  while @waiting.first() is some(told) {
+    @walker = match told.saying {
+      :whole(:turn(is_right)) if @went_straight => @walker.obey(:take_street(none, is_right))
+      :whole(order) => @walker.obey(order, told.counts_here)
+      :without_side(_) => fail Ask.which_side
+      :sigue_derecha | :gira_derecho => fail Ask.straight_or_right
+      :straight_on => set_off(@walker, @waiting.get(1)?.saying)
+    }
+
+    @went_straight = told.saying is :straight_on
+    _ = @waiting.remove(0)
+  }
+}
+
+fn set_off(walker: Walker, next: Saying?) -> Walker fails Ask {
+  if next is none | some(:straight_on | :sigue_derecha | :whole(:turn_around)) { fail Ask.how_far }
+  ahead = walker.step_on()
+  if walker.is_by(:corner) and next is not some(:whole(:cross(_) | :pass(_))) {
+    ahead
+  } else {
+    walker
+  }
+}
+
+fn pick<T: Copy>(edit rng: Rng, choices: [T]) -> T { choices[rng.below(choices.size)] }
+
+// These lean toward what she can follow, or would ask a question about.
+fn draw_order(edit rng: Rng) -> Order {
+  thing =
+    pick<plain.Thing>(edit rng, [:place(:cafe), :place(:cafe), :place(:bank), :light, :corner])
+  ordinal: plain.Ordinal? = if rng.below(3) == 0 { pick(edit rng, plain.ordinals) } else { none }
+  landmark = Landmark { thing, ordinal }
+  is_right = rng.below(2) == 0
+  pick<Order>(edit rng, [
+    :walk(rng.between(1, 2)),
+    :go_to(landmark),
+    :pass(landmark),
+    :cross(none),
+    :cross(rng.between(1, 2)),
+    :turn(is_right),
+    :turn(is_right),
+    :turn_after_blocks(1, is_right),
+    :take_street(ordinal, is_right),
+    :turn_near(:at, landmark, is_right),
+    :turn_near(pick(edit rng, plain.When.all), landmark, is_right),
+    :point_out(is_right),
+    :turn_around,
+  ])
+}
+
+fn draw_directions(edit rng: Rng) -> List<Told> {
+  var directions = List<Told>(), counts_here: Bool? = none
+  for _ in 0..rng.between(1, 4) {
+    order = draw_order(edit rng)
+    saying: Saying = match rng.below(12) {
+      0 | 1 => :straight_on
+      2 => :sigue_derecha
+      3 => :gira_derecho
+      4 | 5 if with_side(order, true) != with_side(order, false) => :without_side(order)
+      else => :whole(order)
+    }
+
+    directions.push(Told { saying, counts_here })
+    counts_here = if saying is :whole(_) { plain.counts_after(order) } else { none }
+  }
+
+  directions
+}
+
+// Returns a short answer and fills it in, unless the clause is impossible.
+fn draw_answer(edit rng: Rng, ask: Ask, edit asked: Told) -> Text? {
+  heads = rng.below(2) == 0
+  (text, saying): (Text, Saying) = match (ask, asked.saying) {
+    (:which_side, :without_side(order)) => ("a la {side(heads)}", :whole(with_side(order, heads)))
+    (:straight_or_right, _) if heads => ("a la derecha", :whole(:turn(true)))
+    (:straight_or_right, _) => ("todo derecho", :straight_on)
+    (:how_far, _) => {
+      order: Order = if heads {
+        :walk(rng.between(1, 2))
+      } else {
+        :go_to(Landmark {
+          thing: pick<plain.Thing>(edit rng, [:light, :corner, :end]),
+          ordinal: none,
+        })
+      }
+
+      (spanish(order).0.trim_prefix("camina ").trim_prefix("sigue "), :whole(order))
+    }
+    (:count_this_one, _) => {
+      asked.counts_here = heads
+      return if heads { "sí" } else { "no" }
+    }
+    (:before_or_after, :whole(:turn_near(_, landmark, is_right))) if heads =>
+      ("antes", :whole(:turn_near(:before, landmark, is_right)))
+    (:before_or_after, :whole(:turn_near(_, landmark, is_right))) =>
+      ("después", :whole(:turn_near(:after, landmark, is_right)))
+    (:which_one, :whole(order)) => {
+      ordinal = pick(edit rng, plain.ordinals)
+      (article, ending) = if heads { ("el", "o") } else { ("la", "a") }
+      ("{article} {plain.adjective(ordinal, ending)}", :whole(with_ordinal(order, ordinal)))
+    }
+    else => return none
+  }
+
+  asked.saying = saying
+  text
+}
+
+fn with_ordinal(order: Order, ordinal: plain.Ordinal) -> Order {
+  match order {
+    :go_to(landmark) => :go_to(Landmark { ..landmark, ordinal })
+    :pass(landmark) => :pass(Landmark { ..landmark, ordinal })
+    :turn_near(when, landmark, is_right) =>
+      :turn_near(when, Landmark { ..landmark, ordinal }, is_right)
+    :turn(is_right) | :take_street(_, is_right) => :take_street(ordinal, is_right)
+    else => panic("{order} has only one meaning")
+  }
+}
+
+// Returns the questions that were answered while other clauses waited.
+fn converse(number: TownNumber, seed: Int) -> List<Ask> {
+  puzzle.Puzzle { streets, start } = puzzle.generate(number)
+  var visit = Visit.new(streets, start), listener = Listener { walker: walker_at(streets, start) }
+  var rng = random.new(seed), answered = List<Ask>()
+  for _ in 0..200 {
+    var sentences = List<Text>(), directions = draw_directions(edit rng)
+    if listener.ask is some(ask)
+        and rng.below(5) > 0
+        and draw_answer(edit rng, ask, edit listener.waiting[0]) is some(answer) {
+      sentences.push("{answer}{pick(edit rng, ["", "", ", por favor"])}")
+      if listener.waiting.size > 1 { answered.push(ask) }
+
+      // Directions after the answer replace the clauses that were waiting.
+      if rng.below(4) == 0 { listener.waiting.truncate(1) } else { directions.clear() }
+    } else {
+      listener.waiting.clear()
+      listener.went_straight = false
+    }
+
+    // The plain walker doesn't hear these.
+    if listener.ask is not none and rng.below(4) == 0 {
+      visit.tell(pick(edit rng, ["left", "no gires", "gracias", "eh y da media vuelta"]))
+      visit.add_hint()
+    }
+
+    sentences.append(directions.map(told => told.text()))
+    visit.tell(sentences.join(pick(edit rng, [". ", " y ", ", luego "])))
+    visit.finish_walking()
+
+    listener.waiting.append(directions)
+    listener.ask = none
+    listener.walk() catch ask { listener.ask = ask }
+    check_visit(visit, listener.walker, listener.ask)
+    if visit.status is :arrived { visit = Visit.new(streets, visit.pose) }
+  }
+
+  answered
+}
+
+test "through questions and answers, she keeps step with the plain walker" (
+  number: TownNumber,
+  seed: Int,
+) {
+  expect converse(number, seed) succeeds
+}
+
+test "that holds after every kind of short answer" {
+  set_time_limit(120s)
+  var answered = List<Ask>()
+  for number in 1..=200 { answered.append(converse(number, number)) }
+  for ask in [
+    Ask.which_side,
+    :how_far,
+    :straight_or_right,
+    :which_one,
+    :count_this_one,
+    :before_or_after,
+  ] {
+    expect answered.count(each => each == ask) >= 20
+  }
+}
