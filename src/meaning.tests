@@ -73,3 +73,88 @@ test "she doesn't skip the words that she can't use" {
   )
   expect meanings(line) fails :not_understood
 }
+
+// These tests spell out the vocabulary again, so that a word in the wrong list is noticed.
+fn check_synonyms(pattern: Str, choices: Str, meant: Instruction) {
+  for choice in choices.split('|') {
+    line = pattern.replace("_", choice)
+    expect meanings(line) == [meant] and clauses.read(line)[0].slips == []
+  }
+}
+
+test "tú and usted, and the words of Spain and Latin America, all mean the same" {
+  walking = Instruction.go_to(the(:corner, :ahead(2)))
+  check_synonyms(
+    "_ dos cuadras",
+    "sigue|siga|camina|camine|continúa|continúe|avanza|avance|anda|ande|ve|vaya",
+    walking,
+  )
+  check_synonyms("sigue dos _", "cuadras|manzanas|bloques|calles", walking)
+  check_synonyms(
+    "sigue _ dos cuadras",
+    "recto|todo recto|derecho|todo derecho|adelante|hacia adelante|de frente",
+    walking,
+  )
+  check_synonyms("_ la calle", "cruza|cruce|pasa|pase", :go_past(the(:corner, :from_here(1))))
+  check_synonyms("_ vuelta", "da media|dé media|date la|dese la|da la", :turn_around)
+  check_synonyms(
+    "ve _",
+    "al final|al fondo|hacia el final|hasta llegar al final",
+    :go_to(the(:end)),
+  )
+  check_synonyms("está _", "aquí|ahí|allí|acá|allá", :go_to(the(:building(:bakery))))
+}
+
+test "each way to name a side means that side" {
+  (name, side) = each(("izquierda", Side.left), ("derecha", Side.right))
+  turn = Instruction.turn(side, :at, the(:corner, :from_here(1)))
+  check_synonyms(
+    "_ a la {name}",
+    "gira|gire|dobla|doble|tuerce|tuerza|voltea|voltee|toma|tome|coge|coja|da vuelta",
+    turn,
+  )
+  check_synonyms("gira _ {name}", "a la|hacia la|a mano|a tu|a su|hacia tu|hacia su", turn)
+  check_synonyms("_ a la {name}", "está|queda", :go_to(the(:building_on(:bakery, side))))
+  check_synonyms(
+    "_ semáforo, gira a la {name}",
+    "en el|al llegar al",
+    :turn(side, :at, the(:light)),
+  )
+  check_synonyms(
+    "toma la _ la {name}",
+    "próxima a|siguiente a|próxima calle de",
+    :turn(side, :at, the(:side_street(side), :ahead(1))),
+  )
+}
+
+test "each number and ordinal has its own value" {
+  for index, number in "una dos tres cuatro cinco seis siete ocho nueve diez".words().list() {
+    blocks = if index == 0 { "cuadra" } else { "cuadras" }
+    check_synonyms(
+      "camina _ {blocks}",
+      "{number}|{index + 1}",
+      :go_to(the(:corner, :ahead(index + 1))),
+    )
+  }
+
+  for index, ordinal in "primera segunda tercera cuarta quinta sexta".words().list() {
+    check_synonyms("ve a la _ esquina", ordinal, :go_to(the(:corner, :nth(index + 1))))
+  }
+}
+
+test "each place has its own name and gender" {
+  (name, place) = each(
+    ("la panadería", town.Place.bakery),
+    ("el banco", :bank),
+    ("el café", :cafe),
+    ("la iglesia", :church),
+    ("el hotel", :hotel),
+    ("el mercado", :market),
+    ("el museo", :museum),
+    ("el parque", :park),
+    ("la farmacia", :pharmacy),
+    ("la escuela", :school),
+    ("la estación", :station),
+  )
+  check_synonyms("sigue hasta _", name, :go_to(the(:building(place))))
+}

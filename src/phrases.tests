@@ -39,6 +39,7 @@ test "a slip is corrected, with a tip, and means what its correction does" {
   check_slip("gira al derecho", "gira a la derecha", "The usual phrase is «a la derecha».")
   check_slip("todo derecha", "todo derecho", "The usual phrase is «todo derecho».")
   check_slip("uno cuadra", "una cuadra", "«cuadra» is feminine: la cuadra.")
+  check_slip("una bloque", "un bloque", "The usual phrase is «un bloque».")
   check_slip("dos calle", "dos calles", "The noun matches its number: «dos calles».")
   check_slip("es aquí", "está aquí", "To say where something is, use «está».")
 }

@@ -13,10 +13,29 @@ test "a number picks a town" {
   expect generate(7) == generate(7) and generate(7) != generate(8)
 }
 
-test "every town can be solved, and needs more than one clause" {
+fn check_layout(streets: Town) {
+  spots = town.all_spots()
+  for place in Place.all {
+    expect spots.count(spot => streets.at(spot) == :building(place))
+      == if place is :cafe { 2 } else { 1 }
+  }
+
+  expect spots.count(spot => streets.at(spot) is :light) == 2
+  for spot in spots {
+    tile = streets.at(spot)
+    expect (tile is :building(_)) == (spot.x % 2 == 1 and spot.y % 2 == 1)
+    if tile.is_street() {
+      expect exits(streets, spot).size >= if tile is :light { 3 } else { 2 }
+    }
+  }
+}
+
+test "every town has its landmarks, can be solved, and needs more than one clause" {
   set_time_limit(120s)
   for number in 1..=town_count {
     Puzzle { streets, start } = generate(number)
+    check_layout(streets)
+    expect not streets.is_beside(start.spot, :bakery)
     expect routes.to_bakery(streets, start) is some(route) and route.size >= 2
     expect arrives(streets, start)
   }

@@ -1,4 +1,5 @@
 import ./geometry { Spot }
+import ./phrase_book
 import ./samples { at, sample_town }
 
 test "it finds a short route from the way that she faces" {
@@ -12,4 +13,23 @@ test "there's no route in a town with no bakery" {
   var streets = sample_town()
   streets.put(Spot { x: 7, y: 1 }, :houses)
   expect to_bakery(streets, at(1, 2, :east)) is none
+}
+
+test "every hint is on the phrase book's first page, give or take the words that it lists" {
+  page = phrase_book.pages[0]
+  var in_book = Set<Text>()
+  for sentence in page.sentences {
+    in_book.add("{sentence.spanish}.")
+    for swaps in page.words.map(entry => entry.spanish) + ["izquierda, derecha"] {
+      choices = swaps.split_text(", ").list()
+      for known in in_book.keys() {
+        for one in choices {
+          for other in choices { in_book.add(known.replace(" {one}", " {other}")) }
+        }
+      }
+    }
+  }
+
+  grammatical = in_book.map(sentence => sentence.replace("una cuadras", "una cuadra"))
+  for sentence in sentences { expect grammatical.has(sentence) }
 }

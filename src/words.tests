@@ -4,6 +4,7 @@ fn meanings(line: Str) -> List<Meaning> { split(line).map(word => word.meaning) 
 test "case, accents and spacing don't hide a word" {
   expect spellings("¡GIRA,despues\tde la  Panaderia!") == "¡ gira , después de la panadería !"
   expect split("cafe\u{301}")[0].typed == "café"
+  expect spellings("«gira» “aquí” \"sí\"") == "gira aquí sí"
   expect split(" \t ").is_empty()
 }
 
