@@ -19,3 +19,12 @@ test "the map shows the streets, the signs, where she has walked and the way tha
     " └───────────┴───────────┴───────────┴───────────┘",
   ]
 }
+
+test "her arrow is on her own spot and points her way, at each size" {
+  (heading, glyph) = each((Heading.north, '▲'), (:east, '►'), (:south, '▼'), (:west, '◄'))
+  (scale, column, row) = each((smallest, 37, 3), (Scale { columns: 13, rows: 4 }, 49, 5))
+  var frame = Frame.new((scale.map_columns(), scale.map_rows()))
+  draw(edit frame, Visit.new(sample_town(), at(6, 2, heading)), scale)
+  expect frame.text().lines()[row].char_list()[column] == glyph
+  expect frame.text().char_list().count(char => char is '▲' | '►' | '▼' | '◄') == 1
+}

@@ -88,3 +88,50 @@ test "the corrections to several clauses fit on the screen with her reply" {
   expect not shown.contains("Perdón") and screen.press("\x1b[5~").contains("Perdón")
   expect screen.press("\x07").contains("Hint")
 }
+
+test "a large window has a larger map, and still has room for the rest" {
+  var screen = Screen.new(110, 34)
+  shown = screen.press("gira\r\r")
+  expect shown.contains("│   PANADERÍA   │")
+  expect ["Left or right?", "1st, 2nd, 3rd, 4th", "Esc quit"].all(text => shown.contains(text))
+}
+
+type Aside = wait | hint | turn_page | scroll | enter
+
+test "waiting, hurrying and other keys don't change where her directions end" (
+  asides: List<Aside>,
+) {
+  var screen = Screen.new()
+  for (line, end) in [
+    ("cruza la calle, gira y camina una cuadra", at(3, 2, :east)),
+    ("a la derecha", at(4, 4, :south)),
+  ] {
+    _ = screen.press("{line}\r")
+    for aside in asides.first_items(20) {
+      if aside is :wait { screen.session.advance(step_time) }
+      _ = screen.press(match aside {
+        :wait => ""
+        :hint => "\x07"
+        :turn_page => "\t"
+        :scroll => "\x1b[5~"
+        :enter => "\r"
+      })
+    }
+
+    _ = screen.press("\r")
+    expect screen.app.visit.pose == end
+  }
+
+  expect screen.app.history.size == 2 and screen.app.visit.status == :listening
+}
+
+test "there's no hint while she walks, since it would be out of date when she stops" {
+  var screen = Screen.new()
+  expect not screen.press("camina dos cuadras\r\x07").contains("Hint")
+}
+
+test "the first town comes after the last" {
+  var screen = Screen.new()
+  screen.app = App.new(9999)
+  expect screen.press("\x0e").contains("Town 1 ")
+}
