@@ -68,6 +68,14 @@ fn fill(asked: Clause, question: Question, reply: Clause) -> Clause? {
     result is none
   }
 
+  // Nor is a reply whose side, landmark, "antes" or "después" she would have to ignore.
+  claim if result is some(filled) and reply.side is not none { filled.side == reply.side }
+  claim if result is some(filled) and reply.mention() is some(said) {
+    (said.noun is none or said.noun == (filled.mention()?.noun else :street))
+      and (said.preposition is not some(:before | :after)
+        or said.preposition == filled.mention()?.preposition)
+  }
+
   // What goes in the gap is what the reply says.
   claim if result is some(filled) {
     match question {

@@ -217,6 +217,9 @@ fn as_corrected(group: [Phrase]) -> Text {
 }
 
 fn clause_of(group: [Phrase]) -> Clause {
+  // No phrase is dropped or overwritten. If two compete, the clause is muddled and she asks.
+  claim every phrase in group { result.is_muddled or holds(result, phrase.part) }
+
   var clause = Clause { wording: as_corrected(group) }
   for phrase in group {
     for slip in phrase.slips { clause.slips.push_unique(slip) }
@@ -224,6 +227,19 @@ fn clause_of(group: [Phrase]) -> Clause {
   }
 
   clause
+}
+
+spec fn holds(clause: Clause, part: Part) -> Bool {
+  match part {
+    :verb(verb) => clause.verb == verb
+    :side(side) => clause.side == side
+    :straight => clause.is_straight
+    :here => clause.is_here
+    :straight_or_right => clause.is_straight_or_right
+    :distance(_, _) | :after_blocks(_) | :mention(_) | :answer(_) => clause.complement == part
+    :unknown(_) => clause.unknown_word is not none
+    :stray | :link | :comma | :courtesy => false
+  }
 }
 
 fn Clause.add(edit self, part: Part) {

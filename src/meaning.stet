@@ -44,6 +44,8 @@ pub fn instruction(clause: Clause) -> Instruction fails Question {
     }
   }
 
+  claim if succeeds and clause.is_straight { result is not :turn(_, _, _) }
+
   // She sets off with no goal only if the next clause has one, and leaves her corner unless that
   // may be what she's to cross.
   claim if succeeds and result is :set_off(leaves_corner) {
