@@ -158,3 +158,44 @@ test "each place has its own name and gender" {
   )
   check_synonyms("sigue hasta _", name, :go_to(the(:building(place))))
 }
+
+test "a wrong form of a verb means what its command does" {
+  (forms, rest, command) = each(
+    ("seguir sigues sigo sigas segue caminar caminas camino camines", "dos cuadras", "sigue"),
+    ("continuar continúas continúo avanzar avanzas avanzo andar andas", "al banco", "sigue"),
+    ("ir va vas voy vayas", "al banco", "ve"),
+    ("girar giras giro gires doblar doblas doblo dobles torcer tuerces torce", "derecha", "gira"),
+    ("voltear volteas tomar tomas tomo tomes coger coges", "derecha", "gira"),
+    ("dar das", "media vuelta", "da"),
+    ("cruzar cruzas cruzo cruces", "la calle", "cruza"),
+    ("pasar pasas paso pases", "el banco", "pasa"),
+    ("es estar estás ser", "a la derecha", "está"),
+  )
+  for form in forms.words() {
+    expect meanings("{form} {rest}") == meanings("{command} {rest}")
+    expect clauses.read("{form} {rest}")[0].slips[0] is :command(_) | :estar
+  }
+}
+
+test "she doesn't choose between two readings of a clause" {
+  line = each(
+    "camina dos cuadras hasta el banco",
+    "gira recto a la derecha",
+    "cruza dos cuadras",
+    // This might count the streets on her right, or those on both sides.
+    "gira a la derecha en dos calles",
+  )
+  expect meanings(line) fails :not_understood
+}
+
+test "going straight needs no verb, and takes none from the sentence before" {
+  expect meanings("todo recto y gira a la derecha") == meanings("sigue recto y gira a la derecha")
+  expect meanings("gira a la derecha. derecho por dos cuadras")[1]
+    == :go_to(the(:corner, :ahead(2)))
+}
+
+test "only passing a building settles whether the next count starts where she is" {
+  first = each("pasa el semáforo", "cruza la calle", "sigue hasta el banco")
+  expect meanings("{first} y sigue hasta el primer café")[1]
+    == :go_to(the(:building(:cafe), :nth(1)))
+}

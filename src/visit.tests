@@ -129,7 +129,7 @@ test "a reply about something else isn't taken as the answer" {
   expect after(["sigue hasta el café", "hasta el segundo semáforo"]).pose == at(6, 2, :east)
   expect after(["sigue recto y gira a la derecha", "la primera a la izquierda"]).pose
     == at(2, 1, :north)
-  expect after(["gira", "no, camina una cuadra"]).pose == at(2, 2, :east)
+  expect after(["gira", "{each("no", "sí")}, camina una cuadra"]).pose == at(2, 2, :east)
 }
 
 test "told to go straight and cross, she crosses the street that she's at" {
