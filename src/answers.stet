@@ -7,6 +7,9 @@ import ./phrases { Mention }
 // with a short answer to that question.
 pub fn complete(asked: Clause, question: Question, line: Str) -> Clause? {
   claim if result is some(filled) { changes_only_the_gap(asked, question, filled) }
+  claim if clauses.read(line, implied: asked.mention()?.noun else :street).first() is some(first) {
+    result == fill(asked, question, first)
+  }
 
   reply = try clauses.read(line, implied: asked.mention()?.noun else :street).first()
   fill(asked, question, reply)

@@ -25,7 +25,7 @@ pub fn instruction(clause: Clause) -> Instruction fails Question {
   // She never picks a side for herself.
   claim if succeeds and result is :turn(side, _, _) { clause.side == side }
 
-  // Nor does she ask about a clause that says all that it needs to.
+  // She understands any clause that says all that it needs to.
   claim if is_well_formed(clause) { succeeds }
 
   // She asks only for what the clause lacks, so an answer doesn't overwrite what she was told.

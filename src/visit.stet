@@ -146,6 +146,8 @@ fn Visit.correct(edit self, told: [Clause]) {
 
 // Suggests the next sentence, from wherever she has got to.
 pub fn Visit.add_hint(edit self) {
+  claim identical(self, Visit { ..old self, conversation: @conversation })
+
   if not @is_listening() { return }
   route = routes.to_bakery(@streets, @pose) else panic("every street leads to the bakery")
   @conversation.push(:hint(route[0]))
