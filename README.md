@@ -41,23 +41,51 @@ It needs a UTF-8 terminal of at least 80 by 24. This is town 3, where she starts
 | Esc | Quits |
 
 ## What's proved
-These hold in any town, once a clause has been read as an instruction.
+These hold in any town. They start from the clauses that a line was read as, so none of them says
+that your Spanish was read rightly.
+
+**Walking**
+- She takes the clauses in order, and works out each from where she then stands and the way that she
+  then faces. She takes its steps in order too, never jumps, and is always in a street of the town.
 - A turn is to her own left or right, and what she sees on each side is what the map has there.
-- The search for a street or a landmark finds a spot exactly when just one could be meant, counting
-  from where she stands. When she goes to something, or turns at a street, a corner or a light, it's
-  one that fits what she was told.
-- She's always in a street, and an instruction's path never skips a step.
-- She does none of a clause that she asks about, and never turns to a side that the clause lacks.
-- When her directions run out, she has arrived if and only if she's beside the bakery.
-- A reply either leaves her question and the clauses behind it untouched, or starts her on a clause
-  that makes sense to her. Which replies make sense is only tested.
+- She follows an instruction if and only if it has just one meaning from where she stands: one
+  street or landmark, and for a turn, one corner. Otherwise she asks, and does none of it.
+- She stops at what she's sent to, and half a block past what she passes or crosses. She turns
+  around on the spot. A "sigue recto" that leads into another clause at most takes her out of a corner.
+- A turn before or after something takes the nearest street on that side, and a turn at a building
+  takes one of the building's corners.
+- She always comes to a stop. She has then arrived if and only if she could follow every clause and
+  they ended beside the bakery, which means along one of its edges and not at its corner.
+
+**From a clause to an instruction**
+- She uses the clause's own side, count, ordinal, landmark, "antes" and "después", and never turns to
+  a side that it lacks. If it has two sides, say, or a word that she doesn't know, she asks.
+- A clause in the form of a phrase book sentence becomes an instruction, whatever its side, count,
+  ordinal or landmark. Which other forms do, and whether such a one is a walk or a turn, is only
+  tested.
+
+**Replies**
+- A short answer changes only the gap that she asked about, and fills it with what you said. One that
+  gives just what she asked for is taken, unless it makes nonsense of its clause.
+- After an answer she carries on with all the clauses that were waiting, or with any that you added
+  in their place.
+- Other directions are taken whole and in order, apart from an opening "sí" or "no". But if a reply
+  opens with nonsense, it leaves her question and the clauses behind it untouched. So does a hint.
+
+Working out an instruction's path is proved never to crash. The other proofs don't rule out a crash.
 
 ## What's only tested
-- Reading the Spanish, correcting it, and short answers. Generated directions, with and without
-  slips, are compared with a separate plain walker.
+- Reading the Spanish, splitting it into clauses and correcting it. That takes in which replies are
+  answers or nonsense, and what "sigue recto" or "pasa el banco" settles about the next clause.
+- Which question she asks. For this and for the reading, she's compared with a separate plain
+  walker: on each kind of order from every spot in two towns, on generated directions with and
+  without slips, and in drawn conversations with every kind of short answer.
 - That she quotes your own words when she doesn't understand, and neither corrects nor walks the
   words around the trouble.
-- Which corner a turn takes when it's at a building, or before or after something, how far "pasa"
-  and "cruza" go, and which spots count as beside the bakery.
-- That each of the 9,999 towns can be solved from the phrase book. The test tries them all.
+- That each of the 9,999 towns has one bakery, two cafés and two lights, and can be solved from the
+  phrase book's first page. The test tries them all.
 - The hints, what she says, the screen and the keys.
+
+## What's checked as it runs
+That she starts in a street, is told directions only while she's listening, and is moved on only
+while she's walking.
