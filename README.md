@@ -65,8 +65,9 @@ that your Spanish was read rightly.
   tested.
 
 **Replies**
-- A short answer changes only the gap that she asked about, and fills it with what you said. One that
-  gives just what she asked for is taken, unless it makes nonsense of its clause.
+- A short answer changes only the gap that she asked about, and fills it with what you said. To
+  "before or after?" it may also say which one, as in "antes del segundo". An answer that gives just
+  what she asked for is taken, unless it makes nonsense of its clause.
 - After an answer she carries on with all the clauses that were waiting, or with any that you added
   in their place.
 - Other directions are taken whole and in order, apart from an opening "sí" or "no". But if a reply
