@@ -314,3 +314,9 @@ test "before a command, those words still only put the steps in order" {
   visit = after(["gira a la derecha en el hotel", "{opening} camina una cuadra"])
   expect visit.pose == at(2, 2, :east) and visit.status == :listening
 }
+
+test "an opening sí or no doesn't hide the answer behind it" {
+  directions = "Gira. Gira a la izquierda. Está a la derecha."
+  expect in_town_3([directions, "Sí, a la izquierda"]).status == :arrived
+  expect after(["sigue hasta el café", "No, el segundo"]).pose == at(5, 2, :east)
+}
