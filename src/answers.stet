@@ -7,8 +7,13 @@ import ./phrases { Mention }
 // with a short answer to that question.
 pub fn complete(asked: Clause, question: Question, line: Str) -> Clause? {
   claim if result is some(filled) { changes_only_the_gap(asked, question, filled) }
-  claim if clauses.read(line, implied: asked.mention()?.noun else :street).first() is some(first) {
-    result == fill(asked, question, first)
+
+  // The answer is the first clause, or the one after a "sí" or "no" that she didn't ask for.
+  spec said = clauses.read(line, implied: asked.mention()?.noun else :street)
+  spec skips =
+    said.size > 1 and said[0].is_yes_or_no() and question is not :doubt(:count_this_one(_))
+  claim if said.size > 0 {
+    result == fill(asked, question, said[if skips { 1 } else { 0 }])
   }
 
   reply = try clauses.read(line, implied: asked.mention()?.noun else :street).first()

@@ -169,7 +169,8 @@ fn converse(number: TownNumber, seed: Int) -> List<Ask> {
     if listener.ask is some(ask)
         and rng.below(5) > 0
         and draw_answer(edit rng, ask, edit listener.waiting[0]) is some(answer) {
-      sentences.push("{answer}{pick(edit rng, ["", "", ", por favor"])}")
+      opening = if ask is :count_this_one { "" } else { pick(edit rng, ["", "", "sí, ", "no, "]) }
+      sentences.push("{opening}{answer}{pick(edit rng, ["", "", ", por favor"])}")
       if listener.waiting.size > 1 { answered.push(ask) }
 
       // Directions after the answer replace the clauses that were waiting.

@@ -69,7 +69,15 @@ pub fn Visit.tell(edit self, directions: Str) {
     }
   }
 
+  // An opening "sí" or "no" is skipped, unless she asked for one.
   spec said = clauses.read(directions)
+  spec wants_yes_or_no = (old @status) is :asking(_, :doubt(:count_this_one(_)))
+  spec meant = if said.size > 1 and said[0].is_yes_or_no() and not wants_yes_or_no {
+    said[1..]
+  } else {
+    said
+  }
+
   spec answered = if (old @status) is :asking(clause, open) {
     answers.complete(clause, open, directions)
   } else {
@@ -84,7 +92,7 @@ pub fn Visit.tell(edit self, directions: Str) {
         and clauses.is_resumed(
           @waiting,
           filled,
-          if said.size == 1 { old @waiting } else { said[1..] },
+          if meant.size == 1 { old @waiting } else { meant[1..] },
         )
     } else {
       @status == old @status
@@ -93,7 +101,6 @@ pub fn Visit.tell(edit self, directions: Str) {
 
   // Any other directions are taken whole and in order, unless they open with nonsense while she's
   // waiting for an answer.
-  spec meant = if said.size > 1 and said[0].is_yes_or_no() { said[1..] } else { said }
   claim if said.size > 0 and answered is none {
     if (old @status) is :listening or meaning.makes_sense(meant[0]) {
       @status is :walking and @waiting == meant
