@@ -16,8 +16,15 @@ pub fn complete(asked: Clause, question: Question, line: Str) -> Clause? {
     result == fill(asked, question, said[if skips { 1 } else { 0 }])
   }
 
-  reply = try clauses.read(line, implied: asked.mention()?.noun else :street).first()
-  fill(asked, question, reply)
+  var reply = clauses.read(line, implied: asked.mention()?.noun else :street)
+  drop_interjection(edit reply, question)
+  fill(asked, question, try reply.first())
+}
+
+// Drops the first word of "no, gira a la izquierda" or "sí, el segundo", unless she asked for it.
+pub fn drop_interjection(edit said: List<Clause>, question: Question?) {
+  if question is some(:doubt(:count_this_one(_))) { return }
+  if said.size > 1 and said[0].is_yes_or_no() { _ = said.remove(0) }
 }
 
 // The clause's text and slips may change too, since they take in the answer's.

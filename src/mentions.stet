@@ -98,10 +98,11 @@ fn Reader.is_mention(self, mention: Mention, size: Size) -> Bool {
   @spelling(0, size) != "primero" or ends_sentence
 }
 
-// Says whether the next word opens the line and stands alone, apart from commas and polite words,
-// as in "después, por favor".
+// Says whether the next word opens the line and stands alone, apart from commas, polite words and
+// an opening yes or no, as in "no, después, por favor".
 fn Reader.is_one_word_reply(self) -> Bool {
-  @input[..@position].last_where(is_significant) is none
+  @input[..@position].last_where(word => is_significant(word) and word.meaning is not :answer(_))
+      is none
     and @input[@position + 1..].first_where(is_significant)?.spelling is none
       | some("." | ";" | "!" | "y" | "luego")
 }

@@ -114,15 +114,16 @@ pub fn Visit.tell(edit self, directions: Str) {
   @conversation.push(:directions(directions))
   var told = clauses.read(directions)
   if told.is_empty() { return }
+  answers.drop_interjection(
+    edit told,
+    if @status is :asking(_, question) { question } else { none },
+  )
 
   var is_answer = false
   if @status is :asking(asked, question)
       and answers.complete(asked, question, directions) is some(completed) {
     told[0] = completed
     is_answer = true
-  } else if told.size > 1 and told[0].is_yes_or_no() {
-    // As in "no, gira a la izquierda".
-    _ = told.remove(0)
   }
 
   @correct(told)
