@@ -320,3 +320,13 @@ test "an opening sí or no doesn't hide the answer behind it" {
   expect in_town_3([directions, "Sí, a la izquierda"]).status == :arrived
   expect after(["sigue hasta el café", "No, el segundo"]).pose == at(5, 2, :east)
 }
+
+test "asked which café, she doesn't take el segundo for a street" {
+  directions = "Gira a la izquierda. Sigue hasta el café."
+  visit = in_town_3([directions, "Sigue hasta el segundo."])
+  expect visit.pose == at(0, 3, :south) and corrections_in(visit) == []
+
+  unsure =
+    in_town_3([directions, each("El segundo a la izquierda", "El segundo, gira a la izquierda")])
+  expect unsure.status == in_town_3([directions]).status and corrections_in(unsure) == []
+}
