@@ -34,6 +34,7 @@ None.
 - She doesn't understand a command with "no", even if it also lacks a side, nor "camino", "giro", "paso" or "cruce" as a noun.
 - "Antes", "después" or "primero" at the start of a reply is an answer even with commas or polite words around it, if the sentence ends there or "y" or "luego" comes next. "Después, gira…" is new directions.
 - An answer that's only an ordinal, such as "el segundo", may have either gender. With more words in its sentence, it's corrected to agree with what she asked about.
+- A masculine ordinal with no noun means a café or a light, if that's what was last named or what she asked about, as in "pasa el café y sigue hasta el siguiente". Otherwise, and always in "toma el segundo", it's a street.
 - A clause that's only ambiguous or impossible is quoted in its corrected form.
 - A typo of one letter is forgiven in a word of five letters or more, if it can only mean one thing.
 - "Gira derecho" and "sigue derecha" are asked about and not corrected, since either "straight" or "right" could be meant.

@@ -9,14 +9,14 @@ pub fn complete(asked: Clause, question: Question, line: Str) -> Clause? {
   claim if result is some(filled) { changes_only_the_gap(asked, question, filled) }
 
   // The answer is the first clause, or the one after a "sí" or "no" that she didn't ask for.
-  spec said = clauses.read(line, implied: asked.mention()?.noun else :street)
+  spec said = clauses.read(line, asked.topic(), is_answer: true)
   spec skips =
     said.size > 1 and said[0].is_yes_or_no() and question is not :doubt(:count_this_one(_))
   claim if said.size > 0 {
     result == fill(asked, question, said[if skips { 1 } else { 0 }])
   }
 
-  var reply = clauses.read(line, implied: asked.mention()?.noun else :street)
+  var reply = clauses.read(line, asked.topic(), is_answer: true)
   drop_interjection(edit reply, question)
   fill(asked, question, try reply.first())
 }
@@ -57,7 +57,7 @@ spec fn changes_only_the_gap(asked: Clause, question: Question, filled: Clause) 
 }
 
 // Says whether the reply is just what her question asks for. She takes some longer ones too.
-spec fn is_plain_answer(question: Question, reply: Clause) -> Bool {
+spec fn is_plain_answer(asked: Clause, question: Question, reply: Clause) -> Bool {
   reply.verb is none
     and not reply.is_muddled
     and reply.unknown_word is none
@@ -68,7 +68,8 @@ spec fn is_plain_answer(question: Question, reply: Clause) -> Bool {
       (:how_far, none, some(:mention(goal))) => goal.preposition == :until
       (:doubt(:count_this_one(_)), none, some(:answer(_))) => true
       (:doubt(:which_one(_)), none, some(:mention(choice))) => choice
-        is Mention { preposition: none, rank: some(_), noun: none }
+          is Mention { preposition: none, rank: some(_), .. }
+        and (choice.noun is none or choice.noun == asked.topic())
       (:doubt(:before_or_after(_)), none, some(:mention(choice))) => choice
         is Mention { preposition: some(:before | :after), rank: none, noun: none }
       else => false
@@ -76,7 +77,7 @@ spec fn is_plain_answer(question: Question, reply: Clause) -> Bool {
 }
 
 fn fill(asked: Clause, question: Question, reply: Clause) -> Clause? {
-  claim if is_plain_answer(question, reply) { result is not none }
+  claim if is_plain_answer(asked, question, reply) { result is not none }
 
   // New directions, and words that she can't use, are never taken for an answer.
   claim if reply.verb is not none or reply.is_muddled or reply.unknown_word is not none {

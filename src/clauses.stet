@@ -31,9 +31,10 @@ pub data Clause {
 // A clause's wording starts with this if it carries the correction to it.
 const finally = "por último "
 
-// An ordinal with no noun agrees with `implied`.
-pub fn read(line: Str, implied: Noun = :street) -> List<Clause> {
-  all = phrases.read(line, implied)
+// An ordinal with no noun may refer to `topic`, which is what she asked about. If the line is an
+// answer, it has to agree with that.
+pub fn read(line: Str, topic: Noun = :street, is_answer: Bool = false) -> List<Clause> {
+  all = phrases.read(line, topic, is_answer)
   significant = all.filter(phrase => phrase.part is not :courtesy)
   groups = significant
     .split_where(phrase => phrase.part is :link)
@@ -103,6 +104,8 @@ pub fn Clause.is_yes_or_no(self) -> Bool { @wording.trim_prefix(finally) is "sí
 pub fn Clause.mention(self) -> Mention? {
   if @complement is some(:mention(mention)) { mention } else { none }
 }
+
+pub fn Clause.topic(self) -> Noun { @mention()?.noun else :street }
 
 fn verb_in(group: [Phrase]) -> Verb? {
   for phrase in group {

@@ -59,3 +59,10 @@ test "después with no de means after only before a building or a light" {
   expect split("gira a la derecha después la segunda esquina a la izquierda")
     == "gira a la derecha / la segunda esquina a la izquierda"
 }
+
+test "a correction names the noun that an ordinal refers back to" {
+  expect split("pasa el semáforo y seguir hasta el primero")
+    == "pasa el semáforo / sigue hasta el primer semáforo"
+  expect split("izquierda semáforo a la izquierda después pasa primero")
+    .ends_with("pasa el primer semáforo")
+}

@@ -55,25 +55,47 @@ fn Reader.read_mention(edit self, previous: Part) -> Part? {
 
   if not @is_mention(mention, size) { return none }
 
+  has_noun = mention.noun is not none
+  if not has_noun and @refers_to_topic(mention, size) { mention.noun = @topic }
+
   // A short answer such as "el segundo" has no noun here to agree with.
-  if mention.noun is none
-      and (mention.rank is none or previous is :link and @meaning(size) is :link) {
+  stands_alone = previous is :link and @meaning(size) is :link
+  if not has_noun
+      and (mention.rank is none
+        or stands_alone and (mention.noun is none or mention.preposition is none)) {
     @accept(size)
     return :mention(mention)
   }
 
-  name: Text = if mention.noun is none { @implied.spanish() } else { @spelling(size - 1) }
-  gender = (mention.noun else @implied).gender()
+  named = mention.noun else @implied
+  name: Text = if has_noun { @spelling(size - 1) } else { named.spanish() }
+  gender = named.gender()
   @accept(head_size)
   @accept_article(article_size, opening, name, gender)
   @accept_ordinal(name, gender)
-  if mention.noun is not none { @accept() }
+  if has_noun { @accept() } else if mention.noun is not none { @spell_out(name) }
+
   if mention.noun == :end and @spelling(0, 3) is "de la calle" | "de esta calle" { @accept(3) }
 
   // "Sigue por esta calle" names no goal.
   is_this_street = mention
     is Mention { preposition: some(:along), rank: none | some(:this), noun: some(:street) }
   if is_this_street and @verb == :go { :straight } else { :mention(mention) }
+}
+
+// After "pasa el café", "el siguiente" is another café. A town has two of nothing else, and what
+// she takes in "toma el segundo" can only be a street.
+fn Reader.refers_to_topic(self, mention: Mention, size: Size) -> Bool {
+  @topic is :light | :building(:cafe)
+    and mention.rank is not none
+    and not (@spelling(0, size).words().has("la") or @spelling(0, size).ends_with("a"))
+    and not (@verb == :turn and mention.preposition is none)
+}
+
+// A correction is shown without the clause before it, so "el primero" becomes "el primer café".
+fn Reader.spell_out(edit self, noun: Str) {
+  :ordinal(_, stem) = @input[@position - 1].meaning else panic("an ordinal was just read")
+  @wording[@wording.size - 1] = "{words.ordinal_before(:masculine, stem)} {noun}"
 }
 
 // "Después" can also mean "then", and "primero" "first of all".

@@ -35,14 +35,18 @@ pub data Phrase {
   stretch: Size,
 }
 
-// An ordinal with no noun agrees with `implied`.
-pub fn read(line: Str, implied: Noun = :street) -> List<Phrase> {
-  var reader = Reader { input: words.split(line), implied }, found = List<Phrase>(), stretch = 0
+// An ordinal with no noun may refer to `topic`, which is what she asked about. If the line is an
+// answer, it has to agree with that.
+pub fn read(line: Str, topic: Noun = :street, is_answer: Bool = false) -> List<Phrase> {
+  implied: Noun = if is_answer { topic } else { :street }
+  var reader = Reader { input: words.split(line), topic, implied }
+  var found = List<Phrase>(), stretch = 0
   while reader.position < reader.input.size {
     start = reader.position
     part = reader.read_part(found.last()?.part else :link)
     if part is :verb(verb) { reader.verb = verb }
     if part is :link { reader.verb = none }
+    if part is :mention(mention) { reader.topic = mention.noun else :street }
     found.push(Phrase {
       part,
       typed: reader.input[start..reader.position].map(word => word.typed).join(" "),
@@ -61,7 +65,8 @@ pub fn read(line: Str, implied: Noun = :street) -> List<Phrase> {
 // A `read_` method that returns none has read nothing.
 type Reader {
   input: List<Word>,
-  implied: Noun,
+  topic: Noun,  // the latest that was named
+  implied: Noun,  // what an ordinal agrees with, if it has no noun and doesn't refer to the topic
   verb: Verb? = none,  // the latest in this sentence
   position: Size = 0,
   wording: List<Text> = [],

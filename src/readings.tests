@@ -17,7 +17,7 @@ fn outcome(start: Pose, lines: [Str]) -> Outcome {
 
   Outcome {
     pose: visit.pose,
-    question: if visit.status is :asking(_, question) { question } else { none },
+    question: visit.status.question(),
     is_corrected: not corrections_in(visit).is_empty(),
   }
 }

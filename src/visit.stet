@@ -7,11 +7,20 @@ import ./meaning { Question }
 import ./slips { Slip }
 import ./speech { Speech }
 import ./town { Town }
+import ./words { Noun }
 import ./routes
 import ./sight
 import ./walker
 
 pub type Status = listening | walking | asking(Clause, Question) | arrived
+
+pub fn Status.question(self) -> Question? {
+  if self is :asking(_, question) { question } else { none }
+}
+
+fn Status.topic(self) -> Noun {
+  if self is :asking(clause, _) { clause.topic() } else { :street }
+}
 
 pub type Line =
   | directions(Text)
@@ -70,7 +79,7 @@ pub fn Visit.tell(edit self, directions: Str) {
   }
 
   // An opening "sí" or "no" is skipped, unless she asked for one.
-  spec said = clauses.read(directions)
+  spec said = clauses.read(directions, (old @status).topic())
   spec wants_yes_or_no = (old @status) is :asking(_, :doubt(:count_this_one(_)))
   spec meant = if said.size > 1 and said[0].is_yes_or_no() and not wants_yes_or_no {
     said[1..]
@@ -112,12 +121,9 @@ pub fn Visit.tell(edit self, directions: Str) {
   claim if said.size == 0 { @status == old @status }
 
   @conversation.push(:directions(directions))
-  var told = clauses.read(directions)
+  var told = clauses.read(directions, @status.topic())
   if told.is_empty() { return }
-  answers.drop_interjection(
-    edit told,
-    if @status is :asking(_, question) { question } else { none },
-  )
+  answers.drop_interjection(edit told, @status.question())
 
   var is_answer = false
   if @status is :asking(asked, question)
