@@ -330,3 +330,13 @@ test "asked which café, she doesn't take el segundo for a street" {
     in_town_3([directions, each("El segundo a la izquierda", "El segundo, gira a la izquierda")])
   expect unsure.status == in_town_3([directions]).status and corrections_in(unsure) == []
 }
+
+test "an answer to which café may repeat the clause's antes or después" {
+  (relation, x) = each(("antes", 4), ("después", 6))
+  check_answer(
+    "gira a la derecha {relation} del café",
+    :doubt(:which_one(:building(:cafe))),
+    "{relation} del segundo",
+    at(x, 3, :south),
+  )
+}
