@@ -67,8 +67,8 @@ spec fn is_plain_answer(asked: Clause, question: Question, reply: Clause) -> Boo
       (:how_far, none, some(:distance(_, _))) => true
       (:how_far, none, some(:mention(goal))) => goal.preposition == :until
       (:doubt(:count_this_one(_)), none, some(:answer(_))) => true
-      (:doubt(:which_one(_)), none, some(:mention(choice))) => choice
-          is Mention { preposition: none, rank: some(_), .. }
+      (:doubt(:which_one(_)), none, some(:mention(choice))) => choice.rank is not none
+        and (choice.preposition is none or choice.preposition == asked.mention()?.preposition)
         and (choice.noun is none or choice.noun == asked.topic())
       (:doubt(:before_or_after(_)), none, some(:mention(choice))) => choice
         is Mention { preposition: some(:before | :after), rank: none, noun: none }
