@@ -140,7 +140,8 @@ fn fill(asked: Clause, question: Question, reply: Clause) -> Clause? {
       clause.complement = :mention(Mention { ..goal, preposition: :until })
     (:doubt(:count_this_one(_)), none, some(:answer(is_yes))) => clause.counts_here = is_yes
     (:doubt(:which_one(_)), _, some(:mention(choice)))
-        if choice.preposition is not some(:before | :after) => {
+        if choice.preposition is not some(:before | :after)
+          or choice.preposition == asked.mention()?.preposition => {
       mention = try same_mention(asked, reply)
       clause.complement = :mention(Mention { ..mention, rank: try choice.rank })
     }
