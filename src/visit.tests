@@ -340,3 +340,8 @@ test "an answer to which café may repeat the clause's antes or después" {
     at(x, 3, :south),
   )
 }
+
+test "she doesn't turn around for a da vuelta whose side comes after a comma" {
+  visit = in_town_3(["Dé vuelta, por favor, a la derecha."])
+  expect visit.pose == at(1, 0, :west) and visit.status is :asking(_, :not_understood)
+}
