@@ -87,3 +87,29 @@ test "after a café, an ordinal is still a street if it's feminine, or what she'
   opening = "ve al próximo café y"
   expect check_same("{opening} {short} a la derecha", "{opening} {full} a la derecha") succeeds
 }
+
+test "a comma or a polite word inside a turn never sends her another way" {
+  turn = each(
+    "da vuelta a la derecha",
+    "dé la vuelta a mano izquierda",
+    "da vuelta a la izquierda en el semáforo",
+    "gira a la derecha antes del hotel",
+    "toma la segunda calle a la izquierda",
+  )
+  said = turn.words().list()
+  for cut in 1..said.size {
+    for pause in [",", ", por favor,", " señora"] {
+      line = "{said[..cut].join(" ")}{pause} {said[cut..].join(" ")}"
+      for start in all_poses() {
+        paused = outcome(start, [line])
+        expect paused.pose
+          == if paused.question is none { outcome(start, [turn]).pose } else { start }
+      }
+    }
+  }
+}
+
+test "she still turns around if the side is plainly another clause's" {
+  rest = each(". A la derecha", " y a la derecha", ", a la derecha está la panadería")
+  expect check_same("da la vuelta{rest}", "da media vuelta{rest}") succeeds
+}
