@@ -147,13 +147,26 @@ const side_openings = [
 
 const mistaken_side_openings = ["a el", "en la", "en el", "a", "al", "hacia", "la", "el", ""]
 
-// If a side comes next, returns how many words lead up to "izquierda" or "derecha".
-fn Reader.side_opening_size(self) -> Int? {
+// If a side starts there, returns how many words lead up to "izquierda" or "derecha".
+fn Reader.side_opening_size(self, start: Size = 0) -> Int? {
   size = try [0, 1, 2].first_where(
-    offset => @meaning(offset) is :side(_) or @spelling(offset) == "derecho"
+    offset => @meaning(start + offset) is :side(_) or @spelling(start + offset) == "derecho"
   )
-  opening = @spelling(0, size)
+  opening = @spelling(start, size)
   if side_openings.has(opening) or mistaken_side_openings.has(opening) { size } else { none }
+}
+
+// Returns the first offset from `start` on that isn't a comma or a polite word.
+fn Reader.past_pause(self, start: Size) -> Size {
+  rest = @input[@position + start..]
+  start + (rest.find_where(is_significant) else rest.size)
+}
+
+// This looks past a pause, and leaves out the side in "a la derecha está la panadería".
+fn Reader.side_follows(self, offset: Size) -> Bool {
+  start = @past_pause(offset)
+  size = @side_opening_size(start) else return false
+  @meaning(start + size + 1) is not :verb(:be) | :misconjugated(:be, _)
 }
 
 fn Reader.read_side(edit self) -> Part? {
@@ -266,5 +279,8 @@ fn Reader.read_vuelta(edit self) -> Part {
   if @spelling(0, 2) == "la vuelta" { @accept() }
   if @spelling(0) != "vuelta" { return :stray }
   @accept()
-  :verb(if @side_opening_size() is not none { :turn } else { :turn_around })
+  if @side_opening_size() is not none { return :verb(:turn) }
+
+  // "Da vuelta, a la derecha" could be one turn or two.
+  if @side_follows(0) { :stray } else { :verb(:turn_around) }
 }
