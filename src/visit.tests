@@ -345,3 +345,8 @@ test "she doesn't turn around for a da vuelta whose side comes after a comma" {
   visit = in_town_3(["Dé vuelta, por favor, a la derecha."])
   expect visit.pose == at(1, 0, :west) and visit.status is :asking(_, :not_understood)
 }
+
+test "an answer doesn't overwrite the side that the clause gave" {
+  visit = after(["cruza la calle. sigue derecha, a la izquierda"])
+  expect visit.pose == at(3, 2, :east) and visit.status is :asking(_, :not_understood)
+}
