@@ -30,6 +30,7 @@ pub fn instruction(clause: Clause) -> Instruction fails Question {
 
   // She asks only for what the clause lacks, so an answer doesn't overwrite what she was told.
   claim if fails :which_side { clause.side is none }
+  claim if fails :straight_or_right { clause.side != :left }
   claim if fails :how_far { clause.complement is none }
 
   // She does what the verb says.
