@@ -127,6 +127,7 @@ pub fn instruction(clause: Clause) -> Instruction fails Question {
 
   // "No gires" isn't a turn that only lacks a side.
   if clause.complement is some(:answer(_)) { fail Question.not_understood }
+  if clause.is_straight_or_right and clause.side == :left { fail Question.not_understood }
   if clause.is_straight_or_right { fail Question.straight_or_right }
 
   // The verb may be left out, as in "aquí", "dos cuadras" or "a la derecha".

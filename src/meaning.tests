@@ -199,3 +199,7 @@ test "only passing a building settles whether the next count starts where she is
   expect meanings("{first} y sigue hasta el primer café")[1]
     == :go_to(the(:building(:cafe), :nth(1)))
 }
+
+test "derecho is straight on if está has a side as well" {
+  expect meanings("está derecho, a la izquierda") == meanings("está a la izquierda")
+}

@@ -175,7 +175,9 @@ fn Reader.read_side(edit self) -> Part? {
   // With no "a la", only the last letter tells "straight on" from "right".
   if size == 0 and bare_side(@spelling(0), @verb) is some(part) {
     @accept()
-    return part
+
+    // In "está derecho, a la izquierda", the side leaves it only one meaning.
+    return if @verb == :be and @side_follows(0) { :straight } else { part }
   }
 
   side: Side = if @meaning(size) is :side(:left) { :left } else { :right }
