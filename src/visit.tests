@@ -350,3 +350,15 @@ test "an answer doesn't overwrite the side that the clause gave" {
   visit = after(["cruza la calle. sigue derecha, a la izquierda"])
   expect visit.pose == at(3, 2, :east) and visit.status is :asking(_, :not_understood)
 }
+
+test "she doesn't walk past this corner to turn at another" {
+  turn = each(
+    "gira a la derecha en esta esquina",
+    "toma esta calle a la derecha",
+    "gira aquí a la derecha",
+  )
+  expect after(["camina dos cuadras", "sigue recto y {turn}"]).pose == at(4, 3, :south)
+
+  blocked = after(["camina dos cuadras", "toma esta calle a la izquierda"])
+  expect blocked.pose == at(4, 2, :east) and blocked.status is :asking(_, :doubt(:no_street(:left)))
+}
