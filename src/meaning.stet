@@ -93,6 +93,11 @@ pub fn instruction(clause: Clause) -> Instruction fails Question {
       }
   }
 
+  // "Esta calle" is at the nearest corner, so she never walks past one to find it.
+  claim if succeeds and clause.mention() is some(Mention { rank: some(:this), noun: some(:street | :corner), .. }) {
+    target_of(result) == Target { feature: :corner, pick: :from_here(1) }
+  }
+
   // "Está" with no subject is about the bakery.
   claim if succeeds and clause.complement is none and result is :go_to(goal) {
     is_called(goal.feature, :building(:bakery)) and goal.pick is :only

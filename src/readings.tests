@@ -113,3 +113,24 @@ test "she still turns around if the side is plainly another clause's" {
   rest = each(". A la derecha", " y a la derecha", ", a la derecha está la panadería")
   expect check_same("da la vuelta{rest}", "da media vuelta{rest}") succeeds
 }
+
+test "esta and aquí mean the nearest corner, or else she asks" {
+  side = each("a la izquierda", "a la derecha")
+  (this, plainer) = each(
+    ("gira {side} en esta esquina", "gira {side}"),
+    ("toma esta calle {side}", "gira {side}"),
+    ("en esta calle, gira {side}", "gira {side}"),
+    ("gira aquí {side}", "gira {side}"),
+    ("acá {side}", "gira {side}"),
+    ("después de esta esquina, gira {side}", "después de la esquina, gira {side}"),
+    ("cruza esta calle", "cruza la calle"),
+  )
+  expect check_same(this, plainer) succeeds
+  for start in all_poses().filter(pose => sample_town().at(pose.ahead(1).spot).is_street()) {
+    expect outcome(start, ["sigue recto y {this}"]) == outcome(start, [plainer])
+    for verb in ["cruza", "sigue hasta"] {
+      sided = outcome(start, ["{verb} esta calle {side}"])
+      expect sided.pose == start or sided.pose == outcome(start, ["{verb} esta calle"]).pose
+    }
+  }
+}
