@@ -21,6 +21,7 @@ None.
 - A block ends at each corner that has a side street, on either side.
 - A plain "gira" is at the corner where she stands, or else the next one. If that has no street on that side, she asks. After a turn she walks half a block into the new street.
 - "Sigue recto" needs a distance, a goal or a next clause that gives one. "Sigue recto y gira" is ambiguous if several streets ahead would do.
+- "Esta calle", "esta esquina" and a plain "gira aquí" mean the corner where she stands, or else the next one, even after "sigue recto". She understands "esta calle" with a side only in a turn.
 - A building fills its block, and she sees it from any street along it. A turn "en el banco" is ambiguous if both of its corners would do.
 - If she's already at something that she's told to count, she asks whether it counts, unless only one count is possible. The corner that she reaches by "pasa el banco" counts without asking, but only for the next clause of the same directions.
 - "Está a la derecha" sends her down her street to the bakery, if it's on that side. If it isn't, she asks, even when it's on her other side or just behind her.

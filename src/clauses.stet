@@ -16,6 +16,7 @@ pub data Clause {
   is_straight: Bool = false,
   is_straight_or_right: Bool = false,
   is_here: Bool = false,
+  is_there: Bool = false,
   // How far or where, or else a yes or a no.
   complement: Part? = none,
   unknown_word: Text? = none,
@@ -24,9 +25,12 @@ pub data Clause {
   // Whether an ordinal counts what she's already at, if the learner has settled that.
   counts_here: Bool? = none,
   // In "sigue recto y gira", the first clause leads into a turn, which is somewhere ahead.
-  leads_into: Verb? = none,
+  leads_into: Sequel? = none,
   is_somewhere_ahead: Bool = false,
 }
+
+// Whether the clause after "sigue recto" may be about the corner where she stands.
+pub type Sequel = from_here | further_on
 
 // A clause's wording starts with this if it carries the correction to it.
 const finally = "por último "
@@ -68,9 +72,23 @@ fn connect(edit first: Clause, edit second: Clause) {
 }
 
 fn lead_into(edit first: Clause, edit second: Clause) {
+  // She never leaves a corner that she's to cross, or that's called "esta" or "aquí".
+  claim if second.verb is some(:cross | :pass) { first.leads_into != :further_on }
+  claim if second.is_here or second.mention()?.rank == :this { first.leads_into != :further_on }
+
   leads = first.is_open_ended() and not second.is_open_ended() and second.verb != :turn_around
-  first.leads_into = if leads { second.verb else :go } else { none }
+  first.leads_into = if leads { second.as_sequel() } else { none }
   second.is_somewhere_ahead = leads
+}
+
+// Going straight rules out turning at the corner where she stands, unless that's named. It doesn't
+// rule out crossing it.
+fn Clause.as_sequel(self) -> Sequel {
+  if @verb is some(:cross | :pass) or @is_here or @mention()?.rank == :this {
+    :from_here
+  } else {
+    :further_on
+  }
 }
 
 // Puts a clause that an answer has completed in front of the rest. The answer may have changed
@@ -238,6 +256,7 @@ spec fn holds(clause: Clause, part: Part) -> Bool {
     :side(side) => clause.side == side
     :straight => clause.is_straight
     :here => clause.is_here
+    :there => clause.is_there
     :straight_or_right => clause.is_straight_or_right
     :distance(_, _) | :after_blocks(_) | :mention(_) | :answer(_) => clause.complement == part
     :unknown(_) => clause.unknown_word is not none
@@ -251,6 +270,7 @@ fn Clause.add(edit self, part: Part) {
     :side(side) => if @side is none { @side = side } else { @is_muddled = true }
     :straight => @is_straight = true
     :here => @is_here = true
+    :there => @is_there = true
     :straight_or_right => @is_straight_or_right = true
     :distance(_, _) | :after_blocks(_) | :mention(_) | :answer(_) => {
       if @complement is none { @complement = part } else { @is_muddled = true }

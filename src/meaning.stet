@@ -48,9 +48,9 @@ pub fn instruction(clause: Clause) -> Instruction fails Question {
   claim if succeeds and clause.is_straight { result is not :turn(_, _, _) }
 
   // She sets off with no goal only if the next clause has one, and leaves her corner unless that
-  // may be what she's to cross.
+  // may be what it's about.
   claim if succeeds and result is :set_off(leaves_corner) {
-    clause.leads_into is some(next) and leaves_corner == (next is not :cross | :pass)
+    clause.leads_into is some(next) and leaves_corner == (next is :further_on)
   }
 
   // She never ignores a side, a count or a landmark.
@@ -94,7 +94,9 @@ pub fn instruction(clause: Clause) -> Instruction fails Question {
   }
 
   // "Esta calle" is at the nearest corner, so she never walks past one to find it.
-  claim if succeeds and clause.mention() is some(Mention { rank: some(:this), noun: some(:street | :corner), .. }) {
+  claim if succeeds
+      and clause.mention()
+        is some(Mention { rank: some(:this), noun: some(:street | :corner), .. }) {
     target_of(result) == Target { feature: :corner, pick: :from_here(1) }
   }
 
@@ -113,14 +115,15 @@ pub fn instruction(clause: Clause) -> Instruction fails Question {
   claim if succeeds
       and result is :turn(side, :at, goal)
       and clause.mention() is some(mention)
+      and mention.rank != :this
       and mention.noun is none | some(:street) {
     goal.feature == :side_street(side)
   }
 
   // A plain turn is at the nearest corner, or after "sigue recto", into the only street on that
-  // side.
+  // side, unless it's "aquí".
   claim if succeeds and result is :turn(side, _, goal) and clause.complement is none {
-    if clause.is_somewhere_ahead {
+    if clause.is_somewhere_ahead and not clause.is_here {
       goal.feature == :side_street(side) and goal.pick is :only
     } else {
       goal.feature is :corner and goal.pick == :from_here(1)
@@ -136,7 +139,12 @@ pub fn instruction(clause: Clause) -> Instruction fails Question {
   if clause.is_straight_or_right { fail Question.straight_or_right }
 
   // The verb may be left out, as in "aquí", "dos cuadras" or "a la derecha".
-  implied: words.Verb = if clause.is_here and clause.side is none { :be } else { :go }
+  implied: words.Verb = if (clause.is_here or clause.is_there) and clause.side is none {
+    :be
+  } else {
+    :go
+  }
+
   match clause.verb else implied {
     :go => going(clause)
     :turn => turning(clause)
@@ -160,9 +168,7 @@ fn going(clause: Clause) -> Instruction fails Question {
   match clause.complement {
     none => {
       next = clause.leads_into else fail Question.how_far
-
-      // Going straight rules out turning at the corner where she stands, but not crossing it.
-      :set_off(next is not :cross | :pass)
+      :set_off(next is :further_on)
     }
     some(:distance(blocks, _)) => :go_to(Target { feature: :corner, pick: :ahead(blocks) })
     else => fail Question.not_understood
@@ -173,7 +179,10 @@ fn turning(clause: Clause) -> Instruction fails Question {
   if clause.is_straight { fail Question.not_understood }
   side = clause.side else fail Question.which_side
   corner = match clause.complement {
-    none if clause.is_somewhere_ahead => Target { feature: :side_street(side), pick: :only }
+    none if clause.is_somewhere_ahead and not clause.is_here => Target {
+      feature: :side_street(side),
+      pick: :only,
+    }
     none => Target { feature: :corner, pick: :from_here(1) }
     some(:after_blocks(blocks)) => Target { feature: :corner, pick: :ahead(blocks) }
     some(:mention(mention)) => return turning_at(clause, side, mention)
@@ -192,7 +201,7 @@ fn turning_at(clause: Clause, side: Side, mention: Mention) -> Instruction fails
     else => fail Question.not_understood
   }
 
-  feature: Feature = if noun is :street and relation is :at {
+  feature: Feature = if noun is :street and relation is :at and mention.rank != :this {
     :side_street(side)
   } else {
     feature_of(noun)
@@ -227,7 +236,7 @@ fn pointing(clause: Clause) -> Instruction fails Question {
 
   feature: Feature = match clause.side {
     some(side) => :building_on(place, side)
-    none if clause.is_straight or clause.is_here => :building(place)
+    none if clause.is_straight or clause.is_here or clause.is_there => :building(place)
     none => fail Question.which_side
   }
 
@@ -238,7 +247,7 @@ fn pointing(clause: Clause) -> Instruction fails Question {
 fn landmark(clause: Clause, mention: Mention, nearest_corner: Rank) -> Target fails Question {
   feature: Feature = match (mention.noun else :street, clause.side) {
     (noun, none) => feature_of(noun)
-    (:street, some(side)) => :side_street(side)
+    (:street, some(side)) if mention.rank != :this => :side_street(side)
     (:building(place), some(side)) => :building_on(place, side)
     else => fail Question.not_understood
   }

@@ -17,6 +17,7 @@ pub type Part =
   | after_blocks(Count)
   | mention(Mention)
   | here
+  | there
   | answer(Bool)
   | link
   | comma
@@ -255,6 +256,7 @@ fn Reader.read_word(edit self) -> Part {
     :verb(verb) | :misconjugated(verb, _) => :verb(verb)
     :answer(is_yes) => :answer(is_yes)
     :here => :here
+    :there => :there
     // "Después de" is "after" and not "then", even if she can't tell after what.
     :preposition(:after) if @is_at_stray_de() => :stray
     :link | :preposition(:after) => :link

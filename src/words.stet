@@ -22,6 +22,7 @@ pub type Meaning =
   | side(Side)
   | answer(Bool)
   | here
+  | there
   | link  // This ends a clause, as "y" and a period do.
   | comma
   | courtesy
@@ -107,7 +108,8 @@ const other_words: List<(Meaning, Text)> = [
   (:side(:right), "derecha"),
   (:answer(true), "sí"),
   (:answer(false), "no"),
-  (:here, "aquí ahí allí acá allá"),
+  (:here, "aquí acá"),
+  (:there, "ahí allí allá"),
   (:link, "y luego entonces ahora finalmente . ; : ! ¡ ? ¿ …"),
   (:comma, ","),
   (:courtesy, "hola gracias perdón señora usted bueno pues vale"),
