@@ -362,3 +362,12 @@ test "she doesn't walk past this corner to turn at another" {
   blocked = after(["camina dos cuadras", "toma esta calle a la izquierda"])
   expect blocked.pose == at(4, 2, :east) and blocked.status is :asking(_, :doubt(:no_street(:left)))
 }
+
+test "después with no de doesn't send her into the wrong street" {
+  slipped = in_town_3(["Da media vuelta. Gira a la derecha después la esquina."])
+  expect slipped.pose == at(6, 1, :south)
+  expect corrections_in(slipped) is [:correction("gira a la derecha después de la esquina", _)]
+
+  good = in_town_3(["Da media vuelta. Ve al parque y después a la escuela."])
+  expect good.pose == at(5, 0, :east) and corrections_in(good) == []
+}
