@@ -67,12 +67,9 @@ pub fn spanish(order: Order) -> (Text, Text) {
       word = ["en", "antes", "después"][Int(when)]
       phrase =
         "{word}{if when is :at { "" } else { " de" }} {the(landmark)}".replace("de el", "del")
-
-      // With no "de", "después" before a corner or the end means "then".
-      de = if when is :after and landmark.thing is :corner | :end { " de" } else { "" }
       (
         "{phrase}, gira a la {side(is_right)}",
-        "girar {side(is_right)} {word}{de} el {without_article(landmark)}",
+        "girar {side(is_right)} {word} el {without_article(landmark)}",
       )
     }
     :point_out(is_right) => ("está a la {side(is_right)}", "el panaderia es al {side(is_right)}")

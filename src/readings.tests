@@ -134,3 +134,32 @@ test "esta and aquí mean the nearest corner, or else she asks" {
     }
   }
 }
+
+test "después means then wherever what follows is a whole clause" {
+  next = each(
+    "al hotel",
+    "a la farmacia",
+    "al próximo semáforo",
+    "al final",
+    "hasta el museo",
+    "dos cuadras",
+    "la segunda a la derecha",
+    "la primera calle, a la izquierda",
+    "la panadería está aquí",
+  )
+  opening = "gira a la derecha{each(" y", ",", ".")}"
+  expect check_same("{opening} después {next}", "{opening} luego {next}") succeeds
+}
+
+test "where después could be then or after, she does none of the clause" {
+  line = each(
+    "después la esquina, gira a la derecha",
+    "después la segunda calle gira a la izquierda",
+    "gira a la derecha, después la esquina",
+    "gira a la derecha después dos cuadras",
+  )
+  for start in all_poses() {
+    expect outcome(start, [line])
+      == Outcome { pose: start, question: :not_understood, is_corrected: false }
+  }
+}
