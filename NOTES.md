@@ -31,7 +31,7 @@ None.
 - If she doesn't understand the first clause of a reply, or doesn't know a word in it, she says so and drops the reply, though the rest of it is still corrected. Her question stays open, with the clauses behind it, however often that happens.
 - Her question also stays open if an answer makes nonsense of its clause, as "a la derecha" does of "sigue derecha una cuadra". She then quotes both as they were typed.
 - When she doesn't understand, or meets a word that she doesn't know, she quotes the whole stretch between the punctuation marks or joining words on either side, and the rest of any clause that runs on past a comma. Only capitals, spacing and punctuation differ from what was typed. None of it is corrected or walked. Earlier clauses are followed, and the rest of the line is corrected.
-- "Después" is a joining word where it means "then", but not in "después de la tienda". Without its "de", it's corrected to "after" only before a building or a light, since "después la segunda calle a la derecha" means "then".
+- "Después" is a joining word where it means "then", but not in "después de la tienda". Without its "de", it's corrected to "after" before a building or a light, and at the end of a clause, as in "gira a la derecha después la esquina". It means "then" in "después la segunda calle a la derecha" and "y después al banco". She doesn't understand it where it could be either, as in "después la esquina, gira a la derecha" or "gira a la derecha después dos cuadras".
 - She doesn't understand a command with "no", even if it also lacks a side, nor "camino", "giro", "paso" or "cruce" as a noun.
 - "Antes", "después" or "primero" at the start of a reply is an answer even with commas or polite words around it, if the sentence ends there or "y" or "luego" comes next. "Después, gira…" is new directions.
 - An answer that's only an ordinal, such as "el segundo", may have either gender. With more words in its sentence, it's corrected to agree with what she asked about.

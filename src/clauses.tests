@@ -51,11 +51,11 @@ test "an ordinal that names a street still does" {
   expect split("segundo a la derecha") == "la segunda a la derecha"
 }
 
-test "después with no de means after only before a building or a light" {
+test "después with no de means after, unless a turn of its own follows" {
   expect split("gira a la derecha después el semáforo") == "gira a la derecha después del semáforo"
-  expect split("girar derecha después el esquina") == "gira a la derecha / la esquina"
+  expect split("girar derecha después el esquina") == "gira a la derecha después de la esquina"
   expect split("girar izquierda después el próximo final")
-    == "gira a la izquierda / el próximo final"
+    == "gira a la izquierda después del próximo final"
   expect split("gira a la derecha después la segunda esquina a la izquierda")
     == "gira a la derecha / la segunda esquina a la izquierda"
 }

@@ -53,6 +53,17 @@ fn Reader.read_mention(edit self, previous: Part) -> Part? {
     size += 1
   }
 
+  if mention.preposition == :after and @spelling(1) is not "de" | "del" {
+    match @sense_without_de(mention, size, previous) {
+      :after => {}
+      :then => return none
+      :either => {
+        @accept()
+        return :stray
+      }
+    }
+  }
+
   if not @is_mention(mention, size) { return none }
 
   has_noun = mention.noun is not none
@@ -98,6 +109,29 @@ fn Reader.spell_out(edit self, noun: Str) {
   @wording[@wording.size - 1] = "{words.ordinal_before(:masculine, stem)} {noun}"
 }
 
+type Sense = after | then | either
+
+// With no "de", "después" is a slip for "after", or else good Spanish for "then".
+fn Reader.sense_without_de(self, mention: Mention, size: Size, previous: Part) -> Sense {
+  opens_clause = previous is :link | :comma
+  if mention.noun is none and mention.rank is none {
+    // As in "gira a la derecha después dos cuadras".
+    if @verb == :turn and not opens_clause and @meaning(1) is :number(_) { return :either }
+    return if size == 1 { :after } else { :then }
+  }
+
+  if @meaning(size) is :verb(:be) | :misconjugated(:be, _) { return :then }
+  is_landmark = mention.noun is some(:light | :building(_))
+  if @spelling(1) is "a" | "al" {
+    is_answer = previous is :link and mention.noun == @implied
+    return if is_landmark and (is_answer or not opens_clause) { :after } else { :then }
+  }
+
+  if is_landmark { return :after }
+  if @side_follows(size) or previous is :link and @meaning(size) is :link { return :then }
+  if @ends_clause(size) and not opens_clause { :after } else { :either }
+}
+
 // "Después" can also mean "then", and "primero" "first of all".
 fn Reader.is_mention(self, mention: Mention, size: Size) -> Bool {
   ends_sentence = @meaning(size) is :link or size == 1 and @is_one_word_reply()
@@ -110,11 +144,6 @@ fn Reader.is_mention(self, mention: Mention, size: Size) -> Bool {
       and @spelling(size) is "camino" | "giro" | "paso" | "cruce"
       and @spelling(0, size).words().any(word => word is "el" | "al" | "del") {
     return false
-  }
-
-  if mention.preposition == :after and @spelling(1) is not "de" | "del" {
-    is_subject = @meaning(size) is :verb(:be) | :misconjugated(:be, _)
-    return mention.noun is some(:light | :building(_)) and not is_subject
   }
 
   @spelling(0, size) != "primero" or ends_sentence

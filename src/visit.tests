@@ -106,7 +106,7 @@ test "a short answer chooses among the things that she sees" {
     at(8, 3, :south),
   )
 
-  (relation, x) = each(("antes", 4), ("después del hotel", 6))
+  (relation, x) = each(("antes", 4), ("después del hotel", 6), ("después al hotel", 6))
   check_answer(
     "gira a la derecha en el hotel",
     :doubt(:before_or_after(:hotel)),
