@@ -371,3 +371,17 @@ test "después with no de doesn't send her into the wrong street" {
   good = in_town_3(["Da media vuelta. Ve al parque y después a la escuela."])
   expect good.pose == at(5, 0, :east) and corrections_in(good) == []
 }
+
+test "the number of a step isn't a distance or a street" {
+  expect in_town_3(["1. Da media vuelta. 2. Gira a la derecha."]).pose == at(1, 0, :west)
+}
+
+test "a word that puts the steps in order may come inside a clause, or before a polite word" {
+  turn = each(
+    "Gira a la derecha primero",
+    "Gira luego a la derecha",
+    "Segundo, por favor, gira a la derecha",
+  )
+  visit = in_town_3(["Da media vuelta. {turn}."])
+  expect visit.pose == at(2, 1, :south) and corrections_in(visit) == []
+}
