@@ -163,3 +163,42 @@ test "where después could be then or after, she does none of the clause" {
       == Outcome { pose: start, question: :not_understood, is_corrected: false }
   }
 }
+
+// Each is a verb and the rest of its clause.
+const commands: List<(Text, Text)> = [
+  ("gira", "a la derecha"),
+  ("toma", "la segunda calle a la izquierda"),
+  ("cruza", "dos calles"),
+  ("pasa", "el museo"),
+  ("camina", "dos cuadras"),
+  ("sigue", "hasta el hotel"),
+  ("sigue", "recto y gira a la izquierda"),
+]
+
+test "a word that puts the steps in order changes nothing, wherever it's put" {
+  for (verb, rest) in commands {
+    plainer = "{verb} {rest}"
+    for word in ["primero", "segundo", "tercero", "luego"] {
+      expect check_same("{word}: {plainer}", plainer) succeeds
+      expect check_same("{word}, por favor, {plainer}", plainer) succeeds
+    }
+
+    for word in ["primero", "luego", "ahora", "entonces", "finalmente", "por último"] {
+      expect check_same("{plainer} {word}", plainer) succeeds
+
+      // "Sigue luego…" may be two clauses, as "sigue y…" is.
+      if verb is not "sigue" | "camina" {
+        expect check_same("{verb} {word} {rest}", plainer) succeeds
+      }
+    }
+  }
+}
+
+test "she never walks a number that stands by itself before a command" {
+  number = "{each("1", "uno", "2", "dos")}{each(".", ":", ",")}"
+  for (verb, rest) in commands {
+    for start in all_poses() {
+      expect outcome(start, ["{number} {verb} {rest}"]).pose == start
+    }
+  }
+}
