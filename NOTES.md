@@ -42,4 +42,6 @@ None.
 - "Da (la) vuelta" turns her around, but with a side right after it, it's a plain turn. With a comma between them it could be either, so she doesn't understand.
 - "Giras" and "sigues" are followed, with a tip that gives the command form.
 - "Por último" joins clauses as "finalmente" does, except right before a noun, where "último" means "last". It's the only joining word whose slips get a tip, which comes with the next clause, or else the last.
-- "Segundo", "tercero" and so on only number the steps when they open a clause and its verb comes next, as in "Segundo, gira a la derecha".
+- "Segundo", "tercero" and so on only number the steps when they open a clause and its verb comes next, as in "Segundo, gira a la derecha". A colon or polite words may come between. "Primero" also does so inside a clause or at its end.
+- A number by itself is a count of blocks only in answer to "how many blocks?". So she doesn't understand a list that's numbered "1.", "2.".
+- "Luego", "ahora" and the like don't end a clause between "gira", "toma", "cruza" or "pasa" and what that verb needs, as in "gira luego a la derecha".

@@ -39,7 +39,8 @@ const finally = "por último "
 // answer, it has to agree with that.
 pub fn read(line: Str, topic: Noun = :street, is_answer: Bool = false) -> List<Clause> {
   all = phrases.read(line, topic, is_answer)
-  significant = all.filter(phrase => phrase.part is not :courtesy)
+  significant =
+    all.filter(phrase => phrase.part is not :courtesy and not is_inside_clause(phrase, all))
   groups = significant
     .split_where(phrase => phrase.part is :link)
     .flat_map(sentence => join_nonsense(join_fragments(split_at_verbs(sentence))))
@@ -59,6 +60,18 @@ pub fn read(line: Str, topic: Noun = :street, is_answer: Bool = false) -> List<C
   }
 
   found
+}
+
+// In "gira luego a la derecha", "luego" ends nothing, since the verb needs what comes after it.
+fn is_inside_clause(phrase: Phrase, line: [Phrase]) -> Bool {
+  // "Por último" is two phrases.
+  before = line.get(phrase.index - if phrase.wording == "último" { 2 } else { 1 })
+  after = line.get(phrase.index + if phrase.wording == "por" { 2 } else { 1 })
+  phrase.part is :link
+    and phrase.wording is "luego" | "después" | "ahora" | "entonces" | "finalmente" | "por"
+      | "último"
+    and before?.part is some(:verb(:turn | :cross | :pass))
+    and after?.part is some(:side(_) | :mention(_) | :distance(_, _) | :after_blocks(_))
 }
 
 // Lets two neighbors settle what each of them would leave open by itself.
@@ -166,6 +179,7 @@ fn join_fragments(take groups: List<List<Phrase>>) -> List<List<Phrase>> {
     starts_clause = match joined.last() {
       none => true
       some(previous) if previous[0].part is :answer(_) and previous.size == 1 => true
+      some(previous) if is_bare_number(previous[0]) and verb_in(group) is not none => true
       some(previous) if has_side(group) and not could_take_side(previous) => true
       some(previous) if verb_in(previous) is none =>
         has_side(previous) and verb_in(group) is not none | some(:be | :turn)
@@ -180,6 +194,8 @@ fn join_fragments(take groups: List<List<Phrase>>) -> List<List<Phrase>> {
 }
 
 fn has_side(group: [Phrase]) -> Bool { group.any(phrase => phrase.part is :side(_)) }
+
+fn is_bare_number(phrase: Phrase) -> Bool { phrase.part is :distance(_, :unstated) }
 
 fn could_take_side(group: [Phrase]) -> Bool {
   not group.any(phrase => phrase.part is :side(_) | :distance(_, _) | :verb(:turn_around))
@@ -229,11 +245,7 @@ fn as_typed(group: [Phrase], line: [Phrase]) -> Text {
 
 // This leaves out the commas, except where only a comma makes a bare number a distance.
 fn as_corrected(group: [Phrase]) -> Text {
-  pieces = group.map(phrase => {
-    is_bare_number = phrase.part is :distance(_, _) and not phrase.wording.has(' ')
-    "{phrase.wording}{if is_bare_number { "," } else { "" }}"
-  })
-
+  pieces = group.map(phrase => "{phrase.wording}{if is_bare_number(phrase) { "," } else { "" }}")
   pieces.join(" ").trim_suffix(",")
 }
 

@@ -63,6 +63,9 @@ test "después with no de means after, unless a turn of its own follows" {
 test "a correction names the noun that an ordinal refers back to" {
   expect split("pasa el semáforo y seguir hasta el primero")
     == "pasa el semáforo / sigue hasta el primer semáforo"
-  expect split("izquierda semáforo a la izquierda después pasa primero")
-    .ends_with("pasa el primer semáforo")
+
+  // A bare "primero" only puts the steps in order.
+  opening = "izquierda semáforo a la izquierda después"
+  expect split("{opening} pasa tercero").ends_with("/ pasa el tercer semáforo")
+  expect split("{opening} pasa primero").ends_with("/ pasa")
 }

@@ -170,6 +170,9 @@ fn going(clause: Clause) -> Instruction fails Question {
       next = clause.leads_into else fail Question.how_far
       :set_off(next is :further_on)
     }
+    // With no other word, a number may only be counting the steps, as in "2. Gira".
+    some(:distance(_, :unstated)) if clause.verb is none and not clause.is_straight =>
+      fail Question.not_understood
     some(:distance(blocks, _)) => :go_to(Target { feature: :corner, pick: :ahead(blocks) })
     else => fail Question.not_understood
   }

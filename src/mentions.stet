@@ -64,7 +64,7 @@ fn Reader.read_mention(edit self, previous: Part) -> Part? {
     }
   }
 
-  if not @is_mention(mention, size) { return none }
+  if not @is_mention(mention, size, previous) { return none }
 
   has_noun = mention.noun is not none
   if not has_noun and @refers_to_topic(mention, size) { mention.noun = @topic }
@@ -133,10 +133,12 @@ fn Reader.sense_without_de(self, mention: Mention, size: Size, previous: Part) -
 }
 
 // "Después" can also mean "then", and "primero" "first of all".
-fn Reader.is_mention(self, mention: Mention, size: Size) -> Bool {
-  ends_sentence = @meaning(size) is :link or size == 1 and @is_one_word_reply()
+fn Reader.is_mention(self, mention: Mention, size: Size, previous: Part) -> Bool {
+  ends_sentence = @meaning(size) is :link
   if mention.noun is none and mention.rank is none {
-    return mention.preposition is some(:before | :after) and size == 1 and ends_sentence
+    return mention.preposition is some(:before | :after)
+      and size == 1
+      and (ends_sentence or @is_one_word_reply())
   }
 
   // She knows these only as verbs, but in "el primer camino" they're nouns.
@@ -146,7 +148,7 @@ fn Reader.is_mention(self, mention: Mention, size: Size) -> Bool {
     return false
   }
 
-  @spelling(0, size) != "primero" or ends_sentence
+  @spelling(0, size) != "primero" or previous is :link and ends_sentence or @is_one_word_reply()
 }
 
 // Says whether the next word opens the line and stands alone, apart from commas, polite words and
@@ -166,7 +168,7 @@ fn is_significant(word: Word) -> Bool {
 fn Reader.read_step_number(edit self, previous: Part) -> Part? {
   is_adverb = @meaning(0) is :ordinal(:nth(_), _) and @spelling(0).ends_with("o")
   if not is_adverb or previous is not :link | :comma { return none }
-  next = @meaning(if @meaning(1) is :comma { 2 } else { 1 })
+  next = @meaning(@past_pause(if @spelling(1) == ":" { 2 } else { 1 }))
   if next is not :verb(_) | :misconjugated(_, _) { return none }
   @accept()
   :courtesy

@@ -8,7 +8,7 @@ import ./plain { Ask, Order, Walker, spanish }
 import ./puzzle { TownNumber }
 import ./samples { corrections_in, in_town_3, last_quote, sample_town }
 import ./town { Place, Town }
-import ./visit { Visit }
+import ./visit { Line, Visit }
 
 pub fn walker_at(streets: Town, pose: Pose) -> Walker {
   Walker { streets, x: pose.spot.x, y: pose.spot.y, dx: pose.heading.dx, dy: pose.heading.dy }
@@ -197,6 +197,12 @@ fn tips_in(visit: Visit) -> Set<Text> {
   }))
 }
 
+// Inside a clause that she doesn't understand, either is quoted as it was typed.
+fn with_por_ultimo(line: Line) -> Line {
+  :question(quote, said) = line else return line
+  :question(quote.replace("finalmente", "por último"), said)
+}
+
 test "por último works wherever finalmente does, except before a noun" (seed: Int) {
   var rng = random.new(seed)
   accent_tip: Set<Text> = Set.of(["Mind the accents: «último»."])
@@ -209,7 +215,8 @@ test "por último works wherever finalmente does, except before a noun" (seed: I
 
     usual = in_town_3(["{before} finalmente {after}"])
     accented = in_town_3(["{before} por último {after}"])
-    expect accented.pose == usual.pose and accented.conversation[2..] == usual.conversation[2..]
+    expect accented.pose == usual.pose
+    expect accented.conversation[2..] == usual.conversation[2..].map(line => with_por_ultimo(line))
 
     slipped = in_town_3(["{before} por ultimo {after}"])
     expect slipped.pose == usual.pose

@@ -208,7 +208,7 @@ fn Reader.read_distance(edit self) -> Part? {
   :number(count) = @meaning(size) else return none
   if size == 0 and @ends_clause(1) {
     @accept()
-    return :distance(count, :blocks)
+    return :distance(count, :unstated)
   }
 
   :unit(unit) = @meaning(size + 1) else {

@@ -9,7 +9,7 @@ pub type Verb = go | turn | turn_around | cross | pass | be
 pub type Preposition = to | until | at | along | before | after
 pub type Noun = street | corner | end | light | building(Place)
 pub type Rank = nth(Count) | this | next | last
-pub type Unit = blocks | streets
+pub type Unit = blocks | streets | unstated
 
 pub type Meaning =
   | verb(Verb)
