@@ -385,3 +385,8 @@ test "a word that puts the steps in order may come inside a clause, or before a 
   visit = in_town_3(["Da media vuelta. {turn}."])
   expect visit.pose == at(2, 1, :south) and corrections_in(visit) == []
 }
+
+test "porque isn't a typo for parque" {
+  visit = in_town_3(["Da media vuelta porque está a la derecha."])
+  expect visit.status is :asking(_, :unknown_word("porque")) and corrections_in(visit) == []
+}
