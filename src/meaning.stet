@@ -96,7 +96,7 @@ pub fn instruction(clause: Clause) -> Instruction fails Question {
   // "Esta calle" is at the nearest corner, so she never walks past one to find it.
   claim if succeeds
       and clause.mention()
-        is some(Mention { rank: some(:this), noun: some(:street | :corner), .. }) {
+        is some(Mention { rank: some(:this), noun: none | some(:street | :corner), .. }) {
     target_of(result) == Target { feature: :corner, pick: :from_here(1) }
   }
 

@@ -126,6 +126,8 @@ const idioms: List<(Text, Text?, Part)> = [
   ("recta", "recto", :straight),
   ("hacia adelante", none, :straight),
   ("adelante", none, :straight),
+  ("hacia delante", none, :straight),
+  ("delante", none, :straight),
   ("de frente", none, :straight),
   ("por favor", none, :courtesy),
 ]

@@ -72,7 +72,7 @@ const verbs: List<(Verb, Text, Text)> = [
   (:turn_around, "da date dese", "dar das"),
   (:cross, "cruza cruce", "cruzar cruzas cruzo cruces"),
   (:pass, "pasa pase", "pasar pasas paso pases"),
-  (:be, "está queda", "es estar estás ser"),
+  (:be, "está queda estará", "es estar estás ser"),
 ]
 
 const numbers = [
@@ -114,7 +114,7 @@ const other_words: List<(Meaning, Text)> = [
   (:comma, ","),
   (:courtesy, "hola gracias perdón señora usted bueno pues vale"),
   (:particle, "el la los las de del tu su mano hacia más favor llegar"),
-  (:particle, "todo recto recta derecho adelante frente media medio vuelta"),
+  (:particle, "todo recto recta derecho adelante delante frente media medio vuelta"),
 ]
 
 data Entry { spelling: Text, meaning: Meaning }
@@ -184,6 +184,11 @@ pub fn split(line: Str) -> List<Word> {
       found[index].meaning = entry.meaning
     }
 
+    if index > 0 and means_this_one(found[index - 1..]) {
+      found[index].spelling = "esta"
+      found[index].meaning = :particle
+    }
+
     if means_finally(found[index..]) {
       found[index].meaning = :link
       found[index + 1].spelling = "último"
@@ -202,6 +207,14 @@ fn means_finally(upcoming: [Word]) -> Bool {
     and second.meaning is :ordinal(:last, _)
     and not second.typed.has('a')
     and upcoming.get(2)?.meaning is not some(:noun(_) | :unit(_))
+}
+
+// In "toma esta a la derecha", the second word is a street, and lacks no accent.
+fn means_this_one(upcoming: [Word]) -> Bool {
+  [first, second, ..] = upcoming else return false
+  first.meaning is :verb(:turn) | :misconjugated(:turn, _) | :preposition(:at | :along)
+    and second.typed == "esta"
+    and upcoming.get(2)?.meaning is not some(:noun(_) | :ordinal(_, _))
 }
 
 // Only an accent tells "esta" from "está", or "dé" from "de". Learners often leave it out, so this
@@ -235,8 +248,13 @@ fn recognize(typed: Str) -> Word {
 // "casa".
 const min_mistyped_size = 5
 
+// These are real words too, and not typos. They have no accents.
+const look_alikes =
+  "porque hora ante cuanto cuanta mirar miras mires pagar parar paras pares pasear"
+
 // A typo is forgiven only if every word that it could be has the same meaning.
 fn mistyped_entry(key: Str) -> Entry? {
+  if look_alikes.words().has(key) { return none }
   var found: Entry? = none
   for known, entry in lexicon {
     if known.size < min_mistyped_size or not is_one_typo_apart(key, known) { continue }
