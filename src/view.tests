@@ -135,3 +135,9 @@ test "the first town comes after the last" {
   screen.app = App.new(9999)
   expect screen.press("\x0e").contains("Town 1 ")
 }
+
+test "pasted lines don't run into each other" {
+  var screen = Screen.new()
+  _ = screen.press("\x1b[200~Cruza la calle\nEn el semáforo, gira a la derecha\x1b[201~\r\r")
+  expect screen.app.visit.pose == at(6, 3, :south)
+}
