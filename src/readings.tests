@@ -1,6 +1,8 @@
 // Two ways to say the same thing have to send her the same way, from anywhere in town.
+import ./clauses
 import ./geometry { Heading, Pose }
 import ./meaning { Question }
+import ./phrase_book
 import ./samples { corrections_in, sample_town }
 import ./town
 import ./visit { Visit }
@@ -228,5 +230,15 @@ test "a real word that she can use needs no correction" {
   expect check_same("la panadería estará a la derecha", "está a la derecha") succeeds
   for opening in ["toma", "gira en", "gira por"] {
     expect check_same("{opening} esta a la derecha", "{opening} esta calle a la derecha") succeeds
+  }
+}
+
+test "any two sentences of the phrase book are read the same, however they're joined" {
+  sentences = phrase_book.pages.flat_map(page => page.sentences).map(entry => entry.spanish)
+  joint = each("\n", "\r\n", "\r", ".\n", "\n\n", ", ", " y ", ", luego ", "; ")
+  for first in sentences {
+    for second in sentences {
+      expect clauses.read("{first}{joint}{second}") == clauses.read("{first}. {second}")
+    }
   }
 }
