@@ -37,6 +37,7 @@ None.
 - An answer that's only an ordinal, such as "el segundo", may have either gender. With more words in its sentence, it's corrected to agree with what she asked about.
 - A masculine ordinal with no noun means a café or a light, if that's what was last named or what she asked about, as in "pasa el café y sigue hasta el siguiente". Otherwise, and always in "toma el segundo", it's a street.
 - A clause that's only ambiguous or impossible is quoted in its corrected form.
+- A line break in pasted directions counts as a comma.
 - A typo of one letter is forgiven in a word of five letters or more, if it can only mean one thing. A few real words, such as "porque" and "mirar", are never taken for typos.
 - "Gira derecho" and "sigue derecha" are asked about and not corrected, since either "straight" or "right" could be meant. If the clause also says "izquierda", she doesn't understand it. In "está derecho, a la izquierda" it's simply "straight".
 - "Da (la) vuelta" turns her around, but with a side right after it, it's a plain turn. With a comma between them it could be either, so she doesn't understand.

@@ -173,6 +173,8 @@ pub fn split(line: Str) -> List<Word> {
       '.' | ',' | ';' | ':' | '!' | '¡' | '?' | '¿' | '…' if not is_in_number =>
         spaced.add(" {char} ")
       '"' | '«' | '»' | '“' | '”' => spaced.add(" ")
+      // A pasted line may end a clause, or only wrap.
+      '\n' | '\r' => spaced.add(" , ")
       else => spaced.push_char(char)
     }
   }
