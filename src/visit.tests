@@ -390,3 +390,8 @@ test "porque isn't a typo for parque" {
   visit = in_town_3(["Da media vuelta porque está a la derecha."])
   expect visit.status is :asking(_, :unknown_word("porque")) and corrections_in(visit) == []
 }
+
+test "gira de la izquierda is a slip" {
+  expect corrections_in(in_town_3(["Gira de la izquierda."]))
+    is [:correction("gira a la izquierda", _)]
+}
