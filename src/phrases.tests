@@ -101,3 +101,9 @@ test "articles and ordinals are made to agree" {
 test "an ordinal before a comma isn't a short answer, so it agrees with calle" {
   expect corrected("el último, a la derecha") == "la última , a la derecha"
 }
+
+test "after a verb, a side with the wrong preposition or article is always corrected" {
+  (verb, side) = (each("gira", "ve", "está", "da vuelta"), each("izquierda", "derecha"))
+  opening = each("de la", "en la", "en el", "a el", "al", "a", "la", "el", "hacia")
+  check_slip("{verb} {opening} {side}", "{verb} a la {side}", "The usual phrase is «a la {side}».")
+}
