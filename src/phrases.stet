@@ -109,7 +109,7 @@ fn Reader.accept_as(edit self, size: Size, correct: Str, take slip: Slip) {
 
 fn Reader.read_part(edit self, previous: Part) -> Part {
   @read_idiom()
-    else @read_side()
+    else @read_side(previous)
     else @read_distance()
     else @read_step_number(previous)
     else @read_mention(previous)
@@ -172,7 +172,7 @@ fn Reader.side_follows(self, offset: Size) -> Bool {
   @meaning(start + size + 1) is not :verb(:be) | :misconjugated(:be, _)
 }
 
-fn Reader.read_side(edit self) -> Part? {
+fn Reader.read_side(edit self, previous: Part) -> Part? {
   size = try @side_opening_size()
 
   // With no "a la", only the last letter tells "straight on" from "right".
@@ -185,7 +185,10 @@ fn Reader.read_side(edit self) -> Part? {
 
   side: Side = if @meaning(size) is :side(:left) { :left } else { :right }
   opening = @spelling(0, size)
-  correct = "{if side_openings.has(opening) { opening } else { "a la" }} {words.side_name(side)}"
+
+  // "De la" describes a noun, as in "la calle de la derecha".
+  is_usual = side_openings.has(opening) and not (opening == "de la" and previous is :verb(_))
+  correct = "{if is_usual { opening } else { "a la" }} {words.side_name(side)}"
   @accept_as(size + 1, correct, :wording(correct))
   :side(side)
 }
