@@ -67,13 +67,13 @@ fn Reader.read_mention(edit self, previous: Part) -> Part? {
   if not @is_mention(mention, size, previous) { return none }
 
   has_noun = mention.noun is not none
-  if not has_noun and @refers_to_topic(mention, size) { mention.noun = @topic }
+  refers_back = not has_noun and @refers_to_topic(mention, size)
+  if refers_back { mention.noun = @topic }
 
   // A short answer such as "el segundo" has no noun here to agree with.
   stands_alone = previous is :link and @meaning(size) is :link
-  if not has_noun
-      and (mention.rank is none
-        or stands_alone and (mention.noun is none or mention.preposition is none)) {
+  needs_noun = refers_back and mention.preposition is not none
+  if not has_noun and not needs_noun and (mention.rank is none or stands_alone) {
     @accept(size)
     return :mention(mention)
   }
@@ -84,8 +84,7 @@ fn Reader.read_mention(edit self, previous: Part) -> Part? {
   @accept(head_size)
   @accept_article(article_size, opening, name, gender)
   @accept_ordinal(name, gender)
-  if has_noun { @accept() } else if mention.noun is not none { @spell_out(name) }
-
+  if has_noun { @accept() } else if refers_back { @spell_out(name) }
   if mention.noun == :end and @spelling(0, 3) is "de la calle" | "de esta calle" { @accept(3) }
 
   // "Sigue por esta calle" names no goal.
@@ -122,6 +121,8 @@ fn Reader.sense_without_de(self, mention: Mention, size: Size, previous: Part) -
 
   if @meaning(size) is :verb(:be) | :misconjugated(:be, _) { return :then }
   is_landmark = mention.noun is some(:light | :building(_))
+
+  // "Y después al hotel" sends her there, unless she has asked "¿antes o después del hotel?".
   if @spelling(1) is "a" | "al" {
     is_answer = previous is :link and mention.noun == @implied
     return if is_landmark and (is_answer or not opens_clause) { :after } else { :then }
@@ -154,8 +155,8 @@ fn Reader.is_mention(self, mention: Mention, size: Size, previous: Part) -> Bool
 // Says whether the next word opens the line and stands alone, apart from commas, polite words and
 // an opening yes or no, as in "no, después, por favor".
 fn Reader.is_one_word_reply(self) -> Bool {
-  @input[..@position].last_where(word => is_significant(word) and word.meaning is not :answer(_))
-      is none
+  earlier = @input[..@position]
+  earlier.last_where(word => is_significant(word) and word.meaning is not :answer(_)) is none
     and @input[@position + 1..].first_where(is_significant)?.spelling is none
       | some("." | ";" | "!" | "y" | "luego")
 }
