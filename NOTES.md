@@ -1,7 +1,12 @@
 # Notes
 
 ## Open questions
-None.
+- Should "está aquí" be taken literally? Today it's like "ahí está", and she walks down her street to the bakery. She could ask instead, unless she's beside it. Nor does "aquí" limit a turn that names its place, as in "gira aquí en el semáforo".
+- Should the corner after "pasa el banco" still count after a "sigue recto"? Today "pasa el banco, sigue recto y toma la primera a la derecha" skips that corner without asking, since it counts only for the next clause. She could count it, or ask.
+- Which turn owns a landmark between two commas? Today it's the second if that has "gira" or the like, and otherwise the first. So "gira a la derecha, en el semáforo, a la izquierda" turns right at the light. She could ask.
+- Should nonsense after a good answer replace the waiting clauses? Today "sí, también" and "sí, sí" do: she follows the answer, asks about the rest, and has forgotten what was waiting. She could keep it.
+- May an answer to "which café?" add something new? After "gira a la derecha en el café" she doesn't understand "después del segundo", nor "el segundo a la izquierda" after "sigue hasta el café". Her question stays open. She could take in the extra detail.
+- Should she reply to a line that has only polite or joining words? Today "hola" and "vale" get no reply, even when she has asked for a yes or a no.
 
 ## What must always hold
 1. Left and right are the visitor's own, from the way that she faces now.

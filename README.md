@@ -60,6 +60,7 @@ that your Spanish was read rightly.
 **From a clause to an instruction**
 - She uses the clause's own side, count, ordinal, landmark, "antes" and "después", and never turns to
   a side that it lacks. If it has two sides, say, or a word that she doesn't know, she asks.
+- "Esta calle" and "esta esquina" are at the nearest corner.
 - A clause in the form of a phrase book sentence becomes an instruction, whatever its side, count,
   ordinal or landmark. Which other forms do, and whether such a one is a walk or a turn, is only
   tested.
@@ -67,7 +68,7 @@ that your Spanish was read rightly.
 **Replies**
 - A short answer changes only the gap that she asked about, and fills it with what you said. To
   "before or after?" it may also say which one, as in "antes del segundo". An answer that gives just
-  what she asked for is taken, unless it makes nonsense of its clause.
+  what she asked for is taken, even behind a "sí" or "no", unless it makes nonsense of its clause.
 - After an answer she carries on with all the clauses that were waiting, or with any that you added
   in their place.
 - Other directions are taken whole and in order, apart from an opening "sí" or "no". But if a reply
@@ -77,7 +78,8 @@ Working out an instruction's path is proved never to crash. The other proofs don
 
 ## What's only tested
 - Reading the Spanish, splitting it into clauses and correcting it. That takes in which replies are
-  answers or nonsense, and what "sigue recto" or "pasa el banco" settles about the next clause.
+  answers or nonsense, what "el segundo" refers to, and what "sigue recto" or "pasa el banco" settles
+  about the next clause. Different ways to say the same thing are compared from every spot in a town.
 - Which question she asks. For this and for the reading, she's compared with a separate plain
   walker: on each kind of order from every spot in two towns, on generated directions with and
   without slips, and in drawn conversations with every kind of short answer.
