@@ -395,3 +395,27 @@ test "gira de la izquierda is a slip" {
   expect corrections_in(in_town_3(["Gira de la izquierda."]))
     is [:correction("gira a la izquierda", _)]
 }
+
+test "sigue recto doesn't use up the corner past a building" {
+  visit = in_town_3([
+    "Da media vuelta. Pasa el café, sigue recto y toma la segunda a la derecha. Gira a la derecha.",
+  ])
+  expect visit.pose == at(5, 2, :west) and visit.conversation[2..] == [:remark(speech.thanks())]
+}
+
+test "it still takes her out of a corner that she reached in another way" {
+  way = each("Sigue dos cuadras", "Sigue hasta el semáforo", "Pasa el café. Camina una cuadra")
+  visit = in_town_3(["Da media vuelta. {way}. Sigue recto y toma la primera a la derecha."])
+  expect visit.pose == at(8, 1, :south) and visit.status == :listening
+}
+
+test "past a building, a turn after sigue recto can mean that corner's light or its street" {
+  turn = "Da media vuelta. Pasa la escuela, sigue recto y gira a la derecha"
+  expect in_town_3(["{turn} en el semáforo."]).pose == at(6, 1, :south)
+
+  unsure = in_town_3([turn])
+  expect unsure.pose == at(6, 0, :east)
+  expect unsure.status.question() == :doubt(:which_one(:side_street(:right)))
+  expect in_town_3([turn, "La primera"]).pose == at(6, 1, :south)
+  expect in_town_3([turn, "la segunda"]).pose == at(8, 1, :south)
+}
