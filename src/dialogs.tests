@@ -37,6 +37,7 @@ data Listener {
   waiting: List<Told> = [],
   ask: Ask? = none,
   went_straight: Bool = false,
+  passed_building: Bool = false,
 }
 
 fn Listener.walk(edit self) fails Ask {
@@ -46,16 +47,19 @@ fn Listener.walk(edit self) fails Ask {
       :whole(order) => @walker.obey(order, told.counts_here)
       :without_side(_) => fail Ask.which_side
       :sigue_derecha | :gira_derecho => fail Ask.straight_or_right
-      :straight_on => set_off(@walker, @waiting.get(1)?.saying)
+      :straight_on => set_off(@walker, @waiting.get(1)?.saying, @passed_building)
     }
 
     @went_straight = told.saying is :straight_on
+    if told.saying is :whole(order) { @passed_building = plain.counts_after(order) == true }
     _ = @waiting.remove(0)
+    if @went_straight and @passed_building { @waiting[0].counts_here = true }
   }
 }
 
-fn set_off(walker: Walker, next: Saying?) -> Walker fails Ask {
+fn set_off(walker: Walker, next: Saying?, passed_building: Bool) -> Walker fails Ask {
   if next is none | some(:straight_on | :sigue_derecha | :whole(:turn_around)) { fail Ask.how_far }
+  if passed_building { return walker }
   ahead = walker.step_on()
   if walker.is_by(:corner) and next is not some(:whole(:cross(_) | :pass(_))) {
     ahead

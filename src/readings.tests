@@ -3,6 +3,7 @@ import ./clauses
 import ./geometry { Heading, Pose }
 import ./meaning { Question }
 import ./phrase_book
+import ./plain
 import ./samples { corrections_in, sample_town }
 import ./town
 import ./visit { Visit }
@@ -239,6 +240,23 @@ test "any two sentences of the phrase book are read the same, however they're jo
   for first in sentences {
     for second in sentences {
       expect clauses.read("{first}{joint}{second}") == clauses.read("{first}. {second}")
+    }
+  }
+}
+
+test "past a building, any order means the same with sigue recto before it as without" {
+  set_time_limit(120s)
+  passing = "pasa {each("el próximo café", "el banco", "la farmacia")}"
+  starts = all_poses().filter(pose => outcome(pose, [passing]).question is none)
+  for order in plain.all_orders([:cafe]).filter(each => each is not :turn_around) {
+    onward = "sigue recto y {plain.spanish(order).0}"
+
+    // A plain turn is then into any street on that side.
+    plainer: plain.Order = if order is :turn(side) { :take_street(none, side) } else { order }
+    for start in starts {
+      expected = outcome(start, ["{passing} y {plain.spanish(plainer).0}"])
+      expect outcome(start, ["{passing}, {onward}"]) == expected
+      expect outcome(start, [passing, onward]) == expected
     }
   }
 }
