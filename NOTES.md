@@ -2,11 +2,11 @@
 
 ## Open questions
 - Should "está aquí" be taken literally? Today it's like "ahí está", and she walks down her street to the bakery. She could ask instead, unless she's beside it. Nor does "aquí" limit a turn that names its place, as in "gira aquí en el semáforo".
-- Should the corner after "pasa el banco" still count after a "sigue recto"? Today "pasa el banco, sigue recto y toma la primera a la derecha" skips that corner without asking, since it counts only for the next clause. She could count it, or ask.
 - Which turn owns a landmark between two commas? Today it's the second if that has "gira" or the like, and otherwise the first. So "gira a la derecha, en el semáforo, a la izquierda" turns right at the light. She could ask.
 - Should nonsense after a good answer replace the waiting clauses? Today "sí, también" and "sí, sí" do: she follows the answer, asks about the rest, and has forgotten what was waiting. She could keep it.
 - May an answer to "which café?" add something new? After "gira a la derecha en el café" she doesn't understand "después del segundo", nor "el segundo a la izquierda" after "sigue hasta el café". Her question stays open. She could take in the extra detail.
 - Should she reply to a line that has only polite or joining words? Today "hola" and "vale" get no reply, even when she has asked for a yes or a no.
+- Should "sigue recto y toma…" keep the corner past a building if "pasa el banco" was on an earlier line? It does, since that's how she reached the corner. Without "sigue recto", she asks there whether the corner counts. She could ask in both cases, or in neither.
 
 ## What must always hold
 1. Left and right are the visitor's own, from the way that she faces now.
@@ -19,6 +19,7 @@
 8. When she doesn't understand, the words that she quotes are the words that were typed.
 9. Anything shown as a correction is a clause that she understands, and means what was typed.
 10. A reply that she can't make sense of changes nothing about where the next answer takes her.
+11. "Pasa el banco, sigue recto y toma la segunda…" takes the same street as it does without "sigue recto".
 
 ## Other rules
 - She has reached the bakery when the directions end beside it, on any street that runs along it. Walking past it doesn't count, and nor does its corner.
@@ -29,6 +30,7 @@
 - "Esta calle", "esta esquina" and a plain "gira aquí" mean the corner where she stands, or else the next one, even after "sigue recto". She understands "esta calle" with a side only in a turn.
 - A building fills its block, and she sees it from any street along it. A turn "en el banco" is ambiguous if both of its corners would do.
 - If she's already at something that she's told to count, she asks whether it counts, unless only one count is possible. The corner that she reaches by "pasa el banco" counts without asking, but only for the next clause of the same directions.
+- If the last thing that she did was to pass a building, a "sigue recto" that only leads into the next clause takes no step, even at the street's end or on a new line. That clause counts her corner without asking, and can mean its light. For a plain "gira", its street is among the choices.
 - "Está a la derecha" sends her down her street to the bakery, if it's on that side. If it isn't, she asks, even when it's on her other side or just behind her.
 - Every town has two cafés and two traffic lights. If she sees both, she asks which.
 - After a short answer she carries on with the remaining clauses, or with any that follow the answer instead. Whether the answered clause is a "sigue recto" that leads into the next one goes by what it says with the answer in it. Any other directions that she understands replace them, and start from where she is.

@@ -52,6 +52,7 @@ that your Spanish was read rightly.
   street or landmark, and for a turn, one corner. Otherwise she asks, and does none of it.
 - She stops at what she's sent to, and half a block past what she passes or crosses. She turns
   around on the spot. A "sigue recto" that leads into another clause at most takes her out of a corner.
+  Just past a building it takes no step, and the next clause counts the corner that she's at.
 - A turn before or after something takes the nearest street on that side, and a turn at a building
   takes one of the building's corners.
 - She always comes to a stop. She has then arrived if and only if she could follow every clause and

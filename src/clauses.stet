@@ -79,9 +79,15 @@ fn connect(edit first: Clause, edit second: Clause) {
   lead_into(edit first, edit second)
 
   // Passing a building takes her to the next corner, which is then the first one after it.
-  if first.verb == :pass and first.mention()?.noun is some(:building(_)) {
-    second.counts_here = true
+  if first.passes_building() { second.counts_here = true }
+}
+
+pub fn Clause.passes_building(self) -> Bool {
+  claim if meaning.instruction(self) returns told {
+    result == (told is :go_past(goal) and goal.feature is :building(_) | :building_on(_, _))
   }
+
+  @verb == :pass and @mention()?.noun is some(:building(_))
 }
 
 fn lead_into(edit first: Clause, edit second: Clause) {

@@ -277,6 +277,15 @@ table pick_of(rank: Rank?, counts_here: Bool?) -> Pick {
   some(:last)   | _           => :last
 }
 
+// Says whether it's a "sigue recto" that leaves the distance to the next clause.
+pub fn only_leads_on(clause: Clause) -> Bool {
+  spec says_no_more = clause.side is none and clause.complement is none
+  claim if result { says_no_more and clause.verb is none | some(:go) }
+  claim if says_no_more and clause.verb == :go and is_well_formed(clause) { result }
+
+  (instruction(clause) is :set_off(_)) catch _ { false }
+}
+
 // It may make sense and still leave something out.
 pub fn makes_sense(clause: Clause) -> Bool { confusion(clause) is none }
 

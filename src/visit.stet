@@ -39,6 +39,8 @@ pub type Visit {
   pub readonly following: Text = "",
   steps: List<Pose> = [],
   waiting: List<Clause> = [],
+  // Whether the last clause that she walked took her past a building.
+  is_past_building: Bool = false,
 }
   // She's always in a street.
   claim @streets.at(@pose.spot).is_street()
@@ -68,6 +70,7 @@ pub fn Visit.tell(edit self, directions: Str) {
   require @is_listening()
 
   claim @pose == old @pose and @streets == old @streets and @steps.is_empty()
+  claim @is_past_building == old @is_past_building
 
   // She gives up her question, and what was waiting behind it, only for a clause that makes sense.
   claim if (old @status) is :asking(_, _) {
@@ -193,15 +196,24 @@ pub fn Visit.advance(edit self) {
     @pose == old @pose
   }
 
-  // She works out the next clause from where she now stands and the way that she now faces. She
+  // Past a building, "sigue recto" takes no step, and the next clause counts her corner.
+  spec stays = keeps_corner(old @is_past_building, old @waiting)
+  claim if (old @steps).size == 0 and stays {
+    @status is :walking
+      and @steps.is_empty()
+      and @waiting == counting_here((old @waiting)[1..])
+      and @is_past_building
+  }
+
+  // She works out any other clause from where she now stands and the way that she now faces. She
   // asks only if she can't, and the clauses after it still wait.
-  claim if (old @steps).size == 0 and (old @waiting).first() is some(next) {
+  claim if (old @steps).size == 0 and not stays and (old @waiting).first() is some(next) {
     @waiting == (old @waiting)[1..]
       and (if steps_for(@streets, old @pose, next) returns path {
-        @status is :walking and @steps == path
+        @status is :walking and @steps == path and @is_past_building == next.passes_building()
       })
       and (if steps_for(@streets, old @pose, next) fails question {
-        @status == :asking(next, question)
+        @status == :asking(next, question) and @is_past_building == old @is_past_building
       })
   }
 
@@ -212,6 +224,9 @@ pub fn Visit.advance(edit self) {
   if not @steps.is_empty() {
     @footprints.add(@pose.spot)
     @pose = @steps.remove(0)
+  } else if keeps_corner(@is_past_building, @waiting) {
+    @following = quote(@waiting.remove(0))
+    @waiting[0].counts_here = true
   } else if not @waiting.is_empty() {
     clause = @waiting.remove(0)
     @following = quote(clause)
@@ -220,6 +235,8 @@ pub fn Visit.advance(edit self) {
       @status = :asking(clause, question)
       return
     }
+
+    @is_past_building = clause.passes_building()
   } else if @streets.is_beside(@pose.spot, :bakery) {
     @conversation.push(:remark(speech.thanks()))
     @status = :arrived
@@ -231,11 +248,26 @@ pub fn Visit.advance(edit self) {
   }
 }
 
+// In "pasa el banco, sigue recto y toma la segunda", the corner after the bank is still the first.
+fn keeps_corner(is_past_building: Bool, told: [Clause]) -> Bool {
+  is_past_building and told is [first, _, ..] and meaning.only_leads_on(first)
+}
+
+spec fn counting_here(told: [Clause]) -> [Clause] {
+  first = told.first() else return []
+  [Clause { ..first, counts_here: true }] + told[1..]
+}
+
 pub fn Visit.finish_walking(edit self) {
   claim terminates
 
   // Any directions that end beside the bakery succeed, however roundabout, and no others do.
-  spec end = destination(old @streets, (old @steps).last() else old @pose, old @waiting)
+  spec end = destination(
+    old @streets,
+    (old @steps).last() else old @pose,
+    old @is_past_building,
+    old @waiting,
+  )
   claim if (old @status) is :walking {
     match end {
       some(pose) => @pose == pose
@@ -247,7 +279,8 @@ pub fn Visit.finish_walking(edit self) {
   while @status is :walking {
     invariant if (old @status) is :walking {
       match @status {
-        :walking => end == destination(@streets, @steps.last() else @pose, @waiting)
+        :walking =>
+          end == destination(@streets, @steps.last() else @pose, @is_past_building, @waiting)
         :asking(_, _) => end is none
         :listening => end == @pose and not @streets.is_beside(@pose.spot, :bakery)
         :arrived => end == @pose
@@ -261,9 +294,15 @@ pub fn Visit.finish_walking(edit self) {
 }
 
 // Where the clauses lead if each starts where the last one ended, or none if one can't be followed.
-spec fn destination(streets: Town, from: Pose, told: [Clause]) -> Pose? {
+spec fn destination(streets: Town, from: Pose, is_past_building: Bool, told: [Clause]) -> Pose? {
+  decreases told.size
+
   first = told.first() else return from
-  destination(streets, try end_of(streets, from, first), told[1..])
+  if is_past_building and told.size > 1 and meaning.only_leads_on(first) {
+    return destination(streets, from, true, counting_here(told[1..]))
+  }
+
+  destination(streets, try end_of(streets, from, first), first.passes_building(), told[1..])
 }
 
 // Only `destination` calls this, but a recursive spec function can't call `steps_for` itself.
