@@ -419,3 +419,38 @@ test "past a building, a turn after sigue recto can mean that corner's light or 
   expect in_town_3([turn, "La primera"]).pose == at(6, 1, :south)
   expect in_town_3([turn, "la segunda"]).pose == at(8, 1, :south)
 }
+
+// She stops at the top light, and asks whether that street counts.
+const to_the_top_light =
+  "Da media vuelta. Sigue dos cuadras. Toma la primera a la derecha. Gira a la derecha."
+
+test "nonsense after a yes doesn't cost the clauses that were waiting" {
+  fumbled = in_town_3([to_the_top_light, "sí, cuéntala"])
+  expect fumbled.pose == at(6, 0, :east)
+  expect fumbled.conversation.last()
+    == :question("cuéntala", speech.asking(:unknown_word("cuéntala")))
+
+  visit = in_town_3([to_the_top_light, "sí, cuéntala", "sí"])
+  expect visit.pose == at(5, 2, :west) and visit.status == :arrived
+}
+
+test "nor does nonsense after a side" {
+  lines = [
+    "Gira. Gira a la izquierda. Está a la derecha.",
+    "a la izquierda y debes seguir hasta el mercado",
+    "a la izquierda",
+  ]
+  fumbled = in_town_3(lines[..2])
+  expect fumbled.pose == at(1, 0, :west)
+  expect fumbled.conversation.last()
+    == :question("debes seguir hasta el mercado", speech.asking(:unknown_word("debes")))
+
+  visit = in_town_3(lines)
+  expect visit.pose == at(5, 2, :east) and visit.status == :arrived
+}
+
+test "if the clause after an answer makes sense, she follows both, whatever comes later" {
+  visit = in_town_3(["Gira. Gira a la izquierda.", "a la izquierda y camina una cuadra y debes"])
+  expect visit.pose == at(0, 2, :south) and visit.status.question() == :unknown_word("debes")
+  expect visit.waiting == []
+}
