@@ -163,6 +163,14 @@ fn with_ordinal(order: Order, ordinal: plain.Ordinal) -> Order {
   }
 }
 
+// Follows a good answer with nonsense, which the plain walker doesn't hear.
+fn fumble(edit rng: Rng, edit visit: Visit, answer: Str) {
+  nonsense = pick(edit rng, ["cuéntala", "no gires", "el banco", "debes girar y da media vuelta"])
+  asked = copy visit.status
+  visit.tell("{answer}{pick(edit rng, [". ", " y ", ", luego "])}{nonsense}")
+  expect visit.status == asked and visit.conversation.last() is some(:question(_, _))
+}
+
 // Returns the questions that were answered while other clauses waited.
 fn converse(number: TownNumber, seed: Int) -> List<Ask> {
   puzzle.Puzzle { streets, start } = puzzle.generate(number)
@@ -176,6 +184,7 @@ fn converse(number: TownNumber, seed: Int) -> List<Ask> {
       opening = if ask is :count_this_one { "" } else { pick(edit rng, ["", "", "sí, ", "no, "]) }
       sentences.push("{opening}{answer}{pick(edit rng, ["", "", ", por favor"])}")
       if listener.waiting.size > 1 { answered.push(ask) }
+      if rng.below(4) == 0 { fumble(edit rng, edit visit, sentences[0]) }
 
       // Directions after the answer replace the clauses that were waiting.
       if rng.below(4) == 0 { listener.waiting.truncate(1) } else { directions.clear() }

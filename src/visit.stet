@@ -97,9 +97,9 @@ pub fn Visit.tell(edit self, directions: Str) {
   }
 
   // A good short answer is taken, and loses none of the clauses that were waiting, unless the reply
-  // has others in their place.
+  // has others in their place. If the first of those is nonsense, the answer is dropped too.
   claim if said.size > 0 and answered is some(filled) {
-    if meaning.makes_sense(filled) {
+    if meaning.makes_sense(filled) and (meant.size == 1 or meaning.makes_sense(meant[1])) {
       @status is :walking
         and clauses.is_resumed(
           @waiting,
