@@ -3,7 +3,6 @@
 ## Open questions
 - Should "está aquí" be taken literally? Today it's like "ahí está", and she walks down her street to the bakery. She could ask instead, unless she's beside it. Nor does "aquí" limit a turn that names its place, as in "gira aquí en el semáforo".
 - Which turn owns a landmark between two commas? Today it's the second if that has "gira" or the like, and otherwise the first. So "gira a la derecha, en el semáforo, a la izquierda" turns right at the light. She could ask.
-- Should nonsense after a good answer replace the waiting clauses? Today "sí, también" and "sí, sí" do: she follows the answer, asks about the rest, and has forgotten what was waiting. She could keep it.
 - May an answer to "which café?" add something new? After "gira a la derecha en el café" she doesn't understand "después del segundo", nor "el segundo a la izquierda" after "sigue hasta el café". Her question stays open. She could take in the extra detail.
 - Should she reply to a line that has only polite or joining words? Today "hola" and "vale" get no reply, even when she has asked for a yes or a no.
 - Should "sigue recto y toma…" keep the corner past a building if "pasa el banco" was on an earlier line? It does, since that's how she reached the corner. Without "sigue recto", she asks there whether the corner counts. She could ask in both cases, or in neither.
@@ -20,6 +19,7 @@
 9. Anything shown as a correction is a clause that she understands, and means what was typed.
 10. A reply that she can't make sense of changes nothing about where the next answer takes her.
 11. "Pasa el banco, sigue recto y toma la segunda…" takes the same street as it does without "sigue recto".
+12. Nonsense right after an answer never costs the directions that were waiting.
 
 ## Other rules
 - She has reached the bakery when the directions end beside it, on any street that runs along it. Walking past it doesn't count, and nor does its corner.
@@ -35,7 +35,7 @@
 - Every town has two cafés and two traffic lights. If she sees both, she asks which.
 - After a short answer she carries on with the remaining clauses, or with any that follow the answer instead. Whether the answered clause is a "sigue recto" that leads into the next one goes by what it says with the answer in it. Any other directions that she understands replace them, and start from where she is.
 - She skips an opening "sí" or "no" that she didn't ask for, so "sí, a la izquierda" is still a short answer.
-- If she doesn't understand the first clause of a reply, or doesn't know a word in it, she says so and drops the reply, though the rest of it is still corrected. Her question stays open, with the clauses behind it, however often that happens.
+- If she doesn't understand the first clause of a reply or the one right after a short answer, or doesn't know a word in it, she says so and drops the whole reply, answer included, though the rest of it is still corrected. Her question stays open, with the clauses behind it, however often that happens.
 - Her question also stays open if an answer makes nonsense of its clause, as "a la derecha" does of "sigue derecha una cuadra". She then quotes both as they were typed.
 - When she doesn't understand, or meets a word that she doesn't know, she quotes the whole stretch between the punctuation marks or joining words on either side, and the rest of any clause that runs on past a comma. Only capitals, spacing and punctuation differ from what was typed. None of it is corrected or walked. Earlier clauses are followed, and the rest of the line is corrected.
 - "Después" is a joining word where it means "then", but not in "después de la tienda". Without its "de", it's corrected to "after" before a building or a light, and at the end of a clause, as in "gira a la derecha después la esquina". It means "then" in "después la segunda calle a la derecha" and "y después al banco". She doesn't understand it where it could be either, as in "después la esquina, gira a la derecha" or "gira a la derecha después dos cuadras".

@@ -71,7 +71,8 @@ that your Spanish was read rightly.
   "before or after?" it may also say which one, as in "antes del segundo". An answer that gives just
   what she asked for is taken, even behind a "sí" or "no", unless it makes nonsense of its clause.
 - After an answer she carries on with all the clauses that were waiting, or with any that you added
-  in their place.
+  in their place. But if the first that you added is nonsense, she drops the whole reply, and her
+  question and the clauses behind it are untouched.
 - Other directions are taken whole and in order, apart from an opening "sí" or "no". But if a reply
   opens with nonsense, it leaves her question and the clauses behind it untouched. So does a hint.
 

@@ -64,8 +64,8 @@ pub fn Visit.new(streets: Town, start: Pose) -> Visit {
 pub fn Visit.is_listening(self) -> Bool { @status is :listening | :asking(_, _) }
 
 // She starts on the directions at the next call of `advance`. After a short answer to her question,
-// she carries on with what she was told before. A reply that starts with nonsense is dropped, and
-// anything else replaces what she was told.
+// she carries on with what she was told before. A reply is dropped if it has nonsense at its start
+// or right after its answer, and anything else replaces what she was told.
 pub fn Visit.tell(edit self, directions: Str) {
   require @is_listening()
 
@@ -138,6 +138,10 @@ pub fn Visit.tell(edit self, directions: Str) {
   @correct(told)
   if @status is :asking(_, _) and meaning.confusion(told[0]) is some(confusion) {
     return @ask(told[0], confusion)
+  }
+
+  if is_answer and told.get(1) is some(added) and meaning.confusion(added) is some(confusion) {
+    return @ask(added, confusion)
   }
 
   @waiting = if is_answer {
