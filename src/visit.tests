@@ -454,3 +454,11 @@ test "if the clause after an answer makes sense, she follows both, whatever come
   expect visit.pose == at(0, 2, :south) and visit.status.question() == :unknown_word("debes")
   expect visit.waiting == []
 }
+
+test "sí, también and the like are plain answers to whether this street counts" {
+  yes = in_town_3([to_the_top_light, each("sí, también", "sí también", "sí, claro", "sí, sí")])
+  expect yes.pose == at(5, 2, :west) and yes.status == :arrived and corrections_in(yes) == []
+
+  no = in_town_3([to_the_top_light, "no, no"])
+  expect no.pose == at(7, 2, :west) and no.status == :listening
+}
