@@ -113,6 +113,12 @@ fn draw_directions(edit rng: Rng) -> List<Told> {
   directions
 }
 
+const yeses: List<Text> = [
+  "sí", "sí, también", "sí también", "sí, claro", "sí claro", "sí, sí", "sí sí",
+]
+
+const noes: List<Text> = ["no", "no, no", "no no"]
+
 // Returns a short answer and fills it in, unless the clause is impossible.
 fn draw_answer(edit rng: Rng, ask: Ask, edit asked: Told) -> Text? {
   heads = rng.below(2) == 0
@@ -134,7 +140,7 @@ fn draw_answer(edit rng: Rng, ask: Ask, edit asked: Told) -> Text? {
     }
     (:count_this_one, _) => {
       asked.counts_here = heads
-      return if heads { "sí" } else { "no" }
+      return pick(edit rng, if heads { yeses } else { noes })
     }
     (:before_or_after, :whole(:turn_near(_, landmark, is_right))) if heads =>
       ("antes", :whole(:turn_near(:before, landmark, is_right)))

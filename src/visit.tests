@@ -462,3 +462,25 @@ test "sí, también and the like are plain answers to whether this street counts
   no = in_town_3([to_the_top_light, "no, no"])
   expect no.pose == at(7, 2, :west) and no.status == :listening
 }
+
+test "a slip in such an answer is corrected" {
+  (answer, slip) = each(
+    ("sí, tambien", Slip.accent("también")),
+    ("sí tanbién", :spelling("también")),
+    ("si, si", :accent("sí")),
+  )
+  visit = in_town_3([to_the_top_light, answer])
+  expect visit.status == :arrived
+  expect corrections_in(visit) is [:correction(_, slips)] and slips == [slip]
+}
+
+test "a second word that doesn't agree with the yes or no leaves her question open" {
+  reply = "{each("sí_no", "no_sí", "no_también", "no_claro")}".replace("_", each(", ", " "))
+  expect in_town_3([to_the_top_light, reply]).status == in_town_3([to_the_top_light]).status
+}
+
+test "she knows también and claro only in such an answer" {
+  word = each("también", "tambien", "claro", "caro")
+  visit = in_town_3([each("Gira.", "Da media vuelta."), "{each("", "sí, ")}{word}"])
+  expect visit.conversation.last() == :question(word, speech.asking(:unknown_word(word)))
+}
