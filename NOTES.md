@@ -34,6 +34,7 @@
 - "Está a la derecha" sends her down her street to the bakery, if it's on that side. If it isn't, she asks, even when it's on her other side or just behind her.
 - Every town has two cafés and two traffic lights. If she sees both, she asks which.
 - After a short answer she carries on with the remaining clauses, or with any that follow the answer instead. Whether the answered clause is a "sigue recto" that leads into the next one goes by what it says with the answer in it. Any other directions that she understands replace them, and start from where she is.
+- When she asks whether something counts, "sí, también", "sí, claro", "sí, sí" and "no, no" are plain answers, with or without the comma. Anywhere else she doesn't know "también" or "claro".
 - She skips an opening "sí" or "no" that she didn't ask for, so "sí, a la izquierda" is still a short answer.
 - If she doesn't understand the first clause of a reply or the one right after a short answer, or doesn't know a word in it, she says so and drops the whole reply, answer included, though the rest of it is still corrected. Her question stays open, with the clauses behind it, however often that happens.
 - Her question also stays open if an answer makes nonsense of its clause, as "a la derecha" does of "sigue derecha una cuadra". She then quotes both as they were typed.

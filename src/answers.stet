@@ -2,6 +2,7 @@
 import ./clauses { Clause }
 import ./meaning { Question }
 import ./phrases { Mention }
+import ./words { Noun }
 
 // Returns the clause that she asked about with its gap filled, or none if the line doesn't start
 // with a short answer to that question.
@@ -9,22 +10,29 @@ pub fn complete(asked: Clause, question: Question, line: Str) -> Clause? {
   claim if result is some(filled) { changes_only_the_gap(asked, question, filled) }
 
   // The answer is the first clause, or the one after a "sí" or "no" that she didn't ask for.
-  spec said = clauses.read(line, asked.topic(), is_answer: true)
-  spec skips =
-    said.size > 1 and said[0].is_yes_or_no() and question is not :doubt(:count_this_one(_))
+  spec wants_yes_or_no = question is :doubt(:count_this_one(_))
+  spec said = clauses.read(line, asked.topic(), is_answer: true, wants_yes_or_no: wants_yes_or_no)
+  spec skips = said.size > 1 and said[0].is_yes_or_no() and not wants_yes_or_no
   claim if said.size > 0 {
     result == fill(asked, question, said[if skips { 1 } else { 0 }])
   }
 
-  var reply = clauses.read(line, asked.topic(), is_answer: true)
-  drop_interjection(edit reply, question)
+  reply = read_reply(line, asked.topic(), question, is_answer: true)
   fill(asked, question, try reply.first())
 }
 
-// Drops the first word of "no, gira a la izquierda" or "sí, el segundo", unless she asked for it.
-pub fn drop_interjection(edit said: List<Clause>, question: Question?) {
-  if question is some(:doubt(:count_this_one(_))) { return }
-  if said.size > 1 and said[0].is_yes_or_no() { _ = said.remove(0) }
+// This drops the first word of "no, gira a la izquierda" or "sí, el segundo", unless she asked for
+// it.
+pub fn read_reply(
+  line: Str,
+  topic: Noun,
+  question: Question?,
+  is_answer: Bool = false,
+) -> List<Clause> {
+  wants_yes_or_no = question is some(:doubt(:count_this_one(_)))
+  var said = clauses.read(line, topic, is_answer, wants_yes_or_no)
+  if said.size > 1 and said[0].is_yes_or_no() and not wants_yes_or_no { _ = said.remove(0) }
+  said
 }
 
 // The clause's text and slips may change too, since they take in the answer's.

@@ -36,9 +36,14 @@ pub type Sequel = from_here | further_on
 const finally = "por último "
 
 // An ordinal with no noun may refer to `topic`, which is what she asked about. If the line is an
-// answer, it has to agree with that.
-pub fn read(line: Str, topic: Noun = :street, is_answer: Bool = false) -> List<Clause> {
-  all = phrases.read(line, topic, is_answer)
+// answer, it has to agree with that. If she wants a yes or a no, "sí, claro" is one clause.
+pub fn read(
+  line: Str,
+  topic: Noun = :street,
+  is_answer: Bool = false,
+  wants_yes_or_no: Bool = false,
+) -> List<Clause> {
+  all = phrases.read(line, topic, is_answer, wants_yes_or_no)
   significant =
     all.filter(phrase => phrase.part is not :courtesy and not is_inside_clause(phrase, all))
   groups = significant

@@ -37,10 +37,15 @@ pub data Phrase {
 }
 
 // An ordinal with no noun may refer to `topic`, which is what she asked about. If the line is an
-// answer, it has to agree with that.
-pub fn read(line: Str, topic: Noun = :street, is_answer: Bool = false) -> List<Phrase> {
+// answer, it has to agree with that. If she wants a yes or a no, "sí, claro" is one phrase.
+pub fn read(
+  line: Str,
+  topic: Noun = :street,
+  is_answer: Bool = false,
+  wants_yes_or_no: Bool = false,
+) -> List<Phrase> {
   implied: Noun = if is_answer { topic } else { :street }
-  var reader = Reader { input: words.split(line), topic, implied }
+  var reader = Reader { input: words.split(line), topic, implied, wants_yes_or_no }
   var found = List<Phrase>(), stretch = 0
   while reader.position < reader.input.size {
     start = reader.position
@@ -66,8 +71,9 @@ pub fn read(line: Str, topic: Noun = :street, is_answer: Bool = false) -> List<P
 // A `read_` method that returns none has read nothing.
 type Reader {
   input: List<Word>,
-  topic: Noun,  // the latest that was named
+  topic: Noun,    // the latest that was named
   implied: Noun,  // what an ordinal agrees with, if it has no noun and doesn't refer to the topic
+  wants_yes_or_no: Bool,
   verb: Verb? = none,  // the latest in this sentence
   position: Size = 0,
   wording: List<Text> = [],
@@ -249,7 +255,7 @@ fn Reader.read_counted(edit self, opening_size: Size, count: Count, unit: Unit) 
 }
 
 fn Reader.read_word(edit self) -> Part {
-  (meaning, spelling) = (@meaning(0), @spelling(0))
+  Word { typed, spelling, meaning } = copy @input[@position]
   if meaning is :misconjugated(verb, command) {
     @accept_as(1, command, if verb is :be { :estar } else { :command(command) })
   } else {
@@ -259,7 +265,10 @@ fn Reader.read_word(edit self) -> Part {
   match meaning {
     :verb(:turn_around) | :misconjugated(:turn_around, _) => @read_vuelta()
     :verb(verb) | :misconjugated(verb, _) => :verb(verb)
-    :answer(is_yes) => :answer(is_yes)
+    :answer(is_yes) => {
+      if @wants_yes_or_no { @accept_emphasis(is_yes) }
+      :answer(is_yes)
+    }
     :here => :here
     :there => :there
     // "Después de" is "after" and not "then", even if she can't tell after what.
@@ -268,8 +277,18 @@ fn Reader.read_word(edit self) -> Part {
     :comma => :comma
     :courtesy => :courtesy
     _ if spelling == "primero" => :courtesy  // as in "first, turn left"
-    :unknown => :unknown(spelling)
+    :unknown | :emphasis => :unknown(typed)
     else => :stray
+  }
+}
+
+// Reads the rest of "sí, también" or "no, no".
+fn Reader.accept_emphasis(edit self, is_yes: Bool) {
+  pause_size = @past_pause(0)
+  next = @meaning(pause_size)
+  if next == :answer(is_yes) or is_yes and next is :emphasis {
+    @position += pause_size
+    @accept()
   }
 }
 

@@ -82,8 +82,8 @@ pub fn Visit.tell(edit self, directions: Str) {
   }
 
   // An opening "sí" or "no" is skipped, unless she asked for one.
-  spec said = clauses.read(directions, (old @status).topic())
   spec wants_yes_or_no = (old @status) is :asking(_, :doubt(:count_this_one(_)))
+  spec said = clauses.read(directions, (old @status).topic(), wants_yes_or_no: wants_yes_or_no)
   spec meant = if said.size > 1 and said[0].is_yes_or_no() and not wants_yes_or_no {
     said[1..]
   } else {
@@ -124,9 +124,8 @@ pub fn Visit.tell(edit self, directions: Str) {
   claim if said.size == 0 { @status == old @status }
 
   @conversation.push(:directions(directions))
-  var told = clauses.read(directions, @status.topic())
+  var told = answers.read_reply(directions, @status.topic(), @status.question())
   if told.is_empty() { return }
-  answers.drop_interjection(edit told, @status.question())
 
   var is_answer = false
   if @status is :asking(asked, question)

@@ -21,6 +21,7 @@ pub type Meaning =
   | ordinal(Rank, stem: Text)
   | side(Side)
   | answer(Bool)
+  | emphasis  // She knows this only after a "sí" that she asked for.
   | here
   | there
   | link  // This ends a clause, as "y" and a period do.
@@ -108,6 +109,7 @@ const other_words: List<(Meaning, Text)> = [
   (:side(:right), "derecha"),
   (:answer(true), "sí"),
   (:answer(false), "no"),
+  (:emphasis, "también claro"),
   (:here, "aquí acá"),
   (:there, "ahí allí allá"),
   (:link, "y luego entonces ahora finalmente . ; : ! ¡ ? ¿ …"),
