@@ -61,7 +61,8 @@ fn set_off(walker: Walker, next: Saying?, passed_building: Bool) -> Walker fails
   if next is none | some(:straight_on | :sigue_derecha | :whole(:turn_around)) { fail Ask.how_far }
   if passed_building { return walker }
   ahead = walker.step_on()
-  if walker.is_by(:corner) and next is not some(:whole(:cross(_) | :pass(_))) {
+  if walker.is_by(:corner)
+      and next is not some(:whole(:cross(_) | :pass(_) | :point_here(_, _, _))) {
     ahead
   } else {
     walker
@@ -90,6 +91,7 @@ fn draw_order(edit rng: Rng) -> Order {
     :turn_near(:at, landmark, is_right),
     :turn_near(pick(edit rng, plain.When.all), landmark, is_right),
     :point_out(is_right),
+    :point_here(:cafe, ordinal, none),
     :turn_around,
   ])
 }

@@ -19,6 +19,7 @@ pub type Order =
   | take_street(Ordinal?, is_right: Bool)
   | turn_near(When, Landmark, is_right: Bool)
   | point_out(is_right: Bool)
+  | point_here(Place, Ordinal?, is_right: Bool?)
   | turn_around
 
 pub const ordinals: List<Ordinal> = [:nth(1), :nth(2), :nth(3), :nth(4), :next, :last]
@@ -34,6 +35,13 @@ pub fn all_orders(places: [Place]) -> List<Order> {
   var orders: List<Order> = [:turn_around, :cross(none)]
   for n in 1..=4 { orders.append([:walk(n), :cross(n)]) }
   for landmark in landmarks { orders.append([:go_to(landmark), :pass(landmark)]) }
+  sides: List<Bool?> = [none, true, false]
+  for place in places {
+    for ordinal in choices {
+      for is_right in sides { orders.push(:point_here(place, ordinal, is_right)) }
+    }
+  }
+
   for is_right in [true, false] {
     orders.append([:turn(is_right), :point_out(is_right)])
     for n in 1..=4 { orders.push(:turn_after_blocks(n, is_right)) }
@@ -73,6 +81,11 @@ pub fn spanish(order: Order) -> (Text, Text) {
       )
     }
     :point_out(is_right) => ("está a la {side(is_right)}", "el panaderia es al {side(is_right)}")
+    :point_here(place, ordinal, is_right) => {
+      subject = the(Landmark { thing: :place(place), ordinal })
+      on_side = is_right.map(each => " a la {side(each)}") else ""
+      ("está aquí {subject}{on_side}", "{subject} es aca{on_side}")
+    }
     :turn_around => ("da media vuelta", "dar medio vuelta")
   }
 }
@@ -127,6 +140,7 @@ pub type Ask =
   | count_this_one
   | before_or_after
   | too_few(seen: Int)
+  | not_here
   | no_street
   | street_ends
 
@@ -204,6 +218,8 @@ pub fn Walker.obey(self, order: Order, counts_here: Bool? = none) -> Walker fail
     :point_out(is_right) => street[
       choose(street.map(each => each.toward(is_right).tile() == :building(:bakery)), none, none)
     ]
+    :point_here(place, ordinal, is_right) =>
+      street[find_here(street, place, ordinal, is_right, counts_here)]
     :turn_around => Walker { ..self, dx: -@dx, dy: -@dy }
   }
 }
@@ -212,6 +228,35 @@ fn find(street: [Walker], landmark: Landmark, counts_here: Bool?) -> Int fails A
   marks = street.map(each => each.is_by(landmark.thing))
   if landmark is Landmark { thing: :corner, ordinal: none } { return choose(marks, :nth(1), true) }
   choose(marks, landmark.ordinal, counts_here)
+}
+
+// Only her own step and the next one are "here".
+fn find_here(
+  street: [Walker],
+  place: Place,
+  ordinal: Ordinal?,
+  is_right: Bool?,
+  counts_here: Bool?,
+) -> Int fails Ask {
+  marks = street.map(each => match is_right {
+    some(side) => each.toward(side).tile() == :building(place)
+    none => each.is_by(:place(place))
+  })
+
+  // Buildings are a block apart, so only the first one that she sees can be here.
+  if marks.find(true) is some(step) and step <= 1 {
+    is_meant = match ordinal {
+      none => true
+      some(:nth(n)) => n == 1 and (step == 1 or counts_here != false)
+      some(:next) => step == 1 or counts_here == true
+      some(:last) => not marks[step + 1..].has(true)
+    }
+
+    if is_meant { return step }
+  }
+
+  is_near = street.first_items(2).any(each => each.is_by(:place(place)))
+  fail if is_near and not marks.has(true) { Ask.too_few(0) } else { Ask.not_here }
 }
 
 // Returns which of the marked steps is meant. She's standing on the first step.

@@ -326,6 +326,14 @@ fn steps_for(streets: Town, from: Pose, clause: Clause) -> List<Pose> fails Ques
       and (if walker.follow(streets, from, meant) fails doubt { fails Question.doubt(doubt) })
   }
 
+  // "Está aquí" takes her half a block at most, and only to the side of that building.
+  spec points = clause.verb == :be or clause.verb is none and clause.side is none
+  claim if succeeds and points and clause.is_here {
+    result.size <= 1
+      and (clause.mention()?.noun else :building(:bakery)) is :building(place)
+      and sight.is_at(streets, from.ahead(result.size), :building(place))
+  }
+
   instruction = meaning.instruction(clause)
   walker.follow(streets, from, instruction) catch doubt { fail Question.doubt(doubt) }
 }
