@@ -1,7 +1,6 @@
 # Notes
 
 ## Open questions
-- Should "está aquí" be taken literally? Today it's like "ahí está", and she walks down her street to the bakery. She could ask instead, unless she's beside it. Nor does "aquí" limit a turn that names its place, as in "gira aquí en el semáforo".
 - Which turn owns a landmark between two commas? Today it's the second if that has "gira" or the like, and otherwise the first. So "gira a la derecha, en el semáforo, a la izquierda" turns right at the light. She could ask.
 - May an answer to "which café?" add something new? After "gira a la derecha en el café" she doesn't understand "después del segundo", nor "el segundo a la izquierda" after "sigue hasta el café". Her question stays open. She could take in the extra detail.
 - Should she reply to a line that has only polite or joining words? Today "hola" and "vale" get no reply, even when she has asked for a yes or a no.
@@ -32,6 +31,7 @@
 - If she's already at something that she's told to count, she asks whether it counts, unless only one count is possible. The corner that she reaches by "pasa el banco" counts without asking, but only for the next clause of the same directions.
 - If the last thing that she did was to pass a building, a "sigue recto" that only leads into the next clause takes no step, even at the street's end or on a new line. That clause counts her corner without asking, and can mean its light. For a plain "gira", its street is among the choices.
 - "Está a la derecha" sends her down her street to the bakery, if it's on that side. If it isn't, she asks, even when it's on her other side or just behind her.
+- A building that's said to be "aquí" or "acá", even in a short answer, has to be beside her or half a block ahead. Otherwise she stays, says that she doesn't see it here, and asks what to do. She also asks if it's on her other side. "Aquí" doesn't limit a turn that names its place, as in "gira aquí en el semáforo".
 - Every town has two cafés and two traffic lights. If she sees both, she asks which.
 - After a short answer she carries on with the remaining clauses, or with any that follow the answer instead. Whether the answered clause is a "sigue recto" that leads into the next one goes by what it says with the answer in it. Any other directions that she understands replace them, and start from where she is.
 - When she asks whether something counts, "sí, también", "sí, claro", "sí, sí" and "no, no" are plain answers, with or without the comma. Anywhere else she doesn't know "también" or "claro".

@@ -62,14 +62,17 @@ that your Spanish was read rightly.
 - She uses the clause's own side, count, ordinal, landmark, "antes" and "después", and never turns to
   a side that it lacks. If it has two sides, say, or a word that she doesn't know, she asks.
 - "Esta calle" and "esta esquina" are at the nearest corner.
+- "Está aquí" takes her half a block at most, and she follows it only if that leaves her beside the
+  building.
 - A clause in the form of a phrase book sentence becomes an instruction, whatever its side, count,
   ordinal or landmark. Which other forms do, and whether such a one is a walk or a turn, is only
   tested.
 
 **Replies**
 - A short answer changes only the gap that she asked about, and fills it with what you said. To
-  "before or after?" it may also say which one, as in "antes del segundo". An answer that gives just
-  what she asked for is taken, even behind a "sí" or "no", unless it makes nonsense of its clause.
+  "before or after?" it may also say which one, as in "antes del segundo", and it may add that a
+  building is "aquí". An answer that gives just what she asked for is taken, even behind a "sí" or
+  "no", unless it makes nonsense of its clause.
 - After an answer she carries on with all the clauses that were waiting, or with any that you added
   in their place. But if the first that you added is nonsense, she drops the whole reply, and her
   question and the clauses behind it are untouched.

@@ -35,9 +35,16 @@ pub fn read_reply(
   said
 }
 
-// The clause's text and slips may change too, since they take in the answer's.
+// The clause's text and slips may change too, since they take in the answer's. So does its "aquí".
 spec fn changes_only_the_gap(asked: Clause, question: Question, filled: Clause) -> Bool {
-  kept = Clause { ..asked, typed: filled.typed, wording: filled.wording, slips: filled.slips }
+  kept = Clause {
+    ..asked,
+    typed: filled.typed,
+    wording: filled.wording,
+    slips: filled.slips,
+    is_here: filled.is_here,
+  }
+
   was = asked.mention() else Mention {}
   match question {
     :which_side => filled == Clause { ..kept, side: filled.side, is_straight_or_right: false }
@@ -59,8 +66,9 @@ spec fn changes_only_the_gap(asked: Clause, question: Question, filled: Clause) 
     :doubt(:before_or_after(_)) => filled == Clause { ..kept, complement: filled.complement }
       and filled.mention() is some(now)
       and now.noun == was.noun
-    :unknown_word(_) | :not_understood | :doubt(:too_few(_, _) | :no_street(_) | :street_ends) =>
-      false
+    :unknown_word(_)
+      | :not_understood
+      | :doubt(:too_few(_, _) | :not_here(_) | :no_street(_) | :street_ends) => false
   }
 }
 
@@ -100,6 +108,11 @@ fn fill(asked: Clause, question: Question, reply: Clause) -> Clause? {
         or said.preposition == filled.mention()?.preposition)
   }
 
+  // An answer may add that a building is "aquí", and changes no other "aquí".
+  claim if result is some(filled) {
+    filled.is_here == (asked.is_here or reply.is_here and asked.meant_verb() is :be)
+  }
+
   // What goes in the gap is what the reply says.
   claim if result is some(filled) {
     match question {
@@ -131,6 +144,7 @@ fn fill(asked: Clause, question: Question, reply: Clause) -> Clause? {
     typed: "{asked.typed}… {reply.typed}",
     wording: "{asked.wording}… {reply.wording}",
     slips: reply.slips,
+    is_here: asked.is_here or reply.is_here and asked.meant_verb() is :be,
   }
 
   match (question, reply.side, reply.complement) {

@@ -147,6 +147,11 @@ pub fn Clause.mention(self) -> Mention? {
   if @complement is some(:mention(mention)) { mention } else { none }
 }
 
+// The verb may be left out, as in "aquí", "dos cuadras" or "a la derecha".
+pub fn Clause.meant_verb(self) -> Verb {
+  @verb else if (@is_here or @is_there) and @side is none { :be } else { :go }
+}
+
 pub fn Clause.topic(self) -> Noun { @mention()?.noun else :street }
 
 fn verb_in(group: [Phrase]) -> Verb? {

@@ -105,6 +105,12 @@ pub fn instruction(clause: Clause) -> Instruction fails Question {
     is_called(goal.feature, :building(:bakery)) and goal.pick is :only
   }
 
+  // "Aquí" limits how far she looks exactly when the clause says where a building is.
+  claim if succeeds and target_of(result) is some(goal) {
+    goal.is_here
+      == (clause.is_here and (clause.verb == :be or clause.verb is none and clause.side is none))
+  }
+
   // A turn is before or after something exactly when the clause says so.
   claim if succeeds and result is :turn(_, relation, _) {
     (relation is :before) == (clause.mention()?.preposition == :before)
@@ -138,14 +144,7 @@ pub fn instruction(clause: Clause) -> Instruction fails Question {
   if clause.is_straight_or_right and clause.side == :left { fail Question.not_understood }
   if clause.is_straight_or_right { fail Question.straight_or_right }
 
-  // The verb may be left out, as in "aquí", "dos cuadras" or "a la derecha".
-  implied: words.Verb = if (clause.is_here or clause.is_there) and clause.side is none {
-    :be
-  } else {
-    :go
-  }
-
-  match clause.verb else implied {
+  match clause.meant_verb() {
     :go => going(clause)
     :turn => turning(clause)
     :cross | :pass => passing(clause)
@@ -243,7 +242,11 @@ fn pointing(clause: Clause) -> Instruction fails Question {
     none => fail Question.which_side
   }
 
-  :go_to(Target { feature, pick: pick_of(clause.mention()?.rank, clause.counts_here) })
+  :go_to(Target {
+    feature,
+    pick: pick_of(clause.mention()?.rank, clause.counts_here),
+    is_here: clause.is_here,
+  })
 }
 
 // `nearest_corner` is what "la esquina" or "la calle" means with no ordinal.

@@ -6,6 +6,8 @@ fn meanings(line: Str) -> List<Instruction> {
 
 fn the(feature: Feature, pick: Pick = :only) -> Target { Target { feature, pick } }
 
+const bakery_here = Target { feature: :building(:bakery), pick: :only, is_here: true }
+
 test "going" {
   expect meanings(
     each(
@@ -42,7 +44,8 @@ test "passing and pointing" {
   expect meanings("pasa el último café") == [:go_past(the(:building(:cafe), :last))]
   expect meanings(each("está a la derecha", "a la derecha, está la panadería"))
     == [:go_to(the(:building_on(:bakery, :right)))]
-  expect meanings(each("ahí está la panadería", "aquí")) == [:go_to(the(:building(:bakery)))]
+  expect meanings(each("ahí está la panadería", "ahí")) == [:go_to(the(:building(:bakery)))]
+  expect meanings(each("aquí está la panadería", "aquí")) == [:go_to(bakery_here)]
 }
 
 test "a clause can settle what its neighbor leaves open" {
@@ -102,7 +105,8 @@ test "tú and usted, and the words of Spain and Latin America, all mean the same
     "al final|al fondo|hacia el final|hasta llegar al final",
     :go_to(the(:end)),
   )
-  check_synonyms("está _", "aquí|ahí|allí|acá|allá", :go_to(the(:building(:bakery))))
+  check_synonyms("está _", "ahí|allí|allá", :go_to(the(:building(:bakery))))
+  check_synonyms("está _", "aquí|acá", :go_to(bakery_here))
 }
 
 test "each way to name a side means that side" {

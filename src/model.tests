@@ -43,6 +43,7 @@ table as_ask(question: meaning.Question) -> Ask? {
   :doubt(:count_this_one(_))  => :count_this_one
   :doubt(:before_or_after(_)) => :before_or_after
   :doubt(:too_few(_, seen))   => :too_few(seen)
+  :doubt(:not_here(_))        => :not_here
   :doubt(:no_street(_))       => :no_street
   :doubt(:street_ends)        => :street_ends
   _                           => none

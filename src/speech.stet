@@ -97,6 +97,12 @@ fn doubting(doubt: Doubt) -> Speech {
       name = name_of(feature).counted(seen)
       say("Solo veo {name.spanish}. ¿Qué hago?", "I only see {name.english}. What should I do?")
     }
+    :not_here(feature) => {
+      name = name_of(feature)
+      here =
+        name.on_side(say("{name.gender.article} {name.spanish} aquí", "the {name.english} here"))
+      say("No veo {here.spanish}. ¿Qué hago?", "I don't see {here.english}. What should I do?")
+    }
     :no_street(side) => say(
       "Ahí no hay calle a mi {side_name(side)}. ¿Qué hago?",
       "There's no street on my {side.name} there. What should I do?",
@@ -143,6 +149,10 @@ fn Name.counted(self, count: Int) -> Speech {
     else => say("{count} {@spanish}s", "{count} {@english}s")
   }
 
+  @on_side(things)
+}
+
+fn Name.on_side(self, take things: Speech) -> Speech {
   side = @side else return things
   say("{things.spanish} a mi {side_name(side)}", "{things.english} on my {side.name}")
 }

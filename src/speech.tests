@@ -12,6 +12,10 @@ test "her questions agree in gender and number" {
   )
   expect doubting(:too_few(:building_on(:bakery, :left), 0)).spanish
     == "Por delante no veo ninguna panadería a mi izquierda. ¿Qué hago?"
+  expect doubting(:not_here(:building_on(:cafe, :left))) == say(
+    "No veo el café aquí a mi izquierda. ¿Qué hago?",
+    "I don't see the café here on my left. What should I do?",
+  )
 }
 
 test "she says where she has ended up" {

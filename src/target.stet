@@ -11,7 +11,8 @@ pub type Pick =
   | from_here(Count)  // counting from where she stands
   | last
 
-pub data Target { feature: Feature, pick: Pick }
+// If it `is_here`, it has to be where she stands or one step on, as in "está aquí".
+pub data Target { feature: Feature, pick: Pick, is_here: Bool = false }
 
 // Why she can't follow a clause in this street. The first three are ambiguous, and the others
 // impossible.
@@ -20,11 +21,13 @@ pub type Doubt =
   | count_this_one(Feature)
   | before_or_after(Place)
   | too_few(Feature, seen: Int)
+  | not_here(Feature)
   | no_street(Side)
   | street_ends
 
 // Says whether a speaker could mean this stop by the target.
 pub spec fn could_mean(view: [Stop], target: Target, index: Int) -> Bool {
+  if target.is_here and index > 1 { return false }
   0 <= index < view.size and view[index].has(target.feature) and match target.pick {
     :only => true
     :nth(n) => is_nth_from(view, target.feature, n, 0, index)
@@ -69,6 +72,18 @@ pub fn locate(view: [Stop], target: Target) -> Size fails Doubt {
     }
   }
 
+  if not target.is_here { return choose(view, target) }
+
+  // What's further on can't be meant, but it does decide which is the last.
+  counted = if target.pick is :last { view } else { view.first_items(2) }
+  steps = choose(counted, target) catch _ { fail not_here(view, target.feature) }
+  if steps > 1 { fail not_here(view, target.feature) }
+  steps
+}
+
+fn choose(view: [Stop], target: Target) -> Size fails Doubt {
+  require view.size >= 1
+
   feature = target.feature
   match target.pick {
     :only => {
@@ -88,6 +103,14 @@ pub fn locate(view: [Stop], target: Target) -> Size fails Doubt {
     :from_here(n) => nth_from(view, feature, n, 0) else fail too_few(view, feature)
     :last => view.find_last_where(stop => stop.has(feature)) else fail Doubt.too_few(feature, 0)
   }
+}
+
+// If only the side is wrong, she asks as she does about "está a la derecha".
+fn not_here(view: [Stop], feature: Feature) -> Doubt {
+  is_on_other_side = feature is :building_on(place, _)
+    and count(view, feature) == 0
+    and count(view.first_items(2), :building(place)) > 0
+  if is_on_other_side { :too_few(feature, 0) } else { :not_here(feature) }
 }
 
 fn too_few(view: [Stop], feature: Feature) -> Doubt { :too_few(feature, count(view, feature)) }
