@@ -513,3 +513,18 @@ test "aquí is just as literal in an answer" {
   visit = after([directions, answer])
   expect visit.pose == at(1, 2, :east) and visit.status is :asking(_, :doubt(_))
 }
+
+test "to hola, she asks again where the bakery is" {
+  visit = in_town_3(["Hola."])
+  expect visit.pose == at(1, 0, :west) and visit.status == :listening
+  expect visit.conversation[1..] == [:directions("Hola."), :remark(speech.greeting())]
+}
+
+test "vale isn't a yes, and she repeats her open question" {
+  lines = [to_the_top_light, "sí, cuéntala", "vale", "sí"]
+  (asked, again) = (in_town_3(lines[..1]), in_town_3(lines[..3]))
+  expect again.pose == at(6, 0, :east) and again.conversation.last() == asked.conversation.last()
+
+  visit = in_town_3(lines)
+  expect visit.pose == at(5, 2, :west) and visit.status == :arrived
+}
