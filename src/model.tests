@@ -186,8 +186,7 @@ test "she has a reply to any jumble of words" (number: TownNumber, seed: Int) {
     line = jumble(edit rng)
     visit.tell(line)
     visit.finish_walking()
-    expect clauses.read(line).is_empty()
-      or visit.conversation.last() is some(:remark(_) | :question(_, _))
+    expect visit.conversation.last() is some(:remark(_) | :question(_, _))
     if visit.status is :arrived { return }
   }
 }
@@ -358,4 +357,19 @@ test "a good answer is never corrected, whatever is said around it" {
   reply = "{each("", "pues ", "perdón, ")}{answer}{each("", ", por favor", " a la derecha")}"
   visit = in_town_3([directions, reply])
   expect corrections_in(visit) == [] and visit.status is :listening
+}
+
+test "small talk makes her ask again, and changes nothing else" (seed: Int) {
+  pieces = "hola|Gracias|perdón|señora|usted|bueno|pues|vale|por favor|y|luego|entonces|ahora|"
+    + "después|finalmente|por último|.|,|;|:|¡|!|¿|?|…|«|»|-|—|(|:)|'"
+  choices = pieces.split('|').list()
+  var rng = random.new(seed)
+  for directions in ["da media vuelta", "gira y camina una cuadra", "gira a la derecha", "left"] {
+    earlier = in_town_3([directions])
+    line = List.filled_by(rng.between(1, 4), _ => choices[rng.below(choices.size)]).join(" ")
+    visit = in_town_3([directions, line])
+    asked = earlier.conversation[if earlier.status is :listening { 0 } else { 2 }]
+    expect visit.conversation == earlier.conversation + [:directions(line), asked]
+    expect visit.pose == earlier.pose and visit.status == earlier.status
+  }
 }

@@ -72,6 +72,9 @@ pub fn Visit.tell(edit self, directions: Str) {
   claim @pose == old @pose and @streets == old @streets and @steps.is_empty()
   claim @is_past_building == old @is_past_building
 
+  // Whatever she's told, she sets off or replies.
+  claim @status is :walking or has_spoken(old @conversation, @conversation)
+
   // She gives up her question, and what was waiting behind it, only for a clause that makes sense.
   claim if (old @status) is :asking(_, _) {
     if @status is :walking {
@@ -152,6 +155,11 @@ pub fn Visit.tell(edit self, directions: Str) {
   @status = :walking
 }
 
+// Says whether the conversation has grown, and she has had the last word.
+spec fn has_spoken(earlier: [Line], later: [Line]) -> Bool {
+  later.size > earlier.size and later.last() is some(:remark(_) | :question(_, _))
+}
+
 fn Visit.ask(edit self, clause: Clause, question: Question) {
   @conversation.push(:question(quote(clause), speech.asking(question)))
 }
@@ -182,6 +190,9 @@ pub fn Visit.advance(edit self) {
     == ((old @steps).size == 0
       and (old @waiting).size == 0
       and @streets.is_beside(@pose.spot, :bakery))
+
+  // She never stops without a word.
+  claim @status is :walking or has_spoken(old @conversation, @conversation)
 
   // She does none of a clause that she asks about.
   claim if @status is :asking(_, _) { @pose == old @pose and @steps.is_empty() }
