@@ -3,7 +3,6 @@
 ## Open questions
 - Which turn owns a landmark between two commas? Today it's the second if that has "gira" or the like, and otherwise the first. So "gira a la derecha, en el semáforo, a la izquierda" turns right at the light. She could ask.
 - May an answer to "which café?" add something new? After "gira a la derecha en el café" she doesn't understand "después del segundo", nor "el segundo a la izquierda" after "sigue hasta el café". Her question stays open. She could take in the extra detail.
-- Should she reply to a line that has only polite or joining words? Today "hola" and "vale" get no reply, even when she has asked for a yes or a no.
 - Should "sigue recto y toma…" keep the corner past a building if "pasa el banco" was on an earlier line? It does, since that's how she reached the corner. Without "sigue recto", she asks there whether the corner counts. She could ask in both cases, or in neither.
 
 ## What must always hold
@@ -19,6 +18,7 @@
 10. A reply that she can't make sense of changes nothing about where the next answer takes her.
 11. "Pasa el banco, sigue recto y toma la segunda…" takes the same street as it does without "sigue recto".
 12. Nonsense right after an answer never costs the directions that were waiting.
+13. Whenever the learner says something, she walks or replies.
 
 ## Other rules
 - She has reached the bakery when the directions end beside it, on any street that runs along it. Walking past it doesn't count, and nor does its corner.
@@ -35,6 +35,7 @@
 - Every town has two cafés and two traffic lights. If she sees both, she asks which.
 - After a short answer she carries on with the remaining clauses, or with any that follow the answer instead. Whether the answered clause is a "sigue recto" that leads into the next one goes by what it says with the answer in it. Any other directions that she understands replace them, and start from where she is.
 - When she asks whether something counts, "sí, también", "sí, claro", "sí, sí" and "no, no" are plain answers, with or without the comma. Anywhere else she doesn't know "también" or "claro".
+- To a line of only polite words, joining words or punctuation, she repeats her open question, or else asks again where the bakery is. Nothing else changes, and "vale" isn't a yes.
 - She skips an opening "sí" or "no" that she didn't ask for, so "sí, a la izquierda" is still a short answer.
 - If she doesn't understand the first clause of a reply or the one right after a short answer, or doesn't know a word in it, she says so and drops the whole reply, answer included, though the rest of it is still corrected. Her question stays open, with the clauses behind it, however often that happens.
 - Her question also stays open if an answer makes nonsense of its clause, as "a la derecha" does of "sigue derecha una cuadra". She then quotes both as they were typed.

@@ -69,6 +69,7 @@ that your Spanish was read rightly.
   tested.
 
 **Replies**
+- Whatever you say, she sets off or replies, and she never stops without a word.
 - A short answer changes only the gap that she asked about, and fills it with what you said. To
   "before or after?" it may also say which one, as in "antes del segundo", and it may add that a
   building is "aquí". An answer that gives just what she asked for is taken, even behind a "sí" or
@@ -76,8 +77,9 @@ that your Spanish was read rightly.
 - After an answer she carries on with all the clauses that were waiting, or with any that you added
   in their place. But if the first that you added is nonsense, she drops the whole reply, and her
   question and the clauses behind it are untouched.
-- Other directions are taken whole and in order, apart from an opening "sí" or "no". But if a reply
-  opens with nonsense, it leaves her question and the clauses behind it untouched. So does a hint.
+- Other directions whose first clause makes sense are taken whole and in order, apart from an
+  opening "sí" or "no". If a reply opens with nonsense or has no clause, it leaves her question and
+  the clauses behind it untouched. So does a hint.
 
 Working out an instruction's path is proved never to crash. The other proofs don't rule out a crash.
 

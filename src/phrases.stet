@@ -2,6 +2,7 @@
 part mentions
 
 import text_search
+import unicode
 import ./geometry { Side }
 import ./sight { Count }
 import ./slips { Slip }
@@ -66,6 +67,17 @@ pub fn read(
   }
 
   found
+}
+
+// Says whether the line has only polite words, joining words and punctuation.
+pub fn is_small_talk(line: Str) -> Bool {
+  var bare = ""
+  for char in line.chars {
+    is_punctuation = unicode.category(char).label.starts_with("P")
+    bare.push_char(if is_punctuation { ' ' } else { char })
+  }
+
+  read(bare).all(phrase => phrase.part is :courtesy | :link | :comma or phrase.wording == "después")
 }
 
 // A `read_` method that returns none has read nothing.

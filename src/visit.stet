@@ -8,6 +8,7 @@ import ./slips { Slip }
 import ./speech { Speech }
 import ./town { Town }
 import ./words { Noun }
+import ./phrases
 import ./routes
 import ./sight
 import ./walker
@@ -115,9 +116,10 @@ pub fn Visit.tell(edit self, directions: Str) {
   }
 
   // Any other directions are taken whole and in order, unless they open with nonsense while she's
-  // waiting for an answer.
+  // waiting for an answer, or are only small talk.
   claim if said.size > 0 and answered is none {
-    if (old @status) is :listening or meaning.makes_sense(meant[0]) {
+    if meaning.makes_sense(meant[0])
+        or (old @status) is :listening and not phrases.is_small_talk(directions) {
       @status is :walking and @waiting == meant
     } else {
       @status == old @status
@@ -128,7 +130,7 @@ pub fn Visit.tell(edit self, directions: Str) {
 
   @conversation.push(:directions(directions))
   var told = answers.read_reply(directions, @status.topic(), @status.question())
-  if told.is_empty() { return }
+  if told.is_empty() { return @ask_again() }
 
   var is_answer = false
   if @status is :asking(asked, question)
@@ -136,6 +138,9 @@ pub fn Visit.tell(edit self, directions: Str) {
     told[0] = completed
     is_answer = true
   }
+
+  // A dash is read as a clause, and so is a "después" that answers nothing.
+  if not meaning.makes_sense(told[0]) and phrases.is_small_talk(directions) { return @ask_again() }
 
   @correct(told)
   if @status is :asking(_, _) and meaning.confusion(told[0]) is some(confusion) {
@@ -162,6 +167,11 @@ spec fn has_spoken(earlier: [Line], later: [Line]) -> Bool {
 
 fn Visit.ask(edit self, clause: Clause, question: Question) {
   @conversation.push(:question(quote(clause), speech.asking(question)))
+}
+
+fn Visit.ask_again(edit self) {
+  if @status is :asking(clause, question) { return @ask(clause, question) }
+  @conversation.push(:remark(speech.greeting()))
 }
 
 // A clause that makes no sense isn't corrected, since that would pass it off as good Spanish.
