@@ -528,3 +528,8 @@ test "vale isn't a yes, and she repeats her open question" {
   visit = in_town_3(lines)
   expect visit.pose == at(5, 2, :west) and visit.status == :arrived
 }
+
+test "dos por favor says how many blocks" {
+  visit = in_town_3(["Hola.", "Da media vuelta. Sigue recto.", "dos por favor"])
+  expect visit.pose == at(6, 0, :east) and visit.status == :listening
+}
