@@ -36,6 +36,7 @@
 - After a short answer she carries on with the remaining clauses, or with any that follow the answer instead. Whether the answered clause is a "sigue recto" that leads into the next one goes by what it says with the answer in it. Any other directions that she understands replace them, and start from where she is.
 - When she asks whether something counts, "sí, también", "sí, claro", "sí, sí" and "no, no" are plain answers, with or without the comma. Anywhere else she doesn't know "también" or "claro".
 - To a line of only polite words, joining words or punctuation, she repeats her open question, or else asks again where the bakery is. Nothing else changes, and "vale" isn't a yes.
+- Polite words before or after a short answer make no difference, with or without a comma.
 - She skips an opening "sí" or "no" that she didn't ask for, so "sí, a la izquierda" is still a short answer.
 - If she doesn't understand the first clause of a reply or the one right after a short answer, or doesn't know a word in it, she says so and drops the whole reply, answer included, though the rest of it is still corrected. Her question stays open, with the clauses behind it, however often that happens.
 - Her question also stays open if an answer makes nonsense of its clause, as "a la derecha" does of "sigue derecha una cuadra". She then quotes both as they were typed.
@@ -43,7 +44,7 @@
 - "Después" is a joining word where it means "then", but not in "después de la tienda". Without its "de", it's corrected to "after" before a building or a light, and at the end of a clause, as in "gira a la derecha después la esquina". It means "then" in "después la segunda calle a la derecha" and "y después al banco". She doesn't understand it where it could be either, as in "después la esquina, gira a la derecha" or "gira a la derecha después dos cuadras".
 - She doesn't understand a command with "no", even if it also lacks a side, nor "camino", "giro", "paso" or "cruce" as a noun.
 - "Antes", "después" or "primero" at the start of a reply is an answer even with commas or polite words around it, if the sentence ends there or "y" or "luego" comes next. "Después, gira…" is new directions.
-- An answer that's only an ordinal, such as "el segundo", may have either gender. With more words in its sentence, it's corrected to agree with what she asked about.
+- An answer that's only an ordinal, such as "el segundo", may have either gender. With more than polite words in its sentence, it's corrected to agree with what she asked about.
 - A masculine ordinal with no noun means a café or a light, if that's what was last named or what she asked about, as in "pasa el café y sigue hasta el siguiente". Otherwise, and always in "toma el segundo", it's a street.
 - A clause that's only ambiguous or impossible is quoted in its corrected form.
 - A line break in pasted directions counts as a comma.

@@ -71,9 +71,8 @@ fn Reader.read_mention(edit self, previous: Part) -> Part? {
   if refers_back { mention.noun = @topic }
 
   // A short answer such as "el segundo" has no noun here to agree with.
-  stands_alone = previous is :link and @meaning(size) is :link
   needs_noun = refers_back and mention.preposition is not none
-  if not has_noun and not needs_noun and (mention.rank is none or stands_alone) {
+  if not has_noun and not needs_noun and (mention.rank is none or @stands_alone(size, previous)) {
     @accept(size)
     return :mention(mention)
   }
@@ -112,7 +111,8 @@ type Sense = after | then | either
 
 // With no "de", "después" is a slip for "after", or else good Spanish for "then".
 fn Reader.sense_without_de(self, mention: Mention, size: Size, previous: Part) -> Sense {
-  opens_clause = previous is :link | :comma
+  opens_sentence = previous is :link or @last_said() is none
+  opens_clause = opens_sentence or previous is :comma
   if mention.noun is none and mention.rank is none {
     // As in "gira a la derecha después dos cuadras".
     if @verb == :turn and not opens_clause and @meaning(1) is :number(_) { return :either }
@@ -124,12 +124,12 @@ fn Reader.sense_without_de(self, mention: Mention, size: Size, previous: Part) -
 
   // "Y después al hotel" sends her there, unless she has asked "¿antes o después del hotel?".
   if @spelling(1) is "a" | "al" {
-    is_answer = previous is :link and mention.noun == @implied
+    is_answer = opens_sentence and mention.noun == @implied
     return if is_landmark and (is_answer or not opens_clause) { :after } else { :then }
   }
 
   if is_landmark { return :after }
-  if @side_follows(size) or previous is :link and @meaning(size) is :link { return :then }
+  if @side_follows(size) or @stands_alone(size, previous) { return :then }
   if @ends_clause(size) and not opens_clause { :after } else { :either }
 }
 
@@ -152,13 +152,27 @@ fn Reader.is_mention(self, mention: Mention, size: Size, previous: Part) -> Bool
   @spelling(0, size) != "primero" or previous is :link and ends_sentence or @is_one_word_reply()
 }
 
-// Says whether the next word opens the line and stands alone, apart from commas, polite words and
-// an opening yes or no, as in "no, después, por favor".
+// Says whether that many words are a whole sentence. The line's first may have polite words too.
+fn Reader.stands_alone(self, size: Size, previous: Part) -> Bool {
+  previous is :link and @meaning(size) is :link or @last_said() is none and @ends_sentence(size)
+}
+
+// Says whether the next word is the first of the reply and stands alone, apart from commas, polite
+// words and an opening yes or no, as in "no, después, por favor".
 fn Reader.is_one_word_reply(self) -> Bool {
-  earlier = @input[..@position]
-  earlier.last_where(word => is_significant(word) and word.meaning is not :answer(_)) is none
-    and @input[@position + 1..].first_where(is_significant)?.spelling is none
-      | some("." | ";" | "!" | "y" | "luego")
+  if @last_said() is not none | some(:answer(_)) { return false }
+
+  // In "después, entonces, gira" and "primero, por favor: gira", it only leads up to a command.
+  next = @past_pause(1)
+  leads_on = @meaning(next - 1) is :comma | :link or @spelling(next) is ":" | "¡"
+  @spelling(next) is "" | "." | ";" | "!" | "y" | "luego" or @ends_sentence(1) and not leads_on
+}
+
+// This leaves out punctuation, joining words and polite words.
+fn Reader.last_said(self) -> Meaning? {
+  @input[..@position].last_where(
+    word => is_significant(word) and word.meaning is not :link
+  )?.meaning
 }
 
 fn is_significant(word: Word) -> Bool {

@@ -97,7 +97,13 @@ fn Reader.meaning(self, offset: Size) -> Meaning {
   @input.get(@position + offset)?.meaning else :link
 }
 
-fn Reader.ends_clause(self, offset: Size) -> Bool { @meaning(offset) is :link | :comma }
+// These two look past polite words, as in "dos por favor".
+fn Reader.ends_sentence(self, offset: Size) -> Bool { @meaning(@past_pause(offset)) is :link }
+
+fn Reader.ends_clause(self, offset: Size) -> Bool {
+  pause = @input[@position + offset..@position + @past_pause(offset)]
+  @ends_sentence(offset) or pause.any(word => word.meaning is :comma)
+}
 
 fn Reader.spelling(self, offset: Size, size: Size = 1) -> Text {
   @input[min(@position + offset, @input.size)..].first_items(size)

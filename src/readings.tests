@@ -291,3 +291,8 @@ test "polite words around a short answer make no difference" {
     }
   }
 }
+
+test "a polite opening doesn't turn a word that orders the steps into an answer" {
+  opening = each("bueno, primero:", "primero, por favor:", "después por favor ¡")
+  expect check_same("{opening} dos cuadras", "dos cuadras") succeeds
+}

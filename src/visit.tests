@@ -250,7 +250,8 @@ test "good Spanish that's beyond her isn't corrected into something else" {
 test "an ordinal in an answer agrees with what she asked about" {
   directions = "Gira a la izquierda. Sigue hasta el café."
   expect corrections_in(in_town_3([directions, "El segundo, por favor."])) == []
-  expect corrections_in(in_town_3([directions, "La primera, por favor."]))
+  expect corrections_in(in_town_3([directions, "La primera, por favor."])) == []
+  expect corrections_in(in_town_3([directions, "No, la primera."]))
     == [:correction("sigue hasta el café… el primero", [:gender("café", :masculine)])]
 }
 
