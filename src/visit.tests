@@ -534,3 +534,17 @@ test "dos por favor says how many blocks" {
   visit = in_town_3(["Hola.", "Da media vuelta. Sigue recto.", "dos por favor"])
   expect visit.pose == at(6, 0, :east) and visit.status == :listening
 }
+
+test "she doesn't guess which of two turns a place between commas belongs to" {
+  lines = [
+    "Gira a la izquierda, en el semáforo, a la izquierda.",
+    "Gira a la izquierda, en el semáforo, gira a la izquierda.",
+  ]
+  unsure = in_town_3(lines[..1])
+  expect unsure.pose == at(1, 0, :west) and unsure.status.question() == :not_understood
+  expect last_quote(unsure) == "gira a la izquierda, en el semáforo, a la izquierda"
+  expect corrections_in(unsure) == []
+
+  visit = in_town_3(lines)
+  expect visit.pose == at(1, 2, :east) and visit.status == :listening
+}
