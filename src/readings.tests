@@ -4,7 +4,7 @@ import ./geometry { Heading, Pose }
 import ./meaning { Question }
 import ./phrase_book
 import ./plain
-import ./samples { at, corrections_in, sample_town }
+import ./samples { at, corrections_in, last_quote, sample_town }
 import ./town
 import ./visit { Visit }
 
@@ -295,4 +295,57 @@ test "polite words around a short answer make no difference" {
 test "a polite opening doesn't turn a word that orders the steps into an answer" {
   opening = each("bueno, primero:", "primero, por favor:", "después por favor ¡")
   expect check_same("{opening} dos cuadras", "dos cuadras") succeeds
+}
+
+const places_to_turn: List<Text> = [
+  "en el semáforo",
+  "en el semaforo",
+  "en la esquina",
+  "al final",
+  "antes del hotel",
+  "después el museo",
+  "ahí en el banco",
+  "la segunda calle",
+  "después de dos cuadras",
+]
+
+test "a place that could belong to either of two turns is quoted with both, and neither is walked" {
+  turn = each(
+    "gira a la izquierda",
+    "girar derecha",
+    "dobla, a la derecha",
+    "ve a la derecha",
+    "a la derecha",
+  )
+  start = at(1, 2, :east)
+  for place in places_to_turn {
+    for side in ["a la izquierda", "a mano derecha", "al izquierda", "por favor, a la derecha"] {
+      unclear = "{turn}, {place}, {side}"
+      var visit = Visit.new(sample_town(), start)
+      visit.tell("camina una cuadra, {unclear}, camina una cuadra")
+      visit.finish_walking()
+      expect visit.pose == start.ahead(1) and visit.status.question() == :not_understood
+      expect last_quote(visit) == unclear and corrections_in(visit) == []
+    }
+  }
+}
+
+test "a place between commas that only one turn can have goes with that turn" {
+  (line, plainer) = each(
+    ("gira a la izquierda, _, gira a la derecha", "gira a la izquierda. gira _ a la derecha"),
+    ("a la izquierda, _, dobla a la derecha", "a la izquierda. dobla _ a la derecha"),
+    ("a la derecha, _, gira", "gira _ a la derecha"),
+    ("gira, _, a la derecha", "gira _ a la derecha"),
+    ("gira a la izquierda _, a la derecha", "gira a la izquierda _. a la derecha"),
+    ("gira a la izquierda, _ a la derecha", "gira a la izquierda. _ a la derecha"),
+    ("gira a la izquierda, _, y a la derecha", "gira a la izquierda _. a la derecha"),
+    ("a la izquierda, _, al final a la derecha", "a la izquierda _. al final a la derecha"),
+    (
+      "a la izquierda, _, a la derecha, está el hotel",
+      "a la izquierda _. el hotel está a la derecha",
+    ),
+  )
+  for place in ["en el semáforo", "al final", "antes del hotel", "después de dos cuadras"] {
+    expect check_same(line.replace("_", place), plainer.replace("_", place)) succeeds
+  }
 }
