@@ -1,8 +1,6 @@
 # Notes
 
 ## Open questions
-- Which turn owns a landmark between two commas? Today it's the second if that has "gira" or the like, and otherwise the first. So "gira a la derecha, en el semáforo, a la izquierda" turns right at the light. She could ask.
-- May an answer to "which café?" add something new? After "gira a la derecha en el café" she doesn't understand "después del segundo", nor "el segundo a la izquierda" after "sigue hasta el café". Her question stays open. She could take in the extra detail.
 - Should "sigue recto y toma…" keep the corner past a building if "pasa el banco" was on an earlier line? It does, since that's how she reached the corner. Without "sigue recto", she asks there whether the corner counts. She could ask in both cases, or in neither.
 
 ## What must always hold
@@ -33,6 +31,7 @@
 - "Está a la derecha" sends her down her street to the bakery, if it's on that side. If it isn't, she asks, even when it's on her other side or just behind her.
 - A building that's said to be "aquí" or "acá", even in a short answer, has to be beside her or half a block ahead. Otherwise she stays, says that she doesn't see it here, and asks what to do. She also asks if it's on her other side. "Aquí" doesn't limit a turn that names its place, as in "gira aquí en el semáforo".
 - Every town has two cafés and two traffic lights. If she sees both, she asks which.
+- An answer to "which café?" can't add a side or a new "después". She doesn't understand it, and her question stays open.
 - After a short answer she carries on with the remaining clauses, or with any that follow the answer instead. Whether the answered clause is a "sigue recto" that leads into the next one goes by what it says with the answer in it. Any other directions that she understands replace them, and start from where she is.
 - When she asks whether something counts, "sí, también", "sí, claro", "sí, sí" and "no, no" are plain answers, with or without the comma. Anywhere else she doesn't know "también" or "claro".
 - To a line of only polite words, joining words or punctuation, she repeats her open question, or else asks again where the bakery is. Nothing else changes, and "vale" isn't a yes.
@@ -51,6 +50,7 @@
 - A typo of one letter is forgiven in a word of five letters or more, if it can only mean one thing. A few real words, such as "porque" and "mirar", are never taken for typos.
 - "Gira derecho" and "sigue derecha" are asked about and not corrected, since either "straight" or "right" could be meant. If the clause also says "izquierda", she doesn't understand it. In "está derecho, a la izquierda" it's simply "straight".
 - "Da (la) vuelta" turns her around, but with a side right after it, it's a plain turn. With a comma between them it could be either, so she doesn't understand.
+- A place between two commas goes with a "gira" or the like that follows it. After a turn that has its side but names no place, and before a side with no verb or place of its own, it could belong to either. She then doesn't understand, quotes all three parts and walks none of them.
 - "Giras" and "sigues" are followed, with a tip that gives the command form.
 - "Por último" joins clauses as "finalmente" does, except right before a noun, where "último" means "last". It's the only joining word whose slips get a tip, which comes with the next clause, or else the last.
 - "Segundo", "tercero" and so on only number the steps when they open a clause and its verb comes next, as in "Segundo, gira a la derecha". A colon or polite words may come between. "Primero" also does so inside a clause or at its end.

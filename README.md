@@ -30,6 +30,11 @@ It needs a UTF-8 terminal of at least 80 by 24. This is town 3, where she starts
 | `Da media vuelta y sigue hasta la farmacia.` | ends up at the pharmacy |
 | `Gira.` | asks which way, and takes `a la izquierda` as the answer |
 
+She can't tell which turn the light belongs to in `Gira a la izquierda, en el semáforo, a la
+izquierda`. When a place stands between two commas, after a turn that names no place and before a
+side with no verb, she doesn't understand, and walks none of the three parts. Say `gira` again for
+the second turn, and the place goes with that one.
+
 | Key | What it does |
 |-|-|
 | Enter | Says the directions, hurries her along, or brings the next town once she has arrived |

@@ -196,6 +196,9 @@ fn join_fragments(take groups: List<List<Phrase>>) -> List<List<Phrase>> {
       none => true
       some(previous) if previous[0].part is :answer(_) and previous.size == 1 => true
       some(previous) if is_bare_number(previous[0]) and verb_in(group) is not none => true
+      // Either turn could have the place. As one clause with two sides, they make no sense to her.
+      some(previous) if is_bare_side(groups[index..]) and has_loose_place(previous) => false
+      some(previous) if has_side(previous) and introduces_plain_turn(groups[index..]) => true
       some(previous) if has_side(group) and not could_take_side(previous) => true
       some(previous) if verb_in(previous) is none =>
         has_side(previous) and verb_in(group) is not none | some(:be | :turn)
@@ -222,6 +225,33 @@ fn introduces_turn(groups: [List<Phrase>]) -> Bool {
   says_where = fragment[0].part is :after_blocks(_)
     | :mention(Mention { preposition: some(:at | :to | :before | :after), .. })
   says_where and verb_in(next) == :turn
+}
+
+// That turn has a side of its own, and no other place.
+fn introduces_plain_turn(groups: [List<Phrase>]) -> Bool {
+  introduces_turn(groups) and has_side(groups[1]) and not groups[1].any(is_place)
+}
+
+fn is_place(phrase: Phrase) -> Bool { phrase.part is :mention(_) | :after_blocks(_) }
+
+// Says whether it's a whole turn and then, after a comma, its only place.
+fn has_loose_place(group: [Phrase]) -> Bool {
+  place = group.first_where(is_place) else return false
+  verb_in(group) is none | some(:go | :turn)
+    and has_side(group)
+    and group.all(
+      phrase => phrase.stretch < place.stretch or phrase.part is not :side(_) | :verb(_)
+    )
+}
+
+// Says whether the first group is a side with no place or verb. In "a la derecha, está el hotel",
+// it gets its verb from the next.
+fn is_bare_side(groups: [List<Phrase>]) -> Bool {
+  is_pointing = groups.get(1) is some(next) and verb_in(next) == :be and not has_side(next)
+  has_side(groups[0])
+    and verb_in(groups[0]) is none
+    and not groups[0].any(is_place)
+    and not is_pointing
 }
 
 // Undoes the cuts between verbs in a stretch that she can't make sense of. In "vas a girar a la
