@@ -2,6 +2,7 @@
 
 ## Open questions
 - Should "sigue recto y toma…" keep the corner past a building if "pasa el banco" was on an earlier line? It does, since that's how she reached the corner. Without "sigue recto", she asks there whether the corner counts. She could ask in both cases, or in neither.
+- Is "ve a la izquierda" like "gira" for a place between two commas? It isn't, so "gira a la izquierda, en el semáforo, ve a la izquierda" gives the light to the first turn. She could give it to the second, or not understand.
 
 ## What must always hold
 1. Left and right are the visitor's own, from the way that she faces now.
@@ -29,7 +30,7 @@
 - If she's already at something that she's told to count, she asks whether it counts, unless only one count is possible. The corner that she reaches by "pasa el banco" counts without asking, but only for the next clause of the same directions.
 - If the last thing that she did was to pass a building, a "sigue recto" that only leads into the next clause takes no step, even at the street's end or on a new line. That clause counts her corner without asking, and can mean its light. For a plain "gira", its street is among the choices.
 - "Está a la derecha" sends her down her street to the bakery, if it's on that side. If it isn't, she asks, even when it's on her other side or just behind her.
-- A building that's said to be "aquí" or "acá", even in a short answer, has to be beside her or half a block ahead. Otherwise she stays, says that she doesn't see it here, and asks what to do. She also asks if it's on her other side. "Aquí" doesn't limit a turn that names its place, as in "gira aquí en el semáforo".
+- A building that's said to be "aquí" or "acá", even in a short answer or after "sigue recto", has to be beside her or half a block ahead. Otherwise she stays, says that she doesn't see it here, and asks what to do. She also asks if it's on her other side. "Aquí" doesn't limit a turn that names its place, as in "gira aquí en el semáforo".
 - Every town has two cafés and two traffic lights. If she sees both, she asks which.
 - An answer to "which café?" can't add a side or a new "después". She doesn't understand it, and her question stays open.
 - After a short answer she carries on with the remaining clauses, or with any that follow the answer instead. Whether the answered clause is a "sigue recto" that leads into the next one goes by what it says with the answer in it. Any other directions that she understands replace them, and start from where she is.

@@ -32,8 +32,8 @@ It needs a UTF-8 terminal of at least 80 by 24. This is town 3, where she starts
 
 She can't tell which turn the light belongs to in `Gira a la izquierda, en el semáforo, a la
 izquierda`. When a place stands between two commas, after a turn that names no place and before a
-side with no verb, she doesn't understand, and walks none of the three parts. Say `gira` again for
-the second turn, and the place goes with that one.
+second side with no verb, she doesn't understand, and walks none of the three parts. Say `gira`
+again for the second turn, and the place goes with that one.
 
 | Key | What it does |
 |-|-|
@@ -90,8 +90,10 @@ Working out an instruction's path is proved never to crash. The other proofs don
 
 ## What's only tested
 - Reading the Spanish, splitting it into clauses and correcting it. That takes in which replies are
-  answers or nonsense, what "el segundo" refers to, and what "sigue recto" or "pasa el banco" settles
-  about the next clause. Different ways to say the same thing are compared from every spot in a town.
+  answers, nonsense or only polite, what "el segundo" refers to, which turn a place belongs to, and
+  what "sigue recto" or "pasa el banco" settles about the next clause. Different ways to say the
+  same thing are compared from every spot in a town.
+- That after "pasa el banco" she takes the same street with a "sigue recto" as without.
 - Which question she asks. For this and for the reading, she's compared with a separate plain
   walker: on each kind of order from every spot in two towns, on generated directions with and
   without slips, and in drawn conversations with every kind of short answer.
