@@ -1,12 +1,13 @@
 # Notes
 
 ## Open questions
-- Should "sigue recto y toma…" keep the corner past a building if "pasa el banco" was on an earlier line? It does, since that's how she reached the corner. Without "sigue recto", she asks there whether the corner counts. She could ask in both cases, or in neither.
-- Is "ve a la izquierda" like "gira" for a place between two commas? It isn't, so "gira a la izquierda, en el semáforo, ve a la izquierda" gives the light to the first turn. She could give it to the second, or not understand.
+- Should she ask "which café?" when both fit and they face each other across her street? She does, and "el primero" and "el segundo" both take her to the same spot. With no description, as in "sigue hasta el café", she doesn't ask there.
+- Should she say more when each part is true of one café, but no café fits them all? She names only the first part that leaves none, so she may say "no veo ningún café al lado del parque" with the other café beside the park.
+- Should "y" join descriptions, as in "está después del parque y antes del museo"? It ends the clause, so she follows the first and doesn't understand the second.
 
 ## What must always hold
 1. Left and right are the visitor's own, from the way that she faces now.
-2. She counts streets and looks for landmarks from where she stands, and only ahead. "The second on the right" counts only the streets on her right.
+2. She counts streets and looks for landmarks from where she stands, and only ahead. The one exception is a landmark inside a description, which may be anywhere along her street. "The second on the right" counts only the streets on her right.
 3. She walks along the streets a step at a time, and never through a building or out of town.
 4. She never guesses. If a clause is ambiguous or impossible, she does none of it, and asks.
 5. Any supported directions that end at the bakery succeed, however roundabout, and no others do.
@@ -18,6 +19,9 @@
 11. "Pasa el banco, sigue recto y toma la segunda…" takes the same street as it does without "sigue recto".
 12. Nonsense right after an answer never costs the directions that were waiting.
 13. Whenever the learner says something, she walks or replies.
+14. A false description never moves her, and never wins the town.
+15. A true description that fits just one building beside her or ahead always takes her to it.
+16. The order of a clause's descriptions and side never changes where she ends up.
 
 ## Other rules
 - She has reached the bakery when the directions end beside it, on any street that runs along it. Walking past it doesn't count, and nor does its corner.
@@ -31,6 +35,13 @@
 - If the last thing that she did was to pass a building, a "sigue recto" that only leads into the next clause takes no step, even at the street's end or on a new line. That clause counts her corner without asking, and can mean its light. For a plain "gira", its street is among the choices.
 - "Está a la derecha" sends her down her street to the bakery, if it's on that side. If it isn't, she asks, even when it's on her other side or just behind her.
 - A building that's said to be "aquí" or "acá", even in a short answer or after "sigue recto", has to be beside her or half a block ahead. Otherwise she stays, says that she doesn't see it here, and asks what to do. She also asks if it's on her other side. "Aquí" doesn't limit a turn that names its place, as in "gira aquí en el semáforo".
+- An "está" clause takes any number of descriptions and a side, even in front of its verb. "Verás" and "verá" mean "está". She judges by the street that she's in, and the building has to be beside her or ahead.
+- "Enfrente de" is directly across her street. "Al lado de" is the next block on the same side, either way, even across a side street. "Entre" is on the same side as both, and anywhere between them. "Antes de" and "después de" are anywhere earlier or further on, on either side, and only they may name the light. Either café or light will do, and she doesn't understand an ordinal there.
+- "En la esquina", "al final" and "a dos cuadras" mean touching the corner where a turn with those words would be. She doesn't understand "está en la segunda esquina" or "está después de dos cuadras".
+- If both cafés fit, she asks which. If nothing fits, she names the first side or description that leaves none, in the phrase book's words, and asks what to do, even beside the bakery. "Aquí" and an ordinal are judged before those.
+- In "el segundo café está al lado del mercado", the ordinal counts cafés as it would with no description, and the one that it picks has to fit. The same goes for "el segundo café que está…".
+- When nothing fits an "está" clause, a reply of only a side or descriptions is a short answer, and may say "aquí" too. It replaces the clause's side, descriptions, "que está" and "aquí", and keeps its building and ordinal. A reply with a verb is new directions.
+- "Que está" with one "enfrente", "al lado" or "entre" picks out a building, wherever a clause names one outside a description. Asked which café, she takes "el que está…" as a short answer.
 - Every town has two cafés and two traffic lights. If she sees both, she asks which.
 - An answer to "which café?" can't add a side or a new "después". She doesn't understand it, and her question stays open.
 - After a short answer she carries on with the remaining clauses, or with any that follow the answer instead. Whether the answered clause is a "sigue recto" that leads into the next one goes by what it says with the answer in it. Any other directions that she understands replace them, and start from where she is.
@@ -51,7 +62,7 @@
 - A typo of one letter is forgiven in a word of five letters or more, if it can only mean one thing. A few real words, such as "porque" and "mirar", are never taken for typos.
 - "Gira derecho" and "sigue derecha" are asked about and not corrected, since either "straight" or "right" could be meant. If the clause also says "izquierda", she doesn't understand it. In "está derecho, a la izquierda" it's simply "straight".
 - "Da (la) vuelta" turns her around, but with a side right after it, it's a plain turn. With a comma between them it could be either, so she doesn't understand.
-- A place between two commas goes with a "gira" or the like that follows it. After a turn that has its side but names no place, and before a side with no verb or place of its own, it could belong to either. She then doesn't understand, quotes all three parts and walks none of them.
+- A place between two commas goes with a following turn that has a verb, such as "gira" or "ve a la izquierda". A description stays with its "está" if that turn can't take it, or has a place already. After a turn that has its side but names no place, or an "está" that has its side, and before a side with no verb or place of its own, it could belong to either. She then doesn't understand, quotes all three parts and walks none of them.
 - "Giras" and "sigues" are followed, with a tip that gives the command form.
 - "Por último" joins clauses as "finalmente" does, except right before a noun, where "último" means "last". It's the only joining word whose slips get a tip, which comes with the next clause, or else the last.
 - "Segundo", "tercero" and so on only number the steps when they open a clause and its verb comes next, as in "Segundo, gira a la derecha". A colon or polite words may come between. "Primero" also does so inside a clause or at its end.
