@@ -224,7 +224,21 @@ fn introduces_turn(groups: [List<Phrase>]) -> Bool {
   [fragment, next, ..] = groups else return false
   says_where = fragment[0].part is :after_blocks(_)
     | :mention(Mention { preposition: some(:at | :to | :before | :after), .. })
-  says_where and verb_in(next) == :turn
+  says_where and (verb_in(next) == :turn or turn_can_take(groups))
+}
+
+// Says whether the first group and the verb after it make a turn. "Ve" is one only with a side,
+// which may come after a comma.
+fn turn_can_take(groups: [List<Phrase>]) -> Bool {
+  [fragment, next, ..] = groups else return false
+  is_split = not has_side(next) and groups.size > 2 and is_bare_side(groups[2..])
+  turn = if is_split { next + groups[2] } else { copy next }
+  clause = clause_of((fragment + turn).filter(is_usable))
+  match verb_in(turn) {
+    some(:turn) => meaning.makes_sense(clause)
+    some(:go) => has_side(turn) and meaning.is_turn(clause)
+    else => false
+  }
 }
 
 // That turn has a side of its own, and no other place.

@@ -289,6 +289,10 @@ pub fn only_leads_on(clause: Clause) -> Bool {
   (instruction(clause) is :set_off(_)) catch _ { false }
 }
 
+pub fn is_turn(clause: Clause) -> Bool {
+  (instruction(clause) is :turn(_, _, _)) catch _ { false }
+}
+
 // It may make sense and still leave something out.
 pub fn makes_sense(clause: Clause) -> Bool { confusion(clause) is none }
 

@@ -349,3 +349,24 @@ test "a place between commas that only one turn can have goes with that turn" {
     expect check_same(line.replace("_", place), plainer.replace("_", place)) succeeds
   }
 }
+
+test "any turn with a verb takes a place between commas as gira does" {
+  set_time_limit(120s)
+  first = each("gira a la izquierda", "a la derecha", "sigue recto", "está a la derecha")
+  for place in ["en el semáforo", "al final", "antes del hotel", "después de dos cuadras"] {
+    for verb in ["ve", "siga", "camina", "ve,", "da vuelta"] {
+      expect check_same(
+        "{first}, {place}, {verb} a la izquierda",
+        "{first}, {place}, gira{if verb == "ve," { "," } else { "" }} a la izquierda",
+      ) succeeds
+    }
+  }
+}
+
+test "a ve that can't take the place leaves it with the turn before" {
+  next = each("ve hasta el café a la izquierda", "ve a la izquierda al final", "sigue una cuadra")
+  expect check_same(
+    "gira a la izquierda, en el semáforo, {next}",
+    "gira a la izquierda en el semáforo. {next}",
+  ) succeeds
+}

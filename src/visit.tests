@@ -548,3 +548,8 @@ test "she doesn't guess which of two turns a place between commas belongs to" {
   visit = in_town_3(lines)
   expect visit.pose == at(1, 2, :east) and visit.status == :listening
 }
+
+test "ve a la izquierda takes the place before it" {
+  visit = in_town_3(["Gira a la izquierda, en el semáforo, ve a la izquierda."])
+  expect visit.pose == at(1, 2, :east) and visit.status == :listening
+}
