@@ -5,6 +5,10 @@ pub data Spot { x: Int, y: Int }
 
 pub type Side = left | right
 
+pub fn Side.opposite(self) -> Side {
+  if self is :left { :right } else { :left }
+}
+
 pub table Heading | dx: Int | dy: Int {
   north           | 0       | -1
   east            | 1       | 0

@@ -77,6 +77,28 @@ pub fn look(streets: Town, pose: Pose) -> List<Stop> {
   }
 }
 
+// Returns the rest of her street, nearest first. Its left and right are still her own.
+pub fn look_back(streets: Town, pose: Pose) -> List<Stop> {
+  claim every i in 0..result.size {
+    streets.at(pose.ahead(-i - 1).spot).is_street()
+      and result[i] == stop_at(streets, pose.ahead(-i - 1))
+  }
+
+  claim not streets.at(pose.ahead(-result.size - 1).spot).is_street()
+
+  var behind = List<Stop>()
+  loop {
+    invariant behind.size == 0
+      or streets.at(pose.ahead(-1).spot).is_street()
+        and streets.at(pose.ahead(-behind.size).spot).is_street()
+    decreases town.width + town.height - behind.size
+
+    earlier = pose.ahead(-behind.size - 1)
+    if not streets.at(earlier.spot).is_street() { return behind }
+    behind.push(stop_at(streets, earlier))
+  }
+}
+
 pub type Count = Int where it >= 1
 
 pub fn count(view: [Stop], feature: Feature) -> Int { view.count(stop => stop.has(feature)) }

@@ -23,3 +23,9 @@ test "she sees nothing behind her, or beyond the end of the street" {
   expect steps_to_each(at(1, 4, :east), :building(:pharmacy)) == []
   expect steps_to_each(at(1, 4, :east), :end) == [3]
 }
+
+test "looking back, she keeps her own sides, and sees only as far as her street goes" {
+  expect look_back(sample_town(), at(2, 2, :east)).map(stop => stop.left)
+    == [:building(:bank), :street]
+  expect look_back(sample_town(), at(7, 4, :east)).size == 1
+}

@@ -115,7 +115,7 @@ fn not_here(view: [Stop], feature: Feature) -> Doubt {
 
 fn too_few(view: [Stop], feature: Feature) -> Doubt { :too_few(feature, count(view, feature)) }
 
-fn nth_from(view: [Stop], feature: Feature, n: Count, start: Size) -> Size? {
+pub fn nth_from(view: [Stop], feature: Feature, n: Count, start: Size) -> Size? {
   require start <= view.size
 
   claim if result is some(found) { is_nth_from(view, feature, n, start, found) }

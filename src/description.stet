@@ -1,0 +1,115 @@
+// Ways to say where a building is, and whether each is true of the street that she's in.
+import ./geometry { Side }
+import ./sight { Count, Feature, Stop }
+import ./town { Place }
+import ./target
+
+pub type Description =
+  | across_from(Place)
+  | next_to(Place)
+  | between(Place, Place)
+  | before(Feature)
+  | after(Feature)
+  | at_corner
+  | at_end
+  | blocks_away(Count)
+
+// Where a building stands: how many steps ahead of her, and on which side.
+pub data Lot { steps: Size, side: Side }
+
+// Says whether the feature is that many steps along her street. Behind her, the steps are negative.
+spec fn stands_at(behind: [Stop], view: [Stop], steps: Int, feature: Feature) -> Bool {
+  if steps >= 0 {
+    steps < view.size and view[steps].has(feature)
+  } else {
+    -steps <= behind.size and behind[-steps - 1].has(feature)
+  }
+}
+
+spec fn stands_earlier(behind: [Stop], view: [Stop], steps: Int, feature: Feature) -> Bool {
+  (any i in 0..behind.size { behind[i].has(feature) })
+    or (any i in 0..view.size { i < steps and view[i].has(feature) })
+}
+
+spec fn stands_later(view: [Stop], steps: Int, feature: Feature) -> Bool {
+  any i in 0..view.size { i > steps and view[i].has(feature) }
+}
+
+// Says whether that's the nth corner, if she starts counting `start` steps from where she stands.
+spec fn is_nth_corner(view: [Stop], n: Int, start: Int, steps: Int) -> Bool {
+  0 <= start <= steps < view.size
+    and view[steps].has(:corner)
+    and view[start..steps].count(stop => stop.has(:corner)) == n - 1
+}
+
+pub spec fn is_true(
+  behind: [Stop],
+  view: [Stop],
+  description: Description,
+  steps: Int,
+  side: Side,
+) -> Bool {
+  match description {
+    :across_from(place) => stands_at(
+      behind,
+      view,
+      steps,
+      :building_on(place, if side is :left { :right } else { :left }),
+    )
+    :next_to(place) => stands_at(behind, view, steps - 2, :building_on(place, side))
+      or stands_at(behind, view, steps + 2, :building_on(place, side))
+    :between(one, other) => stands_earlier(behind, view, steps, :building_on(one, side))
+        and stands_later(view, steps, :building_on(other, side))
+      or stands_earlier(behind, view, steps, :building_on(other, side))
+        and stands_later(view, steps, :building_on(one, side))
+    :before(landmark) => stands_later(view, steps, landmark)
+    :after(landmark) => stands_earlier(behind, view, steps, landmark)
+    :at_corner => is_nth_corner(view, 1, 0, steps - 1) or is_nth_corner(view, 1, 0, steps + 1)
+    :blocks_away(n) => is_nth_corner(view, n, 1, steps - 1) or is_nth_corner(view, n, 1, steps + 1)
+    :at_end => stands_at(behind, view, steps + 1, :end)
+  }
+}
+
+pub fn Description.holds(self, behind: [Stop], view: [Stop], lot: Lot) -> Bool {
+  require lot.steps < view.size
+
+  claim result == is_true(behind, view, self, lot.steps, lot.side)
+
+  Lot { steps, side } = lot
+  match self {
+    :across_from(place) => view[steps].on(side.opposite()) == :building(place)
+    :next_to(place) => {
+      previous = if steps >= 2 { view.get(steps - 2) } else { behind.get(1 - steps) }
+      previous?.on(side) == :building(place) or view.get(steps + 2)?.on(side) == :building(place)
+    }
+    :between(one, other) => {
+      (first, second) = (Feature.building_on(one, side), Feature.building_on(other, side))
+      is_earlier(behind, view, steps, first) and is_later(view, steps, second)
+        or is_earlier(behind, view, steps, second) and is_later(view, steps, first)
+    }
+    :before(landmark) => is_later(view, steps, landmark)
+    :after(landmark) => is_earlier(behind, view, steps, landmark)
+    :at_corner => touches_corner(view, steps, 1, start: 0)
+    :blocks_away(n) => touches_corner(view, steps, n, start: 1)
+    :at_end => view.get(steps + 1)?.is_end == true
+  }
+}
+
+fn is_earlier(behind: [Stop], view: [Stop], steps: Size, feature: Feature) -> Bool {
+  require steps < view.size
+
+  behind.any(stop => stop.has(feature)) or view[..steps].any(stop => stop.has(feature))
+}
+
+fn is_later(view: [Stop], steps: Size, feature: Feature) -> Bool {
+  require steps < view.size
+
+  view[steps + 1..].any(stop => stop.has(feature))
+}
+
+fn touches_corner(view: [Stop], steps: Size, n: Count, start: Size) -> Bool {
+  require start <= view.size
+
+  corner = target.nth_from(view, :corner, n, start) else return false
+  corner == steps - 1 or corner == steps + 1
+}

@@ -1,0 +1,60 @@
+import ./geometry { Pose }
+import ./puzzle
+import ./samples { at }
+
+// Returns the buildings beside her or ahead that the description is true of, in town 3.
+fn those(from: Pose, description: Description) -> List<Place> {
+  streets = puzzle.generate(3).streets
+  (behind, view) = (sight.look_back(streets, from), sight.look(streets, from))
+  var found = List<Place>()
+  for steps, stop in view {
+    for side in Side.all {
+      if stop.on(side) is :building(place)
+          and description.holds(behind, view, Lot { steps, side }) {
+        found.push(place)
+      }
+    }
+  }
+
+  found
+}
+
+// The café, the park, the school and the pharmacy are on her left. The other café, the station, the
+// bakery and the museum are on her right.
+const between_the_cafes = at(1, 2, :east)
+
+test "across the street and the next block are told apart" {
+  expect those(between_the_cafes, :across_from(:school)) == [:bakery]
+  expect those(between_the_cafes, :next_to(:school)) == [:park, :pharmacy]
+  expect those(between_the_cafes, :next_to(:cafe)) == [:park, :station]
+}
+
+test "between is anywhere between, in either order, on the same side as both" {
+  expect those(between_the_cafes, each(:between(:cafe, :museum), :between(:museum, :cafe)))
+    == [:station, :bakery]
+  expect those(between_the_cafes, :between(:park, :museum)) == []
+  expect those(between_the_cafes, :between(:station, :station)) == []
+}
+
+test "what's directly across is neither before nor after" {
+  expect those(between_the_cafes, :before(:building(:park))) == [:cafe, :cafe]
+  expect those(between_the_cafes, :after(:building(:school))) == [:pharmacy, :museum]
+  expect those(at(7, 2, :west), :before(:building(:school))) == [:museum, :pharmacy]
+}
+
+test "a landmark may be behind her, but not in another street" {
+  expect those(at(4, 2, :east), :next_to(:station)) == [:bakery]
+  expect those(at(5, 2, :east), :next_to(:station)) == [:bakery]
+  expect those(at(6, 2, :east), :after(:light)) == [:pharmacy, :museum]
+  expect those(at(6, 2, :east), :between(:cafe, :museum)) == []
+  expect those(between_the_cafes, :next_to(:church)) == []
+}
+
+test "a building touches the corner where she would turn" {
+  expect those(between_the_cafes, each(:at_corner, :blocks_away(1)))
+    == [:cafe, :cafe, :park, :station]
+  expect those(at(4, 2, :east), :at_corner) == [:school, :bakery]
+  expect those(at(4, 2, :east), :blocks_away(2)) == [:pharmacy, :museum]
+  expect those(between_the_cafes, :at_end) == [:pharmacy, :museum]
+  expect those(between_the_cafes, :blocks_away(5)) == []
+}
