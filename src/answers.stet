@@ -68,7 +68,8 @@ spec fn changes_only_the_gap(asked: Clause, question: Question, filled: Clause) 
       and now.noun == was.noun
     :unknown_word(_)
       | :not_understood
-      | :doubt(:too_few(_, _) | :not_here(_) | :no_street(_) | :street_ends) => false
+      | :doubt(:too_few(_, _) | :not_here(_) | :none_fits(_, _) | :no_street(_) | :street_ends) =>
+        false
   }
 }
 

@@ -1,10 +1,11 @@
 // What the visitor says, in Spanish with a translation.
+import ./description { Description }
 import ./geometry { Side }
 import ./meaning { Question }
 import ./sight { Feature, Stop }
 import ./target { Doubt }
 import ./town { Gender, Place }
-import ./words { side_name }
+import ./words { number_name, side_name }
 
 pub data Speech { spanish: Text, english: Text }
 
@@ -33,8 +34,7 @@ pub fn lost(here: Stop) -> Speech {
 
 fn whereabouts(here: Stop) -> Speech {
   match (here.left, here.right) {
-    (:building(left), :building(right)) =>
-      say("entre {the(left)} y {the(right)}", "between the {left.english} and the {right.english}")
+    (:building(left), :building(right)) => between(left, right)
     (:building(place), _) | (_, :building(place)) => say(
       "delante {of_the(place)}, y aquí no venden pan",
       "outside the {place.english}, and they don't sell bread here",
@@ -86,12 +86,10 @@ fn doubting(doubt: Doubt) -> Speech {
     }
     :before_or_after(place) =>
       say("¿Antes o después {of_the(place)}?", "Before or after the {place.english}?")
-    :too_few(feature, 0) => {
-      name = name_of(feature).counted(0)
-      say(
-        "Por delante no veo {name.spanish}. ¿Qué hago?",
-        "Ahead I see {name.english}. What should I do?",
-      )
+    :too_few(feature, 0) => not_ahead(name_of(feature).counted(0))
+    :none_fits(feature, description) => {
+      (name, place) = (name_of(feature).counted(0), describing(description))
+      not_ahead(say("{name.spanish} {place.spanish}", "{name.english} {place.english}"))
     }
     :too_few(feature, seen) => {
       name = name_of(feature).counted(seen)
@@ -112,11 +110,39 @@ fn doubting(doubt: Doubt) -> Speech {
   }
 }
 
+fn not_ahead(missing: Speech) -> Speech {
+  say(
+    "Por delante no veo {missing.spanish}. ¿Qué hago?",
+    "Ahead I see {missing.english}. What should I do?",
+  )
+}
+
+fn describing(description: Description) -> Speech {
+  match description {
+    :across_from(place) => relative_to(:building(place), "enfrente", "opposite")
+    :next_to(place) => relative_to(:building(place), "al lado", "next to")
+    :between(one, other) => between(one, other)
+    :before(landmark) => relative_to(landmark, "antes", "before")
+    :after(landmark) => relative_to(landmark, "después", "after")
+    :at_corner => say("en la esquina", "on the corner")
+    :at_end => say("al final de la calle", "at the end of the street")
+    :blocks_away(1) => say("a una cuadra", "one block away")
+    :blocks_away(count) => say("a {number_name(count)} cuadras", "{count} blocks away")
+  }
+}
+
+fn relative_to(landmark: Feature, spanish: Str, english: Str) -> Speech {
+  name = name_of(landmark)
+  say("{spanish} {name.of_the()}", "{english} the {name.english}")
+}
+
+fn between(one: Place, other: Place) -> Speech {
+  say("entre {the(one)} y {the(other)}", "between the {one.english} and the {other.english}")
+}
+
 fn the(place: Place) -> Text { "{place.gender.article} {place.spanish}" }
 
-fn of_the(place: Place) -> Text {
-  if place.gender is :masculine { "del {place.spanish}" } else { "de la {place.spanish}" }
-}
+fn of_the(place: Place) -> Text { name_of(:building(place)).of_the() }
 
 data Name { spanish: Text, gender: Gender, english: Text, side: Side? = none }
 
@@ -135,6 +161,10 @@ fn name_of(feature: Feature) -> Name {
     :building_on(place, side) => Name { ..name_of(:building(place)), side }
     :end => Name { spanish: "final", gender: :masculine, english: "end" }
   }
+}
+
+fn Name.of_the(self) -> Text {
+  if @gender is :masculine { "del {@spanish}" } else { "de la {@spanish}" }
 }
 
 // Everything that a town has two of forms its plural with an s.

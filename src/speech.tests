@@ -29,3 +29,22 @@ test "she says where she has ended up" {
   )
   expect lost(sight.stop_at(sample_town(), pose)).spanish == "Estoy {said}. ¿Y ahora?"
 }
+
+test "she names a description that nothing fits" {
+  (description, spanish, english) = each(
+    (Description.across_from(:bank), "enfrente del banco", "opposite the bank"),
+    (:next_to(:school), "al lado de la escuela", "next to the school"),
+    (:between(:park, :church), "entre el parque y la iglesia", "between the park and the church"),
+    (:before(:light), "antes del semáforo", "before the traffic light"),
+    (:after(:building(:museum)), "después del museo", "after the museum"),
+    (:at_corner, "en la esquina", "on the corner"),
+    (:at_end, "al final de la calle", "at the end of the street"),
+    (:blocks_away(1), "a una cuadra", "one block away"),
+    (:blocks_away(2), "a dos cuadras", "2 blocks away"),
+    (:blocks_away(11), "a 11 cuadras", "11 blocks away"),
+  )
+  expect doubting(:none_fits(:building(:bakery), description)) == say(
+    "Por delante no veo ninguna panadería {spanish}. ¿Qué hago?",
+    "Ahead I see no bakery {english}. What should I do?",
+  )
+}

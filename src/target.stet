@@ -1,4 +1,5 @@
 // Finding the one stop in a view that a phrase such as "the second street on the right" means.
+import ./description { Description, Lot }
 import ./geometry { Side }
 import ./sight { Count, Feature, Stop, count }
 import ./town { Place }
@@ -12,7 +13,14 @@ pub type Pick =
   | last
 
 // If it `is_here`, it has to be where she stands or one step on, as in "está aquí".
-pub data Target { feature: Feature, pick: Pick, is_here: Bool = false }
+pub data Target {
+  feature: Feature,
+  pick: Pick,
+  is_here: Bool = false,
+  // Only a building has these. How many were said after its side only decides which she objects to.
+  descriptions: List<Description> = [],
+  after_side: Size = 0,
+}
 
 // Why she can't follow a clause in this street. The first three are ambiguous, and the others
 // impossible.
@@ -22,11 +30,17 @@ pub type Doubt =
   | before_or_after(Place)
   | too_few(Feature, seen: Int)
   | not_here(Feature)
+  | none_fits(Feature, Description)
   | no_street(Side)
   | street_ends
 
 // Says whether a speaker could mean this stop by the target.
-pub spec fn could_mean(view: [Stop], target: Target, index: Int) -> Bool {
+pub spec fn could_mean(behind: [Stop], view: [Stop], target: Target, index: Int) -> Bool {
+  if target.descriptions.size == 0 { return could_name(view, target, index) }
+  fits(behind, view, target, index, :left) or fits(behind, view, target, index, :right)
+}
+
+spec fn could_name(view: [Stop], target: Target, index: Int) -> Bool {
   if target.is_here and index > 1 { return false }
   0 <= index < view.size and view[index].has(target.feature) and match target.pick {
     :only => true
@@ -44,34 +58,49 @@ pub spec fn is_nth_from(view: [Stop], feature: Feature, n: Int, start: Int, inde
     and view[start..index].count(stop => stop.has(feature)) == n - 1
 }
 
+// Says whether the building on that side of the stop fits everything that was said.
+pub spec fn fits(behind: [Stop], view: [Stop], target: Target, index: Int, side: Side) -> Bool {
+  if target.is_here and index > 1 { return false }
+  0 <= index < view.size
+    and match target.feature {
+      :building(place) => view[index].on(side) == :building(place)
+      :building_on(place, told) => side == told and view[index].on(side) == :building(place)
+      else => false
+    }
+    and is_picked(view, target, index)
+    and every said in target.descriptions { description.is_true(behind, view, said, index, side) }
+}
+
+// Two buildings that face each other share a stop, and she asks which is meant all the same.
+spec fn is_either_side(behind: [Stop], view: [Stop], target: Target, index: Int) -> Bool {
+  target.descriptions.size > 0
+    and target.pick is :only
+    and fits(behind, view, target, index, :left)
+    and fits(behind, view, target, index, :right)
+}
+
 // Says whether the target could mean this stop, and no other.
-pub spec fn must_mean(view: [Stop], target: Target, index: Int) -> Bool {
-  could_mean(view, target, index) and every other in 0..view.size {
-    if could_mean(view, target, other) { other == index }
-  }
+pub spec fn must_mean(behind: [Stop], view: [Stop], target: Target, index: Int) -> Bool {
+  could_mean(behind, view, target, index)
+    and not is_either_side(behind, view, target, index)
+    and every other in 0..view.size {
+      if could_mean(behind, view, target, other) { other == index }
+    }
 }
 
 // Returns how many steps away the target is.
-pub fn locate(view: [Stop], target: Target) -> Size fails Doubt {
+pub fn locate(behind: [Stop], view: [Stop], target: Target) -> Size fails Doubt {
   require view.size >= 1
 
   // She never guesses: the stop that she settles on is the only one that could be meant.
-  claim if succeeds { could_mean(view, target, result) }
-  claim if succeeds {
-    every other in 0..view.size {
-      if could_mean(view, target, other) { other == result }
-    }
-  }
+  claim if succeeds { must_mean(behind, view, target, result) }
 
   // Nor does she ask without need.
   claim if fails {
-    every one in 0..view.size {
-      if could_mean(view, target, one) {
-        any other in 0..view.size { other != one and could_mean(view, target, other) }
-      }
-    }
+    every one in 0..view.size { not must_mean(behind, view, target, one) }
   }
 
+  if not target.descriptions.is_empty() { return choose_described(behind, view, target) }
   if not target.is_here { return choose(view, target) }
 
   // What's further on can't be meant, but it does decide which is the last.
@@ -103,6 +132,85 @@ fn choose(view: [Stop], target: Target) -> Size fails Doubt {
     :from_here(n) => nth_from(view, feature, n, 0) else fail too_few(view, feature)
     :last => view.find_last_where(stop => stop.has(feature)) else fail Doubt.too_few(feature, 0)
   }
+}
+
+fn choose_described(behind: [Stop], view: [Stop], target: Target) -> Size fails Doubt {
+  lots = named_lots(view, target)
+  fitting = lots.filter(
+    lot => is_on_its_side(target.feature, lot)
+      and target.descriptions.all(said => said.holds(behind, view, lot))
+  )
+  first = fitting.first() else fail misfit(behind, view, target, lots)
+  if target.pick is :only and fitting.size > 1 { fail Doubt.which_one(target.feature) }
+  if fitting.any(lot => lot.steps != first.steps) { fail Doubt.count_this_one(target.feature) }
+  first.steps
+}
+
+// Returns the buildings that the target's name, ordinal and "aquí" leave, on either side.
+fn named_lots(view: [Stop], target: Target) -> List<Lot> {
+  var lots = List<Lot>()
+  :building(place) = on_either_side(target.feature) else return lots
+  for steps, stop in view {
+    if target.is_here and steps > 1 or not is_picked(view, target, steps) { continue }
+    if stop.left == :building(place) { lots.push(Lot { steps, side: :left }) }
+    if stop.right == :building(place) { lots.push(Lot { steps, side: :right }) }
+  }
+
+  lots
+}
+
+fn on_either_side(feature: Feature) -> Feature {
+  if feature is :building_on(place, _) { :building(place) } else { feature }
+}
+
+fn is_on_its_side(feature: Feature, lot: Lot) -> Bool {
+  if feature is :building_on(_, side) { lot.side == side } else { true }
+}
+
+// This counts buildings and not stops. Of two that face each other, either may be the first.
+fn is_picked(view: [Stop], target: Target, steps: Size) -> Bool {
+  require steps < view.size
+
+  feature = target.feature
+  earlier = count_buildings(view[..steps], feature)
+  through = count_buildings(view[..steps + 1], feature)
+  beside_her = count_buildings(view[..1], feature)
+  match target.pick {
+    :only => true
+    :nth(n) => earlier < n <= through or earlier - beside_her < n <= through - beside_her
+    :ahead(n) => earlier - beside_her < n <= through - beside_her
+    :from_here(n) => earlier < n <= through
+    :last => through == count_buildings(view, feature)
+  }
+}
+
+fn count_buildings(view: [Stop], feature: Feature) -> Size {
+  :building(place) = feature else return count(view, feature)
+  count(view, :building_on(place, :left)) + count(view, :building_on(place, :right))
+}
+
+// Names the first thing said that leaves none of the lots.
+fn misfit(behind: [Stop], view: [Stop], target: Target, take lots: List<Lot>) -> Doubt {
+  feature = target.feature
+  if lots.is_empty() and target.is_here { return :not_here(feature) }
+  if lots.is_empty() and target.pick is not :only {
+    return :too_few(
+      feature,
+      count_buildings(view[if target.pick is :ahead(_) { 1 } else { 0 }..], feature),
+    )
+  }
+
+  for index, said in target.descriptions {
+    if target.descriptions.size - index == target.after_side {
+      lots.retain(lot => is_on_its_side(feature, lot))
+      if lots.is_empty() { break }
+    }
+
+    lots.retain(lot => said.holds(behind, view, lot))
+    if lots.is_empty() { return :none_fits(on_either_side(feature), said) }
+  }
+
+  :too_few(feature, 0)
 }
 
 // If only the side is wrong, she asks as she does about "está a la derecha".

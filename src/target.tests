@@ -2,7 +2,11 @@ import ./geometry { Pose }
 import ./samples { at, sample_town }
 
 fn steps_to(pose: Pose, feature: Feature, pick: Pick) -> Size {
-  locate(sight.look(sample_town(), pose), Target { feature, pick })
+  find(pose, Target { feature, pick })
+}
+
+fn find(pose: Pose, target: Target) -> Size {
+  locate(sight.look_back(sample_town(), pose), sight.look(sample_town(), pose), target)
 }
 
 test "the second on the right skips a street that opens only on the left" {
@@ -27,4 +31,41 @@ test "at a side street, a count may or may not include it" {
 test "that's no question if the street is on her other side, or only one count works" {
   expect steps_to(at(4, 2, :east), :side_street(:left), :nth(1)) == 2
   expect steps_to(at(4, 2, :east), :side_street(:right), :nth(3)) == 4
+}
+
+// One café is on her left, across from the museum, and the next on her right, across from the
+// hotel.
+fn cafe(take descriptions: List<Description>, pick: Pick = :only) -> Target {
+  Target { feature: :building(:cafe), pick, descriptions }
+}
+
+test "a description picks out a café, unless both fit" {
+  from = at(1, 2, :east)
+  expect find(from, cafe([:across_from(:museum)])) == 2
+  expect find(from, cafe([:after(:light), :next_to(:museum)])) == 4
+  expect find(from, cafe([:after(:light)])) fails :which_one(_)
+  expect find(from, cafe([:after(:light)], :nth(2))) == 4
+  expect find(from, Target { ..cafe([:after(:light)]), is_here: true }) fails :not_here(_)
+}
+
+test "an ordinal counts every café, and the one that it picks has to fit" {
+  expect find(at(1, 2, :east), cafe([:across_from(:hotel)], :nth(2))) == 4
+  expect find(at(1, 2, :east), cafe([:across_from(:hotel)], :nth(1))) fails :none_fits(_, _)
+  expect find(at(1, 2, :east), cafe([:across_from(:hotel)], :nth(3))) fails :too_few(_, 2)
+  expect find(at(3, 2, :east), cafe([:across_from(:hotel)], :nth(1))) == 2
+  expect find(at(3, 2, :east), cafe([:after(:light)], :nth(1))) fails :count_this_one(_)
+}
+
+test "she objects to the first description or side that leaves no building" {
+  from = at(1, 2, :east)
+  both = cafe([:across_from(:museum), :across_from(:hotel)])
+  expect find(from, both) fails :none_fits(_, :across_from(:hotel))
+
+  on_right = Target { ..both, feature: :building_on(:cafe, :right) }
+  expect find(from, on_right) fails :none_fits(:building(:cafe), :across_from(:hotel))
+  expect find(from, Target { ..on_right, after_side: 1 }) fails :too_few(
+    :building_on(:cafe, :right),
+    0,
+  )
+  expect find(from, Target { ..on_right, after_side: 2 }) fails :none_fits(_, :across_from(:museum))
 }

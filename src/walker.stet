@@ -41,14 +41,14 @@ spec fn could_turn_at(
 
 // Says whether the instruction has just one meaning in this street, which takes her that many steps
 // along it before any turn.
-pub spec fn sends_her(view: [Stop], instruction: Instruction, steps: Int) -> Bool {
+pub spec fn sends_her(behind: [Stop], view: [Stop], instruction: Instruction, steps: Int) -> Bool {
   0 <= steps < view.size and match instruction {
     :set_off(leaves_corner) => view.size > 1
       and steps == if leaves_corner and view[0].has(:corner) { 1 } else { 0 }
-    :go_to(goal) => must_mean(view, goal, steps)
-    :go_past(landmark) => must_mean(view, landmark, steps - 1)
+    :go_to(goal) => must_mean(behind, view, goal, steps)
+    :go_past(landmark) => must_mean(behind, view, landmark, steps - 1)
     :turn(side, relation, landmark) => any index in 0..view.size {
-      must_mean(view, landmark, index)
+      must_mean(behind, view, landmark, index)
         and could_turn_at(view, side, relation, landmark.feature, index, steps)
         and every other in 0..view.size {
           if could_turn_at(view, side, relation, landmark.feature, index, other) { other == steps }
@@ -59,21 +59,31 @@ pub spec fn sends_her(view: [Stop], instruction: Instruction, steps: Int) -> Boo
 }
 
 // Returns how many steps away the side street is that she should turn into.
-fn find_turning(view: [Stop], side: Side, relation: Relation, landmark: Target) -> Size
-    fails Doubt {
+fn find_turning(
+  behind: [Stop],
+  view: [Stop],
+  side: Side,
+  relation: Relation,
+  landmark: Target,
+) -> Size fails Doubt {
   require view.size >= 1
 
   claim if succeeds { result < view.size and view[result].has(:side_street(side)) }
   claim if succeeds and relation is :at and landmark.feature is not :building(_) {
-    could_mean(view, landmark, result)
+    could_mean(behind, view, landmark, result)
   }
 
-  claim if succeeds { sends_her(view, :turn(side, relation, landmark), result) }
+  claim if succeeds {
+    sends_her(behind, view, :turn(side, relation, landmark), result)
+  }
+
   claim every steps in 0..view.size {
-    if sends_her(view, :turn(side, relation, landmark), steps) { succeeds and result == steps }
+    if sends_her(behind, view, :turn(side, relation, landmark), steps) {
+      succeeds and result == steps
+    }
   }
 
-  index = locate(view, landmark)
+  index = locate(behind, view, landmark)
   before = view[..index].find_last_where(stop => stop.has(:side_street(side)))
   after = view[index + 1..]
     .find_where(stop => stop.has(:side_street(side)))
@@ -133,13 +143,14 @@ pub fn follow(streets: Town, from: Pose, instruction: Instruction) -> List<Pose>
   }
 
   // She follows an instruction if and only if it has just one meaning from where she stands.
+  spec passed = sight.look_back(streets, from)
   spec seen = sight.look(streets, from)
   claim if succeeds {
-    sends_her(seen, instruction, result.size - turning_steps(instruction))
+    sends_her(passed, seen, instruction, result.size - turning_steps(instruction))
   }
 
   claim every steps in 0..seen.size {
-    if sends_her(seen, instruction, steps) {
+    if sends_her(passed, seen, instruction, steps) {
       succeeds and result.size == steps + turning_steps(instruction)
     }
   }
@@ -154,7 +165,7 @@ pub fn follow(streets: Town, from: Pose, instruction: Instruction) -> List<Pose>
   // She walks straight to what was named, as she sees it from where she stands.
   claim if succeeds and instruction is :go_to(goal) {
     result == straight_on(from, result.size)
-      and could_mean(sight.look(streets, from), goal, result.size)
+      and could_mean(passed, seen, goal, result.size)
       and sight.is_at(streets, from.ahead(result.size), goal.feature)
   }
 
@@ -168,23 +179,24 @@ pub fn follow(streets: Town, from: Pose, instruction: Instruction) -> List<Pose>
   claim if succeeds
       and instruction is :turn(_, :at, corner)
       and corner.feature is not :building(_) {
-    could_mean(sight.look(streets, from), corner, result.size - 2)
+    could_mean(passed, seen, corner, result.size - 2)
   }
 
+  behind = sight.look_back(streets, from)
   view = sight.look(streets, from)
   match instruction {
     :set_off(leaves_corner) => {
       if view[0].is_end { fail Doubt.street_ends }
       straight_on(from, if leaves_corner and view[0].has(:corner) { 1 } else { 0 })
     }
-    :go_to(goal) => straight_on(from, locate(view, goal))
+    :go_to(goal) => straight_on(from, locate(behind, view, goal))
     :go_past(landmark) => {
-      steps = locate(view, landmark)
+      steps = locate(behind, view, landmark)
       if view[steps].is_end { fail Doubt.street_ends }
       straight_on(from, steps + 1)
     }
     :turn(side, relation, landmark) => {
-      steps = find_turning(view, side, relation, landmark)
+      steps = find_turning(behind, view, side, relation, landmark)
       turned = from.ahead(steps).turned(side)
       straight_on(from, steps) + [turned, turned.ahead(1)]
     }

@@ -80,6 +80,11 @@ const numbers = [
   "una un uno", "dos", "tres", "cuatro", "cinco", "seis", "siete", "ocho", "nueve", "diez",
 ]
 
+// Returns the number as it's said before a feminine noun.
+pub fn number_name(count: Count) -> Text {
+  if numbers.get(count - 1) is some(spellings) { spellings.cut(' ').0 } else { "{count}" }
+}
+
 const ordinal_stems: List<(Rank, Text)> = [
   (:nth(1), "primer"),
   (:nth(2), "segund"),
