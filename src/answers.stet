@@ -78,6 +78,7 @@ spec fn is_plain_answer(asked: Clause, question: Question, reply: Clause) -> Boo
   reply.verb is none
     and not reply.is_muddled
     and reply.unknown_word is none
+    and reply.descriptions.size == 0
     and match (question, reply.side, reply.complement) {
       (:which_side | :straight_or_right, some(_), none) => not reply.is_straight
       (:straight_or_right, none, none) => reply.is_straight
@@ -140,6 +141,7 @@ fn fill(asked: Clause, question: Question, reply: Clause) -> Clause? {
   }
 
   if reply.verb is not none or reply.is_muddled or reply.unknown_word is not none { return none }
+  if not reply.descriptions.is_empty() { return none }
   var clause = Clause {
     ..asked,
     typed: "{asked.typed}… {reply.typed}",

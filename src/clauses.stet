@@ -1,4 +1,5 @@
 // Splits directions into clauses. One that makes sense has at most one verb.
+import ./description { Description }
 import ./geometry { Side }
 import ./meaning
 import ./phrases { Mention, Part, Phrase }
@@ -19,6 +20,9 @@ pub data Clause {
   is_there: Bool = false,
   // How far or where, or else a yes or a no.
   complement: Part? = none,
+  // What it says of where a building is, in order, and how many of those came after its side.
+  descriptions: List<Description> = [],
+  after_side: Size = 0,
   unknown_word: Text? = none,
   // It has a stray word, or two phrases for one field.
   is_muddled: Bool = false,
@@ -331,6 +335,7 @@ spec fn holds(clause: Clause, part: Part) -> Bool {
     :there => clause.is_there
     :straight_or_right => clause.is_straight_or_right
     :distance(_, _) | :after_blocks(_) | :mention(_) | :answer(_) => clause.complement == part
+    :description(said) => clause.descriptions.has(said)
     :unknown(_) => clause.unknown_word is not none
     :stray | :link | :comma | :courtesy => false
   }
@@ -346,6 +351,10 @@ fn Clause.add(edit self, part: Part) {
     :straight_or_right => @is_straight_or_right = true
     :distance(_, _) | :after_blocks(_) | :mention(_) | :answer(_) => {
       if @complement is none { @complement = part } else { @is_muddled = true }
+    }
+    :description(said) => {
+      @descriptions.push(said)
+      if @side is not none { @after_side += 1 }
     }
     :unknown(word) => if @unknown_word is none { @unknown_word = word }
     :stray => @is_muddled = true

@@ -111,6 +111,11 @@ pub fn instruction(clause: Clause) -> Instruction fails Question {
       == (clause.is_here and (clause.verb == :be or clause.verb is none and clause.side is none))
   }
 
+  // She heeds every description, and adds none.
+  claim if succeeds {
+    (target_of(result)?.descriptions else []) == clause.descriptions
+  }
+
   // A turn is before or after something exactly when the clause says so.
   claim if succeeds and result is :turn(_, relation, _) {
     (relation is :before) == (clause.mention()?.preposition == :before)
@@ -138,6 +143,7 @@ pub fn instruction(clause: Clause) -> Instruction fails Question {
 
   if clause.unknown_word is some(word) { fail Question.unknown_word(word) }
   if clause.is_muddled { fail Question.not_understood }
+  if not clause.descriptions.is_empty() and clause.verb != :be { fail Question.not_understood }
 
   // "No gires" isn't a turn that only lacks a side.
   if clause.complement is some(:answer(_)) { fail Question.not_understood }
@@ -239,6 +245,7 @@ fn pointing(clause: Clause) -> Instruction fails Question {
   feature: Feature = match clause.side {
     some(side) => :building_on(place, side)
     none if clause.is_straight or clause.is_here or clause.is_there => :building(place)
+    none if not clause.descriptions.is_empty() => :building(place)
     none => fail Question.which_side
   }
 
@@ -246,6 +253,8 @@ fn pointing(clause: Clause) -> Instruction fails Question {
     feature,
     pick: pick_of(clause.mention()?.rank, clause.counts_here),
     is_here: clause.is_here,
+    descriptions: clause.descriptions,
+    after_side: clause.after_side,
   })
 }
 
@@ -346,6 +355,7 @@ spec fn is_well_formed(clause: Clause) -> Bool {
   clause.unknown_word is none
     and not clause.is_muddled
     and not clause.is_straight_or_right
+    and (clause.descriptions.size == 0 or clause.verb == :be)
     and match (clause.verb, clause.side, clause.complement) {
       (some(:go), none, none) => clause.leads_into is not none
       (some(:go), none, some(:distance(_, _))) => true
@@ -358,8 +368,9 @@ spec fn is_well_formed(clause: Clause) -> Bool {
       (some(:cross), none, some(:mention(crossed))) =>
         crossed.preposition is none and crossed.noun == :street
       (some(:pass), none, some(:mention(passed))) => passed.preposition is none
-      (some(:be), some(_), none) => true
-      (some(:be), some(_), some(:mention(subject))) =>
+      (some(:be), none, _) if clause.descriptions.size == 0 => false
+      (some(:be), _, none) => true
+      (some(:be), _, some(:mention(subject))) =>
         subject.preposition is none and subject.noun is some(:building(_))
       (some(:turn_around), none, none) => true
       else => false

@@ -1,12 +1,13 @@
 // Groups words into phrases, such as "a la derecha", and corrects the grammar of each.
-part mentions
+part bearings, mentions
 
 import text_search
 import unicode
+import ./description { Description }
 import ./geometry { Side }
 import ./sight { Count }
 import ./slips { Slip }
-import ./town { Gender }
+import ./town { Gender, Place }
 import ./words { Meaning, Noun, Preposition, Rank, Unit, Verb, Word }
 
 pub type Part =
@@ -17,6 +18,7 @@ pub type Part =
   | distance(Count, Unit)
   | after_blocks(Count)
   | mention(Mention)
+  | description(Description)
   | here
   | there
   | answer(Bool)
@@ -54,6 +56,10 @@ pub fn read(
     if part is :verb(verb) { reader.verb = verb }
     if part is :link { reader.verb = none }
     if part is :mention(mention) { reader.topic = mention.noun else :street }
+    if part is :description(_) and reader.input[reader.position - 1].meaning is :noun(last) {
+      reader.topic = last
+    }
+
     found.push(Phrase {
       part,
       typed: reader.input[start..reader.position].map(word => word.typed).join(" "),
@@ -135,6 +141,7 @@ fn Reader.read_part(edit self, previous: Part) -> Part {
   @read_idiom()
     else @read_side(previous)
     else @read_distance()
+    else @read_bearing().map(said => Part.description(said))
     else @read_step_number(previous)
     else @read_mention(previous)
     else @read_word()

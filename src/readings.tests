@@ -217,6 +217,8 @@ test "a real word that looks like one of hers is never corrected, or walked as t
     "pasear por el museo",
     "gira a la derecha ante el hotel",
     "¿cuánto, a la derecha?",
+    "está justo al hotel",
+    "entra el café y el hotel",
   )
   for start in all_poses() {
     heard = outcome(start, [line])

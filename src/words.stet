@@ -73,7 +73,7 @@ const verbs: List<(Verb, Text, Text)> = [
   (:turn_around, "da date dese", "dar das"),
   (:cross, "cruza cruce", "cruzar cruzas cruzo cruces"),
   (:pass, "pasa pase", "pasar pasas paso pases"),
-  (:be, "está queda estará", "es estar estás ser"),
+  (:be, "está queda estará verás verá", "es estar estás ser"),
 ]
 
 const numbers = [
@@ -122,6 +122,7 @@ const other_words: List<(Meaning, Text)> = [
   (:courtesy, "hola gracias perdón señora usted bueno pues vale"),
   (:particle, "el la los las de del tu su mano hacia más favor llegar"),
   (:particle, "todo recto recta derecho adelante delante frente media medio vuelta"),
+  (:particle, "enfrente lado junto entre"),
 ]
 
 data Entry { spelling: Text, meaning: Meaning }
@@ -198,6 +199,7 @@ pub fn split(line: Str) -> List<Word> {
       found[index].meaning = :particle
     }
 
+    if joins_landmarks(found, index) { found[index].meaning = :particle }
     if means_finally(found[index..]) {
       found[index].meaning = :link
       found[index + 1].spelling = "último"
@@ -206,6 +208,17 @@ pub fn split(line: Str) -> List<Word> {
   }
 
   found
+}
+
+// The "y" in "entre el banco y el museo" ends no clause, even if she can't use what it joins.
+fn joins_landmarks(line: [Word], index: Size) -> Bool {
+  if line[index].spelling != "y" { return false }
+  opener = line[..index].last_where(word => word.spelling is "entre" | "y" or starts_anew(word))
+  opener?.spelling == "entre" and line.get(index + 1) is some(next) and not starts_anew(next)
+}
+
+fn starts_anew(word: Word) -> Bool {
+  word.meaning is :link | :verb(_) | :misconjugated(_, _) | :preposition(:after)
 }
 
 // "Por último" joins clauses, unless a noun follows. A typo that's as close to "último" as to
@@ -259,7 +272,8 @@ const min_mistyped_size = 5
 
 // These are real words too, and not typos. They have no accents.
 const look_alikes =
-  "porque hora ante cuanto cuanta mirar miras mires pagar parar paras pares pasear"
+  "porque hora ante cuanto cuanta mirar miras mires pagar parar paras pares pasear "
+    + "justo punto entra entro veas seras"
 
 // A typo is forgiven only if every word that it could be has the same meaning.
 fn mistyped_entry(key: Str) -> Entry? {

@@ -1,0 +1,76 @@
+// Phrases that place a building by its neighbors, such as "enfrente del banco".
+part of phrases
+
+type Bearing = across_from | next_to | between
+
+// Each has the words that are typed, how they should read, and what they mean.
+const bearings: List<(Text, Opening, Bearing)> = [
+  ("enfrente", leading("enfrente", "de"), :across_from),
+  ("en frente", leading("en frente", "de"), :across_from),
+  ("frente", leading("frente", "a"), :across_from),
+  ("al lado", leading("al lado", "de"), :next_to),
+  ("a el lado", leading("al lado", "de"), :next_to),
+  ("a la lado", leading("al lado", "de"), :next_to),
+  ("a lado", leading("al lado", "de"), :next_to),
+  ("el lado", leading("al lado", "de"), :next_to),
+  ("lado", leading("al lado", "de"), :next_to),
+  ("junto", leading("junto", "a"), :next_to),
+  ("entre", leading("entre", ""), :between),
+]
+
+fn leading(take head: Text, take joiner: Text) -> Opening {
+  Opening { head, joiner, preposition: none }
+}
+
+// A bearing that has been seen and not yet read.
+data Sighting { head_size: Size, opening: Opening, description: Description }
+
+fn Reader.bearing_at(self, offset: Size) -> Sighting? {
+  (typed, opening, bearing) =
+    try bearings.first_where(((head, _, _)) => @spelling(offset, head.words().count()) == head)
+  head_size = typed.words().count()
+  (place, end) = try @building_at(offset + head_size)
+  description: Description = match bearing {
+    :across_from => :across_from(place)
+    :next_to => :next_to(place)
+    :between => {
+      joint = @past_pause(end)
+      if @spelling(joint) != "y" { return none }
+      :between(place, (try @building_at(joint + 1)).0)
+    }
+  }
+
+  Sighting { head_size, opening, description }
+}
+
+// If a building is named there with no ordinal, returns it and the offset after it.
+fn Reader.building_at(self, offset: Size) -> (Place, Size)? {
+  size = @article_size(offset)
+  :noun(:building(place)) = @meaning(offset + size) else return none
+  if @spelling(offset, size).ends_with("esta") { none } else { (place, offset + size + 1) }
+}
+
+fn Reader.read_bearing(edit self) -> Description? {
+  Sighting { head_size, opening, description } = try @bearing_at(0)
+  slip: Slip = match @spelling(0, 2) {
+    "a el" => :contraction("a")
+    "a la" => :gender("lado", :masculine)
+    else => :wording(opening.head)
+  }
+
+  @accept_as(head_size, opening.head, slip)
+  @accept_building(opening)
+  if description is :between(_, _) {
+    @position += @past_pause(0)
+    @accept()
+    @accept_building(leading("y", ""))
+  }
+
+  description
+}
+
+fn Reader.accept_building(edit self, opening: Opening) {
+  (place, _) = @building_at(0) else panic("a building was just seen here")
+  @accept_article(@article_size(0), opening, place.spanish, place.gender)
+  @accept()
+}

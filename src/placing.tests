@@ -1,0 +1,154 @@
+// Says where a building is, in town 3, and checks what she does.
+import ./geometry { Pose }
+import ./samples { at, corrections_in, in_town_3, last_quote }
+import ./visit { Visit }
+import ./speech
+
+// The park, the school and the pharmacy are then ahead on her left, and the station, the bakery and
+// the museum on her right.
+const between_the_cafes = at(1, 2, :east)
+
+fn going_east(line: Str, replies: [Str] = []) -> Visit {
+  var visit = in_town_3(["Gira a la izquierda. Gira a la izquierda. {line}"])
+  for reply in replies {
+    visit.tell(reply)
+    visit.finish_walking()
+  }
+
+  visit
+}
+
+fn has_arrived(visit: Visit) -> Bool { visit.pose == at(5, 2, :east) and visit.status == :arrived }
+
+fn check_misses(visit: Visit, pose: Pose, missing: Str) {
+  expect visit.pose == pose and visit.status is :asking(_, _)
+  expect visit.conversation.last() is some(:question(_, said))
+    and said.spanish == "Por delante no veo {missing}. ¿Qué hago?"
+}
+
+fn check_not_understood(line: Str) {
+  visit = going_east(line)
+  expect visit.pose == between_the_cafes and corrections_in(visit) == []
+  expect visit.status.question() is some(:not_understood | :unknown_word(_))
+  expect last_quote(visit) == line
+}
+
+test "a true description takes her to the bakery" {
+  visit = going_east(
+    each(
+      "La panadería está enfrente de la escuela.",
+      "Está en frente de la escuela.",
+      "Está junto a la estación.",
+      "Queda al lado del museo.",
+      "Está entre el museo y la estación.",
+      "Está entre el café y el museo, a la derecha.",
+      "Sigue recto y verás la panadería frente a la escuela.",
+      "Verá la panadería a la derecha.",
+      "Enfrente de la escuela está la panadería.",
+      "Pasa la estación. Está al lado de la estación.",
+      "La estación está entre el café y el museo y está al lado del museo.",
+    )
+  )
+  expect has_arrived(visit) and visit.conversation[2..] == [:remark(speech.thanks())]
+}
+
+test "she stays where she is, and names a false description" {
+  false_one = each(
+    "al lado de la escuela",
+    "enfrente de la estación",
+    "al lado de la iglesia",
+    "entre el parque y la farmacia",
+    "al lado de la panadería",
+  )
+  line = each("Está _.", "Está a la derecha, _.", "Está _, a la izquierda, junto al banco.")
+  check_misses(
+    going_east(line.replace("_", false_one)),
+    between_the_cafes,
+    "ninguna panadería {false_one}",
+  )
+}
+
+test "a false side that comes first is the one that she names" {
+  visit = going_east("Está enfrente de la escuela, a la izquierda, al lado del banco.")
+  check_misses(visit, between_the_cafes, "ninguna panadería a mi izquierda")
+}
+
+test "the building itself can't be behind her" {
+  visit = going_east("Camina tres cuadras. Está al lado del museo.")
+  check_misses(visit, at(6, 2, :east), "ninguna panadería al lado del museo")
+}
+
+test "a false description gets no thanks, even beside the bakery" {
+  visit = going_east("Sigue hasta la escuela. Está al lado de la escuela.")
+  check_misses(visit, at(5, 2, :east), "ninguna panadería al lado de la escuela")
+}
+
+test "aquí still limits how far she goes" {
+  line = each("Está aquí, enfrente de la escuela.", "Está enfrente de la escuela, aquí.")
+  far = going_east(line)
+  expect far.pose == between_the_cafes
+    and far.status.question() == :doubt(:not_here(:building(:bakery)))
+  expect has_arrived(going_east("Camina dos cuadras. {line}"))
+}
+
+test "if both cafés fit, she asks which" {
+  line = "Gira a la izquierda. El café está al lado del café."
+  expect in_town_3([line]).status.question() == :doubt(:which_one(:building(:cafe)))
+  visit = in_town_3([line, "el segundo"])
+  expect visit.pose == at(0, 3, :south) and visit.status == :listening
+}
+
+test "she asks even if they face each other, and then takes either ordinal" {
+  line = "El café está enfrente del café. Camina una cuadra."
+  expect going_east(line).status.question() == :doubt(:which_one(:building(:cafe)))
+  visit = going_east(line, [each("el primero", "el segundo", "el último")])
+  expect visit.pose == at(2, 2, :east) and visit.status == :listening
+}
+
+test "a slip in a description is corrected, and doesn't stop her" {
+  (line, correct) = each(
+    ("La panadería es enfrente la escuela.", "la panadería está enfrente de la escuela"),
+    ("Está al lado de el museo.", "está al lado del museo"),
+    ("Está a el lado el museo.", "está al lado del museo"),
+    ("Está lado de la museo.", "está al lado del museo"),
+    ("Está junto a el museo.", "está junto al museo"),
+    ("Está junto estación.", "está junto a la estación"),
+    ("Está frente del escuela.", "está frente a la escuela"),
+    ("Esta entre cafe y la museo.", "está entre el café y el museo"),
+    ("Veras la panadería enfrete de la escuela.", "verás la panadería enfrente de la escuela"),
+  )
+  visit = going_east(line)
+  expect has_arrived(visit)
+  expect corrections_in(visit) is [:correction(wording, _)] and wording == correct
+}
+
+test "a description that's beyond her is quoted whole, and neither corrected nor walked" {
+  check_not_understood(
+    each(
+      "está a la derecha del museo",
+      "está detrás de la iglesia",
+      "está a la derecha, cerca del museo",
+      "está delante de la escuela",
+      "está justo enfrente de la escuela",
+      "es al lado del segundo café",
+      "está al lado del semáforo",
+      "está entre el primer café y el museo",
+      "está entre el semáforo y al museo",
+      "está entre el café",
+      "está enfrente",
+      "gira a la derecha enfrente del parque",
+      "enfrente del parque, gira a la derecha",
+      "sigue recto al lado del parque",
+      "da media vuelta junto al café",
+      "enfrente de la escuela",
+    )
+  )
+}
+
+test "a description is never dropped from an answer to another question" {
+  (line, reply) = each(
+    ("La panadería está.", "a la derecha, al lado de la escuela"),
+    ("Sigue recto.", "dos cuadras, enfrente del banco"),
+  )
+  expect going_east(line, [reply]).status == going_east(line).status
+}
