@@ -1,5 +1,26 @@
-// Phrases that place a building by its neighbors, such as "enfrente del banco".
+// Phrases that say where a building is. A bearing, such as "enfrente del banco", has no other use.
 part of phrases
+
+// Returns what the phrase means after "está". Elsewhere, "antes del banco" says where to turn.
+pub fn Phrase.description(self) -> Description? {
+  match @part {
+    :description(said) => said
+    :after_blocks(count) if @wording.starts_with("a ") => :blocks_away(count)
+    :mention(Mention { preposition: some(preposition), rank: none, noun: some(noun) }) =>
+      description_by(preposition, noun)
+    else => none
+  }
+}
+
+table description_by(preposition: Preposition, noun: Noun) -> Description? {
+  :before    | :building(place) => :before(:building(place))
+  :before    | :light           => :before(:light)
+  :after     | :building(place) => :after(:building(place))
+  :after     | :light           => :after(:light)
+  :at        | :corner          => :at_corner
+  :to or :at | :end             => :at_end
+  _          | _                => none
+}
 
 type Bearing = across_from | next_to | between
 

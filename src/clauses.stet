@@ -50,9 +50,10 @@ pub fn read(
   all = phrases.read(line, topic, is_answer, wants_yes_or_no)
   significant =
     all.filter(phrase => phrase.part is not :courtesy and not is_inside_clause(phrase, all))
-  groups = significant
-    .split_where(phrase => phrase.part is :link)
-    .flat_map(sentence => join_nonsense(join_fragments(split_at_verbs(sentence))))
+  groups = significant.split_where(phrase => phrase.part is :link).flat_map(sentence => {
+    join_nonsense(join_fragments(split_at_verbs(sentence)).map(group => with_descriptions(group)))
+  })
+
   var found = groups.map(group => Clause { ..clause_of(group), typed: as_typed(group, all) })
   for index in 1..found.size { connect(edit found[index - 1], edit found[index]) }
 
@@ -202,8 +203,10 @@ fn join_fragments(take groups: List<List<Phrase>>) -> List<List<Phrase>> {
       some(previous) if is_bare_number(previous[0]) and verb_in(group) is not none => true
       // Either turn could have the place. As one clause with two sides, they make no sense to her.
       some(previous) if is_bare_side(groups[index..]) and has_loose_place(previous) => false
+      some(previous) if stays_a_description(previous, groups[index..]) => false
       some(previous) if has_side(previous) and introduces_plain_turn(groups[index..]) => true
       some(previous) if has_side(group) and not could_take_side(previous) => true
+      some(previous) if is_turn_before_description(previous, group) => true
       some(previous) if verb_in(previous) is none =>
         has_side(previous) and verb_in(group) is not none | some(:be | :turn)
       some(_) => verb_in(group) is not none or introduces_turn(groups[index..])
@@ -214,6 +217,38 @@ fn join_fragments(take groups: List<List<Phrase>>) -> List<List<Phrase>> {
   }
 
   joined
+}
+
+// After "está", a place is where the building is.
+fn with_descriptions(group: [Phrase]) -> List<Phrase> {
+  describes = verb_in(group) == :be
+  group.map(phrase => {
+    if describes and phrase.description() is some(said) {
+      Phrase { ..phrase, part: :description(said) }
+    } else {
+      copy phrase
+    }
+  })
+}
+
+fn is_description(phrase: Phrase) -> Bool { phrase.description() is not none }
+
+// Says whether the first group goes on describing a building, since no turn after it can take it.
+fn stays_a_description(previous: [Phrase], groups: [List<Phrase>]) -> Bool {
+  verb_in(previous) == :be
+    and verb_in(groups[0]) is none
+    and is_description(groups[0][0])
+    and not (has_side(previous) and has_side(groups[0]))
+    and not turn_can_take(groups)
+}
+
+// In "la segunda a la derecha, está enfrente del banco", the first part can't be about the
+// building.
+fn is_turn_before_description(previous: [Phrase], group: [Phrase]) -> Bool {
+  verb_in(group) == :be
+    and group.any(is_description)
+    and previous.any(phrase => is_place(phrase) and not is_description(phrase))
+    and meaning.is_turn(clause_of(previous))
 }
 
 fn has_side(group: [Phrase]) -> Bool { group.any(phrase => phrase.part is :side(_)) }
@@ -252,10 +287,14 @@ fn introduces_plain_turn(groups: [List<Phrase>]) -> Bool {
 
 fn is_place(phrase: Phrase) -> Bool { phrase.part is :mention(_) | :after_blocks(_) }
 
-// Says whether it's a whole turn and then, after a comma, its only place.
+// Says whether it's a whole turn and then, after a comma, its only place. Or it's "está" and a side
+// and then, after a comma, a description that a turn could have.
 fn has_loose_place(group: [Phrase]) -> Bool {
-  place = group.first_where(is_place) else return false
-  verb_in(group) is none | some(:go | :turn)
+  describes = verb_in(group) == :be and is_description(group[group.size - 1])
+  place =
+    group.last_items(if describes { 1 } else { group.size }).first_where(is_place) else return false
+
+  (describes or verb_in(group) is none | some(:go | :turn))
     and has_side(group)
     and group.all(
       phrase => phrase.stretch < place.stretch or phrase.part is not :side(_) | :verb(_)

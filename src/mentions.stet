@@ -85,6 +85,9 @@ fn Reader.read_mention(edit self, previous: Part) -> Part? {
   @accept_ordinal(name, gender)
   if has_noun { @accept() } else if refers_back { @spell_out(name) }
   if mention.noun == :end and @spelling(0, 3) is "de la calle" | "de esta calle" { @accept(3) }
+  if mention.noun == :end and @verb == :be and @spelling(0, 2) == "la calle" {
+    @accept_as(2, "de la calle", :wording("al final de la calle"))
+  }
 
   // "Sigue por esta calle" names no goal.
   is_this_street = mention

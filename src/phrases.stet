@@ -140,7 +140,7 @@ fn Reader.accept_as(edit self, size: Size, correct: Str, take slip: Slip) {
 fn Reader.read_part(edit self, previous: Part) -> Part {
   @read_idiom()
     else @read_side(previous)
-    else @read_distance()
+    else @read_distance(previous)
     else @read_bearing().map(said => Part.description(said))
     else @read_step_number(previous)
     else @read_mention(previous)
@@ -232,7 +232,7 @@ table bare_side(word: Str, verb: Verb?) -> Part? {
 }
 
 // Reads "dos cuadras", or "después de dos cuadras".
-fn Reader.read_distance(edit self) -> Part? {
+fn Reader.read_distance(edit self, previous: Part) -> Part? {
   size = if @spelling(0, 2) == "después de" {
     2
   } else if @spelling(0) is "en" | "a" | "por" {
@@ -250,6 +250,16 @@ fn Reader.read_distance(edit self) -> Part? {
   :unit(unit) = @meaning(size + 1) else {
     if @meaning(size + 1) is not :noun(:street) { return none }
     return @read_counted(size, count, :streets)
+  }
+
+  // "Está dos cuadras" lacks its "a", but "está dos cuadras más adelante" doesn't.
+  if size == 0
+      and unit is :blocks
+      and previous is :verb(:be)
+      and (@ends_clause(2) or @side_opening_size(2) is not none) {
+    @accept_as(0, "a", :wording("a {@spelling(0, 2)}"))
+    _ = @read_counted(0, count, unit)
+    return :after_blocks(count)
   }
 
   @read_counted(size, count, unit)

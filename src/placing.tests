@@ -42,6 +42,13 @@ test "a true description takes her to the bakery" {
       "Queda al lado del museo.",
       "Está entre el museo y la estación.",
       "Está entre el café y el museo, a la derecha.",
+      "Está a la derecha, después del parque, antes del museo.",
+      "Está después del semáforo, después del café.",
+      "Está a dos cuadras.",
+      "Está a tres cuadras, a la derecha.",
+      "Camina dos cuadras. Está en la esquina.",
+      "Pasa la estación. Está en la esquina al lado del museo a una manzana.",
+      "A dos cuadras, a la derecha, verás la panadería.",
       "Sigue recto y verás la panadería frente a la escuela.",
       "Verá la panadería a la derecha.",
       "Enfrente de la escuela está la panadería.",
@@ -59,6 +66,11 @@ test "she stays where she is, and names a false description" {
     "al lado de la iglesia",
     "entre el parque y la farmacia",
     "al lado de la panadería",
+    "antes de la escuela",
+    "antes del semáforo",
+    "a una cuadra",
+    "en la esquina",
+    "al final de la calle",
   )
   line = each("Está _.", "Está a la derecha, _.", "Está _, a la izquierda, junto al banco.")
   check_misses(
@@ -114,6 +126,9 @@ test "a slip in a description is corrected, and doesn't stop her" {
     ("Está junto a el museo.", "está junto al museo"),
     ("Está junto estación.", "está junto a la estación"),
     ("Está frente del escuela.", "está frente a la escuela"),
+    ("Está después el parque.", "está después del parque"),
+    ("Está antes de la museo.", "está antes del museo"),
+    ("Está dos cuadra, a la derecha.", "está a dos cuadras a la derecha"),
     ("Esta entre cafe y la museo.", "está entre el café y el museo"),
     ("Veras la panadería enfrete de la escuela.", "verás la panadería enfrente de la escuela"),
   )
@@ -136,6 +151,13 @@ test "a description that's beyond her is quoted whole, and neither corrected nor
       "está entre el semáforo y al museo",
       "está entre el café",
       "está enfrente",
+      "está después del segundo café",
+      "está antes de la esquina",
+      "está en el semáforo",
+      "está en la segunda esquina",
+      "está después de tres cuadras",
+      "está dos cuadras más adelante",
+      "está a dos cuadras del café",
       "gira a la derecha enfrente del parque",
       "enfrente del parque, gira a la derecha",
       "sigue recto al lado del parque",
@@ -151,4 +173,52 @@ test "a description is never dropped from an answer to another question" {
     ("Sigue recto.", "dos cuadras, enfrente del banco"),
   )
   expect going_east(line, [reply]).status == going_east(line).status
+}
+
+test "she names the first description that's false, after any that are true" {
+  visit = going_east("Está a la derecha, enfrente de la escuela, después del museo.")
+  check_misses(visit, between_the_cafes, "ninguna panadería después del museo")
+}
+
+test "a building at the end touches the last corner" {
+  end = each("al final de la calle", "al final", "al fondo", "a el final la calle")
+  visit = going_east("El museo está {end}.")
+  expect visit.pose == at(7, 2, :east) and visit.status == :listening
+}
+
+test "antes and después go by the way that she faces" {
+  west = "Da media vuelta. Sigue hasta el final. Gira a la derecha. Gira a la derecha."
+  visit = in_town_3(["{west} Está a la izquierda, antes de la estación."])
+  expect visit.pose == at(5, 2, :west) and visit.status == :arrived
+
+  misled = in_town_3(["{west} Está a la izquierda, después de la estación."])
+  check_misses(misled, at(7, 2, :west), "ninguna panadería después de la estación")
+}
+
+test "a place between commas goes with a following turn that can take it" {
+  turn = each("gira a la derecha", "ve a la derecha", "gira, a la derecha")
+  earlier = each("", "antes del museo, ", "enfrente del parque, ")
+  visit = going_east("La estación está a la derecha, {earlier}en la esquina, {turn}.")
+  expect visit.pose == at(4, 3, :south) and visit.status == :arrived
+}
+
+test "it stays with está if the turn can't take it" {
+  (place, turn) = each(
+    ("enfrente del parque", "gira a la derecha"),
+    ("enfrente del parque", "a la derecha"),
+    ("antes del museo", "gira a la derecha en la esquina"),
+    ("antes del museo", "toma la primera a la derecha"),
+    ("antes del museo a dos cuadras", "gira a la derecha"),
+  )
+  visit = going_east("La estación está a la derecha, {place}, {turn}.")
+  expect visit.pose == at(4, 3, :south) and visit.status == :arrived
+}
+
+test "she doesn't guess whether a place is the building's or a bare side's" {
+  check_not_understood("la estación está a la derecha, en la esquina, a la derecha")
+}
+
+test "a turn with no verb can come before a description" {
+  visit = in_town_3(["Gira a la izquierda, la primera a la izquierda, está junto al museo."])
+  expect has_arrived(visit)
 }
