@@ -11,14 +11,21 @@ pub fn complete(asked: Clause, question: Question, line: Str) -> Clause? {
 
   // The answer is the first clause, or the one after a "sí" or "no" that she didn't ask for.
   spec wants_yes_or_no = question is :doubt(:count_this_one(_))
-  spec said = clauses.read(line, asked.topic(), is_answer: true, wants_yes_or_no: wants_yes_or_no)
+  spec said =
+    clauses.read(line, asked.topic(), true, wants_yes_or_no, is_misplaced(asked, question))
   spec skips = said.size > 1 and said[0].is_yes_or_no() and not wants_yes_or_no
   claim if said.size > 0 {
     result == fill(asked, question, said[if skips { 1 } else { 0 }])
   }
 
-  reply = read_reply(line, asked.topic(), question, is_answer: true)
+  wants_place = is_misplaced(asked, question)
+  reply = read_reply(line, asked.topic(), question, is_answer: true, wants_place: wants_place)
   fill(asked, question, try reply.first())
+}
+
+// Says whether she has found nothing that fits an "está" clause.
+fn is_misplaced(asked: Clause, question: Question) -> Bool {
+  asked.meant_verb() is :be and question is :doubt(:too_few(_, _) | :not_here(_) | :none_fits(_, _))
 }
 
 // This drops the first word of "no, gira a la izquierda" or "sí, el segundo", unless she asked for
@@ -28,9 +35,10 @@ pub fn read_reply(
   topic: Noun,
   question: Question?,
   is_answer: Bool = false,
+  wants_place: Bool = false,
 ) -> List<Clause> {
   wants_yes_or_no = question is some(:doubt(:count_this_one(_)))
-  var said = clauses.read(line, topic, is_answer, wants_yes_or_no)
+  var said = clauses.read(line, topic, is_answer, wants_yes_or_no, wants_place)
   if said.size > 1 and said[0].is_yes_or_no() and not wants_yes_or_no { _ = said.remove(0) }
   said
 }
@@ -66,10 +74,18 @@ spec fn changes_only_the_gap(asked: Clause, question: Question, filled: Clause) 
     :doubt(:before_or_after(_)) => filled == Clause { ..kept, complement: filled.complement }
       and filled.mention() is some(now)
       and now.noun == was.noun
-    :unknown_word(_)
-      | :not_understood
-      | :doubt(:too_few(_, _) | :not_here(_) | :none_fits(_, _) | :no_street(_) | :street_ends) =>
-        false
+    // The gap is all that the clause said about where the building is.
+    :doubt(:too_few(_, _) | :not_here(_) | :none_fits(_, _)) => asked.meant_verb() is :be
+      and filled == Clause {
+        ..kept,
+        verb: :be,
+        side: filled.side,
+        descriptions: filled.descriptions,
+        after_side: filled.after_side,
+        is_straight: false,
+        is_there: filled.is_there,
+      }
+    :unknown_word(_) | :not_understood | :doubt(:no_street(_) | :street_ends) => false
   }
 }
 
@@ -78,8 +94,10 @@ spec fn is_plain_answer(asked: Clause, question: Question, reply: Clause) -> Boo
   reply.verb is none
     and not reply.is_muddled
     and reply.unknown_word is none
-    and reply.descriptions.size == 0
     and match (question, reply.side, reply.complement) {
+      (_, _, none) if is_misplaced(asked, question) =>
+        (reply.side is not none or reply.descriptions.size > 0) and not reply.is_straight
+      _ if reply.descriptions.size > 0 => false
       (:which_side | :straight_or_right, some(_), none) => not reply.is_straight
       (:straight_or_right, none, none) => reply.is_straight
       (:how_far, none, some(:distance(_, _))) => true
@@ -110,9 +128,15 @@ fn fill(asked: Clause, question: Question, reply: Clause) -> Clause? {
         or said.preposition == filled.mention()?.preposition)
   }
 
-  // An answer may add that a building is "aquí", and changes no other "aquí".
+  claim if result is some(filled) and reply.descriptions.size > 0 {
+    filled.descriptions == reply.descriptions
+  }
+
+  // An answer may add that a building is "aquí". It takes that back only if nothing fitted.
   claim if result is some(filled) {
-    filled.is_here == (asked.is_here or reply.is_here and asked.meant_verb() is :be)
+    filled.is_here
+      == (asked.is_here and not is_misplaced(asked, question)
+        or reply.is_here and asked.meant_verb() is :be)
   }
 
   // What goes in the gap is what the reply says.
@@ -136,12 +160,13 @@ fn fill(asked: Clause, question: Question, reply: Clause) -> Clause? {
       :doubt(:which_one(_)) => filled.mention()?.rank == reply.mention()?.rank
       :doubt(:before_or_after(_)) => filled.mention()?.preposition == reply.mention()?.preposition
         and filled.mention()?.rank == (reply.mention()?.rank else asked.mention()?.rank)
+      :doubt(:too_few(_, _) | :not_here(_) | :none_fits(_, _)) =>
+        filled.side == reply.side and filled.descriptions == reply.descriptions
       else => false
     }
   }
 
   if reply.verb is not none or reply.is_muddled or reply.unknown_word is not none { return none }
-  if not reply.descriptions.is_empty() { return none }
   var clause = Clause {
     ..asked,
     typed: "{asked.typed}… {reply.typed}",
@@ -150,6 +175,8 @@ fn fill(asked: Clause, question: Question, reply: Clause) -> Clause? {
     is_here: asked.is_here or reply.is_here and asked.meant_verb() is :be,
   }
 
+  if is_misplaced(asked, question) { return placed_anew(clause, reply) }
+  if not reply.descriptions.is_empty() { return none }
   match (question, reply.side, reply.complement) {
     (:which_side | :straight_or_right, some(side), none) if not reply.is_straight => {
       clause.side = side
@@ -180,6 +207,22 @@ fn fill(asked: Clause, question: Question, reply: Clause) -> Clause? {
   }
 
   clause
+}
+
+// Replaces all that the clause said about where the building is, if the reply says only that.
+fn placed_anew(take clause: Clause, reply: Clause) -> Clause? {
+  if reply.complement is not none or reply.is_straight { return none }
+  if reply.side is none and reply.descriptions.is_empty() { return none }
+  Clause {
+    ..clause,
+    verb: :be,  // A bare "aquí" has none, and with a side it would become a turn.
+    side: reply.side,
+    descriptions: reply.descriptions,
+    after_side: reply.after_side,
+    is_straight: false,
+    is_here: reply.is_here,
+    is_there: reply.is_there,
+  }
 }
 
 // Returns what she asked about, unless the reply names something else or the other side.

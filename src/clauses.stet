@@ -40,18 +40,22 @@ pub type Sequel = from_here | further_on
 const finally = "por último "
 
 // An ordinal with no noun may refer to `topic`, which is what she asked about. If the line is an
-// answer, it has to agree with that. If she wants a yes or a no, "sí, claro" is one clause.
+// answer, it has to agree with that. If she wants a yes or a no, "sí, claro" is one clause. If
+// she wants to know where a building is, a clause needs no "está" to say so.
 pub fn read(
   line: Str,
   topic: Noun = :street,
   is_answer: Bool = false,
   wants_yes_or_no: Bool = false,
+  wants_place: Bool = false,
 ) -> List<Clause> {
   all = phrases.read(line, topic, is_answer, wants_yes_or_no)
   significant =
     all.filter(phrase => phrase.part is not :courtesy and not is_inside_clause(phrase, all))
   groups = significant.split_where(phrase => phrase.part is :link).flat_map(sentence => {
-    join_nonsense(join_fragments(split_at_verbs(sentence)).map(group => with_descriptions(group)))
+    join_nonsense(
+      join_fragments(split_at_verbs(sentence)).map(group => with_descriptions(group, wants_place))
+    )
   })
 
   var found = groups.map(group => Clause { ..clause_of(group), typed: as_typed(group, all) })
@@ -220,8 +224,8 @@ fn join_fragments(take groups: List<List<Phrase>>) -> List<List<Phrase>> {
 }
 
 // After "está", a place is where the building is.
-fn with_descriptions(group: [Phrase]) -> List<Phrase> {
-  describes = verb_in(group) == :be
+fn with_descriptions(group: [Phrase], wants_place: Bool) -> List<Phrase> {
+  describes = verb_in(group) == :be or verb_in(group) is none and wants_place
   group.map(phrase => {
     if describes and phrase.description() is some(said) {
       Phrase { ..phrase, part: :description(said) }

@@ -222,3 +222,55 @@ test "a turn with no verb can come before a description" {
   visit = in_town_3(["Gira a la izquierda, la primera a la izquierda, está junto al museo."])
   expect has_arrived(visit)
 }
+
+test "a true description mends a false one, without a step if she's there" {
+  visit =
+    going_east("Sigue hasta la escuela. Está al lado de la escuela.", ["enfrente de la escuela"])
+  expect has_arrived(visit)
+}
+
+test "a side or descriptions replace all that was said, and she carries on" {
+  wrong = each("a la izquierda", "aquí", "a la izquierda, al lado del banco", "recto, al final")
+  reply = each(
+    "a la derecha",
+    "No, a la derecha, por favor",
+    "enfrente del parque",
+    "en la esquina",
+    "a dos cuadras a la derecha",
+    "después del café, antes del museo",
+    "entre el café y el museo",
+  )
+  visit = going_east("La estación está {wrong}. Gira a la derecha.", [reply])
+  expect visit.pose == at(4, 3, :south) and visit.status == :arrived and corrections_in(visit) == []
+}
+
+test "a mend may be false too, and the clauses behind it still wait" {
+  (line, replies) = (
+    "La estación está a la izquierda. Gira a la derecha.",
+    ["al final", "cerca del café", "aquí, a la derecha", "junto el café"],
+  )
+  check_misses(
+    going_east(line, replies[..1]),
+    between_the_cafes,
+    "ninguna estación al final de la calle",
+  )
+  expect going_east(line, replies[..3]).status.question() is some(:doubt(:not_here(_)))
+
+  visit = going_east(line, replies)
+  expect visit.pose == at(4, 3, :south) and visit.status == :arrived
+  expect corrections_in(visit) is [:correction(wording, _)] and wording.ends_with("… junto al café")
+}
+
+test "a bare aquí is mended as está aquí is" {
+  expect has_arrived(going_east("Aquí.", ["a la derecha"]))
+}
+
+test "a turn with a verb, or a street of its own, is still new directions" {
+  turn = each("gira a la derecha", "ve a la derecha", "la primera a la derecha")
+  visit = going_east("La estación está a la izquierda. Da media vuelta.", [turn])
+  expect visit.pose == at(2, 3, :south) and visit.status == :listening
+}
+
+test "only an está clause can be mended" {
+  expect going_east("Sigue hasta el banco.", ["a la derecha"]).pose == at(2, 3, :south)
+}
