@@ -79,6 +79,11 @@ spec fn changes_only_the_gap(asked: Clause, question: Question, filled: Clause) 
       and filled == Clause {
         ..kept,
         verb: :be,
+        complement: if asked.mention() is none {
+          asked.complement
+        } else {
+          :mention(Mention { ..was, which: none })
+        },
         side: filled.side,
         descriptions: filled.descriptions,
         after_side: filled.after_side,
@@ -103,11 +108,12 @@ spec fn is_plain_answer(asked: Clause, question: Question, reply: Clause) -> Boo
       (:how_far, none, some(:distance(_, _))) => true
       (:how_far, none, some(:mention(goal))) => goal.preposition == :until
       (:doubt(:count_this_one(_)), none, some(:answer(_))) => true
-      (:doubt(:which_one(_)), none, some(:mention(choice))) => choice.rank is not none
+      (:doubt(:which_one(_)), none, some(:mention(choice))) => (choice.rank is not none
+          or choice.which is not none)
         and (choice.preposition is none or choice.preposition == asked.mention()?.preposition)
         and (choice.noun is none or choice.noun == asked.topic())
       (:doubt(:before_or_after(_)), none, some(:mention(choice))) => choice
-        is Mention { preposition: some(:before | :after), rank: none, noun: none }
+        is Mention { preposition: some(:before | :after), rank: none, noun: none, .. }
       else => false
     }
 }
@@ -158,8 +164,10 @@ fn fill(asked: Clause, question: Question, reply: Clause) -> Clause? {
       :doubt(:count_this_one(_)) =>
         reply.complement is some(:answer(is_yes)) and filled.counts_here == is_yes
       :doubt(:which_one(_)) => filled.mention()?.rank == reply.mention()?.rank
+        and filled.mention()?.which == (reply.mention()?.which else asked.mention()?.which)
       :doubt(:before_or_after(_)) => filled.mention()?.preposition == reply.mention()?.preposition
         and filled.mention()?.rank == (reply.mention()?.rank else asked.mention()?.rank)
+        and filled.mention()?.which == (reply.mention()?.which else asked.mention()?.which)
       :doubt(:too_few(_, _) | :not_here(_) | :none_fits(_, _)) =>
         filled.side == reply.side and filled.descriptions == reply.descriptions
       else => false
@@ -195,13 +203,19 @@ fn fill(asked: Clause, question: Question, reply: Clause) -> Clause? {
         if choice.preposition is not some(:before | :after)
           or choice.preposition == asked.mention()?.preposition => {
       mention = try same_mention(asked, reply)
-      clause.complement = :mention(Mention { ..mention, rank: try choice.rank })
+      if choice.rank is none and choice.which is none { return none }
+      clause.complement =
+        :mention(Mention { ..mention, rank: choice.rank, which: choice.which else mention.which })
     }
     (:doubt(:before_or_after(_)), _, some(:mention(choice)))
         if choice.preposition is some(:before | :after) => {
       mention = try same_mention(asked, reply)
-      clause.complement =
-        :mention(Mention { ..choice, noun: mention.noun, rank: choice.rank else mention.rank })
+      clause.complement = :mention(Mention {
+        preposition: choice.preposition,
+        rank: choice.rank else mention.rank,
+        noun: mention.noun,
+        which: choice.which else mention.which,
+      })
     }
     else => return none
   }
@@ -213,6 +227,10 @@ fn fill(asked: Clause, question: Question, reply: Clause) -> Clause? {
 fn placed_anew(take clause: Clause, reply: Clause) -> Clause? {
   if reply.complement is not none or reply.is_straight { return none }
   if reply.side is none and reply.descriptions.is_empty() { return none }
+  if clause.mention() is some(subject) {
+    clause.complement = :mention(Mention { ..subject, which: none })
+  }
+
   Clause {
     ..clause,
     verb: :be,  // A bare "aquí" has none, and with a side it would become a turn.

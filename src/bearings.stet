@@ -6,8 +6,12 @@ pub fn Phrase.description(self) -> Description? {
   match @part {
     :description(said) => said
     :after_blocks(count) if @wording.starts_with("a ") => :blocks_away(count)
-    :mention(Mention { preposition: some(preposition), rank: none, noun: some(noun) }) =>
-      description_by(preposition, noun)
+    :mention(Mention {
+      preposition: some(preposition),
+      rank: none,
+      noun: some(noun),
+      which: none,
+    }) => description_by(preposition, noun)
     else => none
   }
 }
@@ -88,6 +92,40 @@ fn Reader.read_bearing(edit self) -> Description? {
   }
 
   description
+}
+
+// Says whether "que está" and a bearing start there, with or without a comma.
+fn Reader.is_which_at(self, offset: Size) -> Bool {
+  start = @past_pause(offset)
+  @spelling(start) == "que"
+    and @meaning(start + 1) is :verb(:be) | :misconjugated(:be, _)
+    and @bearing_at(start + 2) is not none
+}
+
+fn Reader.read_which(edit self) -> Description? {
+  if not @is_which_at(0) { return none }
+  @position += @past_pause(0)
+  @accept()
+  _ = @read_word()
+  @read_bearing()
+}
+
+// Reads "el que está al lado del banco", which is a café if that's the topic. Except at the start
+// of a reply, "la que" is something else.
+fn Reader.read_the_one(edit self, opening: Opening) -> Mention? {
+  head_size = opening.head.words().count()
+  article_size = @article_size(head_size)
+  if @topic != :building(:cafe) or not @is_which_at(head_size + article_size) { return none }
+  opens_reply = opening.preposition is none and @last_said() is none | some(:answer(_))
+  article = @spelling(head_size, article_size)
+  if not (article.ends_with("l") or article == "la" and opens_reply) { return none }
+
+  @accept(head_size)
+  @accept_article(article_size, opening, "café", :masculine)
+
+  // A correction is shown without the clause before it, unless it's an answer.
+  if @implied != @topic { @wording.push("café") }
+  Mention { preposition: opening.preposition, noun: @topic, which: @read_which() }
 }
 
 fn Reader.accept_building(edit self, opening: Opening) {

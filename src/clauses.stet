@@ -156,6 +156,11 @@ pub fn Clause.mention(self) -> Mention? {
   if @complement is some(:mention(mention)) { mention } else { none }
 }
 
+// This takes in the one after "que está".
+pub fn Clause.all_descriptions(self) -> List<Description> {
+  if @mention()?.which is some(which) { [which] + @descriptions } else { copy @descriptions }
+}
+
 // The verb may be left out, as in "aquí", "dos cuadras" or "a la derecha".
 pub fn Clause.meant_verb(self) -> Verb {
   @verb else if (@is_here or @is_there) and @side is none { :be } else { :go }

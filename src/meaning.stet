@@ -113,7 +113,7 @@ pub fn instruction(clause: Clause) -> Instruction fails Question {
 
   // She heeds every description, and adds none.
   claim if succeeds {
-    (target_of(result)?.descriptions else []) == clause.descriptions
+    (target_of(result)?.descriptions else []) == clause.all_descriptions()
   }
 
   // A turn is before or after something exactly when the clause says so.
@@ -144,6 +144,10 @@ pub fn instruction(clause: Clause) -> Instruction fails Question {
   if clause.unknown_word is some(word) { fail Question.unknown_word(word) }
   if clause.is_muddled { fail Question.not_understood }
   if not clause.descriptions.is_empty() and clause.verb != :be { fail Question.not_understood }
+  if clause.mention() is some(Mention { which: some(_), noun, .. })
+      and noun is not some(:building(_)) {
+    fail Question.not_understood
+  }
 
   // "No gires" isn't a turn that only lacks a side.
   if clause.complement is some(:answer(_)) { fail Question.not_understood }
@@ -216,7 +220,8 @@ fn turning_at(clause: Clause, side: Side, mention: Mention) -> Instruction fails
   }
 
   rank: Rank? = if noun is :corner { mention.rank else :this } else { mention.rank }
-  :turn(side, relation, Target { feature, pick: pick_of(rank, clause.counts_here) })
+  pick = pick_of(rank, clause.counts_here)
+  :turn(side, relation, Target { feature, pick, descriptions: clause.all_descriptions() })
 }
 
 fn passing(clause: Clause) -> Instruction fails Question {
@@ -242,10 +247,11 @@ fn pointing(clause: Clause) -> Instruction fails Question {
     else => fail Question.not_understood
   }
 
+  descriptions = clause.all_descriptions()
   feature: Feature = match clause.side {
     some(side) => :building_on(place, side)
     none if clause.is_straight or clause.is_here or clause.is_there => :building(place)
-    none if not clause.descriptions.is_empty() => :building(place)
+    none if not descriptions.is_empty() => :building(place)
     none => fail Question.which_side
   }
 
@@ -253,7 +259,7 @@ fn pointing(clause: Clause) -> Instruction fails Question {
     feature,
     pick: pick_of(clause.mention()?.rank, clause.counts_here),
     is_here: clause.is_here,
-    descriptions: clause.descriptions,
+    descriptions,
     after_side: clause.after_side,
   })
 }
@@ -268,7 +274,8 @@ fn landmark(clause: Clause, mention: Mention, nearest_corner: Rank) -> Target fa
   }
 
   rank: Rank? = if feature is :corner { mention.rank else nearest_corner } else { mention.rank }
-  Target { feature, pick: pick_of(rank, clause.counts_here) }
+  pick = pick_of(rank, clause.counts_here)
+  Target { feature, pick, descriptions: clause.all_descriptions() }
 }
 
 table feature_of(noun: Noun) -> Feature {
@@ -356,6 +363,7 @@ spec fn is_well_formed(clause: Clause) -> Bool {
     and not clause.is_muddled
     and not clause.is_straight_or_right
     and (clause.descriptions.size == 0 or clause.verb == :be)
+    and (clause.mention()?.which is none or clause.mention()?.noun is some(:building(_)))
     and match (clause.verb, clause.side, clause.complement) {
       (some(:go), none, none) => clause.leads_into is not none
       (some(:go), none, some(:distance(_, _))) => true

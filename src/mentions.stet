@@ -2,7 +2,12 @@
 part of phrases
 
 // The noun may be left out, as in "la segunda a la derecha", or in the answer "después".
-pub data Mention { preposition: Preposition? = none, rank: Rank? = none, noun: Noun? = none }
+pub data Mention {
+  preposition: Preposition? = none,
+  rank: Rank? = none,
+  noun: Noun? = none,
+  which: Description? = none,  // what follows "que está"
+}
 
 // How a mention starts. The `joiner` comes between its head and the article, and contracts with
 // "el".
@@ -64,6 +69,7 @@ fn Reader.read_mention(edit self, previous: Part) -> Part? {
     }
   }
 
+  if @read_the_one(opening) is some(cafe) { return :mention(cafe) }
   if not @is_mention(mention, size, previous) { return none }
 
   has_noun = mention.noun is not none
@@ -84,6 +90,7 @@ fn Reader.read_mention(edit self, previous: Part) -> Part? {
   @accept_article(article_size, opening, name, gender)
   @accept_ordinal(name, gender)
   if has_noun { @accept() } else if refers_back { @spell_out(name) }
+  if mention.noun is some(:building(_)) { mention.which = @read_which() }
   if mention.noun == :end and @spelling(0, 3) is "de la calle" | "de esta calle" { @accept(3) }
   if mention.noun == :end and @verb == :be and @spelling(0, 2) == "la calle" {
     @accept_as(2, "de la calle", :wording("al final de la calle"))
@@ -91,7 +98,7 @@ fn Reader.read_mention(edit self, previous: Part) -> Part? {
 
   // "Sigue por esta calle" names no goal.
   is_this_street = mention
-    is Mention { preposition: some(:along), rank: none | some(:this), noun: some(:street) }
+    is Mention { preposition: some(:along), rank: none | some(:this), noun: some(:street), .. }
   if is_this_street and @verb == :go { :straight } else { :mention(mention) }
 }
 

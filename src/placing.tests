@@ -1,6 +1,6 @@
 // Says where a building is, in town 3, and checks what she does.
 import ./geometry { Pose }
-import ./samples { at, corrections_in, in_town_3, last_quote }
+import ./samples { at, corrections_in, in_town_3, last_quote, sample_town }
 import ./visit { Visit }
 import ./speech
 
@@ -273,4 +273,80 @@ test "a turn with a verb, or a street of its own, is still new directions" {
 
 test "only an está clause can be mended" {
   expect going_east("Sigue hasta el banco.", ["a la derecha"]).pose == at(2, 3, :south)
+}
+
+// She then has a café beside her, and the other café and the market ahead, all on her left.
+fn going_south(line: Str, replies: [Str] = []) -> Visit {
+  in_town_3(["Gira a la izquierda. {line}"[..]] + replies)
+}
+
+test "que está picks out a building to go to, pass or turn by" {
+  which = each(
+    "que está al lado del mercado",
+    "que queda junto al mercado",
+    "que está entre el café y el mercado",
+  )
+  (line, end) = each(
+    ("Pasa el café _ y gira a la izquierda.", at(1, 6, :east)),
+    ("Sigue hasta el café, _.", at(0, 3, :south)),
+    ("Antes del café _, gira a la izquierda.", at(1, 2, :east)),
+    ("Gira a la izquierda después del café _.", at(1, 6, :east)),
+    ("El café _ está a la izquierda.", at(0, 3, :south)),
+    ("Gira a la izquierda en el café _.", at(1, 2, :east)),
+    ("Pasa el último café, da media vuelta y pasa el _.", at(0, 2, :north)),
+  )
+  visit = going_south(line.replace("_", which))
+  expect visit.pose == end and visit.status == :listening and corrections_in(visit) == []
+}
+
+test "she stays if que está fits no building" {
+  visit = going_south("Pasa el café que está enfrente del mercado.")
+  check_misses(visit, at(0, 1, :south), "ningún café enfrente del mercado")
+}
+
+test "asked which café, she takes el que está as the answer" {
+  line = "{each("Sigue hasta el café", "El café está al lado del café")}. Gira a la izquierda."
+  reply = "{each("el", "No, el", "el café", "hasta el")} que está al lado del mercado"
+  visit = going_south(line, [reply])
+  expect visit.pose == at(1, 6, :east) and visit.status == :listening
+  expect corrections_in(visit) == []
+}
+
+test "a slip around que está is corrected" {
+  visit = going_south("Sigue hasta el café.", ["la que es al lado de el mercado"])
+  expect visit.pose == at(0, 3, :south)
+  expect corrections_in(visit)
+    is [:correction("sigue hasta el café… el que está al lado del mercado", _)]
+
+  again = going_south("Sigue hasta el café.", ["pasar el que esta junto el mercado"])
+  expect corrections_in(again) is [:correction("pasa el café que está junto al mercado", _)]
+}
+
+test "an answer of antes or después keeps the café that was picked out" {
+  var visit = Visit.new(sample_town(), at(1, 2, :east))
+  for line in ["Gira a la derecha en el café que está enfrente del hotel.", "después"] {
+    visit.tell(line)
+    visit.finish_walking()
+  }
+
+  expect visit.pose == at(6, 3, :south) and visit.status == :listening
+}
+
+test "a mend replaces que está too" {
+  visit = going_south("El café que está junto al banco está a la izquierda.", ["junto al mercado"])
+  expect visit.pose == at(0, 3, :south) and visit.status == :listening
+}
+
+test "que está takes one bearing, and only for a building" {
+  check_not_understood(
+    each(
+      "pasa el café que está antes del parque",
+      "pasa el café que está a la derecha",
+      "pasa el café al lado del parque",
+      "pasa el café que está al lado del parque enfrente del café",
+      "sigue hasta el semáforo que está al lado del café",
+      "pasa el que está al lado del parque",
+      "está después del café que está al lado del parque",
+    )
+  )
 }

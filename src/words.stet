@@ -122,7 +122,7 @@ const other_words: List<(Meaning, Text)> = [
   (:courtesy, "hola gracias perdón señora usted bueno pues vale"),
   (:particle, "el la los las de del tu su mano hacia más favor llegar"),
   (:particle, "todo recto recta derecho adelante delante frente media medio vuelta"),
-  (:particle, "enfrente lado junto entre"),
+  (:particle, "enfrente lado junto entre que"),
 ]
 
 data Entry { spelling: Text, meaning: Meaning }
