@@ -58,4 +58,18 @@ pub const pages: List<Page> = [
         entry("la calle", "street"),
       ],
   },
+  Page {
+    title: "Where it is",
+    sentences: [
+      entry("Está enfrente del banco", "It's opposite the bank"),
+      entry("Está al lado del banco", "It's next to the bank"),
+      entry("Está entre el café y el banco", "It's between the café and the bank"),
+      entry("Pasa el café que está al lado del banco", "Go past the café that's next to the bank"),
+      entry("Está antes del banco", "It's before the bank"),
+      entry("Está después del semáforo", "It's after the light"),
+      entry("Está a dos cuadras", "It's two blocks away"),
+      entry("Está en la esquina", "It's on the corner"),
+    ],
+    words: [entry("al final", "at the end")],
+  },
 ]

@@ -65,12 +65,18 @@ test "a window that's too small says so" {
 
 test "Tab goes round the phrase book, and each page fits the smallest window" {
   var screen = Screen.new()
-  for last_line in ["1st, 2nd, 3rd, 4th", "and, then", "The bakery is on the", "la calle  street"] {
+  for last_line in [
+    "1st, 2nd, 3rd, 4th",
+    "and, then",
+    "The bakery is on the",
+    "la calle  street",
+    "al final  at the end",
+  ] {
     expect screen.press("").contains(last_line)
     _ = screen.press("\t")
   }
 
-  expect screen.press("").contains("1/4") and screen.press("\x1b[Z").contains("4/4")
+  expect screen.press("").contains("1/5") and screen.press("\x1b[Z").contains("5/5")
 }
 
 test "Ctrl-G suggests a sentence for where she is now" {
@@ -140,4 +146,13 @@ test "pasted lines don't run into each other" {
   var screen = Screen.new()
   _ = screen.press("\x1b[200~Cruza la calle\nEn el semáforo, gira a la derecha\x1b[201~\r\r")
   expect screen.app.visit.pose == at(6, 3, :south)
+}
+
+test "every word of the page about descriptions is on the smallest screen" {
+  var screen = Screen.new()
+  rows = screen.press("\x1b[Z").lines()
+  panel = rows[1..22].map(row => row.trim_suffix("│").split_text("│").last() else "")
+  page = phrase_book.pages[4]
+  entries = (page.sentences + page.words).map(entry => "{entry.spanish} {entry.english}")
+  expect panel.join(" ").words().list() == entries.join(" ").words().list()
 }
