@@ -18,6 +18,10 @@ pub fn walker_at(streets: Town, pose: Pose) -> Walker {
 pub fn check_visit(visit: Visit, walker: Walker, ask: Ask?) {
   has_right_status = if ask is none {
     visit.status == if walker.is_by(:place(:bakery)) { :arrived } else { :listening }
+  } else if ask is some(:none_fits(clue)) {
+    visit.status is :asking(_, :doubt(:none_fits(_, _)))
+      and visit.conversation.last() is some(:question(_, said))
+      and said.spanish.ends_with(" {plain.phrase_for(clue)}. ¿Qué hago?")
   } else {
     visit.status is :asking(_, question) and as_ask(question) == ask
   }

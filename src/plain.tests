@@ -5,9 +5,14 @@ import ./town { Place, Tile, Town }
 
 pub type Few = Int where 1 <= it <= 4
 pub type Ordinal = nth(Few) | next | last
-pub type Thing = place(Place) | light | corner | end
+pub type Thing = place(Place) | cafe_that(Neighbor) | light | corner | end
 pub data Landmark { thing: Thing, ordinal: Ordinal? }
 pub type When = at | before | after
+
+pub type Neighbor = opposite(Place) | next_to(Place) | between(Place, Place)
+
+// Before or after no place is before or after the light.
+pub type Clue = by(Neighbor) | before(Place?) | after(Place?) | on_corner | at_end | blocks(Few)
 
 pub type Order =
   | walk(Few)
@@ -20,17 +25,37 @@ pub type Order =
   | turn_near(When, Landmark, is_right: Bool)
   | point_out(is_right: Bool)
   | point_here(Place, Ordinal?, is_right: Bool?)
+  // The side, if there is one, is said between the two lists.
+  | describe(Place, first: Clue, more: List<Clue>, is_right: Bool?, later: List<Clue>)
   | turn_around
 
 pub const ordinals: List<Ordinal> = [:nth(1), :nth(2), :nth(3), :nth(4), :next, :last]
 
-// Returns every order that names no places but these.
+pub fn all_neighbors(places: [Place]) -> List<Neighbor> {
+  var neighbors = List<Neighbor>()
+  for place in places {
+    neighbors.append([:opposite(place), :next_to(place)])
+    for other in places { neighbors.push(:between(place, other)) }
+  }
+
+  neighbors
+}
+
+pub fn all_clues(places: [Place]) -> List<Clue> {
+  var clues: List<Clue> = [:on_corner, :at_end, :before(none), :after(none)]
+  for n in 1..=4 { clues.push(:blocks(n)) }
+  for place in places { clues.append([:before(place), :after(place)]) }
+  clues + all_neighbors(places).map(neighbor => Clue.by(neighbor))
+}
+
+// Returns every order that names no places but these, and has at most one description.
 pub fn all_orders(places: [Place]) -> List<Order> {
   var things: List<Thing> = [:light, :corner], choices: List<Ordinal?> = [none]
   for place in places { things.push(:place(place)) }
   for ordinal in ordinals { choices.push(ordinal) }
   landmarks = things.flat_map(thing => choices.map(ordinal => Landmark { thing, ordinal }))
     + [Landmark { thing: :end, ordinal: none }]
+    + all_neighbors(places).map(neighbor => Landmark { thing: :cafe_that(neighbor), ordinal: none })
 
   var orders: List<Order> = [:turn_around, :cross(none)]
   for n in 1..=4 { orders.append([:walk(n), :cross(n)]) }
@@ -39,6 +64,10 @@ pub fn all_orders(places: [Place]) -> List<Order> {
   for place in places {
     for ordinal in choices {
       for is_right in sides { orders.push(:point_here(place, ordinal, is_right)) }
+    }
+
+    for clue in all_clues(places) {
+      for is_right in sides { orders.push(:describe(place, clue, [], is_right, [])) }
     }
   }
 
@@ -86,8 +115,34 @@ pub fn spanish(order: Order) -> (Text, Text) {
       on_side = is_right.map(each => " a la {side(each)}") else ""
       ("está aquí {subject}{on_side}", "{subject} es aca{on_side}")
     }
+    :describe(place, first, more, is_right, later) => {
+      parts = ([first] + more).map(clue => phrase_for(clue))
+        + (is_right.map(each => ["a la {side(each)}"]) else [])
+        + later.map(clue => phrase_for(clue))
+      said = parts.join(" ")
+      ("está {the_place(place)} {said}", "{place.spanish} es {said.replace("del ", "de el ")}")
+    }
     :turn_around => ("da media vuelta", "dar medio vuelta")
   }
+}
+
+pub fn phrase_for(clue: Clue) -> Text {
+  phrase: Text = match clue {
+    :by(:opposite(place)) => "enfrente de {the_place(place)}"
+    :by(:next_to(place)) => "al lado de {the_place(place)}"
+    :by(:between(one, other)) => "entre {the_place(one)} y {the_place(other)}"
+    :before(place) => "antes de {the_place(place)}"
+    :after(place) => "después de {the_place(place)}"
+    :on_corner => "en la esquina"
+    :at_end => "al final de la calle"
+    :blocks(n) => "a {counted(n, "cuadra")}"
+  }
+
+  phrase.replace("de el", "del")
+}
+
+fn the_place(place: Place?) -> Text {
+  if place is some(named) { "{named.gender.article} {named.spanish}" } else { "el semáforo" }
 }
 
 pub fn side(is_right: Bool) -> Str {
@@ -111,6 +166,7 @@ pub fn adjective(ordinal: Ordinal?, ending: Str) -> Text {
 fn the(landmark: Landmark) -> Text {
   (article, noun) = match landmark.thing {
     :place(place) => (place.gender.article, place.spanish)
+    :cafe_that(neighbor) => return "el café que está {phrase_for(:by(neighbor))}"
     :light => ("el", "semáforo")
     :corner => ("la", "esquina")
     :end => ("el", "final")
@@ -141,6 +197,7 @@ pub type Ask =
   | before_or_after
   | too_few(seen: Int)
   | not_here
+  | none_fits(Clue)
   | no_street
   | street_ends
 
@@ -159,10 +216,81 @@ fn Walker.opens(self, is_right: Bool) -> Bool { @toward(is_right).is_in_street()
 pub fn Walker.is_by(self, thing: Thing) -> Bool {
   match thing {
     :place(place) => [true, false].any(is_right => @toward(is_right).tile() == :building(place))
+    :cafe_that(neighbor) => [true, false].any(is_right => {
+      @toward(is_right).tile() == :building(:cafe) and @has_neighbor(neighbor, is_right)
+    })
     :light => @tile() is :light
     :corner => @opens(true) or @opens(false)
     :end => not @stepped().is_in_street()
   }
+}
+
+// Returns the rest of the street in that direction, which is 1 or -1, still facing the same way.
+fn Walker.along(self, direction: Int) -> List<Walker> {
+  var rest = List<Walker>(), next = copy self
+  loop {
+    next = Walker { ..next, x: next.x + @dx * direction, y: next.y + @dy * direction }
+    if not next.is_in_street() { return rest }
+    rest.push(next)
+  }
+}
+
+// This is about the building on that side.
+fn Walker.has_neighbor(self, neighbor: Neighbor, is_right: Bool) -> Bool {
+  earlier = @along(-1).map(each => each.toward(is_right).tile())
+  later = @along(1).map(each => each.toward(is_right).tile())
+  match neighbor {
+    :opposite(place) => @toward(not is_right).tile() == :building(place)
+    :next_to(place) => (earlier.first_items(2) + later.first_items(2)).has(:building(place))
+    :between(one, other) => [(one, other), (other, one)].any(((first, last)) => {
+      earlier.has(:building(first)) and later.has(:building(last))
+    })
+  }
+}
+
+// Says whether it's true of the building on that side of `there`.
+fn Walker.finds_true(self, clue: Clue, there: Walker, is_right: Bool) -> Bool {
+  corners = @along(1).filter(each => each.is_by(:corner))
+  corner: Walker? = match clue {
+    :by(neighbor) => return there.has_neighbor(neighbor, is_right)
+    :before(place) => return there.along(1).any(each => each.is_by(place_or_light(place)))
+    :after(place) => return there.along(-1).any(each => each.is_by(place_or_light(place)))
+    :on_corner => if @is_by(:corner) { self } else { corners.first() }
+    :at_end => @along(1).last()
+    :blocks(n) => corners.get(n - 1)
+  }
+
+  corner is some(found) and (found.x - there.x).abs() + (found.y - there.y).abs() == 1
+}
+
+fn place_or_light(place: Place?) -> Thing {
+  if place is some(named) { :place(named) } else { :light }
+}
+
+// Returns which step has the one building that fits.
+fn find_described(
+  street: [Walker],
+  place: Place,
+  clues: [Clue],
+  is_right: Bool?,
+  later: [Clue],
+) -> Int fails Ask {
+  var left = List<(Int, Bool)>()
+  for step, there in street {
+    for on_right in [true, false] {
+      if there.toward(on_right).tile() == :building(place) { left.push((step, on_right)) }
+    }
+  }
+
+  for index, clue in clues + later {
+    left.retain(((step, on_right)) => street[0].finds_true(clue, street[step], on_right))
+    if left.is_empty() { fail Ask.none_fits(clue) }
+    if index == clues.size - 1 and is_right is some(told) { left.retain(each => each.1 == told) }
+    if left.is_empty() { fail Ask.too_few(0) }
+  }
+
+  if left.size > 1 { fail Ask.which_one }
+  left[0].0
 }
 
 pub fn Walker.step_on(self) -> Walker fails Ask {
@@ -177,7 +305,7 @@ fn turn_in(corner: Walker?, is_right: Bool) -> Walker fails Ask {
 
 // The corner that she reaches by passing a building counts for the next order.
 pub fn counts_after(order: Order) -> Bool? {
-  if order is :pass(Landmark { thing: :place(_), .. }) { true } else { none }
+  if order is :pass(Landmark { thing: :place(_) | :cafe_that(_), .. }) { true } else { none }
 }
 
 // `counts_here` is whether an ordinal counts what she's already at, if that has been settled.
@@ -207,7 +335,8 @@ pub fn Walker.obey(self, order: Order, counts_here: Bool? = none) -> Walker fail
       near = match when {
         :before => street[..at].reversed()
         :after => copy street[at + 1..]
-        :at if landmark.thing is :place(_) => [at - 1, at + 1].filter_map(i => copy street.get(i))
+        :at if landmark.thing is :place(_) | :cafe_that(_) =>
+          [at - 1, at + 1].filter_map(i => copy street.get(i))
         :at => [street[at]]
       }
 
@@ -220,11 +349,17 @@ pub fn Walker.obey(self, order: Order, counts_here: Bool? = none) -> Walker fail
     ]
     :point_here(place, ordinal, is_right) =>
       street[find_here(street, place, ordinal, is_right, counts_here)]
+    :describe(place, first, more, is_right, later) =>
+      street[find_described(street, place, [first] + more, is_right, later)]
     :turn_around => Walker { ..self, dx: -@dx, dy: -@dy }
   }
 }
 
 fn find(street: [Walker], landmark: Landmark, counts_here: Bool?) -> Int fails Ask {
+  if landmark.thing is :cafe_that(neighbor) {
+    return find_described(street, :cafe, [:by(neighbor)], none, [])
+  }
+
   marks = street.map(each => each.is_by(landmark.thing))
   if landmark is Landmark { thing: :corner, ordinal: none } { return choose(marks, :nth(1), true) }
   choose(marks, landmark.ordinal, counts_here)
