@@ -2,8 +2,9 @@
 // just replaces the clause that it stopped at with the one that should have been said.
 import random { Rng }
 import ./model { check_visit, walker_at }
-import ./plain { Ask, Landmark, Order, Walker, side, spanish }
+import ./plain { Ask, Clue, Landmark, Order, Walker, phrase_for, side, spanish }
 import ./puzzle { TownNumber }
+import ./town { Place }
 import ./visit { Visit }
 
 type Saying = whole(Order) | without_side(Order) | straight_on | sigue_derecha | gira_derecho
@@ -92,7 +93,25 @@ fn draw_order(edit rng: Rng) -> Order {
     :turn_near(pick(edit rng, plain.When.all), landmark, is_right),
     :point_out(is_right),
     :point_here(:cafe, ordinal, none),
+    :describe(pick(edit rng, [Place.cafe, :bakery]), draw_clue(edit rng), [], none, []),
     :turn_around,
+  ])
+}
+
+fn draw_neighbor(edit rng: Rng) -> plain.Neighbor {
+  (one, other) = (pick(edit rng, Place.all), pick(edit rng, Place.all))
+  pick<plain.Neighbor>(edit rng, [:opposite(one), :next_to(one), :between(one, other)])
+}
+
+fn draw_clue(edit rng: Rng) -> Clue {
+  (neighbor, place) = (draw_neighbor(edit rng), pick(edit rng, Place.all))
+  pick<Clue>(edit rng, [
+    :by(neighbor),
+    :before(place),
+    :after(none),
+    :on_corner,
+    :at_end,
+    :blocks(1),
   ])
 }
 
@@ -121,7 +140,7 @@ const yeses: List<Text> = [
 
 const noes: List<Text> = ["no", "no, no", "no no"]
 
-// Returns a short answer and fills it in, unless the clause is impossible.
+// Returns a short answer and fills it in, unless the clause is beyond mending.
 fn draw_answer(edit rng: Rng, ask: Ask, edit asked: Told) -> Text? {
   heads = rng.below(2) == 0
   (text, saying): (Text, Saying) = match (ask, asked.saying) {
@@ -148,6 +167,31 @@ fn draw_answer(edit rng: Rng, ask: Ask, edit asked: Told) -> Text? {
       ("antes", :whole(:turn_near(:before, landmark, is_right)))
     (:before_or_after, :whole(:turn_near(_, landmark, is_right))) =>
       ("después", :whole(:turn_near(:after, landmark, is_right)))
+    (:too_few(_) | :none_fits(_), :whole(:point_out(_) | :describe(:bakery, _, _, _, _)))
+        if heads => {
+      is_right = rng.below(2) == 0
+      ("a la {side(is_right)}", :whole(:point_out(is_right)))
+    }
+    (:too_few(_) | :not_here | :none_fits(_), :whole(order)) => {
+      place: Place = match order {
+        :point_out(_) => :bakery
+        :point_here(named, none, _) | :describe(named, _, _, _, _) => named
+        else => return none
+      }
+
+      (first, second) = (draw_clue(edit rng), draw_clue(edit rng))
+      pick<(Text, Saying)>(edit rng, [
+        (phrase_for(first), :whole(:describe(place, first, [], none, []))),
+        (
+          "{phrase_for(first)}, a la {side(heads)}, {phrase_for(second)}",
+          :whole(:describe(place, first, [], heads, [second])),
+        ),
+      ])
+    }
+    (:which_one, :whole(order)) if not takes_ordinal(order) or heads and names_cafe(order) => {
+      neighbor = draw_neighbor(edit rng)
+      ("el que está {phrase_for(:by(neighbor))}", :whole(with_neighbor(order, neighbor)))
+    }
     (:which_one, :whole(order)) => {
       ordinal = pick(edit rng, plain.ordinals)
       (article, ending) = if heads { ("el", "o") } else { ("la", "a") }
@@ -158,6 +202,32 @@ fn draw_answer(edit rng: Rng, ask: Ask, edit asked: Told) -> Text? {
 
   asked.saying = saying
   text
+}
+
+fn thing_in(order: Order) -> plain.Thing? {
+  match order {
+    :go_to(landmark) | :pass(landmark) | :turn_near(_, landmark, _) => landmark.thing
+    else => none
+  }
+}
+
+fn names_cafe(order: Order) -> Bool { thing_in(order) == :place(:cafe) }
+
+// The plain walker has no order with both an ordinal and a description.
+fn takes_ordinal(order: Order) -> Bool {
+  order is not :describe(_, _, _, _, _) and thing_in(order) is not some(:cafe_that(_))
+}
+
+fn with_neighbor(order: Order, neighbor: plain.Neighbor) -> Order {
+  cafe = Landmark { thing: :cafe_that(neighbor), ordinal: none }
+  match order {
+    :go_to(_) => :go_to(cafe)
+    :pass(_) => :pass(cafe)
+    :turn_near(when, _, is_right) => :turn_near(when, cafe, is_right)
+    :describe(place, first, more, is_right, later) =>
+      :describe(place, :by(neighbor), [first] + more, is_right, later)
+    else => panic("{order} names no café")
+  }
 }
 
 fn with_ordinal(order: Order, ordinal: plain.Ordinal) -> Order {
@@ -242,4 +312,6 @@ test "that holds after every kind of short answer" {
   ] {
     expect answered.count(each => each == ask) >= 20
   }
+
+  expect answered.count(each => each is :none_fits(_)) >= 20 and answered.has(:not_here)
 }

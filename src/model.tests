@@ -377,3 +377,73 @@ test "small talk makes her ask again, and changes nothing else" (seed: Int) {
     expect visit.pose == earlier.pose and visit.status == earlier.status
   }
 }
+
+// Returns the parts in a drawn order, each after a space or a comma.
+fn shuffled(edit rng: random.Rng, take parts: List<Text>) -> Text {
+  rng.shuffle(edit parts)
+  parts.map(part => "{[" ", ", "][rng.below(2)]}{part}").join("")
+}
+
+test "in any order, with commas or without, a clause's descriptions take her to the same spot" (
+  number: TownNumber,
+  seed: Int,
+) {
+  puzzle.Puzzle { streets, start } = puzzle.generate(number)
+  var rng = random.new(seed)
+  walker = walker_at(streets, start)
+  clues = plain.all_clues(Place.all)
+  for place in Place.all {
+    // Most drawn descriptions would be false, so most of these are ones that she can follow alone.
+    likely = clues.filter(clue => {
+      (walker.obey(:describe(place, clue, [], none, [])) is _) catch ask { ask is :which_one }
+    }) + [clues[rng.below(clues.size)]]
+
+    chosen = List.filled_by(rng.between(1, 4), _ => likely[rng.below(likely.size)])
+    sides: List<Bool?> = [none, true, false]
+    for is_right in sides {
+      end: plain.Walker? = walker.obey(
+        :describe(place, chosen[0], chosen[1..], is_right, [])
+      ) catch _ {
+        none
+      }
+
+      parts = chosen.map(clue => plain.phrase_for(clue))
+        + (is_right.map(each => ["a la {plain.side(each)}"]) else [])
+      line = "{place.gender.article} {place.spanish} está{shuffled(edit rng, parts)}"
+      var visit = Visit.new(streets, start)
+      visit.tell(line)
+      visit.finish_walking()
+      expect (line, walker_at(streets, visit.pose)) == (line, end else walker)
+      expect (visit.status is :asking(_, :doubt(_))) == (end is none)
+      expect corrections_in(visit) == []
+    }
+  }
+}
+
+const place_scraps = """
+  está|es|verás|gira|pasa|sigue hasta|el café|banco|la escuela|el semáforo|el segundo|que está|el que es
+  enfrente|en frente|frente|al lado|lado|junto|entre|entre el café y|antes|después|de|del|a|al|el|la|y|,
+  en la esquina|al final|la calle|dos cuadras|a la derecha|izquierda|derecho|aquí|por favor
+  """
+
+test "a jumble of descriptions is corrected only into what it means, and is quoted as typed" {
+  set_time_limit(120s)
+  choices = place_scraps.lines().flat_map(line => line.split('|').list())
+  var rng = random.new(1), corrections = 0
+  asked = in_town_3([each("da media vuelta", "gira a la izquierda. ve al café", "está aquí")])
+  for _ in 0..10_000 {
+    rest = List.filled_by(rng.between(1, 6), _ => choices[rng.below(choices.size)]).join(" ")
+    line = "{["", "está ", "pasa el café que está "][rng.below(3)]}{rest}"
+    corrections += check_corrections(line)
+
+    var visit = copy asked
+    visit.tell(line)
+    visit.finish_walking()
+    if visit.status is :asking(_, :not_understood | :unknown_word(_)) {
+      expect (line, bare_words(line).join(" ").contains(bare_words(last_quote(visit)).join(" ")))
+        == (line, true)
+    }
+  }
+
+  expect corrections > 100
+}
