@@ -51,6 +51,7 @@ fn leading(take head: Text, take joiner: Text) -> Opening {
 data Sighting { head_size: Size, opening: Opening, description: Description }
 
 fn Reader.bearing_at(self, offset: Size) -> Sighting? {
+  if @meaning(offset) is not :particle | :preposition(:to | :at) { return none }
   (typed, opening, bearing) =
     try bearings.first_where(((head, _, _)) => @spelling(offset, head.words().count()) == head)
   head_size = typed.words().count()

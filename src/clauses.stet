@@ -231,9 +231,13 @@ fn join_fragments(take groups: List<List<Phrase>>) -> List<List<Phrase>> {
 // After "está", a place is where the building is.
 fn with_descriptions(group: [Phrase], wants_place: Bool) -> List<Phrase> {
   describes = verb_in(group) == :be or verb_in(group) is none and wants_place
+  if not describes or not group.any(is_description) { return copy group }
   group.map(phrase => {
-    if describes and phrase.description() is some(said) {
+    if phrase.description() is some(said) {
       Phrase { ..phrase, part: :description(said) }
+    } else if phrase.part is :straight_or_right and has_side(group) {
+      // As in "está derecho, a la izquierda", whatever stands between the two.
+      Phrase { ..phrase, part: :straight }
     } else {
       copy phrase
     }
@@ -275,18 +279,26 @@ fn introduces_turn(groups: [List<Phrase>]) -> Bool {
   says_where and (verb_in(next) == :turn or turn_can_take(groups))
 }
 
-// Says whether the first group and the verb after it make a turn. "Ve" is one only with a side,
-// which may come after a comma.
+// Says whether the first group and the verb after it make a turn. "Ve" is one only with a side.
 fn turn_can_take(groups: [List<Phrase>]) -> Bool {
   [fragment, next, ..] = groups else return false
-  is_split = not has_side(next) and groups.size > 2 and is_bare_side(groups[2..])
-  turn = if is_split { next + groups[2] } else { copy next }
+  if verb_in(next) is not some(:turn | :go) { return false }
+  turn = if is_rest_of_turn(next, groups[2..]) { next + groups[2] } else { copy next }
   clause = clause_of((fragment + turn).filter(is_usable))
-  match verb_in(turn) {
-    some(:turn) => meaning.makes_sense(clause)
-    some(:go) => has_side(turn) and meaning.is_turn(clause)
-    else => false
+  if clause.verb == :turn {
+    meaning.makes_sense(clause)
+  } else {
+    has_side(turn) and meaning.is_turn(clause)
   }
+}
+
+// Says whether the first group is the turn's side, or a place that no later verb could have.
+fn is_rest_of_turn(turn: [Phrase], groups: [List<Phrase>]) -> Bool {
+  group = groups.first() else return false
+  if has_side(group) { return not has_side(turn) and is_bare_side(groups) }
+  verb_in(group) is none
+    and group.any(is_place)
+    and groups.get(1).map(next => verb_in(next) is some(:turn | :go)) != true
 }
 
 // That turn has a side of its own, and no other place.

@@ -257,8 +257,9 @@ fn Reader.read_distance(edit self, previous: Part) -> Part? {
       and unit is :blocks
       and previous is :verb(:be)
       and (@ends_clause(2) or @side_opening_size(2) is not none) {
-    @accept_as(0, "a", :wording("a {@spelling(0, 2)}"))
+    @wording.push("a")
     _ = @read_counted(0, count, unit)
+    @slips.push(:wording(@wording.join(" ")))
     return :after_blocks(count)
   }
 

@@ -207,6 +207,7 @@ test "it stays with está if the turn can't take it" {
     ("enfrente del parque", "gira a la derecha"),
     ("enfrente del parque", "a la derecha"),
     ("antes del museo", "gira a la derecha en la esquina"),
+    ("antes del museo", "gira a la derecha, en la esquina"),
     ("antes del museo", "toma la primera a la derecha"),
     ("antes del museo a dos cuadras", "gira a la derecha"),
   )
@@ -349,4 +350,14 @@ test "que está takes one bearing, and only for a building" {
       "está después del café que está al lado del parque",
     )
   )
+}
+
+test "derecho is straight on beside a side, wherever the descriptions stand" {
+  rest = each("a la izquierda, junto al parque", "junto al parque, a la izquierda")
+  expect going_east("La escuela está derecho, {rest}.").pose == at(5, 2, :east)
+}
+
+test "the tip for a missing a doesn't repeat another slip" {
+  expect corrections_in(going_east("Está un cuadra."))
+    == [:correction("está a una cuadra", [:gender("cuadra", :feminine), :wording("a una cuadra")])]
 }

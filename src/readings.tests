@@ -366,7 +366,12 @@ test "any turn with a verb takes a place between commas as gira does" {
 }
 
 test "a ve that can't take the place leaves it with the turn before" {
-  next = each("ve hasta el café a la izquierda", "ve a la izquierda al final", "sigue una cuadra")
+  next = each(
+    "ve hasta el café a la izquierda",
+    "ve a la izquierda al final",
+    "ve a la izquierda, al final",
+    "sigue una cuadra",
+  )
   expect check_same(
     "gira a la izquierda, en el semáforo, {next}",
     "gira a la izquierda en el semáforo. {next}",
