@@ -91,6 +91,7 @@ pub fn look_back(streets: Town, pose: Pose) -> List<Stop> {
     invariant behind.size == 0
       or streets.at(pose.ahead(-1).spot).is_street()
         and streets.at(pose.ahead(-behind.size).spot).is_street()
+    invariant behind.size <= town.width + town.height
     decreases town.width + town.height - behind.size
 
     earlier = pose.ahead(-behind.size - 1)

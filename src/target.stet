@@ -60,15 +60,42 @@ pub spec fn is_nth_from(view: [Stop], feature: Feature, n: Int, start: Int, inde
 
 // Says whether the building on that side of the stop fits everything that was said.
 pub spec fn fits(behind: [Stop], view: [Stop], target: Target, index: Int, side: Side) -> Bool {
+  is_named(view, target, index, side)
+    and (if target.feature is :building_on(_, told) { side == told } else { true })
+    and every said in target.descriptions { description.is_true(behind, view, said, index, side) }
+}
+
+// Says whether that building has the target's name and ordinal, and is "aquí" if it has to be.
+spec fn is_named(view: [Stop], target: Target, index: Int, side: Side) -> Bool {
   if target.is_here and index > 1 { return false }
   0 <= index < view.size
-    and match target.feature {
-      :building(place) => view[index].on(side) == :building(place)
-      :building_on(place, told) => side == told and view[index].on(side) == :building(place)
-      else => false
-    }
-    and is_picked(view, target, index)
-    and every said in target.descriptions { description.is_true(behind, view, said, index, side) }
+    and target.feature is :building(place) | :building_on(place, _)
+    and view[index].on(side) == :building(place)
+    and has_rank(view, target, index)
+}
+
+// Says whether a building at this stop could have the target's ordinal.
+spec fn has_rank(view: [Stop], target: Target, index: Int) -> Bool {
+  0 <= index < view.size and match target.pick {
+    :only => true
+    :nth(n) => is_nth_building(view, target.feature, n, 0, index)
+      or is_nth_building(view, target.feature, n, 1, index)
+    :ahead(n) => is_nth_building(view, target.feature, n, 1, index)
+    :from_here(n) => is_nth_building(view, target.feature, n, 0, index)
+    :last => buildings_in(view[index + 1..], target.feature) == 0
+  }
+}
+
+spec fn is_nth_building(view: [Stop], feature: Feature, n: Int, start: Int, index: Int) -> Bool {
+  0 <= start <= index < view.size
+    and buildings_in(view[start..index], feature) < n
+    and n <= buildings_in(view[start..index + 1], feature)
+}
+
+spec fn buildings_in(stops: [Stop], feature: Feature) -> Int {
+  :building(place) = feature else return stops.count(stop => stop.has(feature))
+  stops.count(stop => stop.has(:building_on(place, :left)))
+    + stops.count(stop => stop.has(:building_on(place, :right)))
 }
 
 // Two buildings that face each other share a stop, and she asks which is meant all the same.
@@ -86,6 +113,16 @@ pub spec fn must_mean(behind: [Stop], view: [Stop], target: Target, index: Int) 
     and every other in 0..view.size {
       if could_mean(behind, view, target, other) { other == index }
     }
+}
+
+// Neither the order of the descriptions nor the side's place among them changes what's meant.
+pub proof fn order_is_ignored(behind: [Stop], view: [Stop], one: Target, other: Target) {
+  require other.feature == one.feature and other.pick == one.pick and other.is_here == one.is_here
+  require is_permutation(one.descriptions, other.descriptions)
+
+  claim every index in 0..view.size {
+    must_mean(behind, view, one, index) == must_mean(behind, view, other, index)
+  }
 }
 
 // Returns how many steps away the target is.
@@ -135,19 +172,36 @@ fn choose(view: [Stop], target: Target) -> Size fails Doubt {
 }
 
 fn choose_described(behind: [Stop], view: [Stop], target: Target) -> Size fails Doubt {
+  require not target.descriptions.is_empty()
+
+  claim if succeeds { must_mean(behind, view, target, result) }
+  claim if fails {
+    every one in 0..view.size { not must_mean(behind, view, target, one) }
+  }
+
   lots = named_lots(view, target)
   fitting = lots.filter(
     lot => is_on_its_side(target.feature, lot)
       and target.descriptions.all(said => said.holds(behind, view, lot))
   )
   first = fitting.first() else fail misfit(behind, view, target, lots)
-  if target.pick is :only and fitting.size > 1 { fail Doubt.which_one(target.feature) }
+  if target.pick is :only and fitting.any(lot => lot != first) {
+    fail Doubt.which_one(target.feature)
+  }
+
   if fitting.any(lot => lot.steps != first.steps) { fail Doubt.count_this_one(target.feature) }
   first.steps
 }
 
 // Returns the buildings that the target's name, ordinal and "aquí" leave, on either side.
 fn named_lots(view: [Stop], target: Target) -> List<Lot> {
+  claim every lot in result { is_named(view, target, lot.steps, lot.side) }
+  claim every steps in 0..view.size {
+    every side: Side {
+      if is_named(view, target, steps, side) { result.has(Lot { steps, side }) }
+    }
+  }
+
   var lots = List<Lot>()
   :building(place) = on_either_side(target.feature) else return lots
   for steps, stop in view {
@@ -171,17 +225,23 @@ fn is_on_its_side(feature: Feature, lot: Lot) -> Bool {
 fn is_picked(view: [Stop], target: Target, steps: Size) -> Bool {
   require steps < view.size
 
+  claim result == has_rank(view, target, steps)
+
   feature = target.feature
-  earlier = count_buildings(view[..steps], feature)
-  through = count_buildings(view[..steps + 1], feature)
-  beside_her = count_buildings(view[..1], feature)
   match target.pick {
     :only => true
-    :nth(n) => earlier < n <= through or earlier - beside_her < n <= through - beside_her
-    :ahead(n) => earlier - beside_her < n <= through - beside_her
-    :from_here(n) => earlier < n <= through
-    :last => through == count_buildings(view, feature)
+    :nth(n) =>
+      is_nth(view, feature, n, steps) or steps > 0 and is_nth(view[1..], feature, n, steps - 1)
+    :ahead(n) => steps > 0 and is_nth(view[1..], feature, n, steps - 1)
+    :from_here(n) => is_nth(view, feature, n, steps)
+    :last => count_buildings(view[steps + 1..], feature) == 0
   }
+}
+
+fn is_nth(view: [Stop], feature: Feature, n: Count, steps: Size) -> Bool {
+  require steps < view.size
+
+  count_buildings(view[..steps], feature) < n <= count_buildings(view[..steps + 1], feature)
 }
 
 fn count_buildings(view: [Stop], feature: Feature) -> Size {
@@ -191,6 +251,8 @@ fn count_buildings(view: [Stop], feature: Feature) -> Size {
 
 // Names the first thing said that leaves none of the lots.
 fn misfit(behind: [Stop], view: [Stop], target: Target, take lots: List<Lot>) -> Doubt {
+  require view.size >= 1, lots.all(lot => lot.steps < view.size)
+
   feature = target.feature
   if lots.is_empty() and target.is_here { return :not_here(feature) }
   if lots.is_empty() and target.pick is not :only {

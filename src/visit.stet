@@ -2,12 +2,13 @@
 // said.
 import ./answers
 import ./clauses { Clause }
-import ./geometry { Pose, Spot }
+import ./geometry { Pose, Side, Spot }
 import ./meaning { Question }
 import ./slips { Slip }
 import ./speech { Speech }
 import ./town { Town }
 import ./words { Noun }
+import ./description
 import ./phrases
 import ./routes
 import ./sight
@@ -355,6 +356,24 @@ fn steps_for(streets: Town, from: Pose, clause: Clause) -> List<Pose> fails Ques
       and sight.is_at(streets, from.ahead(result.size), :building(place))
   }
 
+  // A false description never moves her: all that was said is true of one building where she stops.
+  claim if succeeds and clause.verb == :be and clause.all_descriptions().size > 0 {
+    is_as_described(streets, from, clause, result.size, :left)
+      or is_as_described(streets, from, clause, result.size, :right)
+  }
+
   instruction = meaning.instruction(clause)
   walker.follow(streets, from, instruction) catch doubt { fail Question.doubt(doubt) }
+}
+
+// Says whether the clause's building is that many steps ahead on that side, and is as it says.
+spec fn is_as_described(streets: Town, from: Pose, clause: Clause, steps: Int, side: Side) -> Bool {
+  (behind, view) = (sight.look_back(streets, from), sight.look(streets, from))
+  (clause.mention()?.noun else :building(:bakery)) is :building(place)
+    and 0 <= steps < view.size
+    and view[steps].on(side) == :building(place)
+    and (clause.side is none or clause.side == side)
+    and every said in clause.all_descriptions() {
+      description.is_true(behind, view, said, steps, side)
+    }
 }
