@@ -29,11 +29,25 @@ It needs a UTF-8 terminal of at least 80 by 24. This is town 3, where she starts
 | `girar a el izquierda` | turns left, and you're shown `gira a la izquierda` |
 | `Da media vuelta y sigue hasta la farmacia.` | ends up at the pharmacy |
 | `Gira.` | asks which way, and takes `a la izquierda` as the answer |
+| `Gira a la izquierda. Gira a la izquierda. Está enfrente de la escuela.` | finds the bakery |
+| `Gira a la izquierda. Pasa el café que está al lado del mercado.` | passes the lower café |
+
+After `está` or `verás`, she takes a side and any number of descriptions, in any order:
+`enfrente del banco`, `al lado del banco`, `entre el banco y el museo`, `antes del banco`,
+`después del semáforo`, `en la esquina`, `al final` and `a dos cuadras`. She judges them by the
+street that she's in. If nothing fits, she stays and names the first part that leaves no building.
+Reply with only a side or descriptions, and she takes those instead and carries on. `Que está` with
+one `enfrente`, `al lado` or `entre` picks out a building to go to, pass or turn by.
+
+She doesn't understand `detrás de`, `cerca de`, `delante de`, `a la derecha del banco`, a turn
+`enfrente del banco`, or an ordinal inside a description. A place between two commas goes with a
+following turn that can take it, so in `Está a la derecha, en la esquina, gira a la derecha` the
+corner is where she turns.
 
 She can't tell which turn the light belongs to in `Gira a la izquierda, en el semáforo, a la
 izquierda`. When a place stands between two commas, after a turn that names no place and before a
-second side with no verb, she doesn't understand, and walks none of the three parts. Say `gira`
-again for the second turn, and the place goes with that one.
+second side with no verb, she doesn't understand, and walks none of the three parts. Give the
+second turn a verb, such as `gira` or `ve`, and the place goes with that one.
 
 | Key | What it does |
 |-|-|
@@ -63,9 +77,18 @@ that your Spanish was read rightly.
 - She always comes to a stop. She has then arrived if and only if she could follow every clause and
   they ended beside the bakery, which means along one of its edges and not at its corner.
 
+**Descriptions**
+- She follows an "está" clause with descriptions only if it leaves her beside the building, and its
+  side and every description are true of that building. So a false one never moves her, and she asks
+  and gives no thanks.
+- If just one building beside her or ahead fits an instruction's descriptions, side, ordinal and
+  "aquí", she finds it. If two fit and there's no ordinal, she asks.
+- The order of an instruction's descriptions and side doesn't change which building that is.
+
 **From a clause to an instruction**
-- She uses the clause's own side, count, ordinal, landmark, "antes" and "después", and never turns to
-  a side that it lacks. If it has two sides, say, or a word that she doesn't know, she asks.
+- She uses the clause's own side, count, ordinal, landmark, descriptions, "antes" and "después", and
+  never turns to a side that it lacks. If it has two sides, say, or a word that she doesn't know,
+  she asks.
 - "Esta calle" and "esta esquina" are at the nearest corner.
 - "Está aquí" takes her half a block at most, and she follows it only if that leaves her beside the
   building.
@@ -77,7 +100,8 @@ that your Spanish was read rightly.
 - Whatever you say, she sets off or replies, and she never stops without a word.
 - A short answer changes only the gap that she asked about, and fills it with what you said. To
   "before or after?" it may also say which one, as in "antes del segundo", and it may add that a
-  building is "aquí". An answer that gives just what she asked for is taken, even behind a "sí" or
+  building is "aquí". If nothing fitted an "está" clause, the gap is all that it said about where
+  the building is. An answer that gives just what she asked for is taken, even behind a "sí" or
   "no", unless it makes nonsense of its clause.
 - After an answer she carries on with all the clauses that were waiting, or with any that you added
   in their place. But if the first that you added is nonsense, she drops the whole reply, and her
@@ -90,13 +114,14 @@ Working out an instruction's path is proved never to crash. The other proofs don
 
 ## What's only tested
 - Reading the Spanish, splitting it into clauses and correcting it. That takes in which replies are
-  answers, nonsense or only polite, what "el segundo" refers to, which turn a place belongs to, and
-  what "sigue recto" or "pasa el banco" settles about the next clause. Different ways to say the
-  same thing are compared from every spot in a town.
+  answers, nonsense or only polite, what "el segundo" refers to, which turn or "está" a place belongs
+  to, and what "sigue recto" or "pasa el banco" settles about the next clause. Different ways to say
+  the same thing are compared from every spot in a town, and descriptions are typed in drawn orders.
 - That after "pasa el banco" she takes the same street with a "sigue recto" as without.
-- Which question she asks. For this and for the reading, she's compared with a separate plain
-  walker: on each kind of order from every spot in two towns, on generated directions with and
-  without slips, and in drawn conversations with every kind of short answer.
+- Which question she asks, and which description she names when nothing fits. For this and for the
+  reading, she's compared with a separate plain walker: on each kind of order from every spot in two
+  towns, on generated directions with and without slips, and in drawn conversations with every kind
+  of short answer.
 - That she quotes your own words when she doesn't understand, and neither corrects nor walks the
   words around the trouble.
 - That each of the 9,999 towns has one bakery, two cafés and two lights, and can be solved from the
