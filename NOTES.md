@@ -37,7 +37,7 @@
 - A building that's said to be "aquí" or "acá", even in a short answer or after "sigue recto", has to be beside her or half a block ahead. Otherwise she stays, says that she doesn't see it here, and asks what to do. She also asks if it's on her other side. "Aquí" doesn't limit a turn that names its place, as in "gira aquí en el semáforo".
 - An "está" clause takes any number of descriptions and a side, even in front of its verb. "Verás" and "verá" mean "está". She judges by the street that she's in, and the building has to be beside her or ahead.
 - "Enfrente de" is directly across her street. "Al lado de" is the next block on the same side, either way, even across a side street. "Entre" is on the same side as both, and anywhere between them. "Antes de" and "después de" are anywhere earlier or further on, on either side, and only they may name the light. Either café or light will do, and she doesn't understand an ordinal there.
-- "En la esquina", "al final" and "a dos cuadras" mean touching the corner where a turn with those words would be. She doesn't understand "está en la segunda esquina" or "está después de dos cuadras".
+- "En la esquina", "al final" and "a dos cuadras" mean touching the corner where a turn with those words would be. She doesn't understand "está en la segunda esquina" or "está después de dos cuadras". "Está dos cuadras" is corrected to "a dos cuadras" if the clause ends there or a side comes next.
 - If both cafés fit, she asks which. If nothing fits, she names the first side or description that leaves none, in the phrase book's words, and asks what to do, even beside the bakery. "Aquí" and an ordinal are judged before those.
 - In "el segundo café está al lado del mercado", the ordinal counts cafés as it would with no description, and the one that it picks has to fit. The same goes for "el segundo café que está…".
 - When nothing fits an "está" clause, a reply of only a side or descriptions is a short answer, and may say "aquí" too. It replaces the clause's side, descriptions, "que está" and "aquí", and keeps its building and ordinal. A reply with a verb is new directions.
