@@ -69,3 +69,9 @@ test "a correction names the noun that an ordinal refers back to" {
   expect split("{opening} pasa tercero").ends_with("/ pasa el tercer semáforo")
   expect split("{opening} pasa primero").ends_with("/ pasa")
 }
+
+test "the por of por último isn't taken for the start of por favor" {
+  opening = each("después", "después por favor", "antes", "primero")
+  rest = "último llegar todo está"
+  expect read("{opening} por último {rest}") == read("{opening} finalmente {rest}")
+}

@@ -185,8 +185,10 @@ fn Reader.last_said(self) -> Meaning? {
   )?.meaning
 }
 
+// The "por" of "por último" is a joining word, and not a polite one.
 fn is_significant(word: Word) -> Bool {
-  word.meaning is not :comma | :courtesy and word.spelling is not "por" | "favor"
+  word.meaning is :link
+    or word.meaning is not :comma | :courtesy and word.spelling is not "por" | "favor"
 }
 
 // In "segundo, gira a la derecha", the ordinal counts the steps and not the streets.
