@@ -1,9 +1,10 @@
 # Notes
 
 ## Open questions
-- Should she ask "which café?" when both fit and they face each other across her street? She does, and "el primero" and "el segundo" both take her to the same spot. With no description, as in "sigue hasta el café", she doesn't ask there.
-- Should she say more when each part is true of one café, but no café fits them all? She names only the first part that leaves none, so she may say "no veo ningún café al lado del parque" with the other café beside the park.
-- Should "y" join descriptions, as in "está después del parque y antes del museo"? It ends the clause, so she follows the first and doesn't understand the second.
+- Should a lone "enfrente" prefer the last clause's own building to its landmarks? It takes the last one named, so in "La estación está enfrente del parque. Está al lado" that's the park. The order of one clause's descriptions can thus change what a later clause means, as it already does for "el siguiente". Rule 16 is taken to be about where that clause itself sends her.
+- Should a lone "enfrente" tell the two cafés apart? It goes by name, so after "el primer café" it means "enfrente del café", for which either will do, and one café is never the landmark for the other.
+- Is "y antes del museo, a la derecha" a turn, after an "está" that has no side yet? It was, but now describes the building, as it does after a comma. If the "está" has its side, it's still a turn.
+- Should "a la derecha y enfrente del banco está la panadería" be one clause? Its "a la derecha" is still a turn.
 
 ## What must always hold
 1. Left and right are the visitor's own, from the way that she faces now.
@@ -22,6 +23,7 @@
 14. A false description never moves her, and never wins the town.
 15. A true description that fits just one building beside her or ahead always takes her to it.
 16. The order of a clause's descriptions and side never changes where she ends up.
+17. "Enfrente" or "al lado" never refers to a building that was mentioned in another town, or before the town was started again.
 
 ## Other rules
 - She has reached the bakery when the directions end beside it, on any street that runs along it. Walking past it doesn't count, and nor does its corner.
@@ -38,7 +40,11 @@
 - An "está" clause takes any number of descriptions and a side, even in front of its verb. "Verás" and "verá" mean "está". She judges by the street that she's in, and the building has to be beside her or ahead.
 - "Enfrente de" is directly across her street. "Al lado de" is the next block on the same side, either way, even across a side street. "Entre" is on the same side as both, and anywhere between them. "Antes de" and "después de" are anywhere earlier or further on, on either side, and only they may name the light. Either café or light will do, and she doesn't understand an ordinal there.
 - "En la esquina", "al final" and "a dos cuadras" mean touching the corner where a turn with those words would be. She doesn't understand "está en la segunda esquina" or "está después de dos cuadras". "Está dos cuadras" is corrected to "a dos cuadras" if the clause ends there or a side comes next.
-- If both cafés fit, she asks which. If nothing fits, she names the first side or description that leaves none, in the phrase book's words, and asks what to do, even beside the bakery. "Aquí" and an ordinal are judged before those.
+- "Y" joins an "está" clause's descriptions and side as a comma does, in a short answer too, and a correction keeps it. It still ends the clause before a second side, before "luego" or the like, and before a place or side that the next verb can take. In front of the verb, it joins only if what comes first is neither an instruction by itself nor the answer to her question.
+- A lone "enfrente", "en frente" or "al lado" is a description, even after "que está" or as a short answer. Its landmark is the last building that the learner named before that clause, on any line, apart from the one being described. If there's none, she doesn't understand. It's settled when it's said, and isn't corrected or spelled out, except that she names it in full if it's false.
+- A building counts as named even inside a description, or in a clause that she asked about, but not where it's only implied. It doesn't count in a reply that she drops, or in or behind a clause that she doesn't understand. For a short answer, the clauses that are still waiting don't count either.
+- "Está enfrente la escuela" lacks its "de", but in "verás enfrente la panadería", with no other subject, "enfrente" stands alone. She doesn't understand "al lado derecho", or a lone "frente" or "junto".
+- If both cafés fit, she asks which, even if they face each other. If nothing fits, she names the first side or description that leaves none, in the phrase book's words, and asks what to do, even beside the bakery. "Aquí" and an ordinal are judged before those. If that part is true of the other café, beside her or ahead, she also names all that was judged before it.
 - In "el segundo café está al lado del mercado", the ordinal counts cafés as it would with no description, and the one that it picks has to fit. The same goes for "el segundo café que está…".
 - When nothing fits an "está" clause, a reply of only a side or descriptions is a short answer, and may say "aquí" too. It replaces the clause's side, descriptions, "que está" and "aquí", and keeps its building and ordinal. A reply with a verb is new directions.
 - "Que está" with one "enfrente", "al lado" or "entre" picks out a building, wherever a clause names one outside a description. Asked which café, she takes "el que está…" as a short answer.
