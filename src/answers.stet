@@ -25,7 +25,7 @@ pub fn complete(asked: Clause, question: Question, line: Str) -> Clause? {
 
 // Says whether she has found nothing that fits an "está" clause.
 fn is_misplaced(asked: Clause, question: Question) -> Bool {
-  asked.meant_verb() is :be and question is :doubt(:too_few(_, _) | :not_here(_) | :none_fits(_, _))
+  asked.meant_verb() is :be and question is :doubt(:too_few(_, _) | :not_here(_) | :none_fits(_))
 }
 
 // This drops the first word of "no, gira a la izquierda" or "sí, el segundo", unless she asked for
@@ -75,7 +75,7 @@ spec fn changes_only_the_gap(asked: Clause, question: Question, filled: Clause) 
       and filled.mention() is some(now)
       and now.noun == was.noun
     // The gap is all that the clause said about where the building is.
-    :doubt(:too_few(_, _) | :not_here(_) | :none_fits(_, _)) => asked.meant_verb() is :be
+    :doubt(:too_few(_, _) | :not_here(_) | :none_fits(_)) => asked.meant_verb() is :be
       and filled == Clause {
         ..kept,
         verb: :be,
@@ -168,7 +168,7 @@ fn fill(asked: Clause, question: Question, reply: Clause) -> Clause? {
       :doubt(:before_or_after(_)) => filled.mention()?.preposition == reply.mention()?.preposition
         and filled.mention()?.rank == (reply.mention()?.rank else asked.mention()?.rank)
         and filled.mention()?.which == (reply.mention()?.which else asked.mention()?.which)
-      :doubt(:too_few(_, _) | :not_here(_) | :none_fits(_, _)) =>
+      :doubt(:too_few(_, _) | :not_here(_) | :none_fits(_)) =>
         filled.side == reply.side and filled.descriptions == reply.descriptions
       else => false
     }

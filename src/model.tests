@@ -18,10 +18,12 @@ pub fn walker_at(streets: Town, pose: Pose) -> Walker {
 pub fn check_visit(visit: Visit, walker: Walker, ask: Ask?) {
   has_right_status = if ask is none {
     visit.status == if walker.is_by(:place(:bakery)) { :arrived } else { :listening }
-  } else if ask is some(:none_fits(clue)) {
-    visit.status is :asking(_, :doubt(:none_fits(_, _)))
+  } else if ask is some(:none_fits(parts)) {
+    (earlier, last) = (parts[..parts.size - 1].join(", "), parts[parts.size - 1])
+    named = if parts.size == 1 { last } else { "{earlier} y {last}" }
+    visit.status is :asking(_, :doubt(:none_fits(_)))
       and visit.conversation.last() is some(:question(_, said))
-      and said.spanish.ends_with(" {plain.phrase_for(clue)}. ¿Qué hago?")
+      and Place.all.any(place => said.spanish.ends_with(" {place.spanish} {named}. ¿Qué hago?"))
   } else {
     visit.status is :asking(_, question) and as_ask(question) == ask
   }

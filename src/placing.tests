@@ -361,3 +361,28 @@ test "the tip for a missing a doesn't repeat another slip" {
   expect corrections_in(going_east("Está un cuadra."))
     == [:correction("está a una cuadra", [:gender("cuadra", :feminine), :wording("a una cuadra")])]
 }
+
+test "if a part is true of the other café, she names the parts before it too" {
+  (line, missing) = each(
+    ("al lado del parque, a la derecha", "al lado del parque y a mi derecha"),
+    ("a la derecha, al lado del parque", "a mi derecha y al lado del parque"),
+    (
+      "en la esquina, junto al parque, junto a la estación, a la izquierda",
+      "en la esquina, al lado del parque y al lado de la estación",
+    ),
+    ("a la derecha, al lado del banco", "al lado del banco"),
+  )
+  visit = going_east("El café está {line}.")
+  check_misses(visit, between_the_cafes, "ningún café {missing}")
+  expect going_east("El café está {line}. Está a la derecha.", ["a la izquierda"]).status
+    == :arrived
+}
+
+test "an ordinal and aquí are among those parts" {
+  (line, missing) = each(
+    ("El segundo café está antes del café.", "que sea el segundo y esté antes del café"),
+    ("El último café está antes del café.", "que sea el último y esté antes del café"),
+    ("El café está junto al mercado, aquí.", "aquí y al lado del mercado"),
+  )
+  check_misses(going_south(line), at(0, 1, :south), "ningún café {missing}")
+}

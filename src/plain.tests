@@ -197,7 +197,7 @@ pub type Ask =
   | before_or_after
   | too_few(seen: Int)
   | not_here
-  | none_fits(Clue)
+  | none_fits(parts: List<Text>)
   | no_street
   | street_ends
 
@@ -282,11 +282,21 @@ fn find_described(
     }
   }
 
+  // She names a part alone only if it's true of none that she sees.
+  seen = copy left
+  var parts = List<Text>()
   for index, clue in clues + later {
-    left.retain(((step, on_right)) => street[0].finds_true(clue, street[step], on_right))
-    if left.is_empty() { fail Ask.none_fits(clue) }
-    if index == clues.size - 1 and is_right is some(told) { left.retain(each => each.1 == told) }
-    if left.is_empty() { fail Ask.too_few(0) }
+    fitting = seen.filter(((step, on_right)) => street[0].finds_true(clue, street[step], on_right))
+    if fitting.is_empty() { fail Ask.none_fits([phrase_for(clue)]) }
+    parts.push(phrase_for(clue))
+    left.retain(each => fitting.has(each))
+    if index == clues.size - 1 and is_right is some(told) and not left.is_empty() {
+      if seen.all(each => each.1 != told) { fail Ask.too_few(0) }
+      parts.push("a mi {side(told)}")
+      left.retain(each => each.1 == told)
+    }
+
+    if left.is_empty() { fail Ask.none_fits(parts) }
   }
 
   if left.size > 1 { fail Ask.which_one }

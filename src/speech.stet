@@ -3,7 +3,7 @@ import ./description { Description }
 import ./geometry { Side }
 import ./meaning { Question }
 import ./sight { Feature, Stop }
-import ./target { Doubt }
+import ./target { Doubt, Pick, Target }
 import ./town { Gender, Place }
 import ./words { number_name, side_name }
 
@@ -87,10 +87,7 @@ fn doubting(doubt: Doubt) -> Speech {
     :before_or_after(place) =>
       say("¿Antes o después {of_the(place)}?", "Before or after the {place.english}?")
     :too_few(feature, 0) => not_ahead(name_of(feature).counted(0))
-    :none_fits(feature, description) => {
-      (name, place) = (name_of(feature).counted(0), describing(description))
-      not_ahead(say("{name.spanish} {place.spanish}", "{name.english} {place.english}"))
-    }
+    :none_fits(named) => not_ahead(none_like(named))
     :too_few(feature, seen) => {
       name = name_of(feature).counted(seen)
       say("Solo veo {name.spanish}. ¿Qué hago?", "I only see {name.english}. What should I do?")
@@ -115,6 +112,53 @@ fn not_ahead(missing: Speech) -> Speech {
     "Por delante no veo {missing.spanish}. ¿Qué hago?",
     "Ahead I see {missing.english}. What should I do?",
   )
+}
+
+// Names the parts in the order that she judged them.
+fn none_like(named: Target) -> Speech {
+  name = name_of(named.feature)
+  nothing = Name { ..name, side: none }.counted(0)
+  rank = ranking(named.pick, name.gender).map(ordinal => name.on_side(ordinal))
+  var parts = named.descriptions.map(description => describing(description))
+  if rank is none and name.side is some(side) {
+    parts.insert(parts.size - named.after_side, to_my(side))
+  }
+
+  if named.is_here { parts.insert(0, say("aquí", "here")) }
+  spanish = listed(parts.map(part => part.spanish), "y")
+  english = listed(parts.map(part => part.english), "and")
+  if rank is some(ordinal) {
+    return say(
+      "{nothing.spanish} que sea {ordinal.spanish} y esté {spanish}",
+      "{nothing.english} that's {ordinal.english} and is {english}",
+    )
+  }
+
+  opening = match parts.size {
+    1 => ""
+    2 => "that's both "
+    else => "that's "
+  }
+
+  say("{nothing.spanish} {spanish}", "{nothing.english} {opening}{english}")
+}
+
+fn listed(parts: [Text], conjunction: Str) -> Text {
+  if parts.size < 2 { return parts.join("") }
+  "{parts[..parts.size - 1].join(", ")} {conjunction} {parts[parts.size - 1]}"
+}
+
+fn ranking(pick: Pick, gender: Gender) -> Speech? {
+  (stem, english) = match pick {
+    :only => return none
+    :last => ("últim", "last")
+    :ahead(1) => ("próxim", "next")
+    :nth(1) | :from_here(1) => ("primer", "first")
+    :nth(2) | :ahead(2) | :from_here(2) => ("segund", "second")
+    :nth(n) | :ahead(n) | :from_here(n) => return say("{gender.article} número {n}", "number {n}")
+  }
+
+  say("{gender.article} {words.ordinal_alone(gender, stem)}", "the {english}")
 }
 
 fn describing(description: Description) -> Speech {
@@ -183,6 +227,8 @@ fn Name.counted(self, count: Int) -> Speech {
 }
 
 fn Name.on_side(self, take things: Speech) -> Speech {
-  side = @side else return things
-  say("{things.spanish} a mi {side_name(side)}", "{things.english} on my {side.name}")
+  side = to_my(@side else return things)
+  say("{things.spanish} {side.spanish}", "{things.english} {side.english}")
 }
+
+fn to_my(side: Side) -> Speech { say("a mi {side_name(side)}", "on my {side.name}") }

@@ -43,8 +43,35 @@ test "she names a description that nothing fits" {
     (:blocks_away(2), "a dos cuadras", "2 blocks away"),
     (:blocks_away(11), "a 11 cuadras", "11 blocks away"),
   )
-  expect doubting(:none_fits(:building(:bakery), description)) == say(
+  named = Target { feature: :building(:bakery), pick: :only, descriptions: [description] }
+  expect doubting(:none_fits(named)) == say(
     "Por delante no veo ninguna panadería {spanish}. ¿Qué hago?",
     "Ahead I see no bakery {english}. What should I do?",
+  )
+}
+
+test "she names several parts in the order that they were judged" {
+  cafe = Target {
+    feature: :building_on(:cafe, :right),
+    pick: :only,
+    descriptions: [:next_to(:park)],
+  }
+
+  (named, spanish, english) = each(
+    (cafe, "al lado del parque y a mi derecha", "both next to the park and on my right"),
+    (
+      Target { ..cafe, is_here: true, after_side: 1 },
+      "aquí, a mi derecha y al lado del parque",
+      "here, on my right and next to the park",
+    ),
+    (
+      Target { ..cafe, pick: :nth(2) },
+      "que sea el segundo a mi derecha y esté al lado del parque",
+      "the second on my right and is next to the park",
+    ),
+  )
+  expect doubting(:none_fits(named)) == say(
+    "Por delante no veo ningún café {spanish}. ¿Qué hago?",
+    "Ahead I see no café that's {english}. What should I do?",
   )
 }

@@ -17,7 +17,7 @@ pub data Target {
   feature: Feature,
   pick: Pick,
   is_here: Bool = false,
-  // Only a building has these. How many were said after its side only decides which she objects to.
+  // Only a building has these. How many were said after its side only decides how she objects.
   descriptions: List<Description> = [],
   after_side: Size = 0,
 }
@@ -30,7 +30,7 @@ pub type Doubt =
   | before_or_after(Place)
   | too_few(Feature, seen: Int)
   | not_here(Feature)
-  | none_fits(Feature, Description)
+  | none_fits(Target)  // as much of what was said as she names
   | no_street(Side)
   | street_ends
 
@@ -249,7 +249,8 @@ fn count_buildings(view: [Stop], feature: Feature) -> Size {
   count(view, :building_on(place, :left)) + count(view, :building_on(place, :right))
 }
 
-// Names the first thing said that leaves none of the lots.
+// Names the first thing said that leaves none of the lots. If that's true of another building with
+// the same name, she names all that came before it too.
 fn misfit(behind: [Stop], view: [Stop], target: Target, take lots: List<Lot>) -> Doubt {
   require view.size >= 1, lots.all(lot => lot.steps < view.size)
 
@@ -262,17 +263,37 @@ fn misfit(behind: [Stop], view: [Stop], target: Target, take lots: List<Lot>) ->
     )
   }
 
+  all = Target { feature: on_either_side(feature), pick: :only }
+  namesakes = named_lots(view, all)
+  side_index = target.descriptions.size - target.after_side
   for index, said in target.descriptions {
-    if target.descriptions.size - index == target.after_side {
+    if index == side_index {
       lots.retain(lot => is_on_its_side(feature, lot))
       if lots.is_empty() { break }
     }
 
     lots.retain(lot => said.holds(behind, view, lot))
-    if lots.is_empty() { return :none_fits(on_either_side(feature), said) }
+    if not lots.is_empty() { continue }
+    if not namesakes.any(lot => said.holds(behind, view, lot)) {
+      return :none_fits(Target { ..all, descriptions: [said] })
+    }
+
+    // An ordinal counts only the buildings on the side that was given, so she names that with it.
+    names_side = index >= side_index or target.pick is not :only
+    return :none_fits(Target {
+      ..target,
+      feature: if names_side { feature } else { all.feature },
+      descriptions: target.descriptions[..index + 1],
+      after_side: max(index + 1 - side_index, 0),
+    })
   }
 
-  :too_few(feature, 0)
+  if not namesakes.any(lot => is_on_its_side(feature, lot)) { return :too_few(feature, 0) }
+  :none_fits(Target {
+    ..target,
+    descriptions: target.descriptions.first_items(max(side_index, 0)),
+    after_side: 0,
+  })
 }
 
 // If only the side is wrong, she asks as she does about "está a la derecha".

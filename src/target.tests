@@ -50,22 +50,35 @@ test "a description picks out a café, unless both fit" {
 
 test "an ordinal counts every café, and the one that it picks has to fit" {
   expect find(at(1, 2, :east), cafe([:across_from(:hotel)], :nth(2))) == 4
-  expect find(at(1, 2, :east), cafe([:across_from(:hotel)], :nth(1))) fails :none_fits(_, _)
+  expect find(at(1, 2, :east), cafe([:across_from(:hotel)], :nth(1))) fails :none_fits(_)
   expect find(at(1, 2, :east), cafe([:across_from(:hotel)], :nth(3))) fails :too_few(_, 2)
   expect find(at(3, 2, :east), cafe([:across_from(:hotel)], :nth(1))) == 2
   expect find(at(3, 2, :east), cafe([:after(:light)], :nth(1))) fails :count_this_one(_)
 }
 
+fn objection(target: Target) -> Doubt? {
+  _ = find(at(1, 2, :east), target) catch doubt { return doubt }
+  none
+}
+
 test "she objects to the first description or side that leaves no building" {
-  from = at(1, 2, :east)
+  both = cafe([:across_from(:museum), :across_from(:bank), :across_from(:hotel)])
+  expect objection(both) == :none_fits(cafe([:across_from(:bank)]))
+
+  bakery = Target { ..cafe([:at_end, :at_corner]), feature: :building_on(:bakery, :right) }
+  expect objection(bakery)
+    == :none_fits(Target { ..cafe([:at_corner]), feature: :building(:bakery) })
+  expect objection(Target { ..bakery, after_side: 1 }) == :too_few(bakery.feature, 0)
+}
+
+test "if that's true of the other café, she names what came before it, and nothing after" {
   both = cafe([:across_from(:museum), :across_from(:hotel)])
-  expect find(from, both) fails :none_fits(_, :across_from(:hotel))
+  expect objection(both) == :none_fits(both)
 
   on_right = Target { ..both, feature: :building_on(:cafe, :right) }
-  expect find(from, on_right) fails :none_fits(:building(:cafe), :across_from(:hotel))
-  expect find(from, Target { ..on_right, after_side: 1 }) fails :too_few(
-    :building_on(:cafe, :right),
-    0,
-  )
-  expect find(from, Target { ..on_right, after_side: 2 }) fails :none_fits(_, :across_from(:museum))
+  first = Target { ..on_right, descriptions: [:across_from(:museum)] }
+  expect objection(on_right) == :none_fits(both)
+  expect objection(Target { ..on_right, after_side: 1 }) == :none_fits(first)
+  expect objection(Target { ..on_right, after_side: 2 })
+    == :none_fits(Target { ..first, after_side: 1 })
 }
