@@ -1,4 +1,6 @@
 // Splits directions into clauses. One that makes sense has at most one verb.
+part conjunctions
+
 import ./description { Description }
 import ./geometry { Side }
 import ./meaning
@@ -52,11 +54,9 @@ pub fn read(
   all = phrases.read(line, topic, is_answer, wants_yes_or_no)
   significant =
     all.filter(phrase => phrase.part is not :courtesy and not is_inside_clause(phrase, all))
-  groups = significant.split_where(phrase => phrase.part is :link).flat_map(sentence => {
-    join_nonsense(
-      join_fragments(split_at_verbs(sentence)).map(group => with_descriptions(group, wants_place))
-    )
-  })
+  groups = join_nonsense(
+    group_sentences(significant, all).map(group => with_descriptions(group, wants_place))
+  )
 
   var found = groups.map(group => Clause { ..clause_of(group), typed: as_typed(group, all) })
   for index in 1..found.size { connect(edit found[index - 1], edit found[index]) }
@@ -203,8 +203,11 @@ fn split_at_verbs(sentence: [Phrase]) -> List<List<Phrase>> {
 }
 
 // Joins each group that has no verb to its neighbor, as in "en el semáforo, gira a la derecha".
-fn join_fragments(take groups: List<List<Phrase>>) -> List<List<Phrase>> {
-  var joined = List<List<Phrase>>()
+// They come after any that are already `joined`.
+fn join_fragments(
+  groups: [List<Phrase>],
+  take joined: List<List<Phrase>> = [],
+) -> List<List<Phrase>> {
   for index, group in groups {
     starts_clause = match joined.last() {
       none => true
@@ -397,6 +400,7 @@ spec fn holds(clause: Clause, part: Part) -> Bool {
     :distance(_, _) | :after_blocks(_) | :mention(_) | :answer(_) => clause.complement == part
     :description(said) => clause.descriptions.has(said)
     :unknown(_) => clause.unknown_word is not none
+    :conjunction => true
     :stray | :link | :comma | :courtesy => false
   }
 }
@@ -418,6 +422,7 @@ fn Clause.add(edit self, part: Part) {
     }
     :unknown(word) => if @unknown_word is none { @unknown_word = word }
     :stray => @is_muddled = true
+    :conjunction => {}
     :link | :comma | :courtesy => panic("these were removed when the clauses were split")
   }
 }

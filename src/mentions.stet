@@ -92,7 +92,7 @@ fn Reader.read_mention(edit self, previous: Part) -> Part? {
   if has_noun { @accept() } else if refers_back { @spell_out(name) }
   if mention.noun is some(:building(_)) { mention.which = @read_which() }
   if mention.noun == :end and @spelling(0, 3) is "de la calle" | "de esta calle" { @accept(3) }
-  if mention.noun == :end and @verb == :be and @spelling(0, 2) == "la calle" {
+  if mention.noun == :end and @is_describing and @spelling(0, 2) == "la calle" {
     @accept_as(2, "de la calle", :wording("al final de la calle"))
   }
 

@@ -380,13 +380,14 @@ test "small talk makes her ask again, and changes nothing else" (seed: Int) {
   }
 }
 
-// Returns the parts in a drawn order, each after a space or a comma.
+// Returns the parts in a drawn order, each after a space or a comma, or else "y" if it isn't the
+// first.
 fn shuffled(edit rng: random.Rng, take parts: List<Text>) -> Text {
   rng.shuffle(edit parts)
-  parts.map(part => "{[" ", ", "][rng.below(2)]}{part}").join("")
+  parts.map(part => "{[" ", ", ", " y "][rng.below(3)]}{part}").join("").trim_prefix(" y")
 }
 
-test "in any order, with commas or without, a clause's descriptions take her to the same spot" (
+test "in any order, however they're joined, a clause's descriptions take her to the same spot" (
   number: TownNumber,
   seed: Int,
 ) {

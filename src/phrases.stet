@@ -23,6 +23,7 @@ pub type Part =
   | there
   | answer(Bool)
   | link
+  | conjunction  // a "y" that turns out not to end its clause
   | comma
   | courtesy
   | stray  // a known word that fits no phrase
@@ -55,6 +56,10 @@ pub fn read(
     part = reader.read_part(found.last()?.part else :link)
     if part is :verb(verb) { reader.verb = verb }
     if part is :link { reader.verb = none }
+    if part is :verb(_) | :link and reader.input[start].spelling != "y" {
+      reader.is_describing = part == :verb(:be)
+    }
+
     if part is :mention(mention) { reader.topic = mention.noun else :street }
     if part is :description(_) and reader.input[reader.position - 1].meaning is :noun(last) {
       reader.topic = last
@@ -92,7 +97,8 @@ type Reader {
   topic: Noun,    // the latest that was named
   implied: Noun,  // what an ordinal agrees with, if it has no noun and doesn't refer to the topic
   wants_yes_or_no: Bool,
-  verb: Verb? = none,  // the latest in this sentence
+  verb: Verb? = none,           // the latest in this sentence
+  is_describing: Bool = false,  // whether that's "está", or was until a "y"
   position: Size = 0,
   wording: List<Text> = [],
   slips: List<Slip> = [],

@@ -386,3 +386,69 @@ test "an ordinal and aquí are among those parts" {
   )
   check_misses(going_south(line), at(0, 1, :south), "ningún café {missing}")
 }
+
+test "y joins descriptions and a side" {
+  visit = going_east(
+    each(
+      "Está después del parque y antes del museo.",
+      "Está enfrente de la escuela y a la derecha.",
+      "Está todo recto y a la derecha.",
+      "Está a la derecha, y, por favor, enfrente de la escuela.",
+      "Está después del parque y antes del museo, a la derecha.",
+      "Está entre el café y el museo y a dos cuadras y a la derecha.",
+      "Verás a la derecha y enfrente de la escuela la panadería.",
+    )
+  )
+  expect has_arrived(visit) and visit.conversation[2..] == [:remark(speech.thanks())]
+}
+
+test "she takes no step if what y joins is false" {
+  (rest, missing) = each(
+    ("al lado de la farmacia", "al lado de la farmacia"),
+    ("a la izquierda", "a mi izquierda"),
+    ("al final", "al final de la calle"),
+  )
+  visit = going_east("Está enfrente de la escuela y {rest}.")
+  check_misses(visit, between_the_cafes, "ninguna panadería {missing}")
+}
+
+test "after y, a turn keeps its place and its side" {
+  turn = each(
+    "en la esquina gira a la derecha",
+    "en la esquina, gira a la derecha",
+    "en la esquina, ve, a la derecha",
+    "en la esquina, a la derecha",
+    "antes de la escuela a la derecha",
+    "a la derecha",
+    "enfrente del parque, gira a la derecha",
+    "enfrente del parque y a la derecha",
+    "antes del museo, en la esquina, gira a la derecha",
+  )
+  visit = going_east("La estación está a la derecha y {turn}.")
+  expect visit.pose == at(4, 3, :south) and visit.status == :arrived
+}
+
+test "so does one after an está that has no side" {
+  turn = each(
+    "gira a la derecha",
+    "a la derecha, gira",
+    "luego a la derecha",
+    "la primera a la derecha",
+    "a la derecha en la primera calle",
+    "aquí a la derecha",
+  )
+  visit = going_east("Está entre la estación y el museo y {turn}.")
+  expect visit.pose == at(6, 3, :south) and visit.status == :arrived
+}
+
+test "after y, a second está keeps its description and its side" {
+  rest = each("enfrente de la escuela, está", "a la derecha está", "a dos cuadras, verás")
+  expect has_arrived(going_east("El parque está al lado del café y {rest} la panadería."))
+}
+
+test "a correction keeps the y" {
+  visit = going_east("El museo es a la derecha y al final la calle.")
+  expect visit.pose == at(7, 2, :east)
+  expect corrections_in(visit)
+    is [:correction("el museo está a la derecha y al final de la calle", _)]
+}
