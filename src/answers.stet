@@ -24,7 +24,7 @@ pub fn complete(asked: Clause, question: Question, line: Str) -> Clause? {
 }
 
 // Says whether she has found nothing that fits an "está" clause.
-fn is_misplaced(asked: Clause, question: Question) -> Bool {
+pub fn is_misplaced(asked: Clause, question: Question) -> Bool {
   asked.meant_verb() is :be and question is :doubt(:too_few(_, _) | :not_here(_) | :none_fits(_))
 }
 

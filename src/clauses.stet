@@ -43,7 +43,7 @@ const finally = "por último "
 
 // An ordinal with no noun may refer to `topic`, which is what she asked about. If the line is an
 // answer, it has to agree with that. If she wants a yes or a no, "sí, claro" is one clause. If
-// she wants to know where a building is, a clause needs no "está" to say so.
+// she wants to know where a building is, an answer needs no "está" to say so.
 pub fn read(
   line: Str,
   topic: Noun = :street,
@@ -55,7 +55,8 @@ pub fn read(
   significant =
     all.filter(phrase => phrase.part is not :courtesy and not is_inside_clause(phrase, all))
   groups = join_nonsense(
-    group_sentences(significant, all).map(group => with_descriptions(group, wants_place))
+    group_sentences(significant, all, wants_place)
+      .map(group => with_descriptions(group, wants_place and is_answer))
   )
 
   var found = groups.map(group => Clause { ..clause_of(group), typed: as_typed(group, all) })

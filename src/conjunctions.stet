@@ -2,15 +2,16 @@
 part of clauses
 
 // Returns a group of phrases for each clause. `line` also has those that aren't significant.
-fn group_sentences(significant: [Phrase], line: [Phrase]) -> List<List<Phrase>> {
+fn group_sentences(significant: [Phrase], line: [Phrase], wants_place: Bool) -> List<List<Phrase>> {
   var groups = List<List<Phrase>>()
   for sentence in significant.split_where(phrase => phrase.part is :link) {
+    may_be_answer = wants_place and is_opening(groups, groups.size - 1)
     fragments = split_at_verbs(sentence)
     apart = join_fragments(fragments)
     if apart.first() is some(next)
         and edit groups.last() is some(previous)
         and y_between(previous, next, line) is some(y)
-        and is_describing(previous)
+        and (is_describing(previous) or may_be_answer and only_places(previous))
         and describes_further(previous, fragments[0], next) {
       previous.push(y)
       previous.extend(fragments[0])
@@ -21,6 +22,11 @@ fn group_sentences(significant: [Phrase], line: [Phrase]) -> List<List<Phrase>> 
   }
 
   groups
+}
+
+// Says whether that group is the line's first, apart from a "sí" or "no".
+fn is_opening(groups: [List<Phrase>], index: Int) -> Bool {
+  index == 0 or index == 1 and groups[0] is [Phrase { part: :answer(_), .. }]
 }
 
 // Returns the "y", as part of a clause, if it's the only joining word between the two.

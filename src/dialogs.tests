@@ -180,10 +180,11 @@ fn draw_answer(edit rng: Rng, ask: Ask, edit asked: Told) -> Text? {
       }
 
       (first, second) = (draw_clue(edit rng), draw_clue(edit rng))
+      joint = pick(edit rng, [",", " y"])
       pick<(Text, Saying)>(edit rng, [
         (phrase_for(first), :whole(:describe(place, first, [], none, []))),
         (
-          "{phrase_for(first)}, a la {side(heads)}, {phrase_for(second)}",
+          "{phrase_for(first)}{joint} a la {side(heads)}{joint} {phrase_for(second)}",
           :whole(:describe(place, first, [], heads, [second])),
         ),
       ])

@@ -452,3 +452,21 @@ test "a correction keeps the y" {
   expect corrections_in(visit)
     is [:correction("el museo está a la derecha y al final de la calle", _)]
 }
+
+test "y joins the parts of a short answer too" {
+  reply = each(
+    "enfrente del parque y a la derecha",
+    "No, a la derecha y en la esquina",
+    "después del café y antes del museo y a dos cuadras",
+    "enfrente del parque y a la derecha y a la derecha",
+    "enfrente del parque y gira a la derecha",
+    "a la derecha y en la esquina, gira a la derecha",
+    "a la derecha. En la esquina a la derecha",
+  )
+  visit = going_east("La estación está a la izquierda. Gira a la derecha.", [reply])
+  expect visit.pose == at(4, 3, :south) and visit.status == :arrived and corrections_in(visit) == []
+}
+
+test "it joins nothing in a reply to any other question" {
+  expect going_east("Gira.", ["a la derecha y al final"]).pose == at(2, 6, :south)
+}

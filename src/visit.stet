@@ -24,6 +24,10 @@ fn Status.topic(self) -> Noun {
   if self is :asking(clause, _) { clause.topic() } else { :street }
 }
 
+fn Status.wants_place(self) -> Bool {
+  self is :asking(clause, question) and answers.is_misplaced(clause, question)
+}
+
 pub type Line =
   | directions(Text)
   | correction(Text, List<Slip>)
@@ -88,7 +92,13 @@ pub fn Visit.tell(edit self, directions: Str) {
 
   // An opening "sí" or "no" is skipped, unless she asked for one.
   spec wants_yes_or_no = (old @status) is :asking(_, :doubt(:count_this_one(_)))
-  spec said = clauses.read(directions, (old @status).topic(), wants_yes_or_no: wants_yes_or_no)
+  spec said = clauses.read(
+    directions,
+    (old @status).topic(),
+    false,
+    wants_yes_or_no,
+    (old @status).wants_place(),
+  )
   spec meant = if said.size > 1 and said[0].is_yes_or_no() and not wants_yes_or_no {
     said[1..]
   } else {
@@ -130,7 +140,12 @@ pub fn Visit.tell(edit self, directions: Str) {
   claim if said.size == 0 { @status == old @status }
 
   @conversation.push(:directions(directions))
-  var told = answers.read_reply(directions, @status.topic(), @status.question())
+  var told = answers.read_reply(
+    directions,
+    @status.topic(),
+    @status.question(),
+    wants_place: @status.wants_place(),
+  )
   if told.is_empty() { return @ask_again() }
 
   var is_answer = false
