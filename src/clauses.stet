@@ -55,7 +55,7 @@ pub fn read(
   significant =
     all.filter(phrase => phrase.part is not :courtesy and not is_inside_clause(phrase, all))
   groups = join_nonsense(
-    group_sentences(significant, all, wants_place)
+    join_before_verbs(group_sentences(significant, all, wants_place), all, topic, wants_place)
       .map(group => with_descriptions(group, wants_place and is_answer))
   )
 

@@ -24,6 +24,42 @@ fn group_sentences(significant: [Phrase], line: [Phrase], wants_place: Bool) -> 
   groups
 }
 
+// Makes one clause of "después del parque y antes del museo está la panadería". What comes first
+// stays apart if it's an instruction by itself, or may be the answer to her question.
+fn join_before_verbs(
+  take groups: List<List<Phrase>>,
+  line: [Phrase],
+  topic: Noun,
+  wants_place: Bool,
+) -> List<List<Phrase>> {
+  var joined = List<List<Phrase>>(), run = List<Phrase>(), run_start = 0
+  for group in take groups {
+    y = if run.is_empty() or not is_placing(group[0]) { none } else { y_between(run, group, line) }
+    if y is some(conjunction) and (verb_in(group) == :be or only_places(group)) {
+      run.push(conjunction)
+      run.extend(group)
+      if verb_in(group) == :be {
+        joined.truncate(run_start)
+        joined.push(replace(edit run, []))
+        continue
+      }
+    } else {
+      run.clear()
+      run_start = joined.size
+      if only_places(group) {
+        alone = clause_of(group)
+        is_about_topic = alone.mention()?.noun == topic
+        may_be_answer = is_opening(joined, joined.size) and (wants_place or is_about_topic)
+        if not may_be_answer and not meaning.makes_sense(alone) { run.extend(group) }
+      }
+    }
+
+    joined.push(group)
+  }
+
+  joined
+}
+
 // Says whether that group is the line's first, apart from a "sí" or "no".
 fn is_opening(groups: [List<Phrase>], index: Int) -> Bool {
   index == 0 or index == 1 and groups[0] is [Phrase { part: :answer(_), .. }]

@@ -470,3 +470,28 @@ test "y joins the parts of a short answer too" {
 test "it joins nothing in a reply to any other question" {
   expect going_east("Gira.", ["a la derecha y al final"]).pose == at(2, 6, :south)
 }
+
+test "y joins descriptions in front of the verb" {
+  visit = going_east(
+    each(
+      "Después del parque y antes del museo está la panadería.",
+      "Enfrente de la escuela y a la derecha, verás la panadería.",
+      "A dos cuadras y a la derecha y junto al museo está la panadería.",
+    )
+  )
+  expect has_arrived(visit) and visit.conversation[2..] == [:remark(speech.thanks())]
+}
+
+test "a turn or an answer in front of that y is still one" {
+  expect going_east(
+    "Pasa la estación, luego a la derecha y antes de la iglesia está la panadería."
+  ).pose == at(4, 3, :south)
+  expect going_east("La estación está al final.", [
+    "junto al café y a la derecha está el museo",
+  ]).pose == at(7, 2, :east)
+
+  turned = going_east("Gira a la derecha en la estación.", [
+    "después de la estación y a la izquierda está la panadería",
+  ])
+  expect turned.pose == at(4, 3, :south) and turned.status == :arrived
+}
