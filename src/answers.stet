@@ -1,6 +1,7 @@
 // Short answers to the visitor's questions, such as "a la derecha" or "el segundo".
 import ./clauses { Clause }
 import ./meaning { Question }
+import ./memory { Memory }
 import ./phrases { Mention }
 import ./words { Noun }
 
@@ -36,20 +37,23 @@ pub fn read_reply(
   question: Question?,
   is_answer: Bool = false,
   wants_place: Bool = false,
+  memory: Memory = Memory.new(),
 ) -> List<Clause> {
   wants_yes_or_no = question is some(:doubt(:count_this_one(_)))
-  var said = clauses.read(line, topic, is_answer, wants_yes_or_no, wants_place)
+  var said = clauses.read(line, topic, is_answer, wants_yes_or_no, wants_place, memory)
   if said.size > 1 and said[0].is_yes_or_no() and not wants_yes_or_no { _ = said.remove(0) }
   said
 }
 
-// The clause's text and slips may change too, since they take in the answer's. So does its "aquí".
+// The clause's text, slips and the buildings that it names may change too, since they take in the
+// answer's. So does its "aquí".
 spec fn changes_only_the_gap(asked: Clause, question: Question, filled: Clause) -> Bool {
   kept = Clause {
     ..asked,
     typed: filled.typed,
     wording: filled.wording,
     slips: filled.slips,
+    buildings: filled.buildings,
     is_here: filled.is_here,
   }
 
@@ -180,6 +184,7 @@ fn fill(asked: Clause, question: Question, reply: Clause) -> Clause? {
     typed: "{asked.typed}… {reply.typed}",
     wording: "{asked.wording}… {reply.wording}",
     slips: reply.slips,
+    buildings: reply.buildings,
     is_here: asked.is_here or reply.is_here and asked.meant_verb() is :be,
   }
 

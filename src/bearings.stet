@@ -16,6 +16,40 @@ pub fn Phrase.description(self) -> Description? {
   }
 }
 
+// Returns the buildings that it names, in order. A landmark that's only implied isn't one.
+pub fn Phrase.buildings(self) -> List<Place> {
+  match @part {
+    :description(said) if @lone_bearing is none => landmarks_in(said)
+    :mention(Mention { noun: some(:building(place)), which: some(said), .. }) =>
+      [place] + landmarks_in(said)
+    :mention(Mention { noun: some(:building(place)), .. }) => [place]
+    else => []
+  }
+}
+
+fn landmarks_in(description: Description) -> List<Place> {
+  match description {
+    :across_from(place)
+      | :next_to(place)
+      | :before(:building(place))
+      | :after(:building(place)) => [place]
+    :between(one, other) => [one, other]
+    else => []
+  }
+}
+
+// Gives a lone bearing its landmark. If there's none, it's a stray like any other.
+pub fn Phrase.refer_back(edit self, memory: Memory, subject: Place) {
+  bearing = @lone_bearing else return
+  landmark = memory.landmark_for(subject) else {
+    @lone_bearing = none
+    return
+  }
+
+  @part =
+    :description(if bearing is :next_to { :next_to(landmark) } else { :across_from(landmark) })
+}
+
 table description_by(preposition: Preposition, noun: Noun) -> Description? {
   :before    | :building(place) => :before(:building(place))
   :before    | :light           => :before(:light)
@@ -26,7 +60,7 @@ table description_by(preposition: Preposition, noun: Noun) -> Description? {
   _          | _                => none
 }
 
-type Bearing = across_from | next_to | between
+pub type Bearing = across_from | next_to | between
 
 // Each has the words that are typed, how they should read, and what they mean.
 const bearings: List<(Text, Opening, Bearing)> = [
@@ -50,11 +84,16 @@ fn leading(take head: Text, take joiner: Text) -> Opening {
 // A bearing that has been seen and not yet read.
 data Sighting { head_size: Size, opening: Opening, description: Description }
 
-fn Reader.bearing_at(self, offset: Size) -> Sighting? {
+// If a bearing starts there, returns how many words its head has, how it opens and what it means.
+fn Reader.head_at(self, offset: Size) -> (Size, Opening, Bearing)? {
   if @meaning(offset) is not :particle | :preposition(:to | :at) { return none }
   (typed, opening, bearing) =
     try bearings.first_where(((head, _, _)) => @spelling(offset, head.words().count()) == head)
-  head_size = typed.words().count()
+  (typed.words().count(), opening, bearing)
+}
+
+fn Reader.bearing_at(self, offset: Size) -> Sighting? {
+  (head_size, opening, bearing) = try @head_at(offset)
   (place, end) = try @building_at(offset + head_size)
   description: Description = match bearing {
     :across_from => :across_from(place)
@@ -76,8 +115,7 @@ fn Reader.building_at(self, offset: Size) -> (Place, Size)? {
   if @spelling(offset, size).ends_with("esta") { none } else { (place, offset + size + 1) }
 }
 
-fn Reader.read_bearing(edit self) -> Description? {
-  Sighting { head_size, opening, description } = try @bearing_at(0)
+fn Reader.accept_head(edit self, head_size: Size, opening: Opening) {
   slip: Slip = match @spelling(0, 2) {
     "a el" => :contraction("a")
     "a la" => :gender("lado", :masculine)
@@ -85,6 +123,11 @@ fn Reader.read_bearing(edit self) -> Description? {
   }
 
   @accept_as(head_size, opening.head, slip)
+}
+
+fn Reader.read_bearing(edit self) -> Description? {
+  Sighting { head_size, opening, description } = try @bearing_at(0)
+  @accept_head(head_size, opening)
   @accept_building(opening)
   if description is :between(_, _) {
     @position += @past_pause(0)
@@ -93,6 +136,25 @@ fn Reader.read_bearing(edit self) -> Description? {
   }
 
   description
+}
+
+// Says whether "enfrente" or "al lado" stands there with no sign of a landmark. "Frente" and
+// "junto" can't, and "al lado derecho" is something else.
+fn Reader.is_lone_bearing_at(self, offset: Size) -> Bool {
+  (head_size, opening, bearing) = @head_at(offset) else return false
+  next = offset + head_size
+  opening.joiner == "de"
+    and @spelling(next) is not "de" | "del"
+    and @meaning(next + @article_size(next)) is not :noun(:building(_)) | :ordinal(_, _)
+    and not (bearing is :next_to and @side_opening_size(next) == 0)
+}
+
+fn Reader.read_lone_bearing(edit self) -> Part? {
+  if not @is_lone_bearing_at(0) { return none }
+  (head_size, opening, bearing) = @head_at(0) else panic("a bearing was just seen here")
+  @accept_head(head_size, opening)
+  @lone_bearing = bearing
+  :stray
 }
 
 // Says whether "que está" and a bearing start there, with or without a comma.

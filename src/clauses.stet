@@ -1,11 +1,13 @@
 // Splits directions into clauses. One that makes sense has at most one verb.
-part conjunctions
+part conjunctions, references
 
 import ./description { Description }
 import ./geometry { Side }
 import ./meaning
+import ./memory { Memory }
 import ./phrases { Mention, Part, Phrase }
 import ./slips { Slip }
+import ./town { Place }
 import ./words { Noun, Verb }
 
 // Spanish lets a clause's phrases come in almost any order, so each just fills a field.
@@ -25,6 +27,8 @@ pub data Clause {
   // What it says of where a building is, in order, and how many of those came after its side.
   descriptions: List<Description> = [],
   after_side: Size = 0,
+  // The buildings that it names, in order.
+  buildings: List<Place> = [],
   unknown_word: Text? = none,
   // It has a stray word, or two phrases for one field.
   is_muddled: Bool = false,
@@ -43,23 +47,30 @@ const finally = "por último "
 
 // An ordinal with no noun may refer to `topic`, which is what she asked about. If the line is an
 // answer, it has to agree with that. If she wants a yes or a no, "sí, claro" is one clause. If
-// she wants to know where a building is, an answer needs no "está" to say so.
+// she wants to know where a building is, an answer needs no "está" to say so. `memory` has the
+// buildings that were mentioned before the line.
 pub fn read(
   line: Str,
   topic: Noun = :street,
   is_answer: Bool = false,
   wants_yes_or_no: Bool = false,
   wants_place: Bool = false,
+  memory: Memory = Memory.new(),
 ) -> List<Clause> {
   all = phrases.read(line, topic, is_answer, wants_yes_or_no)
   significant =
     all.filter(phrase => phrase.part is not :courtesy and not is_inside_clause(phrase, all))
-  groups = join_nonsense(
+  joined =
     join_before_verbs(group_sentences(significant, all, wants_place), all, topic, wants_place)
-      .map(group => with_descriptions(group, wants_place and is_answer))
-  )
+  described = joined.map(group => with_descriptions(group, wants_place and is_answer))
+  groups = join_nonsense(with_landmarks(described, memory))
 
-  var found = groups.map(group => Clause { ..clause_of(group), typed: as_typed(group, all) })
+  var found = groups.map(group => Clause {
+    ..clause_of(group),
+    typed: as_typed(group, all),
+    buildings: buildings_in(group),
+  })
+
   for index in 1..found.size { connect(edit found[index - 1], edit found[index]) }
 
   // "Por último" is in no clause, so a slip in it is shown with the next one, or else the last.
@@ -248,7 +259,9 @@ fn with_descriptions(group: [Phrase], wants_place: Bool) -> List<Phrase> {
   })
 }
 
-fn is_description(phrase: Phrase) -> Bool { phrase.description() is not none }
+fn is_description(phrase: Phrase) -> Bool {
+  phrase.description() is not none or phrase.part is :stray and phrase.lone_bearing is not none
+}
 
 // Says whether the first group goes on describing a building, since no turn after it can take it.
 fn stays_a_description(previous: [Phrase], groups: [List<Phrase>]) -> Bool {
@@ -361,7 +374,9 @@ fn trouble_in(group: [Phrase]) -> List<Phrase> {
   group.filter(phrase => not (rest_makes_sense and is_usable(phrase)))
 }
 
-fn is_usable(phrase: Phrase) -> Bool { phrase.part is not :unknown(_) | :stray }
+fn is_usable(phrase: Phrase) -> Bool {
+  phrase.part is not :unknown(_) | :stray or is_description(phrase)
+}
 
 // This takes in the commas and polite words that were left out of the group.
 fn as_typed(group: [Phrase], line: [Phrase]) -> Text {

@@ -3,6 +3,7 @@ import random
 import ./clauses
 import ./geometry { Heading, Pose }
 import ./meaning
+import ./memory
 import ./phrases
 import ./plain { Ask, Order, Walker, spanish }
 import ./puzzle { TownNumber }
@@ -143,11 +144,14 @@ fn jumble(edit rng: random.Rng) -> Text {
 
 // Returns how many of the line's clauses were corrected.
 fn check_corrections(line: Str) -> Int {
-  var corrections = 0
+  var corrections = 0, mentioned = memory.Memory.new()
   for typed in clauses.read(line) {
+    earlier = mentioned
+    mentioned.note(typed.buildings)
     if typed.slips.is_empty() { continue }
     instruction = meaning.instruction(typed) catch _ { continue }
-    [alone] = clauses.read(typed.wording) else panic("{line} became several clauses")
+    [alone] =
+      clauses.read(typed.wording, memory: earlier) else panic("{line} became several clauses")
 
     // These come from its neighbors.
     corrected = clauses.Clause {

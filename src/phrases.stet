@@ -5,6 +5,7 @@ import text_search
 import unicode
 import ./description { Description }
 import ./geometry { Side }
+import ./memory { Memory }
 import ./sight { Count }
 import ./slips { Slip }
 import ./town { Gender, Place }
@@ -35,6 +36,8 @@ pub data Phrase {
   typed: Text,
   wording: Text,
   slips: List<Slip>,
+  // If it's a bearing with no landmark, it's a stray until `refer_back` finds one.
+  lone_bearing: Bearing?,
   // How many phrases come before it in the line, and how many of those are links or commas.
   index: Size,
   stretch: Size,
@@ -70,6 +73,7 @@ pub fn read(
       typed: reader.input[start..reader.position].map(word => word.typed).join(" "),
       wording: replace(edit reader.wording, []).join(" "),
       slips: replace(edit reader.slips, []),
+      lone_bearing: reader.lone_bearing.take(),
       index: found.size,
       stretch,
     })
@@ -102,6 +106,7 @@ type Reader {
   position: Size = 0,
   wording: List<Text> = [],
   slips: List<Slip> = [],
+  lone_bearing: Bearing? = none,
 }
 
 // The end of the line reads as the end of a sentence.
@@ -148,6 +153,7 @@ fn Reader.read_part(edit self, previous: Part) -> Part {
     else @read_side(previous)
     else @read_distance(previous)
     else @read_bearing().map(said => Part.description(said))
+    else @read_lone_bearing()
     else @read_step_number(previous)
     else @read_mention(previous)
     else @read_word()

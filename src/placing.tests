@@ -6,9 +6,9 @@ import ./speech
 
 // The park, the school and the pharmacy are then ahead on her left, and the station, the bakery and
 // the museum on her right.
-const between_the_cafes = at(1, 2, :east)
+pub const between_the_cafes = at(1, 2, :east)
 
-fn going_east(line: Str, replies: [Str] = []) -> Visit {
+pub fn going_east(line: Str, replies: [Str] = []) -> Visit {
   var visit = in_town_3(["Gira a la izquierda. Gira a la izquierda. {line}"])
   for reply in replies {
     visit.tell(reply)
@@ -18,15 +18,17 @@ fn going_east(line: Str, replies: [Str] = []) -> Visit {
   visit
 }
 
-fn has_arrived(visit: Visit) -> Bool { visit.pose == at(5, 2, :east) and visit.status == :arrived }
+pub fn has_arrived(visit: Visit) -> Bool {
+  visit.pose == at(5, 2, :east) and visit.status == :arrived
+}
 
-fn check_misses(visit: Visit, pose: Pose, missing: Str) {
+pub fn check_misses(visit: Visit, pose: Pose, missing: Str) {
   expect visit.pose == pose and visit.status is :asking(_, _)
   expect visit.conversation.last() is some(:question(_, said))
     and said.spanish == "Por delante no veo {missing}. ¿Qué hago?"
 }
 
-fn check_not_understood(line: Str) {
+pub fn check_not_understood(line: Str) {
   visit = going_east(line)
   expect visit.pose == between_the_cafes and corrections_in(visit) == []
   expect visit.status.question() is some(:not_understood | :unknown_word(_))

@@ -156,3 +156,25 @@ test "every word of the page about descriptions is on the smallest screen" {
   entries = (page.sentences + page.words).map(entry => "{entry.spanish} {entry.english}")
   expect panel.join(" ").words().list() == entries.join(" ").words().list()
 }
+
+const going_east = "Gira a la izquierda. Gira a la izquierda."
+
+// The station is mentioned in a clause that she follows, or in one that's left waiting.
+fn having_mentioned_the_station() -> Screen {
+  var screen = Screen.new()
+  screen.app = App.new(3)
+  _ = screen.press("{going_east} {each("", "Gira. ")}Sigue hasta la estación.\r\r")
+  screen
+}
+
+test "Ctrl-R makes her forget the buildings that were mentioned" {
+  var screen = having_mentioned_the_station()
+  expect screen.press("\x12{going_east} Está al lado.\r\r").contains("«está al lado»… No entiendo.")
+  expect screen.app.visit.pose == at(1, 2, :east)
+}
+
+test "so does another town, by Ctrl-N or by arriving" {
+  var screen = having_mentioned_the_station()
+  expect screen.press(each("\x0e", "Está al lado.\r\r\r")).contains("Town 4")
+  expect screen.press("Está al lado.\r\r").contains("«está al lado»… No entiendo.")
+}

@@ -4,6 +4,7 @@ import ./answers
 import ./clauses { Clause }
 import ./geometry { Pose, Side, Spot }
 import ./meaning { Question }
+import ./memory { Memory }
 import ./slips { Slip }
 import ./speech { Speech }
 import ./town { Town }
@@ -47,6 +48,8 @@ pub type Visit {
   waiting: List<Clause> = [],
   // Whether the last clause that she walked took her past a building.
   is_past_building: Bool = false,
+  // The buildings that were named up to the last clause that she got to.
+  memory: Memory = Memory.new(),
 }
   // She's always in a street.
   claim @streets.at(@pose.spot).is_street()
@@ -98,6 +101,7 @@ pub fn Visit.tell(edit self, directions: Str) {
     false,
     wants_yes_or_no,
     (old @status).wants_place(),
+    (old self).all_mentioned(),
   )
   spec meant = if said.size > 1 and said[0].is_yes_or_no() and not wants_yes_or_no {
     said[1..]
@@ -140,11 +144,13 @@ pub fn Visit.tell(edit self, directions: Str) {
   claim if said.size == 0 { @status == old @status }
 
   @conversation.push(:directions(directions))
+  mentioned = @all_mentioned()
   var told = answers.read_reply(
     directions,
     @status.topic(),
     @status.question(),
     wants_place: @status.wants_place(),
+    memory: mentioned,
   )
   if told.is_empty() { return @ask_again() }
 
@@ -167,6 +173,8 @@ pub fn Visit.tell(edit self, directions: Str) {
     return @ask(added, confusion)
   }
 
+  // She'll never get to the clauses that are replaced, but their buildings were still mentioned.
+  if not is_answer or told.size > 1 { @memory = mentioned }
   @waiting = if is_answer {
     clauses.resume(told[0], if told.size == 1 { @waiting } else { told[1..] })
   } else {
@@ -174,6 +182,18 @@ pub fn Visit.tell(edit self, directions: Str) {
   }
 
   @status = :walking
+}
+
+// This takes in the clauses that are waiting, as far as she understands them.
+pub fn Visit.all_mentioned(self) -> Memory {
+  var mentioned = @memory
+  if @status.question() is some(:unknown_word(_) | :not_understood) { return mentioned }
+  for clause in @waiting {
+    if not meaning.makes_sense(clause) { break }
+    mentioned.note(clause.buildings)
+  }
+
+  mentioned
 }
 
 // Says whether the conversation has grown, and she has had the last word.
@@ -270,6 +290,7 @@ pub fn Visit.advance(edit self) {
   } else if not @waiting.is_empty() {
     clause = @waiting.remove(0)
     @following = quote(clause)
+    if meaning.makes_sense(clause) { @memory.note(clause.buildings) }
     @steps = steps_for(@streets, @pose, clause) catch question {
       @ask(clause, question)
       @status = :asking(clause, question)

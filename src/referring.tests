@@ -1,0 +1,110 @@
+// Leaves out the landmark of "enfrente" and "al lado", in town 3, and checks what she does.
+import ./placing { between_the_cafes, check_misses, check_not_understood, going_east, has_arrived }
+import ./samples { at, corrections_in, last_quote }
+import ./speech
+
+test "a lone enfrente or al lado refers to the building that was just mentioned" {
+  visit = going_east(
+    each(
+      "Sigue hasta la escuela. La panadería está enfrente.",
+      "Sigue hasta la estación. Está al lado.",
+      "Sigue hasta la escuela y verás la panadería en frente.",
+      "Pasa el parque, sigue hasta la escuela y enfrente está la panadería.",
+      "Pasa la estación. Está a la derecha y al lado y a una cuadra.",
+      "El parque está enfrente de la estación. Está al lado a la derecha.",
+      "La estación está entre el café y el museo. Está al lado.",
+      "Sigue hasta la escuela. La panadería está a la derecha. La panadería está enfrente.",
+    )
+  )
+  expect has_arrived(visit) and visit.conversation[2..] == [:remark(speech.thanks())]
+}
+
+test "it may be on an earlier line, and a landmark that was only implied doesn't count again" {
+  replies = ["La estación está en frente.", "La panadería está al lado, a la derecha."]
+  halfway = going_east("Verás el parque a la izquierda.", replies[..1])
+  expect halfway.pose == at(3, 2, :east) and halfway.status == :listening
+
+  visit = going_east("Verás el parque a la izquierda.", replies)
+  expect has_arrived(visit) and corrections_in(visit) == []
+}
+
+test "clauses that name no building may come in between" {
+  visit = going_east("Pasa la estación y gira a la derecha. Está enfrente.")
+  expect visit.pose == at(4, 3, :south) and visit.status == :arrived
+  expect has_arrived(going_east("Pasa la estación.", ["Ve al semáforo.", "Está al lado."]))
+}
+
+test "if it's false, she stays and names it in full" {
+  visit = going_east("Sigue hasta el parque. Está enfrente.")
+  check_misses(visit, at(3, 2, :east), "ninguna panadería enfrente del parque")
+  expect last_quote(visit) == "está enfrente"
+}
+
+test "with no other building to refer to, she doesn't understand" {
+  check_not_understood(
+    each(
+      "está enfrente",
+      "esta a lado",
+      "la panadería está al lado",
+      "está a la derecha y enfrente",
+      "está después de la estación, al lado",
+      "está al lado, después de la estación",
+    )
+  )
+  visit = going_east("Sigue hasta la escuela. La escuela está enfrente.")
+  expect visit.status.question() == :not_understood
+}
+
+test "a landmark in the same clause is passed over, so their order doesn't matter" {
+  rest = each("enfrente, al lado del museo", "al lado del museo, enfrente")
+  expect has_arrived(going_east("Sigue hasta la escuela. Está {rest}."))
+}
+
+test "a slip near it is corrected, and the landmark isn't spelled out" {
+  (line, correct) = each(
+    ("La panaderia es al lado.", "la panadería está al lado"),
+    ("Está a el lado.", "está al lado"),
+    ("Está a lado y derecha.", "está al lado y a la derecha"),
+  )
+  visit = going_east("Pasa la estación. {line}")
+  expect has_arrived(visit)
+  expect corrections_in(visit) is [:correction(wording, _)] and wording == correct
+}
+
+test "other uses of those words are still beyond her" {
+  line = each(
+    "está al lado derecho",
+    "está al lado izquierdo",
+    "está al lado de la derecha",
+    "está al lado del semáforo",
+    "está enfrente el segundo café",
+    "está enfrente de",
+    "está junto",
+    "está frente",
+    "está entre",
+    "gira a la derecha enfrente",
+    "al lado",
+  )
+  visit = going_east("Sigue hasta la estación.", [line])
+  expect visit.pose == at(3, 2, :east) and visit.status.question() == :not_understood
+  expect last_quote(visit) == line and corrections_in(visit) == []
+}
+
+test "a building counts in a clause that she asked about, or never got to" {
+  line = each("Está al lado de la escuela.", "Gira. Pasa la escuela.")
+  expect has_arrived(going_east(line, ["Está enfrente."]))
+  expect has_arrived(going_east(line, ["Camina una cuadra.", "Está enfrente."]))
+}
+
+test "it doesn't count in or behind a clause that she doesn't understand" {
+  nonsense = each("Está cerca del parque.", "El parque.", "Uf. Pasa el parque.")
+  earlier = each("Pasa la estación.", "Pasa la estación. Gira.")
+  expect has_arrived(going_east(earlier, [nonsense, "Está al lado."]))
+}
+
+test "nor in an answer that she drops" {
+  expect has_arrived(going_east("Está junto a la escuela.", [
+    "junto al parque. Uf.",
+    "Está enfrente.",
+  ]))
+}
