@@ -6,21 +6,29 @@ import ./phrases { Mention }
 import ./words { Noun }
 
 // Returns the clause that she asked about with its gap filled, or none if the line doesn't start
-// with a short answer to that question.
-pub fn complete(asked: Clause, question: Question, line: Str) -> Clause? {
+// with a short answer to that question. `memory` has the buildings that were named up to that
+// clause.
+pub fn complete(asked: Clause, question: Question, line: Str, memory: Memory) -> Clause? {
   claim if result is some(filled) { changes_only_the_gap(asked, question, filled) }
 
   // The answer is the first clause, or the one after a "sí" or "no" that she didn't ask for.
   spec wants_yes_or_no = question is :doubt(:count_this_one(_))
   spec said =
-    clauses.read(line, asked.topic(), true, wants_yes_or_no, is_misplaced(asked, question))
+    clauses.read(line, asked.topic(), true, wants_yes_or_no, is_misplaced(asked, question), memory)
   spec skips = said.size > 1 and said[0].is_yes_or_no() and not wants_yes_or_no
   claim if said.size > 0 {
     result == fill(asked, question, said[if skips { 1 } else { 0 }])
   }
 
   wants_place = is_misplaced(asked, question)
-  reply = read_reply(line, asked.topic(), question, is_answer: true, wants_place: wants_place)
+  reply = read_reply(
+    line,
+    asked.topic(),
+    question,
+    is_answer: true,
+    wants_place: wants_place,
+    memory: memory,
+  )
   fill(asked, question, try reply.first())
 }
 

@@ -62,8 +62,10 @@ pub fn read(
     all.filter(phrase => phrase.part is not :courtesy and not is_inside_clause(phrase, all))
   joined =
     join_before_verbs(group_sentences(significant, all, wants_place), all, topic, wants_place)
-  described = joined.map(group => with_descriptions(group, wants_place and is_answer))
-  groups = join_nonsense(with_landmarks(described, memory))
+  mends = wants_place and is_answer
+  unnamed: Place = if mends and topic is :building(place) { place } else { :bakery }
+  described = joined.map(group => with_descriptions(group, mends))
+  groups = join_nonsense(with_landmarks(described, memory, unnamed))
 
   var found = groups.map(group => Clause {
     ..clause_of(group),

@@ -2,11 +2,15 @@
 part of clauses
 
 // A clause's own landmarks count only for later ones, or the order of its descriptions would
-// matter.
-fn with_landmarks(take groups: List<List<Phrase>>, earlier: Memory) -> List<List<Phrase>> {
+// matter. A clause that names no subject is about `unnamed`.
+fn with_landmarks(
+  take groups: List<List<Phrase>>,
+  earlier: Memory,
+  unnamed: Place,
+) -> List<List<Phrase>> {
   var memory = earlier
   for edit group in groups {
-    subject = subject_of(group) else :bakery
+    subject = subject_of(group) else unnamed
     for edit phrase in group { phrase.refer_back(memory, subject) }
     memory.note(buildings_in(group))
   }

@@ -108,3 +108,44 @@ test "nor in an answer that she drops" {
     "Está enfrente.",
   ]))
 }
+
+test "it can be a short answer" {
+  reply = each("enfrente", "No, en frente, por favor", "a la derecha y enfrente")
+  visit = going_east("Está al lado de la escuela.", [reply])
+  expect has_arrived(visit) and corrections_in(visit) == []
+}
+
+test "an answer looks back from its own clause, past its subject and not at those that wait" {
+  line = each(
+    "Verás el parque a la izquierda. La estación está a la izquierda",
+    "Al lado del parque está la estación",
+  )
+  visit = going_east("{line}. Pasa la escuela y gira a la derecha.", ["enfrente"])
+  expect visit.pose == at(6, 3, :south) and visit.status == :arrived
+}
+
+test "a building that an earlier answer named counts" {
+  replies = ["al lado de la escuela", "a la izquierda", "uf, el museo", "enfrente"]
+  expect has_arrived(going_east("Está enfrente del parque.", replies))
+}
+
+test "so does one in this answer, for the clause after it" {
+  expect has_arrived(going_east("El parque está al final.", [
+    "enfrente de la estación. Está al lado.",
+  ]))
+}
+
+test "the clauses that wait keep their landmarks, and their buildings then count as the latest" {
+  line = "La estación está a la izquierda."
+  expect has_arrived(going_east("{line} Está al lado.", ["enfrente del parque"]))
+  expect has_arrived(going_east("{line} Pasa la estación.", [
+    "enfrente del parque",
+    "Está al lado.",
+  ]))
+}
+
+test "an answer with no building to refer to leaves her question open" {
+  visit = going_east("Está a la izquierda.", ["enfrente"])
+  expect visit.status == going_east("Está a la izquierda.").status
+  expect visit.conversation.last() == :question("enfrente", speech.asking(:not_understood))
+}

@@ -110,7 +110,7 @@ pub fn Visit.tell(edit self, directions: Str) {
   }
 
   spec answered = if (old @status) is :asking(clause, open) {
-    answers.complete(clause, open, directions)
+    answers.complete(clause, open, directions, old @memory)
   } else {
     none
   }
@@ -156,7 +156,7 @@ pub fn Visit.tell(edit self, directions: Str) {
 
   var is_answer = false
   if @status is :asking(asked, question)
-      and answers.complete(asked, question, directions) is some(completed) {
+      and answers.complete(asked, question, directions, @memory) is some(completed) {
     told[0] = completed
     is_answer = true
   }
