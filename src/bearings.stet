@@ -6,12 +6,8 @@ pub fn Phrase.description(self) -> Description? {
   match @part {
     :description(said) => said
     :after_blocks(count) if @wording.starts_with("a ") => :blocks_away(count)
-    :mention(Mention {
-      preposition: some(preposition),
-      rank: none,
-      noun: some(noun),
-      which: none,
-    }) => description_by(preposition, noun)
+    :mention(Mention { preposition: some(preposition), rank: none, noun: some(noun), which: none })
+      if @lone_bearing is none => description_by(preposition, noun)
     else => none
   }
 }
@@ -20,8 +16,8 @@ pub fn Phrase.description(self) -> Description? {
 pub fn Phrase.buildings(self) -> List<Place> {
   match @part {
     :description(said) if @lone_bearing is none => landmarks_in(said)
-    :mention(Mention { noun: some(:building(place)), which: some(said), .. }) =>
-      [place] + landmarks_in(said)
+    :mention(Mention { noun: some(:building(place)), which: some(said), .. })
+      if @lone_bearing is none => [place] + landmarks_in(said)
     :mention(Mention { noun: some(:building(place)), .. }) => [place]
     else => []
   }
@@ -38,16 +34,17 @@ fn landmarks_in(description: Description) -> List<Place> {
   }
 }
 
-// Gives a lone bearing its landmark. If there's none, it's a stray like any other.
+// Gives a lone bearing its landmark. If there's none, the phrase is a stray like any other.
 pub fn Phrase.refer_back(edit self, memory: Memory, subject: Place) {
   bearing = @lone_bearing else return
   landmark = memory.landmark_for(subject) else {
+    @part = :stray
     @lone_bearing = none
     return
   }
 
-  @part =
-    :description(if bearing is :next_to { :next_to(landmark) } else { :across_from(landmark) })
+  said: Description = if bearing is :next_to { :next_to(landmark) } else { :across_from(landmark) }
+  if edit @part is :mention(mention) { mention.which = said } else { @part = :description(said) }
 }
 
 table description_by(preposition: Preposition, noun: Noun) -> Description? {
@@ -149,12 +146,28 @@ fn Reader.is_lone_bearing_at(self, offset: Size) -> Bool {
     and not (bearing is :next_to and @side_opening_size(next) == 0)
 }
 
-fn Reader.read_lone_bearing(edit self) -> Part? {
-  if not @is_lone_bearing_at(0) { return none }
+// In "verás enfrente la panadería" no "de" is missing, since nothing else could be the subject.
+fn Reader.is_bearing_before_bakery(self, previous: Part) -> Bool {
+  (head_size, opening, _) = @head_at(0) else return false
+  if opening.joiner != "de" or @spelling(head_size, 2) != "la panadería" { return false }
+  earlier = @input[..@position].last_where(
+    word => word.meaning is :noun(:building(_)) | :ordinal(_, _) | :link | :comma
+  )
+  previous is :verb(:be)
+    and earlier?.meaning is none | some(:link | :comma)
+    and @building_at(head_size + 2) is none
+}
+
+fn Reader.read_lone_bearing(edit self, previous: Part) -> Part? {
+  if not @is_lone_bearing_at(0) and not @is_bearing_before_bakery(previous) { return none }
+  @accept_lone_bearing()
+  :stray
+}
+
+fn Reader.accept_lone_bearing(edit self) {
   (head_size, opening, bearing) = @head_at(0) else panic("a bearing was just seen here")
   @accept_head(head_size, opening)
   @lone_bearing = bearing
-  :stray
 }
 
 // Says whether "que está" and a bearing start there, with or without a comma.
@@ -162,14 +175,20 @@ fn Reader.is_which_at(self, offset: Size) -> Bool {
   start = @past_pause(offset)
   @spelling(start) == "que"
     and @meaning(start + 1) is :verb(:be) | :misconjugated(:be, _)
-    and @bearing_at(start + 2) is not none
+    and (@bearing_at(start + 2) is not none or @is_lone_bearing_at(start + 2))
 }
 
+// A lone bearing is read too, though it's no description yet.
 fn Reader.read_which(edit self) -> Description? {
   if not @is_which_at(0) { return none }
   @position += @past_pause(0)
   @accept()
   _ = @read_word()
+  if @is_lone_bearing_at(0) {
+    @accept_lone_bearing()
+    return none
+  }
+
   @read_bearing()
 }
 

@@ -36,7 +36,8 @@ pub data Phrase {
   typed: Text,
   wording: Text,
   slips: List<Slip>,
-  // If it's a bearing with no landmark, it's a stray until `refer_back` finds one.
+  // A bearing with no landmark. Until `refer_back` finds one, the part is a stray, or a mention
+  // that lacks its "que está".
   lone_bearing: Bearing?,
   // How many phrases come before it in the line, and how many of those are links or commas.
   index: Size,
@@ -152,8 +153,8 @@ fn Reader.read_part(edit self, previous: Part) -> Part {
   @read_idiom()
     else @read_side(previous)
     else @read_distance(previous)
+    else @read_lone_bearing(previous)
     else @read_bearing().map(said => Part.description(said))
-    else @read_lone_bearing()
     else @read_step_number(previous)
     else @read_mention(previous)
     else @read_word()

@@ -279,7 +279,7 @@ test "only an está clause can be mended" {
 }
 
 // She then has a café beside her, and the other café and the market ahead, all on her left.
-fn going_south(line: Str, replies: [Str] = []) -> Visit {
+pub fn going_south(line: Str, replies: [Str] = []) -> Visit {
   in_town_3(["Gira a la izquierda. {line}"[..]] + replies)
 }
 

@@ -1,5 +1,7 @@
 // Leaves out the landmark of "enfrente" and "al lado", in town 3, and checks what she does.
-import ./placing { between_the_cafes, check_misses, check_not_understood, going_east, has_arrived }
+import ./placing {
+  between_the_cafes, check_misses, check_not_understood, going_east, going_south, has_arrived,
+}
 import ./samples { at, corrections_in, last_quote }
 import ./speech
 
@@ -148,4 +150,36 @@ test "an answer with no building to refer to leaves her question open" {
   visit = going_east("Está a la izquierda.", ["enfrente"])
   expect visit.status == going_east("Está a la izquierda.").status
   expect visit.conversation.last() == :question("enfrente", speech.asking(:not_understood))
+}
+
+test "it can follow que está, in a clause or in answer to which café" {
+  market = "El mercado está a la derecha."
+  replies = each<List<Str>>(
+    ["Pasa el café que está al lado y gira a la izquierda."],
+    ["Gira a la izquierda después del café, que queda al lado."],
+    ["Sigue hasta el café. Gira a la izquierda.", "el que está al lado"],
+  )
+  visit = going_south(market, replies)
+  expect visit.pose == at(1, 6, :east) and visit.status == :listening
+  expect corrections_in(visit) == []
+
+  opposite = going_south(market, ["Pasa el café que está enfrente."])
+  check_misses(opposite, at(0, 1, :south), "ningún café enfrente del mercado")
+}
+
+test "que está needs a building to refer to as well, and still picks out no landmark" {
+  check_not_understood(each("pasa el café que está al lado", "el café que está enfrente está aquí"))
+  visit =
+    going_east("Verás el parque a la izquierda. Está después de la estación que está enfrente.")
+  expect visit.status.question() == :not_understood
+}
+
+test "the bakery right after it is the subject, unless there's another" {
+  visit = going_east("Sigue hasta la escuela{each(".", ",", " y")} verás enfrente la panadería.")
+  expect has_arrived(visit) and corrections_in(visit) == []
+
+  slipped = going_east(
+    each("La escuela está enfrente la panadería.", "Está enfrente la panadería la escuela.")
+  )
+  expect has_arrived(slipped) and corrections_in(slipped).size == 1
 }
