@@ -40,7 +40,7 @@
 - An "está" clause takes any number of descriptions and a side, even in front of its verb. "Verás" and "verá" mean "está". She judges by the street that she's in, and the building has to be beside her or ahead.
 - "Enfrente de" is directly across her street. "Al lado de" is the next block on the same side, either way, even across a side street. "Entre" is on the same side as both, and anywhere between them. "Antes de" and "después de" are anywhere earlier or further on, on either side, and only they may name the light. Either café or light will do, and she doesn't understand an ordinal there.
 - "En la esquina", "al final" and "a dos cuadras" mean touching the corner where a turn with those words would be. She doesn't understand "está en la segunda esquina" or "está después de dos cuadras". "Está dos cuadras" is corrected to "a dos cuadras" if the clause ends there or a side comes next.
-- "Y" joins an "está" clause's descriptions and side as a comma does, in a short answer too, and a correction keeps it. It still ends the clause before a second side, before "luego" or the like, and before a place or side that the next verb can take. In front of the verb, it joins only if what comes first is neither an instruction by itself nor the answer to her question.
+- "Y" joins an "está" clause's descriptions and side as a comma does, in a short answer too, and a correction keeps it. It still ends the clause before a second side, before "luego" or the like, and before a place or side that a following turn or walk can take, or that a second "está" with none of its own needs. In front of the verb, it joins only if what comes first is neither an instruction by itself nor the answer to her question.
 - A lone "enfrente", "en frente" or "al lado" is a description, even after "que está" or as a short answer. Its landmark is the last building that the learner named before that clause, on any line, apart from the one being described. If there's none, she doesn't understand. It's settled when it's said, and isn't corrected or spelled out, except that she names it in full if it's false.
 - A building counts as named even inside a description, or in a clause that she asked about, but not where it's only implied. It doesn't count in a reply that she drops, or in or behind a clause that she doesn't understand. For a short answer, the clauses that are still waiting don't count either.
 - "Está enfrente la escuela" lacks its "de", but in "verás enfrente la panadería", with no other subject, "enfrente" stands alone. She doesn't understand "al lado derecho", or a lone "frente" or "junto".

@@ -84,8 +84,13 @@ fn describes_further(previous: [Phrase], fragment: [Phrase], apart: [Phrase]) ->
   if not fragment.all(is_usable) or has_side(fragment) and has_side(previous) { return false }
   if only_places(apart) and not (has_side(apart) and has_side(previous)) { return true }
 
-  // In "y en la esquina, gira" or "y al final, verás el hotel", the next verb takes it.
-  verb_in(apart) != :be and not meaning.makes_sense(clause_of(apart.filter(is_usable)))
+  // In "y al final, verás el hotel", the next clause would have nothing else to go by.
+  if apart.find_where(phrase => phrase.part == :verb(:be)) is some(verb) {
+    return apart[verb..].any(locates)
+  }
+
+  // In "y en la esquina, gira", the turn takes it.
+  not meaning.makes_sense(clause_of(apart.filter(is_usable)))
 }
 
 fn is_placing(phrase: Phrase) -> Bool { phrase.part is :side(_) or is_description(phrase) }

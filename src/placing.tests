@@ -448,6 +448,11 @@ test "after y, a second está keeps its description and its side" {
   expect has_arrived(going_east("El parque está al lado del café y {rest} la panadería."))
 }
 
+test "but if it has one of its own, what y joined stays with the first" {
+  rest = each("está a la derecha", "la panadería está junto al museo")
+  expect has_arrived(going_east("El parque está a la izquierda y antes de la escuela, {rest}."))
+}
+
 test "a correction keeps the y" {
   visit = going_east("El museo es a la derecha y al final la calle.")
   expect visit.pose == at(7, 2, :east)
