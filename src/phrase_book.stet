@@ -72,4 +72,12 @@ pub const pages: List<Page> = [
     ],
     words: [entry("al final", "at the end")],
   },
+  Page {
+    title: "In short",
+    sentences: [
+      entry("Sigue hasta el banco. Está enfrente", "Go as far as the bank. It's opposite"),
+      entry("Pasa el museo. Está al lado", "Go past the museum. It's next door"),
+      entry("Está a la derecha y al lado del banco", "It's on the right and next to the bank"),
+    ],
+  },
 ]

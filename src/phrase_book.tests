@@ -2,11 +2,14 @@ import ./clauses
 import ./meaning
 import ./words
 
-test "every sentence in the book is one clause that she understands, with nothing to correct" {
-  for sentence in pages.flat_map(page => page.sentences) {
-    [clause] = clauses.read(sentence.spanish) else panic("{sentence.spanish} isn't one clause")
-    _ = meaning.instruction(clause)
-    expect clause.slips == []
+test "every sentence in the book is a clause that she understands, with nothing to correct" {
+  for example in pages.flat_map(page => page.sentences) {
+    said = clauses.read(example.spanish)
+    expect said.size == example.spanish.split('.').count()
+    for clause in said {
+      _ = meaning.instruction(clause)
+      expect clause.slips == []
+    }
   }
 }
 

@@ -71,12 +71,13 @@ test "Tab goes round the phrase book, and each page fits the smallest window" {
     "The bakery is on the",
     "la calle  street",
     "al final  at the end",
+    "next to the bank",
   ] {
     expect screen.press("").contains(last_line)
     _ = screen.press("\t")
   }
 
-  expect screen.press("").contains("1/5") and screen.press("\x1b[Z").contains("5/5")
+  expect screen.press("").contains("1/6") and screen.press("\x1b[Z").contains("6/6")
 }
 
 test "Ctrl-G suggests a sentence for where she is now" {
@@ -148,11 +149,12 @@ test "pasted lines don't run into each other" {
   expect screen.app.visit.pose == at(6, 3, :south)
 }
 
-test "every word of the page about descriptions is on the smallest screen" {
+test "every word of every page is on the smallest screen" {
   var screen = Screen.new()
-  rows = screen.press("\x1b[Z").lines()
+  index = each(0..phrase_book.pages.size)
+  rows = screen.press("\t".repeat(index)).lines()
   panel = rows[1..22].map(row => row.trim_suffix("│").split_text("│").last() else "")
-  page = phrase_book.pages[4]
+  page = phrase_book.pages[index]
   entries = (page.sentences + page.words).map(entry => "{entry.spanish} {entry.english}")
   expect panel.join(" ").words().list() == entries.join(" ").words().list()
 }
