@@ -148,13 +148,10 @@ fn Reader.is_lone_bearing_at(self, offset: Size) -> Bool {
 
 // In "verás enfrente la panadería" no "de" is missing, since nothing else could be the subject.
 fn Reader.is_bearing_before_bakery(self, previous: Part) -> Bool {
+  if previous is not :verb(:be) or @has_subject { return false }
   (head_size, opening, _) = @head_at(0) else return false
-  if opening.joiner != "de" or @spelling(head_size, 2) != "la panadería" { return false }
-  earlier = @input[..@position].last_where(
-    word => word.meaning is :noun(:building(_)) | :ordinal(_, _) | :link | :comma
-  )
-  previous is :verb(:be)
-    and earlier?.meaning is none | some(:link | :comma)
+  opening.joiner == "de"
+    and @spelling(head_size, 2) == "la panadería"
     and @building_at(head_size + 2) is none
 }
 

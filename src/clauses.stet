@@ -388,9 +388,15 @@ fn as_typed(group: [Phrase], line: [Phrase]) -> Text {
   line[start..end].map(phrase => phrase.typed).join(" ").replace(" ,", ",")
 }
 
-// This leaves out the commas, except where only a comma makes a bare number a distance.
+// This leaves out the commas, except where only a comma makes a bare number a distance, or keeps a
+// lone "enfrente" from the words after it.
 fn as_corrected(group: [Phrase]) -> Text {
-  pieces = group.map(phrase => "{phrase.wording}{if is_bare_number(phrase) { "," } else { "" }}")
+  pieces = List.filled_by(group.size, index => {
+    phrase = group[index]
+    is_set_off = phrase.lone_bearing is not none and group.get(index + 1)?.stretch != phrase.stretch
+    "{phrase.wording}{if is_bare_number(phrase) or is_set_off { "," } else { "" }}"
+  })
+
   pieces.join(" ").trim_suffix(",")
 }
 

@@ -57,7 +57,14 @@ pub fn read(
   var found = List<Phrase>(), stretch = 0
   while reader.position < reader.input.size {
     start = reader.position
-    part = reader.read_part(found.last()?.part else :link)
+    previous = found.last()?.part else :link
+    part = reader.read_part(previous)
+    if part is :link or previous is :verb(_) {
+      reader.has_subject = false
+    } else if part is :mention(Mention { preposition: none, noun: some(:building(_)), .. }) {
+      reader.has_subject = true
+    }
+
     if part is :verb(verb) { reader.verb = verb }
     if part is :link { reader.verb = none }
     if part is :verb(_) | :link and reader.input[start].spelling != "y" {
@@ -104,6 +111,7 @@ type Reader {
   wants_yes_or_no: Bool,
   verb: Verb? = none,           // the latest in this sentence
   is_describing: Bool = false,  // whether that's "está", or was until a "y"
+  has_subject: Bool = false,    // whether a building has been named in front of its verb
   position: Size = 0,
   wording: List<Text> = [],
   slips: List<Slip> = [],

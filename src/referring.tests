@@ -66,6 +66,7 @@ test "a slip near it is corrected, and the landmark isn't spelled out" {
   (line, correct) = each(
     ("La panaderia es al lado.", "la panadería está al lado"),
     ("Está a el lado.", "está al lado"),
+    ("Es al lado, la panadería.", "está al lado, la panadería"),
     ("Está a lado y derecha.", "está al lado y a la derecha"),
   )
   visit = going_east("Pasa la estación. {line}")
@@ -175,11 +176,16 @@ test "que está needs a building to refer to as well, and still picks out no lan
 }
 
 test "the bakery right after it is the subject, unless there's another" {
-  visit = going_east("Sigue hasta la escuela{each(".", ",", " y")} verás enfrente la panadería.")
+  visit = going_east(
+    "Sigue hasta la escuela{each(".", ",", " y", ". Junto al museo")} verás enfrente la panadería."
+  )
   expect has_arrived(visit) and corrections_in(visit) == []
 
   slipped = going_east(
-    each("La escuela está enfrente la panadería.", "Está enfrente la panadería la escuela.")
+    each(
+      "La escuela{each("", ", a la izquierda,")} está enfrente la panadería.",
+      "Está enfrente la panadería la escuela.",
+    )
   )
   expect has_arrived(slipped) and corrections_in(slipped).size == 1
 }
