@@ -9,16 +9,34 @@ import ./visit { Visit }
 
 type Saying = whole(Order) | without_side(Order) | straight_on | sigue_derecha | gira_derecho
 
-data Told { saying: Saying, counts_here: Bool? = none }
+// If it `is_lone`, its landmark is left unsaid. An `answer` is what was last said in its place.
+data Told { saying: Saying, counts_here: Bool? = none, is_lone: Bool = false, answer: Text? = none }
 
 fn Told.text(self) -> Text {
   match @saying {
+    :whole(order) if @is_lone => without_landmark(spanish(order).0)
     :whole(order) => spanish(order).0
     :without_side(order) => spanish(with_side(order, true)).0.trim_suffix(" a la derecha")
     :straight_on => "sigue recto"
     :sigue_derecha => "sigue derecha"
     :gira_derecho => "gira derecho"
   }
+}
+
+// The text has to end with "enfrente de" or "al lado de", and a building.
+fn without_landmark(text: Str) -> Text { text.split_text(" de").first() else panic("it's empty") }
+
+fn Told.buildings(self) -> List<Place> {
+  said = @answer else @text()
+  said.replace(",", "")
+    .words()
+    .filter_map(word => Place.all.first_where(place => place.spanish == word))
+}
+
+// Returns "enfrente" or "al lado" of the last building that was heard, apart from the subject.
+fn draw_lone(edit rng: Rng, heard: [Place], subject: Place) -> plain.Neighbor? {
+  landmark = try heard.last_where(place => place != subject)
+  pick<plain.Neighbor>(edit rng, [:opposite(landmark), :next_to(landmark)])
 }
 
 fn with_side(order: Order, is_right: Bool) -> Order {
@@ -39,10 +57,12 @@ data Listener {
   ask: Ask? = none,
   went_straight: Bool = false,
   passed_building: Bool = false,
+  heard: List<Place> = [],
 }
 
 fn Listener.walk(edit self) fails Ask {
   while @waiting.first() is some(told) {
+    @heard.append(told.buildings())
     @walker = match told.saying {
       :whole(:turn(is_right)) if @went_straight => @walker.obey(:take_street(none, is_right))
       :whole(order) => @walker.obey(order, told.counts_here)
@@ -115,11 +135,20 @@ fn draw_clue(edit rng: Rng) -> Clue {
   ])
 }
 
-fn draw_directions(edit rng: Rng) -> List<Told> {
+fn draw_directions(edit rng: Rng, take heard: List<Place>) -> List<Told> {
   var directions = List<Told>(), counts_here: Bool? = none
   for _ in 0..rng.between(1, 4) {
-    order = draw_order(edit rng)
+    subject = pick(edit rng, [Place.cafe, :bakery, pick(edit rng, Place.all)])
+    lone = if rng.below(6) == 0 { draw_lone(edit rng, heard, subject) } else { none }
+    order: Order = match lone {
+      some(neighbor) if subject is :cafe and rng.below(2) == 0 =>
+        :pass(Landmark { thing: :cafe_that(neighbor), ordinal: none })
+      some(neighbor) => :describe(subject, :by(neighbor), [], none, [])
+      none => draw_order(edit rng)
+    }
+
     saying: Saying = match rng.below(12) {
+      _ if lone is not none => :whole(order)
       0 | 1 => :straight_on
       2 => :sigue_derecha
       3 => :gira_derecho
@@ -127,7 +156,9 @@ fn draw_directions(edit rng: Rng) -> List<Told> {
       else => :whole(order)
     }
 
-    directions.push(Told { saying, counts_here })
+    told = Told { saying, counts_here, is_lone: lone is not none }
+    heard.append(told.buildings())
+    directions.push(told)
     counts_here = if saying is :whole(_) { plain.counts_after(order) } else { none }
   }
 
@@ -141,7 +172,7 @@ const yeses: List<Text> = [
 const noes: List<Text> = ["no", "no, no", "no no"]
 
 // Returns a short answer and fills it in, unless the clause is beyond mending.
-fn draw_answer(edit rng: Rng, ask: Ask, edit asked: Told) -> Text? {
+fn draw_answer(edit rng: Rng, ask: Ask, edit asked: Told, heard: [Place]) -> Text? {
   heads = rng.below(2) == 0
   (text, saying): (Text, Saying) = match (ask, asked.saying) {
     (:which_side, :without_side(order)) => ("a la {side(heads)}", :whole(with_side(order, heads)))
@@ -179,6 +210,11 @@ fn draw_answer(edit rng: Rng, ask: Ask, edit asked: Told) -> Text? {
         else => return none
       }
 
+      if rng.below(3) == 0 and draw_lone(edit rng, heard, place) is some(neighbor) {
+        asked.saying = :whole(:describe(place, :by(neighbor), [], none, []))
+        return without_landmark(phrase_for(:by(neighbor)))
+      }
+
       (first, second) = (draw_clue(edit rng), draw_clue(edit rng))
       joint = pick(edit rng, [",", " y"])
       pick<(Text, Saying)>(edit rng, [
@@ -213,6 +249,11 @@ fn thing_in(order: Order) -> plain.Thing? {
 }
 
 fn names_cafe(order: Order) -> Bool { thing_in(order) == :place(:cafe) }
+
+fn is_about_cafe(told: Told) -> Bool {
+  :whole(order) = told.saying else return false
+  order is :describe(_, _, _, _, _) or names_cafe(order) or thing_in(order) is some(:cafe_that(_))
+}
 
 // The plain walker has no order with both an ordinal and a description.
 fn takes_ordinal(order: Order) -> Bool {
@@ -256,20 +297,32 @@ fn converse(number: TownNumber, seed: Int) -> List<Ask> {
   var visit = Visit.new(streets, start), listener = Listener { walker: walker_at(streets, start) }
   var rng = random.new(seed), answered = List<Ask>()
   for _ in 0..200 {
-    var sentences = List<Text>(), directions = draw_directions(edit rng)
+    var sentences = List<Text>(), has_directions = true
+    unreached = listener.waiting[min(1, listener.waiting.size)..].flat_map(told => told.buildings())
     if listener.ask is some(ask)
         and rng.below(5) > 0
-        and draw_answer(edit rng, ask, edit listener.waiting[0]) is some(answer) {
+        and draw_answer(edit rng, ask, edit listener.waiting[0], listener.heard) is some(answer) {
+      // "El segundo" and "el que está" name the café that she asked about.
+      is_cafe =
+        ask is :which_one and answer.starts_with("el ") and is_about_cafe(listener.waiting[0])
+      listener.waiting[0].answer = "{if is_cafe { "café " } else { "" }}{answer}"
       opening = if ask is :count_this_one { "" } else { pick(edit rng, ["", "", "sí, ", "no, "]) }
       sentences.push("{opening}{answer}{pick(edit rng, ["", "", ", por favor"])}")
       if listener.waiting.size > 1 { answered.push(ask) }
       if rng.below(4) == 0 { fumble(edit rng, edit visit, sentences[0]) }
 
       // Directions after the answer replace the clauses that were waiting.
-      if rng.below(4) == 0 { listener.waiting.truncate(1) } else { directions.clear() }
+      if rng.below(4) == 0 { listener.waiting.truncate(1) } else { has_directions = false }
     } else {
       listener.waiting.clear()
       listener.went_straight = false
+    }
+
+    var directions = List<Told>()
+    if has_directions {
+      listener.heard.append(unreached)
+      heard = listener.heard + listener.waiting.flat_map(told => told.buildings())
+      directions = draw_directions(edit rng, heard)
     }
 
     // The plain walker doesn't hear these.
@@ -286,7 +339,10 @@ fn converse(number: TownNumber, seed: Int) -> List<Ask> {
     listener.ask = none
     listener.walk() catch ask { listener.ask = ask }
     check_visit(visit, listener.walker, listener.ask)
-    if visit.status is :arrived { visit = Visit.new(streets, visit.pose) }
+    if visit.status is :arrived {
+      visit = Visit.new(streets, visit.pose)
+      listener.heard.clear()
+    }
   }
 
   answered
@@ -302,7 +358,7 @@ test "through questions and answers, she keeps step with the plain walker" (
 test "that holds after every kind of short answer" {
   set_time_limit(120s)
   var answered = List<Ask>()
-  for number in 1..=200 { answered.append(converse(number, number)) }
+  for number in 1..=400 { answered.append(converse(number, number)) }
   for ask in [
     Ask.which_side,
     :how_far,

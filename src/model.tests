@@ -431,16 +431,18 @@ const place_scraps = """
   está|es|verás|gira|pasa|sigue hasta|el café|banco|la escuela|el semáforo|el segundo|que está|el que es
   enfrente|en frente|frente|al lado|lado|junto|entre|entre el café y|antes|después|de|del|a|al|el|la|y|,
   en la esquina|al final|la calle|dos cuadras|a la derecha|izquierda|derecho|aquí|por favor
+  y enfrente|y al final|y a la derecha|y antes del banco|la panadería|recto
   """
 
 test "a jumble of descriptions is corrected only into what it means, and is quoted as typed" {
   set_time_limit(120s)
   choices = place_scraps.lines().flat_map(line => line.split('|').list())
+  openings = ["", "está ", "pasa el café que está ", "pasa el museo. es ", "es junto al museo y "]
   var rng = random.new(1), corrections = 0
   asked = in_town_3([each("da media vuelta", "gira a la izquierda. ve al café", "está aquí")])
-  for _ in 0..10_000 {
+  for _ in 0..15_000 {
     rest = List.filled_by(rng.between(1, 6), _ => choices[rng.below(choices.size)]).join(" ")
-    line = "{["", "está ", "pasa el café que está "][rng.below(3)]}{rest}"
+    line = "{openings[rng.below(openings.size)]}{rest}"
     corrections += check_corrections(line)
 
     var visit = copy asked
