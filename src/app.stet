@@ -18,9 +18,15 @@ fn visit_to(town_number: TownNumber) -> Visit {
 
 pub fn App.new(town_number: TownNumber) -> App { App { town_number, visit: visit_to(town_number) } }
 
-pub fn App.restart(edit self) { @visit = visit_to(@town_number) }
+pub fn App.restart(edit self) {
+  claim @visit.has_heard_of_nothing()
+
+  @visit = visit_to(@town_number)
+}
 
 pub fn App.next_town(edit self) {
+  claim @visit.has_heard_of_nothing()
+
   @town_number = @town_number % puzzle.town_count + 1
   @restart()
 }

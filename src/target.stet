@@ -65,6 +65,12 @@ pub spec fn fits(behind: [Stop], view: [Stop], target: Target, index: Int, side:
     and every said in target.descriptions { description.is_true(behind, view, said, index, side) }
 }
 
+spec fn nothing_fits(behind: [Stop], view: [Stop], target: Target) -> Bool {
+  every index in 0..view.size {
+    not fits(behind, view, target, index, :left) and not fits(behind, view, target, index, :right)
+  }
+}
+
 // Says whether that building has the target's name and ordinal, and is "aquí" if it has to be.
 spec fn is_named(view: [Stop], target: Target, index: Int, side: Side) -> Bool {
   if target.is_here and index > 1 { return false }
@@ -137,6 +143,9 @@ pub fn locate(behind: [Stop], view: [Stop], target: Target) -> Size fails Doubt 
     every one in 0..view.size { not must_mean(behind, view, target, one) }
   }
 
+  // If she says that she sees no building of some description, there's none.
+  claim if fails :none_fits(named) { nothing_fits(behind, view, named) }
+
   if not target.descriptions.is_empty() { return choose_described(behind, view, target) }
   if not target.is_here { return choose(view, target) }
 
@@ -172,25 +181,32 @@ fn choose(view: [Stop], target: Target) -> Size fails Doubt {
 }
 
 fn choose_described(behind: [Stop], view: [Stop], target: Target) -> Size fails Doubt {
-  require not target.descriptions.is_empty()
+  require view.size >= 1, not target.descriptions.is_empty()
 
+  claim never panics
+  claim terminates
   claim if succeeds { must_mean(behind, view, target, result) }
   claim if fails {
     every one in 0..view.size { not must_mean(behind, view, target, one) }
   }
 
-  lots = named_lots(view, target)
-  fitting = lots.filter(
-    lot => is_on_its_side(target.feature, lot)
-      and target.descriptions.all(said => said.holds(behind, view, lot))
-  )
-  first = fitting.first() else fail misfit(behind, view, target, lots)
+  claim if fails :none_fits(named) { nothing_fits(behind, view, named) }
+
+  fitting = named_lots(view, target).filter(lot => is_as_described(behind, view, target, lot))
+  first = fitting.first() else fail misfit(behind, view, target)
   if target.pick is :only and fitting.any(lot => lot != first) {
     fail Doubt.which_one(target.feature)
   }
 
   if fitting.any(lot => lot.steps != first.steps) { fail Doubt.count_this_one(target.feature) }
   first.steps
+}
+
+fn is_as_described(behind: [Stop], view: [Stop], target: Target, lot: Lot) -> Bool {
+  require lot.steps < view.size
+
+  is_on_its_side(target.feature, lot)
+    and target.descriptions.all(said => said.holds(behind, view, lot))
 }
 
 // Returns the buildings that the target's name, ordinal and "aquí" leave, on either side.
@@ -249,12 +265,23 @@ fn count_buildings(view: [Stop], feature: Feature) -> Size {
   count(view, :building_on(place, :left)) + count(view, :building_on(place, :right))
 }
 
-// Names the first thing said that leaves none of the lots. If that's true of another building with
+// Names the first thing said that leaves no building. If that's true of another building with
 // the same name, she names all that came before it too.
-fn misfit(behind: [Stop], view: [Stop], target: Target, take lots: List<Lot>) -> Doubt {
-  require view.size >= 1, lots.all(lot => lot.steps < view.size)
+fn misfit(behind: [Stop], view: [Stop], target: Target) -> Doubt {
+  require view.size >= 1, not target.descriptions.is_empty()
+  proved require nothing_fits(behind, view, target)
+
+  claim never panics
+  claim terminates
+  claim if result is :none_fits(named) { nothing_fits(behind, view, named) }
+
+  // She says that there's none on a side only if there's none at all.
+  claim if result is :too_few(missing, _) and target.pick is :only {
+    nothing_fits(behind, view, Target { feature: missing, pick: :only })
+  }
 
   feature = target.feature
+  lots = named_lots(view, target)
   if lots.is_empty() and target.is_here { return :not_here(feature) }
   if lots.is_empty() and target.pick is not :only {
     return :too_few(
@@ -263,37 +290,61 @@ fn misfit(behind: [Stop], view: [Stop], target: Target, take lots: List<Lot>) ->
     )
   }
 
-  all = Target { feature: on_either_side(feature), pick: :only }
-  namesakes = named_lots(view, all)
-  side_index = target.descriptions.size - target.after_side
-  for index, said in target.descriptions {
-    if index == side_index {
-      lots.retain(lot => is_on_its_side(feature, lot))
-      if lots.is_empty() { break }
-    }
-
-    lots.retain(lot => said.holds(behind, view, lot))
-    if not lots.is_empty() { continue }
-    if not namesakes.any(lot => said.holds(behind, view, lot)) {
-      return :none_fits(Target { ..all, descriptions: [said] })
-    }
-
-    // An ordinal counts only the buildings on the side that was given, so she names that with it.
-    names_side = index >= side_index or target.pick is not :only
-    return :none_fits(Target {
-      ..target,
-      feature: if names_side { feature } else { all.feature },
-      descriptions: target.descriptions[..index + 1],
-      after_side: max(index + 1 - side_index, 0),
-    })
+  any_one = Target { feature: on_either_side(feature), pick: :only }
+  namesakes = named_lots(view, any_one)
+  said = target.descriptions
+  side_index = max(said.size - target.after_side, 0)
+  on_side = lots.filter(lot => is_on_its_side(feature, lot))
+  reach = most_true(behind, view, said, lots)
+  sided_reach = most_true(behind, view, said, on_side)
+  if reach >= side_index and (on_side.is_empty() or sided_reach < side_index) {
+    if not namesakes.any(lot => is_on_its_side(feature, lot)) { return :too_few(feature, 0) }
+    return :none_fits(Target { ..target, descriptions: said[..side_index], after_side: 0 })
   }
 
-  if not namesakes.any(lot => is_on_its_side(feature, lot)) { return :too_few(feature, 0) }
+  index = if reach < side_index { reach } else { sided_reach }
+  if not namesakes.any(lot => said[index].holds(behind, view, lot)) {
+    return :none_fits(Target { ..any_one, descriptions: [said[index]] })
+  }
+
+  // An ordinal counts only the buildings on the side that was given, so she names that with it.
+  names_side = index >= side_index or target.pick is not :only
   :none_fits(Target {
     ..target,
-    descriptions: target.descriptions.first_items(max(side_index, 0)),
-    after_side: 0,
+    feature: if names_side { feature } else { any_one.feature },
+    descriptions: said[..index + 1],
+    after_side: max(index + 1 - side_index, 0),
   })
+}
+
+// Returns how many of the descriptions, from the first on, are all true of one of the lots.
+fn most_true(behind: [Stop], view: [Stop], said: [Description], lots: [Lot]) -> Size {
+  require lots.all(lot => lot.steps < view.size)
+
+  claim result <= said.size
+  claim result == 0 or any lot in lots { are_true(behind, view, said, result, lot) }
+  claim every lot in lots {
+    result == said.size or not are_true(behind, view, said, result + 1, lot)
+  }
+
+  var most = 0
+  for done, lot in lots {
+    invariant 0 <= most <= said.size
+    invariant most == 0 or any each in lots { are_true(behind, view, said, most, each) }
+    invariant every each in lots[..done] {
+      most == said.size or not are_true(behind, view, said, most + 1, each)
+    }
+
+    most = max(most, said.find_where(each => not each.holds(behind, view, lot)) else said.size)
+  }
+
+  most
+}
+
+spec fn are_true(behind: [Stop], view: [Stop], said: [Description], n: Int, lot: Lot) -> Bool {
+  every i in 0..said.size {
+    i >= n or description.is_true(behind, view, said[i], lot.steps, lot.side)
+  }
 }
 
 // If only the side is wrong, she asks as she does about "está a la derecha".

@@ -7,7 +7,7 @@ import ./meaning { Question }
 import ./memory { Memory }
 import ./slips { Slip }
 import ./speech { Speech }
-import ./town { Town }
+import ./town { Place, Town }
 import ./words { Noun }
 import ./description
 import ./phrases
@@ -67,7 +67,14 @@ pub type Visit {
 pub fn Visit.new(streets: Town, start: Pose) -> Visit {
   require streets.at(start.spot).is_street()
 
+  claim result.has_heard_of_nothing()
+
   Visit { streets, pose: start, conversation: [:remark(speech.greeting())] }
+}
+
+// Says whether a lone "enfrente" would have no building to refer to, in directions or in an answer.
+pub spec fn Visit.has_heard_of_nothing(self) -> Bool {
+  @waiting.size == 0 and every described: Place { @memory.landmark_for(described) is none }
 }
 
 pub fn Visit.is_listening(self) -> Bool { @status is :listening | :asking(_, _) }
@@ -89,7 +96,10 @@ pub fn Visit.tell(edit self, directions: Str) {
     if @status is :walking {
       @waiting.size > 0 and meaning.makes_sense(@waiting[0])
     } else {
-      @status == old @status and @waiting == old @waiting and @steps == old @steps
+      @status == old @status
+        and @waiting == old @waiting
+        and @steps == old @steps
+        and @memory == old @memory
     }
   }
 
@@ -185,7 +195,7 @@ pub fn Visit.tell(edit self, directions: Str) {
 }
 
 // This takes in the clauses that are waiting, as far as she understands them.
-pub fn Visit.all_mentioned(self) -> Memory {
+fn Visit.all_mentioned(self) -> Memory {
   var mentioned = @memory
   if @status.question() is some(:unknown_word(_) | :not_understood) { return mentioned }
   for clause in @waiting {
