@@ -20,13 +20,7 @@ pub fn Memory.note(edit self, places: [Place]) {
       == (last_but(places, described) else (old self).landmark_for(described))
   }
 
-  for index, place in places {
-    invariant @other is none or @other != @latest
-    invariant every described: Place {
-      @landmark_for(described)
-        == (last_but(places[..index], described) else (old self).landmark_for(described))
-    }
-
+  for place in places {
     if @latest != place { @other = replace(edit @latest, place) }
   }
 }

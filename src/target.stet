@@ -328,13 +328,7 @@ fn most_true(behind: [Stop], view: [Stop], said: [Description], lots: [Lot]) -> 
   }
 
   var most = 0
-  for done, lot in lots {
-    invariant 0 <= most <= said.size
-    invariant most == 0 or any each in lots { are_true(behind, view, said, most, each) }
-    invariant every each in lots[..done] {
-      most == said.size or not are_true(behind, view, said, most + 1, each)
-    }
-
+  for lot in lots {
     most = max(most, said.find_where(each => not each.holds(behind, view, lot)) else said.size)
   }
 
