@@ -3,7 +3,7 @@
 ## Open questions
 - Should a lone "enfrente" prefer the last clause's own building to its landmarks? It takes the last one named, so in "La estación está enfrente del parque. Está al lado" that's the park. The order of one clause's descriptions can thus change what a later clause means, as it already does for "el siguiente". Rule 16 is taken to be about where that clause itself sends her.
 - Should a lone "enfrente" tell the two cafés apart? It goes by name, so after "el primer café" it means "enfrente del café", for which either will do, and one café is never the landmark for the other.
-- Is "y antes del museo, a la derecha" a turn, after an "está" that has no side yet? It was, but now describes the building, as it does after a comma. If the "está" has its side, it's still a turn.
+- Is "y antes del museo, a la derecha" a turn, after an "está" that has no side yet? It was, but now describes the building, as it does after a comma, since otherwise the order of the clause's parts would matter (rule 16). If the "está" has its side, it's still a turn.
 - Should "a la derecha y enfrente del banco está la panadería" be one clause? Its "a la derecha" is still a turn.
 
 ## What must always hold
@@ -57,7 +57,7 @@
 - She skips an opening "sí" or "no" that she didn't ask for, so "sí, a la izquierda" is still a short answer.
 - If she doesn't understand the first clause of a reply or the one right after a short answer, or doesn't know a word in it, she says so and drops the whole reply, answer included, though the rest of it is still corrected. Her question stays open, with the clauses behind it, however often that happens.
 - Her question also stays open if an answer makes nonsense of its clause, as "a la derecha" does of "sigue derecha una cuadra". She then quotes both as they were typed.
-- When she doesn't understand, or meets a word that she doesn't know, she quotes the whole stretch between the punctuation marks or joining words on either side, and the rest of any clause that runs on past a comma. Only capitals, spacing and punctuation differ from what was typed. None of it is corrected or walked. Earlier clauses are followed, and the rest of the line is corrected.
+- When she doesn't understand, or meets a word that she doesn't know, she quotes the whole stretch between the punctuation marks or joining words on either side, and the rest of any clause that runs on past a comma or a "y". Only capitals, spacing and punctuation differ from what was typed. None of it is corrected or walked. Earlier clauses are followed, and the rest of the line is corrected.
 - "Después" is a joining word where it means "then", but not in "después de la tienda". Without its "de", it's corrected to "after" before a building or a light, and at the end of a clause, as in "gira a la derecha después la esquina". It means "then" in "después la segunda calle a la derecha" and "y después al banco". She doesn't understand it where it could be either, as in "después la esquina, gira a la derecha" or "gira a la derecha después dos cuadras".
 - She doesn't understand a command with "no", even if it also lacks a side, nor "camino", "giro", "paso" or "cruce" as a noun.
 - "Antes", "después" or "primero" at the start of a reply is an answer even with commas or polite words around it, if the sentence ends there or "y" or "luego" comes next. "Después, gira…" is new directions.

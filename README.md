@@ -30,19 +30,25 @@ It needs a UTF-8 terminal of at least 80 by 24. This is town 3, where she starts
 | `Da media vuelta y sigue hasta la farmacia.` | ends up at the pharmacy |
 | `Gira.` | asks which way, and takes `a la izquierda` as the answer |
 | `Gira a la izquierda. Gira a la izquierda. Está enfrente de la escuela.` | finds the bakery |
+| `Gira a la izquierda. Gira a la izquierda. Sigue hasta la estación. Está al lado.` | finds the bakery |
 | `Gira a la izquierda. Pasa el café que está al lado del mercado.` | passes the lower café |
 
-After `está` or `verás`, she takes a side and any number of descriptions, in any order:
-`enfrente del banco`, `al lado del banco`, `entre el banco y el museo`, `antes del banco`,
-`después del semáforo`, `en la esquina`, `al final` and `a dos cuadras`. She judges them by the
-street that she's in. If nothing fits, she stays and names the first part that leaves no building.
-Reply with only a side or descriptions, and she takes those instead and carries on. `Que está` with
-one `enfrente`, `al lado` or `entre` picks out a building to go to, pass or turn by.
+After `está` or `verás`, she takes a side and any number of descriptions, in any order: `enfrente
+del banco`, `al lado del banco`, `entre el banco y el museo`, `antes del banco`, `después del
+semáforo`, `en la esquina`, `al final` and `a dos cuadras`. Commas or `y` may join them. She judges
+them by the street that she's in. If nothing fits, she stays and names the first part that leaves no
+building, with the parts before it if it's true of the other café. Reply with only a side or
+descriptions, and she takes those instead and carries on. `Que está` with one `enfrente`, `al lado`
+or `entre` picks out a building to go to, pass or turn by.
+
+By itself, `enfrente` or `al lado` refers to the last building that you named before that clause,
+apart from the one that you're describing. That may be on an earlier line, but not in another town
+or before Ctrl-R. If there's none, she doesn't understand.
 
 She doesn't understand `detrás de`, `cerca de`, `delante de`, `a la derecha del banco`, a turn
 `enfrente del banco`, or an ordinal inside a description. A place between two commas goes with a
 following turn that can take it, so in `Está a la derecha, en la esquina, gira a la derecha` the
-corner is where she turns.
+corner is where she turns. So it is in `Está a la derecha y en la esquina, a la derecha`.
 
 She can't tell which turn the light belongs to in `Gira a la izquierda, en el semáforo, a la
 izquierda`. When a place stands between two commas, after a turn that names no place and before a
@@ -84,6 +90,11 @@ that your Spanish was read rightly.
 - If just one building beside her or ahead fits an instruction's descriptions, side, ordinal and
   "aquí", she finds it. If two fit and there's no ordinal, she asks.
 - The order of an instruction's descriptions and side doesn't change which building that is.
+- When she objects that no building ahead fits some descriptions, with or without a side, an ordinal
+  or "aquí", none does. Putting that into words is only tested.
+- Of the buildings that she has taken note of, the one that she offers for a lone "enfrente" or "al
+  lado" is the latest, apart from the one described. Once a town is started again or left, she has
+  none. Which buildings she takes note of, and putting that one in the clause, are only tested.
 
 **From a clause to an instruction**
 - She uses the clause's own side, count, ordinal, landmark, descriptions, "antes" and "después", and
@@ -114,11 +125,12 @@ Working out an instruction's path is proved never to crash. The other proofs don
 
 ## What's only tested
 - Reading the Spanish, splitting it into clauses and correcting it. That takes in which replies are
-  answers, nonsense or only polite, what "el segundo" refers to, which turn or "está" a place belongs
-  to, and what "sigue recto" or "pasa el banco" settles about the next clause. Different ways to say
-  the same thing are compared from every spot in a town, and descriptions are typed in drawn orders.
+  answers, nonsense or only polite, what "el segundo" or a lone "enfrente" refers to, what "y"
+  joins, which turn or "está" a place belongs to, and what "sigue recto" or "pasa el banco" settles
+  about the next clause. Different ways to say the same thing are compared from every spot in a
+  town, and descriptions are typed in drawn orders.
 - That after "pasa el banco" she takes the same street with a "sigue recto" as without.
-- Which question she asks, and which description she names when nothing fits. For this and for the
+- Which question she asks, and which parts she names when nothing fits. For this and for the
   reading, she's compared with a separate plain walker: on each kind of order from every spot in two
   towns, on generated directions with and without slips, and in drawn conversations with every kind
   of short answer.
