@@ -66,8 +66,11 @@ second turn a verb, such as `gira` or `ve`, and the place goes with that one.
 | Esc | Quits |
 
 ## What's proved
-These hold in any town. They start from the clauses that a line was read as, so none of them says
-that your Spanish was read rightly.
+These hold in any town, with two limits:
+- They start from the clauses that a line was read as, so none of them says that your Spanish was
+  read rightly. If she splits your sentence in two, she may walk the first part though the second is
+  false, and the order of the parts can then matter.
+- Two cafés that face each other count as one landmark, unless the clause has a description.
 
 **Walking**
 - She takes the clauses in order, and works out each from where she then stands and the way that she
@@ -90,11 +93,12 @@ that your Spanish was read rightly.
 - If just one building beside her or ahead fits an instruction's descriptions, side, ordinal and
   "aquí", she finds it. If two fit and there's no ordinal, she asks.
 - The order of an instruction's descriptions and side doesn't change which building that is.
-- When she objects that no building ahead fits some descriptions, with or without a side, an ordinal
-  or "aquí", none does. Putting that into words is only tested.
-- Of the buildings that she has taken note of, the one that she offers for a lone "enfrente" or "al
-  lado" is the latest, apart from the one described. Once a town is started again or left, she has
-  none. Which buildings she takes note of, and putting that one in the clause, are only tested.
+- When she picks out descriptions to object to, no building beside her or ahead fits all that she
+  picked. That she then says just that is only tested. So are her other objections, such as "solo
+  veo un café".
+- For a lone "enfrente" or "al lado", her memory gives the latest building in it, apart from the one
+  described. It's empty after Ctrl-R and in a new town. Which buildings go into her memory, and that
+  the clause gets the one that comes out, are only tested.
 
 **From a clause to an instruction**
 - She uses the clause's own side, count, ordinal, landmark, descriptions, "antes" and "después", and
