@@ -1,6 +1,9 @@
 // Who or what an "está" clause is about, in town 3.
-import ./placing { going_east, has_arrived }
+import random
+import ./placing { check_not_understood, going_east, has_arrived }
+import ./plain
 import ./samples { at, corrections_in, last_quote }
+import ./town { Place }
 
 test "estás and estarás say where she is, which she doesn't understand" {
   (line, quote, x) = each(
@@ -30,4 +33,39 @@ test "with a building for their subject, they're slips" {
   visit = going_east(line)
   expect has_arrived(visit)
   expect corrections_in(visit) is [:correction(wording, _)] and wording == correct
+}
+
+fn all_whereabouts() -> List<Text> {
+  clues = plain.all_clues([:school, :station, :bakery]).map(clue => plain.phrase_for(clue))
+  clues + ["a la derecha", "a tu izquierda", "aquí", "ahí"]
+}
+
+test "whatever is said of her is quoted as it was typed, and never corrected or walked" (
+  seed: Int,
+) {
+  var rng = random.new(seed)
+  places = all_whereabouts()
+  for verb in ["estás", "estas", "estarás", "estaras", "quedas"] {
+    (one, other) = (places[rng.below(places.size)], places[rng.below(places.size)])
+    for line in ["{verb} {one}", "{one} {verb}", "{one}, {verb} {other}", "{verb} {one}, {other}"] {
+      // A side in front of another is a turn.
+      if one is "a la derecha" | "a tu izquierda" and line.contains(",") { continue }
+      check_not_understood(line)
+    }
+  }
+}
+
+test "with any building for their subject, they mean what está does" {
+  pattern = each("* _ #", "_ * #", "_ # *", "#, _ *")
+  for place in Place.all {
+    for said in all_whereabouts() {
+      line = pattern.replace("*", "{place.gender.article} {place.spanish}").replace("#", said)
+      good = going_east(line.replace("_", "está"))
+      for verb in ["estás", "estarás"] {
+        slipped = going_east(line.replace("_", verb))
+        expect slipped.pose == good.pose and slipped.status.question() == good.status.question()
+        expect corrections_in(slipped).size == 1
+      }
+    }
+  }
 }
