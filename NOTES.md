@@ -38,6 +38,7 @@
 - "Está a la derecha" sends her down her street to the bakery, if it's on that side. If it isn't, she asks, even when it's on her other side or just behind her.
 - A building that's said to be "aquí" or "acá", even in a short answer or after "sigue recto", has to be beside her or half a block ahead. Otherwise she stays, says that she doesn't see it here, and asks what to do. She also asks if it's on her other side. "Aquí" doesn't limit a turn that names its place, as in "gira aquí en el semáforo".
 - An "está" clause takes any number of descriptions and a side, even in front of its verb. "Verás" and "verá" mean "está". She judges by the street that she's in, and the building has to be beside her or ahead.
+- "Estás", "estarás" and "quedas" are slips only if a building is their subject. Otherwise they're about her, and she doesn't understand the clause.
 - "Enfrente de" is directly across her street. "Al lado de" is the next block on the same side, either way, even across a side street. "Entre" is on the same side as both, and anywhere between them. "Antes de" and "después de" are anywhere earlier or further on, on either side, and only they may name the light. Either café or light will do, and she doesn't understand an ordinal there.
 - "En la esquina", "al final" and "a dos cuadras" mean touching the corner where a turn with those words would be. She doesn't understand "está en la segunda esquina" or "está después de dos cuadras". "Está dos cuadras" is corrected to "a dos cuadras" if the clause ends there or a side comes next.
 - "Y" joins an "está" clause's descriptions and side as a comma does, in a short answer too, and a correction keeps it. It still ends the clause before a second side, before "luego" or the like, and before a place or side that a following turn or walk can take, or that a second "está" with none of its own needs. In front of the verb, it joins only if what comes first is neither an instruction by itself nor the answer to her question.

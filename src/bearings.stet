@@ -149,6 +149,7 @@ fn Reader.is_lone_bearing_at(self, offset: Size) -> Bool {
 // In "verás enfrente la panadería" no "de" is missing, since nothing else could be the subject.
 fn Reader.is_bearing_before_bakery(self, previous: Part) -> Bool {
   if previous is not :verb(:be) or @has_subject { return false }
+  if @input[@position - 1].means_you_are() { return false }
   (head_size, opening, _) = @head_at(0) else return false
   opening.joiner == "de"
     and @spelling(head_size, 2) == "la panadería"

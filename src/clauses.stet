@@ -1,5 +1,5 @@
 // Splits directions into clauses. One that makes sense has at most one verb.
-part conjunctions, references
+part conjunctions, references, subjects
 
 import ./description { Description }
 import ./geometry { Side }
@@ -30,7 +30,7 @@ pub data Clause {
   // The buildings that it names, in order.
   buildings: List<Place> = [],
   unknown_word: Text? = none,
-  // It has a stray word, or two phrases for one field.
+  // It has a stray word or two phrases for one field, or it says where she is.
   is_muddled: Bool = false,
   // Whether an ordinal counts what she's already at, if the learner has settled that.
   counts_here: Bool? = none,
@@ -201,10 +201,7 @@ fn split_at_verbs(sentence: [Phrase]) -> List<List<Phrase>> {
 
     if phrase.part is :verb(verb) and verb_in(group) is some(earlier) {
       // In "gira a la derecha la panadería está aquí", the place goes with the second verb.
-      has_subject = verb is :be
-        and earlier is not :pass
-        and group.last()?.part
-          is some(:mention(Mention { preposition: none, noun: some(:building(_)), .. }))
+      has_subject = verb is :be and earlier is not :pass and is_subject(group[group.size - 1])
       subject = group.split_off(if has_subject { group.size - 1 } else { group.size })
       groups.push(replace(edit group, subject))
     }
@@ -404,7 +401,7 @@ fn clause_of(group: [Phrase]) -> Clause {
   // No phrase is dropped or overwritten. If two compete, the clause is muddled and she asks.
   claim every phrase in group { result.is_muddled or holds(result, phrase.part) }
 
-  var clause = Clause { wording: as_corrected(group) }
+  var clause = Clause { wording: as_corrected(group), is_muddled: is_about_her(group) }
   for phrase in group {
     for slip in phrase.slips { clause.slips.push_unique(slip) }
     clause.add(phrase.part)

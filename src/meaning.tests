@@ -173,7 +173,8 @@ test "a wrong form of a verb means what its command does" {
     ("dar das", "media vuelta", "da"),
     ("cruzar cruzas cruzo cruces", "la calle", "cruza"),
     ("pasar pasas paso pases", "el banco", "pasa"),
-    ("es estar estás ser", "a la derecha", "está"),
+    ("es estar ser", "a la derecha", "está"),
+    ("estás", "la panadería a la derecha", "está"),
   )
   for form in forms.words() {
     expect meanings("{form} {rest}") == meanings("{command} {rest}")

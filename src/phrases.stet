@@ -30,6 +30,10 @@ pub type Part =
   | stray  // a known word that fits no phrase
   | unknown(Text)
 
+pub fn Part.is_bare_building(self) -> Bool {
+  self is :mention(Mention { preposition: none, noun: some(:building(_)), .. })
+}
+
 pub data Phrase {
   part: Part,
   // The learner's own words, and the same with their slips corrected.
@@ -39,6 +43,7 @@ pub data Phrase {
   // A bearing with no landmark. Until `refer_back` finds one, the part is a stray, or a mention
   // that lacks its "que está".
   lone_bearing: Bearing?,
+  means_you_are: Bool,  // as "estás" does, unless it's a slip
   // How many phrases come before it in the line, and how many of those are links or commas.
   index: Size,
   stretch: Size,
@@ -61,7 +66,7 @@ pub fn read(
     part = reader.read_part(previous)
     if part is :link or previous is :verb(_) {
       reader.has_subject = false
-    } else if part is :mention(Mention { preposition: none, noun: some(:building(_)), .. }) {
+    } else if part.is_bare_building() {
       reader.has_subject = true
     }
 
@@ -82,6 +87,7 @@ pub fn read(
       wording: replace(edit reader.wording, []).join(" "),
       slips: replace(edit reader.slips, []),
       lone_bearing: reader.lone_bearing.take(),
+      means_you_are: reader.input[start].means_you_are(),
       index: found.size,
       stretch,
     })

@@ -33,6 +33,11 @@ pub type Meaning =
 // `typed` is in lower case, and `spelling` is the word that it was taken for.
 pub data Word { typed: Text, spelling: Text, meaning: Meaning }
 
+// She may have taken it for a typo, so its spelling doesn't always show this.
+pub fn Word.means_you_are(self) -> Bool {
+  @spelling == "estás" or text_search.fold(@typed) is "estaras" | "quedas"
+}
+
 pub fn Noun.gender(self) -> Gender {
   match self {
     :street | :corner => :feminine
