@@ -1,6 +1,6 @@
 // Who or what an "está" clause is about, in town 3.
 import random
-import ./placing { check_not_understood, going_east, has_arrived }
+import ./placing { check_misses, check_not_understood, going_east, has_arrived }
 import ./plain
 import ./samples { at, corrections_in, last_quote }
 import ./town { Place }
@@ -68,4 +68,49 @@ test "with any building for their subject, they mean what está does" {
       }
     }
   }
+}
+
+test "the building after verás and a lone enfrente or al lado is what she'll see" {
+  false_one = going_east("Sigue hasta la estación. Verás al lado el museo.")
+  check_misses(false_one, at(3, 2, :east), "ningún museo al lado de la estación")
+  expect corrections_in(false_one) == []
+
+  (line, x) = each(
+    ("Sigue hasta el parque. Verás enfrente la estación.", 3),
+    ("Sigue hasta la escuela. Verás ahí enfrente la panadería.", 5),
+    ("Sigue hasta la estación y verá usted al lado la panadería.", 5),
+    ("Sigue hasta la estación y verás a la derecha al lado la panadería.", 5),
+    ("Sigue hasta la escuela. Está ahí enfrente la panadería.", 5),
+  )
+  visit = going_east(line)
+  expect visit.pose == at(x, 2, :east) and visit.status is :listening | :arrived
+  expect corrections_in(visit) == []
+}
+
+test "a second building that's listed after verás isn't understood" {
+  rest = "{each("después", "al lado", "enfrente")} la panadería{each("", " a la derecha")}"
+  visit = going_east("Verás la estación a la derecha y {rest}.")
+  expect visit.pose == at(3, 2, :east) and visit.status.question() == :not_understood
+  expect last_quote(visit) == rest and corrections_in(visit) == []
+}
+
+test "a missing de is still a slip where the building can only be a landmark" {
+  (line, correct) = each(
+    ("Verás la panadería enfrente la escuela.", "verás la panadería enfrente de la escuela"),
+    ("Verás enfrente la escuela la panadería.", "verás enfrente de la escuela la panadería"),
+    ("Enfrente la escuela verás la panadería.", "enfrente de la escuela verás la panadería"),
+    ("Verás enfrente a la escuela.", "verás enfrente de la escuela"),
+    ("Está a la derecha y después el parque.", "está a la derecha y después del parque"),
+    (
+      "Verás la estación a la derecha y enfrente la escuela está la panadería.",
+      "enfrente de la escuela está la panadería",
+    ),
+    (
+      "Verás el parque a la izquierda y después la estación, gira a la derecha.",
+      "después de la estación gira a la derecha",
+    ),
+  )
+  visit = going_east(line)
+  expect visit.status == :arrived
+  expect corrections_in(visit) is [:correction(wording, _)] and wording == correct
 }
