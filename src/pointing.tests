@@ -4,6 +4,7 @@ import ./placing { check_misses, check_not_understood, going_east, has_arrived }
 import ./plain
 import ./samples { at, corrections_in, last_quote }
 import ./town { Place }
+import ./visit { Visit }
 
 test "estás and estarás say where she is, which she doesn't understand" {
   (line, quote, x) = each(
@@ -59,7 +60,7 @@ test "with any building for their subject, they mean what está does" {
   pattern = each("* _ #", "_ * #", "_ # *", "#, _ *")
   for place in Place.all {
     for said in all_whereabouts() {
-      line = pattern.replace("*", "{place.gender.article} {place.spanish}").replace("#", said)
+      line = pattern.replace("*", the(place)).replace("#", said)
       good = going_east(line.replace("_", "está"))
       for verb in ["estás", "estarás"] {
         slipped = going_east(line.replace("_", verb))
@@ -113,4 +114,67 @@ test "a missing de is still a slip where the building can only be a landmark" {
   visit = going_east(line)
   expect visit.status == :arrived
   expect corrections_in(visit) is [:correction(wording, _)] and wording == correct
+}
+
+fn the(place: Place) -> Text { "{place.gender.article} {place.spanish}" }
+
+fn check_alike(visit: Visit, plainer: Visit) {
+  expect visit.pose == plainer.pose and visit.status.question() == plainer.status.question()
+  expect corrections_in(visit) == []
+}
+
+test "what she'll see means the same after its descriptions as right after verás" (seed: Int) {
+  var rng = random.new(seed)
+  objects = Place.all.map(place => the(place))
+    + ["el primer café", "el último café", "el café que está al lado del parque"]
+  openings = [
+    "",
+    "Sigue hasta el parque.",
+    "Sigue hasta la estación y",
+    "Verás a la derecha la estación,",
+    "Pasa usted la estación,",
+  ]
+
+  between = [
+    "", "", "ahí", "usted", "a la derecha", "a tu izquierda y", ", a la derecha,", "al final",
+  ]
+  for object in objects {
+    opening = "{openings[rng.below(openings.size)]} {["verás", "verá"][rng.below(2)]}"
+    bearing = ["enfrente", "en frente", "al lado"][rng.below(3)]
+    said = "{between[rng.below(between.size)]} {bearing}"
+    check_alike(going_east("{opening} {said} {object}"), going_east("{opening} {object} {said}"))
+  }
+}
+
+test "she takes any list of things to see as she does with y luego" {
+  first = each(
+    "Verás la estación a la derecha",
+    "A la izquierda verá el parque",
+    "Verás la escuela después del parque y antes de la farmacia",
+    "Verás la estación",
+  )
+  for joint in [
+    " y después", " y al lado", " y enfrente", ", y en frente", " y antes", ", después",
+  ] {
+    for second in Place.all.map(place => the(place)) + ["el semáforo", "el segundo café"] {
+      for rest in [
+        "",
+        " a la derecha",
+        ", a la izquierda",
+        ", sigue recto",
+        " y después el hotel a la derecha",
+      ] {
+        listed = going_east("{first}{joint} {second}{rest}")
+        plainer = going_east("{first} y luego {second}")
+        expect (joint, second, rest, listed.pose) == (joint, second, rest, plainer.pose)
+        expect listed.status.question() == plainer.status.question()
+        expect corrections_in(listed) == []
+      }
+    }
+  }
+}
+
+test "nor is the only thing to see made a landmark by antes or después" {
+  line = "verás{each("", " ahí", ",")} {each("antes", "después")} _{each("", " a la derecha")}"
+  for place in Place.all { check_not_understood(line.replace("_", the(place))) }
 }
