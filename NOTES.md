@@ -44,7 +44,9 @@
 - "Y" joins an "está" clause's descriptions and side as a comma does, in a short answer too, and a correction keeps it. It still ends the clause before a second side, before "luego" or the like, and before a place or side that a following turn or walk can take, or that a second "está" with none of its own needs. In front of the verb, it joins only if what comes first is neither an instruction by itself nor the answer to her question.
 - A lone "enfrente", "en frente" or "al lado" is a description, even after "que está" or as a short answer. Its landmark is the last building that the learner named before that clause, on any line, apart from the one being described. If there's none, she doesn't understand. It's settled when it's said, and isn't corrected or spelled out, except that she names it in full if it's false.
 - A building counts as named even inside a description, or in a clause that she asked about, but not where it's only implied. It doesn't count in a reply that she drops, or in or behind a clause that she doesn't understand. For a short answer, the clauses that are still waiting don't count either.
-- "Está enfrente la escuela" lacks its "de", but in "verás enfrente la panadería", with no other subject, "enfrente" stands alone. She doesn't understand "al lado derecho", or a lone "frente" or "junto".
+- After a "verás" with no other subject, a building behind "enfrente" or "al lado" with no "de" is what she'll see, whatever stands between the verb and those words. After "está" that goes only for the bakery, so "está enfrente la escuela" lacks its "de". She doesn't understand "verás después el museo" or "verás antes el museo".
+- Once a "verás" has its building, "y después", "y antes", "y al lado" or "y enfrente" with a building or the light and no "de" ends the clause, and she doesn't understand the rest. So does "después" or "antes" behind a comma. It's still a slip if a later verb takes it, as in "y después el museo, gira a la derecha".
+- She doesn't understand "al lado derecho", or a lone "frente" or "junto".
 - If both cafés fit, she asks which, even if they face each other. If nothing fits, she names the first side or description that leaves none, in the phrase book's words, and asks what to do, even beside the bakery. "Aquí" and an ordinal are judged before those. If that part is true of the other café, beside her or ahead, she also names all that was judged before it.
 - In "el segundo café está al lado del mercado", the ordinal counts cafés as it would with no description, and the one that it picks has to fit. The same goes for "el segundo café que está…".
 - When nothing fits an "está" clause, a reply of only a side or descriptions is a short answer, and may say "aquí" too. It replaces the clause's side, descriptions, "que está" and "aquí", and keeps its building and ordinal. A reply with a verb is new directions.

@@ -146,18 +146,32 @@ fn Reader.is_lone_bearing_at(self, offset: Size) -> Bool {
     and not (bearing is :next_to and @side_opening_size(next) == 0)
 }
 
-// In "verás enfrente la panadería" no "de" is missing, since nothing else could be the subject.
-fn Reader.is_bearing_before_bakery(self, previous: Part) -> Bool {
-  if previous is not :verb(:be) or @has_subject { return false }
-  if @input[@position - 1].means_you_are() { return false }
-  (head_size, opening, _) = @head_at(0) else return false
-  opening.joiner == "de"
-    and @spelling(head_size, 2) == "la panadería"
-    and @building_at(head_size + 2) is none
+// If "enfrente", "al lado", "antes" or "después" comes next and then a building or the light, with
+// no "de" or "a" between them, returns that and the offset after it.
+fn Reader.bare_landmark(self) -> (Noun, Size)? {
+  var size = match @head_at(0) {
+    some((head_size, opening, _)) if opening.joiner == "de" => head_size
+    none if @meaning(0) is :preposition(:before | :after) => 1
+    else => return none
+  }
+
+  if @spelling(size) is "el" | "la" { size += 1 }
+  if @meaning(size) is :ordinal(_, _) { size += 1 }
+  :noun(noun) = @meaning(size) else return none
+  if noun is :light | :building(_) { (noun, size + 1) } else { none }
 }
 
-fn Reader.read_lone_bearing(edit self, previous: Part) -> Part? {
-  if not @is_lone_bearing_at(0) and not @is_bearing_before_bakery(previous) { return none }
+// In "verás enfrente el museo" no "de" is missing, since nothing else could be the subject.
+fn Reader.is_bearing_before_subject(self) -> Bool {
+  if @awaited is none or @head_at(0) is none { return false }
+  some((:building(place), end)) = @bare_landmark() else return false
+  (@awaited == :any_building or place is :bakery)
+    and @building_at(end) is none
+    and @meaning(end) is not :verb(:be) | :misconjugated(:be, _)
+}
+
+fn Reader.read_lone_bearing(edit self) -> Part? {
+  if not @is_lone_bearing_at(0) and not @is_bearing_before_subject() { return none }
   @accept_lone_bearing()
   :stray
 }

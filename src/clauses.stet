@@ -30,7 +30,7 @@ pub data Clause {
   // The buildings that it names, in order.
   buildings: List<Place> = [],
   unknown_word: Text? = none,
-  // It has a stray word or two phrases for one field, or it says where she is.
+  // It has a stray word or two phrases for one field, or she can't tell what it's about.
   is_muddled: Bool = false,
   // Whether an ordinal counts what she's already at, if the learner has settled that.
   counts_here: Bool? = none,
@@ -64,7 +64,7 @@ pub fn read(
     join_before_verbs(group_sentences(significant, all, wants_place), all, topic, wants_place)
   mends = wants_place and is_answer
   unnamed: Place = if mends and topic is :building(place) { place } else { :bakery }
-  described = joined.map(group => with_descriptions(group, mends))
+  described = end_lists(joined, all).map(group => with_descriptions(group, mends))
   groups = join_nonsense(with_landmarks(described, memory, unnamed))
 
   var found = groups.map(group => Clause {
@@ -401,7 +401,7 @@ fn clause_of(group: [Phrase]) -> Clause {
   // No phrase is dropped or overwritten. If two compete, the clause is muddled and she asks.
   claim every phrase in group { result.is_muddled or holds(result, phrase.part) }
 
-  var clause = Clause { wording: as_corrected(group), is_muddled: is_about_her(group) }
+  var clause = Clause { wording: as_corrected(group), is_muddled: has_unclear_subject(group) }
   for phrase in group {
     for slip in phrase.slips { clause.slips.push_unique(slip) }
     clause.add(phrase.part)

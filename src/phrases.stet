@@ -44,6 +44,7 @@ pub data Phrase {
   // that lacks its "que está".
   lone_bearing: Bearing?,
   means_you_are: Bool,  // as "estás" does, unless it's a slip
+  lacks_de: Bool,       // as "enfrente la escuela" does, if the school is its landmark
   // How many phrases come before it in the line, and how many of those are links or commas.
   index: Size,
   stretch: Size,
@@ -63,7 +64,9 @@ pub fn read(
   while reader.position < reader.input.size {
     start = reader.position
     previous = found.last()?.part else :link
+    lacks_de = reader.bare_landmark() is not none
     part = reader.read_part(previous)
+    reader.await_subject(part, start)
     if part is :link or previous is :verb(_) {
       reader.has_subject = false
     } else if part.is_bare_building() {
@@ -88,6 +91,7 @@ pub fn read(
       slips: replace(edit reader.slips, []),
       lone_bearing: reader.lone_bearing.take(),
       means_you_are: reader.input[start].means_you_are(),
+      lacks_de,
       index: found.size,
       stretch,
     })
@@ -118,10 +122,29 @@ type Reader {
   verb: Verb? = none,           // the latest in this sentence
   is_describing: Bool = false,  // whether that's "está", or was until a "y"
   has_subject: Bool = false,    // whether a building has been named in front of its verb
+  awaited: Subject? = none,     // what may come after that verb, if none has
   position: Size = 0,
   wording: List<Text> = [],
   slips: List<Slip> = [],
   lone_bearing: Bearing? = none,
+}
+
+// In "está enfrente la escuela", the subject is likelier to be an implied bakery than the school.
+type Subject = bakery | any_building
+
+// Keeps `awaited` up to date, after the part that began at `start`.
+fn Reader.await_subject(edit self, part: Part, start: Size) {
+  word = @input[start]
+  if part is not :verb(_) | :link and not part.is_bare_building() or word.spelling == "y" { return }
+  @awaited = if part != :verb(:be) or word.means_you_are() {
+    none
+  } else if words.is_seeing(word.spelling) and not (@has_subject and @verb is none) {
+    :any_building
+  } else if @has_subject {
+    none
+  } else {
+    :bakery
+  }
 }
 
 // The end of the line reads as the end of a sentence.
@@ -167,7 +190,7 @@ fn Reader.read_part(edit self, previous: Part) -> Part {
   @read_idiom()
     else @read_side(previous)
     else @read_distance(previous)
-    else @read_lone_bearing(previous)
+    else @read_lone_bearing()
     else @read_bearing().map(said => Part.description(said))
     else @read_step_number(previous)
     else @read_mention(previous)
