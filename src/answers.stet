@@ -3,7 +3,12 @@ import ./clauses { Clause }
 import ./meaning { Question }
 import ./memory { Memory }
 import ./phrases { Mention }
-import ./words { Noun }
+
+// A question that she has asked about a clause, and is waiting to have answered.
+pub data Gap { asked: Clause, question: Question }
+
+pub fn Gap.wants_yes_or_no(self) -> Bool { @question is :doubt(:count_this_one(_)) }
+pub fn Gap.wants_place(self) -> Bool { is_misplaced(@asked, @question) }
 
 // Returns the clause that she asked about with its gap filled, or none if the line doesn't start
 // with a short answer to that question. `memory` has the buildings that were named up to that
@@ -13,42 +18,26 @@ pub fn complete(asked: Clause, question: Question, line: Str, memory: Memory) ->
 
   // The answer is the first clause, or the one after a "sí" or "no" that she didn't ask for.
   spec wants_yes_or_no = question is :doubt(:count_this_one(_))
-  spec said =
-    clauses.read(line, asked.topic(), true, wants_yes_or_no, is_misplaced(asked, question), memory)
+  spec said = clauses.read(line, Gap { asked, question }, true, memory)
   spec skips = said.size > 1 and said[0].is_yes_or_no() and not wants_yes_or_no
   claim if said.size > 0 {
     result == fill(asked, question, said[if skips { 1 } else { 0 }])
   }
 
-  wants_place = is_misplaced(asked, question)
-  reply = read_reply(
-    line,
-    asked.topic(),
-    question,
-    is_answer: true,
-    wants_place: wants_place,
-    memory: memory,
-  )
+  reply = read_reply(line, Gap { asked, question }, memory, is_answer: true)
   fill(asked, question, try reply.first())
 }
 
 // Says whether she has found nothing that fits an "está" clause.
-pub fn is_misplaced(asked: Clause, question: Question) -> Bool {
+fn is_misplaced(asked: Clause, question: Question) -> Bool {
   asked.meant_verb() is :be and question is :doubt(:too_few(_, _) | :not_here(_) | :none_fits(_))
 }
 
 // This drops the first word of "no, gira a la izquierda" or "sí, el segundo", unless she asked for
 // it.
-pub fn read_reply(
-  line: Str,
-  topic: Noun,
-  question: Question?,
-  is_answer: Bool = false,
-  wants_place: Bool = false,
-  memory: Memory = Memory.new(),
-) -> List<Clause> {
-  wants_yes_or_no = question is some(:doubt(:count_this_one(_)))
-  var said = clauses.read(line, topic, is_answer, wants_yes_or_no, wants_place, memory)
+pub fn read_reply(line: Str, gap: Gap?, memory: Memory, is_answer: Bool = false) -> List<Clause> {
+  wants_yes_or_no = gap?.wants_yes_or_no() == true
+  var said = clauses.read(line, gap, is_answer, memory)
   if said.size > 1 and said[0].is_yes_or_no() and not wants_yes_or_no { _ = said.remove(0) }
   said
 }

@@ -1,6 +1,7 @@
 // Splits directions into clauses. One that makes sense has at most one verb.
 part conjunctions, references, subjects
 
+import ./answers { Gap }
 import ./description { Description }
 import ./geometry { Side }
 import ./meaning
@@ -45,19 +46,19 @@ pub type Sequel = from_here | further_on
 // A clause's wording starts with this if it carries the correction to it.
 const finally = "por último "
 
-// An ordinal with no noun may refer to `topic`, which is what she asked about. If the line is an
-// answer, it has to agree with that. If she wants a yes or a no, "sí, claro" is one clause. If
-// she wants to know where a building is, an answer needs no "está" to say so. `memory` has the
-// buildings that were mentioned before the line.
+// An ordinal with no noun may refer to what she asked about. If the line is an answer, it has to
+// agree with that. If she wants a yes or a no, "sí, claro" is one clause. If she wants to know
+// where a building is, an answer needs no "está" to say so. `memory` has the buildings that were
+// mentioned before the line.
 pub fn read(
   line: Str,
-  topic: Noun = :street,
+  gap: Gap? = none,
   is_answer: Bool = false,
-  wants_yes_or_no: Bool = false,
-  wants_place: Bool = false,
   memory: Memory = Memory.new(),
 ) -> List<Clause> {
-  all = phrases.read(line, topic, is_answer, wants_yes_or_no)
+  topic = gap?.asked.topic() else :street
+  wants_place = gap?.wants_place() == true
+  all = phrases.read(line, topic, is_answer, gap?.wants_yes_or_no() == true)
   significant =
     all.filter(phrase => phrase.part is not :courtesy and not is_inside_clause(phrase, all))
   joined =

@@ -1,6 +1,6 @@
 // One visitor's search for the bakery: what she's been told, where she's got to, and what's been
 // said.
-import ./answers
+import ./answers { Gap }
 import ./clauses { Clause }
 import ./geometry { Pose, Side, Spot }
 import ./meaning { Question }
@@ -8,7 +8,6 @@ import ./memory { Memory }
 import ./slips { Slip }
 import ./speech { Speech }
 import ./town { Place, Town }
-import ./words { Noun }
 import ./description
 import ./phrases
 import ./routes
@@ -21,12 +20,8 @@ pub fn Status.question(self) -> Question? {
   if self is :asking(_, question) { question } else { none }
 }
 
-fn Status.topic(self) -> Noun {
-  if self is :asking(clause, _) { clause.topic() } else { :street }
-}
-
-fn Status.wants_place(self) -> Bool {
-  self is :asking(clause, question) and answers.is_misplaced(clause, question)
+fn Status.gap(self) -> Gap? {
+  if self is :asking(asked, question) { Gap { asked, question } } else { none }
 }
 
 pub type Line =
@@ -105,14 +100,7 @@ pub fn Visit.tell(edit self, directions: Str) {
 
   // An opening "sí" or "no" is skipped, unless she asked for one.
   spec wants_yes_or_no = (old @status) is :asking(_, :doubt(:count_this_one(_)))
-  spec said = clauses.read(
-    directions,
-    (old @status).topic(),
-    false,
-    wants_yes_or_no,
-    (old @status).wants_place(),
-    (old self).all_mentioned(),
-  )
+  spec said = clauses.read(directions, (old @status).gap(), false, (old self).all_mentioned())
   spec meant = if said.size > 1 and said[0].is_yes_or_no() and not wants_yes_or_no {
     said[1..]
   } else {
@@ -155,13 +143,7 @@ pub fn Visit.tell(edit self, directions: Str) {
 
   @conversation.push(:directions(directions))
   mentioned = @all_mentioned()
-  var told = answers.read_reply(
-    directions,
-    @status.topic(),
-    @status.question(),
-    wants_place: @status.wants_place(),
-    memory: mentioned,
-  )
+  var told = answers.read_reply(directions, @status.gap(), mentioned)
   if told.is_empty() { return @ask_again() }
 
   var is_answer = false
