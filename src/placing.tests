@@ -489,6 +489,31 @@ test "y joins descriptions in front of the verb" {
   expect has_arrived(visit) and visit.conversation[2..] == [:remark(speech.thanks())]
 }
 
+test "it does so even if the first part could be an instruction" {
+  expect has_arrived(going_east("A la derecha y enfrente de la escuela está la panadería."))
+
+  museum = going_east("Al final y enfrente de la farmacia está el museo.")
+  expect museum.pose == at(7, 2, :east) and museum.status == :listening
+
+  false_one = going_east("Al final y enfrente del parque está la panadería.")
+  check_misses(false_one, between_the_cafes, "ninguna panadería al final de la calle")
+}
+
+test "or if it could mend an está clause" {
+  reply = "Enfrente de la escuela y al lado de la farmacia está la panadería."
+  visit = going_east("Está a la izquierda.", [reply])
+  check_misses(visit, between_the_cafes, "ninguna panadería al lado de la farmacia")
+}
+
+test "an answer about a turn stays an answer, and a turn with a verb stays a turn" {
+  (line, replies) = each<(Str, List<Str>)>(
+    ("Gira.", ["A la derecha y al final está el banco."]),
+    ("Gira a la derecha y al final está el banco.", []),
+  )
+  visit = going_east(line, replies)
+  expect visit.pose == at(2, 5, :south) and visit.status == :listening
+}
+
 test "a turn or an answer in front of that y is still one" {
   expect going_east(
     "Pasa la estación, luego a la derecha y antes de la iglesia está la panadería."
