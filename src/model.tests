@@ -391,6 +391,15 @@ fn shuffled(edit rng: random.Rng, take parts: List<Text>) -> Text {
   parts.map(part => "{[" ", ", ", " y "][rng.below(3)]}{part}").join("").trim_prefix(" y")
 }
 
+// These make her ask where she stands, and no side or description answers them as a turn or a walk.
+const idle_questions = [
+  "el banco está junto al banco",
+  "la panadería está",
+  "está derecho",
+  "camina diez cuadras",
+  "uf",
+]
+
 test "in any order, however they're joined, a clause's descriptions take her to the same spot" (
   number: TownNumber,
   seed: Int,
@@ -416,13 +425,25 @@ test "in any order, however they're joined, a clause's descriptions take her to 
 
       parts = chosen.map(clue => plain.phrase_for(clue))
         + (is_right.map(each => ["a la {plain.side(each)}"]) else [])
-      line = "{place.gender.article} {place.spanish} está{shuffled(edit rng, parts)}"
-      var visit = Visit.new(streets, start)
-      visit.tell(line)
-      visit.finish_walking()
-      expect (line, walker_at(streets, visit.pose)) == (line, end else walker)
-      expect (visit.status is :asking(_, :doubt(_))) == (end is none)
-      expect corrections_in(visit) == []
+      subject = "{place.gender.article} {place.spanish}"
+      lines = [
+        "{subject} está{shuffled(edit rng, parts)}",
+        "{shuffled(edit rng, parts)} {["está", ", verás"][rng.below(2)]} {subject}",
+      ]
+
+      for line in lines {
+        var visit = Visit.new(streets, start)
+        if idle_questions.get(rng.below(2 * idle_questions.size)) is some(unclear) {
+          visit.tell(unclear)
+          visit.finish_walking()
+        }
+
+        visit.tell(line)
+        visit.finish_walking()
+        expect (line, walker_at(streets, visit.pose)) == (line, end else walker)
+        expect (visit.status is :asking(_, :doubt(_))) == (end is none)
+        expect corrections_in(visit) == []
+      }
     }
   }
 }

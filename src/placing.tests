@@ -527,3 +527,35 @@ test "a turn or an answer in front of that y is still one" {
   ])
   expect turned.pose == at(4, 3, :south) and turned.status == :arrived
 }
+
+test "asked about a turn or a walk, she keeps apart just the first part that answers" {
+  (line, answers) = each<(Str, List<Str>)>(
+    ("Gira.", ["a la derecha", "a la izquierda"]),
+    ("Sigue derecha.", ["a la derecha", "a la izquierda"]),
+    ("Sigue recto.", ["al final"]),
+    ("Gira a la derecha en la estación.", ["antes de la estación", "después de la estación"]),
+    ("Sigue hasta la iglesia.", []),
+  )
+  for first in [
+    "a la derecha",
+    "a la izquierda",
+    "al final",
+    "en la esquina",
+    "a dos cuadras",
+    "junto al museo",
+    "antes de la estación",
+    "después de la estación",
+    "después del parque",
+    "antes de la iglesia",
+    "al final a la derecha",
+  ] {
+    for rest in ["al final está el banco", "enfrente de la escuela verás la panadería"] {
+      for opening in ["", "no, "] {
+        joined = going_east(line, ["{opening}{first} y {rest}"])
+        plainer = going_east(line, ["{first}{if answers.has(first) { "." } else { "," }} {rest}"])
+        expect (first, joined.pose) == (first, plainer.pose)
+        expect joined.status.question() == plainer.status.question()
+      }
+    }
+  }
+}
