@@ -3,8 +3,6 @@
 ## Open questions
 - Should a lone "enfrente" prefer the last clause's own building to its landmarks? It takes the last one named, so in "La estación está enfrente del parque. Está al lado" that's the park. The order of one clause's descriptions can thus change what a later clause means, as it already does for "el siguiente". Rule 16 is taken to be about where that clause itself sends her.
 - Should a lone "enfrente" tell the two cafés apart? It goes by name, so after "el primer café" it means "enfrente del café", for which either will do, and one café is never the landmark for the other.
-- Is "y antes del museo, a la derecha" a turn, after an "está" that has no side yet? It was, but now describes the building, as it does after a comma, since otherwise the order of the clause's parts would matter (rule 16). If the "está" has its side, it's still a turn.
-- Should "a la derecha y enfrente del banco está la panadería" be one clause? Its "a la derecha" is still a turn.
 
 ## What must always hold
 1. Left and right are the visitor's own, from the way that she faces now.
@@ -41,7 +39,8 @@
 - "Estás", "estarás" and "quedas" are slips only if a building is their subject. Otherwise they're about her, and she doesn't understand the clause.
 - "Enfrente de" is directly across her street. "Al lado de" is the next block on the same side, either way, even across a side street. "Entre" is on the same side as both, and anywhere between them. "Antes de" and "después de" are anywhere earlier or further on, on either side, and only they may name the light. Either café or light will do, and she doesn't understand an ordinal there.
 - "En la esquina", "al final" and "a dos cuadras" mean touching the corner where a turn with those words would be. She doesn't understand "está en la segunda esquina" or "está después de dos cuadras". "Está dos cuadras" is corrected to "a dos cuadras" if the clause ends there or a side comes next.
-- "Y" joins an "está" clause's descriptions and side as a comma does, in a short answer too, and a correction keeps it. It still ends the clause before a second side, before "luego" or the like, and before a place or side that a following turn or walk can take, or that a second "está" with none of its own needs. In front of the verb, it joins only if what comes first is neither an instruction by itself nor the answer to her question.
+- "Y" joins an "está" clause's descriptions and side as a comma does, in a short answer too, and a correction keeps it. It still ends the clause before a second side, before "luego" or the like, and before a place or side that a following turn or walk can take, or that a second "está" with none of its own needs. So "y antes del museo, a la derecha" describes the building if its "está" has no side yet, and is a turn if it has.
+- In front of "está" or "verás", "y" joins a bare side and descriptions as a comma does. A first part stays apart only if it answers her open question about a turn or a walk, or if it has a side and so does the rest.
 - A lone "enfrente", "en frente" or "al lado" is a description, even after "que está" or as a short answer. Its landmark is the last building that the learner named before that clause, on any line, apart from the one being described. If there's none, she doesn't understand. It's settled when it's said, and isn't corrected or spelled out, except that she names it in full if it's false.
 - A building counts as named even inside a description, or in a clause that she asked about, but not where it's only implied. It doesn't count in a reply that she drops, or in or behind a clause that she doesn't understand. For a short answer, the clauses that are still waiting don't count either.
 - After a "verás" with no other subject, a building behind "enfrente" or "al lado" with no "de" is what she'll see, whatever stands between the verb and those words. After "está" that goes only for the bakery, so "está enfrente la escuela" lacks its "de". She doesn't understand "verás después el museo" or "verás antes el museo".

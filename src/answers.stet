@@ -9,6 +9,7 @@ pub data Gap { asked: Clause, question: Question }
 
 pub fn Gap.wants_yes_or_no(self) -> Bool { @question is :doubt(:count_this_one(_)) }
 pub fn Gap.wants_place(self) -> Bool { is_misplaced(@asked, @question) }
+pub fn Gap.is_filled_by(self, reply: Clause) -> Bool { fill(@asked, @question, reply) is not none }
 
 // Returns the clause that she asked about with its gap filled, or none if the line doesn't start
 // with a short answer to that question. `memory` has the buildings that were named up to that

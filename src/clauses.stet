@@ -61,8 +61,7 @@ pub fn read(
   all = phrases.read(line, topic, is_answer, gap?.wants_yes_or_no() == true)
   significant =
     all.filter(phrase => phrase.part is not :courtesy and not is_inside_clause(phrase, all))
-  joined =
-    join_before_verbs(group_sentences(significant, all, wants_place), all, topic, wants_place)
+  joined = join_before_verbs(group_sentences(significant, all, wants_place), all, gap)
   mends = wants_place and is_answer
   unnamed: Place = if mends and topic is :building(place) { place } else { :bakery }
   described = end_lists(joined, all).map(group => with_descriptions(group, mends))

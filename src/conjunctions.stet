@@ -24,40 +24,44 @@ fn group_sentences(significant: [Phrase], line: [Phrase], wants_place: Bool) -> 
   groups
 }
 
-// Makes one clause of "después del parque y antes del museo está la panadería". What comes first
-// stays apart if it's an instruction by itself, or may be the answer to her question.
+// Makes one clause of "a la derecha y antes del museo está la panadería".
 fn join_before_verbs(
   take groups: List<List<Phrase>>,
   line: [Phrase],
-  topic: Noun,
-  wants_place: Bool,
+  gap: Gap?,
 ) -> List<List<Phrase>> {
-  var joined = List<List<Phrase>>(), run = List<Phrase>(), run_start = 0
+  var joined = List<List<Phrase>>()
   for group in take groups {
-    y = if run.is_empty() or not is_placing(group[0]) { none } else { y_between(run, group, line) }
-    if y is some(conjunction) and (verb_in(group) == :be or only_places(group)) {
-      run.push(conjunction)
-      run.extend(group)
-      if verb_in(group) == :be {
-        joined.truncate(run_start)
-        joined.push(replace(edit run, []))
-        continue
-      }
-    } else {
-      run.clear()
-      run_start = joined.size
-      if only_places(group) {
-        alone = clause_of(group)
-        is_about_topic = alone.mention()?.noun == topic
-        may_be_answer = is_opening(joined, joined.size) and (wants_place or is_about_topic)
-        if not may_be_answer and not meaning.makes_sense(alone) { run.extend(group) }
-      }
+    is_pointing = verb_in(group) == :be and not is_about_her(group)
+
+    // This grows at its front, so it's kept in reverse.
+    var run = group.reversed(), is_sided = has_side(group)
+    while is_pointing
+        and joined.last() is some(first)
+        and only_places(first)
+        and not (is_sided and has_side(first))
+        and not ends_with_answer(joined, gap)
+        and is_placing(run[run.size - 1])
+        and y_between(first, run.last_items(1), line) is some(y) {
+      is_sided = is_sided or has_side(first)
+      run.push(y)
+      run.append(first.reversed())
+      joined.truncate(joined.size - 1)
     }
 
-    joined.push(group)
+    run.reverse()
+    joined.push(run)
   }
 
   joined
+}
+
+// Says whether the last of the groups answers her question about a turn or a walk.
+fn ends_with_answer(groups: [List<Phrase>], gap: Gap?) -> Bool {
+  gap is some(open)
+    and open.asked.meant_verb() is not :be
+    and is_opening(groups, groups.size - 1)
+    and open.is_filled_by(clause_of(groups[groups.size - 1]))
 }
 
 // Says whether that group is the line's first, apart from a "sí" or "no".

@@ -514,13 +514,13 @@ test "an answer about a turn stays an answer, and a turn with a verb stays a tur
   expect visit.pose == at(2, 5, :south) and visit.status == :listening
 }
 
-test "a turn or an answer in front of that y is still one" {
-  expect going_east(
-    "Pasa la estación, luego a la derecha y antes de la iglesia está la panadería."
-  ).pose == at(4, 3, :south)
-  expect going_east("La estación está al final.", [
-    "junto al café y a la derecha está el museo",
-  ]).pose == at(7, 2, :east)
+test "a side in front of that y is a turn only if the clause has another, or she asked" {
+  opening = "Pasa la estación, luego a la derecha y antes de la iglesia está la panadería"
+  check_misses(going_east(opening), at(4, 2, :east), "ninguna panadería antes de la iglesia")
+  expect going_east("{opening} a la izquierda").pose == at(4, 3, :south)
+
+  mended = going_east("La estación está al final.", ["junto al café y a la derecha está el museo"])
+  check_misses(mended, between_the_cafes, "ningún museo al lado del café")
 
   turned = going_east("Gira a la derecha en la estación.", [
     "después de la estación y a la izquierda está la panadería",
