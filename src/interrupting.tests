@@ -1,4 +1,9 @@
-// Puts "ahora" or "entonces" in the middle of a clause, in town 3, and checks what she does.
+// Puts "ahora" or "entonces" in the middle of a clause, and checks what she does.
+import ./clauses
+import ./meaning
+import ./phrases
+import ./plain
+import ./walker { Instruction }
 import ./placing { going_east }
 import ./samples { at, corrections_in }
 
@@ -14,4 +19,130 @@ test "ahora and entonces don't part a verb from its building, side or place" {
   visit = going_east(line)
   expect visit.pose == end and corrections_in(visit) == []
   expect visit.status == if end.spot.x == 4 { :arrived } else { :listening }
+}
+
+// Returns what each clause tells her, if anything, and whether it's corrected.
+fn reading(line: Str) -> List<(Instruction?, Bool)> {
+  clauses.read(line).map(clause => {
+    told: Instruction? = meaning.instruction(clause) catch _ { none }
+    (told, told is not none and not clause.slips.is_empty())
+  })
+}
+
+// The line is cut into its phrases at each |.
+fn check_anywhere(pieces: Str) {
+  parts = pieces.split('|').list()
+  for cut in 1..parts.size {
+    (before, after) = (parts[..cut].join(" "), parts[cut..].join(" "))
+    for word in ["ahora", "entonces"] {
+      for pause in ["", ","] {
+        line = "{before}{pause} {word}{pause} {after}"
+        plainer = reading("{before}{pause} {after}")
+        if plainer.size == reading("{before} {after}").size {
+          expect (line, reading(line)) == (line, plainer)
+        }
+      }
+    }
+  }
+}
+
+test "between any two phrases of any order, good or bad, they change nothing" {
+  set_time_limit(120s)
+  for order in plain.all_orders([:cafe, :bakery]) {
+    (good, bad) = plain.spanish(order)
+    for line in [good, bad] {
+      check_anywhere(phrases.read(line).map(phrase => phrase.typed).join("|"))
+    }
+  }
+}
+
+test "nor do they in other word orders, or next to other clauses" {
+  opening = each(
+    "",
+    "pasa el museo y ",
+    "pasa el museo. gira a la izquierda, ",
+    "pasa el museo, sigue recto, ",
+  )
+  for pieces in [
+    "la panadería|está|a la derecha|enfrente de la escuela|al final",
+    "el banco|está|después del parque|a la derecha",
+    "verás|ahí|enfrente|el banco",
+    "verás|a la derecha y al lado del parque|el banco|aquí",
+    "el banco|está|enfrente la panadería",
+    "está|dos cuadras",
+    "ahí|está|el banco",
+    "aquí|gira|a la derecha",
+    "gira|en el semáforo|a la derecha",
+    "gira|a la derecha|aquí",
+    "gira|derecho",
+    "en el semáforo|ve|a la izquierda",
+    "al final|gira|a la izquierda",
+    "sigue|recto|hasta el banco",
+    "sigue|derecha",
+    "sigue|por esta calle|dos cuadras",
+    "pasa|el café que está|al lado del banco",
+    "da|media vuelta",
+    "da vuelta|a la derecha",
+  ] {
+    check_anywhere("{opening}{pieces}")
+  }
+}
+
+test "in front of the verb too, the order of a clause's parts doesn't matter" {
+  (one, other) = each(("a la derecha", "al final"), ("al final", "a la derecha"))
+  check_anywhere("{one}|{other}|{each("", "antes del museo y a dos cuadras|")}está|el banco")
+}
+
+test "between two whole clauses, they still mean then" {
+  firsts = [
+    "gira a la derecha",
+    "a la izquierda",
+    "sigue hasta el banco",
+    "pasa el café",
+    "dos cuadras",
+    "da media vuelta",
+    "el banco está a la derecha",
+    "a la derecha está el banco",
+    "sí",
+  ]
+
+  seconds = [
+    "a la derecha",
+    "al final a la izquierda",
+    "en el semáforo gira a la izquierda",
+    "dos cuadras",
+    "todo recto y gira a la derecha",
+    "sigue hasta el museo",
+    "el hotel está a la derecha",
+    "ahí está la panadería",
+    "al final, gira a la derecha",
+    "debes girar",
+    "estás al lado del café",
+  ]
+
+  joint = each(" entonces ", ", entonces ", ", ahora, ", " y ahora ")
+  for first in firsts {
+    for second in seconds {
+      line = "{first}{joint}{second}"
+      expect (line, reading(line)) == (line, reading("{first}, luego {second}"))
+    }
+  }
+}
+
+test "a short answer in front of them is still one" {
+  (line, answer, rest) = each(
+    ("Gira.", "a la derecha", "verás el banco al final"),
+    ("Sigue recto.", "al final", "gira a la derecha"),
+    ("Gira a la derecha en la estación.", "antes de la estación", "gira a la derecha"),
+    ("Sigue recto y gira a la derecha.", "la primera", "a la derecha"),
+    ("La estación está a la izquierda.", "en la esquina", "gira a la derecha"),
+  )
+  visit = going_east(line, ["{answer}{each(",", "")} entonces {rest}"])
+  expect visit.pose == going_east(line, ["{answer}. {rest}"]).pose
+}
+
+test "they may come between the parts of a short answer about where a building is" {
+  reply = each("a la derecha, entonces, en la esquina", "enfrente del parque ahora a la derecha")
+  visit = going_east("La estación está a la izquierda. Gira a la derecha.", [reply])
+  expect visit.pose == at(4, 3, :south) and visit.status == :arrived
 }
