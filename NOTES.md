@@ -75,4 +75,5 @@
 - "Por último" joins clauses as "finalmente" does, except right before a noun, where "último" means "last". It's the only joining word whose slips get a tip, which comes with the next clause, or else the last.
 - "Segundo", "tercero" and so on only number the steps when they open a clause and its verb comes next, as in "Segundo, gira a la derecha". A colon or polite words may come between. "Primero" also does so inside a clause or at its end.
 - A number by itself is a count of blocks only in answer to "how many blocks?". So she doesn't understand a list that's numbered "1.", "2.".
-- "Luego", "ahora" and the like don't end a clause between "gira", "toma", "cruza" or "pasa" and what that verb needs, as in "gira luego a la derecha".
+- "Luego" and the like don't end a clause between "gira", "toma", "cruza" or "pasa" and what that verb needs, as in "gira luego a la derecha".
+- "Ahora" and "entonces" don't part any verb from its building, side or place, with or without commas, and they join an "está" clause's side and descriptions as "y" does. They mean "then" after "y", after a short answer, and between two whole instructions, as in "sigue hasta el banco, entonces a la derecha" or "gira a la derecha entonces al final". A place or side with no verb isn't a whole instruction in front of a turn or an "está" that can take it.

@@ -167,7 +167,7 @@ fn Reader.is_bearing_before_subject(self) -> Bool {
   some((:building(place), end)) = @bare_landmark() else return false
   (@awaited == :any_building or place is :bakery)
     and @building_at(end) is none
-    and @meaning(end) is not :verb(:be) | :misconjugated(:be, _)
+    and not @is_be_at(end)
 }
 
 fn Reader.read_lone_bearing(edit self) -> Part? {
@@ -185,9 +185,10 @@ fn Reader.accept_lone_bearing(edit self) {
 // Says whether "que está" and a bearing start there, with or without a comma.
 fn Reader.is_which_at(self, offset: Size) -> Bool {
   start = @past_pause(offset)
-  @spelling(start) == "que"
-    and @meaning(start + 1) is :verb(:be) | :misconjugated(:be, _)
-    and (@bearing_at(start + 2) is not none or @is_lone_bearing_at(start + 2))
+  if @spelling(start) != "que" or not @is_be_at(start + 1) { return false }
+  past_verb = start + if words.is_aside(@spelling(start + 1)) { 3 } else { 2 }
+  bearing = past_verb + @aside_size(past_verb)
+  @bearing_at(bearing) is not none or @is_lone_bearing_at(bearing)
 }
 
 // A lone bearing is read too, though it's no description yet.
@@ -195,6 +196,7 @@ fn Reader.read_which(edit self) -> Description? {
   if not @is_which_at(0) { return none }
   @position += @past_pause(0)
   @accept()
+  if words.is_aside(@spelling(0)) { @position += 1 }
   _ = @read_word()
   if @is_lone_bearing_at(0) {
     @accept_lone_bearing()

@@ -1,5 +1,5 @@
 // Splits directions into clauses. One that makes sense has at most one verb.
-part conjunctions, references, subjects
+part asides, conjunctions, references, subjects
 
 import ./answers { Gap }
 import ./description { Description }
@@ -61,7 +61,7 @@ pub fn read(
   all = phrases.read(line, topic, is_answer, gap?.wants_yes_or_no() == true)
   significant =
     all.filter(phrase => phrase.part is not :courtesy and not is_inside_clause(phrase, all))
-  joined = join_before_verbs(group_sentences(significant, all, wants_place), all, gap)
+  joined = join_before_verbs(group_sentences(significant, all, gap), all, gap)
   mends = wants_place and is_answer
   unnamed: Place = if mends and topic is :building(place) { place } else { :bakery }
   described = end_lists(joined, all).map(group => with_descriptions(group, mends))
@@ -96,8 +96,7 @@ fn is_inside_clause(phrase: Phrase, line: [Phrase]) -> Bool {
   before = line.get(phrase.index - if phrase.wording == "último" { 2 } else { 1 })
   after = line.get(phrase.index + if phrase.wording == "por" { 2 } else { 1 })
   phrase.part is :link
-    and phrase.wording is "luego" | "después" | "ahora" | "entonces" | "finalmente" | "por"
-      | "último"
+    and phrase.wording is "luego" | "después" | "finalmente" | "por" | "último"
     and before?.part is some(:verb(:turn | :cross | :pass))
     and after?.part is some(:side(_) | :mention(_) | :distance(_, _) | :after_blocks(_))
 }

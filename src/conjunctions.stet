@@ -1,21 +1,29 @@
-// Where "y" joins an "está" clause's descriptions and side, and so doesn't end the clause.
+// Where "y" joins an "está" clause's descriptions and side, and so doesn't end the clause. So may
+// "ahora" and "entonces".
 part of clauses
 
 // Returns a group of phrases for each clause. `line` also has those that aren't significant.
-fn group_sentences(significant: [Phrase], line: [Phrase], wants_place: Bool) -> List<List<Phrase>> {
+fn group_sentences(significant: [Phrase], line: [Phrase], gap: Gap?) -> List<List<Phrase>> {
   var groups = List<List<Phrase>>()
   for sentence in significant.split_where(phrase => phrase.part is :link) {
-    may_be_answer = wants_place and is_opening(groups, groups.size - 1)
+    may_be_answer = gap?.wants_place() == true and is_opening(groups, groups.size - 1)
     fragments = split_at_verbs(sentence)
     apart = join_fragments(fragments)
     if apart.first() is some(next)
         and edit groups.last() is some(previous)
-        and y_between(previous, next, line) is some(y)
+        and link_between(previous, next, line) is some(link)
+        and (not is_aside(link) or verb_in(next) is none)
         and (is_describing(previous) or may_be_answer and only_places(previous))
         and describes_further(previous, fragments[0], next) {
-      previous.push(y)
+      previous.push(link)
       previous.extend(fragments[0])
       groups.append(join_fragments(fragments[1..], groups.split_off(groups.size - 1)))
+    } else if apart.first() is some(next)
+        and groups.last() is some(previous)
+        and across_aside(previous, sentence, next, line) is some(regrouped)
+        and not ends_with_answer(groups, gap, next) {
+      groups.truncate(groups.size - 1)
+      groups.append(regrouped)
     } else {
       groups.append(apart)
     }
@@ -40,11 +48,11 @@ fn join_before_verbs(
         and joined.last() is some(first)
         and only_places(first)
         and not (is_sided and has_side(first))
-        and not ends_with_answer(joined, gap)
+        and not ends_with_answer(joined, gap, group)
         and is_placing(run[run.size - 1])
-        and y_between(first, run.last_items(1), line) is some(y) {
+        and link_between(first, run.last_items(1), line) is some(link) {
       is_sided = is_sided or has_side(first)
-      run.push(y)
+      run.push(link)
       run.append(first.reversed())
       joined.truncate(joined.size - 1)
     }
@@ -56,12 +64,14 @@ fn join_before_verbs(
   joined
 }
 
-// Says whether the last of the groups answers her question about a turn or a walk.
-fn ends_with_answer(groups: [List<Phrase>], gap: Gap?) -> Bool {
-  gap is some(open)
-    and open.asked.meant_verb() is not :be
-    and is_opening(groups, groups.size - 1)
-    and open.is_filled_by(clause_of(groups[groups.size - 1]))
+// Says whether the last of the groups answers her question. If that's about an "está" clause, a
+// side or description is no answer in front of another "está".
+fn ends_with_answer(groups: [List<Phrase>], gap: Gap?, next: [Phrase]) -> Bool {
+  open = gap else return false
+  last = groups[groups.size - 1]
+  is_opening(groups, groups.size - 1)
+    and not (open.asked.meant_verb() is :be and only_places(last) and verb_in(next) == :be)
+    and open.is_filled_by(clause_of(with_descriptions(last, open.wants_place())))
 }
 
 // Says whether that group is the line's first, apart from a "sí" or "no".
@@ -69,11 +79,16 @@ fn is_opening(groups: [List<Phrase>], index: Int) -> Bool {
   index == 0 or index == 1 and groups[0] is [Phrase { part: :answer(_), .. }]
 }
 
-// Returns the "y", as part of a clause, if it's the only joining word between the two.
-fn y_between(first: [Phrase], second: [Phrase], line: [Phrase]) -> Phrase? {
-  gap = line[first[first.size - 1].index + 1..second[0].index]
-  [link] = gap.filter(phrase => phrase.part is :link) else return none
-  if link.wording == "y" { Phrase { ..link, part: :conjunction } } else { none }
+// Returns the joining word between the two, as part of a clause, if there's just a "y" or asides.
+fn link_between(first: [Phrase], second: [Phrase], line: [Phrase]) -> Phrase? {
+  between = line[first[first.size - 1].index + 1..second[0].index]
+  links = between.filter(phrase => phrase.part is :link)
+  if not links.all(is_aside) and links is not [Phrase { wording: "y", .. }] { return none }
+  Phrase { ..try links.first(), part: :conjunction }
+}
+
+fn without_last_link(group: [Phrase]) -> List<Phrase> {
+  group[..if group.last()?.part == :conjunction { group.size - 1 } else { group.size }]
 }
 
 // Says whether it's an "está" clause that has begun to say where the building is.
@@ -99,7 +114,9 @@ fn describes_further(previous: [Phrase], fragment: [Phrase], apart: [Phrase]) ->
 
 fn is_placing(phrase: Phrase) -> Bool { phrase.part is :side(_) or is_description(phrase) }
 
-fn locates(phrase: Phrase) -> Bool { is_placing(phrase) or phrase.part is :here | :there }
+fn is_pointer(phrase: Phrase) -> Bool { phrase.part is :here | :there }
+
+fn locates(phrase: Phrase) -> Bool { is_placing(phrase) or is_pointer(phrase) }
 
 // Says whether the group says where a building is, and nothing else.
 fn only_places(group: [Phrase]) -> Bool {

@@ -38,7 +38,9 @@ fn check_anywhere(pieces: Str) {
       for pause in ["", ","] {
         line = "{before}{pause} {word}{pause} {after}"
         plainer = reading("{before}{pause} {after}")
-        if plainer.size == reading("{before} {after}").size {
+
+        // Leave out the commas that change the reading by themselves.
+        if plainer.map(each => each.0) == reading("{before} {after}").map(each => each.0) {
           expect (line, reading(line)) == (line, plainer)
         }
       }
@@ -71,6 +73,8 @@ test "nor do they in other word orders, or next to other clauses" {
     "el banco|está|enfrente la panadería",
     "está|dos cuadras",
     "ahí|está|el banco",
+    "el parque está al lado del café y a la derecha|está|el banco",
+    "el banco|está ahora|a la derecha",
     "aquí|gira|a la derecha",
     "gira|en el semáforo|a la derecha",
     "gira|a la derecha|aquí",
@@ -80,7 +84,7 @@ test "nor do they in other word orders, or next to other clauses" {
     "sigue|recto|hasta el banco",
     "sigue|derecha",
     "sigue|por esta calle|dos cuadras",
-    "pasa|el café que está|al lado del banco",
+    "pasa|el café que|está|al lado del banco",
     "da|media vuelta",
     "da vuelta|a la derecha",
   ] {

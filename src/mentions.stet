@@ -59,7 +59,7 @@ fn Reader.read_mention(edit self, previous: Part) -> Part? {
   }
 
   if mention.preposition == :after and @spelling(1) is not "de" | "del" {
-    match @sense_without_de(mention, size, previous) {
+    match @sense_without_de(mention, size, if @follows_aside() { :conjunction } else { previous }) {
       :after => {}
       :then => return none
       :either => {
@@ -129,7 +129,7 @@ fn Reader.sense_without_de(self, mention: Mention, size: Size, previous: Part) -
     return if size == 1 { :after } else { :then }
   }
 
-  if @meaning(size) is :verb(:be) | :misconjugated(:be, _) { return :then }
+  if @is_be_at(size) { return :then }
   is_landmark = mention.noun is some(:light | :building(_))
 
   // "Y después al hotel" sends her there, unless she has asked "¿antes o después del hotel?".
@@ -141,6 +141,13 @@ fn Reader.sense_without_de(self, mention: Mention, size: Size, previous: Part) -
   if is_landmark { return :after }
   if @side_follows(size) or @stands_alone(size, previous) { return :then }
   if @ends_clause(size) and not opens_clause { :after } else { :either }
+}
+
+// Says whether an "ahora" or "entonces" was just read, with no pause in front of it.
+fn Reader.follows_aside(self) -> Bool {
+  @input[..@position].last_items(2) is [before, last]
+    and words.is_aside(last.spelling)
+    and before.meaning is not :link | :comma
 }
 
 // "Después" can also mean "then", and "primero" "first of all".

@@ -134,7 +134,7 @@ const scraps = """
   gira|girar|sigue|toma|pasa|cruza|da|de|del|está|esta|es|media|vuelta|a|al|en|por|hasta|hacia|el|la
   antes|después|derecha|derecho|izquierda|a la derecha|a la izquierda|recto|todo|un|dos|cuadra|calle
   calles|esquina|final|semáforo|el café|banco|la panadería|primero|segunda|último|próxima|sí|no|aquí
-  y|,|.|llegar|por favor|mano|ahora|, entonces,
+  y|,|.|llegar|por favor|mano|ahora|, entonces ,
   """
 
 fn jumble(edit rng: random.Rng) -> Text {
@@ -452,7 +452,7 @@ const place_scraps = """
   está|es|verás|gira|pasa|sigue hasta|el café|banco|la escuela|el semáforo|el segundo|que está|el que es
   enfrente|en frente|frente|al lado|lado|junto|entre|entre el café y|antes|después|de|del|a|al|el|la|y|,
   en la esquina|al final|la calle|dos cuadras|a la derecha|izquierda|derecho|aquí|por favor
-  y enfrente|y al final|y a la derecha|y antes del banco|la panadería|recto|ahora|, entonces,|estás
+  y enfrente|y al final|y a la derecha|y antes del banco|la panadería|recto|ahora|, entonces ,|estás
   """
 
 test "a jumble of descriptions is corrected only into what it means, and is quoted as typed" {

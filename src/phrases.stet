@@ -24,7 +24,7 @@ pub type Part =
   | there
   | answer(Bool)
   | link
-  | conjunction  // a "y" that turns out not to end its clause
+  | conjunction  // a joining word that turns out not to end its clause
   | comma
   | courtesy
   | stray  // a known word that fits no phrase
@@ -65,9 +65,10 @@ pub fn read(
     start = reader.position
     previous = found.last()?.part else :link
     lacks_de = reader.bare_landmark() is not none
+    word = copy reader.input[start]
     part = reader.read_part(previous)
-    reader.await_subject(part, start)
-    if part is :link or previous is :verb(_) {
+    reader.await_subject(part, word, previous)
+    if part is :link and not words.is_aside(word.spelling) or previous is :verb(_) {
       reader.has_subject = false
     } else if part.is_bare_building() {
       reader.has_subject = true
@@ -75,7 +76,7 @@ pub fn read(
 
     if part is :verb(verb) { reader.verb = verb }
     if part is :link { reader.verb = none }
-    if part is :verb(_) | :link and reader.input[start].spelling != "y" {
+    if part is :verb(_) | :link and not words.may_join(word.spelling) {
       reader.is_describing = part == :verb(:be)
     }
 
@@ -86,11 +87,11 @@ pub fn read(
 
     found.push(Phrase {
       part,
-      typed: reader.input[start..reader.position].map(word => word.typed).join(" "),
+      typed: reader.input[start..reader.position].map(each => each.typed).join(" "),
       wording: replace(edit reader.wording, []).join(" "),
       slips: replace(edit reader.slips, []),
       lone_bearing: reader.lone_bearing.take(),
-      means_you_are: reader.input[start].means_you_are(),
+      means_you_are: word.means_you_are(),
       lacks_de,
       index: found.size,
       stretch,
@@ -132,13 +133,13 @@ type Reader {
 // In "está enfrente la escuela", the subject is likelier to be an implied bakery than the school.
 type Subject = bakery | any_building
 
-// Keeps `awaited` up to date, after the part that began at `start`.
-fn Reader.await_subject(edit self, part: Part, start: Size) {
-  word = @input[start]
-  if part is not :verb(_) | :link and not part.is_bare_building() or word.spelling == "y" { return }
+// Keeps `awaited` up to date, after a part that began with that word.
+fn Reader.await_subject(edit self, part: Part, word: Word, previous: Part) {
+  if words.may_join(word.spelling) { return }
+  if part is not :verb(_) | :link and not part.is_bare_building() { return }
   @awaited = if part != :verb(:be) or word.means_you_are() {
     none
-  } else if words.is_seeing(word.spelling) and not (@has_subject and @verb is none) {
+  } else if words.is_seeing(word.spelling) and not (previous.is_bare_building() and @verb is none) {
     :any_building
   } else if @has_subject {
     none
@@ -155,9 +156,11 @@ fn Reader.meaning(self, offset: Size) -> Meaning {
 // These two look past polite words, as in "dos por favor".
 fn Reader.ends_sentence(self, offset: Size) -> Bool { @meaning(@past_pause(offset)) is :link }
 
-fn Reader.ends_clause(self, offset: Size) -> Bool {
-  pause = @input[@position + offset..@position + @past_pause(offset)]
-  @ends_sentence(offset) or pause.any(word => word.meaning is :comma)
+fn Reader.ends_clause(self, offset: Size) -> Bool { @ends_sentence(offset) or @has_comma(offset) }
+
+// Says whether there's a comma before the next significant word.
+fn Reader.has_comma(self, offset: Size) -> Bool {
+  @input[@position + offset..@position + @past_pause(offset)].any(word => word.meaning is :comma)
 }
 
 fn Reader.spelling(self, offset: Size, size: Size = 1) -> Text {
@@ -250,7 +253,23 @@ fn Reader.past_pause(self, start: Size) -> Size {
 fn Reader.side_follows(self, offset: Size) -> Bool {
   start = @past_pause(offset)
   size = @side_opening_size(start) else return false
-  @meaning(start + size + 1) is not :verb(:be) | :misconjugated(:be, _)
+  not @is_be_at(start + size + 1)
+}
+
+// Says whether "está" comes there, with or without an "ahora" in front.
+fn Reader.is_be_at(self, offset: Size) -> Bool {
+  @meaning(offset + if words.is_aside(@spelling(offset)) { 1 } else { 0 }) is :verb(:be)
+    | :misconjugated(:be, _)
+}
+
+// If an "ahora" or "entonces" comes there after a verb, and its clause goes on, returns how many
+// words to skip. With a comma only in front of it, it may be opening another clause.
+fn Reader.aside_size(self, offset: Size) -> Size {
+  aside = @past_pause(offset)
+  if not words.is_aside(@spelling(aside)) { return 0 }
+  if @meaning(@past_pause(aside + 1)) is :link | :verb(_) | :misconjugated(_, _) { return 0 }
+  if @has_comma(offset) and not @has_comma(aside + 1) { return 0 }
+  aside + 1 - offset
 }
 
 fn Reader.read_side(edit self, previous: Part) -> Part? {
@@ -348,6 +367,7 @@ fn Reader.read_word(edit self) -> Part {
     @accept()
   }
 
+  if meaning is :verb(_) | :misconjugated(_, _) { @position += @aside_size(0) }
   match meaning {
     :verb(:turn_around) | :misconjugated(:turn_around, _) => @read_vuelta()
     :verb(verb) | :misconjugated(verb, _) => :verb(verb)
@@ -393,6 +413,7 @@ fn Reader.read_vuelta(edit self) -> Part {
   if @spelling(0, 2) == "la vuelta" { @accept() }
   if @spelling(0) != "vuelta" { return :stray }
   @accept()
+  if @side_follows(@aside_size(0)) { @position += @aside_size(0) }
   if @side_opening_size() is not none { return :verb(:turn) }
 
   // "Da vuelta, a la derecha" could be one turn or two.

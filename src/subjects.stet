@@ -23,10 +23,7 @@ fn end_lists(groups: [List<Phrase>], line: [Phrase]) -> List<List<Phrase>> {
       find_listed(group, line) else group.size
     }
 
-    if cut > 0 {
-      found.push(group[..if ends_with_y(group[..cut]) { cut - 1 } else { cut }])
-    }
-
+    if cut > 0 { found.push(without_last_link(group[..cut])) }
     if cut < group.size {
       found.push([Phrase { ..group[cut], part: :stray }] + group[cut + 1..])
     }
@@ -36,8 +33,6 @@ fn end_lists(groups: [List<Phrase>], line: [Phrase]) -> List<List<Phrase>> {
 }
 
 fn is_seeing(phrase: Phrase) -> Bool { words.is_seeing(phrase.wording) }
-
-fn ends_with_y(group: [Phrase]) -> Bool { group.last()?.part == :conjunction }
 
 // Returns where a second building starts, after "verás" and its own.
 fn find_listed(group: [Phrase], line: [Phrase]) -> Size? {
@@ -51,7 +46,7 @@ fn is_listed(phrase: Phrase, line: [Phrase]) -> Bool {
   last = line[..phrase.index].find_last_where(each => each.part is not :link | :comma | :courtesy)
   gap = line[(last else 0)..phrase.index]
   match gap.last_where(each => each.part is :link) {
-    some(link) => link.wording == "y"
+    some(link) => words.may_join(link.wording)
     none => is_sequence(phrase) and gap.any(each => each.part is :comma)
   }
 }

@@ -38,6 +38,12 @@ pub fn Word.means_you_are(self) -> Bool {
   @spelling == "estás" or text_search.fold(@typed) is "estaras" | "quedas"
 }
 
+// These may mean "then", or may only interrupt a clause.
+pub fn is_aside(spelling: Str) -> Bool { spelling is "ahora" | "entonces" }
+
+// Says whether it's a joining word that needn't end its clause.
+pub fn may_join(spelling: Str) -> Bool { spelling == "y" or is_aside(spelling) }
+
 pub fn is_seeing(spelling: Str) -> Bool { spelling is "verás" | "verá" }
 
 pub fn Noun.gender(self) -> Gender {

@@ -1,0 +1,88 @@
+// Where "ahora" or "entonces" is only an aside, and so doesn't end its clause. The reader has
+// already skipped one that comes right after a verb.
+part of clauses
+
+fn is_aside(phrase: Phrase) -> Bool { words.is_aside(phrase.wording) }
+
+// Returns the groups that take the place of `previous` and the sentence, if an aside between them
+// would part a clause. `next` is the clause that the sentence would otherwise start.
+fn across_aside(
+  previous: [Phrase],
+  sentence: [Phrase],
+  next: [Phrase],
+  line: [Phrase],
+) -> List<List<Phrase>>? {
+  last = previous[previous.size - 1]
+  if not is_aside(try link_between(previous, next, line)) { return none }
+  if was_read_alone(last) or was_read_alone(next[0]) { return none }
+
+  // Read it as if the word weren't there. What follows the last comma may then go with `next`.
+  start = previous.partition_point(phrase => phrase.stretch < last.stretch)
+  (head, tail) = (without_last_link(previous[..start]), previous[start..])
+  commas = line[last.index..sentence[0].index].filter(phrase => phrase.part is :comma)
+  fragments = split_at_verbs(tail + commas + sentence)
+  groups = if head.is_empty() {
+    join_fragments(fragments)
+  } else if head.size < start and fullness(next) == partial {
+    // What a "y" joined goes to a second "está" that needs it.
+    [head] + join_fragments(fragments)
+  } else {
+    join_fragments(fragments, [head])
+  }
+
+  whole =
+    try groups.first_where(group => group[0].index < next[0].index <= group[group.size - 1].index)
+
+  // A whole clause doesn't give up its own building, as in "ahí está el banco entonces estás…".
+  if fullness(previous) == full and whole[0].index > tail[0].index { return none }
+
+  apart = min(fullness(previous), fullness(next))
+  together = min(fullness(groups[0]), fullness(whole))
+  is_one_clause = together > apart or together == full and complements(previous, next, whole)
+  if is_one_clause { groups } else { none }
+}
+
+// "Dos", "antes" and "el segundo" are read as they are only where a sentence seems to end.
+fn was_read_alone(phrase: Phrase) -> Bool {
+  is_bare_number(phrase)
+    or phrase.part is :mention(Mention { noun: none, .. }) and not phrase.wording.words().has("la")
+}
+
+// How much of an instruction some words are. By itself, "ahí" says that the bakery is there, but
+// she'd sooner take it for a part of anything else.
+const pointer = 0
+const nonsense = 1
+const partial = 2
+const full = 3
+
+fn fullness(group: [Phrase]) -> Int {
+  if group.all(is_pointer) { return pointer }
+
+  // A lone bearing has no landmark yet, and which it gets makes no difference here.
+  described = with_descriptions(group, false).map(phrase => {
+    is_lone = phrase.part is :stray and is_description(phrase)
+    Phrase { ..phrase, part: if is_lone { :description(:next_to(:bank)) } else { phrase.part } }
+  })
+
+  _ = meaning.instruction(clause_of(described)) catch question {
+    if question is :unknown_word(_) | :not_understood { return nonsense }
+
+    // "Sigue recto" may lead into the next clause.
+    if question is not :how_far { return partial }
+  }
+
+  full
+}
+
+// Says whether two parts that could each stand alone are a verb and what goes with it, as in "sigue
+// recto ahora hasta el banco" and "al final, entonces, gira a la derecha".
+fn complements(previous: [Phrase], next: [Phrase], whole: [Phrase]) -> Bool {
+  if verb_in(next) is none {
+    return clause_of(previous).is_open_ended() or verb_in(previous) == :be and is_subject(next[0])
+  }
+
+  verb = whole.first_where(phrase => phrase.part is :verb(_)) else return false
+  verb.index >= next[0].index
+    and not is_pointer(next[0])
+    and (verb.part == :verb(:be) or meaning.is_turn(clause_of(whole)))
+}
