@@ -189,3 +189,21 @@ test "the bakery right after it is the subject, unless there's another" {
   )
   expect has_arrived(slipped) and corrections_in(slipped).size == 1
 }
+
+test "a clause's own building comes before those in its descriptions" {
+  line =
+    each("Pasa la estación que está enfrente del parque.", "La estación está enfrente del parque.")
+  expect has_arrived(going_east("{line} Está al lado."))
+
+  // The bakery is that clause's own, though it's only implied.
+  museum = going_east("Está enfrente de la escuela. El museo está al lado.")
+  expect museum.pose == at(7, 2, :east) and museum.status == :listening
+}
+
+test "she doesn't choose among several that describe the same building" {
+  line = "Está entre {each("el parque y la escuela", "la escuela y el parque")}."
+  unsure = going_east(line, ["enfrente"])
+  expect unsure.pose == between_the_cafes and unsure.status == going_east(line).status
+  expect unsure.conversation.last() == :question("enfrente", speech.asking(:not_understood))
+  expect has_arrived(going_east(line, ["enfrente", "enfrente de la escuela"]))
+}
