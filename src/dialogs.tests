@@ -26,16 +26,25 @@ fn Told.text(self) -> Text {
 // The text has to end with "enfrente de" or "al lado de", and a building.
 fn without_landmark(text: Str) -> Text { text.split_text(" de").first() else panic("it's empty") }
 
-fn Told.buildings(self) -> List<Place> {
+// What a clause is about, and the other buildings that it names.
+data Heard { own: Place, others: List<Place> }
+
+// This is empty if no building was named.
+fn Told.heard(self) -> List<Heard> {
   said = @answer else @text()
-  said.replace(",", "")
+  named = said.replace(",", "")
     .words()
     .filter_map(word => Place.all.first_where(place => place.spanish == word))
+  first = named.first() else return []
+  own = if @saying is :whole(:describe(place, _, _, _, _)) { place } else { first }
+  [Heard { own, others: Set.of(named.filter(place => place != own)).keys() }]
 }
 
-// Returns "enfrente" or "al lado" of the last building that was heard, apart from the subject.
-fn draw_lone(edit rng: Rng, heard: [Place], subject: Place) -> plain.Neighbor? {
-  landmark = try heard.last_where(place => place != subject)
+// Returns "enfrente" or "al lado" of the building that she should take it to mean, if there's one.
+fn draw_lone(edit rng: Rng, heard: [Heard], subject: Place) -> plain.Neighbor? {
+  clause = try heard.last_where(each => each.own != subject or not each.others.is_empty())
+  if clause.own == subject and clause.others.size > 1 { return none }
+  landmark = if clause.own == subject { clause.others[0] } else { clause.own }
   pick<plain.Neighbor>(edit rng, [:opposite(landmark), :next_to(landmark)])
 }
 
@@ -57,12 +66,12 @@ data Listener {
   ask: Ask? = none,
   went_straight: Bool = false,
   passed_building: Bool = false,
-  heard: List<Place> = [],
+  heard: List<Heard> = [],
 }
 
 fn Listener.walk(edit self) fails Ask {
   while @waiting.first() is some(told) {
-    @heard.append(told.buildings())
+    @heard.append(told.heard())
     @walker = match told.saying {
       :whole(:turn(is_right)) if @went_straight => @walker.obey(:take_street(none, is_right))
       :whole(order) => @walker.obey(order, told.counts_here)
@@ -135,7 +144,7 @@ fn draw_clue(edit rng: Rng) -> Clue {
   ])
 }
 
-fn draw_directions(edit rng: Rng, take heard: List<Place>) -> List<Told> {
+fn draw_directions(edit rng: Rng, take heard: List<Heard>) -> List<Told> {
   var directions = List<Told>(), counts_here: Bool? = none
   for _ in 0..rng.between(1, 4) {
     subject = pick(edit rng, [Place.cafe, :bakery, pick(edit rng, Place.all)])
@@ -157,7 +166,7 @@ fn draw_directions(edit rng: Rng, take heard: List<Place>) -> List<Told> {
     }
 
     told = Told { saying, counts_here, is_lone: lone is not none }
-    heard.append(told.buildings())
+    heard.append(told.heard())
     directions.push(told)
     counts_here = if saying is :whole(_) { plain.counts_after(order) } else { none }
   }
@@ -172,7 +181,7 @@ const yeses: List<Text> = [
 const noes: List<Text> = ["no", "no, no", "no no"]
 
 // Returns a short answer and fills it in, unless the clause is beyond mending.
-fn draw_answer(edit rng: Rng, ask: Ask, edit asked: Told, heard: [Place]) -> Text? {
+fn draw_answer(edit rng: Rng, ask: Ask, edit asked: Told, heard: [Heard]) -> Text? {
   heads = rng.below(2) == 0
   (text, saying): (Text, Saying) = match (ask, asked.saying) {
     (:which_side, :without_side(order)) => ("a la {side(heads)}", :whole(with_side(order, heads)))
@@ -298,7 +307,7 @@ fn converse(number: TownNumber, seed: Int) -> List<Ask> {
   var rng = random.new(seed), answered = List<Ask>()
   for _ in 0..200 {
     var sentences = List<Text>(), has_directions = true
-    unreached = listener.waiting[min(1, listener.waiting.size)..].flat_map(told => told.buildings())
+    unreached = listener.waiting[min(1, listener.waiting.size)..].flat_map(told => told.heard())
     if listener.ask is some(ask)
         and rng.below(5) > 0
         and draw_answer(edit rng, ask, edit listener.waiting[0], listener.heard) is some(answer) {
@@ -321,7 +330,7 @@ fn converse(number: TownNumber, seed: Int) -> List<Ask> {
     var directions = List<Told>()
     if has_directions {
       listener.heard.append(unreached)
-      heard = listener.heard + listener.waiting.flat_map(told => told.buildings())
+      heard = listener.heard + listener.waiting.flat_map(told => told.heard())
       directions = draw_directions(edit rng, heard)
     }
 

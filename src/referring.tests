@@ -1,4 +1,7 @@
 // Leaves out the landmark of "enfrente" and "al lado", in town 3, and checks what she does.
+import random
+import ./plain
+import ./town { Place }
 import ./placing {
   between_the_cafes, check_misses, check_not_understood, going_east, going_south, has_arrived,
 }
@@ -206,4 +209,21 @@ test "she doesn't choose among several that describe the same building" {
   expect unsure.pose == between_the_cafes and unsure.status == going_east(line).status
   expect unsure.conversation.last() == :question("enfrente", speech.asking(:not_understood))
   expect has_arrived(going_east(line, ["enfrente", "enfrente de la escuela"]))
+}
+
+test "the order of a clause's descriptions never changes where a later one takes her" (seed: Int) {
+  var rng = random.new(seed)
+  places: List<Place> = [:cafe, :park, :school, :station, :bakery, :museum]
+  clues = plain.all_clues(places).map(clue => plain.phrase_for(clue))
+  subjects = ["", "la panadería", "la estación", "el parque", "la escuela"]
+  for _ in 0..20 {
+    var parts = List.filled_by(rng.between(2, 3), _ => clues[rng.below(clues.size)])
+    opening = "Sigue hasta el parque. {subjects[rng.below(subjects.size)]} está"
+    lone = ["enfrente", "al lado"][rng.below(2)]
+    reply = [lone, "{subjects[rng.below(subjects.size)]} está {lone}"][rng.below(2)]
+    visit = going_east("{opening} {parts.join(", ")}. Camina una cuadra.", [reply])
+    parts.reverse()
+    swapped = going_east("{opening} {parts.join(" y ")}. Camina una cuadra.", [reply])
+    expect (reply, parts, swapped.pose) == (reply, parts, visit.pose)
+  }
 }
