@@ -1,7 +1,6 @@
 # Notes
 
 ## Open questions
-- Should a lone "enfrente" prefer the last clause's own building to its landmarks? It takes the last one named, so in "La estación está enfrente del parque. Está al lado" that's the park. The order of one clause's descriptions can thus change what a later clause means, as it already does for "el siguiente". Rule 16 is taken to be about where that clause itself sends her.
 - Should a lone "enfrente" tell the two cafés apart? It goes by name, so after "el primer café" it means "enfrente del café", for which either will do, and one café is never the landmark for the other.
 
 ## What must always hold
@@ -20,7 +19,7 @@
 13. Whenever the learner says something, she walks or replies.
 14. A false description never moves her, and never wins the town.
 15. A true description that fits just one building beside her or ahead always takes her to it.
-16. The order of a clause's descriptions and side never changes where she ends up.
+16. The order of a clause's descriptions and side never changes where she ends up, even by way of a later "enfrente" or "al lado".
 17. "Enfrente" or "al lado" never refers to a building that was mentioned in another town, or before the town was started again.
 
 ## Other rules
@@ -41,8 +40,8 @@
 - "En la esquina", "al final" and "a dos cuadras" mean touching the corner where a turn with those words would be. She doesn't understand "está en la segunda esquina" or "está después de dos cuadras". "Está dos cuadras" is corrected to "a dos cuadras" if the clause ends there or a side comes next.
 - "Y" joins an "está" clause's descriptions and side as a comma does, in a short answer too, and a correction keeps it. It still ends the clause before a second side, before "luego" or the like, and before a place or side that a following turn or walk can take, or that a second "está" with none of its own needs. So "y antes del museo, a la derecha" describes the building if its "está" has no side yet, and is a turn if it has.
 - In front of "está" or "verás", "y" joins a bare side and descriptions as a comma does. A first part stays apart only if it answers her open question about a turn or a walk, or if it has a side and so does the rest.
-- A lone "enfrente", "en frente" or "al lado" is a description, even after "que está" or as a short answer. Its landmark is the last building that the learner named before that clause, on any line, apart from the one being described. If there's none, she doesn't understand. It's settled when it's said, and isn't corrected or spelled out, except that she names it in full if it's false.
-- A building counts as named even inside a description, or in a clause that she asked about, but not where it's only implied. It doesn't count in a reply that she drops, or in or behind a clause that she doesn't understand. For a short answer, the clauses that are still waiting don't count either.
+- A lone "enfrente", "en frente" or "al lado" is a description, even after "que está" or as a short answer. Its landmark comes from the last clause before it, on any line, that names a building. That's the clause's own building, unless that is the one now being described. Then it's the other building in that clause's descriptions, or with none, she looks further back. If there are several, or there's nothing further back, she doesn't understand. It's settled when it's said, and isn't corrected or spelled out, except that she names it in full if it's false.
+- An "está" with no subject has the bakery as its own building, and a short answer has the one that she asked about. But a clause or answer that only implies its buildings is passed over. A building counts as named even in a clause that she asked about. It doesn't count in a reply that she drops, or in or behind a clause that she doesn't understand. For a short answer, the clauses that are still waiting don't count either.
 - After a "verás" with no other subject, a building behind "enfrente" or "al lado" with no "de" is what she'll see, whatever stands between the verb and those words. After "está" that goes only for the bakery, so "está enfrente la escuela" lacks its "de". She doesn't understand "verás después el museo" or "verás antes el museo".
 - Once a "verás" has its building, "y después", "y antes", "y al lado" or "y enfrente" with a building or the light and no "de" ends the clause, and she doesn't understand the rest. So does "después" or "antes" behind a comma. It's still a slip if a later verb takes it, as in "y después el museo, gira a la derecha".
 - She doesn't understand "al lado derecho", or a lone "frente" or "junto".

@@ -51,7 +51,7 @@ spec fn changes_only_the_gap(asked: Clause, question: Question, filled: Clause) 
     typed: filled.typed,
     wording: filled.wording,
     slips: filled.slips,
-    buildings: filled.buildings,
+    named: filled.named,
     is_here: filled.is_here,
   }
 
@@ -182,7 +182,7 @@ fn fill(asked: Clause, question: Question, reply: Clause) -> Clause? {
     typed: "{asked.typed}… {reply.typed}",
     wording: "{asked.wording}… {reply.wording}",
     slips: reply.slips,
-    buildings: reply.buildings,
+    named: reply.named,
     is_here: asked.is_here or reply.is_here and asked.meant_verb() is :be,
   }
 

@@ -12,13 +12,11 @@ pub fn Phrase.description(self) -> Description? {
   }
 }
 
-// Returns the buildings that it names, in order. A landmark that's only implied isn't one.
-pub fn Phrase.buildings(self) -> List<Place> {
+// Returns the buildings that it names in a description. A landmark that's only implied isn't one.
+pub fn Phrase.landmarks(self) -> List<Place> {
   match @part {
-    :description(said) if @lone_bearing is none => landmarks_in(said)
-    :mention(Mention { noun: some(:building(place)), which: some(said), .. })
-      if @lone_bearing is none => [place] + landmarks_in(said)
-    :mention(Mention { noun: some(:building(place)), .. }) => [place]
+    :description(said) | :mention(Mention { which: some(said), .. }) if @lone_bearing is none =>
+      landmarks_in(said)
     else => []
   }
 }

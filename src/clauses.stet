@@ -5,7 +5,7 @@ import ./answers { Gap }
 import ./description { Description }
 import ./geometry { Side }
 import ./meaning
-import ./memory { Memory }
+import ./memory { Memory, Named }
 import ./phrases { Mention, Part, Phrase }
 import ./slips { Slip }
 import ./town { Place }
@@ -28,8 +28,8 @@ pub data Clause {
   // What it says of where a building is, in order, and how many of those came after its side.
   descriptions: List<Description> = [],
   after_side: Size = 0,
-  // The buildings that it names, in order.
-  buildings: List<Place> = [],
+  // Its buildings, if it names any.
+  named: Named? = none,
   unknown_word: Text? = none,
   // It has a stray word or two phrases for one field, or she can't tell what it's about.
   is_muddled: Bool = false,
@@ -57,20 +57,19 @@ pub fn read(
   memory: Memory = Memory.new(),
 ) -> List<Clause> {
   topic = gap?.asked.topic() else :street
-  wants_place = gap?.wants_place() == true
   all = phrases.read(line, topic, is_answer, gap?.wants_yes_or_no() == true)
   significant =
     all.filter(phrase => phrase.part is not :courtesy and not is_inside_clause(phrase, all))
-  joined = join_before_verbs(group_sentences(significant, all, gap), all, gap)
-  mends = wants_place and is_answer
-  unnamed: Place = if mends and topic is :building(place) { place } else { :bakery }
-  described = end_lists(joined, all).map(group => with_descriptions(group, mends))
-  groups = join_nonsense(with_landmarks(described, memory, unnamed))
+  joined = end_lists(join_before_verbs(group_sentences(significant, all, gap), all, gap), all)
+  described = List.filled_by(joined.size, index => {
+    with_descriptions(joined[index], is_mend(joined, index, gap))
+  })
 
-  var found = groups.map(group => Clause {
-    ..clause_of(group),
-    typed: as_typed(group, all),
-    buildings: buildings_in(group),
+  groups = join_nonsense(with_landmarks(described, memory, gap))
+  var found = List.filled_by(groups.size, index => Clause {
+    ..clause_of(groups[index]),
+    typed: as_typed(groups[index], all),
+    named: named_in(groups, index, gap),
   })
 
   for index in 1..found.size { connect(edit found[index - 1], edit found[index]) }
@@ -241,9 +240,14 @@ fn join_fragments(
   joined
 }
 
+// Says whether that group is a short answer that says where a building is.
+fn is_mend(groups: [List<Phrase>], index: Int, gap: Gap?) -> Bool {
+  gap?.wants_place() == true and is_opening(groups, index) and only_places(groups[index])
+}
+
 // After "está", a place is where the building is.
-fn with_descriptions(group: [Phrase], wants_place: Bool) -> List<Phrase> {
-  describes = verb_in(group) == :be or verb_in(group) is none and wants_place
+fn with_descriptions(group: [Phrase], mends: Bool) -> List<Phrase> {
+  describes = verb_in(group) == :be or mends
   if not describes or not group.any(is_description) { return copy group }
   group.map(phrase => {
     if phrase.description() is some(said) {

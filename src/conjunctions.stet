@@ -6,14 +6,14 @@ part of clauses
 fn group_sentences(significant: [Phrase], line: [Phrase], gap: Gap?) -> List<List<Phrase>> {
   var groups = List<List<Phrase>>()
   for sentence in significant.split_where(phrase => phrase.part is :link) {
-    may_be_answer = gap?.wants_place() == true and is_opening(groups, groups.size - 1)
+    follows_mend = not groups.is_empty() and is_mend(groups, groups.size - 1, gap)
     fragments = split_at_verbs(sentence)
     apart = join_fragments(fragments)
     if apart.first() is some(next)
         and edit groups.last() is some(previous)
         and link_between(previous, next, line) is some(link)
         and (not is_aside(link) or verb_in(next) is none)
-        and (is_describing(previous) or may_be_answer and only_places(previous))
+        and (is_describing(previous) or follows_mend)
         and describes_further(previous, fragments[0], next) {
       previous.push(link)
       previous.extend(fragments[0])
@@ -68,10 +68,10 @@ fn join_before_verbs(
 // side or description is no answer in front of another "está".
 fn ends_with_answer(groups: [List<Phrase>], gap: Gap?, next: [Phrase]) -> Bool {
   open = gap else return false
-  last = groups[groups.size - 1]
-  is_opening(groups, groups.size - 1)
-    and not (open.asked.meant_verb() is :be and only_places(last) and verb_in(next) == :be)
-    and open.is_filled_by(clause_of(with_descriptions(last, open.wants_place())))
+  last = groups.size - 1
+  is_opening(groups, last)
+    and not (open.asked.meant_verb() is :be and only_places(groups[last]) and verb_in(next) == :be)
+    and open.is_filled_by(clause_of(with_descriptions(groups[last], is_mend(groups, last, gap))))
 }
 
 // Says whether that group is the line's first, apart from a "sí" or "no".

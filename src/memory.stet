@@ -1,33 +1,47 @@
 // The buildings that the learner has mentioned, for a lone "enfrente" or "al lado" to refer to.
 import ./town { Place }
 
-// Two are enough, since only the one that's being described is ever passed over.
+// The building that a clause is about, and those in its descriptions.
+pub data Named { own: Place, landmarks: List<Place> }
+
+// `other` stands in when `latest` is the building that's being described.
 pub type Memory { latest: Place? = none, other: Place? = none }
   claim @other is none or @other != @latest
 
 pub fn Memory.new() -> Memory { Memory {} }
 
-// Returns the building that was mentioned last, apart from the one that's described.
+// Returns none if no other building was mentioned, or if several could be meant.
 pub fn Memory.landmark_for(self, described: Place) -> Place? {
   claim result != described
 
   if @latest == described { @other } else { @latest }
 }
 
-pub fn Memory.note(edit self, places: [Place]) {
+pub fn Memory.note(edit self, named: Named) {
+  // The clause's own building comes first.
   claim every described: Place {
-    @landmark_for(described)
-      == (last_but(places, described) else (old self).landmark_for(described))
+    if described != named.own { @landmark_for(described) == named.own }
   }
 
-  for place in places {
-    if @latest != place { @other = replace(edit @latest, place) }
+  // Another serves only for that one, and only if it's the only other, whatever their order.
+  spec names_others = named.landmarks.any(place => place != named.own)
+  claim every place: Place {
+    if names_others {
+      (@landmark_for(named.own) == place)
+        == (place != named.own and named.landmarks.all(each => each == place or each == named.own))
+    }
   }
-}
 
-spec fn last_but(places: [Place], described: Place) -> Place? {
-  decreases places.size
+  claim if not names_others {
+    @landmark_for(named.own) == (old self).landmark_for(named.own)
+  }
 
-  last = try places.last()
-  if last != described { last } else { last_but(places[..places.size - 1], described) }
+  Named { own, landmarks } = named
+  @other = match landmarks.first_where(place => place != own) {
+    none => @landmark_for(own)
+    some(first) if landmarks.all(place => place == first or place == own) => first
+    some(_) => none
+  }
+
+  @latest = own
 }

@@ -147,7 +147,7 @@ fn check_corrections(line: Str) -> Int {
   var corrections = 0, mentioned = memory.Memory.new()
   for typed in clauses.read(line) {
     earlier = mentioned
-    mentioned.note(typed.buildings)
+    if typed.named is some(named) { mentioned.note(named) }
     if typed.slips.is_empty() { continue }
     instruction = meaning.instruction(typed) catch _ { continue }
     [alone] =

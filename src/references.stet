@@ -2,28 +2,40 @@
 part of clauses
 
 // A clause's own landmarks count only for later ones, or the order of its descriptions would
-// matter. A clause that names no subject is about `unnamed`.
+// matter.
 fn with_landmarks(
   take groups: List<List<Phrase>>,
   earlier: Memory,
-  unnamed: Place,
+  gap: Gap?,
 ) -> List<List<Phrase>> {
   var memory = earlier
-  for edit group in groups {
-    subject = subject_of(group) else unnamed
-    for edit phrase in group { phrase.refer_back(memory, subject) }
-    memory.note(buildings_in(group))
+  for index in 0..groups.size {
+    own = own_building(groups, index, gap)
+    for edit phrase in groups[index] { phrase.refer_back(memory, own) }
+    if named_in(groups, index, gap) is some(named) { memory.note(named) }
   }
 
   groups
 }
 
-fn subject_of(group: [Phrase]) -> Place? {
+// Returns none if the group names no building, though it may imply one.
+fn named_in(groups: [List<Phrase>], index: Size, gap: Gap?) -> Named? {
+  landmarks = groups[index].flat_map(phrase => phrase.landmarks())
+  if building_in(groups[index]) is none and landmarks.is_empty() { return none }
+  Named { own: own_building(groups, index, gap), landmarks }
+}
+
+// With none named, a short answer is about the one that she asked about, and a clause the bakery.
+fn own_building(groups: [List<Phrase>], index: Size, gap: Gap?) -> Place {
+  if building_in(groups[index]) is some(place) { return place }
+  if is_mend(groups, index, gap) and gap?.asked.topic() is some(:building(place)) { return place }
+  :bakery
+}
+
+fn building_in(group: [Phrase]) -> Place? {
   for phrase in group {
     if phrase.part is :mention(Mention { noun: some(:building(place)), .. }) { return place }
   }
 
   none
 }
-
-fn buildings_in(group: [Phrase]) -> List<Place> { group.flat_map(phrase => phrase.buildings()) }

@@ -16,7 +16,7 @@ test "a lone enfrente or al lado refers to the building that was just mentioned"
       "Sigue hasta la escuela y verás la panadería en frente.",
       "Pasa el parque, sigue hasta la escuela y enfrente está la panadería.",
       "Pasa la estación. Está a la derecha y al lado y a una cuadra.",
-      "El parque está enfrente de la estación. Está al lado a la derecha.",
+      "La estación está enfrente del parque. Está al lado a la derecha.",
       "La estación está entre el café y el museo. Está al lado.",
       "Sigue hasta la escuela. La panadería está a la derecha. La panadería está enfrente.",
     )
@@ -136,9 +136,11 @@ test "a building that an earlier answer named counts" {
 }
 
 test "so does one in this answer, for the clause after it" {
-  expect has_arrived(going_east("El parque está al final.", [
-    "enfrente de la estación. Está al lado.",
-  ]))
+  expect has_arrived(going_east("Está al final.", ["después de la estación. Está al lado."]))
+
+  // The answer's own building is the one that she asked about.
+  answer = each("enfrente del parque", "antes del museo")
+  expect has_arrived(going_east("La estación está al final.", ["{answer}. Está al lado."]))
 }
 
 test "the clauses that wait keep their landmarks, and their buildings then count as the latest" {

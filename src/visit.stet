@@ -182,7 +182,7 @@ fn Visit.all_mentioned(self) -> Memory {
   if @status.question() is some(:unknown_word(_) | :not_understood) { return mentioned }
   for clause in @waiting {
     if not meaning.makes_sense(clause) { break }
-    mentioned.note(clause.buildings)
+    if clause.named is some(named) { mentioned.note(named) }
   }
 
   mentioned
@@ -282,7 +282,7 @@ pub fn Visit.advance(edit self) {
   } else if not @waiting.is_empty() {
     clause = @waiting.remove(0)
     @following = quote(clause)
-    if meaning.makes_sense(clause) { @memory.note(clause.buildings) }
+    if meaning.makes_sense(clause) and clause.named is some(named) { @memory.note(named) }
     @steps = steps_for(@streets, @pose, clause) catch question {
       @ask(clause, question)
       @status = :asking(clause, question)
