@@ -5,8 +5,9 @@ import ./town { Place }
 import ./placing {
   between_the_cafes, check_misses, check_not_understood, going_east, going_south, has_arrived,
 }
-import ./samples { at, corrections_in, last_quote }
+import ./samples { at, corrections_in, in_town, last_quote }
 import ./speech
+import ./visit { Visit }
 
 test "a lone enfrente or al lado refers to the building that was just mentioned" {
   visit = going_east(
@@ -228,4 +229,36 @@ test "the order of a clause's descriptions never changes where a later one takes
     swapped = going_east("{opening} {parts.join(" y ")}. Camina una cuadra.", [reply])
     expect (reply, parts, swapped.pose) == (reply, parts, visit.pose)
   }
+}
+
+// In town 91, this leaves both cafés ahead on her right. The hotel faces the first, and the bakery
+// the second.
+fn toward_two_cafes(line: Str, replies: [Str] = []) -> Visit {
+  in_town(91, ["Gira a la derecha. Gira a la derecha. {line}"[..]] + replies)
+}
+
+test "if a clause took her to one café, only that one is meant" {
+  (line, replies) = each<(Str, List<Str>)>(
+    ("Sigue hasta el primer café. La panadería está enfrente.", []),
+    ("Sigue hasta el café.", ["el primero", "La panadería está enfrente."]),
+    ("Sigue hasta el café. La panadería está enfrente.", ["el primero"]),
+    ("El café está enfrente del hotel. La panadería está a la derecha.", ["enfrente"]),
+  )
+  check_misses(
+    toward_two_cafes(line, replies),
+    at(5, 4, :east),
+    "ninguna panadería enfrente de ese café",
+  )
+}
+
+test "she arrives if that's the right one, or if either will do" {
+  (line, replies) = each<(Str, List<Str>)>(
+    ("Sigue hasta el segundo café. La panadería está enfrente.", []),
+    ("Sigue hasta el primer café. La panadería está enfrente del café.", []),
+    ("Sigue hasta el primer café. Está al lado del café.", ["enfrente"]),
+    ("Sigue hasta el primer café. Pasa el tercer café.", ["La panadería está enfrente."]),
+    ("Sigue hasta el primer café. Gira. Pasa el café.", ["La panadería está enfrente."]),
+  )
+  visit = toward_two_cafes(line, replies)
+  expect visit.pose == at(7, 4, :east) and visit.status == :arrived
 }

@@ -39,8 +39,10 @@ pub fn sample_town() -> Town {
 pub fn at(x: Int, y: Int, heading: Heading) -> Pose { Pose { spot: Spot { x, y }, heading } }
 
 // README.md has this town's map. She starts at (1, 0), facing west.
-pub fn in_town_3(lines: [Str]) -> Visit {
-  puzzle.Puzzle { streets, start } = puzzle.generate(3)
+pub fn in_town_3(lines: [Str]) -> Visit { in_town(3, lines) }
+
+pub fn in_town(number: puzzle.TownNumber, lines: [Str]) -> Visit {
+  puzzle.Puzzle { streets, start } = puzzle.generate(number)
   var visit = Visit.new(streets, start)
   for line in lines {
     visit.tell(line)
