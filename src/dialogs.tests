@@ -1,6 +1,7 @@
 // Holds drawn conversations with her and the plain walker. To the plain walker, a short answer
 // just replaces the clause that it stopped at with the one that should have been said.
 import random { Rng }
+import ./geometry { Spot }
 import ./model { check_visit, walker_at }
 import ./plain { Ask, Clue, Landmark, Order, Walker, phrase_for, side, spanish }
 import ./puzzle { TownNumber }
@@ -10,7 +11,15 @@ import ./visit { Visit }
 type Saying = whole(Order) | without_side(Order) | straight_on | sigue_derecha | gira_derecho
 
 // If it `is_lone`, its landmark is left unsaid. An `answer` is what was last said in its place.
-data Told { saying: Saying, counts_here: Bool? = none, is_lone: Bool = false, answer: Text? = none }
+// `refers_to` is the id of the clause whose own building is that landmark.
+data Told {
+  id: Int,
+  saying: Saying,
+  counts_here: Bool? = none,
+  is_lone: Bool = false,
+  refers_to: Int? = none,
+  answer: Text? = none,
+}
 
 fn Told.text(self) -> Text {
   match @saying {
@@ -27,7 +36,7 @@ fn Told.text(self) -> Text {
 fn without_landmark(text: Str) -> Text { text.split_text(" de").first() else panic("it's empty") }
 
 // What a clause is about, and the other buildings that it names.
-data Heard { own: Place, others: List<Place> }
+data Heard { id: Int, own: Place, others: List<Place> }
 
 // This is empty if no building was named.
 fn Told.heard(self) -> List<Heard> {
@@ -37,15 +46,17 @@ fn Told.heard(self) -> List<Heard> {
     .filter_map(word => Place.all.first_where(place => place.spanish == word))
   first = named.first() else return []
   own = if @saying is :whole(:describe(place, _, _, _, _)) { place } else { first }
-  [Heard { own, others: Set.of(named.filter(place => place != own)).keys() }]
+  [Heard { id: @id, own, others: Set.of(named.filter(place => place != own)).keys() }]
 }
 
 // Returns "enfrente" or "al lado" of the building that she should take it to mean, if there's one.
-fn draw_lone(edit rng: Rng, heard: [Heard], subject: Place) -> plain.Neighbor? {
+// If that's a clause's own, this also returns the clause's id.
+fn draw_lone(edit rng: Rng, heard: [Heard], subject: Place) -> (plain.Neighbor, Int?)? {
   clause = try heard.last_where(each => each.own != subject or not each.others.is_empty())
   if clause.own == subject and clause.others.size > 1 { return none }
   landmark = if clause.own == subject { clause.others[0] } else { clause.own }
-  pick<plain.Neighbor>(edit rng, [:opposite(landmark), :next_to(landmark)])
+  neighbor = pick<plain.Neighbor>(edit rng, [:opposite(landmark), :next_to(landmark)])
+  (neighbor, if clause.own == subject { none } else { some(clause.id) })
 }
 
 fn with_side(order: Order, is_right: Bool) -> Order {
@@ -67,13 +78,17 @@ data Listener {
   went_straight: Bool = false,
   passed_building: Bool = false,
   heard: List<Heard> = [],
+  cafes: Map<Int, Spot> = Map(),  // the one that each clause took her to, past or round
 }
 
 fn Listener.walk(edit self) fails Ask {
   while @waiting.first() is some(told) {
     @heard.append(told.heard())
+    start = copy @walker
     @walker = match told.saying {
       :whole(:turn(is_right)) if @went_straight => @walker.obey(:take_street(none, is_right))
+      :whole(order) if told.refers_to is some(id) and @cafes.get(id) is some(cafe) =>
+        @walker.obey_by(order, cafe)
       :whole(order) => @walker.obey(order, told.counts_here)
       :without_side(_) => fail Ask.which_side
       :sigue_derecha | :gira_derecho => fail Ask.straight_or_right
@@ -81,7 +96,11 @@ fn Listener.walk(edit self) fails Ask {
     }
 
     @went_straight = told.saying is :straight_on
-    if told.saying is :whole(order) { @passed_building = plain.counts_after(order) == true }
+    if told.saying is :whole(order) {
+      @passed_building = plain.counts_after(order) == true
+      if start.cafe_in(order, told.counts_here) is some(cafe) { @cafes[told.id] = cafe }
+    }
+
     _ = @waiting.remove(0)
     if @went_straight and @passed_building { @waiting[0].counts_here = true }
   }
@@ -150,9 +169,9 @@ fn draw_directions(edit rng: Rng, take heard: List<Heard>) -> List<Told> {
     subject = pick(edit rng, [Place.cafe, :bakery, pick(edit rng, Place.all)])
     lone = if rng.below(6) == 0 { draw_lone(edit rng, heard, subject) } else { none }
     order: Order = match lone {
-      some(neighbor) if subject is :cafe and rng.below(2) == 0 =>
+      some((neighbor, _)) if subject is :cafe and rng.below(2) == 0 =>
         :pass(Landmark { thing: :cafe_that(neighbor), ordinal: none })
-      some(neighbor) => :describe(subject, :by(neighbor), [], none, [])
+      some((neighbor, _)) => :describe(subject, :by(neighbor), [], none, [])
       none => draw_order(edit rng)
     }
 
@@ -165,7 +184,14 @@ fn draw_directions(edit rng: Rng, take heard: List<Heard>) -> List<Told> {
       else => :whole(order)
     }
 
-    told = Told { saying, counts_here, is_lone: lone is not none }
+    told = Told {
+      id: rng.below(Int.max_value()),
+      saying,
+      counts_here,
+      is_lone: lone is not none,
+      refers_to: lone?.1,
+    }
+
     heard.append(told.heard())
     directions.push(told)
     counts_here = if saying is :whole(_) { plain.counts_after(order) } else { none }
@@ -209,6 +235,7 @@ fn draw_answer(edit rng: Rng, ask: Ask, edit asked: Told, heard: [Heard]) -> Tex
       ("después", :whole(:turn_near(:after, landmark, is_right)))
     (:too_few(_) | :none_fits(_), :whole(:point_out(_) | :describe(:bakery, _, _, _, _)))
         if heads => {
+      asked.refers_to = none
       is_right = rng.below(2) == 0
       ("a la {side(is_right)}", :whole(:point_out(is_right)))
     }
@@ -219,7 +246,9 @@ fn draw_answer(edit rng: Rng, ask: Ask, edit asked: Told, heard: [Heard]) -> Tex
         else => return none
       }
 
-      if rng.below(3) == 0 and draw_lone(edit rng, heard, place) is some(neighbor) {
+      asked.refers_to = none
+      if rng.below(3) == 0 and draw_lone(edit rng, heard, place) is some((neighbor, id)) {
+        asked.refers_to = id
         asked.saying = :whole(:describe(place, :by(neighbor), [], none, []))
         return without_landmark(phrase_for(:by(neighbor)))
       }

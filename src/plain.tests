@@ -365,6 +365,44 @@ pub fn Walker.obey(self, order: Order, counts_here: Bool? = none) -> Walker fail
   }
 }
 
+// Returns the café that an order takes her to, past or round, if it's just one.
+pub fn Walker.cafe_in(self, order: Order, counts_here: Bool? = none) -> Spot? fails Ask {
+  (there, clues, is_right): (Walker, List<Clue>, Bool?) = match order {
+    :go_to(landmark) | :pass(landmark) | :turn_near(_, landmark, _) => match landmark.thing {
+      :place(:cafe) => (@obey(:go_to(landmark), counts_here), [], none)
+      :cafe_that(neighbor) => (@obey(:go_to(landmark)), [:by(neighbor)], none)
+      else => return none
+    }
+    :point_here(:cafe, _, told) => (@obey(order, counts_here), [], told)
+    :describe(:cafe, first, more, told, later) => (@obey(order), [first] + more + later, told)
+    else => return none
+  }
+
+  [on_right] = [true, false].filter(each => {
+    there.toward(each).tile() == :building(:cafe)
+      and is_right != not each
+      and clues.all(clue => @finds_true(clue, there, each))
+  }) else return none
+
+  cafe = there.toward(on_right)
+  Spot { x: cafe.x, y: cafe.y }
+}
+
+// Obeys an order that says "enfrente" or "al lado" of that café, as if the town had no other.
+pub fn Walker.obey_by(self, order: Order, cafe: Spot) -> Walker fails Ask {
+  var alone = copy self
+  for spot in town.all_spots() {
+    if spot != cafe and @streets.at(spot) == :building(:cafe) { alone.streets.put(spot, :houses) }
+  }
+
+  end = alone.obey(order) catch ask {
+    :none_fits(parts) = ask else fail ask
+    fail Ask.none_fits(parts.map(part => part.replace("del café", "de ese café")))
+  }
+
+  Walker { ..end, streets: @streets }
+}
+
 fn find(street: [Walker], landmark: Landmark, counts_here: Bool?) -> Int fails Ask {
   if landmark.thing is :cafe_that(neighbor) {
     return find_described(street, :cafe, [:by(neighbor)], none, [])

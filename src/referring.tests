@@ -1,6 +1,9 @@
 // Leaves out the landmark of "enfrente" and "al lado", in town 3, and checks what she does.
 import random
-import ./plain
+import ./geometry { Heading, Pose }
+import ./model { check_visit, walker_at }
+import ./plain { Ask, Order }
+import ./puzzle
 import ./town { Place }
 import ./placing {
   between_the_cafes, check_misses, check_not_understood, going_east, going_south, has_arrived,
@@ -261,4 +264,42 @@ test "she arrives if that's the right one, or if either will do" {
   )
   visit = toward_two_cafes(line, replies)
   expect visit.pose == at(7, 4, :east) and visit.status == :arrived
+}
+
+test "from anywhere, after any order about a café, she goes by the one that it picked out" {
+  set_time_limit(120s)
+  streets = puzzle.generate(each(3, 91)).streets
+  orders = plain.all_orders([:cafe, :hotel, :market])
+  var rng = random.new(1), checked = 0
+  for spot in town.all_spots().filter(each => streets.at(each).is_street()) {
+    for start in Heading.all.map(heading => Pose { spot, heading }) {
+      walker = walker_at(streets, start)
+      for order in orders {
+        cafe = walker.cafe_in(order) catch _ { continue } else continue
+        turns = rng.below(2) == 0
+        var there = walker.obey(order) catch _ { continue }
+        if turns { there = there.obey(:turn_around) }
+
+        // Try the buildings that are by either café.
+        for place in Place.all.filter(each => each != :cafe) {
+          for (lone, neighbor) in [
+            ("enfrente", plain.Neighbor.opposite(:cafe)),
+            ("al lado", :next_to(:cafe)),
+          ] {
+            described = Order.describe(place, :by(neighbor), [], none, [])
+            _ = there.obey(described) catch _ { continue }
+            var visit = Visit.new(streets, start), end = copy there, ask: Ask? = none
+            opening = "{plain.spanish(order).0}{if turns { ". da media vuelta" } else { "" }}"
+            visit.tell("{opening}. {place.gender.article} {place.spanish} está {lone}")
+            visit.finish_walking()
+            { end = there.obey_by(described, cafe) } catch reason { ask = reason }
+            check_visit(visit, end, ask)
+            checked += 1
+          }
+        }
+      }
+    }
+  }
+
+  expect checked > 500
 }
