@@ -1,7 +1,8 @@
 # Notes
 
 ## Open questions
-- Should a lone "enfrente" tell the two cafés apart? It goes by name, so after "el primer café" it means "enfrente del café", for which either will do, and one café is never the landmark for the other.
+- Should "la estación está a la derecha y después la panadería" be a list, as it is after "verás"? It's still corrected to "después de la panadería", and "está al lado el museo" to "al lado del museo". Both are also good Spanish that means something else (rule 9), but after "está" a missing "de" is the likelier slip (rule 6). So is "verás la panadería a la derecha, enfrente la escuela".
+- Can one café be the landmark for the other? In "Pasa el primer café. El segundo café está al lado", the first still counts as the building that's being described, so she looks further back.
 
 ## What must always hold
 1. Left and right are the visitor's own, from the way that she faces now.
@@ -12,7 +13,7 @@
 6. A grammar slip gets a correction, and she goes where the corrected sentence would send her.
 7. In every town, the phrase book is enough to get her to the bakery.
 8. When she doesn't understand, the words that she quotes are the words that were typed.
-9. Anything shown as a correction is a clause that she understands, and means what was typed.
+9. Anything shown as a correction is a clause that she understands, and means what was typed. It never changes what a correct sentence means.
 10. A reply that she can't make sense of changes nothing about where the next answer takes her.
 11. "Pasa el banco, sigue recto y toma la segunda…" takes the same street as it does without "sigue recto".
 12. Nonsense right after an answer never costs the directions that were waiting.
@@ -41,6 +42,7 @@
 - "Y" joins an "está" clause's descriptions and side as a comma does, in a short answer too, and a correction keeps it. It still ends the clause before a second side, before "luego" or the like, and before a place or side that a following turn or walk can take, or that a second "está" with none of its own needs. So "y antes del museo, a la derecha" describes the building if its "está" has no side yet, and is a turn if it has.
 - In front of "está" or "verás", "y" joins a bare side and descriptions as a comma does. A first part stays apart only if it answers her open question about a turn or a walk, or if it has a side and so does the rest.
 - A lone "enfrente", "en frente" or "al lado" is a description, even after "que está" or as a short answer. Its landmark comes from the last clause before it, on any line, that names a building. That's the clause's own building, unless that is the one now being described. Then it's the other building in that clause's descriptions, or with none, she looks further back. If there are several, or there's nothing further back, she doesn't understand. It's settled when it's said, and isn't corrected or spelled out, except that she names it in full if it's false.
+- If that landmark is a clause's own café, and the clause took her to, past or round just one, only that one is meant, even from another street, and she objects with "de ese café". A turn before or after a café counts. Either will do if she didn't follow that clause, if it fitted both of two that face each other, or if the café was only in a description.
 - An "está" with no subject has the bakery as its own building, and a short answer has the one that she asked about. But a clause or answer that only implies its buildings is passed over. A building counts as named even in a clause that she asked about. It doesn't count in a reply that she drops, or in or behind a clause that she doesn't understand. For a short answer, the clauses that are still waiting don't count either.
 - After a "verás" with no other subject, a building behind "enfrente" or "al lado" with no "de" is what she'll see, whatever stands between the verb and those words. After "está" that goes only for the bakery, so "está enfrente la escuela" lacks its "de". She doesn't understand "verás después el museo" or "verás antes el museo".
 - Once a "verás" has its building, "y después", "y antes", "y al lado" or "y enfrente" with a building or the light and no "de" ends the clause, and she doesn't understand the rest. So does "después" or "antes" behind a comma. It's still a slip if a later verb takes it, as in "y después el museo, gira a la derecha".

@@ -41,7 +41,14 @@ pub fn Phrase.refer_back(edit self, memory: Memory, subject: Place) {
     return
   }
 
-  said: Description = if bearing is :next_to { :next_to(landmark) } else { :across_from(landmark) }
+  is_that_cafe = landmark == Referent { place: :cafe, was_goal: true }
+  said: Description = match bearing {
+    :next_to if is_that_cafe => :next_to_that_cafe(none)
+    :next_to => :next_to(landmark.place)
+    _ if is_that_cafe => :across_from_that_cafe(none)
+    else => :across_from(landmark.place)
+  }
+
   if edit @part is :mention(mention) { mention.which = said } else { @part = :description(said) }
 }
 

@@ -3,7 +3,7 @@ part asides, conjunctions, references, subjects
 
 import ./answers { Gap }
 import ./description { Description }
-import ./geometry { Side }
+import ./geometry { Offset, Side }
 import ./meaning
 import ./memory { Memory, Named }
 import ./phrases { Mention, Part, Phrase }
@@ -171,6 +171,18 @@ pub fn Clause.mention(self) -> Mention? {
 // This takes in the one after "que está".
 pub fn Clause.all_descriptions(self) -> List<Description> {
   if @mention()?.which is some(which) { [which] + @descriptions } else { copy @descriptions }
+}
+
+// Says which café a lone "enfrente" or "al lado" means, if it's one that she was sent to.
+pub fn Clause.with_cafe(self, cafe: Offset?) -> Clause {
+  claim result.all_descriptions() == @all_descriptions().map(said => said.with_cafe(cafe))
+
+  var clause = Clause { ..self, descriptions: @descriptions.map(said => said.with_cafe(cafe)) }
+  if @mention() is some(mention) and mention.which is some(which) {
+    clause.complement = :mention(Mention { ..mention, which: which.with_cafe(cafe) })
+  }
+
+  clause
 }
 
 // The verb may be left out, as in "aquí", "dos cuadras" or "a la derecha".

@@ -1,5 +1,5 @@
 // Ways to say where a building is, and whether each is true of the street that she's in.
-import ./geometry { Side }
+import ./geometry { Offset, Side }
 import ./sight { Count, Feature, Stop }
 import ./town { Place }
 import ./target
@@ -7,6 +7,10 @@ import ./target
 pub type Description =
   | across_from(Place)
   | next_to(Place)
+  // These are by the café that an earlier clause was about. If that didn't take her to, past or
+  // round just one, there's no offset, and either will do.
+  | across_from_that_cafe(Offset?)
+  | next_to_that_cafe(Offset?)
   | between(Place, Place)
   | before(Feature)
   | after(Feature)
@@ -24,6 +28,11 @@ spec fn stands_at(behind: [Stop], view: [Stop], steps: Int, feature: Feature) ->
   } else {
     -steps <= behind.size and behind[-steps - 1].has(feature)
   }
+}
+
+spec fn is_that_cafe(behind: [Stop], view: [Stop], steps: Int, side: Side, cafe: Offset?) -> Bool {
+  stands_at(behind, view, steps, :building_on(:cafe, side))
+    and (cafe is none or cafe == Offset.beside(steps, side))
 }
 
 spec fn stands_earlier(behind: [Stop], view: [Stop], steps: Int, feature: Feature) -> Bool {
@@ -58,6 +67,10 @@ pub spec fn is_true(
     )
     :next_to(place) => stands_at(behind, view, steps - 2, :building_on(place, side))
       or stands_at(behind, view, steps + 2, :building_on(place, side))
+    :across_from_that_cafe(cafe) =>
+      is_that_cafe(behind, view, steps, if side is :left { :right } else { :left }, cafe)
+    :next_to_that_cafe(cafe) => is_that_cafe(behind, view, steps - 2, side, cafe)
+      or is_that_cafe(behind, view, steps + 2, side, cafe)
     :between(one, other) => stands_earlier(behind, view, steps, :building_on(one, side))
         and stands_later(view, steps, :building_on(other, side))
       or stands_earlier(behind, view, steps, :building_on(other, side))
@@ -78,10 +91,11 @@ pub fn Description.holds(self, behind: [Stop], view: [Stop], lot: Lot) -> Bool {
   Lot { steps, side } = lot
   match self {
     :across_from(place) => view[steps].on(side.opposite()) == :building(place)
-    :next_to(place) => {
-      previous = if steps >= 2 { view.get(steps - 2) } else { behind.get(1 - steps) }
-      previous?.on(side) == :building(place) or view.get(steps + 2)?.on(side) == :building(place)
-    }
+    :next_to(place) => has_building(behind, view, steps - 2, side, place)
+      or has_building(behind, view, steps + 2, side, place)
+    :across_from_that_cafe(cafe) => has_cafe(behind, view, steps, side.opposite(), cafe)
+    :next_to_that_cafe(cafe) =>
+      has_cafe(behind, view, steps - 2, side, cafe) or has_cafe(behind, view, steps + 2, side, cafe)
     :between(one, other) => {
       (first, second) = (Feature.building_on(one, side), Feature.building_on(other, side))
       is_earlier(behind, view, steps, first) and is_later(view, steps, second)
@@ -93,6 +107,25 @@ pub fn Description.holds(self, behind: [Stop], view: [Stop], lot: Lot) -> Bool {
     :blocks_away(n) => touches_corner(view, steps, n, start: 1)
     :at_end => view.get(steps + 1)?.is_end == true
   }
+}
+
+// Says which café "that café" is.
+pub fn Description.with_cafe(self, cafe: Offset?) -> Description {
+  match self {
+    :across_from_that_cafe(_) => :across_from_that_cafe(cafe)
+    :next_to_that_cafe(_) => :next_to_that_cafe(cafe)
+    else => self
+  }
+}
+
+fn has_building(behind: [Stop], view: [Stop], steps: Int, side: Side, place: Place) -> Bool {
+  stop = if steps >= 0 { view.get(steps) } else { behind.get(-1 - steps) }
+  stop?.on(side) == :building(place)
+}
+
+fn has_cafe(behind: [Stop], view: [Stop], steps: Int, side: Side, cafe: Offset?) -> Bool {
+  has_building(behind, view, steps, side, :cafe)
+    and (cafe is none or cafe == Offset.beside(steps, side))
 }
 
 fn is_earlier(behind: [Stop], view: [Stop], steps: Size, feature: Feature) -> Bool {

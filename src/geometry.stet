@@ -70,6 +70,24 @@ pub fn Pose.beside(self, side: Side) -> Spot {
   @spot.moved(@heading.turned(side))
 }
 
+// Where a spot is for someone: how many steps ahead of them, and how many to their right.
+pub data Offset { ahead: Int, right: Int }
+
+pub fn Offset.beside(ahead: Int, side: Side) -> Offset {
+  Offset { ahead, right: if side is :right { 1 } else { -1 } }
+}
+
+pub fn Pose.offset_of(self, spot: Spot) -> Offset {
+  claim every steps: Int {
+    every side: Side {
+      (result == Offset.beside(steps, side)) == (spot == @ahead(steps).beside(side))
+    }
+  }
+
+  (dx, dy) = (spot.x - @spot.x, spot.y - @spot.y)
+  Offset { ahead: dx * @heading.dx + dy * @heading.dy, right: dy * @heading.dx - dx * @heading.dy }
+}
+
 test "someone who walks down the map has the west on their right" {
   pose = Pose { spot: Spot { x: 2, y: 1 }, heading: :south }
   expect pose.beside(:right) == Spot { x: 1, y: 1 }

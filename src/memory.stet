@@ -4,34 +4,41 @@ import ./town { Place }
 // The building that a clause is about, and those in its descriptions.
 pub data Named { own: Place, landmarks: List<Place> }
 
+// If it `was_goal`, it was a clause's own building, so that clause may tell the cafés apart.
+pub data Referent { place: Place, was_goal: Bool }
+
 // `other` stands in when `latest` is the building that's being described.
-pub type Memory { latest: Place? = none, other: Place? = none }
-  claim @other is none or @other != @latest
+pub type Memory { latest: Referent? = none, other: Referent? = none }
+  claim @other is none or @other?.place != @latest?.place
 
 pub fn Memory.new() -> Memory { Memory {} }
 
 // Returns none if no other building was mentioned, or if several could be meant.
-pub fn Memory.landmark_for(self, described: Place) -> Place? {
-  claim result != described
+pub fn Memory.landmark_for(self, described: Place) -> Referent? {
+  claim result?.place != described
 
-  if @latest == described { @other } else { @latest }
+  if @latest?.place == described { @other } else { @latest }
 }
 
-pub fn Memory.note(edit self, named: Named) {
+// A clause that she'll never get to can't take her anywhere.
+pub fn Memory.note(edit self, named: Named, is_reached: Bool = true) {
   // The clause's own building comes first.
   claim every described: Place {
-    if described != named.own { @landmark_for(described) == named.own }
+    if described != named.own {
+      @landmark_for(described) == Referent { place: named.own, was_goal: is_reached }
+    }
   }
 
   // Another serves only for that one, and only if it's the only other, whatever their order.
   spec names_others = named.landmarks.any(place => place != named.own)
   claim every place: Place {
     if names_others {
-      (@landmark_for(named.own) == place)
+      (@landmark_for(named.own)?.place == place)
         == (place != named.own and named.landmarks.all(each => each == place or each == named.own))
     }
   }
 
+  claim if names_others { @landmark_for(named.own)?.was_goal != true }
   claim if not names_others {
     @landmark_for(named.own) == (old self).landmark_for(named.own)
   }
@@ -39,9 +46,12 @@ pub fn Memory.note(edit self, named: Named) {
   Named { own, landmarks } = named
   @other = match landmarks.first_where(place => place != own) {
     none => @landmark_for(own)
-    some(first) if landmarks.all(place => place == first or place == own) => first
+    some(first) if landmarks.all(place => place == first or place == own) => Referent {
+      place: first,
+      was_goal: false,
+    }
     some(_) => none
   }
 
-  @latest = own
+  @latest = Referent { place: own, was_goal: is_reached }
 }

@@ -165,6 +165,10 @@ fn describing(description: Description) -> Speech {
   match description {
     :across_from(place) => relative_to(:building(place), "enfrente", "opposite")
     :next_to(place) => relative_to(:building(place), "al lado", "next to")
+    :across_from_that_cafe(none) => relative_to(:building(:cafe), "enfrente", "opposite")
+    :next_to_that_cafe(none) => relative_to(:building(:cafe), "al lado", "next to")
+    :across_from_that_cafe(some(_)) => say("enfrente de ese café", "opposite that café")
+    :next_to_that_cafe(some(_)) => say("al lado de ese café", "next to that café")
     :between(one, other) => between(one, other)
     :before(landmark) => relative_to(landmark, "antes", "before")
     :after(landmark) => relative_to(landmark, "después", "after")

@@ -1,3 +1,4 @@
+import ./geometry { Offset }
 import ./samples { at, sample_town }
 
 test "her questions agree in gender and number" {
@@ -35,6 +36,10 @@ test "she names a description that nothing fits" {
     (Description.across_from(:bank), "enfrente del banco", "opposite the bank"),
     (:next_to(:school), "al lado de la escuela", "next to the school"),
     (:between(:park, :church), "entre el parque y la iglesia", "between the park and the church"),
+    (:across_from_that_cafe(none), "enfrente del café", "opposite the café"),
+    (:next_to_that_cafe(none), "al lado del café", "next to the café"),
+    (:across_from_that_cafe(Offset.beside(0, :left)), "enfrente de ese café", "opposite that café"),
+    (:next_to_that_cafe(Offset.beside(0, :left)), "al lado de ese café", "next to that café"),
     (:before(:light), "antes del semáforo", "before the traffic light"),
     (:after(:building(:museum)), "después del museo", "after the museum"),
     (:at_corner, "en la esquina", "on the corner"),

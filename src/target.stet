@@ -156,6 +156,19 @@ pub fn locate(behind: [Stop], view: [Stop], target: Target) -> Size fails Doubt 
   steps
 }
 
+// Returns which side of that stop the target is on, unless it could be either.
+pub fn side_of(behind: [Stop], view: [Stop], target: Target, steps: Size) -> Side? {
+  require steps < view.size
+
+  :building(place) = on_either_side(target.feature) else return none
+  [side] = Side.all.filter(each => {
+    view[steps].on(each) == :building(place)
+      and is_as_described(behind, view, target, Lot { steps, side: each })
+  }) else return none
+
+  side
+}
+
 fn choose(view: [Stop], target: Target) -> Size fails Doubt {
   require view.size >= 1
 

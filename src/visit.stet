@@ -45,6 +45,8 @@ pub type Visit {
   is_past_building: Bool = false,
   // The buildings that were named up to the last clause that she got to.
   memory: Memory = Memory.new(),
+  // The one that the last clause about a café took her to, past or round, if it did.
+  cafe: Spot? = none,
 }
   // She's always in a street.
   claim @streets.at(@pose.spot).is_street()
@@ -81,7 +83,7 @@ pub fn Visit.tell(edit self, directions: Str) {
   require @is_listening()
 
   claim @pose == old @pose and @streets == old @streets and @steps.is_empty()
-  claim @is_past_building == old @is_past_building
+  claim @is_past_building == old @is_past_building and @cafe == old @cafe
 
   // Whatever she's told, she sets off or replies.
   claim @status is :walking or has_spoken(old @conversation, @conversation)
@@ -182,7 +184,7 @@ fn Visit.all_mentioned(self) -> Memory {
   if @status.question() is some(:unknown_word(_) | :not_understood) { return mentioned }
   for clause in @waiting {
     if not meaning.makes_sense(clause) { break }
-    if clause.named is some(named) { mentioned.note(named) }
+    if clause.named is some(named) { mentioned.note(named, is_reached: false) }
   }
 
   mentioned
@@ -243,6 +245,7 @@ pub fn Visit.advance(edit self) {
     @pose == (old @steps)[0]
       and @steps == (old @steps)[1..]
       and @waiting == old @waiting
+      and @cafe == old @cafe
       and @status is :walking
   } else {
     @pose == old @pose
@@ -255,16 +258,20 @@ pub fn Visit.advance(edit self) {
       and @steps.is_empty()
       and @waiting == counting_here((old @waiting)[1..])
       and @is_past_building
+      and @cafe == old @cafe
   }
 
   // She works out any other clause from where she now stands and the way that she now faces. She
   // asks only if she can't, and the clauses after it still wait.
   claim if (old @steps).size == 0 and not stays and (old @waiting).first() is some(next) {
     @waiting == (old @waiting)[1..]
-      and (if steps_for(@streets, old @pose, next) returns path {
-        @status is :walking and @steps == path and @is_past_building == next.passes_building()
+      and (if steps_for(@streets, old @pose, as_meant(next, old @pose, old @cafe)) returns path {
+        @status is :walking
+          and @steps == path
+          and @is_past_building == next.passes_building()
+          and @cafe == cafe_after(@streets, old @pose, old @cafe, next)
       })
-      and (if steps_for(@streets, old @pose, next) fails question {
+      and (if steps_for(@streets, old @pose, as_meant(next, old @pose, old @cafe)) fails question {
         @status == :asking(next, question) and @is_past_building == old @is_past_building
       })
   }
@@ -283,13 +290,15 @@ pub fn Visit.advance(edit self) {
     clause = @waiting.remove(0)
     @following = quote(clause)
     if meaning.makes_sense(clause) and clause.named is some(named) { @memory.note(named) }
-    @steps = steps_for(@streets, @pose, clause) catch question {
+    @steps = steps_for(@streets, @pose, as_meant(clause, @pose, @cafe)) catch question {
+      if meaning.makes_sense(clause) and is_about_cafe(clause) { @cafe = none }
       @ask(clause, question)
       @status = :asking(clause, question)
       return
     }
 
     @is_past_building = clause.passes_building()
+    @cafe = cafe_after(@streets, @pose, @cafe, clause)
   } else if @streets.is_beside(@pose.spot, :bakery) {
     @conversation.push(:remark(speech.thanks()))
     @status = :arrived
@@ -319,6 +328,7 @@ pub fn Visit.finish_walking(edit self) {
     old @streets,
     (old @steps).last() else old @pose,
     old @is_past_building,
+    old @cafe,
     old @waiting,
   )
   claim if (old @status) is :walking {
@@ -333,7 +343,7 @@ pub fn Visit.finish_walking(edit self) {
     invariant if (old @status) is :walking {
       match @status {
         :walking =>
-          end == destination(@streets, @steps.last() else @pose, @is_past_building, @waiting)
+          end == destination(@streets, @steps.last() else @pose, @is_past_building, @cafe, @waiting)
         :asking(_, _) => end is none
         :listening => end == @pose and not @streets.is_beside(@pose.spot, :bakery)
         :arrived => end == @pose
@@ -347,21 +357,48 @@ pub fn Visit.finish_walking(edit self) {
 }
 
 // Where the clauses lead if each starts where the last one ended, or none if one can't be followed.
-spec fn destination(streets: Town, from: Pose, is_past_building: Bool, told: [Clause]) -> Pose? {
+spec fn destination(
+  streets: Town,
+  from: Pose,
+  is_past_building: Bool,
+  cafe: Spot?,
+  told: [Clause],
+) -> Pose? {
   decreases told.size
 
   first = told.first() else return from
   if is_past_building and told.size > 1 and meaning.only_leads_on(first) {
-    return destination(streets, from, true, counting_here(told[1..]))
+    return destination(streets, from, true, cafe, counting_here(told[1..]))
   }
 
-  destination(streets, try end_of(streets, from, first), first.passes_building(), told[1..])
+  end = try end_of(streets, from, as_meant(first, from, cafe))
+  destination(
+    streets,
+    end,
+    first.passes_building(),
+    cafe_after(streets, from, cafe, first),
+    told[1..],
+  )
 }
 
 // Only `destination` calls this, but a recursive spec function can't call `steps_for` itself.
 fn end_of(streets: Town, from: Pose, clause: Clause) -> Pose? {
   steps = steps_for(streets, from, clause) catch _ { return none }
   steps.last() else from
+}
+
+// A clause is read before she walks, so only now can it be told where "that café" is.
+fn as_meant(clause: Clause, from: Pose, cafe: Spot?) -> Clause {
+  clause.with_cafe(cafe.map(spot => from.offset_of(spot)))
+}
+
+fn is_about_cafe(clause: Clause) -> Bool { clause.topic() == :building(:cafe) }
+
+// Returns which café is "that café" once she has followed the clause.
+fn cafe_after(streets: Town, from: Pose, cafe: Spot?, clause: Clause) -> Spot? {
+  if not is_about_cafe(clause) { return cafe }
+  instruction = meaning.instruction(clause) catch _ { return none }
+  walker.building_for(streets, from, instruction)
 }
 
 // Correcting words that she doesn't understand could spoil good Spanish.

@@ -203,3 +203,12 @@ pub fn follow(streets: Town, from: Pose, instruction: Instruction) -> List<Pose>
     :turn_around => [from.turned_around()]
   }
 }
+
+// Returns where the building is that an instruction takes her to, past or round. It's none if she
+// can't find it, or if it could be either of two that face each other.
+pub fn building_for(streets: Town, from: Pose, instruction: Instruction) -> Spot? {
+  :go_to(goal) | :go_past(goal) | :turn(_, _, goal) = instruction else return none
+  (behind, view) = (sight.look_back(streets, from), sight.look(streets, from))
+  steps = locate(behind, view, goal) catch _ { return none }
+  from.ahead(steps).beside(try target.side_of(behind, view, goal, steps))
+}
