@@ -78,11 +78,8 @@ pub fn Offset.beside(ahead: Int, side: Side) -> Offset {
 }
 
 pub fn Pose.offset_of(self, spot: Spot) -> Offset {
-  claim every steps: Int {
-    every side: Side {
-      (result == Offset.beside(steps, side)) == (spot == @ahead(steps).beside(side))
-    }
-  }
+  claim spot.x == @spot.x + result.ahead * @heading.dx - result.right * @heading.dy
+  claim spot.y == @spot.y + result.ahead * @heading.dy + result.right * @heading.dx
 
   (dx, dy) = (spot.x - @spot.x, spot.y - @spot.y)
   Offset { ahead: dx * @heading.dx + dy * @heading.dy, right: dy * @heading.dx - dx * @heading.dy }

@@ -392,6 +392,26 @@ fn as_meant(clause: Clause, from: Pose, cafe: Spot?) -> Clause {
   clause.with_cafe(cafe.map(spot => from.offset_of(spot)))
 }
 
+// The other café never makes "está enfrente" or "está al lado" true: where she stops, that café is
+// beside her, or beside her street one block away.
+pub proof fn only_that_cafe_serves(streets: Town, from: Pose, cafe: Spot, clause: Clause) {
+  require streets.at(from.spot).is_street(), clause.verb == :be
+
+  claim if steps_for(streets, from, as_meant(clause, from, cafe)) returns path {
+    (if clause.all_descriptions().has(:across_from_that_cafe(none)) {
+      is_alongside(from.ahead(path.size), cafe)
+    })
+      and (if clause.all_descriptions().has(:next_to_that_cafe(none)) {
+        is_alongside(from.ahead(path.size - 2), cafe)
+          or is_alongside(from.ahead(path.size + 2), cafe)
+      })
+  }
+}
+
+spec fn is_alongside(pose: Pose, spot: Spot) -> Bool {
+  spot == pose.beside(:left) or spot == pose.beside(:right)
+}
+
 fn is_about_cafe(clause: Clause) -> Bool { clause.topic() == :building(:cafe) }
 
 // Returns which café is "that café" once she has followed the clause.

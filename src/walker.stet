@@ -207,6 +207,19 @@ pub fn follow(streets: Town, from: Pose, instruction: Instruction) -> List<Pose>
 // Returns where the building is that an instruction takes her to, past or round. It's none if she
 // can't find it, or if it could be either of two that face each other.
 pub fn building_for(streets: Town, from: Pose, instruction: Instruction) -> Spot? {
+  // It's a building that the instruction could mean, at the only stop that it could mean.
+  spec passed = sight.look_back(streets, from)
+  spec seen = sight.look(streets, from)
+  claim if result is some(spot) {
+    instruction is :go_to(named) | :go_past(named) | :turn(_, _, named)
+      and named.feature is :building(place) | :building_on(place, _)
+      and streets.at(spot) == :building(place)
+      and any index in 0..seen.size {
+        must_mean(passed, seen, named, index)
+          and (spot == from.ahead(index).beside(:left) or spot == from.ahead(index).beside(:right))
+      }
+  }
+
   :go_to(goal) | :go_past(goal) | :turn(_, _, goal) = instruction else return none
   (behind, view) = (sight.look_back(streets, from), sight.look(streets, from))
   steps = locate(behind, view, goal) catch _ { return none }
