@@ -16,6 +16,10 @@ fn across_aside(
   if not is_aside(try link_between(previous, next, line)) { return none }
   if was_read_alone(last) or was_read_alone(next[0]) { return none }
 
+  // Saying "aquí" or "recto" again adds nothing to a clause.
+  is_mark = is_pointer(next[0]) or next[0].part is :straight
+  if is_mark and previous.any(phrase => phrase.part == next[0].part) { return none }
+
   // Read it as if the word weren't there. What follows the last comma may then go with `next`.
   start = previous.partition_point(phrase => phrase.stretch < last.stretch)
   (head, tail) = (without_last_link(previous[..start]), previous[start..])
@@ -33,6 +37,9 @@ fn across_aside(
   whole =
     try groups.first_where(group => group[0].index < next[0].index <= group[group.size - 1].index)
 
+  // By itself, "ahí" would send her to the bakery.
+  if previous.all(is_pointer) { return groups }
+
   // A whole clause doesn't give up its own building, as in "ahí está el banco entonces estás…".
   if fullness(previous) == full and whole[0].index > tail[0].index { return none }
 
@@ -48,16 +55,12 @@ fn was_read_alone(phrase: Phrase) -> Bool {
     or phrase.part is :mention(Mention { noun: none, .. }) and not phrase.wording.words().has("la")
 }
 
-// How much of an instruction some words are. By itself, "ahí" says that the bakery is there, but
-// she'd sooner take it for a part of anything else.
-const pointer = 0
-const nonsense = 1
-const partial = 2
-const full = 3
+// How much of an instruction some words are.
+const nonsense = 0
+const partial = 1
+const full = 2
 
 fn fullness(group: [Phrase]) -> Int {
-  if group.all(is_pointer) { return pointer }
-
   // A lone bearing has no landmark yet, and which it gets makes no difference here.
   described = with_descriptions(group, false).map(phrase => {
     is_lone = phrase.part is :stray and is_description(phrase)
@@ -77,12 +80,14 @@ fn fullness(group: [Phrase]) -> Int {
 // Says whether two parts that could each stand alone are a verb and what goes with it, as in "sigue
 // recto ahora hasta el banco" and "al final, entonces, gira a la derecha".
 fn complements(previous: [Phrase], next: [Phrase], whole: [Phrase]) -> Bool {
+  if next.all(is_pointer) { return verb_in(previous) is some(:turn | :be) }
   if verb_in(next) is none {
     return clause_of(previous).is_open_ended() or verb_in(previous) == :be and is_subject(next[0])
   }
 
   verb = whole.first_where(phrase => phrase.part is :verb(_)) else return false
   verb.index >= next[0].index
+    and whole[whole.size - 1].index >= next[next.size - 1].index
     and not is_pointer(next[0])
     and (verb.part == :verb(:be) or meaning.is_turn(clause_of(whole)))
 }

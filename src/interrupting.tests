@@ -122,6 +122,7 @@ test "between two whole clauses, they still mean then" {
     "al final, gira a la derecha",
     "debes girar",
     "estás al lado del café",
+    "verás el hotel, a la izquierda",
   ]
 
   joint = each(" entonces ", ", entonces ", ", ahora, ", " y ahora ")
@@ -131,6 +132,11 @@ test "between two whole clauses, they still mean then" {
       expect (line, reading(line)) == (line, reading("{first}, luego {second}"))
     }
   }
+}
+
+test "so they do before a last ahí, after a walk" {
+  walk = each("pasa el parque", "camina dos cuadras", "dos cuadras", "sigue recto")
+  expect going_east("{walk}, entonces ahí").status == :arrived
 }
 
 test "a short answer in front of them is still one" {
