@@ -49,7 +49,8 @@ fn join_before_verbs(
         and only_places(first)
         and not (is_sided and has_side(first))
         and not ends_with_answer(joined, gap, group)
-        and is_placing(run[run.size - 1])
+        and run.last_where(phrase => not is_pointer(phrase)) is some(next)
+        and is_placing(next)
         and link_between(first, run.last_items(1), line) is some(link) {
       is_sided = is_sided or has_side(first)
       run.push(link)

@@ -505,6 +505,15 @@ test "or if it could mend an está clause" {
   check_misses(visit, between_the_cafes, "ninguna panadería al lado de la farmacia")
 }
 
+test "an ahí in front of either part makes no difference" {
+  parts =
+    each("A la derecha y ahí enfrente de la escuela", "Ahí enfrente de la escuela y a la derecha")
+  expect has_arrived(going_east("{parts} está la panadería."))
+
+  // With nothing else to say where it is, "ahí" is where the turn has taken her.
+  expect going_east("A la derecha y ahí está el banco.").pose == at(2, 5, :south)
+}
+
 test "an answer about a turn stays an answer, and a turn with a verb stays a turn" {
   (line, replies) = each<(Str, List<Str>)>(
     ("Gira.", ["A la derecha y al final está el banco."]),
