@@ -177,6 +177,15 @@ pub fn Clause.all_descriptions(self) -> List<Description> {
 pub fn Clause.with_cafe(self, cafe: Offset?) -> Clause {
   claim result.all_descriptions() == @all_descriptions().map(said => said.with_cafe(cafe))
 
+  // Nothing else about it changes.
+  claim result
+    == Clause { ..self, descriptions: result.descriptions, complement: result.complement }
+  claim result.descriptions.size == @descriptions.size
+  claim result.complement == @complement
+    or @mention() is some(was)
+      and result.mention() is some(now)
+      and now == Mention { ..was, which: now.which }
+
   var clause = Clause { ..self, descriptions: @descriptions.map(said => said.with_cafe(cafe)) }
   if @mention() is some(mention) and mention.which is some(which) {
     clause.complement = :mention(Mention { ..mention, which: which.with_cafe(cafe) })

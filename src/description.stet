@@ -111,6 +111,8 @@ pub fn Description.holds(self, behind: [Stop], view: [Stop], lot: Lot) -> Bool {
 
 // Says which café "that café" is.
 pub fn Description.with_cafe(self, cafe: Offset?) -> Description {
+  claim if self is not :across_from_that_cafe(_) | :next_to_that_cafe(_) { result == self }
+
   match self {
     :across_from_that_cafe(_) => :across_from_that_cafe(cafe)
     :next_to_that_cafe(_) => :next_to_that_cafe(cafe)

@@ -258,8 +258,8 @@ fn Reader.side_follows(self, offset: Size) -> Bool {
 
 // Says whether "está" comes there, with or without an "ahora" in front.
 fn Reader.is_be_at(self, offset: Size) -> Bool {
-  @meaning(offset + if words.is_aside(@spelling(offset)) { 1 } else { 0 }) is :verb(:be)
-    | :misconjugated(:be, _)
+  verb = if words.is_aside(@spelling(offset)) { offset + 1 } else { offset }
+  @meaning(verb) is :verb(:be) | :misconjugated(:be, _)
 }
 
 // If an "ahora" or "entonces" comes there after a verb, and its clause goes on, returns how many
