@@ -2,6 +2,8 @@
 
 ## Open questions
 - Should "la estación está a la derecha y después la panadería" be a list, as it is after "verás"? It's still corrected to "después de la panadería", and "está al lado el museo" to "al lado del museo". Both are also good Spanish that means something else (rule 9), but after "está" a missing "de" is the likelier slip (rule 6). So is "verás la panadería a la derecha, enfrente la escuela".
+- In "Sigue recto, al final y enfrente de la farmacia está el museo", whose is "al final"? It goes with the clause before its comma, as it does with a comma for the "y", so there the order of the parts still matters (rule 16).
+- Should "el siguiente" and "el que está…" also prefer a clause's own building? They go by what was named last, so the order of an earlier clause's descriptions can still decide whether they mean a café (rule 16).
 - Can one café be the landmark for the other? In "Pasa el primer café. El segundo café está al lado", the first still counts as the building that's being described, so she looks further back.
 
 ## What must always hold

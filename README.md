@@ -35,15 +35,29 @@ It needs a UTF-8 terminal of at least 80 by 24. This is town 3, where she starts
 
 After `está` or `verás`, she takes a side and any number of descriptions, in any order: `enfrente
 del banco`, `al lado del banco`, `entre el banco y el museo`, `antes del banco`, `después del
-semáforo`, `en la esquina`, `al final` and `a dos cuadras`. Commas or `y` may join them. She judges
-them by the street that she's in. If nothing fits, she stays and names the first part that leaves no
-building, with the parts before it if it's true of the other café. Reply with only a side or
-descriptions, and she takes those instead and carries on. `Que está` with one `enfrente`, `al lado`
-or `entre` picks out a building to go to, pass or turn by.
+semáforo`, `en la esquina`, `al final` and `a dos cuadras`. Commas or `y` may join them, in front of
+the verb too: `A la derecha y enfrente de la escuela está la panadería` is one clause, unless its
+first part answers her question about a turn or a walk. She judges them by the street that she's in.
+If nothing fits, she stays and names the first part that leaves no building, with the parts before
+it if it's true of the other café. Reply with only a side or descriptions, and she takes those
+instead and carries on. `Que está` with one `enfrente`, `al lado` or `entre` picks out a building to
+go to, pass or turn by.
 
-By itself, `enfrente` or `al lado` refers to the last building that you named before that clause,
-apart from the one that you're describing. That may be on an earlier line, but not in another town
-or before Ctrl-R. If there's none, she doesn't understand.
+By itself, `enfrente` or `al lado` looks back to the last clause that named a building, and refers
+to the one that it was about: after `La estación está enfrente del parque`, the station. If you're
+now describing that same building, it refers to the one in that clause's descriptions, or with none
+there, to an earlier one. That may be on an earlier line, but not in another town or before Ctrl-R.
+If there's none, or there are several, she doesn't understand. If the clause took her to, past or
+round one café, only that café is meant. One café is never the landmark for the other.
+
+In `Verás al lado el museo`, the museum is what she'll see. She can't take a list of things to see:
+of `Verás la estación a la derecha y después la panadería`, she follows the first part and doesn't
+understand the rest. Nor does she understand `estás` or `estarás` ("you are", "you'll be"), though
+with a building for their subject they're corrected.
+
+`Ahora` and `entonces` may stand inside a clause, as in `La panadería está ahora a tu izquierda`.
+Between two whole instructions they mean "then", so `Pasa el café, entonces a la derecha` ends with
+a turn, and `Gira a la derecha entonces al final` turns first and then goes to the end.
 
 She doesn't understand `detrás de`, `cerca de`, `delante de`, `a la derecha del banco`, a turn
 `enfrente del banco`, or an ordinal inside a description. A place between two commas goes with a
@@ -65,6 +79,26 @@ second turn a verb, such as `gira` or `ve`, and the place goes with that one.
 | Ctrl-R, Ctrl-N | Starts this town again, or a new one |
 | Esc | Quits |
 
+## Where she may mislead you
+Here she misreads good Spanish, or corrects it into something else:
+- After `está`, a building with no `de` is taken for a landmark, so `Está al lado el museo` and `La
+  estación está a la derecha y después la panadería` gain a `de`. So does `Verás la estación a la
+  derecha, al lado la panadería`.
+- A side or description right after another clause and a comma may go with that clause, as `al
+  final` does in `Sigue recto, al final y enfrente de la farmacia está el museo`. Use a period.
+- `A una cuadra después del parque` counts the block from her, and not from the park.
+- `Luego de la estación` isn't "after the station", and she turns before it. `En seguida` is
+  corrected to `en la segunda`, and `en el derecho lado` to `a la derecha al lado`.
+- `Perdón` takes nothing back, so `Gira a la derecha, perdón, a la izquierda` is two turns. `Está
+  derecho y a la derecha` ends with a turn too.
+- On a new line, `el siguiente` forgets the café and becomes `la siguiente`.
+- The replies `sí, esta`, `derecho` (to "left or right?"), `después, a la derecha` and `sí, gira
+  aquí a la derecha` aren't taken as the plain answers that they look like.
+- If `Pasa la estación` ended your last line, or you had to tell her which café to pass, `Toma la
+  próxima calle` skips the street that she's at.
+- With a café on each side of her, she says that she sees only one.
+- A building in a clause that she never got to can still be what a later `enfrente` refers to.
+
 ## What's proved
 These hold in any town, with two limits:
 - They start from the clauses that a line was read as, so none of them says that your Spanish was
@@ -79,8 +113,9 @@ These hold in any town, with two limits:
 - She follows an instruction if and only if it has just one meaning from where she stands: one
   street or landmark, and for a turn, one corner. Otherwise she asks, and does none of it.
 - She stops at what she's sent to, and half a block past what she passes or crosses. She turns
-  around on the spot. A "sigue recto" that leads into another clause at most takes her out of a corner.
-  Just past a building it takes no step, and the next clause counts the corner that she's at.
+  around on the spot. A "sigue recto" that leads into another clause at most takes her out of a
+  corner. Just past a building it takes no step, and the next clause counts the corner that she's
+  at.
 - A turn before or after something takes the nearest street on that side, and a turn at a building
   takes one of the building's corners.
 - She always comes to a stop. She has then arrived if and only if she could follow every clause and
@@ -96,9 +131,15 @@ These hold in any town, with two limits:
 - When she picks out descriptions to object to, no building beside her or ahead fits all that she
   picked. That she then says just that is only tested. So are her other objections, such as "solo
   veo un café".
-- For a lone "enfrente" or "al lado", her memory gives the latest building in it, apart from the one
-  described. It's empty after Ctrl-R and in a new town. Which buildings go into her memory, and that
-  the clause gets the one that comes out, are only tested.
+- For a lone "enfrente" or "al lado", her memory gives the own building of the last clause in it. If
+  that's the one described, it gives the only other that the clause names, nothing if there are
+  several, and with no other, what it gave before. Their order makes no difference. It's empty after
+  Ctrl-R and in a new town. Which buildings go into her memory, and that the clause gets the one
+  that comes out, are only tested.
+- If she notes a café as the one that a clause took her to, past or round, it's a café at the one
+  spot in the street that the clause could mean. An "está" clause that goes by that café is never
+  made true by the other. That she does note one, which of two that face each other, and when a lone
+  "enfrente" goes by it, are only tested.
 
 **From a clause to an instruction**
 - She uses the clause's own side, count, ordinal, landmark, descriptions, "antes" and "después", and
@@ -129,10 +170,10 @@ Working out an instruction's path is proved never to crash. The other proofs don
 
 ## What's only tested
 - Reading the Spanish, splitting it into clauses and correcting it. That takes in which replies are
-  answers, nonsense or only polite, what "el segundo" or a lone "enfrente" refers to, what "y"
-  joins, which turn or "está" a place belongs to, and what "sigue recto" or "pasa el banco" settles
-  about the next clause. Different ways to say the same thing are compared from every spot in a
-  town, and descriptions are typed in drawn orders.
+  answers, nonsense or only polite, what "el segundo" or a lone "enfrente" refers to, what "y",
+  "ahora" and "entonces" join, who or what an "está" is about, which turn or "está" a place belongs
+  to, and what "sigue recto" or "pasa el banco" settles about the next clause. Different ways to say
+  the same thing are compared from every spot in a town, and descriptions are typed in drawn orders.
 - That after "pasa el banco" she takes the same street with a "sigue recto" as without.
 - Which question she asks, and which parts she names when nothing fits. For this and for the
   reading, she's compared with a separate plain walker: on each kind of order from every spot in two
