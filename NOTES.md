@@ -1,28 +1,24 @@
 # Notes
 
-## Open questions
-- Should "la estación está a la derecha y después la panadería" be a list, as it is after "verás"? It's still corrected to "después de la panadería", and "está al lado el museo" to "al lado del museo". Both are also good Spanish that means something else (rule 9), but after "está" a missing "de" is the likelier slip (rule 6). So is "verás la panadería a la derecha, enfrente la escuela".
-- In "Sigue recto, al final y enfrente de la farmacia está el museo", whose is "al final"? It goes with the clause before its comma, as it does with a comma for the "y", so there the order of the parts still matters (rule 16).
-- Should "el siguiente" and "el que está…" also prefer a clause's own building? They go by what was named last, so the order of an earlier clause's descriptions can still decide whether they mean a café (rule 16).
-- Can one café be the landmark for the other? In "Pasa el primer café. El segundo café está al lado", the first still counts as the building that's being described, so she looks further back.
-
 ## What must always hold
+A known limit is a case where she falls short of the rule, and stays so for now. README.md gives each by name, under "Where she may mislead you".
+
 1. Left and right are the visitor's own, from the way that she faces now.
 2. She counts streets and looks for landmarks from where she stands, and only ahead. The one exception is a landmark inside a description, which may be anywhere along her street. "The second on the right" counts only the streets on her right.
 3. She walks along the streets a step at a time, and never through a building or out of town.
-4. She never guesses. If a clause is ambiguous or impossible, she does none of it, and asks.
+4. She never guesses. If a clause is ambiguous or impossible, she does none of it, and asks. (Known limits: "Phrases that she misreads" and "Answers that she misses".)
 5. Any supported directions that end at the bakery succeed, however roundabout, and no others do.
-6. A grammar slip gets a correction, and she goes where the corrected sentence would send her.
+6. A grammar slip gets a correction, and she goes where the corrected sentence would send her. (Known limit: "Answers that she misses".)
 7. In every town, the phrase book is enough to get her to the bakery.
 8. When she doesn't understand, the words that she quotes are the words that were typed.
-9. Anything shown as a correction is a clause that she understands, and means what was typed. It never changes what a correct sentence means.
+9. Anything shown as a correction is a clause that she understands, and means what was typed. It never changes what a correct sentence means. (Known limits: "A building with no de", "El siguiente and el que está", "Phrases that she misreads" and "Answers that she misses".)
 10. A reply that she can't make sense of changes nothing about where the next answer takes her.
-11. "Pasa el banco, sigue recto y toma la segunda…" takes the same street as it does without "sigue recto".
-12. Nonsense right after an answer never costs the directions that were waiting.
+11. "Pasa el banco, sigue recto y toma la segunda…" takes the same street as it does without "sigue recto". (Known limit: "The corner past a building".)
+12. Nonsense right after an answer never costs the directions that were waiting. (Known limit: "Answers that she misses".)
 13. Whenever the learner says something, she walks or replies.
-14. A false description never moves her, and never wins the town.
-15. A true description that fits just one building beside her or ahead always takes her to it.
-16. The order of a clause's descriptions and side never changes where she ends up, even by way of a later "enfrente" or "al lado".
+14. A false description never moves her, and never wins the town. (Known limits: "A comma between clauses" and "Blocks from a landmark".)
+15. A true description that fits just one building beside her or ahead always takes her to it. (Known limits: "A comma between clauses", "One café from the other" and "Blocks from a landmark".)
+16. The order of a clause's descriptions and side never changes where she ends up, even by way of a later "enfrente" or "al lado". (Known limits: "A comma between clauses" and "El siguiente and el que está".)
 17. "Enfrente" or "al lado" never refers to a building that was mentioned in another town, or before the town was started again.
 
 ## Other rules

@@ -80,24 +80,37 @@ second turn a verb, such as `gira` or `ve`, and the place goes with that one.
 | Esc | Quits |
 
 ## Where she may mislead you
-Here she misreads good Spanish, or corrects it into something else:
-- After `está`, a building with no `de` is taken for a landmark, so `Está al lado el museo` and `La
-  estación está a la derecha y después la panadería` gain a `de`. So does `Verás la estación a la
-  derecha, al lado la panadería`.
-- A side or description right after another clause and a comma may go with that clause, as `al
-  final` does in `Sigue recto, al final y enfrente de la farmacia está el museo`. Use a period.
-- `A una cuadra después del parque` counts the block from her, and not from the park.
-- `Luego de la estación` isn't "after the station", and she turns before it. `En seguida` is
-  corrected to `en la segunda`, and `en el derecho lado` to `a la derecha al lado`.
-- `Perdón` takes nothing back, so `Gira a la derecha, perdón, a la izquierda` is two turns. `Está
-  derecho y a la derecha` ends with a turn too.
-- On a new line, `el siguiente` forgets the café and becomes `la siguiente`.
-- The replies `sí, esta`, `derecho` (to "left or right?"), `después, a la derecha` and `sí, gira
-  aquí a la derecha` aren't taken as the plain answers that they look like.
-- If `Pasa la estación` ended your last line, or you had to tell her which café to pass, `Toma la
-  próxima calle` skips the street that she's at.
-- With a café on each side of her, she says that she sees only one.
-- A building in a clause that she never got to can still be what a later `enfrente` refers to.
+These are her known limits. In each, she misreads good Spanish, corrects it into something else, or
+says something unhelpful.
+
+- **A building with no de.** After `está`, she takes a building with no `de` for a landmark, since
+  that's the likelier slip. So `Está al lado el museo` and `La estación está a la derecha y después
+  la panadería` gain a `de`. So do `Verás la estación a la derecha, al lado la panadería` and `Verás
+  la panadería a la derecha, enfrente la escuela`.
+- **A comma between clauses.** A side or description right after another clause and a comma may go
+  with that clause, as `al final` does in `Sigue recto, al final y enfrente de la farmacia está el
+  museo`. The order of the descriptions then matters. Use a period.
+- **El siguiente and el que está.** These mean a café only if a café was the last thing named, even
+  in a description. So `Sigue hasta el siguiente` means a café after `El parque está enfrente de la
+  estación y al lado del café`, but with the two descriptions swapped, it's corrected to `la
+  siguiente` and means a street. On a new line, `el siguiente` forgets the café in the same way.
+- **One café from the other.** One café is never the landmark of a lone `enfrente` or `al lado` for
+  the other. In `Pasa el primer café. El segundo café está al lado`, she looks further back.
+- **Blocks from a landmark.** In `Está a una cuadra después del parque`, she counts the block from
+  where she stands, and not from the park.
+- **Phrases that she misreads.** `Luego de la estación` isn't "after the station" to her, and she
+  turns before it. She corrects `en seguida` to `en la segunda`, and `en el derecho lado` to `a la
+  derecha al lado`. `Perdón` takes nothing back, so `Gira a la derecha, perdón, a la izquierda` is
+  two turns. `Está derecho y a la derecha` ends with a turn too.
+- **Answers that she misses.** She doesn't take the replies `sí, esta`, `derecho` (to "left or
+  right?"), `después, a la derecha` and `sí, gira aquí a la derecha` as the plain answers that they
+  look like.
+- **The corner past a building.** If `Pasa la estación` ended your last line, or you had to tell her
+  which café to pass, `Toma la próxima calle` skips the street that she's at.
+- **Cafés that face each other.** With a café on each side of her, she says that she sees only one.
+- **A clause that she never got to.** Its building can still be what a later `enfrente` refers to.
+- **A tip that doesn't fit.** She rightly corrects `Toma segunda a la derecha` to `la segunda`, but
+  her tip is about `la calle`.
 
 ## What's proved
 These hold in any town, with two limits:
