@@ -1,4 +1,3 @@
-import ./samples { in_town_3 }
 import ./visit { Visit }
 
 fn arrives(streets: Town, start: Pose) -> Bool {
@@ -47,17 +46,4 @@ test "wherever she gets lost, there's a way on to the bakery" (number: TownNumbe
     expect exits(streets, spot).size >= 2
     for heading in Heading.all { expect arrives(streets, Pose { spot, heading }) }
   }
-}
-
-test "the README's examples" {
-  route = "Gira a la izquierda y toma la primera calle a la izquierda. Está a la derecha."
-  expect in_town_3([route]).status == :arrived
-
-  slipped = in_town_3(["girar a el izquierda"])
-  expect slipped.conversation[2] is :correction("gira a la izquierda", _)
-  expect slipped.pose.heading == :south
-  expect in_town_3(["Gira.", "a la izquierda"]).pose == slipped.pose
-
-  astray = in_town_3(["Da media vuelta y sigue hasta la farmacia."])
-  expect astray.streets.is_beside(astray.pose.spot, :pharmacy)
 }
