@@ -1,6 +1,6 @@
 import ./geometry { Pose }
 import ./puzzle
-import ./samples { at }
+import ./tests/support/samples { at, between_the_cafes }
 
 // Returns the buildings beside her or ahead that the description is true of, in town 3.
 fn those(from: Pose, description: Description) -> List<Place> {
@@ -18,10 +18,6 @@ fn those(from: Pose, description: Description) -> List<Place> {
 
   found
 }
-
-// The café, the park, the school and the pharmacy are on her left. The other café, the station, the
-// bakery and the museum are on her right.
-const between_the_cafes = at(1, 2, :east)
 
 test "across the street and the next block are told apart" {
   expect those(between_the_cafes, :across_from(:school)) == [:bakery]

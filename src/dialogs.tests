@@ -2,9 +2,11 @@
 // just replaces the clause that it stopped at with the one that should have been said.
 import random { Rng }
 import ./geometry { Spot }
-import ./model { check_visit, walker_at }
-import ./plain { Ask, Clue, Landmark, Order, Walker, phrase_for, side, spanish }
 import ./puzzle { TownNumber }
+import ./tests/support/comparing { check_visit, walker_at }
+import ./tests/support/draws { pick }
+import ./tests/support/plain { Ask, Clue, Landmark, Order, Walker, phrase_for, side, spanish }
+import ./tests/support/visits { say }
 import ./town { Place }
 import ./visit { Visit }
 
@@ -117,8 +119,6 @@ fn set_off(walker: Walker, next: Saying?, passed_building: Bool) -> Walker fails
     walker
   }
 }
-
-fn pick<T: Copy>(edit rng: Rng, choices: [T]) -> T { choices[rng.below(choices.size)] }
 
 // These lean toward what she can follow, or would ask a question about.
 fn draw_order(edit rng: Rng) -> Order {
@@ -370,8 +370,7 @@ fn converse(number: TownNumber, seed: Int) -> List<Ask> {
     }
 
     sentences.append(directions.map(told => told.text()))
-    visit.tell(sentences.join(pick(edit rng, [". ", " y ", ", luego "])))
-    visit.finish_walking()
+    say(edit visit, sentences.join(pick(edit rng, [". ", " y ", ", luego "])))
 
     listener.waiting.append(directions)
     listener.ask = none

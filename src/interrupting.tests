@@ -2,10 +2,10 @@
 import ./clauses
 import ./meaning
 import ./phrases
-import ./plain
+import ./tests/support/plain
+import ./tests/support/samples { at }
+import ./tests/support/visits { corrections_in, going_east }
 import ./walker { Instruction }
-import ./placing { going_east }
-import ./samples { at, corrections_in }
 
 test "ahora and entonces don't part a verb from its building, side or place" {
   (line, end) = each(

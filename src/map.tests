@@ -1,9 +1,8 @@
-import ./samples { at, sample_town }
+import ./tests/support/samples { at, sample_town }
+import ./tests/support/visits { in_sample_town }
 
 test "the map shows the streets, the signs, where she has walked and the way that she faces" {
-  var visit = Visit.new(sample_town(), at(1, 2, :east))
-  visit.tell("toma la primera a la derecha")
-  visit.finish_walking()
+  visit = in_sample_town(["toma la primera a la derecha"])
   var frame = Frame.new((smallest.map_columns(), smallest.map_rows()))
   draw(edit frame, visit, smallest)
   expect frame.text().lines().map(line => line.trim_end()) == [

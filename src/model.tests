@@ -1,77 +1,30 @@
 // Tests the whole path from Spanish to footsteps, against the plain walker and on drawn lines.
 import random
 import ./clauses
-import ./geometry { Heading, Pose }
 import ./meaning
 import ./memory
 import ./phrases
-import ./plain { Ask, Order, Walker, spanish }
 import ./puzzle { TownNumber }
-import ./samples { corrections_in, in_town_3, last_quote, sample_town }
-import ./town { Place, Town }
+import ./tests/support/comparing { check_visit, walker_at }
+import ./tests/support/draws { jumble, jumble_of, pick }
+import ./tests/support/plain { Ask, Order, spanish }
+import ./tests/support/samples { all_poses, sample_town }
+import ./tests/support/visits { corrections_in, in_town, in_town_3, last_quote, say, starting_at }
+import ./town { Place }
 import ./visit { Line, Visit }
-
-pub fn walker_at(streets: Town, pose: Pose) -> Walker {
-  Walker { streets, x: pose.spot.x, y: pose.spot.y, dx: pose.heading.dx, dy: pose.heading.dy }
-}
-
-// Checks that she stands where the plain walker does, and asks what it would.
-pub fn check_visit(visit: Visit, walker: Walker, ask: Ask?) {
-  has_right_status = if ask is none {
-    visit.status == if walker.is_by(:place(:bakery)) { :arrived } else { :listening }
-  } else if ask is some(:none_fits(parts)) {
-    (earlier, last) = (parts[..parts.size - 1].join(", "), parts[parts.size - 1])
-    named = if parts.size == 1 { last } else { "{earlier} y {last}" }
-    visit.status is :asking(_, :doubt(:none_fits(_)))
-      and visit.conversation.last() is some(:question(_, said))
-      and Place.all.any(place => said.spanish.ends_with(" {place.spanish} {named}. ¿Qué hago?"))
-  } else {
-    visit.status is :asking(_, question) and as_ask(question) == ask
-  }
-
-  if not has_right_status or walker_at(walker.streets, visit.pose) != walker {
-    told = visit.conversation.filter_map(line => if line is :directions(text) {
-      some(text)
-    } else {
-      none
-    })
-
-    panic(
-      "after {told.last_items(4)} she's at {visit.pose}, {visit.status}, but the plain walker is at {(walker.x, walker.y)}, asking {[ask]}"
-    )
-  }
-}
-
-table as_ask(question: meaning.Question) -> Ask? {
-  :which_side                 => :which_side
-  :how_far                    => :how_far
-  :straight_or_right          => :straight_or_right
-  :doubt(:which_one(_))       => :which_one
-  :doubt(:count_this_one(_))  => :count_this_one
-  :doubt(:before_or_after(_)) => :before_or_after
-  :doubt(:too_few(_, seen))   => :too_few(seen)
-  :doubt(:not_here(_))        => :not_here
-  :doubt(:no_street(_))       => :no_street
-  :doubt(:street_ends)        => :street_ends
-  _                           => none
-}
 
 test "she obeys every order as the plain walker does, from anywhere that she could stand" {
   set_time_limit(120s)
   streets = each(sample_town(), puzzle.generate(3).streets)
   orders = plain.all_orders([:cafe, :museum, :bakery])
-  for spot in town.all_spots().filter(each => streets.at(each).is_street()) {
-    for heading in Heading.all {
-      // She never stands across a street.
-      if [1, -1].all(steps => not streets.at(spot.moved(heading, steps)).is_street()) { continue }
-      start = Pose { spot, heading }
-      for order in orders {
-        var visit = Visit.new(streets, start), walker = walker_at(streets, start), ask: Ask? = none
-        visit.tell(spanish(order).0)
-        visit.finish_walking()
-        { walker = walker.obey(order) } catch reason { ask = reason }
-        expect check_visit(visit, walker, ask) succeeds
-      }
+  for start in all_poses(streets) {
+    // She never stands across a street.
+    if [1, -1].all(steps => not streets.at(start.ahead(steps).spot).is_street()) { continue }
+    for order in orders {
+      visit = starting_at(streets, start, [spanish(order).0])
+      var walker = walker_at(streets, start), ask: Ask? = none
+      { walker = walker.obey(order) } catch reason { ask = reason }
+      expect check_visit(visit, walker, ask) succeeds
     }
   }
 }
@@ -96,9 +49,7 @@ test "she ends where the plain walker does, with slips or without" (
   for (order, slips) in orders.first_items(40) {
     (good, bad) = spanish(order)
     directions = "{so_far}{if slips { bad } else { good }}. "
-    var visit = Visit.new(streets, start)
-    visit.tell(directions)
-    visit.finish_walking()
+    visit = starting_at(streets, start, [directions])
     expect visit.conversation.any(line => line is :correction(_, _)) == (has_slipped or slips)
 
     walker = walker.obey(order, counts_here) catch ask {
@@ -128,18 +79,6 @@ test "words that only put the steps in order change nothing" (orders: List<Order
       expect visit.pose == bare.pose and visit.conversation[2..] == bare.conversation[2..]
     }
   }
-}
-
-const scraps = """
-  gira|girar|sigue|toma|pasa|cruza|da|de|del|está|esta|es|media|vuelta|a|al|en|por|hasta|hacia|el|la
-  antes|después|derecha|derecho|izquierda|a la derecha|a la izquierda|recto|todo|un|dos|cuadra|calle
-  calles|esquina|final|semáforo|el café|banco|la panadería|primero|segunda|último|próxima|sí|no|aquí
-  y|,|.|llegar|por favor|mano|ahora|, entonces ,
-  """
-
-fn jumble(edit rng: random.Rng) -> Text {
-  choices = scraps.lines().flat_map(line => line.split('|').list())
-  List.filled_by(rng.between(1, 6), _ => choices[rng.below(choices.size)]).join(" ")
 }
 
 // Returns how many of the line's clauses were corrected.
@@ -190,12 +129,9 @@ test "so does one that drops commas, or takes in por último" {
 }
 
 test "she has a reply to any jumble of words" (number: TownNumber, seed: Int) {
-  puzzle.Puzzle { streets, start } = puzzle.generate(number)
-  var visit = Visit.new(streets, start), rng = random.new(seed)
+  var visit = in_town(number, []), rng = random.new(seed)
   for _ in 0..200 {
-    line = jumble(edit rng)
-    visit.tell(line)
-    visit.finish_walking()
+    say(edit visit, jumble(edit rng))
     expect visit.conversation.last() is some(:remark(_) | :question(_, _))
     if visit.status is :arrived { return }
   }
@@ -319,7 +255,7 @@ test "replies that she can't make sense of don't change where an answer takes he
     expect fumbled.status is :asking(_, _)
     for _ in 0..5 {
       var tried = copy fumbled
-      tried.tell("{["", "left "][rng.below(2)]}{jumble(edit rng)}")
+      tried.tell("{pick(edit rng, ["", "left "])}{jumble(edit rng)}")
       if tried.status is :walking { tried.advance() }
       if tried.conversation.last() is some(:question(_, said))
           and (said.spanish.starts_with("No entiendo")
@@ -328,8 +264,7 @@ test "replies that she can't make sense of don't change where an answer takes he
       }
     }
 
-    fumbled.tell(answer)
-    fumbled.finish_walking()
+    say(edit fumbled, answer)
     direct = in_town_3([directions, answer])
     expect fumbled.pose == direct.pose and fumbled.status == direct.status
     expect direct.status is :listening | :arrived
@@ -372,11 +307,10 @@ test "a good answer is never corrected, whatever is said around it" {
 test "small talk makes her ask again, and changes nothing else" (seed: Int) {
   pieces = "hola|Gracias|perdón|señora|usted|bueno|pues|vale|por favor|y|luego|entonces|ahora|"
     + "después|finalmente|por último|.|,|;|:|¡|!|¿|?|…|«|»|-|—|(|:)|'"
-  choices = pieces.split('|').list()
   var rng = random.new(seed)
   for directions in ["da media vuelta", "gira y camina una cuadra", "gira a la derecha", "left"] {
     earlier = in_town_3([directions])
-    line = List.filled_by(rng.between(1, 4), _ => choices[rng.below(choices.size)]).join(" ")
+    line = jumble_of(edit rng, pieces, most: 4)
     visit = in_town_3([directions, line])
     asked = earlier.conversation[if earlier.status is :listening { 0 } else { 2 }]
     expect visit.conversation == earlier.conversation + [:directions(line), asked]
@@ -388,7 +322,7 @@ test "small talk makes her ask again, and changes nothing else" (seed: Int) {
 // first.
 fn shuffled(edit rng: random.Rng, take parts: List<Text>) -> Text {
   rng.shuffle(edit parts)
-  parts.map(part => "{[" ", ", ", " y "][rng.below(3)]}{part}").join("").trim_prefix(" y")
+  parts.map(part => "{pick(edit rng, [" ", ", ", " y "])}{part}").join("").trim_prefix(" y")
 }
 
 // These make her ask where she stands, and no side or description answers them as a turn or a walk.
@@ -412,9 +346,9 @@ test "in any order, however they're joined, a clause's descriptions take her to 
     // Most drawn descriptions would be false, so most of these are ones that she can follow alone.
     likely = clues.filter(clue => {
       (walker.obey(:describe(place, clue, [], none, [])) is _) catch ask { ask is :which_one }
-    }) + [clues[rng.below(clues.size)]]
+    }) + [pick(edit rng, clues)]
 
-    chosen = List.filled_by(rng.between(1, 4), _ => likely[rng.below(likely.size)])
+    chosen = List.filled_by(rng.between(1, 4), _ => pick(edit rng, likely))
     sides: List<Bool?> = [none, true, false]
     for is_right in sides {
       end: plain.Walker? = walker.obey(
@@ -428,18 +362,16 @@ test "in any order, however they're joined, a clause's descriptions take her to 
       subject = "{place.gender.article} {place.spanish}"
       lines = [
         "{subject} está{shuffled(edit rng, parts)}",
-        "{shuffled(edit rng, parts)} {["está", ", verás"][rng.below(2)]} {subject}",
+        "{shuffled(edit rng, parts)} {pick(edit rng, ["está", ", verás"])} {subject}",
       ]
 
       for line in lines {
         var visit = Visit.new(streets, start)
         if idle_questions.get(rng.below(2 * idle_questions.size)) is some(unclear) {
-          visit.tell(unclear)
-          visit.finish_walking()
+          say(edit visit, unclear)
         }
 
-        visit.tell(line)
-        visit.finish_walking()
+        say(edit visit, line)
         expect (line, walker_at(streets, visit.pose)) == (line, end else walker)
         expect (visit.status is :asking(_, :doubt(_))) == (end is none)
         expect corrections_in(visit) == []
@@ -457,18 +389,16 @@ const place_scraps = """
 
 test "a jumble of descriptions is corrected only into what it means, and is quoted as typed" {
   set_time_limit(120s)
-  choices = place_scraps.lines().flat_map(line => line.split('|').list())
   openings = ["", "está ", "pasa el café que está ", "pasa el museo. es ", "es junto al museo y "]
   var rng = random.new(1), corrections = 0
   asked = in_town_3([each("da media vuelta", "gira a la izquierda. ve al café", "está aquí")])
   for _ in 0..15_000 {
-    rest = List.filled_by(rng.between(1, 6), _ => choices[rng.below(choices.size)]).join(" ")
-    line = "{openings[rng.below(openings.size)]}{rest}"
+    rest = jumble_of(edit rng, place_scraps)
+    line = "{pick(edit rng, openings)}{rest}"
     corrections += check_corrections(line)
 
     var visit = copy asked
-    visit.tell(line)
-    visit.finish_walking()
+    say(edit visit, line)
     if visit.status is :asking(_, :not_understood | :unknown_word(_)) {
       expect (line, bare_words(line).join(" ").contains(bare_words(last_quote(visit)).join(" ")))
         == (line, true)

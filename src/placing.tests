@@ -1,38 +1,9 @@
 // Says where a building is, in town 3, and checks what she does.
-import ./geometry { Pose }
-import ./samples { at, corrections_in, in_town_3, last_quote, sample_town }
-import ./visit { Visit }
 import ./speech
-
-// The park, the school and the pharmacy are then ahead on her left, and the station, the bakery and
-// the museum on her right.
-pub const between_the_cafes = at(1, 2, :east)
-
-pub fn going_east(line: Str, replies: [Str] = []) -> Visit {
-  var visit = in_town_3(["Gira a la izquierda. Gira a la izquierda. {line}"])
-  for reply in replies {
-    visit.tell(reply)
-    visit.finish_walking()
-  }
-
-  visit
-}
-
-pub fn has_arrived(visit: Visit) -> Bool {
-  visit.pose == at(5, 2, :east) and visit.status == :arrived
-}
-
-pub fn check_misses(visit: Visit, pose: Pose, missing: Str) {
-  expect visit.pose == pose and visit.status is :asking(_, _)
-  expect visit.conversation.last() is some(:question(_, said))
-    and said.spanish == "Por delante no veo {missing}. ¿Qué hago?"
-}
-
-pub fn check_not_understood(line: Str) {
-  visit = going_east(line)
-  expect visit.pose == between_the_cafes and corrections_in(visit) == []
-  expect visit.status.question() is some(:not_understood | :unknown_word(_))
-  expect last_quote(visit) == line
+import ./tests/support/samples { at, between_the_cafes }
+import ./tests/support/visits {
+  check_misses, check_not_understood, corrections_in, going_east, going_south, has_arrived,
+  in_sample_town, in_town_3,
 }
 
 test "a true description takes her to the bakery" {
@@ -278,11 +249,6 @@ test "only an está clause can be mended" {
   expect going_east("Sigue hasta el banco.", ["a la derecha"]).pose == at(2, 3, :south)
 }
 
-// She then has a café beside her, and the other café and the market ahead, all on her left.
-pub fn going_south(line: Str, replies: [Str] = []) -> Visit {
-  in_town_3(["Gira a la izquierda. {line}"[..]] + replies)
-}
-
 test "que está picks out a building to go to, pass or turn by" {
   which = each(
     "que está al lado del mercado",
@@ -326,12 +292,7 @@ test "a slip around que está is corrected" {
 }
 
 test "an answer of antes or después keeps the café that was picked out" {
-  var visit = Visit.new(sample_town(), at(1, 2, :east))
-  for line in ["Gira a la derecha en el café que está enfrente del hotel.", "después"] {
-    visit.tell(line)
-    visit.finish_walking()
-  }
-
+  visit = in_sample_town(["Gira a la derecha en el café que está enfrente del hotel.", "después"])
   expect visit.pose == at(6, 3, :south) and visit.status == :listening
 }
 

@@ -1,8 +1,11 @@
 // Who or what an "está" clause is about, in town 3.
 import random
-import ./placing { check_misses, check_not_understood, going_east, has_arrived }
-import ./plain
-import ./samples { at, corrections_in, last_quote }
+import ./tests/support/draws { pick }
+import ./tests/support/plain
+import ./tests/support/samples { at }
+import ./tests/support/visits {
+  check_misses, check_not_understood, corrections_in, going_east, has_arrived, last_quote,
+}
 import ./town { Place }
 import ./visit { Visit }
 
@@ -47,7 +50,7 @@ test "whatever is said of her is quoted as it was typed, and never corrected or 
   var rng = random.new(seed)
   places = all_whereabouts()
   for verb in ["estás", "estas", "estarás", "estaras", "quedas"] {
-    (one, other) = (places[rng.below(places.size)], places[rng.below(places.size)])
+    (one, other) = (pick(edit rng, places), pick(edit rng, places))
     for line in ["{verb} {one}", "{one} {verb}", "{one}, {verb} {other}", "{verb} {one}, {other}"] {
       // A side in front of another is a turn.
       if one is "a la derecha" | "a tu izquierda" and line.contains(",") { continue }
@@ -139,9 +142,9 @@ test "what she'll see means the same after its descriptions as right after verá
     "", "", "ahí", "usted", "a la derecha", "a tu izquierda y", ", a la derecha,", "al final",
   ]
   for object in objects {
-    opening = "{openings[rng.below(openings.size)]} {["verás", "verá"][rng.below(2)]}"
-    bearing = ["enfrente", "en frente", "al lado"][rng.below(3)]
-    said = "{between[rng.below(between.size)]} {bearing}"
+    opening = "{pick(edit rng, openings)} {pick(edit rng, ["verás", "verá"])}"
+    bearing = pick(edit rng, ["enfrente", "en frente", "al lado"])
+    said = "{pick(edit rng, between)} {bearing}"
     check_alike(going_east("{opening} {said} {object}"), going_east("{opening} {object} {said}"))
   }
 }

@@ -1,11 +1,10 @@
-import ./visit { Visit }
+import ./tests/support/samples { all_poses }
+import ./tests/support/visits { corrections_in, starting_at }
 
 fn arrives(streets: Town, start: Pose) -> Bool {
   route = routes.to_bakery(streets, start) else return false
-  var visit = Visit.new(streets, start)
-  visit.tell(route.join(" "))
-  visit.finish_walking()
-  visit.status == :arrived and not visit.conversation.any(line => line is :correction(_, _))
+  visit = starting_at(streets, start, [route.join(" ")])
+  visit.status == :arrived and corrections_in(visit) == []
 }
 
 test "a number picks a town" {
@@ -42,8 +41,8 @@ test "every town has its landmarks, can be solved, and needs more than one claus
 
 test "wherever she gets lost, there's a way on to the bakery" (number: TownNumber) {
   streets = generate(number).streets
-  for spot in town.all_spots().filter(each => streets.at(each).is_street()) {
-    expect exits(streets, spot).size >= 2
-    for heading in Heading.all { expect arrives(streets, Pose { spot, heading }) }
+  for start in all_poses(streets) {
+    expect exits(streets, start.spot).size >= 2
+    expect arrives(streets, start)
   }
 }

@@ -1,43 +1,10 @@
 // Two ways to say the same thing have to send her the same way, from anywhere in town.
 import ./clauses
-import ./geometry { Heading, Pose }
-import ./meaning { Question }
 import ./phrase_book
-import ./plain
-import ./samples { at, corrections_in, last_quote, sample_town }
-import ./town
-import ./visit { Visit }
-
-data Outcome { pose: Pose, question: Question?, is_corrected: Bool }
-
-fn outcome(start: Pose, lines: [Str]) -> Outcome {
-  var visit = Visit.new(sample_town(), start)
-  for line in lines {
-    if visit.status is :arrived { break }
-    visit.tell(line)
-    visit.finish_walking()
-  }
-
-  Outcome {
-    pose: visit.pose,
-    question: visit.status.question(),
-    is_corrected: not corrections_in(visit).is_empty(),
-  }
-}
-
-fn all_poses() -> List<Pose> {
-  town.all_spots()
-    .filter(spot => sample_town().at(spot).is_street())
-    .flat_map(spot => Heading.all.map(heading => Pose { spot, heading }))
-}
-
-fn check_same(line: Str, plainer: Str) {
-  for start in all_poses() {
-    if outcome(start, [line]) != outcome(start, [plainer]) {
-      panic("from {start}, {line} isn't the same as {plainer}")
-    }
-  }
-}
+import ./tests/support/outcomes { Outcome, check_same, outcome }
+import ./tests/support/plain
+import ./tests/support/samples { all_poses, at, sample_town }
+import ./tests/support/visits { corrections_in, last_quote, starting_at }
 
 // Returns clauses that name the noun by an ordinal, each without the noun and with it.
 fn shortened_clauses(noun: Str) -> List<(Text, Text)> {
@@ -72,7 +39,8 @@ test "an ordinal can leave out the café or the light that was just named" {
 test "an ordinal can leave out the café or the light that she asked about" {
   noun = each("café", "semáforo")
   asked = "sigue hasta el {each("", "tercer ")}{noun}"
-  for start in all_poses().filter(pose => outcome(pose, [asked]).question is not none) {
+  for start in all_poses(sample_town())
+      .filter(pose => outcome(pose, [asked]).question is not none) {
     for (short, full) in shortened_clauses(noun) {
       expect outcome(start, [asked, short]) == outcome(start, [asked, full])
     }
@@ -103,7 +71,7 @@ test "a comma or a polite word inside a turn never sends her another way" {
   for cut in 1..said.size {
     for pause in [",", ", por favor,", " señora"] {
       line = "{said[..cut].join(" ")}{pause} {said[cut..].join(" ")}"
-      for start in all_poses() {
+      for start in all_poses(sample_town()) {
         paused = outcome(start, [line])
         expect paused.pose
           == if paused.question is none { outcome(start, [turn]).pose } else { start }
@@ -129,7 +97,8 @@ test "esta and aquí mean the nearest corner, or else she asks" {
     ("cruza esta calle", "cruza la calle"),
   )
   expect check_same(this, plainer) succeeds
-  for start in all_poses().filter(pose => sample_town().at(pose.ahead(1).spot).is_street()) {
+  for start in all_poses(sample_town())
+      .filter(pose => sample_town().at(pose.ahead(1).spot).is_street()) {
     expect outcome(start, ["sigue recto y {this}"]) == outcome(start, [plainer])
     for verb in ["cruza", "sigue hasta"] {
       sided = outcome(start, ["{verb} esta calle {side}"])
@@ -161,7 +130,7 @@ test "where después could be then or after, she does none of the clause" {
     "gira a la derecha, después la esquina",
     "gira a la derecha después dos cuadras",
   )
-  for start in all_poses() {
+  for start in all_poses(sample_town()) {
     expect outcome(start, [line])
       == Outcome { pose: start, question: :not_understood, is_corrected: false }
   }
@@ -200,7 +169,7 @@ test "a word that puts the steps in order changes nothing, wherever it's put" {
 test "she never walks a number that stands by itself before a command" {
   number = "{each("1", "uno", "2", "dos")}{each(".", ":", ",")}"
   for (verb, rest) in commands {
-    for start in all_poses() {
+    for start in all_poses(sample_town()) {
       expect outcome(start, ["{number} {verb} {rest}"]).pose == start
     }
   }
@@ -220,7 +189,7 @@ test "a real word that looks like one of hers is never corrected, or walked as t
     "está justo al hotel",
     "entra el café y el hotel",
   )
-  for start in all_poses() {
+  for start in all_poses(sample_town()) {
     heard = outcome(start, [line])
     expect heard.pose == start and not heard.is_corrected
     expect heard.question is some(:unknown_word(_))
@@ -249,7 +218,7 @@ test "any two sentences of the phrase book are read the same, however they're jo
 test "past a building, any order means the same with sigue recto before it as without" {
   set_time_limit(120s)
   passing = "pasa {each("el próximo café", "el banco", "la farmacia")}"
-  starts = all_poses().filter(pose => outcome(pose, [passing]).question is none)
+  starts = all_poses(sample_town()).filter(pose => outcome(pose, [passing]).question is none)
   for order in plain.all_orders([:cafe]).filter(each => each is not :turn_around) {
     onward = "sigue recto y {plain.spanish(order).0}"
 
@@ -323,9 +292,7 @@ test "a place that could belong to either of two turns is quoted with both, and 
   for place in places_to_turn {
     for side in ["a la izquierda", "a mano derecha", "al izquierda", "por favor, a la derecha"] {
       unclear = "{turn}, {place}, {side}"
-      var visit = Visit.new(sample_town(), start)
-      visit.tell("camina una cuadra, {unclear}, camina una cuadra")
-      visit.finish_walking()
+      visit = starting_at(sample_town(), start, ["camina una cuadra, {unclear}, camina una cuadra"])
       expect visit.pose == start.ahead(1) and visit.status.question() == :not_understood
       expect last_quote(visit) == unclear and corrections_in(visit) == []
     }

@@ -1,15 +1,16 @@
 // Leaves out the landmark of "enfrente" and "al lado", in town 3, and checks what she does.
 import random
-import ./geometry { Heading, Pose }
-import ./model { check_visit, walker_at }
-import ./plain { Ask, Order }
 import ./puzzle
-import ./town { Place }
-import ./placing {
-  between_the_cafes, check_misses, check_not_understood, going_east, going_south, has_arrived,
-}
-import ./samples { at, corrections_in, in_town, last_quote }
 import ./speech
+import ./tests/support/comparing { check_visit, walker_at }
+import ./tests/support/draws { pick }
+import ./tests/support/plain { Ask, Order }
+import ./tests/support/samples { all_poses, at, between_the_cafes }
+import ./tests/support/visits {
+  check_misses, check_not_understood, corrections_in, going_east, going_south, has_arrived, in_town,
+  last_quote, starting_at,
+}
+import ./town { Place }
 import ./visit { Visit }
 
 test "a lone enfrente or al lado refers to the building that was just mentioned" {
@@ -223,10 +224,10 @@ test "the order of a clause's descriptions never changes where a later one takes
   clues = plain.all_clues(places).map(clue => plain.phrase_for(clue))
   subjects = ["", "la panadería", "la estación", "el parque", "la escuela"]
   for _ in 0..20 {
-    var parts = List.filled_by(rng.between(2, 3), _ => clues[rng.below(clues.size)])
-    opening = "Sigue hasta el parque. {subjects[rng.below(subjects.size)]} está"
-    lone = ["enfrente", "al lado"][rng.below(2)]
-    reply = [lone, "{subjects[rng.below(subjects.size)]} está {lone}"][rng.below(2)]
+    var parts = List.filled_by(rng.between(2, 3), _ => pick(edit rng, clues))
+    opening = "Sigue hasta el parque. {pick(edit rng, subjects)} está"
+    lone = pick(edit rng, ["enfrente", "al lado"])
+    reply = pick(edit rng, [lone, "{pick(edit rng, subjects)} está {lone}"])
     visit = going_east("{opening} {parts.join(", ")}. Camina una cuadra.", [reply])
     parts.reverse()
     swapped = going_east("{opening} {parts.join(" y ")}. Camina una cuadra.", [reply])
@@ -271,31 +272,28 @@ test "from anywhere, after any order about a café, she goes by the one that it 
   streets = puzzle.generate(each(3, 91)).streets
   orders = plain.all_orders([:cafe, :hotel, :market])
   var rng = random.new(1), checked = 0
-  for spot in town.all_spots().filter(each => streets.at(each).is_street()) {
-    for start in Heading.all.map(heading => Pose { spot, heading }) {
-      walker = walker_at(streets, start)
-      for order in orders {
-        cafe = walker.cafe_in(order) catch _ { continue } else continue
-        turns = rng.below(2) == 0
-        var there = walker.obey(order) catch _ { continue }
-        if turns { there = there.obey(:turn_around) }
+  for start in all_poses(streets) {
+    walker = walker_at(streets, start)
+    for order in orders {
+      cafe = walker.cafe_in(order) catch _ { continue } else continue
+      turns = rng.below(2) == 0
+      var there = walker.obey(order) catch _ { continue }
+      if turns { there = there.obey(:turn_around) }
 
-        // Try the buildings that are by either café.
-        for place in Place.all.filter(each => each != :cafe) {
-          for (lone, neighbor) in [
-            ("enfrente", plain.Neighbor.opposite(:cafe)),
-            ("al lado", :next_to(:cafe)),
-          ] {
-            described = Order.describe(place, :by(neighbor), [], none, [])
-            _ = there.obey(described) catch _ { continue }
-            var visit = Visit.new(streets, start), end = copy there, ask: Ask? = none
-            opening = "{plain.spanish(order).0}{if turns { ". da media vuelta" } else { "" }}"
-            visit.tell("{opening}. {place.gender.article} {place.spanish} está {lone}")
-            visit.finish_walking()
-            { end = there.obey_by(described, cafe) } catch reason { ask = reason }
-            check_visit(visit, end, ask)
-            checked += 1
-          }
+      // Try the buildings that are by either café.
+      for place in Place.all.filter(each => each != :cafe) {
+        for (lone, neighbor) in [
+          ("enfrente", plain.Neighbor.opposite(:cafe)),
+          ("al lado", :next_to(:cafe)),
+        ] {
+          described = Order.describe(place, :by(neighbor), [], none, [])
+          _ = there.obey(described) catch _ { continue }
+          var end = copy there, ask: Ask? = none
+          opening = "{plain.spanish(order).0}{if turns { ". da media vuelta" } else { "" }}"
+          line = "{opening}. {place.gender.article} {place.spanish} está {lone}"
+          { end = there.obey_by(described, cafe) } catch reason { ask = reason }
+          check_visit(starting_at(streets, start, [line]), end, ask)
+          checked += 1
         }
       }
     }

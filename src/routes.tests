@@ -1,6 +1,6 @@
 import ./geometry { Spot }
 import ./phrase_book
-import ./samples { at, sample_town }
+import ./tests/support/samples { at, sample_town }
 
 test "it finds a short route from the way that she faces" {
   expect to_bakery(sample_town(), at(1, 2, :east)) == ["Está a la izquierda."]

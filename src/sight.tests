@@ -1,4 +1,4 @@
-import ./samples { at, sample_town }
+import ./tests/support/samples { at, sample_town }
 
 fn steps_to_each(pose: Pose, feature: Feature) -> List<Size> {
   view = look(sample_town(), pose)

@@ -1,5 +1,5 @@
 import ./geometry { Offset }
-import ./samples { at, sample_town }
+import ./tests/support/samples { at, sample_town }
 
 test "her questions agree in gender and number" {
   expect doubting(:which_one(:building(:cafe))).spanish

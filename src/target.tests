@@ -1,5 +1,5 @@
 import ./geometry { Pose }
-import ./samples { at, sample_town }
+import ./tests/support/samples { at, sample_town }
 
 fn steps_to(pose: Pose, feature: Feature, pick: Pick) -> Size {
   find(pose, Target { feature, pick })

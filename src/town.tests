@@ -1,4 +1,4 @@
-import ./samples { sample_town }
+import ./tests/support/samples { sample_town }
 
 test "there's nowhere to walk beyond the edge of town" {
   (x, y) = each((-1, 0), (0, -1), (width, 0), (0, height))

@@ -1,5 +1,5 @@
 // A Session runs the view with no terminal.
-import ./samples { at, sample_town }
+import ./tests/support/samples { at, sample_town }
 import ./visit { Visit }
 
 type Screen { app: App, session: ui.Session }

@@ -1,15 +1,5 @@
-import ./samples { at, corrections_in, in_town_3, last_quote, sample_town }
-
-// She starts between the bank and the church, facing east.
-fn after(lines: [Str]) -> Visit {
-  var visit = Visit.new(sample_town(), at(1, 2, :east))
-  for line in lines {
-    visit.tell(line)
-    visit.finish_walking()
-  }
-
-  visit
-}
+import ./tests/support/samples { at }
+import ./tests/support/visits { corrections_in, in_sample_town, in_town_3, last_quote }
 
 test "any directions that end at the bakery succeed" {
   directions = each(
@@ -21,28 +11,30 @@ test "any directions that end at the bakery succeed" {
     "Pasa la panadería, da media vuelta y ahí está.",
     "Da media vuelta, a la izquierda, al final a la izquierda y toma la última a la izquierda. Está a la izquierda.",
   )
-  visit = after([directions])
+  visit = in_sample_town([directions])
   expect visit.status == :arrived
   expect visit.conversation
     == [:remark(speech.greeting()), :directions(directions), :remark(speech.thanks())]
 }
 
 test "walking past the bakery, or only to its corner, isn't arriving" {
-  visit = after([each("sigue hasta el final", "camina tres cuadras")])
+  visit = in_sample_town([each("sigue hasta el final", "camina tres cuadras")])
   expect visit.status == :listening and visit.conversation.last() == :remark(speech.almost_there())
 }
 
 test "a mistake of meaning takes her somewhere else, and she goes on from there" {
-  lost = after(["toma la segunda a la derecha"])
+  lost = in_sample_town(["toma la segunda a la derecha"])
   expect lost.pose == at(6, 3, :south)
   expect lost.conversation.last() is some(:remark(said))
     and said.spanish == "Estoy entre la farmacia y el café. ¿Y ahora?"
-  expect after(["toma la segunda a la derecha", "da media vuelta y está a la derecha"]).status
-    == :arrived
+  expect in_sample_town([
+    "toma la segunda a la derecha",
+    "da media vuelta y está a la derecha",
+  ]).status == :arrived
 }
 
 test "slips are corrected, and don't stop her" {
-  visit = after(["tomar el segundo calle a la izqierda"])
+  visit = in_sample_town(["tomar el segundo calle a la izqierda"])
   expect visit.status == :arrived
   expect visit.conversation[2] == :correction("toma la segunda calle a la izquierda", [
     :command("toma"),
@@ -52,29 +44,30 @@ test "slips are corrected, and don't stop her" {
 }
 
 test "nonsense isn't corrected" {
-  expect not after(["no girar a la derecha"]).conversation.any(line => line is :correction(_, _))
+  expect not in_sample_town(["no girar a la derecha"]).conversation
+    .any(line => line is :correction(_, _))
 }
 
 test "she follows the clauses before an impossible one, and none after it" {
-  visit = after(["camina dos cuadras, gira a la izquierda y camina una cuadra"])
+  visit = in_sample_town(["camina dos cuadras, gira a la izquierda y camina una cuadra"])
   expect visit.pose == at(4, 2, :east)
   expect visit.status is :asking(_, :doubt(:no_street(:left)))
 }
 
 test "she doesn't set out on more blocks than there are" {
-  visit = after([each("camina cinco cuadras", "camina 9223372036854775807 cuadras")])
+  visit = in_sample_town([each("camina cinco cuadras", "camina 9223372036854775807 cuadras")])
   expect visit.pose == at(1, 2, :east)
   expect visit.status is :asking(_, :doubt(:too_few(:corner, 4)))
 }
 
 test "new directions replace those that she stopped in" {
-  visit = after(["gira y camina una cuadra", "camina dos cuadras"])
+  visit = in_sample_town(["gira y camina una cuadra", "camina dos cuadras"])
   expect visit.pose == at(4, 2, :east) and visit.status == :listening
 }
 
 fn check_answer(directions: Str, question: Question, answer: Str, end: Pose) {
-  expect after([directions]).status is :asking(_, asked) and asked == question
-  answered = after([directions, answer])
+  expect in_sample_town([directions]).status is :asking(_, asked) and asked == question
+  answered = in_sample_town([directions, answer])
   expect answered.pose == end and answered.status is :listening | :arrived
 }
 
@@ -126,15 +119,16 @@ test "a yes or a no says whether the street that she's at counts" {
 }
 
 test "a reply about something else isn't taken as the answer" {
-  expect after(["sigue hasta el café", "hasta el segundo semáforo"]).pose == at(6, 2, :east)
-  expect after(["sigue recto y gira a la derecha", "la primera a la izquierda"]).pose
+  expect in_sample_town(["sigue hasta el café", "hasta el segundo semáforo"]).pose
+    == at(6, 2, :east)
+  expect in_sample_town(["sigue recto y gira a la derecha", "la primera a la izquierda"]).pose
     == at(2, 1, :north)
-  expect after(["gira", "{each("no", "sí")}, camina una cuadra"]).pose == at(2, 2, :east)
+  expect in_sample_town(["gira", "{each("no", "sí")}, camina una cuadra"]).pose == at(2, 2, :east)
 }
 
 test "told to go straight and cross, she crosses the street that she's at" {
   crossing = each("cruza la calle", "pasa esta esquina")
-  expect after(["camina dos cuadras", "sigue recto y {crossing}"]).pose == at(5, 2, :east)
+  expect in_sample_town(["camina dos cuadras", "sigue recto y {crossing}"]).pose == at(5, 2, :east)
 }
 
 test "por último means finally" {
@@ -262,19 +256,19 @@ test "a correction keeps the comma that she needs after a bare number" {
 
 test "the corner past a building counts only for the next clause of the same directions" {
   (passing, turning) = ("pasa el banco", "toma la primera a la izquierda")
-  expect after(["{passing}. {turning}"]).pose == at(2, 1, :north)
-  expect after([passing, turning]).status is :asking(_, :doubt(:count_this_one(_)))
-  expect after(["{passing}. da media vuelta. da media vuelta. {turning}"]).status
+  expect in_sample_town(["{passing}. {turning}"]).pose == at(2, 1, :north)
+  expect in_sample_town([passing, turning]).status is :asking(_, :doubt(:count_this_one(_)))
+  expect in_sample_town(["{passing}. da media vuelta. da media vuelta. {turning}"]).status
     is :asking(_, :doubt(:count_this_one(_)))
 }
 
 test "once derecha is settled as a turn, the next turn is at the nearest corner" {
-  visit = after(["cruza la calle. sigue derecha y gira a la izquierda", "a la derecha"])
+  visit = in_sample_town(["cruza la calle. sigue derecha y gira a la izquierda", "a la derecha"])
   expect visit.pose == at(4, 3, :south) and visit.status is :asking(_, :doubt(:no_street(:left)))
 }
 
 test "an answer of todo derecho doesn't take her past the distance that she was given" {
-  visit = after(["sigue derecha una cuadra", "todo derecho y gira a la izquierda"])
+  visit = in_sample_town(["sigue derecha una cuadra", "todo derecho y gira a la izquierda"])
   expect visit.pose == at(2, 1, :north) and visit.status == :listening
 }
 
@@ -284,11 +278,11 @@ test "once it's settled that she goes straight, the next clause can say how far"
     ("sigue derecha y toma la segunda a la izquierda", "todo derecho"),
     ("sigue derecha", "todo derecho y toma la segunda a la izquierda"),
   )
-  expect after([directions, answer]).pose == at(6, 1, :north)
+  expect in_sample_town([directions, answer]).pose == at(6, 1, :north)
 }
 
 test "a clause that was replaced no longer says how far" {
-  visit = after(["sigue derecha y gira a la izquierda", "todo derecho y da media vuelta"])
+  visit = in_sample_town(["sigue derecha y gira a la izquierda", "todo derecho y da media vuelta"])
   expect visit.pose == at(1, 2, :east) and visit.status is :asking(_, :how_far)
 }
 
@@ -305,21 +299,21 @@ test "a comma or a polite word doesn't hide an answer of one word" {
     ", y da media vuelta",
     ", luego da media vuelta",
   )
-  visit = after(["{directions}. da media vuelta", "{each("", "pues, ")}{answer}{rest}"])
+  visit = in_sample_town(["{directions}. da media vuelta", "{each("", "pues, ")}{answer}{rest}"])
   expect visit.pose == end and visit.status == :listening
 }
 
 test "before a command, those words still only put the steps in order" {
   opening =
     "{each("después", "primero")}{each(",", ", por favor,", ", entonces,", ", por último,")}"
-  visit = after(["gira a la derecha en el hotel", "{opening} camina una cuadra"])
+  visit = in_sample_town(["gira a la derecha en el hotel", "{opening} camina una cuadra"])
   expect visit.pose == at(2, 2, :east) and visit.status == :listening
 }
 
 test "an opening sí or no doesn't hide the answer behind it" {
   directions = "Gira. Gira a la izquierda. Está a la derecha."
   expect in_town_3([directions, "Sí, a la izquierda"]).status == :arrived
-  expect after(["sigue hasta el café", "No, el segundo"]).pose == at(5, 2, :east)
+  expect in_sample_town(["sigue hasta el café", "No, el segundo"]).pose == at(5, 2, :east)
 }
 
 test "asked which café, she doesn't take el segundo for a street" {
@@ -348,7 +342,7 @@ test "she doesn't turn around for a da vuelta whose side comes after a comma" {
 }
 
 test "an answer doesn't overwrite the side that the clause gave" {
-  visit = after(["cruza la calle. sigue derecha, a la izquierda"])
+  visit = in_sample_town(["cruza la calle. sigue derecha, a la izquierda"])
   expect visit.pose == at(3, 2, :east) and visit.status is :asking(_, :not_understood)
 }
 
@@ -358,9 +352,9 @@ test "she doesn't walk past this corner to turn at another" {
     "toma esta calle a la derecha",
     "gira aquí a la derecha",
   )
-  expect after(["camina dos cuadras", "sigue recto y {turn}"]).pose == at(4, 3, :south)
+  expect in_sample_town(["camina dos cuadras", "sigue recto y {turn}"]).pose == at(4, 3, :south)
 
-  blocked = after(["camina dos cuadras", "toma esta calle a la izquierda"])
+  blocked = in_sample_town(["camina dos cuadras", "toma esta calle a la izquierda"])
   expect blocked.pose == at(4, 2, :east) and blocked.status is :asking(_, :doubt(:no_street(:left)))
 }
 
@@ -503,7 +497,7 @@ test "está aquí doesn't send her to a building that's further on" {
 }
 
 test "she asks about the side if the building is here, but on her other side" {
-  visit = after(["camina tres cuadras. está aquí, a la derecha"])
+  visit = in_sample_town(["camina tres cuadras. está aquí, a la derecha"])
   expect visit.pose == at(6, 2, :east)
   expect visit.status.question() == :doubt(:too_few(:building_on(:bakery, :right), 0))
 }
@@ -511,7 +505,7 @@ test "she asks about the side if the building is here, but on her other side" {
 test "aquí is just as literal in an answer" {
   (directions, answer) =
     each(("la panadería está", "aquí, a la izquierda"), ("ahí está el café", "el segundo, acá"))
-  visit = after([directions, answer])
+  visit = in_sample_town([directions, answer])
   expect visit.pose == at(1, 2, :east) and visit.status is :asking(_, :doubt(_))
 }
 

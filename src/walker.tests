@@ -1,4 +1,4 @@
-import ./samples { at, sample_town }
+import ./tests/support/samples { at, sample_town }
 import ./sight { Feature }
 import ./target { Pick }
 

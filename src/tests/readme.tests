@@ -1,6 +1,7 @@
 // README.md's examples run as shown.
-import ../samples { at, corrections_in, in_town_3 }
 import ../visit { Line }
+import ./support/samples { at }
+import ./support/visits { corrections_in, in_town_3 }
 
 fn as_shown(line: Line) -> Text {
   match line {

@@ -1,7 +1,7 @@
 // A plain walker, written from NOTES.md, and the Spanish for its orders. It reads no Spanish, and
 // uses nothing of the program's but the town's tiles and the places' names.
-import ./geometry { Spot }
-import ./town { Place, Tile, Town }
+import ../../geometry { Spot }
+import ../../town { Place, Tile, Town }
 
 pub type Few = Int where 1 <= it <= 4
 pub type Ordinal = nth(Few) | next | last

@@ -1,8 +1,6 @@
-// Towns for tests, which are small enough to check a route by eye.
-import ./geometry { Heading, Pose, Spot }
-import ./puzzle
-import ./town { Tile, Town }
-import ./visit { Line, Visit }
+// A town that's small enough to check a route by eye, and where she can stand in a town.
+import ../../geometry { Heading, Pose, Spot }
+import ../../town { Tile, Town }
 
 // The letters are the places' Spanish initials, and * is a traffic light.
 const sample_map = [
@@ -38,25 +36,13 @@ pub fn sample_town() -> Town {
 
 pub fn at(x: Int, y: Int, heading: Heading) -> Pose { Pose { spot: Spot { x, y }, heading } }
 
-// README.md has this town's map. She starts at (1, 0), facing west.
-pub fn in_town_3(lines: [Str]) -> Visit { in_town(3, lines) }
+// In town 3, a café, the park, the school and the pharmacy are then on her left. The other café,
+// the station, the bakery and the museum are on her right.
+pub const between_the_cafes = at(1, 2, :east)
 
-pub fn in_town(number: puzzle.TownNumber, lines: [Str]) -> Visit {
-  puzzle.Puzzle { streets, start } = puzzle.generate(number)
-  var visit = Visit.new(streets, start)
-  for line in lines {
-    visit.tell(line)
-    visit.finish_walking()
-  }
-
-  visit
-}
-
-pub fn corrections_in(visit: Visit) -> List<Line> {
-  visit.conversation.filter(line => line is :correction(_, _))
-}
-
-pub fn last_quote(visit: Visit) -> Text {
-  some(:question(quote, _)) = visit.conversation.last() else panic("she didn't ask")
-  quote
+// This includes the poses that face across a street.
+pub fn all_poses(streets: Town) -> List<Pose> {
+  town.all_spots()
+    .filter(spot => streets.at(spot).is_street())
+    .flat_map(spot => Heading.all.map(heading => Pose { spot, heading }))
 }
