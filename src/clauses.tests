@@ -44,7 +44,7 @@ test "a slip in por último is corrected with the clause beside it" {
   expect split("por ultimo") == ""
 }
 
-test "an ordinal that names a street still does" {
+test "an ordinal that names a street isn't taken for por último or a step's number" {
   expect split("gira por {each("última", "la última", "el último")} a la derecha")
     == "gira por la última a la derecha"
   expect split("{each("segunda", "el segundo")}, gira") == "la segunda gira"

@@ -392,7 +392,7 @@ test "through questions and answers, she keeps step with the plain walker" (
   expect converse(number, seed) succeeds
 }
 
-test "that holds after every kind of short answer" {
+test "she keeps step with the plain walker after every kind of short answer" {
   set_time_limit(120s)
   var answered = List<Ask>()
   for number in 1..=400 { answered.append(converse(number, number)) }

@@ -48,7 +48,7 @@ fn check_anywhere(pieces: Str) {
   }
 }
 
-test "between any two phrases of any order, good or bad, they change nothing" {
+test "ahora and entonces change nothing between any two phrases of any order, good or bad" {
   set_time_limit(120s)
   for order in plain.all_orders([:cafe, :bakery]) {
     (good, bad) = plain.spanish(order)
@@ -58,7 +58,7 @@ test "between any two phrases of any order, good or bad, they change nothing" {
   }
 }
 
-test "nor do they in other word orders, or next to other clauses" {
+test "ahora and entonces change nothing in other word orders, or next to other clauses" {
   opening = each(
     "",
     "pasa el museo y ",
@@ -92,12 +92,12 @@ test "nor do they in other word orders, or next to other clauses" {
   }
 }
 
-test "in front of the verb too, the order of a clause's parts doesn't matter" {
+test "ahora and entonces change nothing between parts in front of the verb, in any order" {
   (one, other) = each(("a la derecha", "al final"), ("al final", "a la derecha"))
   check_anywhere("{one}|{other}|{each("", "antes del museo y a dos cuadras|")}está|el banco")
 }
 
-test "between two whole clauses, they still mean then" {
+test "between two whole clauses, ahora and entonces mean then" {
   firsts = [
     "gira a la derecha",
     "a la izquierda",
@@ -134,12 +134,12 @@ test "between two whole clauses, they still mean then" {
   }
 }
 
-test "so they do before a last ahí, after a walk" {
+test "entonces means then between a walk and a last ahí" {
   walk = each("pasa el parque", "camina dos cuadras", "dos cuadras", "sigue recto")
   expect going_east("{walk}, entonces ahí").status == :arrived
 }
 
-test "a short answer in front of them is still one" {
+test "a short answer in front of entonces is still an answer" {
   (line, answer, rest) = each(
     ("Gira.", "a la derecha", "verás el banco al final"),
     ("Sigue recto.", "al final", "gira a la derecha"),
@@ -151,7 +151,7 @@ test "a short answer in front of them is still one" {
   expect visit.pose == going_east(line, ["{answer}. {rest}"]).pose
 }
 
-test "they may come between the parts of a short answer about where a building is" {
+test "ahora and entonces may come between the parts of an answer about where a building is" {
   reply = each("a la derecha, entonces, en la esquina", "enfrente del parque ahora a la derecha")
   visit = going_east("La estación está a la izquierda. Gira a la derecha.", [reply])
   expect visit.pose == at(4, 3, :south) and visit.status == :arrived

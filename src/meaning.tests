@@ -8,7 +8,7 @@ fn the(feature: Feature, pick: Pick = :only) -> Target { Target { feature, pick 
 
 const bakery_here = Target { feature: :building(:bakery), pick: :only, is_here: true }
 
-test "going" {
+test "a walk is a distance or a goal" {
   expect meanings(
     each(
       "camina dos cuadras",
@@ -23,7 +23,7 @@ test "going" {
   expect meanings("sigue hasta el café a la izquierda") == [:go_to(the(:building_on(:cafe, :left)))]
 }
 
-test "turning" {
+test "a turn has a side and a corner" {
   expect meanings(each("gira a la izquierda", "a la izquierda", "en la esquina ve a la izquierda"))
     == [:turn(:left, :at, the(:corner, :from_here(1)))]
   expect meanings(each("toma la segunda a la derecha", "gira a la derecha en la segunda calle"))
@@ -37,7 +37,7 @@ test "turning" {
   expect meanings("da media vuelta") == [:turn_around]
 }
 
-test "passing and pointing" {
+test "cruza and pasa go past a thing, and está goes to a building" {
   expect meanings(each("cruza la calle", "cruza por calle", "cruza por la calle"))
     == [:go_past(the(:corner, :from_here(1)))]
   expect meanings("cruza dos calles") == [:go_past(the(:corner, :nth(2)))]

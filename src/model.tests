@@ -117,7 +117,7 @@ test "a correction needs no correcting, and means what was typed" {
   expect corrections > 1000
 }
 
-test "so does one that drops commas, or takes in por último" {
+test "a correction that drops commas or takes in por último still means what was typed" {
   var rng = random.new(1), corrections = 0
   for _ in 0..10_000 {
     pieces = jumble(edit rng).words().list().first_items(2).join(", ")

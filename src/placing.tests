@@ -58,7 +58,7 @@ test "a false side that comes first is the one that she names" {
   check_misses(visit, between_the_cafes, "ninguna panadería a mi izquierda")
 }
 
-test "the building itself can't be behind her" {
+test "a building that's described can't be behind her" {
   visit = going_east("Camina tres cuadras. Está al lado del museo.")
   check_misses(visit, at(6, 2, :east), "ninguna panadería al lado del museo")
 }
@@ -68,7 +68,7 @@ test "a false description gets no thanks, even beside the bakery" {
   check_misses(visit, at(5, 2, :east), "ninguna panadería al lado de la escuela")
 }
 
-test "aquí still limits how far she goes" {
+test "aquí limits how far she goes for a description" {
   line = each("Está aquí, enfrente de la escuela.", "Está enfrente de la escuela, aquí.")
   far = going_east(line)
   expect far.pose == between_the_cafes
@@ -83,7 +83,7 @@ test "if both cafés fit, she asks which" {
   expect visit.pose == at(0, 3, :south) and visit.status == :listening
 }
 
-test "she asks even if they face each other, and then takes either ordinal" {
+test "she asks which café even if they face each other, and then takes either ordinal" {
   line = "El café está enfrente del café. Camina una cuadra."
   expect going_east(line).status.question() == :doubt(:which_one(:building(:cafe)))
   visit = going_east(line, [each("el primero", "el segundo", "el último")])
@@ -175,7 +175,7 @@ test "a place between commas goes with a following turn that can take it" {
   expect visit.pose == at(4, 3, :south) and visit.status == :arrived
 }
 
-test "it stays with está if the turn can't take it" {
+test "a place between commas stays with está if the turn can't take it" {
   (place, turn) = each(
     ("enfrente del parque", "gira a la derecha"),
     ("enfrente del parque", "a la derecha"),
@@ -197,13 +197,13 @@ test "a turn with no verb can come before a description" {
   expect has_arrived(visit)
 }
 
-test "a true description mends a false one, without a step if she's there" {
+test "a true description in an answer replaces a false one, without a step if she's there" {
   visit =
     going_east("Sigue hasta la escuela. Está al lado de la escuela.", ["enfrente de la escuela"])
   expect has_arrived(visit)
 }
 
-test "a side or descriptions replace all that was said, and she carries on" {
+test "an answer of a side or descriptions replaces all that está said, and she carries on" {
   wrong = each("a la izquierda", "aquí", "a la izquierda, al lado del banco", "recto, al final")
   reply = each(
     "a la derecha",
@@ -218,7 +218,7 @@ test "a side or descriptions replace all that was said, and she carries on" {
   expect visit.pose == at(4, 3, :south) and visit.status == :arrived and corrections_in(visit) == []
 }
 
-test "a mend may be false too, and the clauses behind it still wait" {
+test "an answer's description may be false too, and the clauses behind it still wait" {
   (line, replies) = (
     "La estación está a la izquierda. Gira a la derecha.",
     ["al final", "cerca del café", "aquí, a la derecha", "junto el café"],
@@ -235,17 +235,17 @@ test "a mend may be false too, and the clauses behind it still wait" {
   expect corrections_in(visit) is [:correction(wording, _)] and wording.ends_with("… junto al café")
 }
 
-test "a bare aquí is mended as está aquí is" {
+test "a side answers her question about a bare aquí, as it does about está aquí" {
   expect has_arrived(going_east("Aquí.", ["a la derecha"]))
 }
 
-test "a turn with a verb, or a street of its own, is still new directions" {
+test "when nothing fits está, a turn with a verb or a street of its own is new directions" {
   turn = each("gira a la derecha", "ve a la derecha", "la primera a la derecha")
   visit = going_east("La estación está a la izquierda. Da media vuelta.", [turn])
   expect visit.pose == at(2, 3, :south) and visit.status == :listening
 }
 
-test "only an está clause can be mended" {
+test "a bare side is a turn if it wasn't an está clause that nothing fitted" {
   expect going_east("Sigue hasta el banco.", ["a la derecha"]).pose == at(2, 3, :south)
 }
 
@@ -296,7 +296,7 @@ test "an answer of antes or después keeps the café that was picked out" {
   expect visit.pose == at(6, 3, :south) and visit.status == :listening
 }
 
-test "a mend replaces que está too" {
+test "a description in an answer replaces que está too" {
   visit = going_south("El café que está junto al banco está a la izquierda.", ["junto al mercado"])
   expect visit.pose == at(0, 3, :south) and visit.status == :listening
 }
@@ -341,7 +341,7 @@ test "if a part is true of the other café, she names the parts before it too" {
     == :arrived
 }
 
-test "an ordinal and aquí are among those parts" {
+test "if a part is true of the other café, she names an ordinal and aquí too" {
   (line, missing) = each(
     ("El segundo café está antes del café.", "que sea el segundo y esté antes del café"),
     ("El último café está antes del café.", "que sea el último y esté antes del café"),
@@ -391,7 +391,7 @@ test "after y, a turn keeps its place and its side" {
   expect visit.pose == at(4, 3, :south) and visit.status == :arrived
 }
 
-test "so does one after an está that has no side" {
+test "a turn after y keeps its side even if the está before it has none" {
   turn = each(
     "gira a la derecha",
     "a la derecha, gira",
@@ -409,7 +409,7 @@ test "after y, a second está keeps its description and its side" {
   expect has_arrived(going_east("El parque está al lado del café y {rest} la panadería."))
 }
 
-test "but if it has one of its own, what y joined stays with the first" {
+test "what y joined stays with the first está if the second says where its own building is" {
   rest = each("está a la derecha", "la panadería está junto al museo")
   expect has_arrived(going_east("El parque está a la izquierda y antes de la escuela, {rest}."))
 }
@@ -435,7 +435,7 @@ test "y joins the parts of a short answer too" {
   expect visit.pose == at(4, 3, :south) and visit.status == :arrived and corrections_in(visit) == []
 }
 
-test "it joins nothing in a reply to any other question" {
+test "y joins nothing in an answer that isn't about where a building is" {
   expect going_east("Gira.", ["a la derecha y al final"]).pose == at(2, 6, :south)
 }
 
@@ -450,7 +450,7 @@ test "y joins descriptions in front of the verb" {
   expect has_arrived(visit) and visit.conversation[2..] == [:remark(speech.thanks())]
 }
 
-test "it does so even if the first part could be an instruction" {
+test "y joins descriptions in front of the verb even if the first could be an instruction" {
   expect has_arrived(going_east("A la derecha y enfrente de la escuela está la panadería."))
 
   museum = going_east("Al final y enfrente de la farmacia está el museo.")
@@ -460,13 +460,13 @@ test "it does so even if the first part could be an instruction" {
   check_misses(false_one, between_the_cafes, "ninguna panadería al final de la calle")
 }
 
-test "or if it could mend an está clause" {
+test "y joins descriptions in front of the verb even if the first could be a short answer" {
   reply = "Enfrente de la escuela y al lado de la farmacia está la panadería."
   visit = going_east("Está a la izquierda.", [reply])
   check_misses(visit, between_the_cafes, "ninguna panadería al lado de la farmacia")
 }
 
-test "an ahí in front of either part makes no difference" {
+test "y joins two parts in front of the verb even if one opens with ahí" {
   parts =
     each("A la derecha y ahí enfrente de la escuela", "Ahí enfrente de la escuela y a la derecha")
   expect has_arrived(going_east("{parts} está la panadería."))
@@ -475,7 +475,7 @@ test "an ahí in front of either part makes no difference" {
   expect going_east("A la derecha y ahí está el banco.").pose == at(2, 5, :south)
 }
 
-test "an answer about a turn stays an answer, and a turn with a verb stays a turn" {
+test "before y and an está, an answer stays an answer and a turn with a verb stays a turn" {
   (line, replies) = each<(Str, List<Str>)>(
     ("Gira.", ["A la derecha y al final está el banco."]),
     ("Gira a la derecha y al final está el banco.", []),
@@ -484,7 +484,7 @@ test "an answer about a turn stays an answer, and a turn with a verb stays a tur
   expect visit.pose == at(2, 5, :south) and visit.status == :listening
 }
 
-test "a side in front of that y is a turn only if the clause has another, or she asked" {
+test "a side before y and an está is a turn only if the clause has another, or she asked" {
   opening = "Pasa la estación, luego a la derecha y antes de la iglesia está la panadería"
   check_misses(going_east(opening), at(4, 2, :east), "ninguna panadería antes de la iglesia")
   expect going_east("{opening} a la izquierda").pose == at(4, 3, :south)

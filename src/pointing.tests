@@ -28,7 +28,7 @@ test "estás and estarás say where she is, which she doesn't understand" {
   expect last_quote(visit) == quote and corrections_in(visit) == []
 }
 
-test "with a building for their subject, they're slips" {
+test "with a building for their subject, estás and estarás are slips" {
   (line, correct) = each(
     ("La panadería estás a la derecha.", "la panadería está a la derecha"),
     ("A la derecha estarás la panadería.", "a la derecha estará la panadería"),
@@ -44,7 +44,7 @@ fn all_whereabouts() -> List<Text> {
   clues + ["a la derecha", "a tu izquierda", "aquí", "ahí"]
 }
 
-test "whatever is said of her is quoted as it was typed, and never corrected or walked" (
+test "whatever estás says of her is quoted as it was typed, and never corrected or walked" (
   seed: Int,
 ) {
   var rng = random.new(seed)
@@ -59,7 +59,7 @@ test "whatever is said of her is quoted as it was typed, and never corrected or 
   }
 }
 
-test "with any building for their subject, they mean what está does" {
+test "with any building for their subject, estás and estarás mean what está does" {
   pattern = each("* _ #", "_ * #", "_ # *", "#, _ *")
   for place in Place.all {
     for said in all_whereabouts() {
@@ -177,7 +177,7 @@ test "she takes any list of things to see as she does with y luego" {
   }
 }
 
-test "nor is the only thing to see made a landmark by antes or después" {
+test "antes or después doesn't make a landmark of the only building after verás" {
   line = "verás{each("", " ahí", ",")} {each("antes", "después")} _{each("", " a la derecha")}"
   for place in Place.all { check_not_understood(line.replace("_", the(place))) }
 }

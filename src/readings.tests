@@ -80,7 +80,7 @@ test "a comma or a polite word inside a turn never sends her another way" {
   }
 }
 
-test "she still turns around if the side is plainly another clause's" {
+test "da la vuelta turns her around if the side is plainly another clause's" {
   rest = each(". A la derecha", " y a la derecha", ", a la derecha está la panadería")
   expect check_same("da la vuelta{rest}", "da media vuelta{rest}") succeeds
 }

@@ -29,7 +29,7 @@ test "a lone enfrente or al lado refers to the building that was just mentioned"
   expect has_arrived(visit) and visit.conversation[2..] == [:remark(speech.thanks())]
 }
 
-test "it may be on an earlier line, and a landmark that was only implied doesn't count again" {
+test "a lone enfrente may refer to an earlier line, but not to a landmark that was implied" {
   replies = ["La estación está en frente.", "La panadería está al lado, a la derecha."]
   halfway = going_east("Verás el parque a la izquierda.", replies[..1])
   expect halfway.pose == at(3, 2, :east) and halfway.status == :listening
@@ -38,19 +38,19 @@ test "it may be on an earlier line, and a landmark that was only implied doesn't
   expect has_arrived(visit) and corrections_in(visit) == []
 }
 
-test "clauses that name no building may come in between" {
+test "a lone enfrente looks back past clauses that name no building" {
   visit = going_east("Pasa la estación y gira a la derecha. Está enfrente.")
   expect visit.pose == at(4, 3, :south) and visit.status == :arrived
   expect has_arrived(going_east("Pasa la estación.", ["Ve al semáforo.", "Está al lado."]))
 }
 
-test "if it's false, she stays and names it in full" {
+test "if a lone enfrente is false, she stays and names it in full" {
   visit = going_east("Sigue hasta el parque. Está enfrente.")
   check_misses(visit, at(3, 2, :east), "ninguna panadería enfrente del parque")
   expect last_quote(visit) == "está enfrente"
 }
 
-test "with no other building to refer to, she doesn't understand" {
+test "she doesn't understand a lone enfrente with no other building to refer to" {
   check_not_understood(
     each(
       "está enfrente",
@@ -65,12 +65,12 @@ test "with no other building to refer to, she doesn't understand" {
   expect visit.status.question() == :not_understood
 }
 
-test "a landmark in the same clause is passed over, so their order doesn't matter" {
+test "a lone enfrente passes over a landmark in its own clause, whatever their order" {
   rest = each("enfrente, al lado del museo", "al lado del museo, enfrente")
   expect has_arrived(going_east("Sigue hasta la escuela. Está {rest}."))
 }
 
-test "a slip near it is corrected, and the landmark isn't spelled out" {
+test "a slip near a lone al lado is corrected, and its landmark isn't spelled out" {
   (line, correct) = each(
     ("La panaderia es al lado.", "la panadería está al lado"),
     ("Está a el lado.", "está al lado"),
@@ -82,7 +82,7 @@ test "a slip near it is corrected, and the landmark isn't spelled out" {
   expect corrections_in(visit) is [:correction(wording, _)] and wording == correct
 }
 
-test "other uses of those words are still beyond her" {
+test "al lado derecho, a lone junto and the like are beyond her" {
   line = each(
     "está al lado derecho",
     "está al lado izquierdo",
@@ -101,32 +101,32 @@ test "other uses of those words are still beyond her" {
   expect last_quote(visit) == line and corrections_in(visit) == []
 }
 
-test "a building counts in a clause that she asked about, or never got to" {
+test "she remembers a building from a clause that she asked about, or never got to" {
   line = each("Está al lado de la escuela.", "Gira. Pasa la escuela.")
   expect has_arrived(going_east(line, ["Está enfrente."]))
   expect has_arrived(going_east(line, ["Camina una cuadra.", "Está enfrente."]))
 }
 
-test "it doesn't count in or behind a clause that she doesn't understand" {
+test "she remembers no building in or behind a clause that she doesn't understand" {
   nonsense = each("Está cerca del parque.", "El parque.", "Uf. Pasa el parque.")
   earlier = each("Pasa la estación.", "Pasa la estación. Gira.")
   expect has_arrived(going_east(earlier, [nonsense, "Está al lado."]))
 }
 
-test "nor in an answer that she drops" {
+test "she remembers no building from an answer that she drops" {
   expect has_arrived(going_east("Está junto a la escuela.", [
     "junto al parque. Uf.",
     "Está enfrente.",
   ]))
 }
 
-test "it can be a short answer" {
+test "a lone enfrente can be a short answer" {
   reply = each("enfrente", "No, en frente, por favor", "a la derecha y enfrente")
   visit = going_east("Está al lado de la escuela.", [reply])
   expect has_arrived(visit) and corrections_in(visit) == []
 }
 
-test "an answer looks back from its own clause, past its subject and not at those that wait" {
+test "a lone enfrente in an answer looks past its subject, and not at the clauses that wait" {
   line = each(
     "Verás el parque a la izquierda. La estación está a la izquierda",
     "Al lado del parque está la estación",
@@ -135,12 +135,12 @@ test "an answer looks back from its own clause, past its subject and not at thos
   expect visit.pose == at(6, 3, :south) and visit.status == :arrived
 }
 
-test "a building that an earlier answer named counts" {
+test "she remembers a building that an earlier answer named" {
   replies = ["al lado de la escuela", "a la izquierda", "uf, el museo", "enfrente"]
   expect has_arrived(going_east("Está enfrente del parque.", replies))
 }
 
-test "so does one in this answer, for the clause after it" {
+test "she remembers an answer's building for the clause right after it" {
   expect has_arrived(going_east("Está al final.", ["después de la estación. Está al lado."]))
 
   // The answer's own building is the one that she asked about.
@@ -157,13 +157,13 @@ test "the clauses that wait keep their landmarks, and their buildings then count
   ]))
 }
 
-test "an answer with no building to refer to leaves her question open" {
+test "an answer of enfrente with no building to refer to leaves her question open" {
   visit = going_east("Está a la izquierda.", ["enfrente"])
   expect visit.status == going_east("Está a la izquierda.").status
   expect visit.conversation.last() == :question("enfrente", speech.asking(:not_understood))
 }
 
-test "it can follow que está, in a clause or in answer to which café" {
+test "a lone al lado can follow que está, in a clause or in answer to which café" {
   market = "El mercado está a la derecha."
   replies = each<List<Str>>(
     ["Pasa el café que está al lado y gira a la izquierda."],
@@ -178,14 +178,14 @@ test "it can follow que está, in a clause or in answer to which café" {
   check_misses(opposite, at(0, 1, :south), "ningún café enfrente del mercado")
 }
 
-test "que está needs a building to refer to as well, and still picks out no landmark" {
+test "que está al lado needs a building to refer to, and picks out no landmark" {
   check_not_understood(each("pasa el café que está al lado", "el café que está enfrente está aquí"))
   visit =
     going_east("Verás el parque a la izquierda. Está después de la estación que está enfrente.")
   expect visit.status.question() == :not_understood
 }
 
-test "the bakery right after it is the subject, unless there's another" {
+test "the bakery right after a lone enfrente is the subject, unless there's another" {
   visit = going_east(
     "Sigue hasta la escuela{each(".", ",", " y", ". Junto al museo")} verás enfrente la panadería."
   )
@@ -200,7 +200,7 @@ test "the bakery right after it is the subject, unless there's another" {
   expect has_arrived(slipped) and corrections_in(slipped).size == 1
 }
 
-test "a clause's own building comes before those in its descriptions" {
+test "a lone al lado prefers a clause's own building to those in its descriptions" {
   line =
     each("Pasa la estación que está enfrente del parque.", "La estación está enfrente del parque.")
   expect has_arrived(going_east("{line} Está al lado."))
@@ -210,7 +210,7 @@ test "a clause's own building comes before those in its descriptions" {
   expect museum.pose == at(7, 2, :east) and museum.status == :listening
 }
 
-test "she doesn't choose among several that describe the same building" {
+test "a lone enfrente doesn't choose among several landmarks of the same building" {
   line = "Está entre {each("el parque y la escuela", "la escuela y el parque")}."
   unsure = going_east(line, ["enfrente"])
   expect unsure.pose == between_the_cafes and unsure.status == going_east(line).status
@@ -241,7 +241,7 @@ fn toward_two_cafes(line: Str, replies: [Str] = []) -> Visit {
   in_town(91, ["Gira a la derecha. Gira a la derecha. {line}"[..]] + replies)
 }
 
-test "if a clause took her to one café, only that one is meant" {
+test "if a clause took her to one café, a lone enfrente means only that one" {
   (line, replies) = each<(Str, List<Str>)>(
     ("Sigue hasta el primer café. La panadería está enfrente.", []),
     ("Sigue hasta el café.", ["el primero", "La panadería está enfrente."]),
@@ -255,7 +255,7 @@ test "if a clause took her to one café, only that one is meant" {
   )
 }
 
-test "she arrives if that's the right one, or if either will do" {
+test "a lone enfrente is true if she was sent to the right café, or if either will do" {
   (line, replies) = each<(Str, List<Str>)>(
     ("Sigue hasta el segundo café. La panadería está enfrente.", []),
     ("Sigue hasta el primer café. La panadería está enfrente del café.", []),

@@ -2,7 +2,7 @@ import ./geometry { Spot }
 import ./phrase_book
 import ./tests/support/samples { at, sample_town }
 
-test "it finds a short route from the way that she faces" {
+test "the route to the bakery is short, and starts from the way that she faces" {
   expect to_bakery(sample_town(), at(1, 2, :east)) == ["Está a la izquierda."]
   expect to_bakery(sample_town(), at(1, 2, :west)) == ["Da media vuelta.", "Está a la izquierda."]
   expect to_bakery(sample_town(), at(1, 6, :east))

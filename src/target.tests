@@ -28,7 +28,7 @@ test "at a side street, a count may or may not include it" {
   expect steps_to(at(4, 2, :east), :side_street(:right), :ahead(1)) == 2
 }
 
-test "that's no question if the street is on her other side, or only one count works" {
+test "she doesn't ask about a street on her other side, or if only one count works" {
   expect steps_to(at(4, 2, :east), :side_street(:left), :nth(1)) == 2
   expect steps_to(at(4, 2, :east), :side_street(:right), :nth(3)) == 4
 }
@@ -71,7 +71,7 @@ test "she objects to the first description or side that leaves no building" {
   expect objection(Target { ..bakery, after_side: 1 }) == :too_few(bakery.feature, 0)
 }
 
-test "if that's true of the other café, she names what came before it, and nothing after" {
+test "if a part is true of the other café, she names what came before it, and nothing after" {
   both = cafe([:across_from(:museum), :across_from(:hotel)])
   expect objection(both) == :none_fits(both)
 

@@ -175,7 +175,7 @@ test "Ctrl-R makes her forget the buildings that were mentioned" {
   expect screen.app.visit.pose == at(1, 2, :east)
 }
 
-test "so does another town, by Ctrl-N or by arriving" {
+test "another town, by Ctrl-N or by arriving, makes her forget the buildings mentioned" {
   var screen = having_mentioned_the_station()
   expect screen.press(each("\x0e", "Está al lado.\r\r\r")).contains("Town 4")
   expect screen.press("Está al lado.\r\r").contains("«está al lado»… No entiendo.")

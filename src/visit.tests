@@ -214,7 +214,7 @@ test "the clauses behind her question wait through any number of fumbled replies
   expect visit.pose == at(5, 2, :east) and visit.status == :arrived
 }
 
-test "after a fumbled reply, directions that she understands still replace it all" {
+test "after a fumbled reply, directions that she understands replace the clauses that wait" {
   visit = in_town_3(["Gira. Gira a la izquierda. Está a la derecha.", "left", "Da media vuelta."])
   expect visit.pose == at(1, 0, :east) and visit.status == :listening and visit.waiting == []
 }
@@ -303,7 +303,7 @@ test "a comma or a polite word doesn't hide an answer of one word" {
   expect visit.pose == end and visit.status == :listening
 }
 
-test "before a command, those words still only put the steps in order" {
+test "before a command, después and primero only put the steps in order" {
   opening =
     "{each("después", "primero")}{each(",", ", por favor,", ", entonces,", ", por último,")}"
   visit = in_sample_town(["gira a la derecha en el hotel", "{opening} camina una cuadra"])
@@ -398,7 +398,7 @@ test "sigue recto doesn't use up the corner past a building" {
   expect visit.pose == at(5, 2, :west) and visit.conversation[2..] == [:remark(speech.thanks())]
 }
 
-test "it still takes her out of a corner that she reached in another way" {
+test "sigue recto takes her out of a corner that she didn't reach by passing a building" {
   way = each("Sigue dos cuadras", "Sigue hasta el semáforo", "Pasa el café. Camina una cuadra")
   visit = in_town_3(["Da media vuelta. {way}. Sigue recto y toma la primera a la derecha."])
   expect visit.pose == at(8, 1, :south) and visit.status == :listening
@@ -429,7 +429,7 @@ test "nonsense after a yes doesn't cost the clauses that were waiting" {
   expect visit.pose == at(5, 2, :west) and visit.status == :arrived
 }
 
-test "nor does nonsense after a side" {
+test "nonsense after a side in an answer doesn't cost the clauses that were waiting" {
   lines = [
     "Gira. Gira a la izquierda. Está a la derecha.",
     "a la izquierda y debes seguir hasta el mercado",
@@ -458,7 +458,7 @@ test "sí, también and the like are plain answers to whether this street counts
   expect no.pose == at(7, 2, :west) and no.status == :listening
 }
 
-test "a slip in such an answer is corrected" {
+test "a slip in sí, también or sí, sí is corrected" {
   (answer, slip) = each(
     ("sí, tambien", Slip.accent("también")),
     ("sí tanbién", :spelling("también")),
@@ -474,7 +474,7 @@ test "a second word that doesn't agree with the yes or no leaves her question op
   expect in_town_3([to_the_top_light, reply]).status == in_town_3([to_the_top_light]).status
 }
 
-test "she knows también and claro only in such an answer" {
+test "she knows también and claro only in answer to whether something counts" {
   word = each("también", "tambien", "claro", "caro")
   visit = in_town_3([each("Gira.", "Da media vuelta."), "{each("", "sí, ")}{word}"])
   expect visit.conversation.last() == :question(word, speech.asking(:unknown_word(word)))
@@ -502,7 +502,7 @@ test "she asks about the side if the building is here, but on her other side" {
   expect visit.status.question() == :doubt(:too_few(:building_on(:bakery, :right), 0))
 }
 
-test "aquí is just as literal in an answer" {
+test "aquí in an answer doesn't send her to a building that's further on" {
   (directions, answer) =
     each(("la panadería está", "aquí, a la izquierda"), ("ahí está el café", "el segundo, acá"))
   visit = in_sample_town([directions, answer])
