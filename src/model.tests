@@ -237,40 +237,6 @@ test "a stretch with trouble in it isn't walked or corrected, and the rest of th
   }
 }
 
-test "replies that she can't make sense of don't change where an answer takes her" (seed: Int) {
-  // There's one for each kind of question.
-  dialogs = [
-    ("gira. gira a la izquierda. está a la derecha", "a la izquierda"),
-    ("sigue recto. da media vuelta", "una cuadra"),
-    ("sigue derecha una cuadra. gira a la izquierda", "todo derecho"),
-    ("gira a la izquierda. sigue hasta el café. gira a la izquierda", "el segundo"),
-    ("da media vuelta. camina una cuadra. toma la primera a la derecha. camina una cuadra", "no"),
-    ("camina una cuadra. da media vuelta. gira a la derecha en el café. da media vuelta", "antes"),
-    ("gira a la derecha. camina una cuadra", "da media vuelta"),
-  ]
-
-  var rng = random.new(seed)
-  for (directions, answer) in dialogs {
-    var fumbled = in_town_3([directions])
-    expect fumbled.status is :asking(_, _)
-    for _ in 0..5 {
-      var tried = copy fumbled
-      tried.tell("{pick(edit rng, ["", "left "])}{jumble(edit rng)}")
-      if tried.status is :walking { tried.advance() }
-      if tried.conversation.last() is some(:question(_, said))
-          and (said.spanish.starts_with("No entiendo")
-            or said.spanish.starts_with("¿Qué significa")) {
-        fumbled = tried
-      }
-    }
-
-    say(edit fumbled, answer)
-    direct = in_town_3([directions, answer])
-    expect fumbled.pose == direct.pose and fumbled.status == direct.status
-    expect direct.status is :listening | :arrived
-  }
-}
-
 test "good Spanish is never corrected, whether or not she understands it" {
   var lines = List<Text>()
   for verb in ["gires", "dobles", "sigas", "camines", "vayas", "cruces", "pases"] {
@@ -302,20 +268,6 @@ test "a good answer is never corrected, whatever is said around it" {
   reply = "{each("", "pues ", "perdón, ")}{answer}{each("", ", por favor", " a la derecha")}"
   visit = in_town_3([directions, reply])
   expect corrections_in(visit) == [] and visit.status is :listening
-}
-
-test "small talk makes her ask again, and changes nothing else" (seed: Int) {
-  pieces = "hola|Gracias|perdón|señora|usted|bueno|pues|vale|por favor|y|luego|entonces|ahora|"
-    + "después|finalmente|por último|.|,|;|:|¡|!|¿|?|…|«|»|-|—|(|:)|'"
-  var rng = random.new(seed)
-  for directions in ["da media vuelta", "gira y camina una cuadra", "gira a la derecha", "left"] {
-    earlier = in_town_3([directions])
-    line = jumble_of(edit rng, pieces, most: 4)
-    visit = in_town_3([directions, line])
-    asked = earlier.conversation[if earlier.status is :listening { 0 } else { 2 }]
-    expect visit.conversation == earlier.conversation + [:directions(line), asked]
-    expect visit.pose == earlier.pose and visit.status == earlier.status
-  }
 }
 
 // Returns the parts in a drawn order, each after a space or a comma, or else "y" if it isn't the

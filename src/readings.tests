@@ -232,37 +232,6 @@ test "past a building, any order means the same with sigue recto before it as wi
   }
 }
 
-// Each has directions that she asks about, from beside the bank, and answers to her question.
-const questions: List<(Text, Text)> = [
-  ("gira", "a la izquierda|izquierda|sí, a la izquierda"),
-  ("sigue recto", "dos|2|uno|no, dos|dos cuadras|el hotel|hasta el final|hasta el segundo"),
-  ("sigue derecha una cuadra", "derecho|todo recto"),
-  ("sigue hasta el café", "primero|segundo|el segundo|la primera|el último café|no, primero"),
-  ("sigue recto y gira a la derecha", "primero|la segunda|el segundo|después la segunda"),
-  ("camina dos cuadras y toma la primera a la derecha", "sí|no|sí, también|sí claro|no no"),
-  ("gira a la derecha en el hotel", "antes|después|no, después|antes del hotel|después al hotel"),
-]
-
-test "polite words around a short answer make no difference" {
-  polite = each("por favor", "gracias", "vale", "pues bueno", "perdón, señora")
-  start = at(1, 2, :east)
-  for (unclear, answers) in questions {
-    directions = "{unclear}. da media vuelta"
-    for answer in answers.split('|') {
-      for rest in ["", ".", "?", " y camina una cuadra", " entonces camina una cuadra"] {
-        plainer = outcome(start, [directions, "{answer}{rest}"])
-        expect plainer.pose != outcome(start, [directions]).pose
-        for before in ["", "{polite} ", "{polite}, ", "¡{polite}! ", "¿{polite} "] {
-          for after in ["", " {polite}", ", {polite}", ". {polite}"] {
-            reply = "{before}{answer}{after}{rest}"
-            expect (reply, outcome(start, [directions, reply])) == (reply, plainer)
-          }
-        }
-      }
-    }
-  }
-}
-
 test "a polite opening doesn't turn a word that orders the steps into an answer" {
   opening = each("bueno, primero:", "primero, por favor:", "después por favor ¡")
   expect check_same("{opening} dos cuadras", "dos cuadras") succeeds

@@ -65,67 +65,6 @@ test "new directions replace those that she stopped in" {
   expect visit.pose == at(4, 2, :east) and visit.status == :listening
 }
 
-fn check_answer(directions: Str, question: Question, answer: Str, end: Pose) {
-  expect in_sample_town([directions]).status is :asking(_, asked) and asked == question
-  answered = in_sample_town([directions, answer])
-  expect answered.pose == end and answered.status is :listening | :arrived
-}
-
-test "a short answer fills the gap, and she carries on with the rest" {
-  check_answer("gira y camina una cuadra", :which_side, "a la izquierda", at(2, 0, :north))
-  check_answer("toma la primera", :which_side, "derecha", at(4, 3, :south))
-  check_answer("sigue recto", :how_far, each("dos", "dos cuadras"), at(4, 2, :east))
-  check_answer("sigue recto", :how_far, each("el hotel", "hasta el hotel"), at(5, 2, :east))
-  check_answer("sigue derecha dos cuadras", :straight_or_right, "todo derecho", at(4, 2, :east))
-  check_answer(
-    "cruza la calle y gira derecho",
-    :straight_or_right,
-    "a la derecha",
-    at(4, 3, :south),
-  )
-}
-
-test "a short answer chooses among the things that she sees" {
-  check_answer(
-    "sigue hasta el café",
-    :doubt(:which_one(:building(:cafe))),
-    "el segundo",
-    at(5, 2, :east),
-  )
-  check_answer(
-    "sigue recto y gira a la derecha",
-    :doubt(:which_one(:side_street(:right))),
-    "en la última calle",
-    at(8, 3, :south),
-  )
-
-  (relation, x) = each(("antes", 4), ("después del hotel", 6), ("después al hotel", 6))
-  check_answer(
-    "gira a la derecha en el hotel",
-    :doubt(:before_or_after(:hotel)),
-    relation,
-    at(x, 3, :south),
-  )
-}
-
-test "a yes or a no says whether the street that she's at counts" {
-  (answer, x) = each(("sí", 4), ("no", 6))
-  check_answer(
-    "camina dos cuadras y toma la primera a la derecha",
-    :doubt(:count_this_one(:side_street(:right))),
-    answer,
-    at(x, 3, :south),
-  )
-}
-
-test "a reply about something else isn't taken as the answer" {
-  expect in_sample_town(["sigue hasta el café", "hasta el segundo semáforo"]).pose
-    == at(6, 2, :east)
-  expect in_sample_town(["sigue recto y gira a la derecha", "la primera a la izquierda"]).pose
-    == at(2, 1, :north)
-  expect in_sample_town(["gira", "{each("no", "sí")}, camina una cuadra"]).pose == at(2, 2, :east)
-}
-
 test "told to go straight and cross, she crosses the street that she's at" {
   crossing = each("cruza la calle", "pasa esta esquina")
   expect in_sample_town(["camina dos cuadras", "sigue recto y {crossing}"]).pose == at(5, 2, :east)
@@ -194,44 +133,9 @@ test "if an answer makes nonsense of its clause, she quotes both as they were ty
   expect last_quote(visit) == "seguir derecha una cuadra… al derecha"
 }
 
-test "her question stays open after a reply that she doesn't understand" {
-  lines = ["Gira a la izquierda. Sigue hasta el café.", "second", "el segundo"]
-  expect in_town_3(lines[..2]).conversation.last()
-    == :question("second", speech.asking(:unknown_word("second")))
-  visit = in_town_3(lines)
-  expect visit.pose == at(0, 3, :south) and visit.status == :listening
-}
-
-test "the clauses behind her question wait through any number of fumbled replies" {
-  lines = [
-    "Gira. Gira a la izquierda. Está a la derecha.",
-    "a la isquerda",
-    "left",
-    "a la izquierda",
-  ]
-  expect in_town_3(lines[..each(1..=3)]).pose == at(1, 0, :west)
-  visit = in_town_3(lines)
-  expect visit.pose == at(5, 2, :east) and visit.status == :arrived
-}
-
 test "after a fumbled reply, directions that she understands replace the clauses that wait" {
   visit = in_town_3(["Gira. Gira a la izquierda. Está a la derecha.", "left", "Da media vuelta."])
   expect visit.pose == at(1, 0, :east) and visit.status == :listening and visit.waiting == []
-}
-
-test "the rest of a dropped reply is corrected, but never followed" {
-  visit = in_town_3([
-    "Gira y camina una cuadra.",
-    "{each("", "no, ")}left y dar media vuelta",
-    "a la izquierda",
-  ])
-  expect corrections_in(visit) == [:correction("da media vuelta", [:command("da")])]
-  expect visit.pose == at(0, 2, :south) and visit.status == :listening
-}
-
-test "an answer that makes nonsense of its clause leaves her question open" {
-  visit = in_town_3(["Sigue derecha una cuadra", "a la derecha", "todo derecho"])
-  expect visit.pose == at(0, 0, :west) and visit.status == :listening
 }
 
 test "good Spanish that's beyond her isn't corrected into something else" {
@@ -262,47 +166,6 @@ test "the corner past a building counts only for the next clause of the same dir
     is :asking(_, :doubt(:count_this_one(_)))
 }
 
-test "once derecha is settled as a turn, the next turn is at the nearest corner" {
-  visit = in_sample_town(["cruza la calle. sigue derecha y gira a la izquierda", "a la derecha"])
-  expect visit.pose == at(4, 3, :south) and visit.status is :asking(_, :doubt(:no_street(:left)))
-}
-
-test "an answer of todo derecho doesn't take her past the distance that she was given" {
-  visit = in_sample_town(["sigue derecha una cuadra", "todo derecho y gira a la izquierda"])
-  expect visit.pose == at(2, 1, :north) and visit.status == :listening
-}
-
-test "once it's settled that she goes straight, the next clause can say how far" {
-  (directions, answer) = each(
-    ("gira derecho y toma la segunda a la izquierda", "todo derecho"),
-    ("sigue derecha y toma la segunda a la izquierda", "todo derecho"),
-    ("sigue derecha", "todo derecho y toma la segunda a la izquierda"),
-  )
-  expect in_sample_town([directions, answer]).pose == at(6, 1, :north)
-}
-
-test "a clause that was replaced no longer says how far" {
-  visit = in_sample_town(["sigue derecha y gira a la izquierda", "todo derecho y da media vuelta"])
-  expect visit.pose == at(1, 2, :east) and visit.status is :asking(_, :how_far)
-}
-
-test "a comma or a polite word doesn't hide an answer of one word" {
-  (directions, answer, end) = each(
-    ("gira a la derecha en el hotel", "antes", at(4, 3, :north)),
-    ("gira a la derecha en el hotel", "después", at(6, 3, :north)),
-    ("sigue hasta el café", "primero", at(3, 2, :west)),
-  )
-  rest = each(
-    ", por favor",
-    " por favor.",
-    ", gracias!",
-    ", y da media vuelta",
-    ", luego da media vuelta",
-  )
-  visit = in_sample_town(["{directions}. da media vuelta", "{each("", "pues, ")}{answer}{rest}"])
-  expect visit.pose == end and visit.status == :listening
-}
-
 test "before a command, después and primero only put the steps in order" {
   opening =
     "{each("después", "primero")}{each(",", ", por favor,", ", entonces,", ", por último,")}"
@@ -310,40 +173,9 @@ test "before a command, después and primero only put the steps in order" {
   expect visit.pose == at(2, 2, :east) and visit.status == :listening
 }
 
-test "an opening sí or no doesn't hide the answer behind it" {
-  directions = "Gira. Gira a la izquierda. Está a la derecha."
-  expect in_town_3([directions, "Sí, a la izquierda"]).status == :arrived
-  expect in_sample_town(["sigue hasta el café", "No, el segundo"]).pose == at(5, 2, :east)
-}
-
-test "asked which café, she doesn't take el segundo for a street" {
-  directions = "Gira a la izquierda. Sigue hasta el café."
-  visit = in_town_3([directions, "Sigue hasta el segundo."])
-  expect visit.pose == at(0, 3, :south) and corrections_in(visit) == []
-
-  unsure =
-    in_town_3([directions, each("El segundo a la izquierda", "El segundo, gira a la izquierda")])
-  expect unsure.status == in_town_3([directions]).status and corrections_in(unsure) == []
-}
-
-test "an answer to which café may repeat the clause's antes or después" {
-  (relation, x) = each(("antes", 4), ("después", 6))
-  check_answer(
-    "gira a la derecha {relation} del café",
-    :doubt(:which_one(:building(:cafe))),
-    "{relation} del segundo",
-    at(x, 3, :south),
-  )
-}
-
 test "she doesn't turn around for a da vuelta whose side comes after a comma" {
   visit = in_town_3(["Dé vuelta, por favor, a la derecha."])
   expect visit.pose == at(1, 0, :west) and visit.status is :asking(_, :not_understood)
-}
-
-test "an answer doesn't overwrite the side that the clause gave" {
-  visit = in_sample_town(["cruza la calle. sigue derecha, a la izquierda"])
-  expect visit.pose == at(3, 2, :east) and visit.status is :asking(_, :not_understood)
 }
 
 test "she doesn't walk past this corner to turn at another" {
@@ -415,69 +247,10 @@ test "past a building, a turn after sigue recto can mean that corner's light or 
   expect in_town_3([turn, "la segunda"]).pose == at(8, 1, :south)
 }
 
-// She stops at the top light, and asks whether that street counts.
-const to_the_top_light =
-  "Da media vuelta. Sigue dos cuadras. Toma la primera a la derecha. Gira a la derecha."
-
-test "nonsense after a yes doesn't cost the clauses that were waiting" {
-  fumbled = in_town_3([to_the_top_light, "sí, cuéntala"])
-  expect fumbled.pose == at(6, 0, :east)
-  expect fumbled.conversation.last()
-    == :question("cuéntala", speech.asking(:unknown_word("cuéntala")))
-
-  visit = in_town_3([to_the_top_light, "sí, cuéntala", "sí"])
-  expect visit.pose == at(5, 2, :west) and visit.status == :arrived
-}
-
-test "nonsense after a side in an answer doesn't cost the clauses that were waiting" {
-  lines = [
-    "Gira. Gira a la izquierda. Está a la derecha.",
-    "a la izquierda y debes seguir hasta el mercado",
-    "a la izquierda",
-  ]
-  fumbled = in_town_3(lines[..2])
-  expect fumbled.pose == at(1, 0, :west)
-  expect fumbled.conversation.last()
-    == :question("debes seguir hasta el mercado", speech.asking(:unknown_word("debes")))
-
-  visit = in_town_3(lines)
-  expect visit.pose == at(5, 2, :east) and visit.status == :arrived
-}
-
 test "if the clause after an answer makes sense, she follows both, whatever comes later" {
   visit = in_town_3(["Gira. Gira a la izquierda.", "a la izquierda y camina una cuadra y debes"])
   expect visit.pose == at(0, 2, :south) and visit.status.question() == :unknown_word("debes")
   expect visit.waiting == []
-}
-
-test "sí, también and the like are plain answers to whether this street counts" {
-  yes = in_town_3([to_the_top_light, each("sí, también", "sí también", "sí, claro", "sí, sí")])
-  expect yes.pose == at(5, 2, :west) and yes.status == :arrived and corrections_in(yes) == []
-
-  no = in_town_3([to_the_top_light, "no, no"])
-  expect no.pose == at(7, 2, :west) and no.status == :listening
-}
-
-test "a slip in sí, también or sí, sí is corrected" {
-  (answer, slip) = each(
-    ("sí, tambien", Slip.accent("también")),
-    ("sí tanbién", :spelling("también")),
-    ("si, si", :accent("sí")),
-  )
-  visit = in_town_3([to_the_top_light, answer])
-  expect visit.status == :arrived
-  expect corrections_in(visit) is [:correction(_, slips)] and slips == [slip]
-}
-
-test "a second word that doesn't agree with the yes or no leaves her question open" {
-  reply = "{each("sí_no", "no_sí", "no_también", "no_claro")}".replace("_", each(", ", " "))
-  expect in_town_3([to_the_top_light, reply]).status == in_town_3([to_the_top_light]).status
-}
-
-test "she knows también and claro only in answer to whether something counts" {
-  word = each("también", "tambien", "claro", "caro")
-  visit = in_town_3([each("Gira.", "Da media vuelta."), "{each("", "sí, ")}{word}"])
-  expect visit.conversation.last() == :question(word, speech.asking(:unknown_word(word)))
 }
 
 test "está aquí doesn't send her to a building that's further on" {
@@ -507,26 +280,6 @@ test "aquí in an answer doesn't send her to a building that's further on" {
     each(("la panadería está", "aquí, a la izquierda"), ("ahí está el café", "el segundo, acá"))
   visit = in_sample_town([directions, answer])
   expect visit.pose == at(1, 2, :east) and visit.status is :asking(_, :doubt(_))
-}
-
-test "to hola, she asks again where the bakery is" {
-  visit = in_town_3(["Hola."])
-  expect visit.pose == at(1, 0, :west) and visit.status == :listening
-  expect visit.conversation[1..] == [:directions("Hola."), :remark(speech.greeting())]
-}
-
-test "vale isn't a yes, and she repeats her open question" {
-  lines = [to_the_top_light, "sí, cuéntala", "vale", "sí"]
-  (asked, again) = (in_town_3(lines[..1]), in_town_3(lines[..3]))
-  expect again.pose == at(6, 0, :east) and again.conversation.last() == asked.conversation.last()
-
-  visit = in_town_3(lines)
-  expect visit.pose == at(5, 2, :west) and visit.status == :arrived
-}
-
-test "dos por favor says how many blocks" {
-  visit = in_town_3(["Hola.", "Da media vuelta. Sigue recto.", "dos por favor"])
-  expect visit.pose == at(6, 0, :east) and visit.status == :listening
 }
 
 test "she doesn't guess which of two turns a place between commas belongs to" {

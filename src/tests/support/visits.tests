@@ -64,3 +64,7 @@ pub fn check_not_understood(line: Str) {
   expect visit.status.question() is some(:not_understood | :unknown_word(_))
   expect last_quote(visit) == line
 }
+
+// She stops at the top light, and asks whether that street counts.
+pub const to_the_top_light =
+  "Da media vuelta. Sigue dos cuadras. Toma la primera a la derecha. Gira a la derecha."
