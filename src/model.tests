@@ -1,15 +1,11 @@
 // Tests the whole path from Spanish to footsteps, against the plain walker and on drawn lines.
 import random
-import ./clauses
-import ./meaning
-import ./memory
-import ./phrases
 import ./puzzle { TownNumber }
 import ./tests/support/comparing { check_visit, walker_at }
-import ./tests/support/draws { jumble, jumble_of, pick }
+import ./tests/support/draws { jumble, pick }
 import ./tests/support/plain { Ask, Order, spanish }
 import ./tests/support/samples { all_poses, sample_town }
-import ./tests/support/visits { corrections_in, in_town, in_town_3, last_quote, say, starting_at }
+import ./tests/support/visits { corrections_in, in_town, in_town_3, say, starting_at }
 import ./town { Place }
 import ./visit { Line, Visit }
 
@@ -26,14 +22,6 @@ test "she obeys every order as the plain walker does, from anywhere that she cou
       { walker = walker.obey(order) } catch reason { ask = reason }
       expect check_visit(visit, walker, ask) succeeds
     }
-  }
-}
-
-test "a beginner's order means what the good one does, and only it is corrected" {
-  for order in plain.all_orders(Place.all) {
-    (good, bad) = spanish(order)
-    expect check_corrections(good) == 0 and check_corrections(bad) == 1
-    expect meaning.instruction(clauses.read(bad)[0]) == meaning.instruction(clauses.read(good)[0])
   }
 }
 
@@ -81,53 +69,6 @@ test "words that only put the steps in order change nothing" (orders: List<Order
   }
 }
 
-// Returns how many of the line's clauses were corrected.
-fn check_corrections(line: Str) -> Int {
-  var corrections = 0, mentioned = memory.Memory.new()
-  for typed in clauses.read(line) {
-    earlier = mentioned
-    if typed.named is some(named) { mentioned.note(named) }
-    if typed.slips.is_empty() { continue }
-    instruction = meaning.instruction(typed) catch _ { continue }
-    [alone] =
-      clauses.read(typed.wording, memory: earlier) else panic("{line} became several clauses")
-
-    // These come from its neighbors.
-    corrected = clauses.Clause {
-      ..alone,
-      counts_here: typed.counts_here,
-      leads_into: typed.leads_into,
-      is_somewhere_ahead: typed.is_somewhere_ahead,
-    }
-
-    meant = meaning.instruction(corrected) catch question { panic("{line} became {question}") }
-    if not corrected.slips.is_empty() or meant != instruction {
-      panic("{line} became {typed.wording}")
-    }
-
-    corrections += 1
-  }
-
-  corrections
-}
-
-test "a correction needs no correcting, and means what was typed" {
-  var rng = random.new(1), corrections = 0
-  for _ in 0..100_000 { corrections += check_corrections(jumble(edit rng)) }
-  expect corrections > 1000
-}
-
-test "a correction that drops commas or takes in por último still means what was typed" {
-  var rng = random.new(1), corrections = 0
-  for _ in 0..10_000 {
-    pieces = jumble(edit rng).words().list().first_items(2).join(", ")
-    corrections += check_corrections("caminar {pieces}, recto")
-    corrections += check_corrections("por ultimo, {pieces}")
-  }
-
-  expect corrections > 1000
-}
-
 test "she has a reply to any jumble of words" (number: TownNumber, seed: Int) {
   var visit = in_town(number, []), rng = random.new(seed)
   for _ in 0..200 {
@@ -168,106 +109,6 @@ test "por último works wherever finalmente does, except before a noun" (seed: I
     expect slipped.pose == usual.pose
     expect tips_in(slipped).union(accent_tip) == tips_in(usual).union(accent_tip)
   }
-}
-
-const joints = [",", ".", "y", "después", "ahora", "entonces"]
-
-fn bare_words(text: Str) -> List<Text> { text.replace(",", " ").words().map(word => "{word}") }
-
-fn has_no_odd_word(piece: Str) -> Bool {
-  phrases.read(piece).all(phrase => phrase.part is not :unknown(_) | :stray)
-}
-
-// Says whether the quote is a run of the line's words that holds a whole stretch. Its clause may
-// run on past a comma into part of another, if the trouble isn't there.
-fn is_whole_stretches(quote: Str, line: Str) -> Bool {
-  padded = ". {line} . ."
-  typed = padded.words().list()
-  pieces = quote.split(',').list()
-  for start in 1..typed.size {
-    for end in start + 1..typed.size {
-      if bare_words(typed[start..end].join(" ")) != bare_words(quote) { continue }
-      var partial = List<Str>()
-      if not joints.has(typed[start - 1]) and not typed[..start].ends_with(["por", "último"]) {
-        partial.push(pieces[0])
-      }
-
-      if not joints.has(typed[end]) and not typed[end..].starts_with(["por", "último"]) {
-        partial.push(pieces[pieces.size - 1])
-      }
-
-      if partial.size < pieces.size and partial.all(piece => has_no_odd_word(piece)) { return true }
-    }
-  }
-
-  false
-}
-
-test "whatever she doesn't understand is quoted whole, as it was typed" (seed: Int) {
-  var rng = random.new(seed)
-  for middle in ["", "debes", "izqierda", "cafe", "señora", "cruce", "vas", "2"] {
-    line = "{jumble(edit rng)} {middle} {jumble(edit rng)}"
-    visit = in_town_3([line])
-    if visit.status is :asking(_, :not_understood | :unknown_word(_))
-        and not is_whole_stretches(last_quote(visit), line) {
-      panic("{line} was quoted as {last_quote(visit)}")
-    }
-  }
-}
-
-test "a stretch with trouble in it isn't walked or corrected, and the rest of the line still is" (
-  earlier: List<Order>,
-  first: Order,
-  second: Order,
-  later: Order,
-) {
-  before = earlier.first_items(2).map(order => spanish(order).1).join(". ")
-  after = spanish(later).1
-  (one, two) = (spanish(first).1, spanish(second).1)
-  (followed, corrected) = (in_town_3([before]), in_town_3(["{before}. {after}"]))
-  for trouble in ["debes", "los", "después de los", "cruces"] {
-    for stretch in ["{trouble} {one} {two}", "{one} {trouble} {two}", "{one} {two} {trouble}"] {
-      for joint in [". ", " y ", " luego "] {
-        visit = in_town_3(["{before}{joint}{stretch}{joint}{after}"])
-        expect visit.pose == followed.pose and corrections_in(visit) == corrections_in(corrected)
-        expect last_quote(visit)
-          == if followed.status is :asking(_, _) { last_quote(followed) } else { stretch }
-      }
-    }
-  }
-}
-
-test "good Spanish is never corrected, whether or not she understands it" {
-  var lines = List<Text>()
-  for verb in ["gires", "dobles", "sigas", "camines", "vayas", "cruces", "pases"] {
-    for rest in ["", "aquí", "derecho", "a la derecha", "en la esquina", "antes del banco"] {
-      lines.push("no {verb} {rest}")
-    }
-  }
-
-  for opening in ["toma el", "gira en el", "sigue hasta el", "ve al", "gira antes del"] {
-    for ordinal in ["", "primer", "segundo", "próximo", "siguiente", "último"] {
-      for noun in ["camino", "giro", "paso", "cruce", "semáforo", "puente"] {
-        lines.push("{opening} {ordinal} {noun}")
-        lines.push("{opening} {ordinal} {noun} a la izquierda")
-      }
-    }
-  }
-
-  for line in lines { expect corrections_in(in_town_3([line])) == [] }
-}
-
-test "a good answer is never corrected, whatever is said around it" {
-  (directions, answer) = each(
-    (
-      "gira a la izquierda. ve al final. da media vuelta. sigue hasta el café a la derecha",
-      "el {each("primero", "segundo", "último", "siguiente")}",
-    ),
-    ("da media vuelta. sigue recto y gira a la derecha", "la segunda"),
-  )
-  reply = "{each("", "pues ", "perdón, ")}{answer}{each("", ", por favor", " a la derecha")}"
-  visit = in_town_3([directions, reply])
-  expect corrections_in(visit) == [] and visit.status is :listening
 }
 
 // Returns the parts in a drawn order, each after a space or a comma, or else "y" if it isn't the
@@ -330,32 +171,4 @@ test "in any order, however they're joined, a clause's descriptions take her to 
       }
     }
   }
-}
-
-const place_scraps = """
-  está|es|verás|gira|pasa|sigue hasta|el café|banco|la escuela|el semáforo|el segundo|que está|el que es
-  enfrente|en frente|frente|al lado|lado|junto|entre|entre el café y|antes|después|de|del|a|al|el|la|y|,
-  en la esquina|al final|la calle|dos cuadras|a la derecha|izquierda|derecho|aquí|por favor
-  y enfrente|y al final|y a la derecha|y antes del banco|la panadería|recto|ahora|, entonces ,|estás
-  """
-
-test "a jumble of descriptions is corrected only into what it means, and is quoted as typed" {
-  set_time_limit(120s)
-  openings = ["", "está ", "pasa el café que está ", "pasa el museo. es ", "es junto al museo y "]
-  var rng = random.new(1), corrections = 0
-  asked = in_town_3([each("da media vuelta", "gira a la izquierda. ve al café", "está aquí")])
-  for _ in 0..15_000 {
-    rest = jumble_of(edit rng, place_scraps)
-    line = "{pick(edit rng, openings)}{rest}"
-    corrections += check_corrections(line)
-
-    var visit = copy asked
-    say(edit visit, line)
-    if visit.status is :asking(_, :not_understood | :unknown_word(_)) {
-      expect (line, bare_words(line).join(" ").contains(bare_words(last_quote(visit)).join(" ")))
-        == (line, true)
-    }
-  }
-
-  expect corrections > 100
 }

@@ -175,36 +175,6 @@ test "she never walks a number that stands by itself before a command" {
   }
 }
 
-test "a real word that looks like one of hers is never corrected, or walked as that one" {
-  line = each(
-    "da media vuelta porque está aquí",
-    "camina una hora",
-    "mirar a la derecha",
-    "miras a la izquierda",
-    "pagar el café",
-    "parar por el hotel",
-    "pasear por el museo",
-    "gira a la derecha ante el hotel",
-    "¿cuánto, a la derecha?",
-    "está justo al hotel",
-    "entra el café y el hotel",
-  )
-  for start in all_poses(sample_town()) {
-    heard = outcome(start, [line])
-    expect heard.pose == start and not heard.is_corrected
-    expect heard.question is some(:unknown_word(_))
-  }
-}
-
-test "a real word that she can use needs no correction" {
-  expect check_same("sigue hacia delante una cuadra", "sigue recto una cuadra") succeeds
-  expect check_same("está delante", "está de frente") succeeds
-  expect check_same("la panadería estará a la derecha", "está a la derecha") succeeds
-  for opening in ["toma", "gira en", "gira por"] {
-    expect check_same("{opening} esta a la derecha", "{opening} esta calle a la derecha") succeeds
-  }
-}
-
 test "any two sentences of the phrase book are read the same, however they're joined" {
   sentences = phrase_book.pages.flat_map(page => page.sentences).map(entry => entry.spanish)
   joint = each("\n", "\r\n", "\r", ".\n", "\n\n", ", ", " y ", ", luego ", "; ")

@@ -33,21 +33,6 @@ test "a mistake of meaning takes her somewhere else, and she goes on from there"
   ]).status == :arrived
 }
 
-test "slips are corrected, and don't stop her" {
-  visit = in_sample_town(["tomar el segundo calle a la izqierda"])
-  expect visit.status == :arrived
-  expect visit.conversation[2] == :correction("toma la segunda calle a la izquierda", [
-    :command("toma"),
-    :gender("calle", :feminine),
-    :spelling("izquierda"),
-  ])
-}
-
-test "nonsense isn't corrected" {
-  expect not in_sample_town(["no girar a la derecha"]).conversation
-    .any(line => line is :correction(_, _))
-}
-
 test "she follows the clauses before an impossible one, and none after it" {
   visit = in_sample_town(["camina dos cuadras, gira a la izquierda y camina una cuadra"])
   expect visit.pose == at(4, 2, :east)
@@ -92,70 +77,9 @@ test "before a noun, último means last" {
   expect corrections_in(visit) is [:correction("gira por la última calle a la derecha", _)]
 }
 
-test "she quotes what she doesn't understand as it was typed, and does none of it" {
-  (line, quote) = each(
-    ("Tienes que girar a la izquierda.", "tienes que girar a la izquierda"),
-    ("No gires a la izquierda.", "no gires a la izquierda"),
-    ("Pasa por delante del café.", "pasa por delante del café"),
-    ("En el segundo cruce, gira a la derecha.", "en el segundo cruce"),
-    ("Vas a girar a la izquierda.", "vas a girar a la izquierda"),
-    ("Gira a la izquierda en el primer cruce.", "gira a la izquierda en el primer cruce"),
-    ("Gira en el primer cruce, amiga.", "gira en el primer cruce, amiga"),
-    ("Gira a la izquierda después de la tienda.", "gira a la izquierda después de la tienda"),
-    ("Por favor debe girar, señora, a la izqierda", "por favor debe girar, señora, a la izqierda"),
-  )
-  visit = in_town_3([line])
-  expect last_quote(visit) == quote and corrections_in(visit) == []
-  expect visit.pose == at(1, 0, :west) and visit.status is :asking(_, _)
-}
-
-test "what comes before the trouble is followed, and the rest of the line is corrected" {
-  visit = in_town_3(["Girar a la izquierda y debes seguir hasta el mercado."])
-  expect corrections_in(visit) == [:correction("gira a la izquierda", [:command("gira")])]
-  expect visit.pose == at(0, 1, :south) and visit.status is :asking(_, :unknown_word("debes"))
-  expect last_quote(visit) == "debes seguir hasta el mercado"
-
-  // The trouble is past the comma, so it takes in just the clause that it's part of.
-  turned = in_town_3(["Dar media vuelta seguir hasta la escuela, please. Girar a la derecha."])
-  expect corrections_in(turned) is [:correction("da media vuelta … gira a la derecha", _)]
-  expect turned.pose == at(1, 0, :east) and last_quote(turned) == "seguir hasta la escuela, please"
-  jumbled = in_town_3(["calles llegar da primero , esta cruce último"])
-  expect last_quote(jumbled) == "calles llegar da primero, esta"
-}
-
-test "an ambiguous or impossible clause is quoted as it was corrected" {
-  expect last_quote(in_town_3(["Girar"])) == "gira"
-  expect last_quote(in_town_3(["Girar derecha"])) == "gira a la derecha"
-}
-
-test "if an answer makes nonsense of its clause, she quotes both as they were typed" {
-  visit = in_town_3(["Seguir derecha una cuadra", "al derecha"])
-  expect last_quote(visit) == "seguir derecha una cuadra… al derecha"
-}
-
 test "after a fumbled reply, directions that she understands replace the clauses that wait" {
   visit = in_town_3(["Gira. Gira a la izquierda. Está a la derecha.", "left", "Da media vuelta."])
   expect visit.pose == at(1, 0, :east) and visit.status == :listening and visit.waiting == []
-}
-
-test "good Spanish that's beyond her isn't corrected into something else" {
-  line = each("no gires", "no gires derecho", "toma el primer camino a la izquierda")
-  visit = in_town_3([line])
-  expect corrections_in(visit) == [] and last_quote(visit) == line
-  expect visit.pose == at(1, 0, :west) and visit.status is :asking(_, :not_understood)
-}
-
-test "an ordinal in an answer agrees with what she asked about" {
-  directions = "Gira a la izquierda. Sigue hasta el café."
-  expect corrections_in(in_town_3([directions, "El segundo, por favor."])) == []
-  expect corrections_in(in_town_3([directions, "La primera, por favor."])) == []
-  expect corrections_in(in_town_3([directions, "No, la primera."]))
-    == [:correction("sigue hasta el café… el primero", [:gender("café", :masculine)])]
-}
-
-test "a correction keeps the comma that she needs after a bare number" {
-  expect corrections_in(in_town_3(["Caminar una, todo recto"]))
-    is [:correction("camina una, todo recto", _)]
 }
 
 test "the corner past a building counts only for the next clause of the same directions" {
@@ -211,16 +135,6 @@ test "a word that puts the steps in order may come inside a clause, or before a 
   )
   visit = in_town_3(["Da media vuelta. {turn}."])
   expect visit.pose == at(2, 1, :south) and corrections_in(visit) == []
-}
-
-test "porque isn't a typo for parque" {
-  visit = in_town_3(["Da media vuelta porque está a la derecha."])
-  expect visit.status is :asking(_, :unknown_word("porque")) and corrections_in(visit) == []
-}
-
-test "gira de la izquierda is a slip" {
-  expect corrections_in(in_town_3(["Gira de la izquierda."]))
-    is [:correction("gira a la izquierda", _)]
 }
 
 test "sigue recto doesn't use up the corner past a building" {

@@ -68,3 +68,6 @@ pub fn check_not_understood(line: Str) {
 // She stops at the top light, and asks whether that street counts.
 pub const to_the_top_light =
   "Da media vuelta. Sigue dos cuadras. Toma la primera a la derecha. Gira a la derecha."
+
+// Returns the words without their commas, for comparing a quote with what was typed.
+pub fn bare_words(text: Str) -> List<Text> { text.replace(",", " ").words().map(word => "{word}") }
