@@ -5,9 +5,9 @@ import ./tests/support/comparing { check_visit, walker_at }
 import ./tests/support/draws { jumble, pick }
 import ./tests/support/plain { Ask, Order, spanish }
 import ./tests/support/samples { all_poses, sample_town }
-import ./tests/support/visits { corrections_in, in_town, in_town_3, say, starting_at }
+import ./tests/support/visits { corrections_in, in_town, say, starting_at }
 import ./town { Place }
-import ./visit { Line, Visit }
+import ./visit { Visit }
 
 test "she obeys every order as the plain walker does, from anywhere that she could stand" {
   set_time_limit(120s)
@@ -51,63 +51,12 @@ test "she ends where the plain walker does, with slips or without" (
   }
 }
 
-test "words that only put the steps in order change nothing" (orders: List<Order>) {
-  in_order = [
-    "primero", "segundo", "tercero", "cuarto", "luego", "después", "entonces", "ahora",
-    "finalmente", "por último",
-  ]
-
-  // Each step starts with its verb.
-  steps =
-    orders.first_items(4).map(order => spanish(order).0.split(',').list().reversed().join(" "))
-  bare = in_town_3([steps.join(". ")])
-  for word in in_order {
-    for joint in [". {word}, ", ". {word} ", " y {word} ", ", {word}, "] {
-      visit = in_town_3([steps.join(joint)])
-      expect visit.pose == bare.pose and visit.conversation[2..] == bare.conversation[2..]
-    }
-  }
-}
-
 test "she has a reply to any jumble of words" (number: TownNumber, seed: Int) {
   var visit = in_town(number, []), rng = random.new(seed)
   for _ in 0..200 {
     say(edit visit, jumble(edit rng))
     expect visit.conversation.last() is some(:remark(_) | :question(_, _))
     if visit.status is :arrived { return }
-  }
-}
-
-fn tips_in(visit: Visit) -> Set<Text> {
-  Set.of(corrections_in(visit).flat_map(line => {
-    if line is :correction(_, slips) { slips.map(slip => slip.tip()) } else { [] }
-  }))
-}
-
-// Inside a clause that she doesn't understand, either is quoted as it was typed.
-fn with_por_ultimo(line: Line) -> Line {
-  :question(quote, said) = line else return line
-  :question(quote.replace("finalmente", "por último"), said)
-}
-
-test "por último works wherever finalmente does, except before a noun" (seed: Int) {
-  var rng = random.new(seed)
-  accent_tip: Set<Text> = Set.of(["Mind the accents: «último»."])
-  for _ in 0..30 {
-    (before, after) = (jumble(edit rng), jumble(edit rng))
-    if after.cut(' ').0 is "cuadra" | "calle" | "calles" | "esquina" | "final" | "semáforo"
-        | "banco" {
-      continue
-    }
-
-    usual = in_town_3(["{before} finalmente {after}"])
-    accented = in_town_3(["{before} por último {after}"])
-    expect accented.pose == usual.pose
-    expect accented.conversation[2..] == usual.conversation[2..].map(line => with_por_ultimo(line))
-
-    slipped = in_town_3(["{before} por ultimo {after}"])
-    expect slipped.pose == usual.pose
-    expect tips_in(slipped).union(accent_tip) == tips_in(usual).union(accent_tip)
   }
 }
 

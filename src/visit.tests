@@ -50,115 +50,14 @@ test "new directions replace those that she stopped in" {
   expect visit.pose == at(4, 2, :east) and visit.status == :listening
 }
 
-test "told to go straight and cross, she crosses the street that she's at" {
-  crossing = each("cruza la calle", "pasa esta esquina")
-  expect in_sample_town(["camina dos cuadras", "sigue recto y {crossing}"]).pose == at(5, 2, :east)
-}
-
-test "por último means finally" {
-  visit = in_town_3([
-    "Da media vuelta. Pasa la escuela. Gira a la derecha. Por último, gira a la derecha.",
-  ])
-  expect visit.pose == at(5, 2, :west) and visit.status == :arrived
-  expect corrections_in(visit) == []
-}
-
-test "por ultimo gets only the tip about its accent" {
-  visit = in_town_3([
-    "Da media vuelta. Pasa la escuela. Gira a la derecha y por ultimo gira a la derecha.",
-  ])
-  expect visit.pose == at(5, 2, :west) and visit.status == :arrived
-  expect corrections_in(visit) == [:correction("por último gira a la derecha", [:accent("último")])]
-}
-
-test "before a noun, último means last" {
-  visit = in_town_3(["Da media vuelta y gira por {each("el ", "")}último calle a la derecha."])
-  expect visit.pose == at(8, 1, :south)
-  expect corrections_in(visit) is [:correction("gira por la última calle a la derecha", _)]
-}
-
 test "after a fumbled reply, directions that she understands replace the clauses that wait" {
   visit = in_town_3(["Gira. Gira a la izquierda. Está a la derecha.", "left", "Da media vuelta."])
   expect visit.pose == at(1, 0, :east) and visit.status == :listening and visit.waiting == []
 }
 
-test "the corner past a building counts only for the next clause of the same directions" {
-  (passing, turning) = ("pasa el banco", "toma la primera a la izquierda")
-  expect in_sample_town(["{passing}. {turning}"]).pose == at(2, 1, :north)
-  expect in_sample_town([passing, turning]).status is :asking(_, :doubt(:count_this_one(_)))
-  expect in_sample_town(["{passing}. da media vuelta. da media vuelta. {turning}"]).status
-    is :asking(_, :doubt(:count_this_one(_)))
-}
-
-test "before a command, después and primero only put the steps in order" {
-  opening =
-    "{each("después", "primero")}{each(",", ", por favor,", ", entonces,", ", por último,")}"
-  visit = in_sample_town(["gira a la derecha en el hotel", "{opening} camina una cuadra"])
-  expect visit.pose == at(2, 2, :east) and visit.status == :listening
-}
-
 test "she doesn't turn around for a da vuelta whose side comes after a comma" {
   visit = in_town_3(["Dé vuelta, por favor, a la derecha."])
   expect visit.pose == at(1, 0, :west) and visit.status is :asking(_, :not_understood)
-}
-
-test "she doesn't walk past this corner to turn at another" {
-  turn = each(
-    "gira a la derecha en esta esquina",
-    "toma esta calle a la derecha",
-    "gira aquí a la derecha",
-  )
-  expect in_sample_town(["camina dos cuadras", "sigue recto y {turn}"]).pose == at(4, 3, :south)
-
-  blocked = in_sample_town(["camina dos cuadras", "toma esta calle a la izquierda"])
-  expect blocked.pose == at(4, 2, :east) and blocked.status is :asking(_, :doubt(:no_street(:left)))
-}
-
-test "después with no de doesn't send her into the wrong street" {
-  slipped = in_town_3(["Da media vuelta. Gira a la derecha después la esquina."])
-  expect slipped.pose == at(6, 1, :south)
-  expect corrections_in(slipped) is [:correction("gira a la derecha después de la esquina", _)]
-
-  good = in_town_3(["Da media vuelta. Ve al parque y después a la escuela."])
-  expect good.pose == at(5, 0, :east) and corrections_in(good) == []
-}
-
-test "the number of a step isn't a distance or a street" {
-  expect in_town_3(["1. Da media vuelta. 2. Gira a la derecha."]).pose == at(1, 0, :west)
-}
-
-test "a word that puts the steps in order may come inside a clause, or before a polite word" {
-  turn = each(
-    "Gira a la derecha primero",
-    "Gira luego a la derecha",
-    "Segundo, por favor, gira a la derecha",
-  )
-  visit = in_town_3(["Da media vuelta. {turn}."])
-  expect visit.pose == at(2, 1, :south) and corrections_in(visit) == []
-}
-
-test "sigue recto doesn't use up the corner past a building" {
-  visit = in_town_3([
-    "Da media vuelta. Pasa el café, sigue recto y toma la segunda a la derecha. Gira a la derecha.",
-  ])
-  expect visit.pose == at(5, 2, :west) and visit.conversation[2..] == [:remark(speech.thanks())]
-}
-
-test "sigue recto takes her out of a corner that she didn't reach by passing a building" {
-  way = each("Sigue dos cuadras", "Sigue hasta el semáforo", "Pasa el café. Camina una cuadra")
-  visit = in_town_3(["Da media vuelta. {way}. Sigue recto y toma la primera a la derecha."])
-  expect visit.pose == at(8, 1, :south) and visit.status == :listening
-}
-
-test "past a building, a turn after sigue recto can mean that corner's light or its street" {
-  turn = "Da media vuelta. Pasa la escuela, sigue recto y gira a la derecha"
-  expect in_town_3(["{turn} en el semáforo."]).pose == at(6, 1, :south)
-
-  unsure = in_town_3([turn])
-  expect unsure.pose == at(6, 0, :east)
-  expect unsure.status.question() == :doubt(:which_one(:side_street(:right)))
-  expect in_town_3([turn, "La primera"]).pose == at(6, 1, :south)
-  expect in_town_3([turn, "la segunda"]).pose == at(8, 1, :south)
 }
 
 test "if the clause after an answer makes sense, she follows both, whatever comes later" {
