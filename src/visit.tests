@@ -1,5 +1,5 @@
 import ./tests/support/samples { at }
-import ./tests/support/visits { corrections_in, in_sample_town, in_town_3, last_quote }
+import ./tests/support/visits { in_sample_town, in_town_3 }
 
 test "any directions that end at the bakery succeed" {
   directions = each(
@@ -55,11 +55,6 @@ test "after a fumbled reply, directions that she understands replace the clauses
   expect visit.pose == at(1, 0, :east) and visit.status == :listening and visit.waiting == []
 }
 
-test "she doesn't turn around for a da vuelta whose side comes after a comma" {
-  visit = in_town_3(["Dé vuelta, por favor, a la derecha."])
-  expect visit.pose == at(1, 0, :west) and visit.status is :asking(_, :not_understood)
-}
-
 test "if the clause after an answer makes sense, she follows both, whatever comes later" {
   visit = in_town_3(["Gira. Gira a la izquierda.", "a la izquierda y camina una cuadra y debes"])
   expect visit.pose == at(0, 2, :south) and visit.status.question() == :unknown_word("debes")
@@ -93,23 +88,4 @@ test "aquí in an answer doesn't send her to a building that's further on" {
     each(("la panadería está", "aquí, a la izquierda"), ("ahí está el café", "el segundo, acá"))
   visit = in_sample_town([directions, answer])
   expect visit.pose == at(1, 2, :east) and visit.status is :asking(_, :doubt(_))
-}
-
-test "she doesn't guess which of two turns a place between commas belongs to" {
-  lines = [
-    "Gira a la izquierda, en el semáforo, a la izquierda.",
-    "Gira a la izquierda, en el semáforo, gira a la izquierda.",
-  ]
-  unsure = in_town_3(lines[..1])
-  expect unsure.pose == at(1, 0, :west) and unsure.status.question() == :not_understood
-  expect last_quote(unsure) == "gira a la izquierda, en el semáforo, a la izquierda"
-  expect corrections_in(unsure) == []
-
-  visit = in_town_3(lines)
-  expect visit.pose == at(1, 2, :east) and visit.status == :listening
-}
-
-test "ve a la izquierda takes the place before it" {
-  visit = in_town_3(["Gira a la izquierda, en el semáforo, ve a la izquierda."])
-  expect visit.pose == at(1, 2, :east) and visit.status == :listening
 }

@@ -1,9 +1,21 @@
-// Two ways to say the same thing have to send her the same way, from anywhere in town.
-import ./clauses
-import ./phrase_book
-import ./tests/support/outcomes { check_same, outcome }
-import ./tests/support/samples { all_poses, at, sample_town }
-import ./tests/support/visits { corrections_in, last_quote, starting_at }
+// Which clause the words between commas go with.
+import ../clauses
+import ../phrase_book
+import ./support/outcomes { check_same, outcome }
+import ./support/samples { all_poses, at, sample_town }
+import ./support/visits {
+  check_not_understood, corrections_in, going_east, has_arrived, in_town_3, last_quote, starting_at,
+}
+
+test "any two sentences of the phrase book are read the same, however they're joined" {
+  sentences = phrase_book.pages.flat_map(page => page.sentences).map(entry => entry.spanish)
+  joint = each("\n", "\r\n", "\r", ".\n", "\n\n", ", ", " y ", ", luego ", "; ")
+  for first in sentences {
+    for second in sentences {
+      expect clauses.read("{first}{joint}{second}") == clauses.read("{first}. {second}")
+    }
+  }
+}
 
 test "a comma or a polite word inside a turn never sends her another way" {
   turn = each(
@@ -26,19 +38,33 @@ test "a comma or a polite word inside a turn never sends her another way" {
   }
 }
 
+test "she doesn't turn around for a da vuelta whose side comes after a comma" {
+  visit = in_town_3(["Dé vuelta, por favor, a la derecha."])
+  expect visit.pose == at(1, 0, :west) and visit.status is :asking(_, :not_understood)
+}
+
 test "da la vuelta turns her around if the side is plainly another clause's" {
   rest = each(". A la derecha", " y a la derecha", ", a la derecha está la panadería")
   expect check_same("da la vuelta{rest}", "da media vuelta{rest}") succeeds
 }
 
-test "any two sentences of the phrase book are read the same, however they're joined" {
-  sentences = phrase_book.pages.flat_map(page => page.sentences).map(entry => entry.spanish)
-  joint = each("\n", "\r\n", "\r", ".\n", "\n\n", ", ", " y ", ", luego ", "; ")
-  for first in sentences {
-    for second in sentences {
-      expect clauses.read("{first}{joint}{second}") == clauses.read("{first}. {second}")
-    }
-  }
+test "she doesn't guess which of two turns a place between commas belongs to" {
+  lines = [
+    "Gira a la izquierda, en el semáforo, a la izquierda.",
+    "Gira a la izquierda, en el semáforo, gira a la izquierda.",
+  ]
+  unsure = in_town_3(lines[..1])
+  expect unsure.pose == at(1, 0, :west) and unsure.status.question() == :not_understood
+  expect last_quote(unsure) == "gira a la izquierda, en el semáforo, a la izquierda"
+  expect corrections_in(unsure) == []
+
+  visit = in_town_3(lines)
+  expect visit.pose == at(1, 2, :east) and visit.status == :listening
+}
+
+test "ve a la izquierda takes the place before it" {
+  visit = in_town_3(["Gira a la izquierda, en el semáforo, ve a la izquierda."])
+  expect visit.pose == at(1, 2, :east) and visit.status == :listening
 }
 
 const places_to_turn: List<Text> = [
@@ -116,4 +142,33 @@ test "a ve that can't take the place leaves it with the turn before" {
     "gira a la izquierda, en el semáforo, {next}",
     "gira a la izquierda en el semáforo. {next}",
   ) succeeds
+}
+
+test "a place between commas goes with a following turn that can take it" {
+  turn = each("gira a la derecha", "ve a la derecha", "gira, a la derecha")
+  earlier = each("", "antes del museo, ", "enfrente del parque, ")
+  visit = going_east("La estación está a la derecha, {earlier}en la esquina, {turn}.")
+  expect visit.pose == at(4, 3, :south) and visit.status == :arrived
+}
+
+test "a place between commas stays with está if the turn can't take it" {
+  (place, turn) = each(
+    ("enfrente del parque", "gira a la derecha"),
+    ("enfrente del parque", "a la derecha"),
+    ("antes del museo", "gira a la derecha en la esquina"),
+    ("antes del museo", "gira a la derecha, en la esquina"),
+    ("antes del museo", "toma la primera a la derecha"),
+    ("antes del museo a dos cuadras", "gira a la derecha"),
+  )
+  visit = going_east("La estación está a la derecha, {place}, {turn}.")
+  expect visit.pose == at(4, 3, :south) and visit.status == :arrived
+}
+
+test "she doesn't guess whether a place is the building's or a bare side's" {
+  check_not_understood("la estación está a la derecha, en la esquina, a la derecha")
+}
+
+test "a turn with no verb can come before a description" {
+  visit = in_town_3(["Gira a la izquierda, la primera a la izquierda, está junto al museo."])
+  expect has_arrived(visit)
 }
