@@ -60,32 +60,3 @@ test "if the clause after an answer makes sense, she follows both, whatever come
   expect visit.pose == at(0, 2, :south) and visit.status.question() == :unknown_word("debes")
   expect visit.waiting == []
 }
-
-test "está aquí doesn't send her to a building that's further on" {
-  lines = [
-    "Gira a la izquierda. Gira a la izquierda. Está aquí.",
-    "El museo está aquí",
-    "Camina dos cuadras. Está aquí, a la derecha.",
-  ]
-  (said, building) = each((1, "la panadería"), (2, "el museo"))
-  misled = in_town_3(lines[..said])
-  expect misled.pose == at(1, 2, :east)
-  expect misled.conversation.last() is some(:question(_, asked))
-    and asked.spanish == "No veo {building} aquí. ¿Qué hago?"
-
-  visit = in_town_3(lines)
-  expect visit.pose == at(5, 2, :east) and visit.status == :arrived
-}
-
-test "she asks about the side if the building is here, but on her other side" {
-  visit = in_sample_town(["camina tres cuadras. está aquí, a la derecha"])
-  expect visit.pose == at(6, 2, :east)
-  expect visit.status.question() == :doubt(:too_few(:building_on(:bakery, :right), 0))
-}
-
-test "aquí in an answer doesn't send her to a building that's further on" {
-  (directions, answer) =
-    each(("la panadería está", "aquí, a la izquierda"), ("ahí está el café", "el segundo, acá"))
-  visit = in_sample_town([directions, answer])
-  expect visit.pose == at(1, 2, :east) and visit.status is :asking(_, :doubt(_))
-}

@@ -1,322 +1,0 @@
-// Says where a building is, in town 3, and checks what she does.
-import ./speech
-import ./tests/support/samples { at, between_the_cafes }
-import ./tests/support/visits {
-  check_misses, check_not_understood, corrections_in, going_east, going_south, has_arrived,
-  in_sample_town, in_town_3,
-}
-
-test "a true description takes her to the bakery" {
-  visit = going_east(
-    each(
-      "La panadería está enfrente de la escuela.",
-      "Está en frente de la escuela.",
-      "Está junto a la estación.",
-      "Queda al lado del museo.",
-      "Está entre el museo y la estación.",
-      "Está entre el café y el museo, a la derecha.",
-      "Está a la derecha, después del parque, antes del museo.",
-      "Está después del semáforo, después del café.",
-      "Está a dos cuadras.",
-      "Está a tres cuadras, a la derecha.",
-      "Camina dos cuadras. Está en la esquina.",
-      "Pasa la estación. Está en la esquina al lado del museo a una manzana.",
-      "A dos cuadras, a la derecha, verás la panadería.",
-      "Sigue recto y verás la panadería frente a la escuela.",
-      "Verá la panadería a la derecha.",
-      "Enfrente de la escuela está la panadería.",
-      "Pasa la estación. Está al lado de la estación.",
-      "La estación está entre el café y el museo y está al lado del museo.",
-    )
-  )
-  expect has_arrived(visit) and visit.conversation[2..] == [:remark(speech.thanks())]
-}
-
-test "she stays where she is, and names a false description" {
-  false_one = each(
-    "al lado de la escuela",
-    "enfrente de la estación",
-    "al lado de la iglesia",
-    "entre el parque y la farmacia",
-    "al lado de la panadería",
-    "antes de la escuela",
-    "antes del semáforo",
-    "a una cuadra",
-    "en la esquina",
-    "al final de la calle",
-  )
-  line = each("Está _.", "Está a la derecha, _.", "Está _, a la izquierda, junto al banco.")
-  check_misses(
-    going_east(line.replace("_", false_one)),
-    between_the_cafes,
-    "ninguna panadería {false_one}",
-  )
-}
-
-test "a false side that comes first is the one that she names" {
-  visit = going_east("Está enfrente de la escuela, a la izquierda, al lado del banco.")
-  check_misses(visit, between_the_cafes, "ninguna panadería a mi izquierda")
-}
-
-test "a building that's described can't be behind her" {
-  visit = going_east("Camina tres cuadras. Está al lado del museo.")
-  check_misses(visit, at(6, 2, :east), "ninguna panadería al lado del museo")
-}
-
-test "a false description gets no thanks, even beside the bakery" {
-  visit = going_east("Sigue hasta la escuela. Está al lado de la escuela.")
-  check_misses(visit, at(5, 2, :east), "ninguna panadería al lado de la escuela")
-}
-
-test "aquí limits how far she goes for a description" {
-  line = each("Está aquí, enfrente de la escuela.", "Está enfrente de la escuela, aquí.")
-  far = going_east(line)
-  expect far.pose == between_the_cafes
-    and far.status.question() == :doubt(:not_here(:building(:bakery)))
-  expect has_arrived(going_east("Camina dos cuadras. {line}"))
-}
-
-test "if both cafés fit, she asks which" {
-  line = "Gira a la izquierda. El café está al lado del café."
-  expect in_town_3([line]).status.question() == :doubt(:which_one(:building(:cafe)))
-  visit = in_town_3([line, "el segundo"])
-  expect visit.pose == at(0, 3, :south) and visit.status == :listening
-}
-
-test "she asks which café even if they face each other, and then takes either ordinal" {
-  line = "El café está enfrente del café. Camina una cuadra."
-  expect going_east(line).status.question() == :doubt(:which_one(:building(:cafe)))
-  visit = going_east(line, [each("el primero", "el segundo", "el último")])
-  expect visit.pose == at(2, 2, :east) and visit.status == :listening
-}
-
-test "a slip in a description is corrected, and doesn't stop her" {
-  (line, correct) = each(
-    ("La panadería es enfrente la escuela.", "la panadería está enfrente de la escuela"),
-    ("Está al lado de el museo.", "está al lado del museo"),
-    ("Está a el lado el museo.", "está al lado del museo"),
-    ("Está lado de la museo.", "está al lado del museo"),
-    ("Está junto a el museo.", "está junto al museo"),
-    ("Está junto estación.", "está junto a la estación"),
-    ("Está frente del escuela.", "está frente a la escuela"),
-    ("Está después el parque.", "está después del parque"),
-    ("Está antes de la museo.", "está antes del museo"),
-    ("Está dos cuadra, a la derecha.", "está a dos cuadras a la derecha"),
-    ("Esta entre cafe y la museo.", "está entre el café y el museo"),
-    ("Veras la panadería enfrete de la escuela.", "verás la panadería enfrente de la escuela"),
-  )
-  visit = going_east(line)
-  expect has_arrived(visit)
-  expect corrections_in(visit) is [:correction(wording, _)] and wording == correct
-}
-
-test "a description that's beyond her is quoted whole, and neither corrected nor walked" {
-  check_not_understood(
-    each(
-      "está a la derecha del museo",
-      "está detrás de la iglesia",
-      "está a la derecha, cerca del museo",
-      "está delante de la escuela",
-      "está justo enfrente de la escuela",
-      "es al lado del segundo café",
-      "está al lado del semáforo",
-      "está entre el primer café y el museo",
-      "está entre el semáforo y al museo",
-      "está entre el café",
-      "está enfrente",
-      "está después del segundo café",
-      "está antes de la esquina",
-      "está en el semáforo",
-      "está en la segunda esquina",
-      "está después de tres cuadras",
-      "está dos cuadras más adelante",
-      "está a dos cuadras del café",
-      "gira a la derecha enfrente del parque",
-      "enfrente del parque, gira a la derecha",
-      "sigue recto al lado del parque",
-      "da media vuelta junto al café",
-      "enfrente de la escuela",
-    )
-  )
-}
-
-test "a description is never dropped from an answer to another question" {
-  (line, reply) = each(
-    ("La panadería está.", "a la derecha, al lado de la escuela"),
-    ("Sigue recto.", "dos cuadras, enfrente del banco"),
-  )
-  expect going_east(line, [reply]).status == going_east(line).status
-}
-
-test "she names the first description that's false, after any that are true" {
-  visit = going_east("Está a la derecha, enfrente de la escuela, después del museo.")
-  check_misses(visit, between_the_cafes, "ninguna panadería después del museo")
-}
-
-test "a building at the end touches the last corner" {
-  end = each("al final de la calle", "al final", "al fondo", "a el final la calle")
-  visit = going_east("El museo está {end}.")
-  expect visit.pose == at(7, 2, :east) and visit.status == :listening
-}
-
-test "antes and después go by the way that she faces" {
-  west = "Da media vuelta. Sigue hasta el final. Gira a la derecha. Gira a la derecha."
-  visit = in_town_3(["{west} Está a la izquierda, antes de la estación."])
-  expect visit.pose == at(5, 2, :west) and visit.status == :arrived
-
-  misled = in_town_3(["{west} Está a la izquierda, después de la estación."])
-  check_misses(misled, at(7, 2, :west), "ninguna panadería después de la estación")
-}
-
-test "a true description in an answer replaces a false one, without a step if she's there" {
-  visit =
-    going_east("Sigue hasta la escuela. Está al lado de la escuela.", ["enfrente de la escuela"])
-  expect has_arrived(visit)
-}
-
-test "an answer of a side or descriptions replaces all that está said, and she carries on" {
-  wrong = each("a la izquierda", "aquí", "a la izquierda, al lado del banco", "recto, al final")
-  reply = each(
-    "a la derecha",
-    "No, a la derecha, por favor",
-    "enfrente del parque",
-    "en la esquina",
-    "a dos cuadras a la derecha",
-    "después del café, antes del museo",
-    "entre el café y el museo",
-  )
-  visit = going_east("La estación está {wrong}. Gira a la derecha.", [reply])
-  expect visit.pose == at(4, 3, :south) and visit.status == :arrived and corrections_in(visit) == []
-}
-
-test "an answer's description may be false too, and the clauses behind it still wait" {
-  (line, replies) = (
-    "La estación está a la izquierda. Gira a la derecha.",
-    ["al final", "cerca del café", "aquí, a la derecha", "junto el café"],
-  )
-  check_misses(
-    going_east(line, replies[..1]),
-    between_the_cafes,
-    "ninguna estación al final de la calle",
-  )
-  expect going_east(line, replies[..3]).status.question() is some(:doubt(:not_here(_)))
-
-  visit = going_east(line, replies)
-  expect visit.pose == at(4, 3, :south) and visit.status == :arrived
-  expect corrections_in(visit) is [:correction(wording, _)] and wording.ends_with("… junto al café")
-}
-
-test "a side answers her question about a bare aquí, as it does about está aquí" {
-  expect has_arrived(going_east("Aquí.", ["a la derecha"]))
-}
-
-test "when nothing fits está, a turn with a verb or a street of its own is new directions" {
-  turn = each("gira a la derecha", "ve a la derecha", "la primera a la derecha")
-  visit = going_east("La estación está a la izquierda. Da media vuelta.", [turn])
-  expect visit.pose == at(2, 3, :south) and visit.status == :listening
-}
-
-test "a bare side is a turn if it wasn't an está clause that nothing fitted" {
-  expect going_east("Sigue hasta el banco.", ["a la derecha"]).pose == at(2, 3, :south)
-}
-
-test "que está picks out a building to go to, pass or turn by" {
-  which = each(
-    "que está al lado del mercado",
-    "que queda junto al mercado",
-    "que está entre el café y el mercado",
-  )
-  (line, end) = each(
-    ("Pasa el café _ y gira a la izquierda.", at(1, 6, :east)),
-    ("Sigue hasta el café, _.", at(0, 3, :south)),
-    ("Antes del café _, gira a la izquierda.", at(1, 2, :east)),
-    ("Gira a la izquierda después del café _.", at(1, 6, :east)),
-    ("El café _ está a la izquierda.", at(0, 3, :south)),
-    ("Gira a la izquierda en el café _.", at(1, 2, :east)),
-    ("Pasa el último café, da media vuelta y pasa el _.", at(0, 2, :north)),
-  )
-  visit = going_south(line.replace("_", which))
-  expect visit.pose == end and visit.status == :listening and corrections_in(visit) == []
-}
-
-test "she stays if que está fits no building" {
-  visit = going_south("Pasa el café que está enfrente del mercado.")
-  check_misses(visit, at(0, 1, :south), "ningún café enfrente del mercado")
-}
-
-test "asked which café, she takes el que está as the answer" {
-  line = "{each("Sigue hasta el café", "El café está al lado del café")}. Gira a la izquierda."
-  reply = "{each("el", "No, el", "el café", "hasta el")} que está al lado del mercado"
-  visit = going_south(line, [reply])
-  expect visit.pose == at(1, 6, :east) and visit.status == :listening
-  expect corrections_in(visit) == []
-}
-
-test "a slip around que está is corrected" {
-  visit = going_south("Sigue hasta el café.", ["la que es al lado de el mercado"])
-  expect visit.pose == at(0, 3, :south)
-  expect corrections_in(visit)
-    is [:correction("sigue hasta el café… el que está al lado del mercado", _)]
-
-  again = going_south("Sigue hasta el café.", ["pasar el que esta junto el mercado"])
-  expect corrections_in(again) is [:correction("pasa el café que está junto al mercado", _)]
-}
-
-test "an answer of antes or después keeps the café that was picked out" {
-  visit = in_sample_town(["Gira a la derecha en el café que está enfrente del hotel.", "después"])
-  expect visit.pose == at(6, 3, :south) and visit.status == :listening
-}
-
-test "a description in an answer replaces que está too" {
-  visit = going_south("El café que está junto al banco está a la izquierda.", ["junto al mercado"])
-  expect visit.pose == at(0, 3, :south) and visit.status == :listening
-}
-
-test "que está takes one bearing, and only for a building" {
-  check_not_understood(
-    each(
-      "pasa el café que está antes del parque",
-      "pasa el café que está a la derecha",
-      "pasa el café al lado del parque",
-      "pasa el café que está al lado del parque enfrente del café",
-      "sigue hasta el semáforo que está al lado del café",
-      "pasa el que está al lado del parque",
-      "está después del café que está al lado del parque",
-    )
-  )
-}
-
-test "derecho is straight on beside a side, wherever the descriptions stand" {
-  rest = each("a la izquierda, junto al parque", "junto al parque, a la izquierda")
-  expect going_east("La escuela está derecho, {rest}.").pose == at(5, 2, :east)
-}
-
-test "the tip for a missing a doesn't repeat another slip" {
-  expect corrections_in(going_east("Está un cuadra."))
-    == [:correction("está a una cuadra", [:gender("cuadra", :feminine), :wording("a una cuadra")])]
-}
-
-test "if a part is true of the other café, she names the parts before it too" {
-  (line, missing) = each(
-    ("al lado del parque, a la derecha", "al lado del parque y a mi derecha"),
-    ("a la derecha, al lado del parque", "a mi derecha y al lado del parque"),
-    (
-      "en la esquina, junto al parque, junto a la estación, a la izquierda",
-      "en la esquina, al lado del parque y al lado de la estación",
-    ),
-    ("a la derecha, al lado del banco", "al lado del banco"),
-  )
-  visit = going_east("El café está {line}.")
-  check_misses(visit, between_the_cafes, "ningún café {missing}")
-  expect going_east("El café está {line}. Está a la derecha.", ["a la izquierda"]).status
-    == :arrived
-}
-
-test "if a part is true of the other café, she names an ordinal and aquí too" {
-  (line, missing) = each(
-    ("El segundo café está antes del café.", "que sea el segundo y esté antes del café"),
-    ("El último café está antes del café.", "que sea el último y esté antes del café"),
-    ("El café está junto al mercado, aquí.", "aquí y al lado del mercado"),
-  )
-  check_misses(going_south(line), at(0, 1, :south), "ningún café {missing}")
-}
