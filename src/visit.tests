@@ -1,5 +1,8 @@
+import random
+import ./puzzle { TownNumber }
+import ./tests/support/draws { jumble }
 import ./tests/support/samples { at }
-import ./tests/support/visits { in_sample_town, in_town_3 }
+import ./tests/support/visits { in_sample_town, in_town, in_town_3, say }
 
 test "any directions that end at the bakery succeed" {
   directions = each(
@@ -59,4 +62,13 @@ test "if the clause after an answer makes sense, she follows both, whatever come
   visit = in_town_3(["Gira. Gira a la izquierda.", "a la izquierda y camina una cuadra y debes"])
   expect visit.pose == at(0, 2, :south) and visit.status.question() == :unknown_word("debes")
   expect visit.waiting == []
+}
+
+test "she has a reply to any jumble of words" (number: TownNumber, seed: Int) {
+  var visit = in_town(number, []), rng = random.new(seed)
+  for _ in 0..200 {
+    say(edit visit, jumble(edit rng))
+    expect visit.conversation.last() is some(:remark(_) | :question(_, _))
+    if visit.status is :arrived { return }
+  }
 }

@@ -1,13 +1,13 @@
-// Who or what an "está" clause is about, in town 3.
+// Who or what a clause with "estás" or "verás" is about.
 import random
-import ./tests/support/draws { pick }
-import ./tests/support/plain
-import ./tests/support/samples { at }
-import ./tests/support/visits {
+import ../town { Place }
+import ../visit { Visit }
+import ./support/draws { pick }
+import ./support/plain
+import ./support/samples { at }
+import ./support/visits {
   check_misses, check_not_understood, corrections_in, going_east, has_arrived, last_quote,
 }
-import ./town { Place }
-import ./visit { Visit }
 
 test "estás and estarás say where she is, which she doesn't understand" {
   (line, quote, x) = each(

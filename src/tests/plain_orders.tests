@@ -1,13 +1,13 @@
-// Tests the whole path from Spanish to footsteps, against the plain walker and on drawn lines.
+// Gives the same orders to her and to the plain walker.
 import random
-import ./puzzle { TownNumber }
-import ./tests/support/comparing { check_visit, walker_at }
-import ./tests/support/draws { jumble, pick }
-import ./tests/support/plain { Ask, Order, spanish }
-import ./tests/support/samples { all_poses, sample_town }
-import ./tests/support/visits { corrections_in, in_town, say, starting_at }
-import ./town { Place }
-import ./visit { Visit }
+import ../puzzle { TownNumber }
+import ../town { Place }
+import ../visit { Visit }
+import ./support/comparing { check_visit, walker_at }
+import ./support/draws { pick }
+import ./support/plain { Ask, Order, spanish }
+import ./support/samples { all_poses, sample_town }
+import ./support/visits { corrections_in, say, starting_at }
 
 test "she obeys every order as the plain walker does, from anywhere that she could stand" {
   set_time_limit(120s)
@@ -48,15 +48,6 @@ test "she ends where the plain walker does, with slips or without" (
     check_visit(visit, walker, none)
     (so_far, has_slipped, counts_here) =
       (directions, has_slipped or slips, plain.counts_after(order))
-  }
-}
-
-test "she has a reply to any jumble of words" (number: TownNumber, seed: Int) {
-  var visit = in_town(number, []), rng = random.new(seed)
-  for _ in 0..200 {
-    say(edit visit, jumble(edit rng))
-    expect visit.conversation.last() is some(:remark(_) | :question(_, _))
-    if visit.status is :arrived { return }
   }
 }
 

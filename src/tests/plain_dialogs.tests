@@ -1,14 +1,14 @@
 // Holds drawn conversations with her and the plain walker. To the plain walker, a short answer
 // just replaces the clause that it stopped at with the one that should have been said.
 import random { Rng }
-import ./geometry { Spot }
-import ./puzzle { TownNumber }
-import ./tests/support/comparing { check_visit, walker_at }
-import ./tests/support/draws { pick }
-import ./tests/support/plain { Ask, Clue, Landmark, Order, Walker, phrase_for, side, spanish }
-import ./tests/support/visits { say }
-import ./town { Place }
-import ./visit { Visit }
+import ../geometry { Spot }
+import ../puzzle { TownNumber }
+import ../town { Place }
+import ../visit { Visit }
+import ./support/comparing { check_visit, walker_at }
+import ./support/draws { pick }
+import ./support/plain { Ask, Clue, Landmark, Order, Walker, phrase_for, side, spanish }
+import ./support/visits { say }
 
 type Saying = whole(Order) | without_side(Order) | straight_on | sigue_derecha | gira_derecho
 

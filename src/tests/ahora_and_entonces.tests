@@ -1,11 +1,11 @@
-// Puts "ahora" or "entonces" in the middle of a clause, and checks what she does.
-import ./clauses
-import ./meaning
-import ./phrases
-import ./tests/support/plain
-import ./tests/support/samples { at }
-import ./tests/support/visits { corrections_in, going_east }
-import ./walker { Instruction }
+// Where "ahora" or "entonces" only interrupts a clause, and where it means "then".
+import ../clauses
+import ../meaning
+import ../phrases
+import ../walker { Instruction }
+import ./support/plain
+import ./support/samples { at }
+import ./support/visits { corrections_in, going_east }
 
 test "ahora and entonces don't part a verb from its building, side or place" {
   (line, end) = each(
