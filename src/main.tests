@@ -36,3 +36,9 @@ test "the program says so if there's no terminal" {
   Terminal.attached = false
   expect main() == 1 and Log.lines.any(line => line.contains("can't use the terminal"))
 }
+
+test "a town that's out of range is refused before any screen is drawn" {
+  Env.arguments[1] = each("0", "10000")
+  expect main() == 2 and Stdout.out.is_empty()
+  expect Log.lines == ["directions: --town must be 1 to 9999 (see --help)"]
+}

@@ -5,7 +5,7 @@ import ../phrases
 import ../walker { Instruction }
 import ./support/plain
 import ./support/samples { at }
-import ./support/visits { corrections_in, going_east }
+import ./support/visits { corrections_in, going_east, has_arrived }
 
 test "ahora and entonces don't part a verb from its building, side or place" {
   (line, end) = each(
@@ -155,4 +155,19 @@ test "ahora and entonces may come between the parts of an answer about where a b
   reply = each("a la derecha, entonces, en la esquina", "enfrente del parque ahora a la derecha")
   visit = going_east("La estación está a la izquierda. Gira a la derecha.", [reply])
   expect visit.pose == at(4, 3, :south) and visit.status == :arrived
+}
+
+test "ahora and entonces don't part a lone enfrente from its clause" {
+  line = each(
+    "Enfrente, entonces, está la panadería.",
+    "La panadería está entonces enfrente, ahora a la derecha.",
+  )
+  visit = going_east("Sigue hasta la escuela. {line}")
+  expect has_arrived(visit) and corrections_in(visit) == []
+}
+
+test "a bare number in front of ahora is still an answer" {
+  expect going_east("Sigue recto.").status.question() == :how_far
+  visit = going_east("Sigue recto.", ["dos ahora gira a la derecha"])
+  expect visit.pose == at(4, 3, :south) and visit.status == :arrived and corrections_in(visit) == []
 }

@@ -3,7 +3,7 @@ import ../speech
 import ./support/samples { at, between_the_cafes }
 import ./support/visits {
   check_misses, check_not_understood, corrections_in, going_east, going_south, has_arrived,
-  in_sample_town, in_town_3,
+  in_sample_town, in_town_3, last_quote,
 }
 
 test "a true description takes her to the bakery" {
@@ -222,4 +222,13 @@ test "a description that's beyond her is quoted whole, and neither corrected nor
       "enfrente de la escuela",
     )
   )
+}
+
+test "en dos cuadras says where to turn, but not where a building is" {
+  unsure = going_east("Está en dos cuadras.")
+  expect unsure.pose == between_the_cafes and unsure.status.question() == :not_understood
+  expect last_quote(unsure) == "está en dos cuadras" and corrections_in(unsure) == []
+
+  visit = going_east("Gira a la derecha en dos cuadras.")
+  expect visit.pose == at(4, 3, :south) and visit.status == :arrived and corrections_in(visit) == []
 }

@@ -4,7 +4,7 @@ import ../town { Place }
 import ../visit { Visit }
 import ./support/draws { pick }
 import ./support/plain
-import ./support/samples { at }
+import ./support/samples { at, between_the_cafes }
 import ./support/visits {
   check_misses, check_not_understood, corrections_in, going_east, has_arrived, last_quote,
 }
@@ -180,4 +180,15 @@ test "she takes any list of things to see as she does with y luego" {
 test "antes or después doesn't make a landmark of the only building after verás" {
   line = "verás{each("", " ahí", ",")} {each("antes", "después")} _{each("", " a la derecha")}"
   for place in Place.all { check_not_understood(line.replace("_", the(place))) }
+}
+
+test "quedas is a slip with a building for its subject, and veas is no typo for verás" {
+  slipped = going_east("La panadería quedas a la derecha.")
+  expect has_arrived(slipped)
+  expect corrections_in(slipped) is [:correction("la panadería queda a la derecha", _)]
+
+  unsure = going_east("Veas la panadería a la derecha.")
+  expect unsure.pose == between_the_cafes and corrections_in(unsure) == []
+  expect unsure.conversation.last() is some(:question(_, said))
+    and said.spanish == "¿Qué significa «veas»?"
 }

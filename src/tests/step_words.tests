@@ -182,3 +182,10 @@ test "por último works wherever finalmente does, except before a noun" (seed: I
     expect tips_in(slipped).union(accent_tip) == tips_in(usual).union(accent_tip)
   }
 }
+
+test "por ultimo inside a turn doesn't end it, and is corrected in front of it" {
+  visit = in_town_3(["Da media vuelta. Gira por ultimo a la derecha."])
+  expect visit.pose == at(2, 1, :south) and visit.status == :listening
+  expect corrections_in(visit) == [:correction("por último gira a la derecha", [:accent("último")])]
+  expect tips_in(visit) == Set.of(["Mind the accents: «último»."])
+}

@@ -5,8 +5,8 @@ import ../town { Place }
 import ../visit { Visit }
 import ./support/comparing { check_visit, walker_at }
 import ./support/plain { Ask, Order }
-import ./support/samples { all_poses, at }
-import ./support/visits { check_misses, in_town, starting_at }
+import ./support/samples { all_poses, at, between_the_cafes }
+import ./support/visits { check_misses, corrections_in, going_east, in_town, starting_at }
 
 // In town 91, this leaves both cafés ahead on her right. The hotel faces the first, and the bakery
 // the second.
@@ -73,4 +73,17 @@ test "from anywhere, after any order about a café, she goes by the one that it 
   }
 
   expect checked > 500
+}
+
+test "a side singles out one of two cafés that face each other" {
+  line = "Sigue hasta el café a la derecha. El parque está al lado."
+  check_misses(going_east(line), between_the_cafes, "ningún parque al lado de ese café")
+
+  answered = going_east(line, ["al lado del café"])
+  expect answered.pose == at(3, 2, :east) and answered.status == :listening
+  expect corrections_in(answered) == []
+
+  visit = going_east("Sigue hasta el café{each(" a la izquierda", "")}. El parque está al lado.")
+  expect visit.pose == at(3, 2, :east) and visit.status == :listening
+  expect corrections_in(visit) == []
 }
