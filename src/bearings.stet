@@ -13,7 +13,7 @@ pub fn Phrase.description(self) -> Description? {
 }
 
 // Returns the buildings that it names in a description. A landmark that's only implied isn't one.
-pub fn Phrase.landmarks(self) -> List<Place> {
+pub fn Phrase.landmarks(self) -> List<Building> {
   match @part {
     :description(said) | :mention(Mention { which: some(said), .. }) if @lone_bearing is none =>
       landmarks_in(said)
@@ -21,19 +21,19 @@ pub fn Phrase.landmarks(self) -> List<Place> {
   }
 }
 
-fn landmarks_in(description: Description) -> List<Place> {
+fn landmarks_in(description: Description) -> List<Building> {
   match description {
-    :across_from(place)
-      | :next_to(place)
-      | :before(:building(place))
-      | :after(:building(place)) => [place]
+    :across_from(building)
+      | :next_to(building)
+      | :before(:building(building))
+      | :after(:building(building)) => [building]
     :between(one, other) => [one, other]
     else => []
   }
 }
 
 // Gives a lone bearing its landmark. If there's none, the phrase is a stray like any other.
-pub fn Phrase.refer_back(edit self, memory: Memory, subject: Place) {
+pub fn Phrase.refer_back(edit self, memory: Memory, subject: Building) {
   bearing = @lone_bearing else return
   landmark = memory.landmark_for(subject) else {
     @part = :stray
@@ -41,25 +41,25 @@ pub fn Phrase.refer_back(edit self, memory: Memory, subject: Place) {
     return
   }
 
-  is_that_cafe = landmark == Referent { place: :cafe, was_goal: true }
+  is_that_cafe = landmark == Referent { building: :cafe, was_goal: true }
   said: Description = match bearing {
     :next_to if is_that_cafe => :next_to_that_cafe(none)
-    :next_to => :next_to(landmark.place)
+    :next_to => :next_to(landmark.building)
     _ if is_that_cafe => :across_from_that_cafe(none)
-    else => :across_from(landmark.place)
+    else => :across_from(landmark.building)
   }
 
   if edit @part is :mention(mention) { mention.which = said } else { @part = :description(said) }
 }
 
 table description_by(preposition: Preposition, noun: Noun) -> Description? {
-  :before    | :building(place) => :before(:building(place))
-  :before    | :light           => :before(:light)
-  :after     | :building(place) => :after(:building(place))
-  :after     | :light           => :after(:light)
-  :at        | :corner          => :at_corner
-  :to or :at | :end             => :at_end
-  _          | _                => none
+  :before    | :building(building) => :before(:building(building))
+  :before    | :light              => :before(:light)
+  :after     | :building(building) => :after(:building(building))
+  :after     | :light              => :after(:light)
+  :at        | :corner             => :at_corner
+  :to or :at | :end                => :at_end
+  _          | _                   => none
 }
 
 pub type Bearing = across_from | next_to | between
@@ -96,14 +96,14 @@ fn Reader.head_at(self, offset: Size) -> (Size, Opening, Bearing)? {
 
 fn Reader.bearing_at(self, offset: Size) -> Sighting? {
   (head_size, opening, bearing) = try @head_at(offset)
-  (place, end) = try @building_at(offset + head_size)
+  (building, end) = try @building_at(offset + head_size)
   description: Description = match bearing {
-    :across_from => :across_from(place)
-    :next_to => :next_to(place)
+    :across_from => :across_from(building)
+    :next_to => :next_to(building)
     :between => {
       joint = @past_pause(end)
       if @spelling(joint) != "y" { return none }
-      :between(place, (try @building_at(joint + 1)).0)
+      :between(building, (try @building_at(joint + 1)).0)
     }
   }
 
@@ -111,10 +111,10 @@ fn Reader.bearing_at(self, offset: Size) -> Sighting? {
 }
 
 // If a building is named there with no ordinal, returns it and the offset after it.
-fn Reader.building_at(self, offset: Size) -> (Place, Size)? {
+fn Reader.building_at(self, offset: Size) -> (Building, Size)? {
   size = @article_size(offset)
-  :noun(:building(place)) = @meaning(offset + size) else return none
-  if @spelling(offset, size).ends_with("esta") { none } else { (place, offset + size + 1) }
+  :noun(:building(building)) = @meaning(offset + size) else return none
+  if @spelling(offset, size).ends_with("esta") { none } else { (building, offset + size + 1) }
 }
 
 fn Reader.accept_head(edit self, head_size: Size, opening: Opening) {
@@ -169,8 +169,8 @@ fn Reader.bare_landmark(self) -> (Noun, Size)? {
 // In "verás enfrente el museo" no "de" is missing, since nothing else could be the subject.
 fn Reader.is_bearing_before_subject(self) -> Bool {
   if @awaited is none or @head_at(0) is none { return false }
-  some((:building(place), end)) = @bare_landmark() else return false
-  (@awaited == :any_building or place is :bakery)
+  some((:building(building), end)) = @bare_landmark() else return false
+  (@awaited == :any_building or building is :bakery)
     and @building_at(end) is none
     and not @is_be_at(end)
 }
@@ -230,7 +230,7 @@ fn Reader.read_the_one(edit self, opening: Opening) -> Mention? {
 }
 
 fn Reader.accept_building(edit self, opening: Opening) {
-  (place, _) = @building_at(0) else panic("a building was just seen here")
-  @accept_article(@article_size(0), opening, place.spanish, place.gender)
+  (building, _) = @building_at(0) else panic("a building was just seen here")
+  @accept_article(@article_size(0), opening, building.spanish, building.gender)
   @accept()
 }

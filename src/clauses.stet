@@ -8,7 +8,7 @@ import ./meaning
 import ./memory { Memory, Named }
 import ./phrases { Mention, Part, Phrase }
 import ./slips { Slip }
-import ./town { Place }
+import ./town { Building }
 import ./words { Noun, Verb }
 
 // Spanish lets a clause's phrases come in almost any order, so each just fills a field.
@@ -219,7 +219,7 @@ fn split_at_verbs(sentence: [Phrase]) -> List<List<Phrase>> {
     }
 
     if phrase.part is :verb(verb) and verb_in(group) is some(earlier) {
-      // In "gira a la derecha la panadería está aquí", the place goes with the second verb.
+      // In "gira a la derecha la panadería está aquí", the building goes with the second verb.
       has_subject = verb is :be and earlier is not :pass and is_subject(group[group.size - 1])
       subject = group.split_off(if has_subject { group.size - 1 } else { group.size })
       groups.push(replace(edit group, subject))

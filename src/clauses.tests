@@ -16,7 +16,7 @@ test "a phrase between commas goes with the verb that it's about" {
     == "sigue recto hasta el banco / gira a la derecha"
 }
 
-test "a place before está is its subject" {
+test "a building before está is its subject" {
   expect split("gira a la derecha el hotel está aquí") == "gira a la derecha / el hotel está aquí"
   expect split("pasa el hotel está a la derecha") == "pasa el hotel / está a la derecha"
 }

@@ -1,17 +1,17 @@
 // Ways to say where a building is, and whether each is true of the street that she's in.
 import ./geometry { Offset, Side }
 import ./sight { Count, Feature, Stop }
-import ./town { Place }
+import ./town { Building }
 import ./target
 
 pub type Description =
-  | across_from(Place)
-  | next_to(Place)
+  | across_from(Building)
+  | next_to(Building)
   // These are by the café that an earlier clause was about. If that didn't take her to, past or
   // round just one, there's no offset, and either will do.
   | across_from_that_cafe(Offset?)
   | next_to_that_cafe(Offset?)
-  | between(Place, Place)
+  | between(Building, Building)
   | before(Feature)
   | after(Feature)
   | at_corner
@@ -59,14 +59,14 @@ pub spec fn is_true(
   side: Side,
 ) -> Bool {
   match description {
-    :across_from(place) => stands_at(
+    :across_from(building) => stands_at(
       behind,
       view,
       steps,
-      :building_on(place, if side is :left { :right } else { :left }),
+      :building_on(building, if side is :left { :right } else { :left }),
     )
-    :next_to(place) => stands_at(behind, view, steps - 2, :building_on(place, side))
-      or stands_at(behind, view, steps + 2, :building_on(place, side))
+    :next_to(building) => stands_at(behind, view, steps - 2, :building_on(building, side))
+      or stands_at(behind, view, steps + 2, :building_on(building, side))
     :across_from_that_cafe(cafe) =>
       is_that_cafe(behind, view, steps, if side is :left { :right } else { :left }, cafe)
     :next_to_that_cafe(cafe) => is_that_cafe(behind, view, steps - 2, side, cafe)
@@ -90,9 +90,9 @@ pub fn Description.holds(self, behind: [Stop], view: [Stop], lot: Lot) -> Bool {
 
   Lot { steps, side } = lot
   match self {
-    :across_from(place) => view[steps].on(side.opposite()) == :building(place)
-    :next_to(place) => has_building(behind, view, steps - 2, side, place)
-      or has_building(behind, view, steps + 2, side, place)
+    :across_from(building) => view[steps].on(side.opposite()) == :building(building)
+    :next_to(building) => has_building(behind, view, steps - 2, side, building)
+      or has_building(behind, view, steps + 2, side, building)
     :across_from_that_cafe(cafe) => has_cafe(behind, view, steps, side.opposite(), cafe)
     :next_to_that_cafe(cafe) =>
       has_cafe(behind, view, steps - 2, side, cafe) or has_cafe(behind, view, steps + 2, side, cafe)
@@ -120,9 +120,9 @@ pub fn Description.with_cafe(self, cafe: Offset?) -> Description {
   }
 }
 
-fn has_building(behind: [Stop], view: [Stop], steps: Int, side: Side, place: Place) -> Bool {
+fn has_building(behind: [Stop], view: [Stop], steps: Int, side: Side, building: Building) -> Bool {
   stop = if steps >= 0 { view.get(steps) } else { behind.get(-1 - steps) }
-  stop?.on(side) == :building(place)
+  stop?.on(side) == :building(building)
 }
 
 fn has_cafe(behind: [Stop], view: [Stop], steps: Int, side: Side, cafe: Offset?) -> Bool {

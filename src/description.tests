@@ -3,15 +3,15 @@ import ./puzzle
 import ./tests/support/samples { at, between_the_cafes }
 
 // Returns the buildings beside her or ahead that the description is true of, in town 3.
-fn those(from: Pose, description: Description) -> List<Place> {
+fn those(from: Pose, description: Description) -> List<Building> {
   streets = puzzle.generate(3).streets
   (behind, view) = (sight.look_back(streets, from), sight.look(streets, from))
-  var found = List<Place>()
+  var found = List<Building>()
   for steps, stop in view {
     for side in Side.all {
-      if stop.on(side) is :building(place)
+      if stop.on(side) is :building(building)
           and description.holds(behind, view, Lot { steps, side }) {
-        found.push(place)
+        found.push(building)
       }
     }
   }

@@ -2,7 +2,7 @@
 import unicode
 import extra/tui { Color, Frame, Style }
 import ./geometry { Heading, Spot }
-import ./town { Place, Town }
+import ./town { Building, Town }
 import ./visit { Visit }
 
 // The size of a block on the screen, in cells.
@@ -31,7 +31,7 @@ const road = Style { color: :numbered(244), background: :numbered(236) }
 const garden = Style { color: :numbered(71), background: :numbered(22) }
 const visitor = Style { color: :numbered(231), background: :numbered(162), bold: true }
 
-table paint(place: Place) -> Color {
+table paint(building: Building) -> Color {
   :bakery              => :numbered(220)
   :bank or :station    => :numbered(152)
   :cafe                => :numbered(180)
@@ -53,7 +53,7 @@ pub fn draw(edit frame: Frame, visit: Visit, scale: Scale) {
     area = scale.area_of(spot)
     match visit.streets.at(spot) {
       :street | :light => draw_street(edit frame, area, visit, spot)
-      :building(place) => draw_building(edit frame, area, place)
+      :building(building) => draw_building(edit frame, area, building)
       :houses | :countryside => fill(edit frame, area, " ♣".repeat(area.columns / 2), garden)
     }
   }
@@ -70,15 +70,15 @@ fn put_centered(edit frame: Frame, area: Area, text: Str, style: Style, rows_dow
   frame.put(column, area.top + (area.rows - 1) / 2 + rows_down, text, style)
 }
 
-fn draw_building(edit frame: Frame, area: Area, place: Place) {
-  style = Style { color: :numbered(16), background: paint(place) }
+fn draw_building(edit frame: Frame, area: Area, building: Building) {
+  style = Style { color: :numbered(16), background: paint(building) }
   fill(edit frame, area, "", style)
-  sign: Text = if place is :bakery { unicode.upper(place.spanish) } else { place.spanish }
+  sign: Text = if building is :bakery { unicode.upper(building.spanish) } else { building.spanish }
   put_centered(edit frame, area, sign, Style { ..style, bold: true })
   put_centered(
     edit frame,
     area,
-    place.english,
+    building.english,
     Style { ..style, color: :numbered(238), italic: true },
     rows_down: 1,
   )

@@ -239,9 +239,9 @@ fn passing(clause: Clause) -> Instruction fails Question {
   }
 }
 
-// "Está a la derecha" is about the bakery, unless it names another place.
+// "Está a la derecha" is about the bakery, unless it names another building.
 fn pointing(clause: Clause) -> Instruction fails Question {
-  place: town.Place = match clause.complement {
+  building: town.Building = match clause.complement {
     none => :bakery
     some(:mention(Mention { preposition: none, noun: some(:building(named)), .. })) => named
     else => fail Question.not_understood
@@ -249,9 +249,9 @@ fn pointing(clause: Clause) -> Instruction fails Question {
 
   descriptions = clause.all_descriptions()
   feature: Feature = match clause.side {
-    some(side) => :building_on(place, side)
-    none if clause.is_straight or clause.is_here or clause.is_there => :building(place)
-    none if not descriptions.is_empty() => :building(place)
+    some(side) => :building_on(building, side)
+    none if clause.is_straight or clause.is_here or clause.is_there => :building(building)
+    none if not descriptions.is_empty() => :building(building)
     none => fail Question.which_side
   }
 
@@ -269,7 +269,7 @@ fn landmark(clause: Clause, mention: Mention, nearest_corner: Rank) -> Target fa
   feature: Feature = match (mention.noun else :street, clause.side) {
     (noun, none) => feature_of(noun)
     (:street, some(side)) if mention.rank != :this => :side_street(side)
-    (:building(place), some(side)) => :building_on(place, side)
+    (:building(building), some(side)) => :building_on(building, side)
     else => fail Question.not_understood
   }
 
@@ -279,10 +279,10 @@ fn landmark(clause: Clause, mention: Mention, nearest_corner: Rank) -> Target fa
 }
 
 table feature_of(noun: Noun) -> Feature {
-  :street or :corner => :corner
-  :end               => :end
-  :light             => :light
-  :building(place)   => :building(place)
+  :street or :corner  => :corner
+  :end                => :end
+  :light              => :light
+  :building(building) => :building(building)
 }
 
 table pick_of(rank: Rank?, counts_here: Bool?) -> Pick {
@@ -351,7 +351,7 @@ spec fn is_called(feature: Feature, noun: Noun) -> Bool {
     :corner => noun is :street | :corner
     :side_street(_) => noun is :street
     :light => noun is :light
-    :building(place) | :building_on(place, _) => noun == :building(place)
+    :building(building) | :building_on(building, _) => noun == :building(building)
     :end => noun is :end
   }
 }

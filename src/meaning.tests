@@ -146,9 +146,9 @@ test "each number and ordinal has its own value" {
   }
 }
 
-test "each place has its own name and gender" {
-  (name, place) = each(
-    ("la panadería", town.Place.bakery),
+test "each building has its own name and gender" {
+  (name, building) = each(
+    ("la panadería", town.Building.bakery),
     ("el banco", :bank),
     ("el café", :cafe),
     ("la iglesia", :church),
@@ -160,7 +160,7 @@ test "each place has its own name and gender" {
     ("la escuela", :school),
     ("la estación", :station),
   )
-  check_synonyms("sigue hasta _", name, :go_to(the(:building(place))))
+  check_synonyms("sigue hasta _", name, :go_to(the(:building(building))))
 }
 
 test "a wrong form of a verb means what its command does" {

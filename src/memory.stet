@@ -1,40 +1,41 @@
 // The buildings that the learner has mentioned, for a lone "enfrente" or "al lado" to refer to.
-import ./town { Place }
+import ./town { Building }
 
 // The building that a clause is about, and those in its descriptions.
-pub data Named { own: Place, landmarks: List<Place> }
+pub data Named { own: Building, landmarks: List<Building> }
 
 // If it `was_goal`, it was a clause's own building, so that clause may tell the cafés apart.
-pub data Referent { place: Place, was_goal: Bool }
+pub data Referent { building: Building, was_goal: Bool }
 
 // `other` stands in when `latest` is the building that's being described.
 pub type Memory { latest: Referent? = none, other: Referent? = none }
-  claim @other is none or @other?.place != @latest?.place
+  claim @other is none or @other?.building != @latest?.building
 
 pub fn Memory.new() -> Memory { Memory {} }
 
 // Returns none if no other building was mentioned, or if several could be meant.
-pub fn Memory.landmark_for(self, described: Place) -> Referent? {
-  claim result?.place != described
+pub fn Memory.landmark_for(self, described: Building) -> Referent? {
+  claim result?.building != described
 
-  if @latest?.place == described { @other } else { @latest }
+  if @latest?.building == described { @other } else { @latest }
 }
 
 // A clause that she'll never get to can't take her anywhere.
 pub fn Memory.note(edit self, named: Named, is_reached: Bool = true) {
   // The clause's own building comes first.
-  claim every described: Place {
+  claim every described: Building {
     if described != named.own {
-      @landmark_for(described) == Referent { place: named.own, was_goal: is_reached }
+      @landmark_for(described) == Referent { building: named.own, was_goal: is_reached }
     }
   }
 
   // Another serves only for that one, and only if it's the only other, whatever their order.
-  spec names_others = named.landmarks.any(place => place != named.own)
-  claim every place: Place {
+  spec names_others = named.landmarks.any(building => building != named.own)
+  claim every building: Building {
     if names_others {
-      (@landmark_for(named.own)?.place == place)
-        == (place != named.own and named.landmarks.all(each => each == place or each == named.own))
+      (@landmark_for(named.own)?.building == building)
+        == (building != named.own
+          and named.landmarks.all(each => each == building or each == named.own))
     }
   }
 
@@ -44,14 +45,14 @@ pub fn Memory.note(edit self, named: Named, is_reached: Bool = true) {
   }
 
   Named { own, landmarks } = named
-  @other = match landmarks.first_where(place => place != own) {
+  @other = match landmarks.first_where(building => building != own) {
     none => @landmark_for(own)
-    some(first) if landmarks.all(place => place == first or place == own) => Referent {
-      place: first,
+    some(first) if landmarks.all(building => building == first or building == own) => Referent {
+      building: first,
       was_goal: false,
     }
     some(_) => none
   }
 
-  @latest = Referent { place: own, was_goal: is_reached }
+  @latest = Referent { building: own, was_goal: is_reached }
 }

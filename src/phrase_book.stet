@@ -1,5 +1,5 @@
 // The phrases that the learner is shown. The first page is enough for any town.
-import ./town { Place }
+import ./town { Building }
 
 pub data Entry { spanish: Text, english: Text }
 
@@ -51,7 +51,9 @@ pub const pages: List<Page> = [
   Page {
     title: "Places",
     sentences: [],
-    words: Place.all.map(place => entry("{place.gender.article} {place.spanish}", place.english))
+    words: Building.all.map(
+      building => entry("{building.gender.article} {building.spanish}", building.english)
+    )
       + [
         entry("el semáforo", "traffic light"),
         entry("la esquina", "corner"),

@@ -8,7 +8,7 @@ import ./geometry { Side }
 import ./memory { Memory, Referent }
 import ./sight { Count }
 import ./slips { Slip }
-import ./town { Gender, Place }
+import ./town { Building, Gender }
 import ./words { Meaning, Noun, Preposition, Rank, Unit, Verb, Word }
 
 pub type Part =

@@ -2,7 +2,7 @@
 import random { Rng }
 import ./geometry { Heading, Pose, Spot }
 import ./routes
-import ./town { Place, Town, is_block, is_stretch }
+import ./town { Building, Town, is_block, is_stretch }
 
 pub const town_count = 9999
 pub type TownNumber = Int where 1 <= it <= town_count
@@ -54,11 +54,11 @@ fn is_between_open_blocks(streets: Town, stretch: Spot) -> Bool {
 
 // There's a second café, so that a landmark can be ambiguous.
 fn add_buildings(edit streets: Town, edit rng: Rng) {
-  var places: List<Place> = [:cafe]
-  places.extend(Place.all)
-  rng.shuffle(edit places)
+  var buildings: List<Building> = [:cafe]
+  buildings.extend(Building.all)
+  rng.shuffle(edit buildings)
   for index, spot in town.all_spots().filter(is_block) {
-    streets.put(spot, :building(places[index]))
+    streets.put(spot, :building(buildings[index]))
   }
 }
 

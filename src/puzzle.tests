@@ -13,9 +13,9 @@ test "a number picks a town" {
 
 fn check_layout(streets: Town) {
   spots = town.all_spots()
-  for place in Place.all {
-    expect spots.count(spot => streets.at(spot) == :building(place))
-      == if place is :cafe { 2 } else { 1 }
+  for building in Building.all {
+    expect spots.count(spot => streets.at(spot) == :building(building))
+      == if building is :cafe { 2 } else { 1 }
   }
 
   expect spots.count(spot => streets.at(spot) is :light) == 2

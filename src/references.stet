@@ -26,15 +26,18 @@ fn named_in(groups: [List<Phrase>], index: Size, gap: Gap?) -> Named? {
 }
 
 // With none named, a short answer is about the one that she asked about, and a clause the bakery.
-fn own_building(groups: [List<Phrase>], index: Size, gap: Gap?) -> Place {
-  if building_in(groups[index]) is some(place) { return place }
-  if is_mend(groups, index, gap) and gap?.asked.topic() is some(:building(place)) { return place }
+fn own_building(groups: [List<Phrase>], index: Size, gap: Gap?) -> Building {
+  if building_in(groups[index]) is some(building) { return building }
+  if is_mend(groups, index, gap) and gap?.asked.topic() is some(:building(building)) {
+    return building
+  }
+
   :bakery
 }
 
-fn building_in(group: [Phrase]) -> Place? {
+fn building_in(group: [Phrase]) -> Building? {
   for phrase in group {
-    if phrase.part is :mention(Mention { noun: some(:building(place)), .. }) { return place }
+    if phrase.part is :mention(Mention { noun: some(:building(building)), .. }) { return building }
   }
 
   none

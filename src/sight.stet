@@ -1,7 +1,7 @@
 // What the visitor sees down her street, and how she counts it. A view has no compass in it, only
 // her own left, right and ahead, so nothing that's decided from one can depend on the map's north.
 import ./geometry { Pose, Side }
-import ./town { Place, Tile, Town }
+import ./town { Building, Tile, Town }
 
 // One step of the street. A view is a list of these, and its first is where she stands.
 pub data Stop { left: Tile, right: Tile, has_light: Bool, is_end: Bool }
@@ -11,8 +11,8 @@ pub type Feature =
   | corner
   | side_street(Side)
   | light
-  | building(Place)
-  | building_on(Place, Side)
+  | building(Building)
+  | building_on(Building, Side)
   | end
 
 pub fn Stop.on(self, side: Side) -> Tile {
@@ -27,8 +27,8 @@ pub fn Stop.has(self, feature: Feature) -> Bool {
     :corner => @left.is_street() or @right.is_street()
     :side_street(side) => @on(side).is_street()
     :light => @has_light
-    :building(place) => @left == :building(place) or @right == :building(place)
-    :building_on(place, side) => @on(side) == :building(place)
+    :building(building) => @left == :building(building) or @right == :building(building)
+    :building_on(building, side) => @on(side) == :building(building)
     :end => @is_end
   }
 }
@@ -40,9 +40,9 @@ pub spec fn is_at(streets: Town, pose: Pose, feature: Feature) -> Bool {
       streets.at(pose.beside(:left)).is_street() or streets.at(pose.beside(:right)).is_street()
     :side_street(side) => streets.at(pose.beside(side)).is_street()
     :light => streets.at(pose.spot) == :light
-    :building(place) => streets.at(pose.beside(:left)) == :building(place)
-      or streets.at(pose.beside(:right)) == :building(place)
-    :building_on(place, side) => streets.at(pose.beside(side)) == :building(place)
+    :building(building) => streets.at(pose.beside(:left)) == :building(building)
+      or streets.at(pose.beside(:right)) == :building(building)
+    :building_on(building, side) => streets.at(pose.beside(side)) == :building(building)
     :end => not streets.at(pose.ahead(1).spot).is_street()
   }
 }

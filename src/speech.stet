@@ -4,7 +4,7 @@ import ./geometry { Side }
 import ./meaning { Question }
 import ./sight { Feature, Stop }
 import ./target { Doubt, Pick, Target }
-import ./town { Gender, Place }
+import ./town { Building, Gender }
 import ./words { number_name, side_name }
 
 pub data Speech { spanish: Text, english: Text }
@@ -35,9 +35,9 @@ pub fn lost(here: Stop) -> Speech {
 fn whereabouts(here: Stop) -> Speech {
   match (here.left, here.right) {
     (:building(left), :building(right)) => between(left, right)
-    (:building(place), _) | (_, :building(place)) => say(
-      "delante {of_the(place)}, y aquí no venden pan",
-      "outside the {place.english}, and they don't sell bread here",
+    (:building(building), _) | (_, :building(building)) => say(
+      "delante {of_the(building)}, y aquí no venden pan",
+      "outside the {building.english}, and they don't sell bread here",
     )
     _ if here.has_light => say("en un semáforo", "at a traffic light")
     _ if here.is_end => say("al final de la calle", "at the end of the street")
@@ -84,8 +84,8 @@ fn doubting(doubt: Doubt) -> Speech {
         "Do I count this {name.english} too, yes or no?",
       )
     }
-    :before_or_after(place) =>
-      say("¿Antes o después {of_the(place)}?", "Before or after the {place.english}?")
+    :before_or_after(building) =>
+      say("¿Antes o después {of_the(building)}?", "Before or after the {building.english}?")
     :too_few(feature, 0) => not_ahead(name_of(feature).counted(0))
     :none_fits(named) => not_ahead(none_like(named))
     :too_few(feature, seen) => {
@@ -163,8 +163,8 @@ fn ranking(pick: Pick, gender: Gender) -> Speech? {
 
 fn describing(description: Description) -> Speech {
   match description {
-    :across_from(place) => relative_to(:building(place), "enfrente", "opposite")
-    :next_to(place) => relative_to(:building(place), "al lado", "next to")
+    :across_from(building) => relative_to(:building(building), "enfrente", "opposite")
+    :next_to(building) => relative_to(:building(building), "al lado", "next to")
     :across_from_that_cafe(none) => relative_to(:building(:cafe), "enfrente", "opposite")
     :next_to_that_cafe(none) => relative_to(:building(:cafe), "al lado", "next to")
     :across_from_that_cafe(some(_)) => say("enfrente de ese café", "opposite that café")
@@ -184,13 +184,13 @@ fn relative_to(landmark: Feature, spanish: Str, english: Str) -> Speech {
   say("{spanish} {name.of_the()}", "{english} the {name.english}")
 }
 
-fn between(one: Place, other: Place) -> Speech {
+fn between(one: Building, other: Building) -> Speech {
   say("entre {the(one)} y {the(other)}", "between the {one.english} and the {other.english}")
 }
 
-fn the(place: Place) -> Text { "{place.gender.article} {place.spanish}" }
+fn the(building: Building) -> Text { "{building.gender.article} {building.spanish}" }
 
-fn of_the(place: Place) -> Text { name_of(:building(place)).of_the() }
+fn of_the(building: Building) -> Text { name_of(:building(building)).of_the() }
 
 data Name { spanish: Text, gender: Gender, english: Text, side: Side? = none }
 
@@ -201,12 +201,12 @@ fn name_of(feature: Feature) -> Name {
     :corner => Name { spanish: "esquina", gender: :feminine, english: "corner" }
     :side_street(side) => Name { spanish: "calle", gender: :feminine, english: "street", side }
     :light => Name { spanish: "semáforo", gender: :masculine, english: "traffic light" }
-    :building(place) => Name {
-      spanish: place.spanish,
-      gender: place.gender,
-      english: place.english,
+    :building(building) => Name {
+      spanish: building.spanish,
+      gender: building.gender,
+      english: building.english,
     }
-    :building_on(place, side) => Name { ..name_of(:building(place)), side }
+    :building_on(building, side) => Name { ..name_of(:building(building)), side }
     :end => Name { spanish: "final", gender: :masculine, english: "end" }
   }
 }

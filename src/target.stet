@@ -2,7 +2,7 @@
 import ./description { Description, Lot }
 import ./geometry { Side }
 import ./sight { Count, Feature, Stop, count }
-import ./town { Place }
+import ./town { Building }
 
 // Which of the stops that have a feature is meant.
 pub type Pick =
@@ -27,7 +27,7 @@ pub data Target {
 pub type Doubt =
   | which_one(Feature)
   | count_this_one(Feature)
-  | before_or_after(Place)
+  | before_or_after(Building)
   | too_few(Feature, seen: Int)
   | not_here(Feature)
   | none_fits(Target)  // as much of what was said as she names
@@ -75,8 +75,8 @@ spec fn nothing_fits(behind: [Stop], view: [Stop], target: Target) -> Bool {
 spec fn is_named(view: [Stop], target: Target, index: Int, side: Side) -> Bool {
   if target.is_here and index > 1 { return false }
   0 <= index < view.size
-    and target.feature is :building(place) | :building_on(place, _)
-    and view[index].on(side) == :building(place)
+    and target.feature is :building(building) | :building_on(building, _)
+    and view[index].on(side) == :building(building)
     and has_rank(view, target, index)
 }
 
@@ -99,9 +99,9 @@ spec fn is_nth_building(view: [Stop], feature: Feature, n: Int, start: Int, inde
 }
 
 spec fn buildings_in(stops: [Stop], feature: Feature) -> Int {
-  :building(place) = feature else return stops.count(stop => stop.has(feature))
-  stops.count(stop => stop.has(:building_on(place, :left)))
-    + stops.count(stop => stop.has(:building_on(place, :right)))
+  :building(building) = feature else return stops.count(stop => stop.has(feature))
+  stops.count(stop => stop.has(:building_on(building, :left)))
+    + stops.count(stop => stop.has(:building_on(building, :right)))
 }
 
 // Two buildings that face each other share a stop, and she asks which is meant all the same.
@@ -160,9 +160,9 @@ pub fn locate(behind: [Stop], view: [Stop], target: Target) -> Size fails Doubt 
 pub fn side_of(behind: [Stop], view: [Stop], target: Target, steps: Size) -> Side? {
   require steps < view.size
 
-  :building(place) = on_either_side(target.feature) else return none
+  :building(building) = on_either_side(target.feature) else return none
   [side] = Side.all.filter(each => {
-    view[steps].on(each) == :building(place)
+    view[steps].on(each) == :building(building)
       and is_as_described(behind, view, target, Lot { steps, side: each })
   }) else return none
 
@@ -232,18 +232,18 @@ fn named_lots(view: [Stop], target: Target) -> List<Lot> {
   }
 
   var lots = List<Lot>()
-  :building(place) = on_either_side(target.feature) else return lots
+  :building(building) = on_either_side(target.feature) else return lots
   for steps, stop in view {
     if target.is_here and steps > 1 or not is_picked(view, target, steps) { continue }
-    if stop.left == :building(place) { lots.push(Lot { steps, side: :left }) }
-    if stop.right == :building(place) { lots.push(Lot { steps, side: :right }) }
+    if stop.left == :building(building) { lots.push(Lot { steps, side: :left }) }
+    if stop.right == :building(building) { lots.push(Lot { steps, side: :right }) }
   }
 
   lots
 }
 
 fn on_either_side(feature: Feature) -> Feature {
-  if feature is :building_on(place, _) { :building(place) } else { feature }
+  if feature is :building_on(building, _) { :building(building) } else { feature }
 }
 
 fn is_on_its_side(feature: Feature, lot: Lot) -> Bool {
@@ -274,8 +274,8 @@ fn is_nth(view: [Stop], feature: Feature, n: Count, steps: Size) -> Bool {
 }
 
 fn count_buildings(view: [Stop], feature: Feature) -> Size {
-  :building(place) = feature else return count(view, feature)
-  count(view, :building_on(place, :left)) + count(view, :building_on(place, :right))
+  :building(building) = feature else return count(view, feature)
+  count(view, :building_on(building, :left)) + count(view, :building_on(building, :right))
 }
 
 // Names the first thing said that leaves no building. If that's true of another building with
@@ -356,9 +356,9 @@ spec fn are_true(behind: [Stop], view: [Stop], said: [Description], n: Int, lot:
 
 // If only the side is wrong, she asks as she does about "está a la derecha".
 fn not_here(view: [Stop], feature: Feature) -> Doubt {
-  is_on_other_side = feature is :building_on(place, _)
+  is_on_other_side = feature is :building_on(building, _)
     and count(view, feature) == 0
-    and count(view.first_items(2), :building(place)) > 0
+    and count(view.first_items(2), :building(building)) > 0
   if is_on_other_side { :too_few(feature, 0) } else { :not_here(feature) }
 }
 

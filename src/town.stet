@@ -11,22 +11,22 @@ pub table Gender | article: Str {
   feminine       | "la"
 }
 
-pub table Place | spanish: Str | gender: Gender | english: Str {
-  bakery        | "panadería"  | :feminine      | "bakery"
-  bank          | "banco"      | :masculine     | "bank"
-  cafe          | "café"       | :masculine     | "café"
-  church        | "iglesia"    | :feminine      | "church"
-  hotel         | "hotel"      | :masculine     | "hotel"
-  market        | "mercado"    | :masculine     | "market"
-  museum        | "museo"      | :masculine     | "museum"
-  park          | "parque"     | :masculine     | "park"
-  pharmacy      | "farmacia"   | :feminine      | "pharmacy"
-  school        | "escuela"    | :feminine      | "school"
-  station       | "estación"   | :feminine      | "station"
+pub table Building | spanish: Str | gender: Gender | english: Str {
+  bakery           | "panadería"  | :feminine      | "bakery"
+  bank             | "banco"      | :masculine     | "bank"
+  cafe             | "café"       | :masculine     | "café"
+  church           | "iglesia"    | :feminine      | "church"
+  hotel            | "hotel"      | :masculine     | "hotel"
+  market           | "mercado"    | :masculine     | "market"
+  museum           | "museo"      | :masculine     | "museum"
+  park             | "parque"     | :masculine     | "park"
+  pharmacy         | "farmacia"   | :feminine      | "pharmacy"
+  school           | "escuela"    | :feminine      | "school"
+  station          | "estación"   | :feminine      | "station"
 }
 
 // A `light` is a street corner with a traffic light.
-pub type Tile = street | light | building(Place) | houses | countryside
+pub type Tile = street | light | building(Building) | houses | countryside
 
 pub fn Tile.is_street(self) -> Bool { self is :street | :light }
 
@@ -63,19 +63,19 @@ pub fn Town.put(edit self, spot: Spot, tile: Tile) {
   @rows[spot.y][spot.x] = tile
 }
 
-pub fn Town.is_at_corner_of(self, spot: Spot, place: Place) -> Bool {
+pub fn Town.is_at_corner_of(self, spot: Spot, building: Building) -> Bool {
   Heading.all.any(
-    heading => @at(spot.moved(heading).moved(heading.turned(:right))) == :building(place)
+    heading => @at(spot.moved(heading).moved(heading.turned(:right))) == :building(building)
   )
 }
 
-pub fn Town.is_beside(self, spot: Spot, place: Place) -> Bool {
+pub fn Town.is_beside(self, spot: Spot, building: Building) -> Bool {
   // The spot shares an edge with that building, so its corners don't count.
   claim result == any y in 0..height {
     any x in 0..width {
-      @rows[y][x] == :building(place) and (x - spot.x).abs() + (y - spot.y).abs() == 1
+      @rows[y][x] == :building(building) and (x - spot.x).abs() + (y - spot.y).abs() == 1
     }
   }
 
-  Heading.all.any(heading => @at(spot.moved(heading)) == :building(place))
+  Heading.all.any(heading => @at(spot.moved(heading)) == :building(building))
 }

@@ -7,7 +7,7 @@ import ./meaning { Question }
 import ./memory { Memory }
 import ./slips { Slip }
 import ./speech { Speech }
-import ./town { Place, Town }
+import ./town { Building, Town }
 import ./description
 import ./phrases
 import ./routes
@@ -71,7 +71,7 @@ pub fn Visit.new(streets: Town, start: Pose) -> Visit {
 
 // Says whether a lone "enfrente" would have no building to refer to, in directions or in an answer.
 pub spec fn Visit.has_heard_of_nothing(self) -> Bool {
-  @waiting.size == 0 and every described: Place { @memory.landmark_for(described) is none }
+  @waiting.size == 0 and every described: Building { @memory.landmark_for(described) is none }
 }
 
 pub fn Visit.is_listening(self) -> Bool { @status is :listening | :asking(_, _) }
@@ -437,8 +437,8 @@ fn steps_for(streets: Town, from: Pose, clause: Clause) -> List<Pose> fails Ques
   spec points = clause.verb == :be or clause.verb is none and clause.side is none
   claim if succeeds and points and clause.is_here {
     result.size <= 1
-      and (clause.mention()?.noun else :building(:bakery)) is :building(place)
-      and sight.is_at(streets, from.ahead(result.size), :building(place))
+      and (clause.mention()?.noun else :building(:bakery)) is :building(building)
+      and sight.is_at(streets, from.ahead(result.size), :building(building))
   }
 
   // A false description never moves her: all that was said is true of one building where she stops.
@@ -454,9 +454,9 @@ fn steps_for(streets: Town, from: Pose, clause: Clause) -> List<Pose> fails Ques
 // Says whether the clause's building is that many steps ahead on that side, and is as it says.
 spec fn is_as_described(streets: Town, from: Pose, clause: Clause, steps: Int, side: Side) -> Bool {
   (behind, view) = (sight.look_back(streets, from), sight.look(streets, from))
-  (clause.mention()?.noun else :building(:bakery)) is :building(place)
+  (clause.mention()?.noun else :building(:bakery)) is :building(building)
     and 0 <= steps < view.size
-    and view[steps].on(side) == :building(place)
+    and view[steps].on(side) == :building(building)
     and (clause.side is none or clause.side == side)
     and every said in clause.all_descriptions() {
       description.is_true(behind, view, said, steps, side)

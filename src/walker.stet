@@ -92,8 +92,8 @@ fn find_turning(
     (:before, _) => before
     (:after, _) => after
     // A building fills its block, so "at the bank" may be the corner at either end of it.
-    (:at, :building(place)) => match (before == some(index - 1), after == some(index + 1)) {
-      (true, true) => fail Doubt.before_or_after(place)
+    (:at, :building(building)) => match (before == some(index - 1), after == some(index + 1)) {
+      (true, true) => fail Doubt.before_or_after(building)
       (true, false) => before
       (false, true) => after
       (false, false) => none
@@ -212,8 +212,8 @@ pub fn building_for(streets: Town, from: Pose, instruction: Instruction) -> Spot
   spec seen = sight.look(streets, from)
   claim if result is some(spot) {
     instruction is :go_to(named) | :go_past(named) | :turn(_, _, named)
-      and named.feature is :building(place) | :building_on(place, _)
-      and streets.at(spot) == :building(place)
+      and named.feature is :building(building) | :building_on(building, _)
+      and streets.at(spot) == :building(building)
       and any index in 0..seen.size {
         must_mean(passed, seen, named, index)
           and (spot == from.ahead(index).beside(:left) or spot == from.ahead(index).beside(:right))

@@ -3,11 +3,11 @@ import text_search
 import unicode
 import ./geometry { Side }
 import ./sight { Count }
-import ./town { Gender, Place }
+import ./town { Building, Gender }
 
 pub type Verb = go | turn | turn_around | cross | pass | be
 pub type Preposition = to | until | at | along | before | after
-pub type Noun = street | corner | end | light | building(Place)
+pub type Noun = street | corner | end | light | building(Building)
 pub type Rank = nth(Count) | this | next | last
 pub type Unit = blocks | streets | unstated
 
@@ -50,7 +50,7 @@ pub fn Noun.gender(self) -> Gender {
   match self {
     :street | :corner => :feminine
     :end | :light => :masculine
-    :building(place) => place.gender
+    :building(building) => building.gender
   }
 }
 
@@ -60,7 +60,7 @@ pub fn Noun.spanish(self) -> Text {
     :corner => "esquina"
     :end => "final"
     :light => "semáforo"
-    :building(place) => place.spanish
+    :building(building) => building.spanish
   }
 }
 
@@ -155,7 +155,10 @@ fn build_lexicon() -> Map<Text, Entry> {
   }
 
   for index, spellings in numbers { define(edit entries, spellings, :number(index + 1)) }
-  for place in Place.all { define(edit entries, place.spanish, :noun(:building(place))) }
+  for building in Building.all {
+    define(edit entries, building.spanish, :noun(:building(building)))
+  }
+
   for (meaning, spellings) in other_words { define(edit entries, spellings, meaning) }
   entries
 }

@@ -3,7 +3,7 @@ import random
 import ../clauses
 import ../meaning
 import ../memory
-import ../town { Place }
+import ../town { Building }
 import ./support/draws { jumble, jumble_of, pick }
 import ./support/outcomes { check_same, outcome }
 import ./support/plain { spanish }
@@ -69,7 +69,7 @@ fn check_corrections(line: Str) -> Int {
 }
 
 test "a beginner's order means what the good one does, and only it is corrected" {
-  for order in plain.all_orders(Place.all) {
+  for order in plain.all_orders(Building.all) {
     (good, bad) = spanish(order)
     expect check_corrections(good) == 0 and check_corrections(bad) == 1
     expect meaning.instruction(clauses.read(bad)[0]) == meaning.instruction(clauses.read(good)[0])
@@ -93,7 +93,7 @@ test "a correction that drops commas or takes in por último still means what wa
   expect corrections > 1000
 }
 
-const place_scraps = """
+const description_scraps = """
   está|es|verás|gira|pasa|sigue hasta|el café|banco|la escuela|el semáforo|el segundo|que está|el que es
   enfrente|en frente|frente|al lado|lado|junto|entre|entre el café y|antes|después|de|del|a|al|el|la|y|,
   en la esquina|al final|la calle|dos cuadras|a la derecha|izquierda|derecho|aquí|por favor
@@ -106,7 +106,7 @@ test "a jumble of descriptions is corrected only into what it means, and is quot
   var rng = random.new(1), corrections = 0
   asked = in_town_3([each("da media vuelta", "gira a la izquierda. ve al café", "está aquí")])
   for _ in 0..15_000 {
-    rest = jumble_of(edit rng, place_scraps)
+    rest = jumble_of(edit rng, description_scraps)
     line = "{pick(edit rng, openings)}{rest}"
     corrections += check_corrections(line)
 

@@ -1,6 +1,6 @@
 // Who or what a clause with "estás" or "verás" is about.
 import random
-import ../town { Place }
+import ../town { Building }
 import ../visit { Visit }
 import ./support/draws { pick }
 import ./support/plain
@@ -48,9 +48,9 @@ test "whatever estás says of her is quoted as it was typed, and never corrected
   seed: Int,
 ) {
   var rng = random.new(seed)
-  places = all_whereabouts()
+  whereabouts = all_whereabouts()
   for verb in ["estás", "estas", "estarás", "estaras", "quedas"] {
-    (one, other) = (pick(edit rng, places), pick(edit rng, places))
+    (one, other) = (pick(edit rng, whereabouts), pick(edit rng, whereabouts))
     for line in ["{verb} {one}", "{one} {verb}", "{one}, {verb} {other}", "{verb} {one}, {other}"] {
       // A side in front of another is a turn.
       if one is "a la derecha" | "a tu izquierda" and line.contains(",") { continue }
@@ -61,9 +61,9 @@ test "whatever estás says of her is quoted as it was typed, and never corrected
 
 test "with any building for their subject, estás and estarás mean what está does" {
   pattern = each("* _ #", "_ * #", "_ # *", "#, _ *")
-  for place in Place.all {
+  for building in Building.all {
     for said in all_whereabouts() {
-      line = pattern.replace("*", the(place)).replace("#", said)
+      line = pattern.replace("*", the(building)).replace("#", said)
       good = going_east(line.replace("_", "está"))
       for verb in ["estás", "estarás"] {
         slipped = going_east(line.replace("_", verb))
@@ -119,7 +119,7 @@ test "a missing de is still a slip where the building can only be a landmark" {
   expect corrections_in(visit) is [:correction(wording, _)] and wording == correct
 }
 
-fn the(place: Place) -> Text { "{place.gender.article} {place.spanish}" }
+fn the(building: Building) -> Text { "{building.gender.article} {building.spanish}" }
 
 fn check_alike(visit: Visit, plainer: Visit) {
   expect visit.pose == plainer.pose and visit.status.question() == plainer.status.question()
@@ -128,7 +128,7 @@ fn check_alike(visit: Visit, plainer: Visit) {
 
 test "what she'll see means the same after its descriptions as right after verás" (seed: Int) {
   var rng = random.new(seed)
-  objects = Place.all.map(place => the(place))
+  objects = Building.all.map(building => the(building))
     + ["el primer café", "el último café", "el café que está al lado del parque"]
   openings = [
     "",
@@ -159,7 +159,7 @@ test "she takes any list of things to see as she does with y luego" {
   for joint in [
     " y después", " y al lado", " y enfrente", ", y en frente", " y antes", ", después",
   ] {
-    for second in Place.all.map(place => the(place)) + ["el semáforo", "el segundo café"] {
+    for second in Building.all.map(building => the(building)) + ["el semáforo", "el segundo café"] {
       for rest in [
         "",
         " a la derecha",
@@ -179,7 +179,7 @@ test "she takes any list of things to see as she does with y luego" {
 
 test "antes or después doesn't make a landmark of the only building after verás" {
   line = "verás{each("", " ahí", ",")} {each("antes", "después")} _{each("", " a la derecha")}"
-  for place in Place.all { check_not_understood(line.replace("_", the(place))) }
+  for building in Building.all { check_not_understood(line.replace("_", the(building))) }
 }
 
 test "quedas is a slip with a building for its subject, and veas is no typo for verás" {

@@ -1,7 +1,7 @@
 // Which building "enfrente" or "al lado" refers to, if it has no landmark.
 import random
 import ../speech
-import ../town { Place }
+import ../town { Building }
 import ./support/draws { pick }
 import ./support/plain
 import ./support/samples { at, between_the_cafes }
@@ -217,8 +217,8 @@ test "a lone enfrente doesn't choose among several landmarks of the same buildin
 
 test "the order of a clause's descriptions never changes where a later one takes her" (seed: Int) {
   var rng = random.new(seed)
-  places: List<Place> = [:cafe, :park, :school, :station, :bakery, :museum]
-  clues = plain.all_clues(places).map(clue => plain.phrase_for(clue))
+  buildings: List<Building> = [:cafe, :park, :school, :station, :bakery, :museum]
+  clues = plain.all_clues(buildings).map(clue => plain.phrase_for(clue))
   subjects = ["", "la panadería", "la estación", "el parque", "la escuela"]
   for _ in 0..20 {
     var parts = List.filled_by(rng.between(2, 3), _ => pick(edit rng, clues))

@@ -3,7 +3,7 @@
 import random { Rng }
 import ../geometry { Spot }
 import ../puzzle { TownNumber }
-import ../town { Place }
+import ../town { Building }
 import ../visit { Visit }
 import ./support/comparing { check_visit, walker_at }
 import ./support/draws { pick }
@@ -38,22 +38,22 @@ fn Told.text(self) -> Text {
 fn without_landmark(text: Str) -> Text { text.split_text(" de").first() else panic("it's empty") }
 
 // What a clause is about, and the other buildings that it names.
-data Heard { id: Int, own: Place, others: List<Place> }
+data Heard { id: Int, own: Building, others: List<Building> }
 
 // This is empty if no building was named.
 fn Told.heard(self) -> List<Heard> {
   said = @answer else @text()
   named = said.replace(",", "")
     .words()
-    .filter_map(word => Place.all.first_where(place => place.spanish == word))
+    .filter_map(word => Building.all.first_where(building => building.spanish == word))
   first = named.first() else return []
-  own = if @saying is :whole(:describe(place, _, _, _, _)) { place } else { first }
-  [Heard { id: @id, own, others: Set.of(named.filter(place => place != own)).keys() }]
+  own = if @saying is :whole(:describe(building, _, _, _, _)) { building } else { first }
+  [Heard { id: @id, own, others: Set.of(named.filter(building => building != own)).keys() }]
 }
 
 // Returns "enfrente" or "al lado" of the building that she should take it to mean, if there's one.
 // If that's a clause's own, this also returns the clause's id.
-fn draw_lone(edit rng: Rng, heard: [Heard], subject: Place) -> (plain.Neighbor, Int?)? {
+fn draw_lone(edit rng: Rng, heard: [Heard], subject: Building) -> (plain.Neighbor, Int?)? {
   clause = try heard.last_where(each => each.own != subject or not each.others.is_empty())
   if clause.own == subject and clause.others.size > 1 { return none }
   landmark = if clause.own == subject { clause.others[0] } else { clause.own }
@@ -122,8 +122,13 @@ fn set_off(walker: Walker, next: Saying?, passed_building: Bool) -> Walker fails
 
 // These lean toward what she can follow, or would ask a question about.
 fn draw_order(edit rng: Rng) -> Order {
-  thing =
-    pick<plain.Thing>(edit rng, [:place(:cafe), :place(:cafe), :place(:bank), :light, :corner])
+  thing = pick<plain.Thing>(edit rng, [
+    :building(:cafe),
+    :building(:cafe),
+    :building(:bank),
+    :light,
+    :corner,
+  ])
   ordinal: plain.Ordinal? = if rng.below(3) == 0 { pick(edit rng, plain.ordinals) } else { none }
   landmark = Landmark { thing, ordinal }
   is_right = rng.below(2) == 0
@@ -141,21 +146,21 @@ fn draw_order(edit rng: Rng) -> Order {
     :turn_near(pick(edit rng, plain.When.all), landmark, is_right),
     :point_out(is_right),
     :point_here(:cafe, ordinal, none),
-    :describe(pick(edit rng, [Place.cafe, :bakery]), draw_clue(edit rng), [], none, []),
+    :describe(pick(edit rng, [Building.cafe, :bakery]), draw_clue(edit rng), [], none, []),
     :turn_around,
   ])
 }
 
 fn draw_neighbor(edit rng: Rng) -> plain.Neighbor {
-  (one, other) = (pick(edit rng, Place.all), pick(edit rng, Place.all))
+  (one, other) = (pick(edit rng, Building.all), pick(edit rng, Building.all))
   pick<plain.Neighbor>(edit rng, [:opposite(one), :next_to(one), :between(one, other)])
 }
 
 fn draw_clue(edit rng: Rng) -> Clue {
-  (neighbor, place) = (draw_neighbor(edit rng), pick(edit rng, Place.all))
+  (neighbor, building) = (draw_neighbor(edit rng), pick(edit rng, Building.all))
   pick<Clue>(edit rng, [
     :by(neighbor),
-    :before(place),
+    :before(building),
     :after(none),
     :on_corner,
     :at_end,
@@ -166,7 +171,7 @@ fn draw_clue(edit rng: Rng) -> Clue {
 fn draw_directions(edit rng: Rng, take heard: List<Heard>) -> List<Told> {
   var directions = List<Told>(), counts_here: Bool? = none
   for _ in 0..rng.between(1, 4) {
-    subject = pick(edit rng, [Place.cafe, :bakery, pick(edit rng, Place.all)])
+    subject = pick(edit rng, [Building.cafe, :bakery, pick(edit rng, Building.all)])
     lone = if rng.below(6) == 0 { draw_lone(edit rng, heard, subject) } else { none }
     order: Order = match lone {
       some((neighbor, _)) if subject is :cafe and rng.below(2) == 0 =>
@@ -240,26 +245,26 @@ fn draw_answer(edit rng: Rng, ask: Ask, edit asked: Told, heard: [Heard]) -> Tex
       ("a la {side(is_right)}", :whole(:point_out(is_right)))
     }
     (:too_few(_) | :not_here | :none_fits(_), :whole(order)) => {
-      place: Place = match order {
+      building: Building = match order {
         :point_out(_) => :bakery
         :point_here(named, none, _) | :describe(named, _, _, _, _) => named
         else => return none
       }
 
       asked.refers_to = none
-      if rng.below(3) == 0 and draw_lone(edit rng, heard, place) is some((neighbor, id)) {
+      if rng.below(3) == 0 and draw_lone(edit rng, heard, building) is some((neighbor, id)) {
         asked.refers_to = id
-        asked.saying = :whole(:describe(place, :by(neighbor), [], none, []))
+        asked.saying = :whole(:describe(building, :by(neighbor), [], none, []))
         return without_landmark(phrase_for(:by(neighbor)))
       }
 
       (first, second) = (draw_clue(edit rng), draw_clue(edit rng))
       joint = pick(edit rng, [",", " y"])
       pick<(Text, Saying)>(edit rng, [
-        (phrase_for(first), :whole(:describe(place, first, [], none, []))),
+        (phrase_for(first), :whole(:describe(building, first, [], none, []))),
         (
           "{phrase_for(first)}{joint} a la {side(heads)}{joint} {phrase_for(second)}",
-          :whole(:describe(place, first, [], heads, [second])),
+          :whole(:describe(building, first, [], heads, [second])),
         ),
       ])
     }
@@ -286,7 +291,7 @@ fn thing_in(order: Order) -> plain.Thing? {
   }
 }
 
-fn names_cafe(order: Order) -> Bool { thing_in(order) == :place(:cafe) }
+fn names_cafe(order: Order) -> Bool { thing_in(order) == :building(:cafe) }
 
 fn is_about_cafe(told: Told) -> Bool {
   :whole(order) = told.saying else return false
@@ -304,8 +309,8 @@ fn with_neighbor(order: Order, neighbor: plain.Neighbor) -> Order {
     :go_to(_) => :go_to(cafe)
     :pass(_) => :pass(cafe)
     :turn_near(when, _, is_right) => :turn_near(when, cafe, is_right)
-    :describe(place, first, more, is_right, later) =>
-      :describe(place, :by(neighbor), [first] + more, is_right, later)
+    :describe(building, first, more, is_right, later) =>
+      :describe(building, :by(neighbor), [first] + more, is_right, later)
     else => panic("{order} names no café")
   }
 }

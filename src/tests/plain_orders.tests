@@ -1,7 +1,7 @@
 // Gives the same orders to her and to the plain walker.
 import random
 import ../puzzle { TownNumber }
-import ../town { Place }
+import ../town { Building }
 import ../visit { Visit }
 import ./support/comparing { check_visit, walker_at }
 import ./support/draws { pick }
@@ -74,25 +74,25 @@ test "in any order, however they're joined, a clause's descriptions take her to 
   puzzle.Puzzle { streets, start } = puzzle.generate(number)
   var rng = random.new(seed)
   walker = walker_at(streets, start)
-  clues = plain.all_clues(Place.all)
-  for place in Place.all {
+  clues = plain.all_clues(Building.all)
+  for building in Building.all {
     // Most drawn descriptions would be false, so most of these are ones that she can follow alone.
     likely = clues.filter(clue => {
-      (walker.obey(:describe(place, clue, [], none, [])) is _) catch ask { ask is :which_one }
+      (walker.obey(:describe(building, clue, [], none, [])) is _) catch ask { ask is :which_one }
     }) + [pick(edit rng, clues)]
 
     chosen = List.filled_by(rng.between(1, 4), _ => pick(edit rng, likely))
     sides: List<Bool?> = [none, true, false]
     for is_right in sides {
       end: plain.Walker? = walker.obey(
-        :describe(place, chosen[0], chosen[1..], is_right, [])
+        :describe(building, chosen[0], chosen[1..], is_right, [])
       ) catch _ {
         none
       }
 
       parts = chosen.map(clue => plain.phrase_for(clue))
         + (is_right.map(each => ["a la {plain.side(each)}"]) else [])
-      subject = "{place.gender.article} {place.spanish}"
+      subject = "{building.gender.article} {building.spanish}"
       lines = [
         "{subject} está{shuffled(edit rng, parts)}",
         "{shuffled(edit rng, parts)} {pick(edit rng, ["está", ", verás"])} {subject}",

@@ -1,7 +1,7 @@
 // Which of the two cafés a lone "enfrente" or "al lado" refers to.
 import random
 import ../puzzle
-import ../town { Place }
+import ../town { Building }
 import ../visit { Visit }
 import ./support/comparing { check_visit, walker_at }
 import ./support/plain { Ask, Order }
@@ -54,16 +54,16 @@ test "from anywhere, after any order about a café, she goes by the one that it 
       if turns { there = there.obey(:turn_around) }
 
       // Try the buildings that are by either café.
-      for place in Place.all.filter(each => each != :cafe) {
+      for building in Building.all.filter(each => each != :cafe) {
         for (lone, neighbor) in [
           ("enfrente", plain.Neighbor.opposite(:cafe)),
           ("al lado", :next_to(:cafe)),
         ] {
-          described = Order.describe(place, :by(neighbor), [], none, [])
+          described = Order.describe(building, :by(neighbor), [], none, [])
           _ = there.obey(described) catch _ { continue }
           var end = copy there, ask: Ask? = none
           opening = "{plain.spanish(order).0}{if turns { ". da media vuelta" } else { "" }}"
-          line = "{opening}. {place.gender.article} {place.spanish} está {lone}"
+          line = "{opening}. {building.gender.article} {building.spanish} está {lone}"
           { end = there.obey_by(described, cafe) } catch reason { ask = reason }
           check_visit(starting_at(streets, start, [line]), end, ask)
           checked += 1

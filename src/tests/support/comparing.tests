@@ -1,7 +1,7 @@
 // Compares the visitor with the plain walker.
 import ../../geometry { Pose }
 import ../../meaning
-import ../../town { Place, Town }
+import ../../town { Building, Town }
 import ../../visit { Visit }
 import ./plain { Ask, Walker }
 
@@ -12,13 +12,15 @@ pub fn walker_at(streets: Town, pose: Pose) -> Walker {
 // Checks that she stands where the plain walker does, and asks what it would.
 pub fn check_visit(visit: Visit, walker: Walker, ask: Ask?) {
   has_right_status = if ask is none {
-    visit.status == if walker.is_by(:place(:bakery)) { :arrived } else { :listening }
+    visit.status == if walker.is_by(:building(:bakery)) { :arrived } else { :listening }
   } else if ask is some(:none_fits(parts)) {
     (earlier, last) = (parts[..parts.size - 1].join(", "), parts[parts.size - 1])
     named = if parts.size == 1 { last } else { "{earlier} y {last}" }
     visit.status is :asking(_, :doubt(:none_fits(_)))
       and visit.conversation.last() is some(:question(_, said))
-      and Place.all.any(place => said.spanish.ends_with(" {place.spanish} {named}. ¿Qué hago?"))
+      and Building.all.any(
+        building => said.spanish.ends_with(" {building.spanish} {named}. ¿Qué hago?")
+      )
   } else {
     visit.status is :asking(_, question) and as_ask(question) == ask
   }

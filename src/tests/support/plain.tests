@@ -1,18 +1,24 @@
 // A plain walker, written from NOTES.md, and the Spanish for its orders. It reads no Spanish, and
-// uses nothing of the program's but the town's tiles and the places' names.
+// uses nothing of the program's but the town's tiles and the buildings' names.
 import ../../geometry { Spot }
-import ../../town { Place, Tile, Town }
+import ../../town { Building, Tile, Town }
 
 pub type Few = Int where 1 <= it <= 4
 pub type Ordinal = nth(Few) | next | last
-pub type Thing = place(Place) | cafe_that(Neighbor) | light | corner | end
+pub type Thing = building(Building) | cafe_that(Neighbor) | light | corner | end
 pub data Landmark { thing: Thing, ordinal: Ordinal? }
 pub type When = at | before | after
 
-pub type Neighbor = opposite(Place) | next_to(Place) | between(Place, Place)
+pub type Neighbor = opposite(Building) | next_to(Building) | between(Building, Building)
 
-// Before or after no place is before or after the light.
-pub type Clue = by(Neighbor) | before(Place?) | after(Place?) | on_corner | at_end | blocks(Few)
+// Before or after no building is before or after the light.
+pub type Clue =
+  | by(Neighbor)
+  | before(Building?)
+  | after(Building?)
+  | on_corner
+  | at_end
+  | blocks(Few)
 
 pub type Order =
   | walk(Few)
@@ -24,50 +30,51 @@ pub type Order =
   | take_street(Ordinal?, is_right: Bool)
   | turn_near(When, Landmark, is_right: Bool)
   | point_out(is_right: Bool)
-  | point_here(Place, Ordinal?, is_right: Bool?)
+  | point_here(Building, Ordinal?, is_right: Bool?)
   // The side, if there is one, is said between the two lists.
-  | describe(Place, first: Clue, more: List<Clue>, is_right: Bool?, later: List<Clue>)
+  | describe(Building, first: Clue, more: List<Clue>, is_right: Bool?, later: List<Clue>)
   | turn_around
 
 pub const ordinals: List<Ordinal> = [:nth(1), :nth(2), :nth(3), :nth(4), :next, :last]
 
-pub fn all_neighbors(places: [Place]) -> List<Neighbor> {
+pub fn all_neighbors(buildings: [Building]) -> List<Neighbor> {
   var neighbors = List<Neighbor>()
-  for place in places {
-    neighbors.append([:opposite(place), :next_to(place)])
-    for other in places { neighbors.push(:between(place, other)) }
+  for building in buildings {
+    neighbors.append([:opposite(building), :next_to(building)])
+    for other in buildings { neighbors.push(:between(building, other)) }
   }
 
   neighbors
 }
 
-pub fn all_clues(places: [Place]) -> List<Clue> {
+pub fn all_clues(buildings: [Building]) -> List<Clue> {
   var clues: List<Clue> = [:on_corner, :at_end, :before(none), :after(none)]
   for n in 1..=4 { clues.push(:blocks(n)) }
-  for place in places { clues.append([:before(place), :after(place)]) }
-  clues + all_neighbors(places).map(neighbor => Clue.by(neighbor))
+  for building in buildings { clues.append([:before(building), :after(building)]) }
+  clues + all_neighbors(buildings).map(neighbor => Clue.by(neighbor))
 }
 
-// Returns every order that names no places but these, and has at most one description.
-pub fn all_orders(places: [Place]) -> List<Order> {
+// Returns every order that names no buildings but these, and has at most one description.
+pub fn all_orders(buildings: [Building]) -> List<Order> {
   var things: List<Thing> = [:light, :corner], choices: List<Ordinal?> = [none]
-  for place in places { things.push(:place(place)) }
+  for building in buildings { things.push(:building(building)) }
   for ordinal in ordinals { choices.push(ordinal) }
   landmarks = things.flat_map(thing => choices.map(ordinal => Landmark { thing, ordinal }))
     + [Landmark { thing: :end, ordinal: none }]
-    + all_neighbors(places).map(neighbor => Landmark { thing: :cafe_that(neighbor), ordinal: none })
+    + all_neighbors(buildings)
+      .map(neighbor => Landmark { thing: :cafe_that(neighbor), ordinal: none })
 
   var orders: List<Order> = [:turn_around, :cross(none)]
   for n in 1..=4 { orders.append([:walk(n), :cross(n)]) }
   for landmark in landmarks { orders.append([:go_to(landmark), :pass(landmark)]) }
   sides: List<Bool?> = [none, true, false]
-  for place in places {
+  for building in buildings {
     for ordinal in choices {
-      for is_right in sides { orders.push(:point_here(place, ordinal, is_right)) }
+      for is_right in sides { orders.push(:point_here(building, ordinal, is_right)) }
     }
 
-    for clue in all_clues(places) {
-      for is_right in sides { orders.push(:describe(place, clue, [], is_right, [])) }
+    for clue in all_clues(buildings) {
+      for is_right in sides { orders.push(:describe(building, clue, [], is_right, [])) }
     }
   }
 
@@ -110,17 +117,20 @@ pub fn spanish(order: Order) -> (Text, Text) {
       )
     }
     :point_out(is_right) => ("está a la {side(is_right)}", "el panaderia es al {side(is_right)}")
-    :point_here(place, ordinal, is_right) => {
-      subject = the(Landmark { thing: :place(place), ordinal })
+    :point_here(building, ordinal, is_right) => {
+      subject = the(Landmark { thing: :building(building), ordinal })
       on_side = is_right.map(each => " a la {side(each)}") else ""
       ("está aquí {subject}{on_side}", "{subject} es aca{on_side}")
     }
-    :describe(place, first, more, is_right, later) => {
+    :describe(building, first, more, is_right, later) => {
       parts = ([first] + more).map(clue => phrase_for(clue))
         + (is_right.map(each => ["a la {side(each)}"]) else [])
         + later.map(clue => phrase_for(clue))
       said = parts.join(" ")
-      ("está {the_place(place)} {said}", "{place.spanish} es {said.replace("del ", "de el ")}")
+      (
+        "está {the_building(building)} {said}",
+        "{building.spanish} es {said.replace("del ", "de el ")}",
+      )
     }
     :turn_around => ("da media vuelta", "dar medio vuelta")
   }
@@ -128,11 +138,11 @@ pub fn spanish(order: Order) -> (Text, Text) {
 
 pub fn phrase_for(clue: Clue) -> Text {
   phrase: Text = match clue {
-    :by(:opposite(place)) => "enfrente de {the_place(place)}"
-    :by(:next_to(place)) => "al lado de {the_place(place)}"
-    :by(:between(one, other)) => "entre {the_place(one)} y {the_place(other)}"
-    :before(place) => "antes de {the_place(place)}"
-    :after(place) => "después de {the_place(place)}"
+    :by(:opposite(building)) => "enfrente de {the_building(building)}"
+    :by(:next_to(building)) => "al lado de {the_building(building)}"
+    :by(:between(one, other)) => "entre {the_building(one)} y {the_building(other)}"
+    :before(building) => "antes de {the_building(building)}"
+    :after(building) => "después de {the_building(building)}"
     :on_corner => "en la esquina"
     :at_end => "al final de la calle"
     :blocks(n) => "a {counted(n, "cuadra")}"
@@ -141,8 +151,8 @@ pub fn phrase_for(clue: Clue) -> Text {
   phrase.replace("de el", "del")
 }
 
-fn the_place(place: Place?) -> Text {
-  if place is some(named) { "{named.gender.article} {named.spanish}" } else { "el semáforo" }
+fn the_building(building: Building?) -> Text {
+  if building is some(named) { "{named.gender.article} {named.spanish}" } else { "el semáforo" }
 }
 
 pub fn side(is_right: Bool) -> Str {
@@ -165,7 +175,7 @@ pub fn adjective(ordinal: Ordinal?, ending: Str) -> Text {
 
 fn the(landmark: Landmark) -> Text {
   (article, noun) = match landmark.thing {
-    :place(place) => (place.gender.article, place.spanish)
+    :building(building) => (building.gender.article, building.spanish)
     :cafe_that(neighbor) => return "el café que está {phrase_for(:by(neighbor))}"
     :light => ("el", "semáforo")
     :corner => ("la", "esquina")
@@ -215,7 +225,8 @@ fn Walker.opens(self, is_right: Bool) -> Bool { @toward(is_right).is_in_street()
 
 pub fn Walker.is_by(self, thing: Thing) -> Bool {
   match thing {
-    :place(place) => [true, false].any(is_right => @toward(is_right).tile() == :building(place))
+    :building(building) =>
+      [true, false].any(is_right => @toward(is_right).tile() == :building(building))
     :cafe_that(neighbor) => [true, false].any(is_right => {
       @toward(is_right).tile() == :building(:cafe) and @has_neighbor(neighbor, is_right)
     })
@@ -240,8 +251,8 @@ fn Walker.has_neighbor(self, neighbor: Neighbor, is_right: Bool) -> Bool {
   earlier = @along(-1).map(each => each.toward(is_right).tile())
   later = @along(1).map(each => each.toward(is_right).tile())
   match neighbor {
-    :opposite(place) => @toward(not is_right).tile() == :building(place)
-    :next_to(place) => (earlier.first_items(2) + later.first_items(2)).has(:building(place))
+    :opposite(building) => @toward(not is_right).tile() == :building(building)
+    :next_to(building) => (earlier.first_items(2) + later.first_items(2)).has(:building(building))
     :between(one, other) => [(one, other), (other, one)].any(((first, last)) => {
       earlier.has(:building(first)) and later.has(:building(last))
     })
@@ -253,8 +264,8 @@ fn Walker.finds_true(self, clue: Clue, there: Walker, is_right: Bool) -> Bool {
   corners = @along(1).filter(each => each.is_by(:corner))
   corner: Walker? = match clue {
     :by(neighbor) => return there.has_neighbor(neighbor, is_right)
-    :before(place) => return there.along(1).any(each => each.is_by(place_or_light(place)))
-    :after(place) => return there.along(-1).any(each => each.is_by(place_or_light(place)))
+    :before(building) => return there.along(1).any(each => each.is_by(building_or_light(building)))
+    :after(building) => return there.along(-1).any(each => each.is_by(building_or_light(building)))
     :on_corner => if @is_by(:corner) { self } else { corners.first() }
     :at_end => @along(1).last()
     :blocks(n) => corners.get(n - 1)
@@ -263,14 +274,14 @@ fn Walker.finds_true(self, clue: Clue, there: Walker, is_right: Bool) -> Bool {
   corner is some(found) and (found.x - there.x).abs() + (found.y - there.y).abs() == 1
 }
 
-fn place_or_light(place: Place?) -> Thing {
-  if place is some(named) { :place(named) } else { :light }
+fn building_or_light(building: Building?) -> Thing {
+  if building is some(named) { :building(named) } else { :light }
 }
 
 // Returns which step has the one building that fits.
 fn find_described(
   street: [Walker],
-  place: Place,
+  building: Building,
   clues: [Clue],
   is_right: Bool?,
   later: [Clue],
@@ -278,7 +289,7 @@ fn find_described(
   var left = List<(Int, Bool)>()
   for step, there in street {
     for on_right in [true, false] {
-      if there.toward(on_right).tile() == :building(place) { left.push((step, on_right)) }
+      if there.toward(on_right).tile() == :building(building) { left.push((step, on_right)) }
     }
   }
 
@@ -315,7 +326,7 @@ fn turn_in(corner: Walker?, is_right: Bool) -> Walker fails Ask {
 
 // The corner that she reaches by passing a building counts for the next order.
 pub fn counts_after(order: Order) -> Bool? {
-  if order is :pass(Landmark { thing: :place(_) | :cafe_that(_), .. }) { true } else { none }
+  if order is :pass(Landmark { thing: :building(_) | :cafe_that(_), .. }) { true } else { none }
 }
 
 // `counts_here` is whether an ordinal counts what she's already at, if that has been settled.
@@ -345,7 +356,7 @@ pub fn Walker.obey(self, order: Order, counts_here: Bool? = none) -> Walker fail
       near = match when {
         :before => street[..at].reversed()
         :after => copy street[at + 1..]
-        :at if landmark.thing is :place(_) | :cafe_that(_) =>
+        :at if landmark.thing is :building(_) | :cafe_that(_) =>
           [at - 1, at + 1].filter_map(i => copy street.get(i))
         :at => [street[at]]
       }
@@ -357,10 +368,10 @@ pub fn Walker.obey(self, order: Order, counts_here: Bool? = none) -> Walker fail
     :point_out(is_right) => street[
       choose(street.map(each => each.toward(is_right).tile() == :building(:bakery)), none, none)
     ]
-    :point_here(place, ordinal, is_right) =>
-      street[find_here(street, place, ordinal, is_right, counts_here)]
-    :describe(place, first, more, is_right, later) =>
-      street[find_described(street, place, [first] + more, is_right, later)]
+    :point_here(building, ordinal, is_right) =>
+      street[find_here(street, building, ordinal, is_right, counts_here)]
+    :describe(building, first, more, is_right, later) =>
+      street[find_described(street, building, [first] + more, is_right, later)]
     :turn_around => Walker { ..self, dx: -@dx, dy: -@dy }
   }
 }
@@ -369,7 +380,7 @@ pub fn Walker.obey(self, order: Order, counts_here: Bool? = none) -> Walker fail
 pub fn Walker.cafe_in(self, order: Order, counts_here: Bool? = none) -> Spot? fails Ask {
   (there, clues, is_right): (Walker, List<Clue>, Bool?) = match order {
     :go_to(landmark) | :pass(landmark) | :turn_near(_, landmark, _) => match landmark.thing {
-      :place(:cafe) => (@obey(:go_to(landmark), counts_here), [], none)
+      :building(:cafe) => (@obey(:go_to(landmark), counts_here), [], none)
       :cafe_that(neighbor) => (@obey(:go_to(landmark)), [:by(neighbor)], none)
       else => return none
     }
@@ -416,14 +427,14 @@ fn find(street: [Walker], landmark: Landmark, counts_here: Bool?) -> Int fails A
 // Only her own step and the next one are "here".
 fn find_here(
   street: [Walker],
-  place: Place,
+  building: Building,
   ordinal: Ordinal?,
   is_right: Bool?,
   counts_here: Bool?,
 ) -> Int fails Ask {
   marks = street.map(each => match is_right {
-    some(side) => each.toward(side).tile() == :building(place)
-    none => each.is_by(:place(place))
+    some(side) => each.toward(side).tile() == :building(building)
+    none => each.is_by(:building(building))
   })
 
   // Buildings are a block apart, so only the first one that she sees can be here.
@@ -438,7 +449,7 @@ fn find_here(
     if is_meant { return step }
   }
 
-  is_near = street.first_items(2).any(each => each.is_by(:place(place)))
+  is_near = street.first_items(2).any(each => each.is_by(:building(building)))
   fail if is_near and not marks.has(true) { Ask.too_few(0) } else { Ask.not_here }
 }
 

@@ -2,7 +2,7 @@
 import ../../geometry { Heading, Pose, Spot }
 import ../../town { Tile, Town }
 
-// The letters are the places' Spanish initials, and * is a traffic light.
+// The letters are the buildings' Spanish initials, and * is a traffic light.
 const sample_map = [
   // 012345678
   ".........",  // 0
