@@ -1,5 +1,6 @@
 // Short answers to the visitor's questions, such as "a la derecha" or "el segundo".
-import ./clauses { Clause }
+import ./clause { Clause }
+import ./clauses
 import ./meaning { Question }
 import ./memory { Memory }
 import ./phrases { Mention }

@@ -2,49 +2,13 @@
 part asides, conjunctions, references, subjects
 
 import ./answers { Gap }
-import ./description { Description }
-import ./geometry { Offset, Side }
+import ./clause { Clause, finally }
 import ./meaning
 import ./memory { Memory, Named }
+import ./neighbors
 import ./phrases { Mention, Part, Phrase }
-import ./slips { Slip }
 import ./town { Building }
-import ./words { Noun, Verb }
-
-// Spanish lets a clause's phrases come in almost any order, so each just fills a field.
-pub data Clause {
-  // The learner's own words, and the same with their slips corrected.
-  typed: Text = "",
-  wording: Text = "",
-  slips: List<Slip> = [],
-  verb: Verb? = none,
-  side: Side? = none,
-  is_straight: Bool = false,
-  is_straight_or_right: Bool = false,
-  is_here: Bool = false,
-  is_there: Bool = false,
-  // How far or where, or else a yes or a no.
-  complement: Part? = none,
-  // What it says of where a building is, in order, and how many of those came after its side.
-  descriptions: List<Description> = [],
-  after_side: Size = 0,
-  // Its buildings, if it names any.
-  named: Named? = none,
-  unknown_word: Text? = none,
-  // It has a stray word or two phrases for one field, or she can't tell what it's about.
-  is_muddled: Bool = false,
-  // Whether an ordinal counts what she's already at, if the learner has settled that.
-  counts_here: Bool? = none,
-  // In "sigue recto y gira", the first clause leads into a turn, which is somewhere ahead.
-  leads_into: Sequel? = none,
-  is_somewhere_ahead: Bool = false,
-}
-
-// Whether the clause after "sigue recto" may be about the corner where she stands.
-pub type Sequel = from_here | further_on
-
-// A clause's wording starts with this if it carries the correction to it.
-const finally = "por último "
+import ./words { Verb }
 
 // An ordinal with no noun may refer to what she asked about. If the line is an answer, it has to
 // agree with that. If she wants a yes or a no, "sí, claro" is one clause. If she wants to know
@@ -72,7 +36,7 @@ pub fn read(
     named: named_in(groups, index, gap),
   })
 
-  for index in 1..found.size { connect(edit found[index - 1], edit found[index]) }
+  for index in 1..found.size { neighbors.connect(edit found[index - 1], edit found[index]) }
 
   // "Por último" is in no clause, so a slip in it is shown with the next one, or else the last.
   for phrase in all {
@@ -99,107 +63,6 @@ fn is_inside_clause(phrase: Phrase, line: [Phrase]) -> Bool {
     and before?.part is some(:verb(:turn | :cross | :pass))
     and after?.part is some(:side(_) | :mention(_) | :distance(_, _) | :after_blocks(_))
 }
-
-// Lets two neighbors settle what each of them would leave open by itself.
-fn connect(edit first: Clause, edit second: Clause) {
-  lead_into(edit first, edit second)
-
-  // Passing a building takes her to the next corner, which is then the first one after it.
-  if first.passes_building() { second.counts_here = true }
-}
-
-pub fn Clause.passes_building(self) -> Bool {
-  claim if meaning.instruction(self) returns told {
-    result == (told is :go_past(goal) and goal.feature is :building(_) | :building_on(_, _))
-  }
-
-  @verb == :pass and @mention()?.noun is some(:building(_))
-}
-
-fn lead_into(edit first: Clause, edit second: Clause) {
-  // She never leaves a corner that she's to cross, or that's called "esta" or "aquí".
-  claim if second.verb is some(:cross | :pass) { first.leads_into != :further_on }
-  claim if second.is_here or second.mention()?.rank == :this { first.leads_into != :further_on }
-
-  leads = first.is_open_ended() and not second.is_open_ended() and second.verb != :turn_around
-  first.leads_into = if leads { second.as_sequel() } else { none }
-  second.is_somewhere_ahead = leads
-}
-
-// Going straight rules out turning at the corner where she stands, unless that's named. It doesn't
-// rule out crossing it.
-fn Clause.as_sequel(self) -> Sequel {
-  if @verb is some(:cross | :pass) or @is_here or @mention()?.rank == :this {
-    :from_here
-  } else {
-    :further_on
-  }
-}
-
-// Puts a clause that an answer has completed in front of the rest. The answer may have changed
-// whether it leads into the next one, as "a la derecha" does in "sigue derecha y gira".
-pub fn resume(take completed: Clause, take rest: List<Clause>) -> List<Clause> {
-  claim is_resumed(result, old completed, old rest)
-
-  if not rest.is_empty() { lead_into(edit completed, edit rest[0]) }
-  rest.insert(0, completed)
-  rest
-}
-
-// Says whether `found` is `first` and then `rest`, with nothing changed but the link between them.
-// A turn is "somewhere ahead" only after a clause that has no side, distance or goal of its own.
-pub spec fn is_resumed(found: [Clause], first: Clause, rest: [Clause]) -> Bool {
-  if rest.size == 0 { return found == [first] }
-  found.size == rest.size + 1
-    and found[0] == Clause { ..first, leads_into: found[0].leads_into }
-    and found[1] == Clause { ..rest[0], is_somewhere_ahead: found[0].leads_into is not none }
-    and found[2..] == rest[1..]
-    and (found[0].leads_into is none or first.side is none and first.complement is none)
-}
-
-// It says to go on, but not how far.
-fn Clause.is_open_ended(self) -> Bool {
-  (@verb == :go or @verb is none and @is_straight) and @side is none and @complement is none
-}
-
-pub fn Clause.is_yes_or_no(self) -> Bool { @wording.trim_prefix(finally) is "sí" | "no" }
-
-pub fn Clause.mention(self) -> Mention? {
-  if @complement is some(:mention(mention)) { mention } else { none }
-}
-
-// This takes in the one after "que está".
-pub fn Clause.all_descriptions(self) -> List<Description> {
-  if @mention()?.which is some(which) { [which] + @descriptions } else { copy @descriptions }
-}
-
-// Says which café a lone "enfrente" or "al lado" means, if it's one that she was sent to.
-pub fn Clause.with_cafe(self, cafe: Offset?) -> Clause {
-  claim result.all_descriptions() == @all_descriptions().map(said => said.with_cafe(cafe))
-
-  // Nothing else about it changes.
-  claim result
-    == Clause { ..self, descriptions: result.descriptions, complement: result.complement }
-  claim result.descriptions.size == @descriptions.size
-  claim result.complement == @complement
-    or @mention() is some(was)
-      and result.mention() is some(now)
-      and now == Mention { ..was, which: now.which }
-
-  var clause = Clause { ..self, descriptions: @descriptions.map(said => said.with_cafe(cafe)) }
-  if @mention() is some(mention) and mention.which is some(which) {
-    clause.complement = :mention(Mention { ..mention, which: which.with_cafe(cafe) })
-  }
-
-  clause
-}
-
-// The verb may be left out, as in "aquí", "dos cuadras" or "a la derecha".
-pub fn Clause.meant_verb(self) -> Verb {
-  @verb else if (@is_here or @is_there) and @side is none { :be } else { :go }
-}
-
-pub fn Clause.topic(self) -> Noun { @mention()?.noun else :street }
 
 fn verb_in(group: [Phrase]) -> Verb? {
   for phrase in group {
@@ -447,27 +310,5 @@ spec fn holds(clause: Clause, part: Part) -> Bool {
     :unknown(_) => clause.unknown_word is not none
     :conjunction => true
     :stray | :link | :comma | :courtesy => false
-  }
-}
-
-fn Clause.add(edit self, part: Part) {
-  match part {
-    :verb(verb) => if @verb is none { @verb = verb } else { @is_muddled = true }
-    :side(side) => if @side is none { @side = side } else { @is_muddled = true }
-    :straight => @is_straight = true
-    :here => @is_here = true
-    :there => @is_there = true
-    :straight_or_right => @is_straight_or_right = true
-    :distance(_, _) | :after_blocks(_) | :mention(_) | :answer(_) => {
-      if @complement is none { @complement = part } else { @is_muddled = true }
-    }
-    :description(said) => {
-      @descriptions.push(said)
-      if @side is not none { @after_side += 1 }
-    }
-    :unknown(word) => if @unknown_word is none { @unknown_word = word }
-    :stray => @is_muddled = true
-    :conjunction => {}
-    :link | :comma | :courtesy => panic("these were removed when the clauses were split")
   }
 }

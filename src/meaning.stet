@@ -1,5 +1,5 @@
 // What a clause tells the visitor to do, whatever street she's in.
-import ./clauses { Clause }
+import ./clause { Clause }
 import ./geometry { Side }
 import ./phrases { Mention }
 import ./sight { Feature }

@@ -1,3 +1,5 @@
+import ./clauses
+
 fn meanings(line: Str) -> List<Instruction> {
   var found = List<Instruction>()
   for clause in clauses.read(line) { found.push(instruction(clause)) }

@@ -1,14 +1,16 @@
 // One visitor's search for the bakery: what she's been told, where she's got to, and what's been
 // said.
 import ./answers { Gap }
-import ./clauses { Clause }
+import ./clause { Clause }
 import ./geometry { Pose, Side, Spot }
 import ./meaning { Question }
 import ./memory { Memory }
 import ./slips { Slip }
 import ./speech { Speech }
 import ./town { Building, Town }
+import ./clauses
 import ./description
+import ./neighbors
 import ./phrases
 import ./routes
 import ./sight
@@ -120,7 +122,7 @@ pub fn Visit.tell(edit self, directions: Str) {
   claim if said.size > 0 and answered is some(filled) {
     if meaning.makes_sense(filled) and (meant.size == 1 or meaning.makes_sense(meant[1])) {
       @status is :walking
-        and clauses.is_resumed(
+        and neighbors.is_resumed(
           @waiting,
           filled,
           if meant.size == 1 { old @waiting } else { meant[1..] },
@@ -170,7 +172,7 @@ pub fn Visit.tell(edit self, directions: Str) {
   // She'll never get to the clauses that are replaced, but their buildings were still mentioned.
   if not is_answer or told.size > 1 { @memory = mentioned }
   @waiting = if is_answer {
-    clauses.resume(told[0], if told.size == 1 { @waiting } else { told[1..] })
+    neighbors.resume(told[0], if told.size == 1 { @waiting } else { told[1..] })
   } else {
     told
   }

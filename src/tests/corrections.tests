@@ -1,5 +1,6 @@
 // Slips are corrected, and good Spanish isn't.
 import random
+import ../clause { Clause }
 import ../clauses
 import ../meaning
 import ../memory
@@ -50,7 +51,7 @@ fn check_corrections(line: Str) -> Int {
       clauses.read(typed.wording, memory: earlier) else panic("{line} became several clauses")
 
     // These come from its neighbors.
-    corrected = clauses.Clause {
+    corrected = Clause {
       ..alone,
       counts_here: typed.counts_here,
       leads_into: typed.leads_into,
