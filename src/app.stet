@@ -40,7 +40,7 @@ pub fn App.enter(edit self) {
   match @visit.status {
     :walking => @visit.finish_walking()
     :arrived => @next_town()
-    :listening | :asking(_, _) => {
+    :listening | :asking(_) => {
       directions = replace(edit @draft, "")
       if directions.is_blank() { return }
       @visit.tell(directions.trim())

@@ -126,7 +126,7 @@ fn join_fragments(
 
 // Says whether that group is a short answer that says where a building is.
 fn is_mend(groups: [List<Phrase>], index: Int, gap: Gap?) -> Bool {
-  gap?.wants_place() == true and is_opening(groups, index) and only_places(groups[index])
+  gap?.wants_whereabouts() == true and is_opening(groups, index) and only_places(groups[index])
 }
 
 // After "está", a place is where the building is.

@@ -77,16 +77,16 @@ fn key_line(status: Status) {
 }
 
 table enter_help(status: Status) -> Str {
-  :listening or :asking(_, _) => "say"
-  :walking                    => "hurry"
-  :arrived                    => "next"
+  :listening or :asking(_) => "say"
+  :walking                 => "hurry"
+  :arrived                 => "next"
 }
 
 table placeholder(status: Status) -> Str {
-  :listening    => "Type directions in Spanish"
-  :asking(_, _) => "Answer her, or give new directions"
-  :walking      => "She's on her way…"
-  :arrived      => "¡Muy bien! Press Enter for another town"
+  :listening => "Type directions in Spanish"
+  :asking(_) => "Answer her, or give new directions"
+  :walking   => "She's on her way…"
+  :arrived   => "¡Muy bien! Press Enter for another town"
 }
 
 fn scale_for(columns: Size, rows: Size) -> Scale {

@@ -16,15 +16,13 @@ import ./routes
 import ./sight
 import ./walker
 
-pub type Status = listening | walking | asking(Clause, Question) | arrived
-
-pub fn Status.question(self) -> Question? {
-  if self is :asking(_, question) { question } else { none }
-}
+pub type Status = listening | walking | asking(Gap) | arrived
 
 fn Status.gap(self) -> Gap? {
-  if self is :asking(asked, question) { Gap { asked, question } } else { none }
+  if self is :asking(gap) { gap } else { none }
 }
+
+pub fn Status.question(self) -> Question? { @gap()?.question }
 
 pub type Line =
   | directions(Text)
@@ -76,7 +74,7 @@ pub spec fn Visit.has_heard_of_nothing(self) -> Bool {
   @waiting.size == 0 and every described: Building { @memory.landmark_for(described) is none }
 }
 
-pub fn Visit.is_listening(self) -> Bool { @status is :listening | :asking(_, _) }
+pub fn Visit.is_listening(self) -> Bool { @status is :listening | :asking(_) }
 
 // She starts on the directions at the next call of `advance`. After a short answer to her question,
 // she carries on with what she was told before. A reply is dropped if it has nonsense at its start
@@ -91,7 +89,7 @@ pub fn Visit.tell(edit self, directions: Str) {
   claim @status is :walking or has_spoken(old @conversation, @conversation)
 
   // She gives up her question, and what was waiting behind it, only for a clause that makes sense.
-  claim if (old @status) is :asking(_, _) {
+  claim if (old @status) is :asking(_) {
     if @status is :walking {
       @waiting.size > 0 and meaning.makes_sense(@waiting[0])
     } else {
@@ -103,7 +101,7 @@ pub fn Visit.tell(edit self, directions: Str) {
   }
 
   // An opening "sí" or "no" is skipped, unless she asked for one.
-  spec wants_yes_or_no = (old @status) is :asking(_, :doubt(:count_this_one(_)))
+  spec wants_yes_or_no = (old @status).question() is some(:doubt(:count_this_one(_)))
   spec said = clauses.read(directions, (old @status).gap(), false, (old self).all_mentioned())
   spec meant = if said.size > 1 and said[0].is_yes_or_no() and not wants_yes_or_no {
     said[1..]
@@ -111,8 +109,8 @@ pub fn Visit.tell(edit self, directions: Str) {
     said
   }
 
-  spec answered = if (old @status) is :asking(clause, open) {
-    answers.complete(clause, open, directions, old @memory)
+  spec answered = if (old @status) is :asking(gap) {
+    gap.complete(directions, old @memory)
   } else {
     none
   }
@@ -146,13 +144,18 @@ pub fn Visit.tell(edit self, directions: Str) {
   claim if said.size == 0 { @status == old @status }
 
   @conversation.push(:directions(directions))
+
+  // A reply is read twice, since only its words can show whether it opens with a short answer. New
+  // directions come after all that she has been told, so a lone "enfrente" in them may refer to a
+  // clause that's still waiting.
   mentioned = @all_mentioned()
   var told = answers.read_reply(directions, @status.gap(), mentioned)
   if told.is_empty() { return @ask_again() }
 
+  // A short answer is part of the clause that she asked about, so it looks back only from there,
+  // and an ordinal in it agrees with that clause. Any clauses behind it keep their first reading.
   var is_answer = false
-  if @status is :asking(asked, question)
-      and answers.complete(asked, question, directions, @memory) is some(completed) {
+  if @status is :asking(gap) and gap.complete(directions, @memory) is some(completed) {
     told[0] = completed
     is_answer = true
   }
@@ -161,7 +164,7 @@ pub fn Visit.tell(edit self, directions: Str) {
   if not meaning.makes_sense(told[0]) and phrases.is_small_talk(directions) { return @ask_again() }
 
   @correct(told)
-  if @status is :asking(_, _) and meaning.confusion(told[0]) is some(confusion) {
+  if @status is :asking(_) and meaning.confusion(told[0]) is some(confusion) {
     return @ask(told[0], confusion)
   }
 
@@ -202,7 +205,7 @@ fn Visit.ask(edit self, clause: Clause, question: Question) {
 }
 
 fn Visit.ask_again(edit self) {
-  if @status is :asking(clause, question) { return @ask(clause, question) }
+  if @status is :asking(gap) { return @ask(gap.asked, gap.question) }
   @conversation.push(:remark(speech.greeting()))
 }
 
@@ -237,7 +240,7 @@ pub fn Visit.advance(edit self) {
   claim @status is :walking or has_spoken(old @conversation, @conversation)
 
   // She does none of a clause that she asks about.
-  claim if @status is :asking(_, _) { @pose == old @pose and @steps.is_empty() }
+  claim if @status is :asking(_) { @pose == old @pose and @steps.is_empty() }
 
   // She never jumps, even between clauses, and the town stays as it is.
   claim walker.is_within_a_step((old @pose).spot, @pose.spot) and @streets == old @streets
@@ -274,7 +277,8 @@ pub fn Visit.advance(edit self) {
           and @cafe == cafe_after(@streets, old @pose, old @cafe, next)
       })
       and (if steps_for(@streets, old @pose, as_meant(next, old @pose, old @cafe)) fails question {
-        @status == :asking(next, question) and @is_past_building == old @is_past_building
+        @status == :asking(Gap { asked: next, question })
+          and @is_past_building == old @is_past_building
       })
   }
 
@@ -295,7 +299,7 @@ pub fn Visit.advance(edit self) {
     @steps = steps_for(@streets, @pose, as_meant(clause, @pose, @cafe)) catch question {
       if meaning.makes_sense(clause) and is_about_cafe(clause) { @cafe = none }
       @ask(clause, question)
-      @status = :asking(clause, question)
+      @status = :asking(Gap { asked: clause, question })
       return
     }
 
@@ -337,7 +341,7 @@ pub fn Visit.finish_walking(edit self) {
     match end {
       some(pose) => @pose == pose
         and @status == if @streets.is_beside(pose.spot, :bakery) { :arrived } else { :listening }
-      none => @status is :asking(_, _)
+      none => @status is :asking(_)
     }
   }
 
@@ -346,7 +350,7 @@ pub fn Visit.finish_walking(edit self) {
       match @status {
         :walking =>
           end == destination(@streets, @steps.last() else @pose, @is_past_building, @cafe, @waiting)
-        :asking(_, _) => end is none
+        :asking(_) => end is none
         :listening => end == @pose and not @streets.is_beside(@pose.spot, :bakery)
         :arrived => end == @pose
       }

@@ -39,13 +39,13 @@ test "a mistake of meaning takes her somewhere else, and she goes on from there"
 test "she follows the clauses before an impossible one, and none after it" {
   visit = in_sample_town(["camina dos cuadras, gira a la izquierda y camina una cuadra"])
   expect visit.pose == at(4, 2, :east)
-  expect visit.status is :asking(_, :doubt(:no_street(:left)))
+  expect visit.status.question() is some(:doubt(:no_street(:left)))
 }
 
 test "she doesn't set out on more blocks than there are" {
   visit = in_sample_town([each("camina cinco cuadras", "camina 9223372036854775807 cuadras")])
   expect visit.pose == at(1, 2, :east)
-  expect visit.status is :asking(_, :doubt(:too_few(:corner, 4)))
+  expect visit.status.question() is some(:doubt(:too_few(:corner, 4)))
 }
 
 test "new directions replace those that she stopped in" {

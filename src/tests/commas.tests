@@ -40,7 +40,7 @@ test "a comma or a polite word inside a turn never sends her another way" {
 
 test "she doesn't turn around for a da vuelta whose side comes after a comma" {
   visit = in_town_3(["Dé vuelta, por favor, a la derecha."])
-  expect visit.pose == at(1, 0, :west) and visit.status is :asking(_, :not_understood)
+  expect visit.pose == at(1, 0, :west) and visit.status.question() == :not_understood
 }
 
 test "da la vuelta turns her around if the side is plainly another clause's" {

@@ -14,7 +14,8 @@ test "she doesn't walk past this corner to turn at another" {
   expect in_sample_town(["camina dos cuadras", "sigue recto y {turn}"]).pose == at(4, 3, :south)
 
   blocked = in_sample_town(["camina dos cuadras", "toma esta calle a la izquierda"])
-  expect blocked.pose == at(4, 2, :east) and blocked.status is :asking(_, :doubt(:no_street(:left)))
+  expect blocked.pose == at(4, 2, :east)
+    and blocked.status.question() is some(:doubt(:no_street(:left)))
 }
 
 test "esta and aquí mean the nearest corner, or else she asks" {
@@ -47,9 +48,10 @@ test "told to go straight and cross, she crosses the street that she's at" {
 test "the corner past a building counts only for the next clause of the same directions" {
   (passing, turning) = ("pasa el banco", "toma la primera a la izquierda")
   expect in_sample_town(["{passing}. {turning}"]).pose == at(2, 1, :north)
-  expect in_sample_town([passing, turning]).status is :asking(_, :doubt(:count_this_one(_)))
+  expect in_sample_town([passing, turning]).status.question() is some(:doubt(:count_this_one(_)))
   expect in_sample_town(["{passing}. da media vuelta. da media vuelta. {turning}"]).status
-    is :asking(_, :doubt(:count_this_one(_)))
+      .question()
+    is some(:doubt(:count_this_one(_)))
 }
 
 test "sigue recto doesn't use up the corner past a building" {

@@ -113,7 +113,7 @@ test "a jumble of descriptions is corrected only into what it means, and is quot
 
     var visit = copy asked
     say(edit visit, line)
-    if visit.status is :asking(_, :not_understood | :unknown_word(_)) {
+    if visit.status.question() is some(:not_understood | :unknown_word(_)) {
       expect (line, bare_words(line).join(" ").contains(bare_words(last_quote(visit)).join(" ")))
         == (line, true)
     }
@@ -131,12 +131,12 @@ test "good Spanish that's beyond her isn't corrected into something else" {
   line = each("no gires", "no gires derecho", "toma el primer camino a la izquierda")
   visit = in_town_3([line])
   expect corrections_in(visit) == [] and last_quote(visit) == line
-  expect visit.pose == at(1, 0, :west) and visit.status is :asking(_, :not_understood)
+  expect visit.pose == at(1, 0, :west) and visit.status.question() == :not_understood
 }
 
 test "porque isn't a typo for parque" {
   visit = in_town_3(["Da media vuelta porque está a la derecha."])
-  expect visit.status is :asking(_, :unknown_word("porque")) and corrections_in(visit) == []
+  expect visit.status.question() is some(:unknown_word("porque")) and corrections_in(visit) == []
 }
 
 test "good Spanish is never corrected, whether or not she understands it" {

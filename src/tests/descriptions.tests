@@ -83,7 +83,7 @@ test "aquí in an answer doesn't send her to a building that's further on" {
   (directions, answer) =
     each(("la panadería está", "aquí, a la izquierda"), ("ahí está el café", "el segundo, acá"))
   visit = in_sample_town([directions, answer])
-  expect visit.pose == at(1, 2, :east) and visit.status is :asking(_, :doubt(_))
+  expect visit.pose == at(1, 2, :east) and visit.status.question() is some(:doubt(_))
 }
 
 test "aquí limits how far she goes for a description" {

@@ -80,7 +80,7 @@ test "replies that she can't make sense of don't change where an answer takes he
   var rng = random.new(seed)
   for (directions, answer) in dialogs {
     var fumbled = in_town_3([directions])
-    expect fumbled.status is :asking(_, _)
+    expect fumbled.status is :asking(_)
     for _ in 0..5 {
       var tried = copy fumbled
       tried.tell("{pick(edit rng, ["", "left "])}{jumble(edit rng)}")

@@ -106,7 +106,7 @@ test "in any order, however they're joined, a clause's descriptions take her to 
 
         say(edit visit, line)
         expect (line, walker_at(streets, visit.pose)) == (line, end else walker)
-        expect (visit.status is :asking(_, :doubt(_))) == (end is none)
+        expect (visit.status.question() is some(:doubt(_))) == (end is none)
         expect corrections_in(visit) == []
       }
     }

@@ -20,13 +20,13 @@ test "she quotes what she doesn't understand as it was typed, and does none of i
   )
   visit = in_town_3([line])
   expect last_quote(visit) == quote and corrections_in(visit) == []
-  expect visit.pose == at(1, 0, :west) and visit.status is :asking(_, _)
+  expect visit.pose == at(1, 0, :west) and visit.status is :asking(_)
 }
 
 test "what comes before the trouble is followed, and the rest of the line is corrected" {
   visit = in_town_3(["Girar a la izquierda y debes seguir hasta el mercado."])
   expect corrections_in(visit) == [:correction("gira a la izquierda", [:command("gira")])]
-  expect visit.pose == at(0, 1, :south) and visit.status is :asking(_, :unknown_word("debes"))
+  expect visit.pose == at(0, 1, :south) and visit.status.question() is some(:unknown_word("debes"))
   expect last_quote(visit) == "debes seguir hasta el mercado"
 
   // The trouble is past the comma, so it takes in just the clause that it's part of.
@@ -83,7 +83,7 @@ test "whatever she doesn't understand is quoted whole, as it was typed" (seed: I
   for middle in ["", "debes", "izqierda", "cafe", "señora", "cruce", "vas", "2"] {
     line = "{jumble(edit rng)} {middle} {jumble(edit rng)}"
     visit = in_town_3([line])
-    if visit.status is :asking(_, :not_understood | :unknown_word(_))
+    if visit.status.question() is some(:not_understood | :unknown_word(_))
         and not is_whole_stretches(last_quote(visit), line) {
       panic("{line} was quoted as {last_quote(visit)}")
     }
@@ -106,7 +106,7 @@ test "a stretch with trouble in it isn't walked or corrected, and the rest of th
         visit = in_town_3(["{before}{joint}{stretch}{joint}{after}"])
         expect visit.pose == followed.pose and corrections_in(visit) == corrections_in(corrected)
         expect last_quote(visit)
-          == if followed.status is :asking(_, _) { last_quote(followed) } else { stretch }
+          == if followed.status is :asking(_) { last_quote(followed) } else { stretch }
       }
     }
   }

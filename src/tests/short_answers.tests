@@ -8,7 +8,7 @@ import ./support/samples { at }
 import ./support/visits { corrections_in, in_sample_town, in_town_3, to_the_top_light }
 
 fn check_answer(directions: Str, question: Question, answer: Str, end: Pose) {
-  expect in_sample_town([directions]).status is :asking(_, asked) and asked == question
+  expect in_sample_town([directions]).status.question() == question
   answered = in_sample_town([directions, answer])
   expect answered.pose == end and answered.status is :listening | :arrived
 }
@@ -70,7 +70,8 @@ test "a reply about something else isn't taken as the answer" {
 
 test "once derecha is settled as a turn, the next turn is at the nearest corner" {
   visit = in_sample_town(["cruza la calle. sigue derecha y gira a la izquierda", "a la derecha"])
-  expect visit.pose == at(4, 3, :south) and visit.status is :asking(_, :doubt(:no_street(:left)))
+  expect visit.pose == at(4, 3, :south)
+    and visit.status.question() is some(:doubt(:no_street(:left)))
 }
 
 test "an answer of todo derecho doesn't take her past the distance that she was given" {
@@ -89,12 +90,12 @@ test "once it's settled that she goes straight, the next clause can say how far"
 
 test "a clause that was replaced no longer says how far" {
   visit = in_sample_town(["sigue derecha y gira a la izquierda", "todo derecho y da media vuelta"])
-  expect visit.pose == at(1, 2, :east) and visit.status is :asking(_, :how_far)
+  expect visit.pose == at(1, 2, :east) and visit.status.question() == :how_far
 }
 
 test "an answer doesn't overwrite the side that the clause gave" {
   visit = in_sample_town(["cruza la calle. sigue derecha, a la izquierda"])
-  expect visit.pose == at(3, 2, :east) and visit.status is :asking(_, :not_understood)
+  expect visit.pose == at(3, 2, :east) and visit.status.question() == :not_understood
 }
 
 test "asked which café, she doesn't take el segundo for a street" {

@@ -16,13 +16,13 @@ pub fn check_visit(visit: Visit, walker: Walker, ask: Ask?) {
   } else if ask is some(:none_fits(parts)) {
     (earlier, last) = (parts[..parts.size - 1].join(", "), parts[parts.size - 1])
     named = if parts.size == 1 { last } else { "{earlier} y {last}" }
-    visit.status is :asking(_, :doubt(:none_fits(_)))
+    visit.status.question() is some(:doubt(:none_fits(_)))
       and visit.conversation.last() is some(:question(_, said))
       and Building.all.any(
         building => said.spanish.ends_with(" {building.spanish} {named}. ¿Qué hago?")
       )
   } else {
-    visit.status is :asking(_, question) and as_ask(question) == ask
+    visit.status.question() is some(question) and as_ask(question) == ask
   }
 
   if not has_right_status or walker_at(walker.streets, visit.pose) != walker {

@@ -53,7 +53,7 @@ pub fn has_arrived(visit: Visit) -> Bool {
 }
 
 pub fn check_misses(visit: Visit, pose: Pose, missing: Str) {
-  expect visit.pose == pose and visit.status is :asking(_, _)
+  expect visit.pose == pose and visit.status is :asking(_)
   expect visit.conversation.last() is some(:question(_, said))
     and said.spanish == "Por delante no veo {missing}. ¿Qué hago?"
 }
