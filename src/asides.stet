@@ -64,7 +64,10 @@ fn fullness(group: [Phrase]) -> Int {
   // A lone bearing has no landmark yet, and which it gets makes no difference here.
   described = with_descriptions(group, false).map(phrase => {
     is_lone = phrase.part is :stray and is_description(phrase)
-    Phrase { ..phrase, part: if is_lone { :description(:next_to(:bank)) } else { phrase.part } }
+    Phrase {
+      ..phrase,
+      part: if is_lone { :description(:next_to(:building(:bank))) } else { phrase.part },
+    }
   })
 
   _ = meaning.instruction(clause_of(described)) catch question {

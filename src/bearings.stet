@@ -23,8 +23,8 @@ pub fn Phrase.landmarks(self) -> List<Building> {
 
 fn landmarks_in(description: Description) -> List<Building> {
   match description {
-    :across_from(building)
-      | :next_to(building)
+    :across_from(:building(building))
+      | :next_to(:building(building))
       | :before(:building(building))
       | :after(:building(building)) => [building]
     :between(one, other) => [one, other]
@@ -41,14 +41,7 @@ pub fn Phrase.refer_back(edit self, memory: Memory, subject: Building) {
     return
   }
 
-  is_that_cafe = landmark == Referent { building: :cafe, was_goal: true }
-  said: Description = match bearing {
-    :next_to if is_that_cafe => :next_to_that_cafe(none)
-    :next_to => :next_to(landmark.building)
-    _ if is_that_cafe => :across_from_that_cafe(none)
-    else => :across_from(landmark.building)
-  }
-
+  said: Description = if bearing is :next_to { :next_to(landmark) } else { :across_from(landmark) }
   if edit @part is :mention(mention) { mention.which = said } else { @part = :description(said) }
 }
 
@@ -98,8 +91,8 @@ fn Reader.bearing_at(self, offset: Size) -> Sighting? {
   (head_size, opening, bearing) = try @head_at(offset)
   (building, end) = try @building_at(offset + head_size)
   description: Description = match bearing {
-    :across_from => :across_from(building)
-    :next_to => :next_to(building)
+    :across_from => :across_from(:building(building))
+    :next_to => :next_to(:building(building))
     :between => {
       joint = @past_pause(end)
       if @spelling(joint) != "y" { return none }

@@ -95,7 +95,7 @@ pub fn Clause.passes_building(self) -> Bool {
   @verb == :pass and @mention()?.noun is some(:building(_))
 }
 
-// Says which café a lone "enfrente" or "al lado" means, if it's one that she was sent to.
+// Settles "that café" in each of its descriptions.
 pub fn Clause.with_cafe(self, cafe: Offset?) -> Clause {
   claim result.all_descriptions() == @all_descriptions().map(said => said.with_cafe(cafe))
 

@@ -4,13 +4,26 @@ import ./sight { Count, Feature, Stop }
 import ./town { Building }
 import ./target
 
+// What a building is across from or next to.
+pub type Landmark =
+  // Any building of that name, so either café will do.
+  | building(Building)
+  // The café that an earlier clause was about, as in "Pasa el café. Está enfrente". A line is read
+  // before she walks, so nothing fits this until `with_cafe` has said which café that was.
+  | that_cafe
+  // The one café that stands there.
+  | cafe_at(Offset)
+
+pub fn Landmark.kind(self) -> Building {
+  match self {
+    :building(building) => building
+    :that_cafe | :cafe_at(_) => :cafe
+  }
+}
+
 pub type Description =
-  | across_from(Building)
-  | next_to(Building)
-  // These are by the café that an earlier clause was about. If that didn't take her to, past or
-  // round just one, there's no offset, and either will do.
-  | across_from_that_cafe(Offset?)
-  | next_to_that_cafe(Offset?)
+  | across_from(Landmark)
+  | next_to(Landmark)
   | between(Building, Building)
   | before(Feature)
   | after(Feature)
@@ -30,9 +43,19 @@ spec fn stands_at(behind: [Stop], view: [Stop], steps: Int, feature: Feature) ->
   }
 }
 
-spec fn is_that_cafe(behind: [Stop], view: [Stop], steps: Int, side: Side, cafe: Offset?) -> Bool {
-  stands_at(behind, view, steps, :building_on(:cafe, side))
-    and (cafe is none or cafe == Offset.beside(steps, side))
+spec fn stands_on(
+  behind: [Stop],
+  view: [Stop],
+  steps: Int,
+  side: Side,
+  landmark: Landmark,
+) -> Bool {
+  match landmark {
+    :building(building) => stands_at(behind, view, steps, :building_on(building, side))
+    :cafe_at(cafe) => stands_at(behind, view, steps, :building_on(:cafe, side))
+      and cafe == Offset.beside(steps, side)
+    :that_cafe => false
+  }
 }
 
 spec fn stands_earlier(behind: [Stop], view: [Stop], steps: Int, feature: Feature) -> Bool {
@@ -59,18 +82,10 @@ pub spec fn is_true(
   side: Side,
 ) -> Bool {
   match description {
-    :across_from(building) => stands_at(
-      behind,
-      view,
-      steps,
-      :building_on(building, if side is :left { :right } else { :left }),
-    )
-    :next_to(building) => stands_at(behind, view, steps - 2, :building_on(building, side))
-      or stands_at(behind, view, steps + 2, :building_on(building, side))
-    :across_from_that_cafe(cafe) =>
-      is_that_cafe(behind, view, steps, if side is :left { :right } else { :left }, cafe)
-    :next_to_that_cafe(cafe) => is_that_cafe(behind, view, steps - 2, side, cafe)
-      or is_that_cafe(behind, view, steps + 2, side, cafe)
+    :across_from(landmark) =>
+      stands_on(behind, view, steps, if side is :left { :right } else { :left }, landmark)
+    :next_to(landmark) => stands_on(behind, view, steps - 2, side, landmark)
+      or stands_on(behind, view, steps + 2, side, landmark)
     :between(one, other) => stands_earlier(behind, view, steps, :building_on(one, side))
         and stands_later(view, steps, :building_on(other, side))
       or stands_earlier(behind, view, steps, :building_on(other, side))
@@ -90,12 +105,9 @@ pub fn Description.holds(self, behind: [Stop], view: [Stop], lot: Lot) -> Bool {
 
   Lot { steps, side } = lot
   match self {
-    :across_from(building) => view[steps].on(side.opposite()) == :building(building)
-    :next_to(building) => has_building(behind, view, steps - 2, side, building)
-      or has_building(behind, view, steps + 2, side, building)
-    :across_from_that_cafe(cafe) => has_cafe(behind, view, steps, side.opposite(), cafe)
-    :next_to_that_cafe(cafe) =>
-      has_cafe(behind, view, steps - 2, side, cafe) or has_cafe(behind, view, steps + 2, side, cafe)
+    :across_from(landmark) => has_landmark(behind, view, steps, side.opposite(), landmark)
+    :next_to(landmark) => has_landmark(behind, view, steps - 2, side, landmark)
+      or has_landmark(behind, view, steps + 2, side, landmark)
     :between(one, other) => {
       (first, second) = (Feature.building_on(one, side), Feature.building_on(other, side))
       is_earlier(behind, view, steps, first) and is_later(view, steps, second)
@@ -109,25 +121,27 @@ pub fn Description.holds(self, behind: [Stop], view: [Stop], lot: Lot) -> Bool {
   }
 }
 
-// Says which café "that café" is.
+// Settles "that café" as the one that stands there. If its clause didn't take her to, past or round
+// just one, there's no offset, and either will do.
 pub fn Description.with_cafe(self, cafe: Offset?) -> Description {
-  claim if self is not :across_from_that_cafe(_) | :next_to_that_cafe(_) { result == self }
+  claim if self is not :across_from(:that_cafe) | :next_to(:that_cafe) { result == self }
+  claim result is not :across_from(:that_cafe) | :next_to(:that_cafe)
 
+  settled: Landmark = if cafe is some(offset) { :cafe_at(offset) } else { :building(:cafe) }
   match self {
-    :across_from_that_cafe(_) => :across_from_that_cafe(cafe)
-    :next_to_that_cafe(_) => :next_to_that_cafe(cafe)
+    :across_from(:that_cafe) => :across_from(settled)
+    :next_to(:that_cafe) => :next_to(settled)
     else => self
   }
 }
 
-fn has_building(behind: [Stop], view: [Stop], steps: Int, side: Side, building: Building) -> Bool {
+fn has_landmark(behind: [Stop], view: [Stop], steps: Int, side: Side, landmark: Landmark) -> Bool {
   stop = if steps >= 0 { view.get(steps) } else { behind.get(-1 - steps) }
-  stop?.on(side) == :building(building)
-}
-
-fn has_cafe(behind: [Stop], view: [Stop], steps: Int, side: Side, cafe: Offset?) -> Bool {
-  has_building(behind, view, steps, side, :cafe)
-    and (cafe is none or cafe == Offset.beside(steps, side))
+  match landmark {
+    :building(building) => stop?.on(side) == :building(building)
+    :cafe_at(cafe) => stop?.on(side) == :building(:cafe) and cafe == Offset.beside(steps, side)
+    :that_cafe => false
+  }
 }
 
 fn is_earlier(behind: [Stop], view: [Stop], steps: Size, feature: Feature) -> Bool {

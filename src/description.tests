@@ -20,9 +20,9 @@ fn those(from: Pose, description: Description) -> List<Building> {
 }
 
 test "across the street and the next block are told apart" {
-  expect those(between_the_cafes, :across_from(:school)) == [:bakery]
-  expect those(between_the_cafes, :next_to(:school)) == [:park, :pharmacy]
-  expect those(between_the_cafes, :next_to(:cafe)) == [:park, :station]
+  expect those(between_the_cafes, :across_from(:building(:school))) == [:bakery]
+  expect those(between_the_cafes, :next_to(:building(:school))) == [:park, :pharmacy]
+  expect those(between_the_cafes, :next_to(:building(:cafe))) == [:park, :station]
 }
 
 test "between is anywhere between, in either order, on the same side as both" {
@@ -39,11 +39,11 @@ test "what's directly across is neither before nor after" {
 }
 
 test "a landmark may be behind her, but not in another street" {
-  expect those(at(4, 2, :east), :next_to(:station)) == [:bakery]
-  expect those(at(5, 2, :east), :next_to(:station)) == [:bakery]
+  expect those(at(4, 2, :east), :next_to(:building(:station))) == [:bakery]
+  expect those(at(5, 2, :east), :next_to(:building(:station))) == [:bakery]
   expect those(at(6, 2, :east), :after(:light)) == [:pharmacy, :museum]
   expect those(at(6, 2, :east), :between(:cafe, :museum)) == []
-  expect those(between_the_cafes, :next_to(:church)) == []
+  expect those(between_the_cafes, :next_to(:building(:church))) == []
 }
 
 test "a building touches the corner where she would turn" {

@@ -1,31 +1,30 @@
 // The buildings that the learner has mentioned, for a lone "enfrente" or "al lado" to refer to.
+import ./description { Landmark }
 import ./town { Building }
 
 // The building that a clause is about, and those in its descriptions.
 pub data Named { own: Building, landmarks: List<Building> }
 
-// If it `was_goal`, it was a clause's own building, so that clause may tell the cafés apart.
-pub data Referent { building: Building, was_goal: Bool }
-
 // `other` stands in when `latest` is the building that's being described.
-pub type Memory { latest: Referent? = none, other: Referent? = none }
-  claim @other is none or @other?.building != @latest?.building
+pub type Memory { latest: Landmark? = none, other: Landmark? = none }
+  claim @other is none or @other?.kind() != @latest?.kind()
 
 pub fn Memory.new() -> Memory { Memory {} }
 
 // Returns none if no other building was mentioned, or if several could be meant.
-pub fn Memory.landmark_for(self, described: Building) -> Referent? {
-  claim result?.building != described
+pub fn Memory.landmark_for(self, described: Building) -> Landmark? {
+  claim result?.kind() != described
 
-  if @latest?.building == described { @other } else { @latest }
+  if @latest?.kind() == described { @other } else { @latest }
 }
 
-// A clause that she'll never get to can't take her anywhere.
+// A clause about a café makes that "that café", unless she'll never reach the clause.
 pub fn Memory.note(edit self, named: Named, is_reached: Bool = true) {
   // The clause's own building comes first.
   claim every described: Building {
     if described != named.own {
-      @landmark_for(described) == Referent { building: named.own, was_goal: is_reached }
+      @landmark_for(described)
+        == if named.own is :cafe and is_reached { :that_cafe } else { :building(named.own) }
     }
   }
 
@@ -33,13 +32,14 @@ pub fn Memory.note(edit self, named: Named, is_reached: Bool = true) {
   spec names_others = named.landmarks.any(building => building != named.own)
   claim every building: Building {
     if names_others {
-      (@landmark_for(named.own)?.building == building)
+      (@landmark_for(named.own)?.kind() == building)
         == (building != named.own
           and named.landmarks.all(each => each == building or each == named.own))
     }
   }
 
-  claim if names_others { @landmark_for(named.own)?.was_goal != true }
+  // A café that was only in a description may be either one.
+  claim if names_others { @landmark_for(named.own) is none | some(:building(_)) }
   claim if not names_others {
     @landmark_for(named.own) == (old self).landmark_for(named.own)
   }
@@ -47,12 +47,10 @@ pub fn Memory.note(edit self, named: Named, is_reached: Bool = true) {
   Named { own, landmarks } = named
   @other = match landmarks.first_where(building => building != own) {
     none => @landmark_for(own)
-    some(first) if landmarks.all(building => building == first or building == own) => Referent {
-      building: first,
-      was_goal: false,
-    }
+    some(first) if landmarks.all(building => building == first or building == own) =>
+      :building(first)
     some(_) => none
   }
 
-  @latest = Referent { building: own, was_goal: is_reached }
+  @latest = if own is :cafe and is_reached { :that_cafe } else { :building(own) }
 }

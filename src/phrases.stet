@@ -5,7 +5,7 @@ import text_search
 import unicode
 import ./description { Description }
 import ./geometry { Side }
-import ./memory { Memory, Referent }
+import ./memory { Memory }
 import ./sight { Count }
 import ./slips { Slip }
 import ./town { Building, Gender }

@@ -163,12 +163,10 @@ fn ranking(pick: Pick, gender: Gender) -> Speech? {
 
 fn describing(description: Description) -> Speech {
   match description {
-    :across_from(building) => relative_to(:building(building), "enfrente", "opposite")
-    :next_to(building) => relative_to(:building(building), "al lado", "next to")
-    :across_from_that_cafe(none) => relative_to(:building(:cafe), "enfrente", "opposite")
-    :next_to_that_cafe(none) => relative_to(:building(:cafe), "al lado", "next to")
-    :across_from_that_cafe(some(_)) => say("enfrente de ese café", "opposite that café")
-    :next_to_that_cafe(some(_)) => say("al lado de ese café", "next to that café")
+    :across_from(:building(building)) => relative_to(:building(building), "enfrente", "opposite")
+    :across_from(:that_cafe | :cafe_at(_)) => say("enfrente de ese café", "opposite that café")
+    :next_to(:building(building)) => relative_to(:building(building), "al lado", "next to")
+    :next_to(:that_cafe | :cafe_at(_)) => say("al lado de ese café", "next to that café")
     :between(one, other) => between(one, other)
     :before(landmark) => relative_to(landmark, "antes", "before")
     :after(landmark) => relative_to(landmark, "después", "after")

@@ -33,13 +33,13 @@ test "she says where she has ended up" {
 
 test "she names a description that nothing fits" {
   (description, spanish, english) = each(
-    (Description.across_from(:bank), "enfrente del banco", "opposite the bank"),
-    (:next_to(:school), "al lado de la escuela", "next to the school"),
+    (Description.across_from(:building(:bank)), "enfrente del banco", "opposite the bank"),
+    (:next_to(:building(:school)), "al lado de la escuela", "next to the school"),
     (:between(:park, :church), "entre el parque y la iglesia", "between the park and the church"),
-    (:across_from_that_cafe(none), "enfrente del café", "opposite the café"),
-    (:next_to_that_cafe(none), "al lado del café", "next to the café"),
-    (:across_from_that_cafe(Offset.beside(0, :left)), "enfrente de ese café", "opposite that café"),
-    (:next_to_that_cafe(Offset.beside(0, :left)), "al lado de ese café", "next to that café"),
+    (:across_from(:building(:cafe)), "enfrente del café", "opposite the café"),
+    (:next_to(:building(:cafe)), "al lado del café", "next to the café"),
+    (:across_from(:cafe_at(Offset.beside(0, :left))), "enfrente de ese café", "opposite that café"),
+    (:next_to(:cafe_at(Offset.beside(0, :left))), "al lado de ese café", "next to that café"),
     (:before(:light), "antes del semáforo", "before the traffic light"),
     (:after(:building(:museum)), "después del museo", "after the museum"),
     (:at_corner, "en la esquina", "on the corner"),
@@ -59,7 +59,7 @@ test "she names several parts in the order that they were judged" {
   cafe = Target {
     feature: :building_on(:cafe, :right),
     pick: :only,
-    descriptions: [:next_to(:park)],
+    descriptions: [:next_to(:building(:park))],
   }
 
   (named, spanish, english) = each(

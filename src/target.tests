@@ -41,18 +41,21 @@ fn cafe(take descriptions: List<Description>, pick: Pick = :only) -> Target {
 
 test "a description picks out a café, unless both fit" {
   from = at(1, 2, :east)
-  expect find(from, cafe([:across_from(:museum)])) == 2
-  expect find(from, cafe([:after(:light), :next_to(:museum)])) == 4
+  expect find(from, cafe([:across_from(:building(:museum))])) == 2
+  expect find(from, cafe([:after(:light), :next_to(:building(:museum))])) == 4
   expect find(from, cafe([:after(:light)])) fails :which_one(_)
   expect find(from, cafe([:after(:light)], :nth(2))) == 4
   expect find(from, Target { ..cafe([:after(:light)]), is_here: true }) fails :not_here(_)
 }
 
 test "an ordinal counts every café, and the one that it picks has to fit" {
-  expect find(at(1, 2, :east), cafe([:across_from(:hotel)], :nth(2))) == 4
-  expect find(at(1, 2, :east), cafe([:across_from(:hotel)], :nth(1))) fails :none_fits(_)
-  expect find(at(1, 2, :east), cafe([:across_from(:hotel)], :nth(3))) fails :too_few(_, 2)
-  expect find(at(3, 2, :east), cafe([:across_from(:hotel)], :nth(1))) == 2
+  expect find(at(1, 2, :east), cafe([:across_from(:building(:hotel))], :nth(2))) == 4
+  expect find(at(1, 2, :east), cafe([:across_from(:building(:hotel))], :nth(1))) fails :none_fits(_)
+  expect find(at(1, 2, :east), cafe([:across_from(:building(:hotel))], :nth(3))) fails :too_few(
+    _,
+    2,
+  )
+  expect find(at(3, 2, :east), cafe([:across_from(:building(:hotel))], :nth(1))) == 2
   expect find(at(3, 2, :east), cafe([:after(:light)], :nth(1))) fails :count_this_one(_)
 }
 
@@ -62,8 +65,12 @@ fn objection(target: Target) -> Doubt? {
 }
 
 test "she objects to the first description or side that leaves no building" {
-  both = cafe([:across_from(:museum), :across_from(:bank), :across_from(:hotel)])
-  expect objection(both) == :none_fits(cafe([:across_from(:bank)]))
+  both = cafe([
+    :across_from(:building(:museum)),
+    :across_from(:building(:bank)),
+    :across_from(:building(:hotel)),
+  ])
+  expect objection(both) == :none_fits(cafe([:across_from(:building(:bank))]))
 
   bakery = Target { ..cafe([:at_end, :at_corner]), feature: :building_on(:bakery, :right) }
   expect objection(bakery)
@@ -72,11 +79,11 @@ test "she objects to the first description or side that leaves no building" {
 }
 
 test "if a part is true of the other café, she names what came before it, and nothing after" {
-  both = cafe([:across_from(:museum), :across_from(:hotel)])
+  both = cafe([:across_from(:building(:museum)), :across_from(:building(:hotel))])
   expect objection(both) == :none_fits(both)
 
   on_right = Target { ..both, feature: :building_on(:cafe, :right) }
-  first = Target { ..on_right, descriptions: [:across_from(:museum)] }
+  first = Target { ..on_right, descriptions: [:across_from(:building(:museum))] }
   expect objection(on_right) == :none_fits(both)
   expect objection(Target { ..on_right, after_side: 1 }) == :none_fits(first)
   expect objection(Target { ..on_right, after_side: 2 })

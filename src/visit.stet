@@ -45,8 +45,9 @@ pub type Visit {
   is_past_building: Bool = false,
   // The buildings that were named up to the last clause that she got to.
   memory: Memory = Memory.new(),
-  // The one that the last clause about a café took her to, past or round, if it did.
-  cafe: Spot? = none,
+  // The café that the last clause about one took her to, past or round, if it was just one. This
+  // settles a `Landmark.that_cafe` in the clauses after it.
+  that_cafe: Spot? = none,
 }
   // She's always in a street.
   claim @streets.at(@pose.spot).is_street()
@@ -83,7 +84,7 @@ pub fn Visit.tell(edit self, directions: Str) {
   require @is_listening()
 
   claim @pose == old @pose and @streets == old @streets and @steps.is_empty()
-  claim @is_past_building == old @is_past_building and @cafe == old @cafe
+  claim @is_past_building == old @is_past_building and @that_cafe == old @that_cafe
 
   // Whatever she's told, she sets off or replies.
   claim @status is :walking or has_spoken(old @conversation, @conversation)
@@ -250,7 +251,7 @@ pub fn Visit.advance(edit self) {
     @pose == (old @steps)[0]
       and @steps == (old @steps)[1..]
       and @waiting == old @waiting
-      and @cafe == old @cafe
+      and @that_cafe == old @that_cafe
       and @status is :walking
   } else {
     @pose == old @pose
@@ -263,20 +264,28 @@ pub fn Visit.advance(edit self) {
       and @steps.is_empty()
       and @waiting == counting_here((old @waiting)[1..])
       and @is_past_building
-      and @cafe == old @cafe
+      and @that_cafe == old @that_cafe
   }
 
   // She works out any other clause from where she now stands and the way that she now faces. She
   // asks only if she can't, and the clauses after it still wait.
   claim if (old @steps).size == 0 and not stays and (old @waiting).first() is some(next) {
     @waiting == (old @waiting)[1..]
-      and (if steps_for(@streets, old @pose, as_meant(next, old @pose, old @cafe)) returns path {
+      and (if steps_for(
+        @streets,
+        old @pose,
+        as_meant(next, old @pose, old @that_cafe),
+      ) returns path {
         @status is :walking
           and @steps == path
           and @is_past_building == next.passes_building()
-          and @cafe == cafe_after(@streets, old @pose, old @cafe, next)
+          and @that_cafe == cafe_after(@streets, old @pose, old @that_cafe, next)
       })
-      and (if steps_for(@streets, old @pose, as_meant(next, old @pose, old @cafe)) fails question {
+      and (if steps_for(
+        @streets,
+        old @pose,
+        as_meant(next, old @pose, old @that_cafe),
+      ) fails question {
         @status == :asking(Gap { asked: next, question })
           and @is_past_building == old @is_past_building
       })
@@ -296,15 +305,15 @@ pub fn Visit.advance(edit self) {
     clause = @waiting.remove(0)
     @following = quote(clause)
     if meaning.makes_sense(clause) and clause.named is some(named) { @memory.note(named) }
-    @steps = steps_for(@streets, @pose, as_meant(clause, @pose, @cafe)) catch question {
-      if meaning.makes_sense(clause) and is_about_cafe(clause) { @cafe = none }
+    @steps = steps_for(@streets, @pose, as_meant(clause, @pose, @that_cafe)) catch question {
+      if meaning.makes_sense(clause) and is_about_cafe(clause) { @that_cafe = none }
       @ask(clause, question)
       @status = :asking(Gap { asked: clause, question })
       return
     }
 
     @is_past_building = clause.passes_building()
-    @cafe = cafe_after(@streets, @pose, @cafe, clause)
+    @that_cafe = cafe_after(@streets, @pose, @that_cafe, clause)
   } else if @streets.is_beside(@pose.spot, :bakery) {
     @conversation.push(:remark(speech.thanks()))
     @status = :arrived
@@ -334,7 +343,7 @@ pub fn Visit.finish_walking(edit self) {
     old @streets,
     (old @steps).last() else old @pose,
     old @is_past_building,
-    old @cafe,
+    old @that_cafe,
     old @waiting,
   )
   claim if (old @status) is :walking {
@@ -348,8 +357,13 @@ pub fn Visit.finish_walking(edit self) {
   while @status is :walking {
     invariant if (old @status) is :walking {
       match @status {
-        :walking =>
-          end == destination(@streets, @steps.last() else @pose, @is_past_building, @cafe, @waiting)
+        :walking => end == destination(
+          @streets,
+          @steps.last() else @pose,
+          @is_past_building,
+          @that_cafe,
+          @waiting,
+        )
         :asking(_) => end is none
         :listening => end == @pose and not @streets.is_beside(@pose.spot, :bakery)
         :arrived => end == @pose
@@ -404,10 +418,10 @@ pub proof fn only_that_cafe_serves(streets: Town, from: Pose, cafe: Spot, clause
   require streets.at(from.spot).is_street(), clause.verb == :be
 
   claim if steps_for(streets, from, as_meant(clause, from, cafe)) returns path {
-    (if clause.all_descriptions().has(:across_from_that_cafe(none)) {
+    (if clause.all_descriptions().has(:across_from(:that_cafe)) {
       is_alongside(from.ahead(path.size), cafe)
     })
-      and (if clause.all_descriptions().has(:next_to_that_cafe(none)) {
+      and (if clause.all_descriptions().has(:next_to(:that_cafe)) {
         is_alongside(from.ahead(path.size - 2), cafe)
           or is_alongside(from.ahead(path.size + 2), cafe)
       })
