@@ -61,16 +61,7 @@ const partial = 1
 const full = 2
 
 fn fullness(group: [Phrase]) -> Int {
-  // A lone bearing has no landmark yet, and which it gets makes no difference here.
-  described = with_descriptions(group, false).map(phrase => {
-    is_lone = phrase.part is :stray and is_description(phrase)
-    Phrase {
-      ..phrase,
-      part: if is_lone { :description(:next_to(:building(:bank))) } else { phrase.part },
-    }
-  })
-
-  _ = meaning.instruction(clause_of(described)) catch question {
+  _ = meaning.instruction(draft_of(group, false)) catch question {
     if question is :unknown_word(_) | :not_understood { return nonsense }
 
     // "Sigue recto" may lead into the next clause.

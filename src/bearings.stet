@@ -6,8 +6,12 @@ pub fn Phrase.description(self) -> Description? {
   match @part {
     :description(said) => said
     :after_blocks(count) if @wording.starts_with("a ") => :blocks_away(count)
-    :mention(Mention { preposition: some(preposition), rank: none, noun: some(noun), which: none })
-      if @lone_bearing is none => description_by(preposition, noun)
+    :mention(Mention {
+      preposition: some(preposition),
+      rank: none,
+      noun: some(noun),
+      which: none,
+    }) => description_by(preposition, noun)
     else => none
   }
 }
@@ -15,7 +19,7 @@ pub fn Phrase.description(self) -> Description? {
 // Returns the buildings that it names in a description. A landmark that's only implied isn't one.
 pub fn Phrase.landmarks(self) -> List<Building> {
   match @part {
-    :description(said) | :mention(Mention { which: some(said), .. }) if @lone_bearing is none =>
+    :description(said) | :mention(Mention { which: some(said), .. }) if not @refers_back =>
       landmarks_in(said)
     else => []
   }
@@ -32,17 +36,18 @@ fn landmarks_in(description: Description) -> List<Building> {
   }
 }
 
-// Gives a lone bearing its landmark. If there's none, the phrase is a stray like any other.
+// Gives a lone "enfrente" or "al lado" its landmark. If there's none, she can't use the phrase.
 pub fn Phrase.refer_back(edit self, memory: Memory, subject: Building) {
-  bearing = @lone_bearing else return
+  :description(lone) | :mention(Mention { which: some(lone), .. }) = @part else return
+  if not lone.is_lone() { return }
   landmark = memory.landmark_for(subject) else {
     @part = :stray
-    @lone_bearing = none
     return
   }
 
-  said: Description = if bearing is :next_to { :next_to(landmark) } else { :across_from(landmark) }
+  said: Description = if lone is :next_to(_) { :next_to(landmark) } else { :across_from(landmark) }
   if edit @part is :mention(mention) { mention.which = said } else { @part = :description(said) }
+  @refers_back = true
 }
 
 table description_by(preposition: Preposition, noun: Noun) -> Description? {
@@ -55,7 +60,7 @@ table description_by(preposition: Preposition, noun: Noun) -> Description? {
   _          | _                   => none
 }
 
-pub type Bearing = across_from | next_to | between
+type Bearing = across_from | next_to | between
 
 // Each has the words that are typed, how they should read, and what they mean.
 const bearings: List<(Text, Opening, Bearing)> = [
@@ -170,14 +175,13 @@ fn Reader.is_bearing_before_subject(self) -> Bool {
 
 fn Reader.read_lone_bearing(edit self) -> Part? {
   if not @is_lone_bearing_at(0) and not @is_bearing_before_subject() { return none }
-  @accept_lone_bearing()
-  :stray
+  :description(@accept_lone_bearing())
 }
 
-fn Reader.accept_lone_bearing(edit self) {
+fn Reader.accept_lone_bearing(edit self) -> Description {
   (head_size, opening, bearing) = @head_at(0) else panic("a bearing was just seen here")
   @accept_head(head_size, opening)
-  @lone_bearing = bearing
+  if bearing is :next_to { :next_to(:unsaid) } else { :across_from(:unsaid) }
 }
 
 // Says whether "que está" and a bearing start there, with or without a comma.
@@ -189,19 +193,13 @@ fn Reader.is_which_at(self, offset: Size) -> Bool {
   @bearing_at(bearing) is not none or @is_lone_bearing_at(bearing)
 }
 
-// A lone bearing is read too, though it's no description yet.
 fn Reader.read_which(edit self) -> Description? {
   if not @is_which_at(0) { return none }
   @position += @past_pause(0)
   @accept()
   if words.is_aside(@spelling(0)) { @position += 1 }
   _ = @read_word()
-  if @is_lone_bearing_at(0) {
-    @accept_lone_bearing()
-    return none
-  }
-
-  @read_bearing()
+  if @is_lone_bearing_at(0) { @accept_lone_bearing() } else { @read_bearing() }
 }
 
 // Reads "el que está al lado del banco", which is a café if that's the topic. Except at the start

@@ -145,9 +145,18 @@ fn with_descriptions(group: [Phrase], mends: Bool) -> List<Phrase> {
   })
 }
 
-fn is_description(phrase: Phrase) -> Bool {
-  phrase.description() is not none or phrase.part is :stray and phrase.lone_bearing is not none
+// Returns what the group says while the line is still being split. Until it has its landmark, the
+// "que está al lado" of "el café que está al lado" picks out no café.
+fn draft_of(group: [Phrase], mends: Bool) -> Clause {
+  var draft = clause_of(with_descriptions(group, mends))
+  if edit draft.complement is some(:mention(mention)) and mention.which?.is_lone() == true {
+    mention.which = none
+  }
+
+  draft
 }
+
+fn is_description(phrase: Phrase) -> Bool { phrase.description() is not none }
 
 // Says whether the first group goes on describing a building, since no turn after it can take it.
 fn stays_a_description(previous: [Phrase], groups: [List<Phrase>]) -> Bool {
@@ -260,9 +269,7 @@ fn trouble_in(group: [Phrase]) -> List<Phrase> {
   group.filter(phrase => not (rest_makes_sense and is_usable(phrase)))
 }
 
-fn is_usable(phrase: Phrase) -> Bool {
-  phrase.part is not :unknown(_) | :stray or is_description(phrase)
-}
+fn is_usable(phrase: Phrase) -> Bool { phrase.part is not :unknown(_) | :stray }
 
 // This takes in the commas and polite words that were left out of the group.
 fn as_typed(group: [Phrase], line: [Phrase]) -> Text {
@@ -277,7 +284,7 @@ fn as_typed(group: [Phrase], line: [Phrase]) -> Text {
 fn as_corrected(group: [Phrase]) -> Text {
   pieces = List.filled_by(group.size, index => {
     phrase = group[index]
-    is_set_off = phrase.lone_bearing is not none and group.get(index + 1)?.stretch != phrase.stretch
+    is_set_off = phrase.refers_back and group.get(index + 1)?.stretch != phrase.stretch
     "{phrase.wording}{if is_bare_number(phrase) or is_set_off { "," } else { "" }}"
   })
 

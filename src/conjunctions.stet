@@ -72,7 +72,7 @@ fn ends_with_answer(groups: [List<Phrase>], gap: Gap?, next: [Phrase]) -> Bool {
   last = groups.size - 1
   is_opening(groups, last)
     and not (open.asked.meant_verb() is :be and only_places(groups[last]) and verb_in(next) == :be)
-    and open.is_filled_by(clause_of(with_descriptions(groups[last], is_mend(groups, last, gap))))
+    and open.is_filled_by(draft_of(groups[last], is_mend(groups, last, gap)))
 }
 
 // Says whether that group is the line's first, apart from a "sí" or "no".

@@ -4,20 +4,24 @@ import ./sight { Count, Feature, Stop }
 import ./town { Building }
 import ./target
 
-// What a building is across from or next to.
+// What a building is across from or next to. Nothing fits `unsaid` or `that_cafe`, so each has to
+// be settled before she follows its clause.
 pub type Landmark =
   // Any building of that name, so either café will do.
   | building(Building)
+  // That of a lone "enfrente", until the line has been split and her memory gives it one.
+  | unsaid
   // The café that an earlier clause was about, as in "Pasa el café. Está enfrente". A line is read
-  // before she walks, so nothing fits this until `with_cafe` has said which café that was.
+  // before she walks, so only later can `with_cafe` say which café that was.
   | that_cafe
   // The one café that stands there.
   | cafe_at(Offset)
 
-pub fn Landmark.kind(self) -> Building {
+pub fn Landmark.kind(self) -> Building? {
   match self {
     :building(building) => building
     :that_cafe | :cafe_at(_) => :cafe
+    :unsaid => none
   }
 }
 
@@ -54,7 +58,7 @@ spec fn stands_on(
     :building(building) => stands_at(behind, view, steps, :building_on(building, side))
     :cafe_at(cafe) => stands_at(behind, view, steps, :building_on(:cafe, side))
       and cafe == Offset.beside(steps, side)
-    :that_cafe => false
+    :unsaid | :that_cafe => false
   }
 }
 
@@ -121,6 +125,8 @@ pub fn Description.holds(self, behind: [Stop], view: [Stop], lot: Lot) -> Bool {
   }
 }
 
+pub fn Description.is_lone(self) -> Bool { self is :across_from(:unsaid) | :next_to(:unsaid) }
+
 // Settles "that café" as the one that stands there. If its clause didn't take her to, past or round
 // just one, there's no offset, and either will do.
 pub fn Description.with_cafe(self, cafe: Offset?) -> Description {
@@ -140,7 +146,7 @@ fn has_landmark(behind: [Stop], view: [Stop], steps: Int, side: Side, landmark: 
   match landmark {
     :building(building) => stop?.on(side) == :building(building)
     :cafe_at(cafe) => stop?.on(side) == :building(:cafe) and cafe == Offset.beside(steps, side)
-    :that_cafe => false
+    :unsaid | :that_cafe => false
   }
 }
 

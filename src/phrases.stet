@@ -40,11 +40,9 @@ pub data Phrase {
   typed: Text,
   wording: Text,
   slips: List<Slip>,
-  // A bearing with no landmark. Until `refer_back` finds one, the part is a stray, or a mention
-  // that lacks its "que está".
-  lone_bearing: Bearing?,
-  means_you_are: Bool,  // as "estás" does, unless it's a slip
-  lacks_de: Bool,       // as "enfrente la escuela" does, if the school is its landmark
+  refers_back: Bool = false,  // once a lone "enfrente" in it has been given a landmark
+  means_you_are: Bool,        // as "estás" does, unless it's a slip
+  lacks_de: Bool,             // as "enfrente la escuela" does, if the school is its landmark
   // How many phrases come before it in the line, and how many of those are links or commas.
   index: Size,
   stretch: Size,
@@ -90,7 +88,6 @@ pub fn read(
       typed: reader.input[start..reader.position].map(each => each.typed).join(" "),
       wording: replace(edit reader.wording, []).join(" "),
       slips: replace(edit reader.slips, []),
-      lone_bearing: reader.lone_bearing.take(),
       means_you_are: word.means_you_are(),
       lacks_de,
       index: found.size,
@@ -127,7 +124,6 @@ type Reader {
   position: Size = 0,
   wording: List<Text> = [],
   slips: List<Slip> = [],
-  lone_bearing: Bearing? = none,
 }
 
 // In "está enfrente la escuela", the subject is likelier to be an implied bakery than the school.

@@ -107,3 +107,9 @@ test "after a verb, a side with the wrong preposition or article is always corre
   opening = each("de la", "en la", "en el", "a el", "al", "a", "la", "el", "hacia")
   check_slip("{verb} {opening} {side}", "{verb} a la {side}", "The usual phrase is «a la {side}».")
 }
+
+test "a lone enfrente or al lado is a description whose landmark is unsaid" {
+  expect parts("está enfrente") == [:verb(:be), :description(:across_from(:unsaid))]
+  expect parts("el café que está al lado")
+    == [:mention(Mention { noun: :building(:cafe), which: :next_to(:unsaid) })]
+}

@@ -165,8 +165,10 @@ fn describing(description: Description) -> Speech {
   match description {
     :across_from(:building(building)) => relative_to(:building(building), "enfrente", "opposite")
     :across_from(:that_cafe | :cafe_at(_)) => say("enfrente de ese café", "opposite that café")
+    :across_from(:unsaid) => say("enfrente", "opposite")
     :next_to(:building(building)) => relative_to(:building(building), "al lado", "next to")
     :next_to(:that_cafe | :cafe_at(_)) => say("al lado de ese café", "next to that café")
+    :next_to(:unsaid) => say("al lado", "next door")
     :between(one, other) => between(one, other)
     :before(landmark) => relative_to(landmark, "antes", "before")
     :after(landmark) => relative_to(landmark, "después", "after")

@@ -5,7 +5,7 @@ import ../phrases
 import ../walker { Instruction }
 import ./support/plain
 import ./support/samples { at }
-import ./support/visits { corrections_in, going_east, has_arrived }
+import ./support/visits { corrections_in, going_east, going_south, has_arrived, last_quote }
 
 test "ahora and entonces don't part a verb from its building, side or place" {
   (line, end) = each(
@@ -170,4 +170,14 @@ test "a bare number in front of ahora is still an answer" {
   expect going_east("Sigue recto.").status.question() == :how_far
   visit = going_east("Sigue recto.", ["dos ahora gira a la derecha"])
   expect visit.pose == at(4, 3, :south) and visit.status == :arrived and corrections_in(visit) == []
+}
+
+test "in front of entonces está, el que está is an answer only if it names its landmark" {
+  (line, asked) = ("Pasa el mercado que está junto al hotel.", "Sigue hasta el café.")
+  rest = "entonces está a la izquierda"
+  answered = going_south(line, [asked, "el que está al lado del mercado {rest}"])
+  expect answered.pose == at(0, 3, :south) and last_quote(answered) == "está a la izquierda"
+
+  one_clause = going_south(line, [asked, "el que está al lado {rest}"])
+  expect one_clause.pose == at(0, 3, :south) and one_clause.status == :listening
 }
