@@ -27,7 +27,7 @@ pub fn Gap.complete(self, line: Str, memory: Memory) -> Clause? {
   // The answer is the first clause, or the one after a "sí" or "no" that she didn't ask for.
   spec wants_yes_or_no = @question is :doubt(:count_this_one(_))
   spec said = clauses.read(line, self, true, memory)
-  spec skips = said.size > 1 and said[0].is_yes_or_no() and not wants_yes_or_no
+  spec skips = said.size > 1 and said[0].is_yes_or_no and not wants_yes_or_no
   claim if said.size > 0 {
     result == @fill(said[if skips { 1 } else { 0 }])
   }
@@ -41,7 +41,7 @@ pub fn Gap.complete(self, line: Str, memory: Memory) -> Clause? {
 pub fn read_reply(line: Str, gap: Gap?, memory: Memory, is_answer: Bool = false) -> List<Clause> {
   wants_yes_or_no = gap?.wants_yes_or_no() == true
   var said = clauses.read(line, gap, is_answer, memory)
-  if said.size > 1 and said[0].is_yes_or_no() and not wants_yes_or_no { _ = said.remove(0) }
+  if said.size > 1 and said[0].is_yes_or_no and not wants_yes_or_no { _ = said.remove(0) }
   said
 }
 

@@ -2,7 +2,7 @@
 // already skipped one that comes right after a verb.
 part of clauses
 
-fn is_aside(phrase: Phrase) -> Bool { words.is_aside(phrase.wording) }
+fn is_aside(phrase: Phrase) -> Bool { phrase.part is :link(:aside) }
 
 // Returns the groups that take the place of `previous` and the sentence, if an aside between them
 // would part a clause. `next` is the clause that the sentence would otherwise start.

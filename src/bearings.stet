@@ -188,7 +188,7 @@ fn Reader.accept_lone_bearing(edit self) -> Description {
 fn Reader.is_which_at(self, offset: Size) -> Bool {
   start = @past_pause(offset)
   if @spelling(start) != "que" or not @is_be_at(start + 1) { return false }
-  past_verb = start + if words.is_aside(@spelling(start + 1)) { 3 } else { 2 }
+  past_verb = start + if @meaning(start + 1) is :link(:aside) { 3 } else { 2 }
   bearing = past_verb + @aside_size(past_verb)
   @bearing_at(bearing) is not none or @is_lone_bearing_at(bearing)
 }
@@ -197,7 +197,7 @@ fn Reader.read_which(edit self) -> Description? {
   if not @is_which_at(0) { return none }
   @position += @past_pause(0)
   @accept()
-  if words.is_aside(@spelling(0)) { @position += 1 }
+  if @meaning(0) is :link(:aside) { @position += 1 }
   _ = @read_word()
   if @is_lone_bearing_at(0) { @accept_lone_bearing() } else { @read_bearing() }
 }

@@ -21,6 +21,7 @@ pub data Clause {
   is_there: Bool = false,
   // How far or where, or else a yes or a no.
   complement: Part? = none,
+  is_yes_or_no: Bool = false,  // and nothing more
   // What it says of where a building is, in order, and how many of those came after its side.
   descriptions: List<Description> = [],
   after_side: Size = 0,
@@ -57,7 +58,7 @@ pub fn Clause.add(edit self, part: Part) {
     :unknown(word) => if @unknown_word is none { @unknown_word = word }
     :stray => @is_muddled = true
     :conjunction => {}
-    :link | :comma | :courtesy => panic("these were removed when the clauses were split")
+    :link(_) | :comma | :courtesy => panic("these were removed when the clauses were split")
   }
 }
 
@@ -81,11 +82,6 @@ pub fn Clause.meant_verb(self) -> Verb {
 pub fn Clause.is_open_ended(self) -> Bool {
   (@verb == :go or @verb is none and @is_straight) and @side is none and @complement is none
 }
-
-// A clause's wording starts with this if it carries the correction to it.
-pub const finally = "por último "
-
-pub fn Clause.is_yes_or_no(self) -> Bool { @wording.trim_prefix(finally) is "sí" | "no" }
 
 pub fn Clause.passes_building(self) -> Bool {
   claim if meaning.instruction(self) returns told {

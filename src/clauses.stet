@@ -2,7 +2,7 @@
 part asides, conjunctions, references, subjects
 
 import ./answers { Gap }
-import ./clause { Clause, finally }
+import ./clause { Clause }
 import ./meaning
 import ./memory { Memory, Named }
 import ./neighbors
@@ -37,31 +37,28 @@ pub fn read(
   })
 
   for index in 1..found.size { neighbors.connect(edit found[index - 1], edit found[index]) }
-
-  // "Por último" is in no clause, so a slip in it is shown with the next one, or else the last.
-  for phrase in all {
-    if phrase.part is not :link or phrase.wording != "último" or phrase.slips.is_empty() {
-      continue
-    }
-
-    next = groups.partition_point(group => group[0].index < phrase.index)
-    edit clause = found.get(min(next, found.size - 1)) else continue
-    if not clause.wording.starts_with(finally) { clause.wording.insert(0, finally) }
-    for slip in phrase.slips { clause.slips.push_unique(slip) }
-  }
-
+  for index in 0..found.size { correct_por_ultimo(edit found[index], groups, index, all) }
   found
 }
 
 // In "gira luego a la derecha", "luego" ends nothing, since the verb needs what comes after it.
 fn is_inside_clause(phrase: Phrase, line: [Phrase]) -> Bool {
-  // "Por último" is two phrases.
-  before = line.get(phrase.index - if phrase.wording == "último" { 2 } else { 1 })
-  after = line.get(phrase.index + if phrase.wording == "por" { 2 } else { 1 })
-  phrase.part is :link
-    and phrase.wording is "luego" | "después" | "finalmente" | "por" | "último"
-    and before?.part is some(:verb(:turn | :cross | :pass))
-    and after?.part is some(:side(_) | :mention(_) | :distance(_, _) | :after_blocks(_))
+  phrase.part is :link(:then)
+    and line.get(phrase.index - 1)?.part is some(:verb(:turn | :cross | :pass))
+    and line.get(phrase.index + 1)?.part
+      is some(:side(_) | :mention(_) | :distance(_, _) | :after_blocks(_))
+}
+
+// "Por último" is in no clause, so a slip in it is shown with the next one, or else the last.
+fn correct_por_ultimo(edit clause: Clause, groups: [List<Phrase>], index: Size, line: [Phrase]) {
+  start = if index == 0 { 0 } else { groups[index - 1][0].index }
+  end = if index == groups.size - 1 { line.size } else { groups[index][0].index }
+  slips = line[start..end]
+    .filter(phrase => phrase.part is :link(:then) and phrase.wording == words.por_ultimo)
+    .flat_map(phrase => phrase.slips)
+  if slips.is_empty() { return }
+  clause.wording.insert(0, "{words.por_ultimo} ")
+  for slip in slips { clause.slips.push_unique(slip) }
 }
 
 fn verb_in(group: [Phrase]) -> Verb? {
@@ -104,7 +101,7 @@ fn join_fragments(
   for index, group in groups {
     starts_clause = match joined.last() {
       none => true
-      some(previous) if previous[0].part is :answer(_) and previous.size == 1 => true
+      some(previous) if is_yes_or_no(previous) => true
       some(previous) if is_bare_number(previous[0]) and verb_in(group) is not none => true
       // Either turn could have the place. As one clause with two sides, they make no sense to her.
       some(previous) if is_bare_side(groups[index..]) and has_loose_place(previous) => false
@@ -175,6 +172,8 @@ fn is_turn_before_description(previous: [Phrase], group: [Phrase]) -> Bool {
     and previous.any(phrase => is_place(phrase) and not is_description(phrase))
     and meaning.is_turn(clause_of(previous))
 }
+
+fn is_yes_or_no(group: [Phrase]) -> Bool { group is [Phrase { part: :answer(_), .. }] }
 
 fn has_side(group: [Phrase]) -> Bool { group.any(phrase => phrase.part is :side(_)) }
 
@@ -295,7 +294,12 @@ fn clause_of(group: [Phrase]) -> Clause {
   // No phrase is dropped or overwritten. If two compete, the clause is muddled and she asks.
   claim every phrase in group { result.is_muddled or holds(result, phrase.part) }
 
-  var clause = Clause { wording: as_corrected(group), is_muddled: has_unclear_subject(group) }
+  var clause = Clause {
+    wording: as_corrected(group),
+    is_yes_or_no: is_yes_or_no(group),
+    is_muddled: has_unclear_subject(group),
+  }
+
   for phrase in group {
     for slip in phrase.slips { clause.slips.push_unique(slip) }
     clause.add(phrase.part)
@@ -316,6 +320,6 @@ spec fn holds(clause: Clause, part: Part) -> Bool {
     :description(said) => clause.descriptions.has(said)
     :unknown(_) => clause.unknown_word is not none
     :conjunction => true
-    :stray | :link | :comma | :courtesy => false
+    :stray | :link(_) | :comma | :courtesy => false
   }
 }

@@ -5,7 +5,7 @@ part of clauses
 // Returns a group of phrases for each clause. `line` also has those that aren't significant.
 fn group_sentences(significant: [Phrase], line: [Phrase], gap: Gap?) -> List<List<Phrase>> {
   var groups = List<List<Phrase>>()
-  for sentence in significant.split_where(phrase => phrase.part is :link) {
+  for sentence in significant.split_where(phrase => phrase.part is :link(_)) {
     follows_mend = not groups.is_empty() and is_mend(groups, groups.size - 1, gap)
     fragments = split_at_verbs(sentence)
     apart = join_fragments(fragments)
@@ -15,7 +15,7 @@ fn group_sentences(significant: [Phrase], line: [Phrase], gap: Gap?) -> List<Lis
         and (not is_aside(link) or verb_in(next) is none)
         and (is_describing(previous) or follows_mend)
         and describes_further(previous, fragments[0], next) {
-      previous.push(link)
+      previous.push(as_conjunction(link))
       previous.extend(fragments[0])
       groups.append(join_fragments(fragments[1..], groups.split_off(groups.size - 1)))
     } else if apart.first() is some(next)
@@ -53,7 +53,7 @@ fn join_before_verbs(
         and is_placing(next)
         and link_between(first, run.last_items(1), line) is some(link) {
       is_sided = is_sided or has_side(first)
-      run.push(link)
+      run.push(as_conjunction(link))
       run.append(first.reversed())
       joined.truncate(joined.size - 1)
     }
@@ -77,16 +77,18 @@ fn ends_with_answer(groups: [List<Phrase>], gap: Gap?, next: [Phrase]) -> Bool {
 
 // Says whether that group is the line's first, apart from a "sí" or "no".
 fn is_opening(groups: [List<Phrase>], index: Int) -> Bool {
-  index == 0 or index == 1 and groups[0] is [Phrase { part: :answer(_), .. }]
+  index == 0 or index == 1 and is_yes_or_no(groups[0])
 }
 
-// Returns the joining word between the two, as part of a clause, if there's just a "y" or asides.
+// Returns the joining word between the two, if there's just a "y" or asides.
 fn link_between(first: [Phrase], second: [Phrase], line: [Phrase]) -> Phrase? {
   between = line[first[first.size - 1].index + 1..second[0].index]
-  links = between.filter(phrase => phrase.part is :link)
-  if not links.all(is_aside) and links is not [Phrase { wording: "y", .. }] { return none }
-  Phrase { ..try links.first(), part: :conjunction }
+  links = between.filter(phrase => phrase.part is :link(_))
+  if not links.all(is_aside) and links is not [Phrase { part: :link(:y), .. }] { return none }
+  links.first()
 }
+
+fn as_conjunction(link: Phrase) -> Phrase { Phrase { ..link, part: :conjunction } }
 
 fn without_last_link(group: [Phrase]) -> List<Phrase> {
   group[..if group.last()?.part == :conjunction { group.size - 1 } else { group.size }]

@@ -121,7 +121,7 @@ type Sense = after | then | either
 
 // With no "de", "después" is a slip for "after", or else good Spanish for "then".
 fn Reader.sense_without_de(self, mention: Mention, size: Size, previous: Part) -> Sense {
-  opens_sentence = previous is :link or @last_said() is none
+  opens_sentence = previous is :link(_) or @last_said() is none
   opens_clause = opens_sentence or previous is :comma
   if mention.noun is none and mention.rank is none {
     // As in "gira a la derecha después dos cuadras".
@@ -146,13 +146,13 @@ fn Reader.sense_without_de(self, mention: Mention, size: Size, previous: Part) -
 // Says whether an "ahora" or "entonces" was just read, with no pause in front of it.
 fn Reader.follows_aside(self) -> Bool {
   @input[..@position].last_items(2) is [before, last]
-    and words.is_aside(last.spelling)
-    and before.meaning is not :link | :comma
+    and last.meaning is :link(:aside)
+    and before.meaning is not :link(_) | :comma
 }
 
 // "Después" can also mean "then", and "primero" "first of all".
 fn Reader.is_mention(self, mention: Mention, size: Size, previous: Part) -> Bool {
-  ends_sentence = @meaning(size) is :link
+  ends_sentence = @meaning(size) is :link(_)
   if mention.noun is none and mention.rank is none {
     return mention.preposition is some(:before | :after)
       and size == 1
@@ -166,12 +166,13 @@ fn Reader.is_mention(self, mention: Mention, size: Size, previous: Part) -> Bool
     return false
   }
 
-  @spelling(0, size) != "primero" or previous is :link and ends_sentence or @is_one_word_reply()
+  @spelling(0, size) != "primero" or previous is :link(_) and ends_sentence or @is_one_word_reply()
 }
 
 // Says whether that many words are a whole sentence. The line's first may have polite words too.
 fn Reader.stands_alone(self, size: Size, previous: Part) -> Bool {
-  previous is :link and @meaning(size) is :link or @last_said() is none and @ends_sentence(size)
+  previous is :link(_) and @meaning(size) is :link(_)
+    or @last_said() is none and @ends_sentence(size)
 }
 
 // Says whether the next word is the first of the reply and stands alone, apart from commas, polite
@@ -181,27 +182,25 @@ fn Reader.is_one_word_reply(self) -> Bool {
 
   // In "después, entonces, gira" and "primero, por favor: gira", it only leads up to a command.
   next = @past_pause(1)
-  leads_on = @meaning(next - 1) is :comma | :link or @spelling(next) is ":" | "¡"
+  leads_on = @meaning(next - 1) is :comma | :link(_) or @spelling(next) is ":" | "¡"
   @spelling(next) is "" | "." | ";" | "!" | "y" | "luego" or @ends_sentence(1) and not leads_on
 }
 
 // This leaves out punctuation, joining words and polite words.
 fn Reader.last_said(self) -> Meaning? {
   @input[..@position].last_where(
-    word => is_significant(word) and word.meaning is not :link
+    word => is_significant(word) and word.meaning is not :link(_)
   )?.meaning
 }
 
-// The "por" of "por último" is a joining word, and not a polite one.
 fn is_significant(word: Word) -> Bool {
-  word.meaning is :link
-    or word.meaning is not :comma | :courtesy and word.spelling is not "por" | "favor"
+  word.meaning is not :comma | :courtesy and word.spelling is not "por" | "favor"
 }
 
 // In "segundo, gira a la derecha", the ordinal counts the steps and not the streets.
 fn Reader.read_step_number(edit self, previous: Part) -> Part? {
   is_adverb = @meaning(0) is :ordinal(:nth(_), _) and @spelling(0).ends_with("o")
-  if not is_adverb or previous is not :link | :comma { return none }
+  if not is_adverb or previous is not :link(_) | :comma { return none }
   next = @meaning(@past_pause(if @spelling(1) == ":" { 2 } else { 1 }))
   if next is not :verb(_) | :misconjugated(_, _) { return none }
   @accept()

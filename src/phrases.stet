@@ -1,7 +1,6 @@
 // Groups words into phrases, such as "a la derecha", and corrects the grammar of each.
 part bearings, mentions
 
-import text_search
 import unicode
 import ./description { Description }
 import ./geometry { Side }
@@ -9,7 +8,7 @@ import ./memory { Memory }
 import ./sight { Count }
 import ./slips { Slip }
 import ./town { Building, Gender }
-import ./words { Meaning, Noun, Preposition, Rank, Unit, Verb, Word }
+import ./words { Link, Meaning, Noun, Preposition, Rank, Unit, Verb, Word }
 
 pub type Part =
   | verb(Verb)
@@ -23,7 +22,7 @@ pub type Part =
   | here
   | there
   | answer(Bool)
-  | link
+  | link(Link)
   | conjunction  // a joining word that turns out not to end its clause
   | comma
   | courtesy
@@ -61,22 +60,20 @@ pub fn read(
   var found = List<Phrase>(), stretch = 0
   while reader.position < reader.input.size {
     start = reader.position
-    previous = found.last()?.part else :link
+    previous = found.last()?.part else :link(:stop)
     lacks_de = reader.bare_landmark() is not none
     word = copy reader.input[start]
     part = reader.read_part(previous)
     reader.await_subject(part, word, previous)
-    if part is :link and not words.is_aside(word.spelling) or previous is :verb(_) {
+    if part is :link(:stop | :y | :then) or previous is :verb(_) {
       reader.has_subject = false
     } else if part.is_bare_building() {
       reader.has_subject = true
     }
 
     if part is :verb(verb) { reader.verb = verb }
-    if part is :link { reader.verb = none }
-    if part is :verb(_) | :link and not words.may_join(word.spelling) {
-      reader.is_describing = part == :verb(:be)
-    }
+    if part is :link(_) { reader.verb = none }
+    if part is :verb(_) | :link(:stop | :then) { reader.is_describing = part == :verb(:be) }
 
     if part is :mention(mention) { reader.topic = mention.noun else :street }
     if part is :description(_) and reader.input[reader.position - 1].meaning is :noun(last) {
@@ -94,7 +91,7 @@ pub fn read(
       stretch,
     })
 
-    if part is :link | :comma { stretch += 1 }
+    if part is :link(_) | :comma { stretch += 1 }
   }
 
   found
@@ -108,7 +105,8 @@ pub fn is_small_talk(line: Str) -> Bool {
     bare.push_char(if is_punctuation { ' ' } else { char })
   }
 
-  read(bare).all(phrase => phrase.part is :courtesy | :link | :comma or phrase.wording == "después")
+  read(bare)
+    .all(phrase => phrase.part is :courtesy | :link(_) | :comma or phrase.wording == "después")
 }
 
 // A `read_` method that returns none has read nothing.
@@ -131,8 +129,7 @@ type Subject = bakery | any_building
 
 // Keeps `awaited` up to date, after a part that began with that word.
 fn Reader.await_subject(edit self, part: Part, word: Word, previous: Part) {
-  if words.may_join(word.spelling) { return }
-  if part is not :verb(_) | :link and not part.is_bare_building() { return }
+  if part is not :verb(_) | :link(:stop | :then) and not part.is_bare_building() { return }
   @awaited = if part != :verb(:be) or word.means_you_are() {
     none
   } else if words.is_seeing(word.spelling) and not (previous.is_bare_building() and @verb is none) {
@@ -146,11 +143,11 @@ fn Reader.await_subject(edit self, part: Part, word: Word, previous: Part) {
 
 // The end of the line reads as the end of a sentence.
 fn Reader.meaning(self, offset: Size) -> Meaning {
-  @input.get(@position + offset)?.meaning else :link
+  @input.get(@position + offset)?.meaning else :link(:stop)
 }
 
 // These two look past polite words, as in "dos por favor".
-fn Reader.ends_sentence(self, offset: Size) -> Bool { @meaning(@past_pause(offset)) is :link }
+fn Reader.ends_sentence(self, offset: Size) -> Bool { @meaning(@past_pause(offset)) is :link(_) }
 
 fn Reader.ends_clause(self, offset: Size) -> Bool { @ends_sentence(offset) or @has_comma(offset) }
 
@@ -169,9 +166,7 @@ fn Reader.spelling(self, offset: Size, size: Size = 1) -> Text {
 fn Reader.accept(edit self, size: Size = 1) {
   for word in @input[@position..@position + size] {
     @wording.push(word.spelling)
-    if word.typed == word.spelling { continue }
-    is_accent = text_search.fold(word.typed) == text_search.fold(word.spelling)
-    @slips.push(if is_accent { :accent(word.spelling) } else { :spelling(word.spelling) })
+    if word.slip() is some(slip) { @slips.push(slip) }
   }
 
   @position += size
@@ -254,7 +249,7 @@ fn Reader.side_follows(self, offset: Size) -> Bool {
 
 // Says whether "está" comes there, with or without an "ahora" in front.
 fn Reader.is_be_at(self, offset: Size) -> Bool {
-  verb = if words.is_aside(@spelling(offset)) { offset + 1 } else { offset }
+  verb = if @meaning(offset) is :link(:aside) { offset + 1 } else { offset }
   @meaning(verb) is :verb(:be) | :misconjugated(:be, _)
 }
 
@@ -262,8 +257,8 @@ fn Reader.is_be_at(self, offset: Size) -> Bool {
 // words to skip. With a comma only in front of it, it may be opening another clause.
 fn Reader.aside_size(self, offset: Size) -> Size {
   aside = @past_pause(offset)
-  if not words.is_aside(@spelling(aside)) { return 0 }
-  if @meaning(@past_pause(aside + 1)) is :link | :verb(_) | :misconjugated(_, _) { return 0 }
+  if @meaning(aside) is not :link(:aside) { return 0 }
+  if @meaning(@past_pause(aside + 1)) is :link(_) | :verb(_) | :misconjugated(_, _) { return 0 }
   if @has_comma(offset) and not @has_comma(aside + 1) { return 0 }
   aside + 1 - offset
 }
@@ -375,7 +370,8 @@ fn Reader.read_word(edit self) -> Part {
     :there => :there
     // "Después de" is "after" and not "then", even if she can't tell after what.
     :preposition(:after) if @is_at_stray_de() => :stray
-    :link | :preposition(:after) => :link
+    :preposition(:after) => :link(:then)
+    :link(link) => :link(link)
     :comma => :comma
     :courtesy => :courtesy
     _ if spelling == "primero" => :courtesy  // as in "first, turn left"

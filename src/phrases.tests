@@ -7,7 +7,7 @@ fn tips(line: Str) -> Text {
 
 test "words are grouped into phrases" {
   expect parts("Sigue todo recto dos cuadras y gira a mano izquierda")
-    == [:verb(:go), :straight, :distance(2, :blocks), :link, :verb(:turn), :side(:left)]
+    == [:verb(:go), :straight, :distance(2, :blocks), :link(:y), :verb(:turn), :side(:left)]
   expect parts("después de 3 cuadras, salta") == [:after_blocks(3), :comma, :unknown("salta")]
   expect parts("da vuelta a la derecha") == [:verb(:turn), :side(:right)]
   expect parts(each("da media vuelta", "date la vuelta")) == [:verb(:turn_around)]
@@ -66,7 +66,7 @@ test "después and primero can also just join clauses" {
   expect parts("después") == [mention_of(:after, none, none)]
   expect parts(
     each("después gira", "después, gira", "después la segunda", "después el banco está aquí")
-  )[0] == :link
+  )[0] == :link(:then)
   expect parts("primero gira") == [:courtesy, :verb(:turn)]
 }
 

@@ -43,10 +43,11 @@ fn find_listed(group: [Phrase], line: [Phrase]) -> Size? {
 // A comma is enough for "antes" and "después", which a "de" would turn into their opposites.
 fn is_listed(phrase: Phrase, line: [Phrase]) -> Bool {
   if not phrase.lacks_de { return false }
-  last = line[..phrase.index].find_last_where(each => each.part is not :link | :comma | :courtesy)
+  last =
+    line[..phrase.index].find_last_where(each => each.part is not :link(_) | :comma | :courtesy)
   gap = line[(last else 0)..phrase.index]
-  match gap.last_where(each => each.part is :link) {
-    some(link) => words.may_join(link.wording)
+  match gap.last_where(each => each.part is :link(_)) {
+    some(link) => link.part is :link(:y | :aside)
     none => is_sequence(phrase) and gap.any(each => each.part is :comma)
   }
 }

@@ -104,7 +104,7 @@ pub fn Visit.tell(edit self, directions: Str) {
   // An opening "sí" or "no" is skipped, unless she asked for one.
   spec wants_yes_or_no = (old @status).question() is some(:doubt(:count_this_one(_)))
   spec said = clauses.read(directions, (old @status).gap(), false, (old self).all_mentioned())
-  spec meant = if said.size > 1 and said[0].is_yes_or_no() and not wants_yes_or_no {
+  spec meant = if said.size > 1 and said[0].is_yes_or_no and not wants_yes_or_no {
     said[1..]
   } else {
     said

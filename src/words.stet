@@ -3,6 +3,7 @@ import text_search
 import unicode
 import ./geometry { Side }
 import ./sight { Count }
+import ./slips { Slip }
 import ./town { Building, Gender }
 
 pub type Verb = go | turn | turn_around | cross | pass | be
@@ -10,6 +11,13 @@ pub type Preposition = to | until | at | along | before | after
 pub type Noun = street | corner | end | light | building(Building)
 pub type Rank = nth(Count) | this | next | last
 pub type Unit = blocks | streets | unstated
+
+// A word or mark that comes between clauses. All but a `stop` may also stand inside one.
+pub type Link =
+  | stop  // a period, or any other mark but a comma
+  | y
+  | aside  // "ahora" or "entonces"
+  | then   // "luego", "finalmente" and the like
 
 pub type Meaning =
   | verb(Verb)
@@ -24,7 +32,7 @@ pub type Meaning =
   | emphasis  // She knows this only after a "sí" that she asked for.
   | here
   | there
-  | link  // This ends a clause, as "y" and a period do.
+  | link(Link)
   | comma
   | courtesy
   | particle  // This means something only as part of a phrase.
@@ -33,16 +41,24 @@ pub type Meaning =
 // `typed` is in lower case, and `spelling` is the word that it was taken for.
 pub data Word { typed: Text, spelling: Text, meaning: Meaning }
 
+// This counts as one word.
+pub const por_ultimo = "por último"
+
+// Returns what's wrong with how it was typed. In "por último", only the second word gets a tip.
+pub fn Word.slip(self) -> Slip? {
+  if @typed == @spelling { return none }
+  (typed, spelling) = (last_word(@typed), last_word(@spelling))
+  if typed == spelling { return none }
+  is_accent = text_search.fold(typed) == text_search.fold(spelling)
+  if is_accent { :accent(spelling) } else { :spelling(spelling) }
+}
+
+fn last_word(text: Str) -> Str { text.cut_last(' ').1 else text }
+
 // She may have taken it for a typo, so its spelling doesn't always show this.
 pub fn Word.means_you_are(self) -> Bool {
   @spelling == "estás" or text_search.fold(@typed) is "estaras" | "quedas"
 }
-
-// These may mean "then", or may only interrupt a clause.
-pub fn is_aside(spelling: Str) -> Bool { spelling is "ahora" | "entonces" }
-
-// Says whether it's a joining word that needn't end its clause.
-pub fn may_join(spelling: Str) -> Bool { spelling == "y" or is_aside(spelling) }
 
 pub fn is_seeing(spelling: Str) -> Bool { spelling is "verás" | "verá" }
 
@@ -130,7 +146,10 @@ const other_words: List<(Meaning, Text)> = [
   (:emphasis, "también claro"),
   (:here, "aquí acá"),
   (:there, "ahí allí allá"),
-  (:link, "y luego entonces ahora finalmente . ; : ! ¡ ? ¿ …"),
+  (:link(:stop), ". ; : ! ¡ ? ¿ …"),
+  (:link(:y), "y"),
+  (:link(:aside), "ahora entonces"),
+  (:link(:then), "luego finalmente"),
   (:comma, ","),
   (:courtesy, "hola gracias perdón señora usted bueno pues vale"),
   (:particle, "el la los las de del tu su mano hacia más favor llegar"),
@@ -203,38 +222,44 @@ pub fn split(line: Str) -> List<Word> {
     }
   }
 
-  var found = unicode.words(spaced).map(typed => recognize(typed))
-  for index in 0..found.size {
-    if homograph(found[index..].first_items(3)) is some(entry) {
-      found[index].spelling = entry.spelling
-      found[index].meaning = entry.meaning
-    }
-
-    if index > 0 and means_this_one(found[index - 1..]) {
-      found[index].spelling = "esta"
-      found[index].meaning = :particle
-    }
-
-    if joins_landmarks(found, index) { found[index].meaning = :particle }
-    if means_finally(found[index..]) {
-      found[index].meaning = :link
-      found[index + 1].spelling = "último"
-      found[index + 1].meaning = :link
+  alone = unicode.words(spaced).map(typed => recognize(typed))
+  var found = List<Word>(), index = 0
+  while index < alone.size {
+    upcoming = alone[index..]
+    if means_finally(upcoming) {
+      typed = "{upcoming[0].typed} {upcoming[1].typed}"
+      found.push(Word { typed, spelling: por_ultimo, meaning: :link(:then) })
+      index += 2
+    } else {
+      found.push(in_context(found, upcoming))
+      index += 1
     }
   }
 
   found
 }
 
+// Returns the first of the upcoming words, as the words around it show that it was meant.
+fn in_context(earlier: [Word], upcoming: [Word]) -> Word {
+  word = upcoming[0]
+  if means_this_one(earlier, upcoming) {
+    return Word { ..word, spelling: "esta", meaning: :particle }
+  }
+
+  if joins_landmarks(earlier, upcoming) { return Word { ..word, meaning: :particle } }
+  Entry { spelling, meaning } = homograph(upcoming.first_items(3)) else return word
+  Word { ..word, spelling, meaning }
+}
+
 // The "y" in "entre el banco y el museo" ends no clause, even if she can't use what it joins.
-fn joins_landmarks(line: [Word], index: Size) -> Bool {
-  if line[index].spelling != "y" { return false }
-  opener = line[..index].last_where(word => word.spelling is "entre" | "y" or starts_anew(word))
-  opener?.spelling == "entre" and line.get(index + 1) is some(next) and not starts_anew(next)
+fn joins_landmarks(earlier: [Word], upcoming: [Word]) -> Bool {
+  if upcoming[0].spelling != "y" { return false }
+  opener = earlier.last_where(word => word.spelling is "entre" | "y" or starts_anew(word))
+  opener?.spelling == "entre" and upcoming.get(1) is some(next) and not starts_anew(next)
 }
 
 fn starts_anew(word: Word) -> Bool {
-  word.meaning is :link | :verb(_) | :misconjugated(_, _) | :preposition(:after)
+  word.meaning is :link(_) | :verb(_) | :misconjugated(_, _) | :preposition(:after)
 }
 
 // "Por último" joins clauses, unless a noun follows. A typo that's as close to "último" as to
@@ -248,11 +273,11 @@ fn means_finally(upcoming: [Word]) -> Bool {
 }
 
 // In "toma esta a la derecha", the second word is a street, and lacks no accent.
-fn means_this_one(upcoming: [Word]) -> Bool {
-  [first, second, ..] = upcoming else return false
-  first.meaning is :verb(:turn) | :misconjugated(:turn, _) | :preposition(:at | :along)
-    and second.typed == "esta"
-    and upcoming.get(2)?.meaning is not some(:noun(_) | :ordinal(_, _))
+fn means_this_one(earlier: [Word], upcoming: [Word]) -> Bool {
+  previous = earlier.last() else return false
+  previous.meaning is :verb(:turn) | :misconjugated(:turn, _) | :preposition(:at | :along)
+    and upcoming[0].typed == "esta"
+    and upcoming.get(1)?.meaning is not some(:noun(_) | :ordinal(_, _))
 }
 
 // Only an accent tells "esta" from "está", or "dé" from "de". Learners often leave it out, so this

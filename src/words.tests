@@ -31,3 +31,10 @@ test "no word in the lists replaces another" {
   for (meaning, listed) in other_words { expect meanings(listed).all(found => found == meaning) }
   for (verb, commands, _) in verbs { expect meanings(commands).all(found => found == :verb(verb)) }
 }
+
+test "por último is one word, whose tip is about último" {
+  expect split("Por ultimo")
+    == [Word { typed: "por ultimo", spelling: "por último", meaning: :link(:then) }]
+  expect split("por ultimo")[0].slip() == :accent("último")
+  expect meanings("por último café").size == 3
+}
