@@ -14,7 +14,7 @@ fn across_aside(
 ) -> List<List<Phrase>>? {
   last = previous[previous.size - 1]
   if not is_aside(try link_between(previous, next, line)) { return none }
-  if was_read_alone(last) or was_read_alone(next[0]) { return none }
+  if last.is_terse or next[0].is_terse { return none }
 
   // Saying "aquí" or "recto" again adds nothing to a clause.
   is_mark = is_pointer(next[0]) or next[0].part is :straight
@@ -47,12 +47,6 @@ fn across_aside(
   together = min(fullness(groups[0]), fullness(whole))
   is_one_clause = together > apart or together == full and complements(previous, next, whole)
   if is_one_clause { groups } else { none }
-}
-
-// "Dos", "antes" and "el segundo" are read as they are only where a sentence seems to end.
-fn was_read_alone(phrase: Phrase) -> Bool {
-  is_bare_number(phrase)
-    or phrase.part is :mention(Mention { noun: none, .. }) and not phrase.wording.words().has("la")
 }
 
 // How much of an instruction some words are.

@@ -5,7 +5,7 @@ part of phrases
 pub fn Phrase.description(self) -> Description? {
   match @part {
     :description(said) => said
-    :after_blocks(count) if @wording.starts_with("a ") => :blocks_away(count)
+    :after_blocks(count, :to) => :blocks_away(count)
     :mention(Mention {
       preposition: some(preposition),
       rank: none,
@@ -112,7 +112,7 @@ fn Reader.bearing_at(self, offset: Size) -> Sighting? {
 fn Reader.building_at(self, offset: Size) -> (Building, Size)? {
   size = @article_size(offset)
   :noun(:building(building)) = @meaning(offset + size) else return none
-  if @spelling(offset, size).ends_with("esta") { none } else { (building, offset + size + 1) }
+  if @article(offset) == :esta { none } else { (building, offset + size + 1) }
 }
 
 fn Reader.accept_head(edit self, head_size: Size, opening: Opening) {
@@ -209,8 +209,8 @@ fn Reader.read_the_one(edit self, opening: Opening) -> Mention? {
   article_size = @article_size(head_size)
   if @topic != :building(:cafe) or not @is_which_at(head_size + article_size) { return none }
   opens_reply = opening.preposition is none and @last_said() is none | some(:answer(_))
-  article = @spelling(head_size, article_size)
-  if not (article.ends_with("l") or article == "la" and opens_reply) { return none }
+  is_bare_la = @spelling(head_size, article_size) == "la"
+  if not (@article(head_size) == :el or is_bare_la and opens_reply) { return none }
 
   @accept(head_size)
   @accept_article(article_size, opening, "café", :masculine)

@@ -48,7 +48,7 @@ pub fn Clause.add(edit self, part: Part) {
     :here => @is_here = true
     :there => @is_there = true
     :straight_or_right => @is_straight_or_right = true
-    :distance(_, _) | :after_blocks(_) | :mention(_) | :answer(_) => {
+    :distance(_, _) | :after_blocks(_, _) | :mention(_) | :answer(_) => {
       if @complement is none { @complement = part } else { @is_muddled = true }
     }
     :description(said) => {

@@ -46,7 +46,7 @@ fn is_inside_clause(phrase: Phrase, line: [Phrase]) -> Bool {
   phrase.part is :link(:then)
     and line.get(phrase.index - 1)?.part is some(:verb(:turn | :cross | :pass))
     and line.get(phrase.index + 1)?.part
-      is some(:side(_) | :mention(_) | :distance(_, _) | :after_blocks(_))
+      is some(:side(_) | :mention(_) | :distance(_, _) | :after_blocks(_, _))
 }
 
 // "Por último" is in no clause, so a slip in it is shown with the next one, or else the last.
@@ -185,7 +185,7 @@ fn could_take_side(group: [Phrase]) -> Bool {
 
 fn introduces_turn(groups: [List<Phrase>]) -> Bool {
   [fragment, next, ..] = groups else return false
-  says_where = fragment[0].part is :after_blocks(_)
+  says_where = fragment[0].part is :after_blocks(_, _)
     | :mention(Mention { preposition: some(:at | :to | :before | :after), .. })
   says_where and (verb_in(next) == :turn or turn_can_take(groups))
 }
@@ -217,7 +217,7 @@ fn introduces_plain_turn(groups: [List<Phrase>]) -> Bool {
   introduces_turn(groups) and has_side(groups[1]) and not groups[1].any(is_place)
 }
 
-fn is_place(phrase: Phrase) -> Bool { phrase.part is :mention(_) | :after_blocks(_) }
+fn is_place(phrase: Phrase) -> Bool { phrase.part is :mention(_) | :after_blocks(_, _) }
 
 // Says whether it's a whole turn and then, after a comma, its only place. Or it's "está" and a side
 // and then, after a comma, a description that a turn could have.
@@ -316,7 +316,7 @@ spec fn holds(clause: Clause, part: Part) -> Bool {
     :here => clause.is_here
     :there => clause.is_there
     :straight_or_right => clause.is_straight_or_right
-    :distance(_, _) | :after_blocks(_) | :mention(_) | :answer(_) => clause.complement == part
+    :distance(_, _) | :after_blocks(_, _) | :mention(_) | :answer(_) => clause.complement == part
     :description(said) => clause.descriptions.has(said)
     :unknown(_) => clause.unknown_word is not none
     :conjunction => true

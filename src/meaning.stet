@@ -69,7 +69,7 @@ pub fn instruction(clause: Clause) -> Instruction fails Question {
   }
 
   // She walks as many blocks, or crosses as many streets, as she was told.
-  claim if succeeds and clause.complement is some(:distance(n, _) | :after_blocks(n)) {
+  claim if succeeds and clause.complement is some(:distance(n, _) | :after_blocks(n, _)) {
     target_of(result) is some(goal)
       and goal.feature is :corner
       and if result is :go_past(_) {
@@ -196,7 +196,7 @@ fn turning(clause: Clause) -> Instruction fails Question {
       pick: :only,
     }
     none => Target { feature: :corner, pick: :from_here(1) }
-    some(:after_blocks(blocks)) => Target { feature: :corner, pick: :ahead(blocks) }
+    some(:after_blocks(blocks, _)) => Target { feature: :corner, pick: :ahead(blocks) }
     some(:mention(mention)) => return turning_at(clause, side, mention)
     else => fail Question.not_understood
   }
@@ -368,7 +368,7 @@ spec fn is_well_formed(clause: Clause) -> Bool {
       (some(:go), none, none) => clause.leads_into is not none
       (some(:go), none, some(:distance(_, _))) => true
       (some(:go), none, some(:mention(goal))) => goal.preposition is some(:to | :until)
-      (some(:turn), some(_), none | some(:after_blocks(_))) => not clause.is_straight
+      (some(:turn), some(_), none | some(:after_blocks(_, _))) => not clause.is_straight
       (some(:turn), some(_), some(:mention(where_to))) => not clause.is_straight
         and (where_to.preposition is some(:at | :before | :after)
           or where_to.preposition is none and where_to.noun is none | some(:street))

@@ -41,13 +41,28 @@ fn Reader.article_size(self, offset: Size) -> Size {
     + if @spelling(offset + joiner_size) is "el" | "la" | "al" | "del" | "esta" { 1 } else { 0 }
 }
 
+type Article = el | la | esta
+
+// Returns the article that was typed there, behind any joiner or contracted with one.
+fn Reader.article(self, offset: Size) -> Article? {
+  size = @article_size(offset)
+  if size == 0 { return none }
+  match @spelling(offset + size - 1) {
+    "el" | "al" | "del" => :el
+    "la" => :la
+    "esta" => :esta
+    else => none
+  }
+}
+
 fn Reader.read_mention(edit self, previous: Part) -> Part? {
   if @spelling(0) is "de" | "del" { return none }
   opening = @opening()
   head_size = opening.head.words().count()
   article_size = @article_size(head_size)
+  article = @article(head_size)
   var size = head_size + article_size, mention = Mention { preposition: opening.preposition }
-  if @spelling(0, size).ends_with("esta") { mention.rank = :this }
+  if article == :esta { mention.rank = :this }
   if @meaning(size) is :ordinal(rank, _) {
     mention.rank = rank
     size += 1
@@ -80,12 +95,14 @@ fn Reader.read_mention(edit self, previous: Part) -> Part? {
   needs_noun = refers_back and mention.preposition is not none
   if not has_noun and not needs_noun and (mention.rank is none or @stands_alone(size, previous)) {
     @accept(size)
+    @is_terse = mention.noun is none and article != :la
     return :mention(mention)
   }
 
   named = mention.noun else @implied
   name: Text = if has_noun { @spelling(size - 1) } else { named.spanish() }
   gender = named.gender()
+  @is_terse = mention.noun is none and (article == :esta or gender is :masculine)
   @accept(head_size)
   @accept_article(article_size, opening, name, gender)
   @accept_ordinal(name, gender)

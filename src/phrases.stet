@@ -16,7 +16,7 @@ pub type Part =
   | straight
   | straight_or_right  // derecho for derecha or the reverse, where either could be meant
   | distance(Count, Unit)
-  | after_blocks(Count)
+  | after_blocks(Count, Preposition)  // "a", "en" or "después de" and then "dos cuadras"
   | mention(Mention)
   | description(Description)
   | here
@@ -39,9 +39,14 @@ pub data Phrase {
   typed: Text,
   wording: Text,
   slips: List<Slip>,
-  refers_back: Bool = false,  // once a lone "enfrente" in it has been given a landmark
-  means_you_are: Bool,        // as "estás" does, unless it's a slip
-  lacks_de: Bool,             // as "enfrente la escuela" does, if the school is its landmark
+  // It has a lone "enfrente" or "al lado" that has been given its landmark.
+  refers_back: Bool = false,
+  // It leaves out its noun and has no "la" to stand for a street, as "dos", "antes" and "el
+  // segundo" do. It's read as it is only where a sentence seems to end.
+  is_terse: Bool,
+  means_you_are: Bool,       // as "estás" does, unless it's a slip
+  means_you_will_see: Bool,  // as "verás" does
+  lacks_de: Bool,            // as "enfrente la escuela" does, if the school is its landmark
   // How many phrases come before it in the line, and how many of those are links or commas.
   index: Size,
   stretch: Size,
@@ -85,7 +90,9 @@ pub fn read(
       typed: reader.input[start..reader.position].map(each => each.typed).join(" "),
       wording: replace(edit reader.wording, []).join(" "),
       slips: replace(edit reader.slips, []),
+      is_terse: replace(edit reader.is_terse, false),
       means_you_are: word.means_you_are(),
+      means_you_will_see: word.means_you_will_see(),
       lacks_de,
       index: found.size,
       stretch,
@@ -122,6 +129,7 @@ type Reader {
   position: Size = 0,
   wording: List<Text> = [],
   slips: List<Slip> = [],
+  is_terse: Bool = false,
 }
 
 // In "está enfrente la escuela", the subject is likelier to be an implied bakery than the school.
@@ -132,7 +140,7 @@ fn Reader.await_subject(edit self, part: Part, word: Word, previous: Part) {
   if part is not :verb(_) | :link(:stop | :then) and not part.is_bare_building() { return }
   @awaited = if part != :verb(:be) or word.means_you_are() {
     none
-  } else if words.is_seeing(word.spelling) and not (previous.is_bare_building() and @verb is none) {
+  } else if word.means_you_will_see() and not (previous.is_bare_building() and @verb is none) {
     :any_building
   } else if @has_subject {
     none
@@ -304,6 +312,7 @@ fn Reader.read_distance(edit self, previous: Part) -> Part? {
   :number(count) = @meaning(size) else return none
   if size == 0 and @ends_clause(1) {
     @accept()
+    @is_terse = true
     return :distance(count, :unstated)
   }
 
@@ -320,15 +329,19 @@ fn Reader.read_distance(edit self, previous: Part) -> Part? {
     @wording.push("a")
     _ = @read_counted(0, count, unit)
     @slips.push(:wording(@wording.join(" ")))
-    return :after_blocks(count)
+    return :after_blocks(count, :to)
   }
 
   @read_counted(size, count, unit)
 }
 
 fn Reader.read_counted(edit self, opening_size: Size, count: Count, unit: Unit) -> Part? {
-  is_after = opening_size > 0 and @spelling(0) != "por"
-  if is_after and unit is :streets { return none }
+  part: Part = match (@meaning(0), unit) {
+    (:preposition(:to | :at | :after), :streets) => return none
+    (:preposition(preposition), _) if preposition is not :along => :after_blocks(count, preposition)
+    else => :distance(count, unit)
+  }
+
   @accept(opening_size)
 
   singular: Text = @spelling(1).trim_suffix("s")
@@ -347,7 +360,7 @@ fn Reader.read_counted(edit self, opening_size: Size, count: Count, unit: Unit) 
   )
   @accept_as(1, noun, :plural("{number} {noun}"))
   if @spelling(0) == "más" { @accept() }
-  if is_after { :after_blocks(count) } else { :distance(count, unit) }
+  part
 }
 
 fn Reader.read_word(edit self) -> Part {

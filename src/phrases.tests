@@ -8,7 +8,8 @@ fn tips(line: Str) -> Text {
 test "words are grouped into phrases" {
   expect parts("Sigue todo recto dos cuadras y gira a mano izquierda")
     == [:verb(:go), :straight, :distance(2, :blocks), :link(:y), :verb(:turn), :side(:left)]
-  expect parts("después de 3 cuadras, salta") == [:after_blocks(3), :comma, :unknown("salta")]
+  expect parts("después de 3 cuadras, salta")
+    == [:after_blocks(3, :after), :comma, :unknown("salta")]
   expect parts("da vuelta a la derecha") == [:verb(:turn), :side(:right)]
   expect parts(each("da media vuelta", "date la vuelta")) == [:verb(:turn_around)]
 }
@@ -112,4 +113,14 @@ test "a lone enfrente or al lado is a description whose landmark is unsaid" {
   expect parts("está enfrente") == [:verb(:be), :description(:across_from(:unsaid))]
   expect parts("el café que está al lado")
     == [:mention(Mention { noun: :building(:cafe), which: :next_to(:unsaid) })]
+}
+
+test "a count of blocks is a description only with a" {
+  expect read("a dos cuadras")[0].description() == :blocks_away(2)
+  expect read("{each("en", "después de", "por")} dos cuadras")[0].description() is none
+}
+
+test "a phrase is terse if it has no noun, and no la to stand for a street" {
+  expect read(each("dos", "antes", "el segundo", "segunda"))[0].is_terse
+  expect not read(each("dos cuadras", "la segunda", "el segundo café", "segunda, gira"))[0].is_terse
 }

@@ -32,7 +32,7 @@ fn end_lists(groups: [List<Phrase>], line: [Phrase]) -> List<List<Phrase>> {
   found
 }
 
-fn is_seeing(phrase: Phrase) -> Bool { words.is_seeing(phrase.wording) }
+fn is_seeing(phrase: Phrase) -> Bool { phrase.means_you_will_see }
 
 // Returns where a second building starts, after "verás" and its own.
 fn find_listed(group: [Phrase], line: [Phrase]) -> Size? {

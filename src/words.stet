@@ -60,7 +60,7 @@ pub fn Word.means_you_are(self) -> Bool {
   @spelling == "estás" or text_search.fold(@typed) is "estaras" | "quedas"
 }
 
-pub fn is_seeing(spelling: Str) -> Bool { spelling is "verás" | "verá" }
+pub fn Word.means_you_will_see(self) -> Bool { @spelling is "verás" | "verá" }
 
 pub fn Noun.gender(self) -> Gender {
   match self {
