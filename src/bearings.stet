@@ -166,9 +166,9 @@ fn Reader.bare_landmark(self) -> (Noun, Size)? {
 
 // In "verás enfrente el museo" no "de" is missing, since nothing else could be the subject.
 fn Reader.is_bearing_before_subject(self) -> Bool {
-  if @awaited is none or @head_at(0) is none { return false }
+  if @context.awaited is none or @head_at(0) is none { return false }
   some((:building(building), end)) = @bare_landmark() else return false
-  (@awaited == :any_building or building is :bakery)
+  (@context.awaited == :any_building or building is :bakery)
     and @building_at(end) is none
     and not @is_be_at(end)
 }
@@ -207,7 +207,10 @@ fn Reader.read_which(edit self) -> Description? {
 fn Reader.read_the_one(edit self, opening: Opening) -> Mention? {
   head_size = opening.head.words().count()
   article_size = @article_size(head_size)
-  if @topic != :building(:cafe) or not @is_which_at(head_size + article_size) { return none }
+  if @context.topic != :building(:cafe) or not @is_which_at(head_size + article_size) {
+    return none
+  }
+
   opens_reply = opening.preposition is none and @last_said() is none | some(:answer(_))
   is_bare_la = @spelling(head_size, article_size) == "la"
   if not (@article(head_size) == :el or is_bare_la and opens_reply) { return none }
@@ -216,8 +219,8 @@ fn Reader.read_the_one(edit self, opening: Opening) -> Mention? {
   @accept_article(article_size, opening, "café", :masculine)
 
   // A correction is shown without the clause before it, unless it's an answer.
-  if @implied != @topic { @wording.push("café") }
-  Mention { preposition: opening.preposition, noun: @topic, which: @read_which() }
+  if @implied != @context.topic { @wording.push("café") }
+  Mention { preposition: opening.preposition, noun: @context.topic, which: @read_which() }
 }
 
 fn Reader.accept_building(edit self, opening: Opening) {

@@ -55,7 +55,7 @@ fn Reader.article(self, offset: Size) -> Article? {
   }
 }
 
-fn Reader.read_mention(edit self, previous: Part) -> Part? {
+fn Reader.read_mention(edit self) -> Part? {
   if @spelling(0) is "de" | "del" { return none }
   opening = @opening()
   head_size = opening.head.words().count()
@@ -74,7 +74,7 @@ fn Reader.read_mention(edit self, previous: Part) -> Part? {
   }
 
   if mention.preposition == :after and @spelling(1) is not "de" | "del" {
-    match @sense_without_de(mention, size, if @follows_aside() { :conjunction } else { previous }) {
+    match @sense_without_de(mention, size) {
       :after => {}
       :then => return none
       :either => {
@@ -85,15 +85,17 @@ fn Reader.read_mention(edit self, previous: Part) -> Part? {
   }
 
   if @read_the_one(opening) is some(cafe) { return :mention(cafe) }
-  if not @is_mention(mention, size, previous) { return none }
+  if not @is_mention(mention, size) { return none }
 
   has_noun = mention.noun is not none
   refers_back = not has_noun and @refers_to_topic(mention, size)
-  if refers_back { mention.noun = @topic }
+  if refers_back { mention.noun = @context.topic }
 
   // A short answer such as "el segundo" has no noun here to agree with.
   needs_noun = refers_back and mention.preposition is not none
-  if not has_noun and not needs_noun and (mention.rank is none or @stands_alone(size, previous)) {
+  if not has_noun
+      and not needs_noun
+      and (mention.rank is none or @stands_alone(size, @context.previous is :link(_))) {
     @accept(size)
     @is_terse = mention.noun is none and article != :la
     return :mention(mention)
@@ -109,23 +111,23 @@ fn Reader.read_mention(edit self, previous: Part) -> Part? {
   if has_noun { @accept() } else if refers_back { @spell_out(name) }
   if mention.noun is some(:building(_)) { mention.which = @read_which() }
   if mention.noun == :end and @spelling(0, 3) is "de la calle" | "de esta calle" { @accept(3) }
-  if mention.noun == :end and @is_describing and @spelling(0, 2) == "la calle" {
+  if mention.noun == :end and @context.is_in_be_clause and @spelling(0, 2) == "la calle" {
     @accept_as(2, "de la calle", :wording("al final de la calle"))
   }
 
   // "Sigue por esta calle" names no goal.
   is_this_street = mention
     is Mention { preposition: some(:along), rank: none | some(:this), noun: some(:street), .. }
-  if is_this_street and @verb == :go { :straight } else { :mention(mention) }
+  if is_this_street and @context.verb == :go { :straight } else { :mention(mention) }
 }
 
 // After "pasa el café", "el siguiente" is another café. A town has two of nothing else, and what
 // she takes in "toma el segundo" can only be a street.
 fn Reader.refers_to_topic(self, mention: Mention, size: Size) -> Bool {
-  @topic is :light | :building(:cafe)
+  @context.topic is :light | :building(:cafe)
     and mention.rank is not none
     and not (@spelling(0, size).words().has("la") or @spelling(0, size).ends_with("a"))
-    and not (@verb == :turn and mention.preposition is none)
+    and not (@context.verb == :turn and mention.preposition is none)
 }
 
 // A correction is shown without the clause before it, so "el primero" becomes "el primer café".
@@ -137,12 +139,14 @@ fn Reader.spell_out(edit self, noun: Str) {
 type Sense = after | then | either
 
 // With no "de", "después" is a slip for "after", or else good Spanish for "then".
-fn Reader.sense_without_de(self, mention: Mention, size: Size, previous: Part) -> Sense {
-  opens_sentence = previous is :link(_) or @last_said() is none
-  opens_clause = opens_sentence or previous is :comma
+fn Reader.sense_without_de(self, mention: Mention, size: Size) -> Sense {
+  // In "gira a la derecha ahora después la esquina", the aside opens no sentence.
+  is_after_link = @context.previous is :link(_) and not @follows_aside()
+  opens_sentence = is_after_link or @last_said() is none
+  opens_clause = opens_sentence or @context.previous is :comma
   if mention.noun is none and mention.rank is none {
     // As in "gira a la derecha después dos cuadras".
-    if @verb == :turn and not opens_clause and @meaning(1) is :number(_) { return :either }
+    if @context.verb == :turn and not opens_clause and @meaning(1) is :number(_) { return :either }
     return if size == 1 { :after } else { :then }
   }
 
@@ -156,7 +160,7 @@ fn Reader.sense_without_de(self, mention: Mention, size: Size, previous: Part) -
   }
 
   if is_landmark { return :after }
-  if @side_follows(size) or @stands_alone(size, previous) { return :then }
+  if @side_follows(size) or @stands_alone(size, is_after_link) { return :then }
   if @ends_clause(size) and not opens_clause { :after } else { :either }
 }
 
@@ -168,7 +172,7 @@ fn Reader.follows_aside(self) -> Bool {
 }
 
 // "Después" can also mean "then", and "primero" "first of all".
-fn Reader.is_mention(self, mention: Mention, size: Size, previous: Part) -> Bool {
+fn Reader.is_mention(self, mention: Mention, size: Size) -> Bool {
   ends_sentence = @meaning(size) is :link(_)
   if mention.noun is none and mention.rank is none {
     return mention.preposition is some(:before | :after)
@@ -183,13 +187,14 @@ fn Reader.is_mention(self, mention: Mention, size: Size, previous: Part) -> Bool
     return false
   }
 
-  @spelling(0, size) != "primero" or previous is :link(_) and ends_sentence or @is_one_word_reply()
+  @spelling(0, size) != "primero"
+    or @context.previous is :link(_) and ends_sentence
+    or @is_one_word_reply()
 }
 
 // Says whether that many words are a whole sentence. The line's first may have polite words too.
-fn Reader.stands_alone(self, size: Size, previous: Part) -> Bool {
-  previous is :link(_) and @meaning(size) is :link(_)
-    or @last_said() is none and @ends_sentence(size)
+fn Reader.stands_alone(self, size: Size, is_after_link: Bool) -> Bool {
+  is_after_link and @meaning(size) is :link(_) or @last_said() is none and @ends_sentence(size)
 }
 
 // Says whether the next word is the first of the reply and stands alone, apart from commas, polite
@@ -215,9 +220,9 @@ fn is_significant(word: Word) -> Bool {
 }
 
 // In "segundo, gira a la derecha", the ordinal counts the steps and not the streets.
-fn Reader.read_step_number(edit self, previous: Part) -> Part? {
+fn Reader.read_step_number(edit self) -> Part? {
   is_adverb = @meaning(0) is :ordinal(:nth(_), _) and @spelling(0).ends_with("o")
-  if not is_adverb or previous is not :link(_) | :comma { return none }
+  if not is_adverb or @context.previous is not :link(_) | :comma { return none }
   next = @meaning(@past_pause(if @spelling(1) == ":" { 2 } else { 1 }))
   if next is not :verb(_) | :misconjugated(_, _) { return none }
   @accept()

@@ -1,5 +1,5 @@
 // Groups words into phrases, such as "a la derecha", and corrects the grammar of each.
-part bearings, mentions
+part bearings, context, mentions
 
 import unicode
 import ./description { Description }
@@ -61,44 +61,18 @@ pub fn read(
   wants_yes_or_no: Bool = false,
 ) -> List<Phrase> {
   implied: Noun = if is_answer { topic } else { :street }
-  var reader = Reader { input: words.split(line), topic, implied, wants_yes_or_no }
+  var reader = Reader {
+    input: words.split(line),
+    context: Context { topic },
+    implied,
+    wants_yes_or_no,
+  }
+
   var found = List<Phrase>(), stretch = 0
   while reader.position < reader.input.size {
-    start = reader.position
-    previous = found.last()?.part else :link(:stop)
-    lacks_de = reader.bare_landmark() is not none
-    word = copy reader.input[start]
-    part = reader.read_part(previous)
-    reader.await_subject(part, word, previous)
-    if part is :link(:stop | :y | :then) or previous is :verb(_) {
-      reader.has_subject = false
-    } else if part.is_bare_building() {
-      reader.has_subject = true
-    }
-
-    if part is :verb(verb) { reader.verb = verb }
-    if part is :link(_) { reader.verb = none }
-    if part is :verb(_) | :link(:stop | :then) { reader.is_describing = part == :verb(:be) }
-
-    if part is :mention(mention) { reader.topic = mention.noun else :street }
-    if part is :description(_) and reader.input[reader.position - 1].meaning is :noun(last) {
-      reader.topic = last
-    }
-
-    found.push(Phrase {
-      part,
-      typed: reader.input[start..reader.position].map(each => each.typed).join(" "),
-      wording: replace(edit reader.wording, []).join(" "),
-      slips: replace(edit reader.slips, []),
-      is_terse: replace(edit reader.is_terse, false),
-      means_you_are: word.means_you_are(),
-      means_you_will_see: word.means_you_will_see(),
-      lacks_de,
-      index: found.size,
-      stretch,
-    })
-
-    if part is :link(_) | :comma { stretch += 1 }
+    phrase = reader.read_phrase(found.size, stretch)
+    if phrase.part is :link(_) | :comma { stretch += 1 }
+    found.push(phrase)
   }
 
   found
@@ -119,33 +93,33 @@ pub fn is_small_talk(line: Str) -> Bool {
 // A `read_` method that returns none has read nothing.
 type Reader {
   input: List<Word>,
-  topic: Noun,    // the latest that was named
+  position: Size = 0,
+  context: Context,
   implied: Noun,  // what an ordinal agrees with, if it has no noun and doesn't refer to the topic
   wants_yes_or_no: Bool,
-  verb: Verb? = none,           // the latest in this sentence
-  is_describing: Bool = false,  // whether that's "está", or was until a "y"
-  has_subject: Bool = false,    // whether a building has been named in front of its verb
-  awaited: Subject? = none,     // what may come after that verb, if none has
-  position: Size = 0,
+  // These are gathered for the phrase that's being read.
   wording: List<Text> = [],
   slips: List<Slip> = [],
   is_terse: Bool = false,
 }
 
-// In "está enfrente la escuela", the subject is likelier to be an implied bakery than the school.
-type Subject = bakery | any_building
-
-// Keeps `awaited` up to date, after a part that began with that word.
-fn Reader.await_subject(edit self, part: Part, word: Word, previous: Part) {
-  if part is not :verb(_) | :link(:stop | :then) and not part.is_bare_building() { return }
-  @awaited = if part != :verb(:be) or word.means_you_are() {
-    none
-  } else if word.means_you_will_see() and not (previous.is_bare_building() and @verb is none) {
-    :any_building
-  } else if @has_subject {
-    none
-  } else {
-    :bakery
+fn Reader.read_phrase(edit self, index: Size, stretch: Size) -> Phrase {
+  start = @position
+  lacks_de = @bare_landmark() is not none
+  part = @read_part()
+  said = @input[start..@position]
+  @context = @context.after(part, said)
+  Phrase {
+    part,
+    typed: said.map(word => word.typed).join(" "),
+    wording: replace(edit @wording, []).join(" "),
+    slips: replace(edit @slips, []),
+    is_terse: replace(edit @is_terse, false),
+    means_you_are: said[0].means_you_are(),
+    means_you_will_see: said[0].means_you_will_see(),
+    lacks_de,
+    index,
+    stretch,
   }
 }
 
@@ -188,14 +162,14 @@ fn Reader.accept_as(edit self, size: Size, correct: Str, take slip: Slip) {
   @position += size
 }
 
-fn Reader.read_part(edit self, previous: Part) -> Part {
+fn Reader.read_part(edit self) -> Part {
   @read_idiom()
-    else @read_side(previous)
-    else @read_distance(previous)
+    else @read_side()
+    else @read_distance()
     else @read_lone_bearing()
     else @read_bearing().map(said => Part.description(said))
-    else @read_step_number(previous)
-    else @read_mention(previous)
+    else @read_step_number()
+    else @read_mention()
     else @read_word()
 }
 
@@ -271,22 +245,23 @@ fn Reader.aside_size(self, offset: Size) -> Size {
   aside + 1 - offset
 }
 
-fn Reader.read_side(edit self, previous: Part) -> Part? {
+fn Reader.read_side(edit self) -> Part? {
   size = try @side_opening_size()
 
   // With no "a la", only the last letter tells "straight on" from "right".
-  if size == 0 and bare_side(@spelling(0), @verb) is some(part) {
+  if size == 0 and bare_side(@spelling(0), @context.verb) is some(part) {
     @accept()
 
     // In "está derecho, a la izquierda", the side leaves it only one meaning.
-    return if @verb == :be and @side_follows(0) { :straight } else { part }
+    return if @context.verb == :be and @side_follows(0) { :straight } else { part }
   }
 
   side: Side = if @meaning(size) is :side(:left) { :left } else { :right }
   opening = @spelling(0, size)
 
   // "De la" describes a noun, as in "la calle de la derecha".
-  is_usual = side_openings.has(opening) and not (opening == "de la" and previous is :verb(_))
+  is_usual =
+    side_openings.has(opening) and not (opening == "de la" and @context.previous is :verb(_))
   correct = "{if is_usual { opening } else { "a la" }} {words.side_name(side)}"
   @accept_as(size + 1, correct, :wording(correct))
   :side(side)
@@ -300,7 +275,7 @@ table bare_side(word: Str, verb: Verb?) -> Part? {
 }
 
 // Reads "dos cuadras", or "después de dos cuadras".
-fn Reader.read_distance(edit self, previous: Part) -> Part? {
+fn Reader.read_distance(edit self) -> Part? {
   size = if @spelling(0, 2) == "después de" {
     2
   } else if @spelling(0) is "en" | "a" | "por" {
@@ -324,7 +299,7 @@ fn Reader.read_distance(edit self, previous: Part) -> Part? {
   // "Está dos cuadras" lacks its "a", but "está dos cuadras más adelante" doesn't.
   if size == 0
       and unit is :blocks
-      and previous is :verb(:be)
+      and @context.previous is :verb(:be)
       and (@ends_clause(2) or @side_opening_size(2) is not none) {
     @wording.push("a")
     _ = @read_counted(0, count, unit)
