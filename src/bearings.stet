@@ -170,7 +170,7 @@ fn Reader.is_bearing_before_subject(self) -> Bool {
   some((:building(building), end)) = @bare_landmark() else return false
   (@context.awaited == :any_building or building is :bakery)
     and @building_at(end) is none
-    and not @is_be_at(end)
+    and @be_at(end) is none
 }
 
 fn Reader.read_lone_bearing(edit self) -> Part? {
@@ -184,20 +184,22 @@ fn Reader.accept_lone_bearing(edit self) -> Description {
   if bearing is :next_to { :next_to(:unsaid) } else { :across_from(:unsaid) }
 }
 
-// Says whether "que está" and a bearing start there, with or without a comma.
-fn Reader.is_which_at(self, offset: Size) -> Bool {
-  start = @past_pause(offset)
-  if @spelling(start) != "que" or not @is_be_at(start + 1) { return false }
-  past_verb = start + if @meaning(start + 1) is :link(:aside) { 3 } else { 2 }
-  bearing = past_verb + @aside_size(past_verb)
-  @bearing_at(bearing) is not none or @is_lone_bearing_at(bearing)
+// If "que está" and a bearing start there, with or without a comma, returns the offsets of "que"
+// and of the verb.
+fn Reader.which_at(self, offset: Size) -> (Size, Size)? {
+  que = @past_pause(offset)
+  if @spelling(que) != "que" { return none }
+  verb = try @be_at(que + 1)
+  bearing = @rest_after_verb(verb + 1)
+  if @bearing_at(bearing) is not none or @is_lone_bearing_at(bearing) { (que, verb) } else { none }
 }
 
 fn Reader.read_which(edit self) -> Description? {
-  if not @is_which_at(0) { return none }
-  @position += @past_pause(0)
+  (que, verb) = try @which_at(0)
+  start = @position
+  @position = start + que
   @accept()
-  if @meaning(0) is :link(:aside) { @position += 1 }
+  @position = start + verb
   _ = @read_word()
   if @is_lone_bearing_at(0) { @accept_lone_bearing() } else { @read_bearing() }
 }
@@ -207,7 +209,7 @@ fn Reader.read_which(edit self) -> Description? {
 fn Reader.read_the_one(edit self, opening: Opening) -> Mention? {
   head_size = opening.head.words().count()
   article_size = @article_size(head_size)
-  if @context.topic != :building(:cafe) or not @is_which_at(head_size + article_size) {
+  if @context.topic != :building(:cafe) or @which_at(head_size + article_size) is none {
     return none
   }
 

@@ -150,7 +150,7 @@ fn Reader.sense_without_de(self, mention: Mention, size: Size) -> Sense {
     return if size == 1 { :after } else { :then }
   }
 
-  if @is_be_at(size) { return :then }
+  if @be_at(size) is not none { return :then }
   is_landmark = mention.noun is some(:light | :building(_))
 
   // "Y después al hotel" sends her there, unless she has asked "¿antes o después del hotel?".
@@ -162,13 +162,6 @@ fn Reader.sense_without_de(self, mention: Mention, size: Size) -> Sense {
   if is_landmark { return :after }
   if @side_follows(size) or @stands_alone(size, is_after_link) { return :then }
   if @ends_clause(size) and not opens_clause { :after } else { :either }
-}
-
-// Says whether an "ahora" or "entonces" was just read, with no pause in front of it.
-fn Reader.follows_aside(self) -> Bool {
-  @input[..@position].last_items(2) is [before, last]
-    and last.meaning is :link(:aside)
-    and before.meaning is not :link(_) | :comma
 }
 
 // "Después" can also mean "then", and "primero" "first of all".
@@ -206,17 +199,6 @@ fn Reader.is_one_word_reply(self) -> Bool {
   next = @past_pause(1)
   leads_on = @meaning(next - 1) is :comma | :link(_) or @spelling(next) is ":" | "¡"
   @spelling(next) is "" | "." | ";" | "!" | "y" | "luego" or @ends_sentence(1) and not leads_on
-}
-
-// This leaves out punctuation, joining words and polite words.
-fn Reader.last_said(self) -> Meaning? {
-  @input[..@position].last_where(
-    word => is_significant(word) and word.meaning is not :link(_)
-  )?.meaning
-}
-
-fn is_significant(word: Word) -> Bool {
-  word.meaning is not :comma | :courtesy and word.spelling is not "por" | "favor"
 }
 
 // In "segundo, gira a la derecha", the ordinal counts the steps and not the streets.

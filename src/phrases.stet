@@ -1,5 +1,5 @@
 // Groups words into phrases, such as "a la derecha", and corrects the grammar of each.
-part bearings, context, mentions
+part bearings, context, lookaround, mentions
 
 import unicode
 import ./description { Description }
@@ -123,27 +123,6 @@ fn Reader.read_phrase(edit self, index: Size, stretch: Size) -> Phrase {
   }
 }
 
-// The end of the line reads as the end of a sentence.
-fn Reader.meaning(self, offset: Size) -> Meaning {
-  @input.get(@position + offset)?.meaning else :link(:stop)
-}
-
-// These two look past polite words, as in "dos por favor".
-fn Reader.ends_sentence(self, offset: Size) -> Bool { @meaning(@past_pause(offset)) is :link(_) }
-
-fn Reader.ends_clause(self, offset: Size) -> Bool { @ends_sentence(offset) or @has_comma(offset) }
-
-// Says whether there's a comma before the next significant word.
-fn Reader.has_comma(self, offset: Size) -> Bool {
-  @input[@position + offset..@position + @past_pause(offset)].any(word => word.meaning is :comma)
-}
-
-fn Reader.spelling(self, offset: Size, size: Size = 1) -> Text {
-  @input[min(@position + offset, @input.size)..].first_items(size)
-    .map(word => word.spelling)
-    .join(" ")
-}
-
 // Reads words whose grammar is right, though their spelling may not be.
 fn Reader.accept(edit self, size: Size = 1) {
   for word in @input[@position..@position + size] {
@@ -216,33 +195,11 @@ fn Reader.side_opening_size(self, start: Size = 0) -> Int? {
   if side_openings.has(opening) or mistaken_side_openings.has(opening) { size } else { none }
 }
 
-// Returns the first offset from `start` on that isn't a comma or a polite word.
-fn Reader.past_pause(self, start: Size) -> Size {
-  rest = @input[@position + start..]
-  start + (rest.find_where(is_significant) else rest.size)
-}
-
 // This looks past a pause, and leaves out the side in "a la derecha está la panadería".
 fn Reader.side_follows(self, offset: Size) -> Bool {
   start = @past_pause(offset)
   size = @side_opening_size(start) else return false
-  not @is_be_at(start + size + 1)
-}
-
-// Says whether "está" comes there, with or without an "ahora" in front.
-fn Reader.is_be_at(self, offset: Size) -> Bool {
-  verb = if @meaning(offset) is :link(:aside) { offset + 1 } else { offset }
-  @meaning(verb) is :verb(:be) | :misconjugated(:be, _)
-}
-
-// If an "ahora" or "entonces" comes there after a verb, and its clause goes on, returns how many
-// words to skip. With a comma only in front of it, it may be opening another clause.
-fn Reader.aside_size(self, offset: Size) -> Size {
-  aside = @past_pause(offset)
-  if @meaning(aside) is not :link(:aside) { return 0 }
-  if @meaning(@past_pause(aside + 1)) is :link(_) | :verb(_) | :misconjugated(_, _) { return 0 }
-  if @has_comma(offset) and not @has_comma(aside + 1) { return 0 }
-  aside + 1 - offset
+  @be_at(start + size + 1) is none
 }
 
 fn Reader.read_side(edit self) -> Part? {
@@ -346,7 +303,7 @@ fn Reader.read_word(edit self) -> Part {
     @accept()
   }
 
-  if meaning is :verb(_) | :misconjugated(_, _) { @position += @aside_size(0) }
+  if meaning is :verb(_) | :misconjugated(_, _) { @position += @rest_after_verb(0) }
   match meaning {
     :verb(:turn_around) | :misconjugated(:turn_around, _) => @read_vuelta()
     :verb(verb) | :misconjugated(verb, _) => :verb(verb)
@@ -393,7 +350,7 @@ fn Reader.read_vuelta(edit self) -> Part {
   if @spelling(0, 2) == "la vuelta" { @accept() }
   if @spelling(0) != "vuelta" { return :stray }
   @accept()
-  if @side_follows(@aside_size(0)) { @position += @aside_size(0) }
+  if @side_follows(@rest_after_verb(0)) { @position += @rest_after_verb(0) }
   if @side_opening_size() is not none { return :verb(:turn) }
 
   // "Da vuelta, a la derecha" could be one turn or two.
