@@ -2,8 +2,6 @@
 // already skipped one that comes right after a verb.
 part of clauses
 
-fn is_aside(phrase: Phrase) -> Bool { phrase.part is :link(:aside) }
-
 // Returns the groups that take the place of `previous` and the sentence, if an aside between them
 // would part a clause. `next` is the clause that the sentence would otherwise start.
 fn across_aside(
@@ -11,13 +9,13 @@ fn across_aside(
   sentence: [Phrase],
   next: [Phrase],
   line: [Phrase],
-) -> List<List<Phrase>>? {
+) -> List<Group>? {
   last = previous[previous.size - 1]
   if not is_aside(try link_between(previous, next, line)) { return none }
   if last.is_terse or next[0].is_terse { return none }
 
   // Saying "aquí" or "recto" again adds nothing to a clause.
-  is_mark = is_pointer(next[0]) or next[0].part is :straight
+  is_mark = is_here_or_there(next[0]) or next[0].part is :straight
   if is_mark and previous.any(phrase => phrase.part == next[0].part) { return none }
 
   // Read it as if the word weren't there. What follows the last comma may then go with `next`.
@@ -38,7 +36,7 @@ fn across_aside(
     try groups.first_where(group => group[0].index < next[0].index <= group[group.size - 1].index)
 
   // By itself, "ahí" would send her to the bakery.
-  if previous.all(is_pointer) { return groups }
+  if previous.all(is_here_or_there) { return groups }
 
   // A whole clause doesn't give up its own building, as in "ahí está el banco entonces estás…".
   if fullness(previous) == full and whole[0].index > tail[0].index { return none }
@@ -68,7 +66,7 @@ fn fullness(group: [Phrase]) -> Int {
 // Says whether two parts that could each stand alone are a verb and what goes with it, as in "sigue
 // recto ahora hasta el banco" and "al final, entonces, gira a la derecha".
 fn complements(previous: [Phrase], next: [Phrase], whole: [Phrase]) -> Bool {
-  if next.all(is_pointer) { return verb_in(previous) is some(:turn | :be) }
+  if next.all(is_here_or_there) { return verb_in(previous) is some(:turn | :be) }
   if verb_in(next) is none {
     return clause_of(previous).is_open_ended() or verb_in(previous) == :be and is_subject(next[0])
   }
@@ -76,6 +74,6 @@ fn complements(previous: [Phrase], next: [Phrase], whole: [Phrase]) -> Bool {
   verb = whole.first_where(phrase => phrase.part is :verb(_)) else return false
   verb.index >= next[0].index
     and whole[whole.size - 1].index >= next[next.size - 1].index
-    and not is_pointer(next[0])
+    and not is_here_or_there(next[0])
     and (verb.part == :verb(:be) or meaning.is_turn(clause_of(whole)))
 }

@@ -1,5 +1,5 @@
 // Splits directions into clauses. One that makes sense has at most one verb.
-part asides, conjunctions, references, subjects
+part asides, conjunctions, groups, references, subjects
 
 import ./answers { Gap }
 import ./clause { Clause }
@@ -26,7 +26,7 @@ pub fn read(
     all.filter(phrase => phrase.part is not :courtesy and not is_inside_clause(phrase, all))
   joined = end_lists(join_before_verbs(group_sentences(significant, all, gap), all, gap), all)
   described = List.filled_by(joined.size, index => {
-    with_descriptions(joined[index], is_mend(joined, index, gap))
+    with_descriptions(joined[index], is_whereabouts_answer(joined, index, gap))
   })
 
   groups = join_nonsense(with_landmarks(described, memory, gap))
@@ -50,7 +50,7 @@ fn is_inside_clause(phrase: Phrase, line: [Phrase]) -> Bool {
 }
 
 // "Por último" is in no clause, so a slip in it is shown with the next one, or else the last.
-fn correct_por_ultimo(edit clause: Clause, groups: [List<Phrase>], index: Size, line: [Phrase]) {
+fn correct_por_ultimo(edit clause: Clause, groups: [Group], index: Size, line: [Phrase]) {
   start = if index == 0 { 0 } else { groups[index - 1][0].index }
   end = if index == groups.size - 1 { line.size } else { groups[index][0].index }
   slips = line[start..end]
@@ -61,17 +61,9 @@ fn correct_por_ultimo(edit clause: Clause, groups: [List<Phrase>], index: Size, 
   for slip in slips { clause.slips.push_unique(slip) }
 }
 
-fn verb_in(group: [Phrase]) -> Verb? {
-  for phrase in group {
-    if phrase.part is :verb(verb) { return verb }
-  }
-
-  none
-}
-
 // Cuts a sentence at each comma, and before a second verb.
-fn split_at_verbs(sentence: [Phrase]) -> List<List<Phrase>> {
-  var groups = List<List<Phrase>>(), group = List<Phrase>()
+fn split_at_verbs(sentence: [Phrase]) -> List<Group> {
+  var groups = List<Group>(), group = List<Phrase>()
   for phrase in sentence {
     if phrase.part is :comma {
       groups.push(replace(edit group, []))
@@ -94,10 +86,7 @@ fn split_at_verbs(sentence: [Phrase]) -> List<List<Phrase>> {
 
 // Joins each group that has no verb to its neighbor, as in "en el semáforo, gira a la derecha".
 // They come after any that are already `joined`.
-fn join_fragments(
-  groups: [List<Phrase>],
-  take joined: List<List<Phrase>> = [],
-) -> List<List<Phrase>> {
+fn join_fragments(groups: [Group], take joined: List<Group> = []) -> List<Group> {
   for index, group in groups {
     starts_clause = match joined.last() {
       none => true
@@ -121,14 +110,9 @@ fn join_fragments(
   joined
 }
 
-// Says whether that group is a short answer that says where a building is.
-fn is_mend(groups: [List<Phrase>], index: Int, gap: Gap?) -> Bool {
-  gap?.wants_whereabouts() == true and is_opening(groups, index) and only_places(groups[index])
-}
-
 // After "está", a place is where the building is.
-fn with_descriptions(group: [Phrase], mends: Bool) -> List<Phrase> {
-  describes = verb_in(group) == :be or mends
+fn with_descriptions(group: [Phrase], is_answer: Bool) -> Group {
+  describes = verb_in(group) == :be or is_answer
   if not describes or not group.any(is_description) { return copy group }
   group.map(phrase => {
     if phrase.description() is some(said) {
@@ -144,8 +128,8 @@ fn with_descriptions(group: [Phrase], mends: Bool) -> List<Phrase> {
 
 // Returns what the group says while the line is still being split. Until it has its landmark, the
 // "que está al lado" of "el café que está al lado" picks out no café.
-fn draft_of(group: [Phrase], mends: Bool) -> Clause {
-  var draft = clause_of(with_descriptions(group, mends))
+fn draft_of(group: [Phrase], is_answer: Bool) -> Clause {
+  var draft = clause_of(with_descriptions(group, is_answer))
   if edit draft.complement is some(:mention(mention)) and mention.which?.is_lone() == true {
     mention.which = none
   }
@@ -153,10 +137,8 @@ fn draft_of(group: [Phrase], mends: Bool) -> Clause {
   draft
 }
 
-fn is_description(phrase: Phrase) -> Bool { phrase.description() is not none }
-
 // Says whether the first group goes on describing a building, since no turn after it can take it.
-fn stays_a_description(previous: [Phrase], groups: [List<Phrase>]) -> Bool {
+fn stays_a_description(previous: [Phrase], groups: [Group]) -> Bool {
   verb_in(previous) == :be
     and verb_in(groups[0]) is none
     and is_description(groups[0][0])
@@ -169,21 +151,15 @@ fn stays_a_description(previous: [Phrase], groups: [List<Phrase>]) -> Bool {
 fn is_turn_before_description(previous: [Phrase], group: [Phrase]) -> Bool {
   verb_in(group) == :be
     and group.any(is_description)
-    and previous.any(phrase => is_place(phrase) and not is_description(phrase))
+    and previous.any(phrase => names_place(phrase) and not is_description(phrase))
     and meaning.is_turn(clause_of(previous))
 }
-
-fn is_yes_or_no(group: [Phrase]) -> Bool { group is [Phrase { part: :answer(_), .. }] }
-
-fn has_side(group: [Phrase]) -> Bool { group.any(phrase => phrase.part is :side(_)) }
-
-fn is_bare_number(phrase: Phrase) -> Bool { phrase.part is :distance(_, :unstated) }
 
 fn could_take_side(group: [Phrase]) -> Bool {
   not group.any(phrase => phrase.part is :side(_) | :distance(_, _) | :verb(:turn_around))
 }
 
-fn introduces_turn(groups: [List<Phrase>]) -> Bool {
+fn introduces_turn(groups: [Group]) -> Bool {
   [fragment, next, ..] = groups else return false
   says_where = fragment[0].part is :after_blocks(_, _)
     | :mention(Mention { preposition: some(:at | :to | :before | :after), .. })
@@ -191,7 +167,7 @@ fn introduces_turn(groups: [List<Phrase>]) -> Bool {
 }
 
 // Says whether the first group and the verb after it make a turn. "Ve" is one only with a side.
-fn turn_can_take(groups: [List<Phrase>]) -> Bool {
+fn turn_can_take(groups: [Group]) -> Bool {
   [fragment, next, ..] = groups else return false
   if verb_in(next) is not some(:turn | :go) { return false }
   turn = if is_rest_of_turn(next, groups[2..]) { next + groups[2] } else { copy next }
@@ -204,27 +180,25 @@ fn turn_can_take(groups: [List<Phrase>]) -> Bool {
 }
 
 // Says whether the first group is the turn's side, or a place that no later verb could have.
-fn is_rest_of_turn(turn: [Phrase], groups: [List<Phrase>]) -> Bool {
+fn is_rest_of_turn(turn: [Phrase], groups: [Group]) -> Bool {
   group = groups.first() else return false
   if has_side(group) { return not has_side(turn) and is_bare_side(groups) }
   verb_in(group) is none
-    and group.any(is_place)
+    and group.any(names_place)
     and groups.get(1).map(next => verb_in(next) is some(:turn | :go)) != true
 }
 
 // That turn has a side of its own, and no other place.
-fn introduces_plain_turn(groups: [List<Phrase>]) -> Bool {
-  introduces_turn(groups) and has_side(groups[1]) and not groups[1].any(is_place)
+fn introduces_plain_turn(groups: [Group]) -> Bool {
+  introduces_turn(groups) and has_side(groups[1]) and not groups[1].any(names_place)
 }
-
-fn is_place(phrase: Phrase) -> Bool { phrase.part is :mention(_) | :after_blocks(_, _) }
 
 // Says whether it's a whole turn and then, after a comma, its only place. Or it's "está" and a side
 // and then, after a comma, a description that a turn could have.
 fn has_loose_place(group: [Phrase]) -> Bool {
   describes = verb_in(group) == :be and is_description(group[group.size - 1])
-  place =
-    group.last_items(if describes { 1 } else { group.size }).first_where(is_place) else return false
+  place = group.last_items(if describes { 1 } else { group.size }).first_where(names_place)
+    else return false
 
   (describes or verb_in(group) is none | some(:go | :turn))
     and has_side(group)
@@ -235,19 +209,19 @@ fn has_loose_place(group: [Phrase]) -> Bool {
 
 // Says whether the first group is a side with no place or verb. In "a la derecha, está el hotel",
 // it gets its verb from the next.
-fn is_bare_side(groups: [List<Phrase>]) -> Bool {
-  is_pointing = groups.get(1) is some(next) and verb_in(next) == :be and not has_side(next)
+fn is_bare_side(groups: [Group]) -> Bool {
+  has_be = groups.get(1) is some(next) and verb_in(next) == :be and not has_side(next)
   has_side(groups[0])
     and verb_in(groups[0]) is none
-    and not groups[0].any(is_place)
-    and not is_pointing
+    and not groups[0].any(names_place)
+    and not has_be
 }
 
 // Undoes the cuts between verbs in a stretch that she can't make sense of. In "vas a girar a la
 // derecha", what follows "vas a" isn't a command with a slip in it.
-fn join_nonsense(take groups: List<List<Phrase>>) -> List<List<Phrase>> {
+fn join_nonsense(take groups: List<Group>) -> List<Group> {
   troubled = Set.of(groups.flat_map(group => trouble_in(group).map(phrase => phrase.stretch)))
-  var joined = List<List<Phrase>>()
+  var joined = List<Group>()
   for group in take groups {
     stretch = group[0].stretch
     if troubled.has(stretch)
@@ -263,12 +237,10 @@ fn join_nonsense(take groups: List<List<Phrase>>) -> List<List<Phrase>> {
 }
 
 // Returns the words that she can't use, or the whole group if it makes no sense even without them.
-fn trouble_in(group: [Phrase]) -> List<Phrase> {
+fn trouble_in(group: [Phrase]) -> Group {
   rest_makes_sense = meaning.makes_sense(clause_of(group.filter(phrase => is_usable(phrase))))
   group.filter(phrase => not (rest_makes_sense and is_usable(phrase)))
 }
-
-fn is_usable(phrase: Phrase) -> Bool { phrase.part is not :unknown(_) | :stray }
 
 // This takes in the commas and polite words that were left out of the group.
 fn as_typed(group: [Phrase], line: [Phrase]) -> Text {

@@ -3,17 +3,17 @@
 part of clauses
 
 // Returns a group of phrases for each clause. `line` also has those that aren't significant.
-fn group_sentences(significant: [Phrase], line: [Phrase], gap: Gap?) -> List<List<Phrase>> {
-  var groups = List<List<Phrase>>()
+fn group_sentences(significant: [Phrase], line: [Phrase], gap: Gap?) -> List<Group> {
+  var groups = List<Group>()
   for sentence in significant.split_where(phrase => phrase.part is :link(_)) {
-    follows_mend = not groups.is_empty() and is_mend(groups, groups.size - 1, gap)
+    follows_answer = not groups.is_empty() and is_whereabouts_answer(groups, groups.size - 1, gap)
     fragments = split_at_verbs(sentence)
     apart = join_fragments(fragments)
     if apart.first() is some(next)
         and edit groups.last() is some(previous)
         and link_between(previous, next, line) is some(link)
         and (not is_aside(link) or verb_in(next) is none)
-        and (is_describing(previous) or follows_mend)
+        and (has_begun_whereabouts(previous) or follows_answer)
         and describes_further(previous, fragments[0], next) {
       previous.push(as_conjunction(link))
       previous.extend(fragments[0])
@@ -33,24 +33,20 @@ fn group_sentences(significant: [Phrase], line: [Phrase], gap: Gap?) -> List<Lis
 }
 
 // Makes one clause of "a la derecha y antes del museo está la panadería".
-fn join_before_verbs(
-  take groups: List<List<Phrase>>,
-  line: [Phrase],
-  gap: Gap?,
-) -> List<List<Phrase>> {
-  var joined = List<List<Phrase>>()
+fn join_before_verbs(take groups: List<Group>, line: [Phrase], gap: Gap?) -> List<Group> {
+  var joined = List<Group>()
   for group in take groups {
-    is_pointing = verb_in(group) == :be and not is_about_her(group)
+    has_be = verb_in(group) == :be and not is_about_her(group)
 
     // This grows at its front, so it's kept in reverse.
     var run = group.reversed(), is_sided = has_side(group)
-    while is_pointing
+    while has_be
         and joined.last() is some(first)
-        and only_places(first)
+        and is_only_whereabouts(first)
         and not (is_sided and has_side(first))
         and not ends_with_answer(joined, gap, group)
-        and run.last_where(phrase => not is_pointer(phrase)) is some(next)
-        and is_placing(next)
+        and run.last_where(phrase => not is_here_or_there(phrase)) is some(next)
+        and is_side_or_description(next)
         and link_between(first, run.last_items(1), line) is some(link) {
       is_sided = is_sided or has_side(first)
       run.push(as_conjunction(link))
@@ -67,17 +63,14 @@ fn join_before_verbs(
 
 // Says whether the last of the groups answers her question. If that's about an "está" clause, a
 // side or description is no answer in front of another "está".
-fn ends_with_answer(groups: [List<Phrase>], gap: Gap?, next: [Phrase]) -> Bool {
+fn ends_with_answer(groups: [Group], gap: Gap?, next: [Phrase]) -> Bool {
   open = gap else return false
   last = groups.size - 1
   is_opening(groups, last)
-    and not (open.asked.meant_verb() is :be and only_places(groups[last]) and verb_in(next) == :be)
-    and open.is_filled_by(draft_of(groups[last], is_mend(groups, last, gap)))
-}
-
-// Says whether that group is the line's first, apart from a "sí" or "no".
-fn is_opening(groups: [List<Phrase>], index: Int) -> Bool {
-  index == 0 or index == 1 and is_yes_or_no(groups[0])
+    and not (open.asked.meant_verb() is :be
+      and is_only_whereabouts(groups[last])
+      and verb_in(next) == :be)
+    and open.is_filled_by(draft_of(groups[last], is_whereabouts_answer(groups, last, gap)))
 }
 
 // Returns the joining word between the two, if there's just a "y" or asides.
@@ -90,38 +83,28 @@ fn link_between(first: [Phrase], second: [Phrase], line: [Phrase]) -> Phrase? {
 
 fn as_conjunction(link: Phrase) -> Phrase { Phrase { ..link, part: :conjunction } }
 
-fn without_last_link(group: [Phrase]) -> List<Phrase> {
+fn without_last_link(group: [Phrase]) -> Group {
   group[..if group.last()?.part == :conjunction { group.size - 1 } else { group.size }]
 }
 
 // Says whether it's an "está" clause that has begun to say where the building is.
-fn is_describing(group: [Phrase]) -> Bool {
-  verb_in(group) == :be and group.any(phrase => locates(phrase) or phrase.part is :straight)
+fn has_begun_whereabouts(group: [Phrase]) -> Bool {
+  verb_in(group) == :be
+    and group.any(phrase => gives_whereabouts(phrase) or phrase.part is :straight)
 }
 
 // Says whether the fragment after a "y" is about the same building as `previous`. `apart` is the
 // clause that the fragment would otherwise start.
 fn describes_further(previous: [Phrase], fragment: [Phrase], apart: [Phrase]) -> Bool {
-  if not is_placing(fragment[0]) or verb_in(fragment) is not none { return false }
+  if not is_side_or_description(fragment[0]) or verb_in(fragment) is not none { return false }
   if not fragment.all(is_usable) or has_side(fragment) and has_side(previous) { return false }
-  if only_places(apart) and not (has_side(apart) and has_side(previous)) { return true }
+  if is_only_whereabouts(apart) and not (has_side(apart) and has_side(previous)) { return true }
 
   // In "y al final, verás el hotel", the next clause would have nothing else to go by.
   if apart.find_where(phrase => phrase.part == :verb(:be)) is some(verb) {
-    return apart[verb..].any(locates)
+    return apart[verb..].any(gives_whereabouts)
   }
 
   // In "y en la esquina, gira", the turn takes it.
   not meaning.makes_sense(clause_of(apart.filter(is_usable)))
-}
-
-fn is_placing(phrase: Phrase) -> Bool { phrase.part is :side(_) or is_description(phrase) }
-
-fn is_pointer(phrase: Phrase) -> Bool { phrase.part is :here | :there }
-
-fn locates(phrase: Phrase) -> Bool { is_placing(phrase) or is_pointer(phrase) }
-
-// Says whether the group says where a building is, and nothing else.
-fn only_places(group: [Phrase]) -> Bool {
-  group.any(is_placing) and group.all(phrase => locates(phrase) or phrase.part is :conjunction)
 }

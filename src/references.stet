@@ -3,11 +3,7 @@ part of clauses
 
 // A clause's own landmarks count only for later ones, or the order of its descriptions would
 // matter.
-fn with_landmarks(
-  take groups: List<List<Phrase>>,
-  earlier: Memory,
-  gap: Gap?,
-) -> List<List<Phrase>> {
+fn with_landmarks(take groups: List<Group>, earlier: Memory, gap: Gap?) -> List<Group> {
   var memory = earlier
   for index in 0..groups.size {
     own = own_building(groups, index, gap)
@@ -19,16 +15,16 @@ fn with_landmarks(
 }
 
 // Returns none if the group names no building, though it may imply one.
-fn named_in(groups: [List<Phrase>], index: Size, gap: Gap?) -> Named? {
+fn named_in(groups: [Group], index: Size, gap: Gap?) -> Named? {
   landmarks = groups[index].flat_map(phrase => phrase.landmarks())
   if building_in(groups[index]) is none and landmarks.is_empty() { return none }
   Named { own: own_building(groups, index, gap), landmarks }
 }
 
 // With none named, a short answer is about the one that she asked about, and a clause the bakery.
-fn own_building(groups: [List<Phrase>], index: Size, gap: Gap?) -> Building {
+fn own_building(groups: [Group], index: Size, gap: Gap?) -> Building {
   if building_in(groups[index]) is some(building) { return building }
-  if is_mend(groups, index, gap) and gap?.asked.topic() is some(:building(building)) {
+  if is_whereabouts_answer(groups, index, gap) and gap?.asked.topic() is some(:building(building)) {
     return building
   }
 

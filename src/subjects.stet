@@ -1,9 +1,6 @@
 // Who or what an "está" clause is about.
 part of clauses
 
-// Says whether it's a building with no preposition, as the subject of "está" is.
-fn is_subject(phrase: Phrase) -> Bool { phrase.part.is_bare_building() }
-
 fn has_unclear_subject(group: [Phrase]) -> Bool { is_about_her(group) or may_be_seen_later(group) }
 
 // "Estás" is a slip for "está" only if a building is its subject. Otherwise it says where she is.
@@ -13,13 +10,13 @@ fn is_about_her(group: [Phrase]) -> Bool {
 
 // In "verás el parque a la izquierda y después el museo", the museum is a second thing to see, and
 // not a landmark that lacks its "de". That's beyond her, so the clause ends in front of it.
-fn end_lists(groups: [List<Phrase>], line: [Phrase]) -> List<List<Phrase>> {
-  var found = List<List<Phrase>>(), is_listing = false
+fn end_lists(groups: [Group], line: [Phrase]) -> List<Group> {
+  var found = List<Group>(), is_listing = false
   for group in groups {
     cut = if is_listing and verb_in(group) is none and is_listed(group[0], line) {
       0
     } else {
-      is_listing = group.any(is_seeing)
+      is_listing = group.any(is_veras)
       find_listed(group, line) else group.size
     }
 
@@ -32,11 +29,9 @@ fn end_lists(groups: [List<Phrase>], line: [Phrase]) -> List<List<Phrase>> {
   found
 }
 
-fn is_seeing(phrase: Phrase) -> Bool { phrase.means_you_will_see }
-
 // Returns where a second building starts, after "verás" and its own.
 fn find_listed(group: [Phrase], line: [Phrase]) -> Size? {
-  start = max(try group.find_where(is_seeing), try group.find_where(is_subject)) + 1
+  start = max(try group.find_where(is_veras), try group.find_where(is_subject)) + 1
   start + try group[start..].find_where(phrase => is_listed(phrase, line))
 }
 
@@ -58,6 +53,6 @@ fn is_sequence(phrase: Phrase) -> Bool {
 
 // "Verás después el museo" may mean that she'll see the museum later.
 fn may_be_seen_later(group: [Phrase]) -> Bool {
-  verb = group.find_where(is_seeing) else return false
+  verb = group.find_where(is_veras) else return false
   group[verb..].any(phrase => phrase.lacks_de) and not group.any(is_subject)
 }
