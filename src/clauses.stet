@@ -1,5 +1,5 @@
 // Splits directions into clauses. One that makes sense has at most one verb.
-part asides, conjunctions, groups, references, subjects
+part asides, commas, conjunctions, groups, references, subjects
 
 import ./answers { Gap }
 import ./clause { Clause }
@@ -61,55 +61,6 @@ fn correct_por_ultimo(edit clause: Clause, groups: [Group], index: Size, line: [
   for slip in slips { clause.slips.push_unique(slip) }
 }
 
-// Cuts a sentence at each comma, and before a second verb.
-fn split_at_verbs(sentence: [Phrase]) -> List<Group> {
-  var groups = List<Group>(), group = List<Phrase>()
-  for phrase in sentence {
-    if phrase.part is :comma {
-      groups.push(replace(edit group, []))
-      continue
-    }
-
-    if phrase.part is :verb(verb) and verb_in(group) is some(earlier) {
-      // In "gira a la derecha la panadería está aquí", the building goes with the second verb.
-      has_subject = verb is :be and earlier is not :pass and is_subject(group[group.size - 1])
-      subject = group.split_off(if has_subject { group.size - 1 } else { group.size })
-      groups.push(replace(edit group, subject))
-    }
-
-    group.push(phrase)
-  }
-
-  groups.push(group)
-  groups.filter(each => not each.is_empty())
-}
-
-// Joins each group that has no verb to its neighbor, as in "en el semáforo, gira a la derecha".
-// They come after any that are already `joined`.
-fn join_fragments(groups: [Group], take joined: List<Group> = []) -> List<Group> {
-  for index, group in groups {
-    starts_clause = match joined.last() {
-      none => true
-      some(previous) if is_yes_or_no(previous) => true
-      some(previous) if is_bare_number(previous[0]) and verb_in(group) is not none => true
-      // Either turn could have the place. As one clause with two sides, they make no sense to her.
-      some(previous) if is_bare_side(groups[index..]) and has_loose_place(previous) => false
-      some(previous) if stays_a_description(previous, groups[index..]) => false
-      some(previous) if has_side(previous) and introduces_plain_turn(groups[index..]) => true
-      some(previous) if has_side(group) and not could_take_side(previous) => true
-      some(previous) if is_turn_before_description(previous, group) => true
-      some(previous) if verb_in(previous) is none =>
-        has_side(previous) and verb_in(group) is not none | some(:be | :turn)
-      some(_) => verb_in(group) is not none or introduces_turn(groups[index..])
-    }
-
-    if starts_clause { joined.push([]) }
-    joined[joined.size - 1].extend(group)
-  }
-
-  joined
-}
-
 // After "está", a place is where the building is.
 fn with_descriptions(group: [Phrase], is_answer: Bool) -> Group {
   describes = verb_in(group) == :be or is_answer
@@ -135,86 +86,6 @@ fn draft_of(group: [Phrase], is_answer: Bool) -> Clause {
   }
 
   draft
-}
-
-// Says whether the first group goes on describing a building, since no turn after it can take it.
-fn stays_a_description(previous: [Phrase], groups: [Group]) -> Bool {
-  verb_in(previous) == :be
-    and verb_in(groups[0]) is none
-    and is_description(groups[0][0])
-    and not (has_side(previous) and has_side(groups[0]))
-    and not turn_can_take(groups)
-}
-
-// In "la segunda a la derecha, está enfrente del banco", the first part can't be about the
-// building.
-fn is_turn_before_description(previous: [Phrase], group: [Phrase]) -> Bool {
-  verb_in(group) == :be
-    and group.any(is_description)
-    and previous.any(phrase => names_place(phrase) and not is_description(phrase))
-    and meaning.is_turn(clause_of(previous))
-}
-
-fn could_take_side(group: [Phrase]) -> Bool {
-  not group.any(phrase => phrase.part is :side(_) | :distance(_, _) | :verb(:turn_around))
-}
-
-fn introduces_turn(groups: [Group]) -> Bool {
-  [fragment, next, ..] = groups else return false
-  says_where = fragment[0].part is :after_blocks(_, _)
-    | :mention(Mention { preposition: some(:at | :to | :before | :after), .. })
-  says_where and (verb_in(next) == :turn or turn_can_take(groups))
-}
-
-// Says whether the first group and the verb after it make a turn. "Ve" is one only with a side.
-fn turn_can_take(groups: [Group]) -> Bool {
-  [fragment, next, ..] = groups else return false
-  if verb_in(next) is not some(:turn | :go) { return false }
-  turn = if is_rest_of_turn(next, groups[2..]) { next + groups[2] } else { copy next }
-  clause = clause_of((fragment + turn).filter(is_usable))
-  if clause.verb == :turn {
-    meaning.makes_sense(clause)
-  } else {
-    has_side(turn) and meaning.is_turn(clause)
-  }
-}
-
-// Says whether the first group is the turn's side, or a place that no later verb could have.
-fn is_rest_of_turn(turn: [Phrase], groups: [Group]) -> Bool {
-  group = groups.first() else return false
-  if has_side(group) { return not has_side(turn) and is_bare_side(groups) }
-  verb_in(group) is none
-    and group.any(names_place)
-    and groups.get(1).map(next => verb_in(next) is some(:turn | :go)) != true
-}
-
-// That turn has a side of its own, and no other place.
-fn introduces_plain_turn(groups: [Group]) -> Bool {
-  introduces_turn(groups) and has_side(groups[1]) and not groups[1].any(names_place)
-}
-
-// Says whether it's a whole turn and then, after a comma, its only place. Or it's "está" and a side
-// and then, after a comma, a description that a turn could have.
-fn has_loose_place(group: [Phrase]) -> Bool {
-  describes = verb_in(group) == :be and is_description(group[group.size - 1])
-  place = group.last_items(if describes { 1 } else { group.size }).first_where(names_place)
-    else return false
-
-  (describes or verb_in(group) is none | some(:go | :turn))
-    and has_side(group)
-    and group.all(
-      phrase => phrase.stretch < place.stretch or phrase.part is not :side(_) | :verb(_)
-    )
-}
-
-// Says whether the first group is a side with no place or verb. In "a la derecha, está el hotel",
-// it gets its verb from the next.
-fn is_bare_side(groups: [Group]) -> Bool {
-  has_be = groups.get(1) is some(next) and verb_in(next) == :be and not has_side(next)
-  has_side(groups[0])
-    and verb_in(groups[0]) is none
-    and not groups[0].any(names_place)
-    and not has_be
 }
 
 // Undoes the cuts between verbs in a stretch that she can't make sense of. In "vas a girar a la

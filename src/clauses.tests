@@ -75,3 +75,35 @@ test "the por of por último isn't taken for the start of por favor" {
   rest = "último llegar todo está"
   expect read("{opening} por último {rest}") == read("{opening} finalmente {rest}")
 }
+
+test "each rule for a comma splits its example as commas.stet says" {
+  (line, expected) = each(
+    ("no, gira a la derecha", "no / gira a la derecha"),
+    ("dos, gira a la derecha", "dos / gira a la derecha"),
+    (
+      "gira a la izquierda, en el semáforo, a la izquierda",
+      "gira a la izquierda en el semáforo a la izquierda",
+    ),
+    (
+      "está a la derecha, enfrente del banco, gira a la derecha",
+      "está a la derecha enfrente del banco / gira a la derecha",
+    ),
+    (
+      "a la izquierda, en el semáforo, gira a la derecha",
+      "a la izquierda / en el semáforo gira a la derecha",
+    ),
+    ("da media vuelta, a la izquierda", "da media vuelta / a la izquierda"),
+    (
+      "la segunda a la derecha, está enfrente del banco",
+      "la segunda a la derecha / está enfrente del banco",
+    ),
+    ("en el semáforo, gira a la derecha", "en el semáforo gira a la derecha"),
+    ("a la derecha, sigue una cuadra", "a la derecha / sigue una cuadra"),
+    ("sigue recto, hasta el banco", "sigue recto hasta el banco"),
+    (
+      "sigue recto, después del banco, gira a la derecha",
+      "sigue recto / después del banco gira a la derecha",
+    ),
+  )
+  expect split(line) == expected
+}
