@@ -1,5 +1,5 @@
 // Splits directions into clauses. One that makes sense has at most one verb.
-part asides, commas, conjunctions, groups, references, subjects
+part commas, groups, links, nonsense, references, subjects
 
 import ./answers { Gap }
 import ./clause { Clause }
@@ -22,14 +22,16 @@ pub fn read(
 ) -> List<Clause> {
   topic = gap?.asked.topic() else :street
   all = phrases.read(line, topic, is_answer, gap?.wants_yes_or_no() == true)
-  significant =
-    all.filter(phrase => phrase.part is not :courtesy and not is_inside_clause(phrase, all))
-  joined = end_lists(join_before_verbs(group_sentences(significant, all, gap), all, gap), all)
-  described = List.filled_by(joined.size, index => {
-    with_descriptions(joined[index], is_whereabouts_answer(joined, index, gap))
+  split = split_line(all, gap)
+
+  // Only a whole clause shows whether "antes del banco" says where to turn or where a building is.
+  described = List.filled_by(split.size, index => {
+    with_descriptions(split[index], is_whereabouts_answer(split, index, gap))
   })
 
-  groups = join_nonsense(with_landmarks(described, memory, gap))
+  // A lone "enfrente" looks back at those descriptions, and is nonsense if it finds no landmark.
+  referring = with_landmarks(described, memory, gap)
+  groups = join_nonsense(referring)
   var found = List.filled_by(groups.size, index => Clause {
     ..clause_of(groups[index]),
     typed: as_typed(groups[index], all),
@@ -39,26 +41,6 @@ pub fn read(
   for index in 1..found.size { neighbors.connect(edit found[index - 1], edit found[index]) }
   for index in 0..found.size { correct_por_ultimo(edit found[index], groups, index, all) }
   found
-}
-
-// In "gira luego a la derecha", "luego" ends nothing, since the verb needs what comes after it.
-fn is_inside_clause(phrase: Phrase, line: [Phrase]) -> Bool {
-  phrase.part is :link(:then)
-    and line.get(phrase.index - 1)?.part is some(:verb(:turn | :cross | :pass))
-    and line.get(phrase.index + 1)?.part
-      is some(:side(_) | :mention(_) | :distance(_, _) | :after_blocks(_, _))
-}
-
-// "Por último" is in no clause, so a slip in it is shown with the next one, or else the last.
-fn correct_por_ultimo(edit clause: Clause, groups: [Group], index: Size, line: [Phrase]) {
-  start = if index == 0 { 0 } else { groups[index - 1][0].index }
-  end = if index == groups.size - 1 { line.size } else { groups[index][0].index }
-  slips = line[start..end]
-    .filter(phrase => phrase.part is :link(:then) and phrase.wording == words.por_ultimo)
-    .flat_map(phrase => phrase.slips)
-  if slips.is_empty() { return }
-  clause.wording.insert(0, "{words.por_ultimo} ")
-  for slip in slips { clause.slips.push_unique(slip) }
 }
 
 // After "está", a place is where the building is.
@@ -86,31 +68,6 @@ fn draft_of(group: [Phrase], is_answer: Bool) -> Clause {
   }
 
   draft
-}
-
-// Undoes the cuts between verbs in a stretch that she can't make sense of. In "vas a girar a la
-// derecha", what follows "vas a" isn't a command with a slip in it.
-fn join_nonsense(take groups: List<Group>) -> List<Group> {
-  troubled = Set.of(groups.flat_map(group => trouble_in(group).map(phrase => phrase.stretch)))
-  var joined = List<Group>()
-  for group in take groups {
-    stretch = group[0].stretch
-    if troubled.has(stretch)
-        and edit joined.last() is some(previous)
-        and previous.last()?.stretch == stretch {
-      previous.append(group)
-    } else {
-      joined.push(group)
-    }
-  }
-
-  joined
-}
-
-// Returns the words that she can't use, or the whole group if it makes no sense even without them.
-fn trouble_in(group: [Phrase]) -> Group {
-  rest_makes_sense = meaning.makes_sense(clause_of(group.filter(phrase => is_usable(phrase))))
-  group.filter(phrase => not (rest_makes_sense and is_usable(phrase)))
 }
 
 // This takes in the commas and polite words that were left out of the group.
@@ -165,4 +122,16 @@ spec fn holds(clause: Clause, part: Part) -> Bool {
     :conjunction => true
     :stray | :link(_) | :comma | :courtesy => false
   }
+}
+
+// "Por último" is in no clause, so a slip in it is shown with the next one, or else the last.
+fn correct_por_ultimo(edit clause: Clause, groups: [Group], index: Size, line: [Phrase]) {
+  start = if index == 0 { 0 } else { groups[index - 1][0].index }
+  end = if index == groups.size - 1 { line.size } else { groups[index][0].index }
+  slips = line[start..end]
+    .filter(phrase => phrase.part is :link(:then) and phrase.wording == words.por_ultimo)
+    .flat_map(phrase => phrase.slips)
+  if slips.is_empty() { return }
+  clause.wording.insert(0, "{words.por_ultimo} ")
+  for slip in slips { clause.slips.push_unique(slip) }
 }

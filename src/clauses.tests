@@ -107,3 +107,25 @@ test "each rule for a comma splits its example as commas.stet says" {
   )
   expect split(line) == expected
 }
+
+test "each rule for a link splits its example as links.stet says" {
+  (line, expected) = each(
+    ("gira luego a la derecha", "gira a la derecha"),
+    ("está a la derecha y al final", "está a la derecha y al final"),
+    ("está a la derecha y a la izquierda", "está a la derecha / a la izquierda"),
+    ("está a la derecha y luego al final", "está a la derecha / al final"),
+    ("la panadería ahora está aquí", "la panadería está aquí"),
+    ("dos ahora gira a la derecha", "dos / gira a la derecha"),
+    ("a la derecha y al final está el banco", "a la derecha y al final está el banco"),
+    ("verás el parque aquí y después el museo", "verás el parque aquí / después del museo"),
+  )
+  expect split(line) == expected
+}
+
+test "the rules for links are applied in the order that links.stet gives" {
+  expect split("a la derecha y al final está el banco y a la izquierda")
+    == "a la derecha / al final está el banco y a la izquierda"
+
+  listed = "verás el parque aquí y después el museo"
+  expect read(listed)[1].is_muddled and not read("{listed}, gira a la derecha")[1].is_muddled
+}
