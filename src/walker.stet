@@ -1,7 +1,7 @@
 // How the visitor follows one instruction. She works out all of it before she takes a step.
 import ./geometry { Pose, Side, Spot }
 import ./sight { Feature, Stop }
-import ./target { Doubt, Target, could_mean, locate, must_mean }
+import ./target { Doubt, Target, locate, must_mean }
 import ./town { Town }
 
 pub type Relation = at | before | after
@@ -69,10 +69,6 @@ fn find_turning(
   require view.size >= 1
 
   claim if succeeds { result < view.size and view[result].has(:side_street(side)) }
-  claim if succeeds and relation is :at and landmark.feature is not :building(_) {
-    could_mean(behind, view, landmark, result)
-  }
-
   claim if succeeds {
     sends_her(behind, view, :turn(side, relation, landmark), result)
   }
@@ -165,7 +161,6 @@ pub fn follow(streets: Town, from: Pose, instruction: Instruction) -> List<Pose>
   // She walks straight to what was named, as she sees it from where she stands.
   claim if succeeds and instruction is :go_to(goal) {
     result == straight_on(from, result.size)
-      and could_mean(passed, seen, goal, result.size)
       and sight.is_at(streets, from.ahead(result.size), goal.feature)
   }
 
@@ -174,12 +169,6 @@ pub fn follow(streets: Town, from: Pose, instruction: Instruction) -> List<Pose>
     result.size >= 2
       and result[result.size - 2] == from.ahead(result.size - 2).turned(side)
       and result.last() == from.ahead(result.size - 2).turned(side).ahead(1)
-  }
-
-  claim if succeeds
-      and instruction is :turn(_, :at, corner)
-      and corner.feature is not :building(_) {
-    could_mean(passed, seen, corner, result.size - 2)
   }
 
   behind = sight.look_back(streets, from)
