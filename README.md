@@ -96,7 +96,7 @@ that's the station. If that clause took her to, past or round one café, only th
 izquierda`. Between two whole instructions they mean "then", so `Pasa el café, entonces a la
 derecha` ends with a turn.
 
-**What's beyond her.** She tells you that she doesn't understand any of these:
+**What's beyond her.** In each of these cases, she says that she doesn't understand.
 - She doesn't know `detrás de`, `cerca de`, `delante de` or `a la derecha del banco`. She can't turn
   `enfrente del banco`, or use an ordinal inside a description.
 - She can't use `estás`, `estarás` or `quedas` to mean where she is or will be. With a building for
@@ -176,9 +176,9 @@ two limits:
 **A false description never moves her.**
 - She follows an `está` clause with descriptions only if it leaves her beside the building, and its
   side and every description are true of that building. Otherwise she asks, and gives no thanks.
-- If just one building beside her or ahead fits a clause's descriptions, side, ordinal and `aquí`,
-  she finds it. If two fit and there's no ordinal, she asks.
-- The order of the descriptions and the side doesn't change which building that is.
+- If just one building beside her or ahead fits an instruction's descriptions, side, ordinal and
+  `aquí`, she finds it. If two fit and there's no ordinal, she asks.
+- The order of an instruction's descriptions and side doesn't change which building that is.
 - When she picks out descriptions to object to, no building beside her or ahead fits all that she
   picked. That her reply then says just that is only tested. So are her other objections, such as
   "solo veo un café".
